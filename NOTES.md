@@ -1,0 +1,18 @@
+# Notes
+
+## Open questions about the spec
+- **What is a trace?** The spec gives no format. We read one virtual address on each line, in a form
+  that also covers the output of Valgrind's Lackey. Reads, writes and instruction fetches all go
+  through the one cache, which starts empty.
+- **What are the available frames?** We take them to be physical frames that the user lists, each of
+  which holds at most one page. A color then has room for as many pages as it has frames.
+- **Which placements does the graph cover?** Blaming a miss costs far more than counting it, so we
+  build the graph from the worst placements, and let the user say how many.
+
+## Rules that must always hold
+1. If I replay a placement that was reported, I get exactly the miss count that was reported.
+2. A miss count is what a direct-mapped cache would really have for my trace and that placement.
+3. Pages of different colors are never blamed for evicting each other.
+4. The suggested coloring fits: every page gets an available frame, and no two get the same one.
+5. The suggested coloring has no more misses than the best random placement that was tried.
+6. A line of input that can't be understood stops the run. It's never skipped or guessed at.
