@@ -1,0 +1,38 @@
+// Reads single lines of the input files.
+must not panic
+
+// The addresses of the first and last bytes that an access touches.
+pub data Access { first: u64, last: u64 }
+
+pub table SyntaxError | message: LogLine {
+  bad_address         | "expected an address in hex, of at most 64 bits"
+  bad_size            | "expected a size in bytes after the comma, of at least 1"
+  past_the_end        | "the access runs past the end of the address space"
+}
+
+// These letters stand for read, write, load, store, modify and instruction. None is a hex digit.
+const access_kinds = ascii_set("RWLSMI")
+
+// Reads a line of a trace, such as `7ffc10` or `W 0x7ffc10,8`. Returns none if it has only a
+// comment or one of Valgrind's messages.
+pub fn parse_access(line: [u8]) -> Access? {
+  var text = without_comment(line)
+  if text.is_empty() or text.starts_with("==") { return none }
+  if text.size > 1 and access_kinds.has(text[0]) and text[1].is_space() {
+    text = text[1..].trim_start()
+  }
+
+  (address, size_text) = text.cut(',')
+  first = parse_address(address)
+  digits = size_text else return Access { first, last: first }
+  size = digits.trim_start().to_u64() else fail SyntaxError.bad_size
+  if size == 0 { fail SyntaxError.bad_size }
+  Access { first, last: first.checked_add(size - 1) else fail SyntaxError.past_the_end }
+}
+
+fn parse_address(text: [u8]) -> u64 {
+  digits = text.strip_prefix("0x") else text.strip_prefix("0X") else text
+  digits.parse_digits_u64(16) else fail SyntaxError.bad_address
+}
+
+fn without_comment(line: [u8]) -> [u8] { line[..line.find_or_end('#')].trim() }

@@ -1,0 +1,28 @@
+test "an address alone touches one byte" {
+  expect parse_access(each("1f", "0x1f", "0X1F", " 001f\t", "R 1f", "1f # a comment"))
+    == Access { first: 0x1f, last: 0x1f }
+}
+
+test "it reads Lackey's lines" {
+  expect parse_access("I  0401ab70,3") == Access { first: 0x401ab70, last: 0x401ab72 }
+  expect parse_access(" S 1ffeffff68,8") == Access { first: 0x1ffeffff68, last: 0x1ffeffff6f }
+  expect parse_access("==12== Lackey, an example Valgrind tool") is none
+}
+
+expect parse_access(each("", "  ", "# a comment")) is none
+
+test "an access may end at the last address, but not after it" {
+  expect parse_access("fffffffffffffffe,2")?.last == u64.max_value()
+  expect parse_access("fffffffffffffffe,3") fails :past_the_end
+}
+
+test "anything else is refused" {
+  expect parse_access(
+    each("0x", "R", "X 10", "10 20", "-1", "10000000000000000", ",4")
+  ) fails :bad_address
+  expect parse_access(each("10,", "10,0", "10,-1", "10,4,4")) fails :bad_size
+}
+
+test "any address reads back" (address: u64) {
+  expect parse_access("W 0x{address.hex(1)},1") == Access { first: address, last: address }
+}
