@@ -1,0 +1,31 @@
+// A *placement* has a frame for each of a trace's pages.
+import random
+import ./cache { Cache, Color }
+import ./frames { Frame, Frames }
+
+// Every page has an available frame to itself.
+pub spec fn fits(placement: [Frame], page_count: Int, available: Frames) -> Bool {
+  placement.size == page_count
+    and (every frame in placement { available.includes(frame) })
+    and (every i in 0..placement.size {
+      every j in 0..i { placement[i] != placement[j] }
+    })
+}
+
+// Returns the placement that a seed stands for. Each one that fits is equally likely.
+pub fn draw(seed: Int, page_count: Size, available: Frames) -> List<Frame> {
+  require page_count <= available.count
+  claim fits(result, page_count, available)
+
+  var rng = random.new(seed), taken = Set<Frame>(), placement = List<Frame>()
+  while placement.size < page_count {
+    frame = available.at(rng.below(available.count))
+    if taken.add(frame) { placement.push(frame) }
+  }
+
+  placement
+}
+
+pub fn coloring_of(placement: [Frame], cache: Cache) -> List<Color> {
+  placement.map(frame => cache.color_of(frame))
+}

@@ -1,0 +1,21 @@
+import ./frames { Run }
+
+fn seven_frames() -> Frames {
+  Frames.of([Run { first: 3, last: 5 }, Run { first: 10, last: 13 }])
+}
+
+test "a placement can use every frame" (seed: Int) {
+  expect draw(seed, 7, seven_frames()).sorted() == [3, 4, 5, 10, 11, 12, 13]
+}
+
+// Users write seeds down, so an edit mustn't change what one stands for.
+test "a seed always stands for the same placement" {
+  expect draw(1, 4, seven_frames()) == [11, 10, 5, 4]
+}
+
+test "each placement is about as likely as any other" {
+  var counts = Map<List<Frame>, Int>()
+  for seed in 0..4200 { counts.increment(draw(seed, 2, seven_frames())) }
+  expect counts.size == 42
+  expect counts.all((_, count) => 65 <= count <= 135)
+}
