@@ -4,10 +4,11 @@ must not panic
 // The addresses of the first and last bytes that an access touches.
 pub data Access { first: u64, last: u64 }
 
-pub table SyntaxError | message: LogLine {
-  bad_address         | "expected an address in hex, of at most 64 bits"
-  bad_size            | "expected a size in bytes after the comma, of at least 1"
-  past_the_end        | "the access runs past the end of the address space"
+pub table LineError | message: LogLine {
+  bad_address       | "expected an address in hex, of at most 64 bits"
+  bad_size          | "expected a size in bytes after the comma, of at least 1"
+  past_the_end      | "the access runs past the end of the address space"
+  too_many_pages    | "the trace has more pages than there are frames"
 }
 
 // These letters stand for read, write, load, store, modify and instruction. None is a hex digit.
@@ -25,14 +26,14 @@ pub fn parse_access(line: [u8]) -> Access? {
   (address, size_text) = text.cut(',')
   first = parse_address(address)
   digits = size_text else return Access { first, last: first }
-  size = digits.trim_start().to_u64() else fail SyntaxError.bad_size
-  if size == 0 { fail SyntaxError.bad_size }
-  Access { first, last: first.checked_add(size - 1) else fail SyntaxError.past_the_end }
+  size = digits.trim_start().to_u64() else fail LineError.bad_size
+  if size == 0 { fail LineError.bad_size }
+  Access { first, last: first.checked_add(size - 1) else fail LineError.past_the_end }
 }
 
 fn parse_address(text: [u8]) -> u64 {
   digits = text.strip_prefix("0x") else text.strip_prefix("0X") else text
-  digits.parse_digits_u64(16) else fail SyntaxError.bad_address
+  digits.parse_digits_u64(16) else fail LineError.bad_address
 }
 
 fn without_comment(line: [u8]) -> [u8] { line[..line.find_or_end('#')].trim() }

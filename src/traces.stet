@@ -7,7 +7,7 @@
 // once, here.
 import parallel
 import ./cache { Cache }
-import ./syntax { Access }
+import ./syntax { Access, LineError }
 
 // A page's position in `Trace.addresses`.
 pub type Page = u32
@@ -28,8 +28,6 @@ pub type Trace {
 
 pub fn Trace.page_count(self) -> Size { @addresses.size }
 
-pub type TooManyPages {}
-
 pub type Recorder {
   cache: Cache,
   max_pages: Size,
@@ -49,11 +47,11 @@ pub fn Recorder.add(edit self, access: Access) {
   for line in (access.first >> @cache.line_bits)..=(access.last >> @cache.line_bits) {
     page = @pages.get_or_insert(
       line >> (@cache.page_bits - @cache.line_bits),
-      Page.of(@pages.size) else fail TooManyPages {},
+      Page.of(@pages.size) else fail LineError.too_many_pages,
     )
     edit column = @columns[Int(line & u64(@cache.lines_per_page - 1))]
     if column.last() != page { column.push(page) }
-    if @pages.size > @max_pages { fail TooManyPages {} }
+    if @pages.size > @max_pages { fail LineError.too_many_pages }
   }
 }
 

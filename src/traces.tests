@@ -22,5 +22,5 @@ test "the last byte of the address space has a page" {
 test "recording stops at the first page that's one too many" {
   var recorder = Recorder.new(Cache.new(8192, 4096, 64), 2)
   recorder.add(access_of(0, 8192))
-  expect recorder.add(access_of(0, 1 << 60)) fails TooManyPages {}
+  expect recorder.add(access_of(0, 1 << 60)) fails :too_many_pages
 }

@@ -1,0 +1,34 @@
+// Reads the input files, and says where they're wrong.
+import cli
+import io
+import ./cache { Cache }
+import ./frames { Frames }
+import ./syntax { LineError }
+import ./traces { Recorder, Trace }
+
+pub data BadInput { message: LogLine }
+
+pub fn read_trace(file: cli.FileOrDash, cache: Cache, available: Frames) -> Trace {
+  name: LogLine = if file.file() is none { "standard input" } else { "{file.text()}" }
+  var recorder = Recorder.new(cache, available.count)
+  for_each_line(io.reader_or_stdin(file.path()), name, line => {
+    if syntax.parse_access(line) is some(access) { recorder.add(access) }
+  })
+
+  trace = recorder.finish()
+  if trace.access_count == 0 {
+    fail BadInput { message: "{name}: the trace has no accesses" }
+  }
+
+  trace
+}
+
+fn for_each_line(take input: io.Reader, name: LogLine, handle: fn([u8]) fails LineError) {
+  var line_number = 0
+  input.each_line(line => {
+    line_number += 1
+    handle(line) catch e {
+      fail BadInput { message: "{name}: line {line_number}: {e.message}" }
+    }
+  })
+}

@@ -1,0 +1,45 @@
+// The command line. The comments here are its help.
+import cli
+import settings
+
+// Shows how the luck of page placement changes a trace's cache misses.
+pub data Options {
+  cache: ByteCount = ByteCount { bytes: 256 * 1024 },  // the size of the direct-mapped cache
+  page: ByteCount = ByteCount { bytes: 4096 },         // the size of a page
+  line: ByteCount = ByteCount { bytes: 64 },           // the size of a cache line
+  frames: FrameCount = 1_048_576,                      // frames 0 to N-1 are available
+  command: Command,
+}
+
+pub type Command =
+  | replay(trace: cli.FileOrDash, Replay)  // replay one placement
+
+pub data Replay {
+  seed: Seed,  // the seed of the placement
+}
+
+pub Options is cli.Cli {
+  cache as "--cache SIZE", page as "--page SIZE", line as "--line SIZE", command as "COMMAND"
+}
+
+pub Replay is cli.Cli
+
+type FrameCount = Int where 1 <= it <= 1 << 56
+pub type Seed = Int where 0 <= it
+
+pub data ByteCount { bytes: Int }
+
+pub ByteCount is Shown {
+  fn text(self) -> Text {
+    if @bytes % (1 << 20) == 0 { return "{@bytes >> 20}M" }
+    if @bytes % (1 << 10) == 0 { "{@bytes >> 10}K" } else { "{@bytes}" }
+  }
+}
+
+pub ByteCount is FromText {
+  misfit = "must be a size, such as 64, 4K or 2M"
+
+  fn read(text: Str) -> ByteCount? {
+    ByteCount { bytes: try settings.SizeBase.binary.parse_size(text) }
+  }
+}
