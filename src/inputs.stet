@@ -2,7 +2,7 @@
 import cli
 import io
 import ./cache { Cache }
-import ./frames { Frames }
+import ./frames { Frames, Run }
 import ./syntax { LineError }
 import ./traces { Recorder, Trace }
 
@@ -21,6 +21,17 @@ pub fn read_trace(file: cli.FileOrDash, cache: Cache, available: Frames) -> Trac
   }
 
   trace
+}
+
+pub fn read_frames(file: cli.File) -> Frames {
+  name: LogLine = "{file.text()}"
+  var runs = List<Run>()
+  for_each_line(io.reader(file.path()), name, line => {
+    if syntax.parse_run(line) is some(run) { runs.push(run) }
+  })
+
+  if runs.is_empty() { fail BadInput { message: "{name}: the list has no frames" } }
+  Frames.of(runs)
 }
 
 fn for_each_line(take input: io.Reader, name: LogLine, handle: fn([u8]) fails LineError) {

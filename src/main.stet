@@ -25,11 +25,16 @@ fn main() -> u8 {
 
 fn run(given: Options) {
   shape = Cache.new(given.cache.bytes, given.page.bytes, given.line.bytes)
-  available = Frames.of([Run { first: 0, last: given.frames - 1 }])
+  available = available_frames(given)
   match given.command {
     :replay(file, request) =>
       run_replay(inputs.read_trace(file, shape, available), available, request)
   }
+}
+
+fn available_frames(given: Options) -> Frames {
+  if given.frame_list is some(file) { return inputs.read_frames(file) }
+  Frames.of([Run { first: 0, last: (given.frames else options.default_frame_count) - 1 }])
 }
 
 fn run_replay(trace: Trace, available: Frames, request: Replay) {

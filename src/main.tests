@@ -1,5 +1,5 @@
 // These tests run the real main on a simulated machine.
-import server/scenarios { CommandResult, run_command }
+import server/scenarios { CommandResult, run_command, write_file }
 
 const ping_pong = "1000\n2000\n1000\n2000\n1000\n2000\n"
 
@@ -44,5 +44,30 @@ test "a bad command line is refused" with scenarios {
       == refusal(2, "the line size has to be a power of two")
     expect run_command("replay trace --seed 1 --cache big").exit_code == 2
     expect run_command("replay trace").exit_code == 2
+  })
+}
+
+test "pages only land in the listed frames" with scenarios {
+  with_tool(() => {
+    write_file("even", "0\n2\n0x10\n2\n")
+    write_file("both", "8-9\n")
+    for seed in 1..=5 {
+      even = run_command("replay trace --seed {seed} --cache 8K --frame-list even").stdout
+      expect even.contains("2 colors, 3 frames\n") and even.ends_with("Misses: 6\n")
+      both = run_command("replay trace --seed {seed} --cache 8K --frame-list both").stdout
+      expect both.ends_with("Misses: 2\n")
+    }
+  })
+}
+
+test "a bad frame list is refused" with scenarios {
+  with_tool(() => {
+    write_file("list", "")
+    expect run_command("replay trace --seed 1 --frame-list list")
+      == refusal(1, "\"list\": the list has no frames")
+    write_file("list", "1\n9-2\n")
+    expect run_command("replay trace --seed 1 --frame-list list")
+      == refusal(1, "\"list\": line 2: the run's last frame is below its first")
+    expect run_command("replay trace --seed 1 --frame-list list --frames 9").exit_code == 2
   })
 }

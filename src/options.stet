@@ -5,11 +5,14 @@ import settings
 // Shows how the luck of page placement changes a trace's cache misses.
 pub data Options {
   cache: ByteCount = ByteCount { bytes: 256 * 1024 },  // the size of the direct-mapped cache
-  page: ByteCount = ByteCount { bytes: 4096 },         // the size of a page
-  line: ByteCount = ByteCount { bytes: 64 },           // the size of a cache line
-  frames: FrameCount = 1_048_576,                      // frames 0 to N-1 are available
+  page: ByteCount = ByteCount { bytes: 4096 },  // the size of a page
+  line: ByteCount = ByteCount { bytes: 64 },  // the size of a cache line
+  frames: FrameCount?,  // make frames 0 to N-1 available, in place of the first 1,048,576
+  frame_list: cli.File?,  // make only the frames that this file lists available
   command: Command,
-}
+} where frames is none or frame_list is none, "give --frames or --frame-list, and not both"
+
+pub const default_frame_count = 1 << 20
 
 pub type Command =
   | replay(trace: cli.FileOrDash, Replay)  // replay one placement

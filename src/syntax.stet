@@ -1,6 +1,8 @@
 // Reads single lines of the input files.
 must not panic
 
+import ./frames { Frame, Run }
+
 // The addresses of the first and last bytes that an access touches.
 pub data Access { first: u64, last: u64 }
 
@@ -9,6 +11,8 @@ pub table LineError | message: LogLine {
   bad_size          | "expected a size in bytes after the comma, of at least 1"
   past_the_end      | "the access runs past the end of the address space"
   too_many_pages    | "the trace has more pages than there are frames"
+  bad_frame         | "expected a frame's number, below 2^56"
+  backward_run      | "the run's last frame is below its first"
 }
 
 // These letters stand for read, write, load, store, modify and instruction. None is a hex digit.
@@ -31,9 +35,32 @@ pub fn parse_access(line: [u8]) -> Access? {
   Access { first, last: first.checked_add(size - 1) else fail LineError.past_the_end }
 }
 
-fn parse_address(text: [u8]) -> u64 {
-  digits = text.strip_prefix("0x") else text.strip_prefix("0X") else text
-  digits.parse_digits_u64(16) else fail LineError.bad_address
+// Reads a line of a frame list, such as `7` or `0x100-0x1ff`. Returns none if it has only a
+// comment.
+pub fn parse_run(line: [u8]) -> Run? {
+  text = without_comment(line)
+  if text.is_empty() { return none }
+  (first_text, last_text) = text.cut('-')
+  first = parse_frame(first_text.trim())
+  last = parse_frame((last_text else first_text).trim())
+  if last < first { fail LineError.backward_run }
+  Run { first, last }
 }
+
+fn parse_frame(text: [u8]) -> Frame {
+  number = if hex_digits(text) is some(digits) {
+    digits.parse_digits(16)
+  } else {
+    text.parse_digits(10)
+  }
+
+  Frame.of(number else fail LineError.bad_frame) else fail LineError.bad_frame
+}
+
+fn parse_address(text: [u8]) -> u64 {
+  (hex_digits(text) else text).parse_digits_u64(16) else fail LineError.bad_address
+}
+
+fn hex_digits(text: [u8]) -> [u8]? { text.strip_prefix("0x") else text.strip_prefix("0X") }
 
 fn without_comment(line: [u8]) -> [u8] { line[..line.find_or_end('#')].trim() }

@@ -26,3 +26,11 @@ test "anything else is refused" {
 test "any address reads back" (address: u64) {
   expect parse_access("W 0x{address.hex(1)},1") == Access { first: address, last: address }
 }
+
+test "a frame list has single frames and runs, in decimal or hex" {
+  expect parse_run("10") == Run { first: 10, last: 10 }
+  expect parse_run(each("16-31", "0x10 - 0x1f # a comment")) == Run { first: 16, last: 31 }
+  expect parse_run("# a comment") is none
+  expect parse_run(each("1f", "-3", "3-", "1 2", "1-2-3", "0x100000000000000")) fails :bad_frame
+  expect parse_run("5-4") fails :backward_run
+}
