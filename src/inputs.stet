@@ -2,7 +2,7 @@
 import cli
 import io
 import ./cache { Cache }
-import ./frames { Frames, Run }
+import ./frames { Frame, Frames, Run }
 import ./syntax { LineError }
 import ./traces { Recorder, Trace }
 
@@ -32,6 +32,27 @@ pub fn read_frames(file: cli.File) -> Frames {
 
   if runs.is_empty() { fail BadInput { message: "{name}: the list has no frames" } }
   Frames.of(runs)
+}
+
+pub fn read_placement(file: cli.File, trace: Trace, available: Frames) -> List<Frame> {
+  name: LogLine = "{file.text()}"
+  var placed = List<Frame?>.filled(trace.page_count(), none), taken = Set<Frame>()
+  for_each_line(io.reader(file.path()), name, line => {
+    mapping = syntax.parse_mapping(line) else return
+    page = trace.page_at(mapping.address) else fail LineError.unknown_page
+    if placed[page] is not none { fail LineError.repeated_page }
+    if not available.has(mapping.frame) { fail LineError.unavailable_frame }
+    if not taken.add(mapping.frame) { fail LineError.repeated_frame }
+    placed[page] = mapping.frame
+  })
+
+  var placement = List<Frame>()
+  for page, frame in placed {
+    placement.push(frame
+      else fail BadInput { message: "{name}: page 0x{trace.addresses[page].hex(1)} has no frame" })
+  }
+
+  placement
 }
 
 fn for_each_line(take input: io.Reader, name: LogLine, handle: fn([u8]) fails LineError) {

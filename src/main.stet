@@ -2,7 +2,7 @@
 import cli
 import io
 import ./cache { Cache }
-import ./frames { Frames, Run }
+import ./frames { Frame, Frames, Run }
 import ./inputs
 import ./options { Options, Replay }
 import ./placements
@@ -16,6 +16,7 @@ fn main() -> u8 {
     return match e {
       inputs.BadInput(bad) => io.report(1, "pagecolor: {bad.message}")
       cache.ShapeError(shape) => io.report(2, "pagecolor: {shape.message}")
+      cli.Error(usage) => cli.report(usage)
       io.Error(reason) => io.report(2, "pagecolor: {reason}")
     }
   }
@@ -24,11 +25,34 @@ fn main() -> u8 {
 }
 
 fn run(given: Options) {
+  trace_file = match given.command {
+    :replay(file, _) => file
+  }
+
+  check_output(given.save, [trace_file.file(), given.frame_list])
   shape = Cache.new(given.cache.bytes, given.page.bytes, given.line.bytes)
   available = available_frames(given)
-  match given.command {
-    :replay(file, request) =>
-      run_replay(inputs.read_trace(file, shape, available), available, request)
+  trace = inputs.read_trace(trace_file, shape, available)
+  outcome = match given.command {
+    :replay(_, request) => run_replay(trace, available, request)
+  }
+
+  if given.save is some(file) {
+    io.save_or_print(file.path(), add => add(report.placement_file(trace, outcome.placement)))
+  }
+
+  io.write_stdout(report.setup(trace, available) + "\n" + outcome.text)
+}
+
+// What a command prints, and the placement that `--save` writes.
+data Outcome { text: Text, placement: List<Frame> }
+
+fn check_output(output: cli.File?, sources: [cli.File?]) {
+  saved = output else return
+  for source in sources {
+    if source is some(file) and io.is_same_file(saved.path(), file.path()) {
+      fail cli.invalid("pagecolor", "--save would overwrite an input")
+    }
   }
 }
 
@@ -37,8 +61,14 @@ fn available_frames(given: Options) -> Frames {
   Frames.of([Run { first: 0, last: (given.frames else options.default_frame_count) - 1 }])
 }
 
-fn run_replay(trace: Trace, available: Frames, request: Replay) {
-  placement = placements.draw(request.seed, trace.page_count(), available)
+fn run_replay(trace: Trace, available: Frames, request: Replay) -> Outcome {
+  placement = if request.placement is some(file) {
+    inputs.read_placement(file, trace, available)
+  } else {
+    seed = request.seed else panic("there's a seed or a placement")
+    placements.draw(seed, trace.page_count(), available)
+  }
+
   misses = replay.count_misses(trace, placements.coloring_of(placement, trace.cache))
-  io.write_stdout(report.setup(trace, available) + "\n" + report.misses(misses))
+  Outcome { text: report.misses(misses), placement }
 }

@@ -1,5 +1,5 @@
 // These tests run the real main on a simulated machine.
-import server/scenarios { CommandResult, run_command, write_file }
+import server/scenarios { CommandResult, read_file, run_command, write_file }
 
 const ping_pong = "1000\n2000\n1000\n2000\n1000\n2000\n"
 
@@ -69,5 +69,49 @@ test "a bad frame list is refused" with scenarios {
     expect run_command("replay trace --seed 1 --frame-list list")
       == refusal(1, "\"list\": line 2: the run's last frame is below its first")
     expect run_command("replay trace --seed 1 --frame-list list --frames 9").exit_code == 2
+  })
+}
+
+test "a saved placement replays as its seed did" with scenarios {
+  with_tool(() => {
+    for seed in 1..=4 {
+      drawn = run_command("replay trace --cache 8K --seed {seed} --save saved")
+      expect run_command("replay trace --cache 8K --placement saved") == drawn
+    }
+
+    write_file("mine", "2000 7\n1000 0x10\n")
+    expect run_command("replay trace --cache 8K --placement mine --save saved").exit_code == 0
+    expect read_file("saved")
+      == "# page  frame\n0x1000     16  # color 0\n0x2000      7  # color 1\n"
+  })
+}
+
+table BadPlacement | text: Str        | message: Str {
+  outside_trace    | "1000 1\n3000 2" | "line 2: no page of the trace starts at that address"
+  inside_page      | "1001 1"         | "line 1: no page of the trace starts at that address"
+  page_twice       | "1000 1\n1000 2" | "line 2: that page already has a frame"
+  frame_twice      | "1000 1\n2000 1" | "line 2: that frame already has a page"
+  unavailable      | "1000 1\n2000 8" | "line 2: that frame isn't available"
+  incomplete       | "1000 1"         | "page 0x2000 has no frame"
+}
+
+test "a placement that doesn't fit is refused" with scenarios {
+  bad = each(BadPlacement.all)
+  with_tool(() => {
+    write_file("bad", bad.text)
+    expect run_command("replay trace --frames 8 --placement bad")
+      == refusal(1, "\"bad\": {bad.message}")
+  })
+}
+
+test "saving never overwrites the trace or the frame list" with scenarios {
+  with_tool(() => {
+    write_file("list", "0-9")
+    for input in ["./trace", "list"] {
+      expect run_command("replay trace --seed 1 --frame-list list --save {input}")
+        == refusal(2, "--save would overwrite an input (see --help)")
+    }
+
+    expect read_file("trace") == ping_pong and read_file("list") == "0-9"
   })
 }

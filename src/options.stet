@@ -9,6 +9,7 @@ pub data Options {
   line: ByteCount = ByteCount { bytes: 64 },  // the size of a cache line
   frames: FrameCount?,  // make frames 0 to N-1 available, in place of the first 1,048,576
   frame_list: cli.File?,  // make only the frames that this file lists available
+  save: cli.File?,  // write the placement to this file
   command: Command,
 } where frames is none or frame_list is none, "give --frames or --frame-list, and not both"
 
@@ -18,8 +19,9 @@ pub type Command =
   | replay(trace: cli.FileOrDash, Replay)  // replay one placement
 
 pub data Replay {
-  seed: Seed,  // the seed of the placement
-}
+  seed: Seed?,           // replay the random placement that has this seed
+  placement: cli.File?,  // replay the placement in this file
+} where (seed is none) != (placement is none), "give either --seed or --placement"
 
 pub Options is cli.Cli {
   cache as "--cache SIZE", page as "--page SIZE", line as "--line SIZE", command as "COMMAND"

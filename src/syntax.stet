@@ -6,6 +6,9 @@ import ./frames { Frame, Run }
 // The addresses of the first and last bytes that an access touches.
 pub data Access { first: u64, last: u64 }
 
+// The address where a page starts, and the frame that it's in.
+pub data Mapping { address: u64, frame: Frame }
+
 pub table LineError | message: LogLine {
   bad_address       | "expected an address in hex, of at most 64 bits"
   bad_size          | "expected a size in bytes after the comma, of at least 1"
@@ -13,6 +16,11 @@ pub table LineError | message: LogLine {
   too_many_pages    | "the trace has more pages than there are frames"
   bad_frame         | "expected a frame's number, below 2^56"
   backward_run      | "the run's last frame is below its first"
+  bad_mapping       | "expected a page's address and a frame"
+  unknown_page      | "no page of the trace starts at that address"
+  repeated_page     | "that page already has a frame"
+  unavailable_frame | "that frame isn't available"
+  repeated_frame    | "that frame already has a page"
 }
 
 // These letters stand for read, write, load, store, modify and instruction. None is a hex digit.
@@ -45,6 +53,15 @@ pub fn parse_run(line: [u8]) -> Run? {
   last = parse_frame((last_text else first_text).trim())
   if last < first { fail LineError.backward_run }
   Run { first, last }
+}
+
+// Reads a line of a placement, such as `0x7ffc0000 213`. Returns none if it has only a comment.
+pub fn parse_mapping(line: [u8]) -> Mapping? {
+  match without_comment(line).words().list() {
+    [] => none
+    [address, frame] => Mapping { address: parse_address(address), frame: parse_frame(frame) }
+    else => fail LineError.bad_mapping
+  }
 }
 
 fn parse_frame(text: [u8]) -> Frame {

@@ -34,3 +34,9 @@ test "a frame list has single frames and runs, in decimal or hex" {
   expect parse_run(each("1f", "-3", "3-", "1 2", "1-2-3", "0x100000000000000")) fails :bad_frame
   expect parse_run("5-4") fails :backward_run
 }
+
+test "a placement has a page and a frame on each line" {
+  expect parse_mapping("0x1000\t10  # color 2") == Mapping { address: 0x1000, frame: 10 }
+  expect parse_mapping(" ") is none
+  expect parse_mapping(each("1000", "1000 1 2")) fails :bad_mapping
+}

@@ -28,6 +28,12 @@ pub type Trace {
 
 pub fn Trace.page_count(self) -> Size { @addresses.size }
 
+// Returns the page that starts at this address.
+pub fn Trace.page_at(self, address: u64) -> Size? {
+  page = @addresses.partition_point(start => start < address)
+  if @addresses.get(page) == address { page } else { none }
+}
+
 pub type Recorder {
   cache: Cache,
   max_pages: Size,
