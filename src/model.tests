@@ -1,6 +1,7 @@
 // A slow and obvious cache for the tests to compare with. It follows every byte of every access to
 // its physical address, and knows nothing of colors or columns.
 import ./cache { Cache }
+import ./frames { Frame }
 import ./syntax { Access }
 import ./traces { Recorder, Trace }
 
@@ -80,7 +81,7 @@ pub fn visits(color_count: Int, pages: [Int]) -> Trace {
   record(shape, pages.map(page => access_of(4096 * page)))
 }
 
-pub fn by_address(trace: Trace, frames: [Size]) -> Map<Int, Int> {
+pub fn by_address(trace: Trace, frames: [Frame]) -> Map<Int, Int> {
   var found = Map<Int, Int>()
   for page, address in trace.addresses { found[Int(address)] = frames[page] }
   found

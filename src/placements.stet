@@ -2,6 +2,7 @@
 import random
 import ./cache { Cache, Color }
 import ./frames { Frame, Frames }
+import ./traces { Trace }
 
 // Every page has an available frame to itself.
 pub spec fn fits(placement: [Frame], page_count: Int, available: Frames) -> Bool {
@@ -28,4 +29,8 @@ pub fn draw(seed: Int, page_count: Size, available: Frames) -> List<Frame> {
 
 pub fn coloring_of(placement: [Frame], cache: Cache) -> List<Color> {
   placement.map(frame => cache.color_of(frame))
+}
+
+pub fn draw_coloring(seed: Int, trace: Trace, available: Frames) -> List<Color> {
+  coloring_of(draw(seed, trace.page_count(), available), trace.cache)
 }
