@@ -4,10 +4,11 @@ import io
 import ./cache { Cache }
 import ./frames { Frame, Frames, Run }
 import ./inputs
-import ./options { Options, Replay }
+import ./options { Find, Options, Replay }
 import ./placements
 import ./replay
 import ./report
+import ./survey
 import ./traces { Trace }
 
 fn main() -> u8 {
@@ -26,7 +27,7 @@ fn main() -> u8 {
 
 fn run(given: Options) {
   trace_file = match given.command {
-    :replay(file, _) => file
+    :find(file, _) | :replay(file, _) => file
   }
 
   check_output(given.save, [trace_file.file(), given.frame_list])
@@ -34,6 +35,7 @@ fn run(given: Options) {
   available = available_frames(given)
   trace = inputs.read_trace(trace_file, shape, available)
   outcome = match given.command {
+    :find(_, request) => run_find(trace, available, request)
     :replay(_, request) => run_replay(trace, available, request)
   }
 
@@ -59,6 +61,14 @@ fn check_output(output: cli.File?, sources: [cli.File?]) {
 fn available_frames(given: Options) -> Frames {
   if given.frame_list is some(file) { return inputs.read_frames(file) }
   Frames.of([Run { first: 0, last: (given.frames else options.default_frame_count) - 1 }])
+}
+
+fn run_find(trace: Trace, available: Frames, request: Find) -> Outcome {
+  trials = survey.run(trace, available, request.seed, request.placements)
+  Outcome {
+    text: report.spread_of_misses(trials, request.budget),
+    placement: placements.draw(trials[0].seed, trace.page_count(), available),
+  }
 }
 
 fn run_replay(trace: Trace, available: Frames, request: Replay) -> Outcome {

@@ -115,3 +115,37 @@ test "saving never overwrites the trace or the frame list" with scenarios {
     expect read_file("trace") == ping_pong and read_file("list") == "0-9"
   })
 }
+
+test "find shows the spread, and how often the test would fail" with scenarios {
+  expected = """
+    Trace: 6 accesses to 2 pages
+    Machine: 4 colors, 1,048,576 frames
+    Cold misses, which no placement avoids: 2
+
+    Misses in 20 random placements:
+      best             2  seed 1
+      median           2  seed 16
+      95th percentile  6  seed 11
+      worst            6  seed 12
+
+      2  to  2  14  ########################################
+      3  to  3   0
+      4  to  4   0
+      5  to  5   0
+      6  to  6   6  ##################
+
+    Over the budget of 2: 6 of 20 placements
+
+    """
+  with_tool(() => {
+    expect run_command("find trace --cache 16K --placements 20 --budget 2")
+      == CommandResult { stdout: expected }
+  })
+}
+
+test "the seeds can reach the largest number, but not pass it" with scenarios {
+  with_tool(() => {
+    expect run_command("find trace --seed {Int.max_value() - 8} --placements 9").exit_code == 0
+    expect run_command("find trace --seed {Int.max_value() - 8} --placements 10").exit_code == 2
+  })
+}

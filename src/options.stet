@@ -16,7 +16,14 @@ pub data Options {
 pub const default_frame_count = 1 << 20
 
 pub type Command =
+  | find(trace: cli.FileOrDash, Find)      // try many random placements
   | replay(trace: cli.FileOrDash, Replay)  // replay one placement
+
+pub data Find {
+  placements: Count = 1000,  // how many random placements to try
+  seed: Seed = 1,            // the first placement's seed, from which the others count up
+  budget: Size?,             // the most misses that the timing test can have and still pass
+} where placements - 1 <= Int.max_value() - seed, "--seed is too large for that many placements"
 
 pub data Replay {
   seed: Seed?,           // replay the random placement that has this seed
@@ -27,8 +34,10 @@ pub Options is cli.Cli {
   cache as "--cache SIZE", page as "--page SIZE", line as "--line SIZE", command as "COMMAND"
 }
 
+pub Find is cli.Cli { budget as "--budget MISSES" }
 pub Replay is cli.Cli
 
+type Count = Size where 1 <= it
 type FrameCount = Int where 1 <= it <= 1 << 56
 pub type Seed = Int where 0 <= it
 

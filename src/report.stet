@@ -1,7 +1,11 @@
 // Words the results.
 import unicode
 import ./frames { Frame, Frames }
+import ./spread
+import ./survey { Trial }
 import ./traces { Trace }
+
+const bar_width = 40
 
 pub fn setup(trace: Trace, available: Frames) -> Text {
   accesses = counted(trace.access_count, "access", "accesses")
@@ -17,6 +21,51 @@ pub fn setup(trace: Trace, available: Frames) -> Text {
 
 pub fn misses(count: Int) -> Text { "Misses: {count.with_commas()}\n" }
 
+// The trials have the fewest misses first.
+pub fn spread_of_misses(trials: [Trial], budget: Size?) -> Text {
+  require trials.size > 0
+
+  var text = "Misses in {counted(trials.size, "random placement", "random placements")}:\n"
+  text += table_of(
+    [
+      trial_row("best", trials[0]),
+      trial_row("median", spread.percentile(trials, 50)),
+      trial_row("95th percentile", spread.percentile(trials, 95)),
+      trial_row("worst", spread.percentile(trials, 100)),
+    ],
+    [:left, :right],
+  )
+  text += "\n" + chart(spread.histogram(trials))
+  if budget is some(limit) {
+    failures = trials.count(trial => trial.misses > limit)
+    text += "\nOver the budget of {limit.with_commas()}: {failures.with_commas()} of {trials.size.with_commas()} placements\n"
+  }
+
+  text
+}
+
+fn trial_row(label: Str, trial: Trial) -> List<Text> {
+  [label, trial.misses.with_commas(), "seed {trial.seed}"]
+}
+
+fn chart(bins: [spread.Bin]) -> Text {
+  tallest = bins.map(bin => bin.count).max() else panic("there's always a bin")
+  rows = bins.map(bin => {
+    // Rounding up gives even one unlucky placement a mark.
+    bar = "#".repeat((bin.count * bar_width).ceil_div(tallest))
+    row: List<Text> = [
+      bin.low.with_commas(),
+      "to",
+      bin.high.with_commas(),
+      bin.count.with_commas(),
+      bar,
+    ]
+    row
+  })
+
+  table_of(rows, [:right, :left, :right, :right])
+}
+
 // Lists a placement in the form that `replay --placement` reads.
 pub fn placement_file(trace: Trace, placement: [Frame]) -> Text {
   var rows: List<List<Text>> = [["# page", "frame"]]
@@ -25,6 +74,10 @@ pub fn placement_file(trace: Trace, placement: [Frame]) -> Text {
   }
 
   unicode.format_table(rows, [:left, :right])
+}
+
+fn table_of(rows: [List<Text>], alignments: [unicode.Align]) -> Text {
+  unicode.format_table(rows, alignments).lines().map(line => "  {line.trim_end()}\n").join("")
 }
 
 fn page_name(trace: Trace, page: Size) -> Text { "0x{trace.addresses[page].hex(1)}" }
