@@ -4,9 +4,10 @@
 // the trace falls apart into a *column* for each such place, which can be replayed by itself, and
 // in which a page stands for one line. An access that follows another to the same page in its
 // column always hits, and is dropped. The first access to a line always misses, and is counted
-// once, here.
+// once, here. Loops are folded, and columns that are alike are only kept once.
 import parallel
 import ./cache { Cache }
+import ./loops
 import ./syntax { Access, LineError }
 
 // A page's position in `Trace.addresses`.
@@ -68,8 +69,14 @@ pub fn Recorder.finish(take self) -> Trace {
     renumbered[@pages.get(number) else panic("each number is a key")] = Page(position)
   }
 
+  var copies = Map<List<Page>, Int>()
+  for column in take @columns { copies.get_or_insert(column, 0) += 1 }
+
   var steps = List<Step>(), cold_misses = 0
-  for reduced in parallel.map(@columns, column => reduce(column, renumbered)) {
+  for reduced in parallel.map(
+    copies.entry_list(),
+    each_column => reduce(each_column.key, u32(each_column.value), renumbered),
+  ) {
     steps.extend(reduced.steps)
     cold_misses += reduced.cold_misses
   }
@@ -85,11 +92,11 @@ pub fn Recorder.finish(take self) -> Trace {
 
 data Reduced { steps: List<Step>, cold_misses: Size }
 
-fn reduce(column: [Page], renumbered: [Page]) -> Reduced {
+fn reduce(column: [Page], copies: u32, renumbered: [Page]) -> Reduced {
   var seen = Set<Page>(), steps = List<Step>()
   for page in column {
-    steps.push(Step { page: renumbered[page], weight: if seen.add(page) { 0 } else { 1 } })
+    steps.push(Step { page: renumbered[page], weight: if seen.add(page) { 0 } else { copies } })
   }
 
-  Reduced { steps, cold_misses: seen.size }
+  Reduced { steps: loops.fold(steps), cold_misses: seen.size * copies }
 }

@@ -24,3 +24,10 @@ test "recording stops at the first page that's one too many" {
   recorder.add(access_of(0, 8192))
   expect recorder.add(access_of(0, 1 << 60)) fails :too_many_pages
 }
+
+test "a sweep through whole pages costs no more steps than one of its columns" {
+  sweep = List.filled_by(10 * 64, line => access_of(64 * line))
+  trace = record(shape, sweep.repeat(30))
+  expect trace.cold_misses == 640 and trace.steps.size <= 40
+  expect trace.steps.sum(step => Int(step.weight)) == 29 * 640
+}
