@@ -3,6 +3,7 @@ import cli
 import io
 import ./cache { Cache }
 import ./frames { Frame, Frames, Run }
+import ./graph
 import ./inputs
 import ./options { Find, Options, Replay }
 import ./placements
@@ -65,8 +66,12 @@ fn available_frames(given: Options) -> Frames {
 
 fn run_find(trace: Trace, available: Frames, request: Find) -> Outcome {
   trials = survey.run(trace, available, request.seed, request.placements)
+  worst_seeds = trials.last_items(request.blame).reversed().map(trial => trial.seed)
+  edges = graph.build(trace, available, worst_seeds, max(request.top, graph.usual_conflict_limit))
   Outcome {
-    text: report.spread_of_misses(trials, request.budget),
+    text: report.spread_of_misses(trials, request.budget)
+      + "\n"
+      + report.worst_pairs(trace, edges, worst_seeds.size, request.top),
     placement: placements.draw(trials[0].seed, trace.page_count(), available),
   }
 }

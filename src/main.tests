@@ -116,7 +116,7 @@ test "saving never overwrites the trace or the frame list" with scenarios {
   })
 }
 
-test "find shows the spread, and how often the test would fail" with scenarios {
+test "find shows the spread, how often the test would fail, and why" with scenarios {
   expected = """
     Trace: 6 accesses to 2 pages
     Machine: 4 colors, 1,048,576 frames
@@ -135,6 +135,9 @@ test "find shows the spread, and how often the test would fail" with scenarios {
       6  to  6   6  ##################
 
     Over the budget of 2: 6 of 20 placements
+
+    Worst pairs in the worst 20 placements:
+      0x1000  0x2000  4 misses  color 2  seed 12
 
     """
   with_tool(() => {

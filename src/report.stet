@@ -1,6 +1,7 @@
 // Words the results.
 import unicode
 import ./frames { Frame, Frames }
+import ./graph { Edge }
 import ./spread
 import ./survey { Trial }
 import ./traces { Trace }
@@ -64,6 +65,25 @@ fn chart(bins: [spread.Bin]) -> Text {
   })
 
   table_of(rows, [:right, :left, :right, :right])
+}
+
+// The edges have the most misses first, and come from `placement_count` placements.
+pub fn worst_pairs(trace: Trace, edges: [Edge], placement_count: Int, top: Size) -> Text {
+  source = "the worst {counted(placement_count, "placement", "placements")}"
+  if edges.is_empty() { return "No pages cost each other a miss in {source}.\n" }
+
+  var rows: List<List<Text>> = []
+  for edge in edges.first_items(top) {
+    rows.push([
+      page_name(trace, edge.conflict.low),
+      page_name(trace, edge.conflict.high),
+      counted(edge.conflict.misses, "miss", "misses"),
+      "color {edge.color}",
+      "seed {edge.seed}",
+    ])
+  }
+
+  "Worst pairs in {source}:\n" + table_of(rows, [:left, :left, :right])
 }
 
 // Lists a placement in the form that `replay --placement` reads.

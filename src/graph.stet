@@ -1,0 +1,75 @@
+// The graph of pages that evict one another.
+//
+// When a page misses a line that it had before, the page that evicted that line is to blame. So
+// every miss but the cold ones belongs to just one pair, and evicting a line that's never wanted
+// again counts for nothing.
+import parallel
+import ./cache { Color }
+import ./frames { Frames }
+import ./placements
+import ./traces { Page, Trace }
+
+// A large, irregular trace has millions of slight conflicts in each placement. They'd take
+// gigabytes, and say little about how to color it.
+pub const usual_conflict_limit = 65_536
+
+// Two pages, and the misses that they cost each other under one coloring.
+pub data Conflict { low: Page, high: Page, misses: Int }
+
+// A pair's worst conflict, and the placement that it happened in.
+pub data Edge { conflict: Conflict, color: Color, seed: Int }
+
+pub spec fn both_have(coloring: [Color], low: Page, high: Page, color: Color) -> Bool {
+  low < high < coloring.size and coloring[low] == color and coloring[high] == color
+}
+
+// Returns the `limit` worst conflicts, or all of them if there are no more, with the worst first.
+pub fn conflicts(trace: Trace, coloring: [Color], limit: Size) -> List<Conflict> {
+  require coloring.size == trace.page_count()
+
+  var cached = List<Page?>.filled(trace.cache.color_count, none)
+  var evicted_by = List<Page?>.filled(coloring.size, none)
+  var blamed = Map<(Page, Page), Int>()
+  for step in trace.steps {
+    color = coloring[step.page]
+    if cached[color] == step.page { continue }
+    if step.weight > 0 {
+      other = evicted_by[step.page] else panic("a step with weight follows one to the same line")
+      blamed.get_or_insert((min(step.page, other), max(step.page, other)), 0) += step.weight
+    }
+
+    if cached[color] is some(victim) { evicted_by[victim] = step.page }
+    cached[color] = step.page
+  }
+
+  var found = blamed.map((pair, misses) => Conflict { low: pair.0, high: pair.1, misses })
+  found.sort_by_int(conflict => -conflict.misses)
+  copy found.first_items(limit)
+}
+
+// Returns an edge for each pair that's among the `limit` worst conflicts of any of these
+// placements, with the most misses first. If a pair's worst conflict is a tie, the earlier of the
+// seeds is kept.
+pub fn build(trace: Trace, available: Frames, seeds: [Int], limit: Size) -> List<Edge> {
+  var all = parallel.map(seeds, seed => edges_of(trace, available, seed, limit)).flatten()
+  all.sort_by_int(edge => Int(edge.conflict.low) * trace.page_count() + edge.conflict.high)
+
+  var worst = List<Edge>()
+  for edge in all {
+    if edit worst.last() is some(last)
+        and (last.conflict.low, last.conflict.high) == (edge.conflict.low, edge.conflict.high) {
+      if edge.conflict.misses > last.conflict.misses { last = edge }
+    } else {
+      worst.push(edge)
+    }
+  }
+
+  worst.sort_by_int(edge => -edge.conflict.misses)
+  worst
+}
+
+fn edges_of(trace: Trace, available: Frames, seed: Int, limit: Size) -> List<Edge> {
+  coloring = placements.draw_coloring(seed, trace, available)
+  conflicts(trace, coloring, limit)
+    .map(conflict => Edge { conflict, color: coloring[conflict.low], seed })
+}

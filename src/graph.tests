@@ -1,0 +1,46 @@
+import ./frames { Run }
+import ./model { Workload, by_address, visits }
+
+test "the page that evicted a line is blamed, and not one that came after it" {
+  trace = visits(2, [0, 1, 2, 3, 0])
+  expect conflicts(trace, [0, 0, 0, 1], 9) == [Conflict { low: 0, high: 1, misses: 1 }]
+  expect conflicts(trace, [0, 1, 0, 0], 9) == [Conflict { low: 0, high: 2, misses: 1 }]
+  expect conflicts(trace, [0, 1, 1, 1], 9).is_empty()
+}
+
+test "the graph has each pair's worst conflict in the model" (workload: Workload, first: u32) {
+  trace = workload.trace()
+  available = Frames.of([Run { first: 0, last: 15 }])
+  seeds = List<Int>.filled_by(3, offset => first + offset)
+  var expected = Map<(Int, Int), (Int, Int)>()
+  for seed in seeds {
+    frames = by_address(trace, placements.draw(seed, trace.page_count(), available))
+    outcome = model.run(workload.shape(), workload.accesses(), frames)
+    expect outcome.blamed.values().sum() == outcome.misses - trace.cold_misses
+    for pair, misses in outcome.blamed {
+      if misses > (expected.get(pair)?.0 else 0) { expected[pair] = (misses, seed) }
+    }
+  }
+
+  edges = build(trace, available, seeds, usual_conflict_limit)
+  expect edges.size == expected.size and edges.map(edge => -edge.conflict.misses).is_sorted()
+  for edge in edges {
+    pair = (Int(trace.addresses[edge.conflict.low]), Int(trace.addresses[edge.conflict.high]))
+    expect expected.get(pair) == (edge.conflict.misses, edge.seed)
+
+    placement = placements.draw(edge.seed, trace.page_count(), available)
+    expect placement[edge.conflict.low] % workload.colors == edge.color
+    expect placement[edge.conflict.high] % workload.colors == edge.color
+  }
+}
+
+test "a limit on conflicts doesn't change that many worst pairs' misses" (
+  workload: Workload,
+  limit: model.Few,
+) {
+  trace = workload.trace()
+  available = Frames.of([Run { first: 0, last: 15 }])
+  limited = build(trace, available, [1, 2, 3], limit).map(edge => edge.conflict.misses)
+  whole = build(trace, available, [1, 2, 3], usual_conflict_limit).map(edge => edge.conflict.misses)
+  expect limited.size <= 3 * limit and limited.first_items(limit) == whole.first_items(limit)
+}
