@@ -1,5 +1,6 @@
 // The physical frames that pages may be put in. They're kept as runs, so a large memory costs no
 // more than a small one.
+import ./cache { Cache, Color }
 
 pub type Frame = Int where 0 <= it < 1 << 56
 
@@ -50,3 +51,37 @@ pub fn Frames.at(self, rank: Size) -> Frame {
   at = @ranks.partition_point(before => before <= rank) - 1
   @runs[at].first + rank - @ranks[at]
 }
+
+// Returns how many frames each color has.
+pub fn Frames.room_by_color(self, cache: Cache) -> List<Int> {
+  var room = List.filled(cache.color_count, 0)
+  for run in @runs {
+    for first in run.first..run.end_of_first_lap(cache) {
+      room[cache.color_of(first)] += (run.last - first) / cache.color_count + 1
+    }
+  }
+
+  room
+}
+
+// Gives each page the lowest frame of its color that's left. Returns none if a color runs out.
+pub fn Frames.assign(self, coloring: [Color], cache: Cache) -> List<Frame>? {
+  var waiting = List.filled(cache.color_count, List<Size>())
+  for page, color in reverse coloring { waiting[color].push(page) }
+
+  var placement = List<Frame>.filled(coloring.size, 0)
+  for run in @runs {
+    for first in run.first..run.end_of_first_lap(cache) {
+      edit pages = waiting[cache.color_of(first)]
+      for frame in first..=run.last by cache.color_count {
+        page = pages.pop() else break
+        placement[page] = frame
+      }
+    }
+  }
+
+  if waiting.all(pages => pages.is_empty()) { placement } else { none }
+}
+
+// The run's frames below this have each of its colors once.
+fn Run.end_of_first_lap(self, cache: Cache) -> Int { @first + min(@size(), cache.color_count) }

@@ -13,6 +13,17 @@ pub spec fn fits(placement: [Frame], page_count: Int, available: Frames) -> Bool
     })
 }
 
+pub fn does_fit(placement: [Frame], page_count: Int, available: Frames) -> Bool {
+  claim if result { fits(placement, page_count, available) }
+
+  var taken = Set<Frame>()
+  for frame in placement {
+    if not available.has(frame) or not taken.add(frame) { return false }
+  }
+
+  placement.size == page_count
+}
+
 // Returns the placement that a seed stands for. Each one that fits is equally likely.
 pub fn draw(seed: Int, page_count: Size, available: Frames) -> List<Frame> {
   require page_count <= available.count

@@ -19,3 +19,9 @@ test "each placement is about as likely as any other" {
   expect counts.size == 42
   expect counts.all((_, count) => 65 <= count <= 135)
 }
+
+test "a placement only fits if every page has an available frame to itself" {
+  expect does_fit([13, 3], 2, seven_frames())
+  expect not does_fit([13], 2, seven_frames())
+  expect not does_fit([3, each(2, 3, 6, 14)], 2, seven_frames())
+}
