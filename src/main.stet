@@ -9,6 +9,7 @@ import ./options { Find, Options, Replay }
 import ./placements
 import ./replay
 import ./report
+import ./suggest
 import ./survey
 import ./traces { Trace }
 
@@ -36,7 +37,7 @@ fn run(given: Options) {
   available = available_frames(given)
   trace = inputs.read_trace(trace_file, shape, available)
   outcome = match given.command {
-    :find(_, request) => run_find(trace, available, request)
+    :find(_, request) => run_find(trace, available, request, given.save is not none)
     :replay(_, request) => run_replay(trace, available, request)
   }
 
@@ -64,16 +65,17 @@ fn available_frames(given: Options) -> Frames {
   Frames.of([Run { first: 0, last: (given.frames else options.default_frame_count) - 1 }])
 }
 
-fn run_find(trace: Trace, available: Frames, request: Find) -> Outcome {
+fn run_find(trace: Trace, available: Frames, request: Find, is_saving: Bool) -> Outcome {
   trials = survey.run(trace, available, request.seed, request.placements)
   worst_seeds = trials.last_items(request.blame).reversed().map(trial => trial.seed)
   edges = graph.build(trace, available, worst_seeds, max(request.top, graph.usual_conflict_limit))
-  Outcome {
-    text: report.spread_of_misses(trials, request.budget)
-      + "\n"
-      + report.worst_pairs(trace, edges, worst_seeds.size, request.top),
-    placement: placements.draw(trials[0].seed, trace.page_count(), available),
-  }
+  found = suggest.suggest(trace, available, trials[0], edges)
+
+  var text = report.spread_of_misses(trials, request.budget)
+  text += "\n" + report.worst_pairs(trace, edges, worst_seeds.size, request.top)
+  text += "\n" + report.suggestion(found, trials[0])
+  if not is_saving { text += report.placement_file(trace, found.placement) }
+  Outcome { text, placement: found.placement }
 }
 
 fn run_replay(trace: Trace, available: Frames, request: Replay) -> Outcome {

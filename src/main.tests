@@ -1,5 +1,6 @@
 // These tests run the real main on a simulated machine.
 import server/scenarios { CommandResult, read_file, run_command, write_file }
+import ./model { Workload }
 
 const ping_pong = "1000\n2000\n1000\n2000\n1000\n2000\n"
 
@@ -139,6 +140,11 @@ test "find shows the spread, how often the test would fail, and why" with scenar
     Worst pairs in the worst 20 placements:
       0x1000  0x2000  4 misses  color 2  seed 12
 
+    Suggested coloring: 2 misses, the same as the best random placement
+    # page   frame
+    0x1000  737066  # color 2
+    0x2000  545717  # color 1
+
     """
   with_tool(() => {
     expect run_command("find trace --cache 16K --placements 20 --budget 2")
@@ -150,5 +156,30 @@ test "the seeds can reach the largest number, but not pass it" with scenarios {
   with_tool(() => {
     expect run_command("find trace --seed {Int.max_value() - 8} --placements 9").exit_code == 0
     expect run_command("find trace --seed {Int.max_value() - 8} --placements 10").exit_code == 2
+  })
+}
+
+test "every count that find prints can be replayed" (workload: Workload, seed: u32) with scenarios {
+  // The first line keeps the trace from being empty.
+  lines =
+    workload.accesses().map(access => "R {access.first.hex(1)},{access.last - access.first + 1}\n")
+  machine = "--cache {workload.shape().cache_bytes} --page 8 --line 4 --frames 9"
+  with_tool(() => {
+    write_file("trace", "0\n" + lines.join(""))
+    found = run_command("find trace {machine} --seed {seed} --placements 11 --save saved").stdout
+    var replayed = 0
+    for line in found.lines() {
+      (misses, source) = match line.words().list() {
+        ["best" | "median" | "worst", count, "seed", its_seed] => (count, "--seed {its_seed}")
+        ["95th", _, count, "seed", its_seed] => (count, "--seed {its_seed}")
+        ["Suggested", _, count, ..] => (count, "--placement saved")
+        else => continue
+      }
+
+      expect run_command("replay trace {machine} {source}").stdout.ends_with("Misses: {misses}\n")
+      replayed += 1
+    }
+
+    expect replayed == 5
   })
 }

@@ -9,14 +9,14 @@ pub data Options {
   line: ByteCount = ByteCount { bytes: 64 },  // the size of a cache line
   frames: FrameCount?,  // make frames 0 to N-1 available, in place of the first 1,048,576
   frame_list: cli.File?,  // make only the frames that this file lists available
-  save: cli.File?,  // write the placement to this file
+  save: cli.File?,  // write the suggested or replayed placement to this file
   command: Command,
 } where frames is none or frame_list is none, "give --frames or --frame-list, and not both"
 
 pub const default_frame_count = 1 << 20
 
 pub type Command =
-  | find(trace: cli.FileOrDash, Find)      // try many random placements
+  | find(trace: cli.FileOrDash, Find)      // try many random placements, and suggest a coloring
   | replay(trace: cli.FileOrDash, Replay)  // replay one placement
 
 pub data Find {

@@ -3,6 +3,7 @@ import unicode
 import ./frames { Frame, Frames }
 import ./graph { Edge }
 import ./spread
+import ./suggest { Suggestion }
 import ./survey { Trial }
 import ./traces { Trace }
 
@@ -84,6 +85,12 @@ pub fn worst_pairs(trace: Trace, edges: [Edge], placement_count: Int, top: Size)
   }
 
   "Worst pairs in {source}:\n" + table_of(rows, [:left, :left, :right])
+}
+
+pub fn suggestion(found: Suggestion, best: Trial) -> Text {
+  gain = best.misses - found.misses
+  comparison = if gain > 0 { "{gain.with_commas()} fewer than" } else { "the same as" }
+  "Suggested coloring: {counted(found.misses, "miss", "misses")}, {comparison} the best random placement\n"
 }
 
 // Lists a placement in the form that `replay --placement` reads.

@@ -1,0 +1,56 @@
+// Looks for a coloring with few misses. The misses depend on the colors alone, so a test that's
+// held to one coloring has the same count on every run.
+import ./cache { Color }
+import ./frames { Frame, Frames }
+import ./graph { Edge }
+import ./placements
+import ./planner { Planner }
+import ./replay
+import ./survey { Trial }
+import ./traces { Trace }
+
+const max_rounds = 24
+const max_rounds_without_gain = 4
+
+pub data Suggestion { placement: List<Frame>, misses: Int }
+
+// Returns the search's coloring if it beats the best trial, and otherwise that trial's placement.
+pub fn suggest(trace: Trace, available: Frames, best: Trial, edges: [Edge]) -> Suggestion {
+  require trace.page_count() <= available.count
+
+  placement = available.assign(search(trace, available, edges), trace.cache)
+    else panic("the planner keeps to each color's room")
+  if not placements.does_fit(placement, trace.page_count(), available) {
+    panic("the assigned frames don't fit")
+  }
+
+  misses = replay.count_misses(trace, placements.coloring_of(placement, trace.cache))
+  if misses < best.misses { return Suggestion { placement, misses } }
+  Suggestion {
+    placement: placements.draw(best.seed, trace.page_count(), available),
+    misses: best.misses,
+  }
+}
+
+// The graph only has the pairs that happened to meet. So each round replays a proposal, and tells
+// the planner about the conflicts that it turns out to have.
+fn search(trace: Trace, available: Frames, edges: [Edge]) -> List<Color> {
+  var plan = Planner.new(trace, available.room_by_color(trace.cache))
+  for edge in edges { plan.learn(edge.conflict) }
+
+  var best = List<Color>(), fewest_misses = Int.max_value(), best_round = 0
+  for round in 0..max_rounds {
+    coloring = plan.propose()
+    misses = replay.count_misses(trace, coloring)
+    if misses < fewest_misses {
+      (best, fewest_misses, best_round) = (coloring, misses, round)
+    }
+
+    if misses == trace.cold_misses or round - best_round == max_rounds_without_gain { break }
+    for conflict in graph.conflicts(trace, coloring, graph.usual_conflict_limit) {
+      plan.learn(conflict)
+    }
+  }
+
+  best
+}

@@ -1,0 +1,40 @@
+import random
+import ./frames { Run }
+import ./model { Few, Workload, by_address, visits }
+
+fn suggestion_for(trace: Trace, available: Frames, trials: [Trial]) -> Suggestion {
+  edges = graph.build(trace, available, trials.last_items(2).map(trial => trial.seed), 100)
+  suggest(trace, available, trials[0], edges)
+}
+
+// The frames are scattered and scarce, so that some colors have few or none.
+test "it fits, and has no more misses than any trial" (workload: Workload, seed: u32, spare: Few) {
+  trace = workload.trace()
+  var rng = random.new(seed)
+  listed = rng.sample(List<Frame>.filled_by(24, frame => frame), trace.page_count() + spare - 1)
+  available = Frames.of(listed.map(frame => Run { first: frame, last: frame }))
+  trials = survey.run(trace, available, seed, 10)
+  found = suggestion_for(trace, available, trials)
+
+  expect Set.of(found.placement).size == trace.page_count() == found.placement.size
+  expect found.placement.all(frame => listed.has(frame))
+  expect found.misses
+    == model.run(workload.shape(), workload.accesses(), by_address(trace, found.placement)).misses
+  expect trials.all(trial => found.misses <= trial.misses)
+}
+
+test "phases that each fit in the cache get only cold misses" {
+  // Each phase has four pages of its own, and four that all of them use.
+  var pages = List<Int>()
+  for phase in 1..=6 {
+    pages.append(
+      [0, 1, 2, 3, 4 * phase, 4 * phase + 1, 4 * phase + 2, 4 * phase + 3].repeat(5 + phase)
+    )
+  }
+
+  trace = visits(8, pages)
+  available = Frames.of([Run { first: 0, last: 999 }])
+  trials = survey.run(trace, available, 1, 50)
+  expect trials[0].misses > 100
+  expect suggestion_for(trace, available, trials).misses == 28
+}
