@@ -43,8 +43,11 @@ pub fn Planner.learn(edit self, conflict: Conflict) {
   @rivals[later].push(Rival { page: earlier, misses: conflict.misses })
 }
 
+pub fn Planner.usable_color_count(self) -> Size { @usable.size }
+
 // Gives each page in turn the color where its rivals cost the least, of those with a frame left.
-pub fn Planner.propose(self) -> List<Color> {
+// The `private_count` busiest pages get a color to themselves, so long as the others still fit.
+pub fn Planner.propose(self, private_count: Size) -> List<Color> {
   var room = copy @room
   var costs = List.filled(room.size, 0)
   var coloring = List.filled(@order.size, Color(0))
@@ -53,14 +56,19 @@ pub fn Planner.propose(self) -> List<Color> {
   var queue = Deque<Color>()
   for color in @usable { queue.push_back(color) }
 
-  for page in @order {
+  var spare_frames = room.sum() - @order.size
+  for rank, page in @order {
     for rival in @rivals[page] { costs[coloring[rival.page]] += rival.misses }
     color = take_cheapest(edit queue, costs)
     for rival in @rivals[page] { costs[coloring[rival.page]] = 0 }
 
     coloring[page] = color
     room[color] -= 1
-    if room[color] > 0 { queue.push_back(color) }
+    if rank < private_count and room[color] <= spare_frames {
+      spare_frames -= room[color]
+    } else if room[color] > 0 {
+      queue.push_back(color)
+    }
   }
 
   coloring

@@ -2,20 +2,27 @@ import ./model { visits }
 
 test "pages with no known rivals are spread evenly" {
   planner = Planner.new(visits(3, [0, 1, 2, 3, 4, 5]), [9, 9, 9])
-  expect planner.propose() == [0, 1, 2, 0, 1, 2]
+  expect planner.propose(0) == [0, 1, 2, 0, 1, 2]
 }
 
 test "the worst rivals are kept apart" {
   var planner = Planner.new(visits(2, [0, 1, 2]), [9, 9])
   planner.learn(Conflict { low: 0, high: 2, misses: 5 })
   planner.learn(Conflict { low: 1, high: 2, misses: 3 })
-  expect planner.propose() == [0, 1, 1]
+  expect planner.propose(0) == [0, 1, 1]
 
   planner.learn(Conflict { low: 1, high: 2, misses: 3 })
-  expect planner.propose() == [0, 1, 0]
+  expect planner.propose(0) == [0, 1, 0]
 }
 
 test "no color gets more pages than it has frames" {
   planner = Planner.new(visits(3, [0, 1, 2, 3]), [3, 0, 1])
-  expect planner.propose().sorted() == [0, 0, 0, 2]
+  expect planner.propose(0).sorted() == [0, 0, 0, 2]
+}
+
+test "the busiest pages get private colors, unless the others would have no room" {
+  trace = visits(3, [0, 1, 2, 3, 4, 3, 4, 3])
+  expect Planner.new(trace, [9, 9, 9]).propose(2) == [2, 2, 2, 0, 1]
+  expect Planner.new(trace, [2, 2, 2]).propose(2).count(color => color == 0) == 1
+  expect Planner.new(trace, [2, 2, 2]).propose(2).sorted() == [0, 1, 1, 2, 2]
 }

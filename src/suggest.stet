@@ -1,5 +1,6 @@
 // Looks for a coloring with few misses. The misses depend on the colors alone, so a test that's
 // held to one coloring has the same count on every run.
+import parallel
 import ./cache { Color }
 import ./frames { Frame, Frames }
 import ./graph { Edge }
@@ -40,8 +41,7 @@ fn search(trace: Trace, available: Frames, edges: [Edge]) -> List<Color> {
 
   var best = List<Color>(), fewest_misses = Int.max_value(), best_round = 0
   for round in 0..max_rounds {
-    coloring = plan.propose()
-    misses = replay.count_misses(trace, coloring)
+    (coloring, misses) = best_proposal(trace, plan)
     if misses < fewest_misses {
       (best, fewest_misses, best_round) = (coloring, misses, round)
     }
@@ -53,4 +53,19 @@ fn search(trace: Trace, available: Frames, edges: [Edge]) -> List<Color> {
   }
 
   best
+}
+
+// When a loop has more pages than there are colors, spreading them evenly makes them all miss. It's
+// better to crowd some into a few shared colors, so this tries sharing fewer and fewer 32nds of
+// the colors, and then just one color.
+fn best_proposal(trace: Trace, plan: Planner) -> (List<Color>, Int) {
+  all = plan.usable_color_count()
+  var private_counts = [32, 24, 16, 8, 4, 2, 1].map(shared => all - (all * shared).ceil_div(32))
+  if all > 1 { private_counts.push(all - 1) }
+  private_counts.dedup()
+
+  colorings = parallel.map(private_counts, count => plan.propose(count))
+  misses = replay.count_side_by_side(trace, colorings)
+  at = misses.find_min_by(count => count) else panic("there's always a proposal")
+  (colorings[at], misses[at])
 }

@@ -38,3 +38,18 @@ test "phases that each fit in the cache get only cold misses" {
   expect trials[0].misses > 100
   expect suggestion_for(trace, available, trials).misses == 28
 }
+
+test "a loop that's too large for the cache keeps most of the cache for hits" {
+  trace = visits(8, List.filled_by(20, page => page).repeat(11))
+  available = Frames.of([Run { first: 0, last: 999 }])
+
+  // Seven pages have a color each, and the other 13 miss on each of the ten later passes.
+  expect suggestion_for(trace, available, survey.run(trace, available, 1, 50)).misses
+    == 20 + 13 * 10
+}
+
+test "no pages need no frames" {
+  trace = visits(1, [])
+  available = Frames.of([])
+  expect suggestion_for(trace, available, survey.run(trace, available, 1, 1)).placement.is_empty()
+}
