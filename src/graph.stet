@@ -27,24 +27,45 @@ pub spec fn both_have(coloring: [Color], low: Page, high: Page, color: Color) ->
 pub fn conflicts(trace: Trace, coloring: [Color], limit: Size) -> List<Conflict> {
   require coloring.size == trace.page_count()
 
+  var found = List<Conflict>(), totals = List.filled(coloring.size, 0)
+  for low, own in charges(trace, coloring) {
+    for charge in own { totals[charge.high] += charge.misses }
+    for charge in own {
+      misses = replace(edit totals[charge.high], 0)
+      if misses > 0 {
+        found.push(Conflict { low: Page(low), high: charge.high, misses })
+      }
+    }
+  }
+
+  found.sort_by_int(conflict => -conflict.misses)
+  copy found.first_items(limit)
+}
+
+// One step's misses, which are listed under the lower page of the pair that they belong to. Adding
+// these up afterward is several times faster than keeping a Map of the pairs.
+data Charge { high: Page, misses: u32 }
+
+fn charges(trace: Trace, coloring: [Color]) -> List<List<Charge>> {
   var cached = List<Page?>.filled(trace.cache.color_count, none)
   var evicted_by = List<Page?>.filled(coloring.size, none)
-  var blamed = Map<(Page, Page), Int>()
+  var by_low = List.filled(coloring.size, List<Charge>())
   for step in trace.steps {
     color = coloring[step.page]
     if cached[color] == step.page { continue }
     if step.weight > 0 {
       other = evicted_by[step.page] else panic("a step with weight follows one to the same line")
-      blamed.get_or_insert((min(step.page, other), max(step.page, other)), 0) += step.weight
+      by_low[min(step.page, other)].push(Charge {
+        high: max(step.page, other),
+        misses: step.weight,
+      })
     }
 
     if cached[color] is some(victim) { evicted_by[victim] = step.page }
     cached[color] = step.page
   }
 
-  var found = blamed.map((pair, misses) => Conflict { low: pair.0, high: pair.1, misses })
-  found.sort_by_int(conflict => -conflict.misses)
-  copy found.first_items(limit)
+  by_low
 }
 
 // Returns an edge for each pair that's among the `limit` worst conflicts of any of these
