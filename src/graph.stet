@@ -19,13 +19,19 @@ pub data Conflict { low: Page, high: Page, misses: Int }
 // A pair's worst conflict, and the placement that it happened in.
 pub data Edge { conflict: Conflict, color: Color, seed: Int }
 
-pub spec fn both_have(coloring: [Color], low: Page, high: Page, color: Color) -> Bool {
-  low < high < coloring.size and coloring[low] == color and coloring[high] == color
+// They're two different pages, and have one color.
+spec fn share_color(coloring: [Color], low: Int, high: Int) -> Bool {
+  0 <= low < high < coloring.size and coloring[low] == coloring[high]
+}
+
+spec fn Edge.is_fair_under(self, coloring: [Color]) -> Bool {
+  share_color(coloring, @conflict.low, @conflict.high) and coloring[@conflict.low] == @color
 }
 
 // Returns the `limit` worst conflicts, or all of them if there are no more, with the worst first.
 pub fn conflicts(trace: Trace, coloring: [Color], limit: Size) -> List<Conflict> {
   require coloring.size == trace.page_count()
+  claim every conflict in result { share_color(coloring, conflict.low, conflict.high) }
 
   var found = List<Conflict>(), totals = List.filled(coloring.size, 0)
   for low, own in charges(trace, coloring) {
@@ -47,10 +53,22 @@ pub fn conflicts(trace: Trace, coloring: [Color], limit: Size) -> List<Conflict>
 data Charge { high: Page, misses: u32 }
 
 fn charges(trace: Trace, coloring: [Color]) -> List<List<Charge>> {
+  claim every low, own in result {
+    every charge in own { share_color(coloring, low, charge.high) }
+  }
+
   var cached = List<Page?>.filled(trace.cache.color_count, none)
   var evicted_by = List<Page?>.filled(coloring.size, none)
   var by_low = List.filled(coloring.size, List<Charge>())
   for step in trace.steps {
+    invariant every color, held in cached {
+      if held is some(page) { page < coloring.size and coloring[page] == color }
+    }
+
+    invariant every victim, evictor in evicted_by {
+      if evictor is some(page) { share_color(coloring, min(victim, page), max(victim, page)) }
+    }
+
     color = coloring[step.page]
     if cached[color] == step.page { continue }
     if step.weight > 0 {
@@ -72,6 +90,11 @@ fn charges(trace: Trace, coloring: [Color]) -> List<List<Charge>> {
 // placements, with the most misses first. If a pair's worst conflict is a tie, the earlier of the
 // seeds is kept.
 pub fn build(trace: Trace, available: Frames, seeds: [Int], limit: Size) -> List<Edge> {
+  // Both pages have the edge's color, in the placement that the edge names.
+  claim every edge in result {
+    edge.is_fair_under(placements.draw_coloring(edge.seed, trace, available))
+  }
+
   var all = parallel.map(seeds, seed => edges_of(trace, available, seed, limit)).flatten()
   all.sort_by_int(edge => Int(edge.conflict.low) * trace.page_count() + edge.conflict.high)
 
@@ -90,6 +113,10 @@ pub fn build(trace: Trace, available: Frames, seeds: [Int], limit: Size) -> List
 }
 
 fn edges_of(trace: Trace, available: Frames, seed: Int, limit: Size) -> List<Edge> {
+  claim every edge in result {
+    edge.is_fair_under(placements.draw_coloring(edge.seed, trace, available))
+  }
+
   coloring = placements.draw_coloring(seed, trace, available)
   conflicts(trace, coloring, limit)
     .map(conflict => Edge { conflict, color: coloring[conflict.low], seed })

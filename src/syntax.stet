@@ -1,6 +1,4 @@
 // Reads single lines of the input files.
-must not panic
-
 import ./frames { Frame, Run }
 
 // The addresses of the first and last bytes that an access touches.
@@ -29,6 +27,8 @@ const access_kinds = ascii_set("RWLSMI")
 // Reads a line of a trace, such as `7ffc10` or `W 0x7ffc10,8`. Returns none if it has only a
 // comment or one of Valgrind's messages.
 pub fn parse_access(line: [u8]) -> Access? {
+  claim never panics
+
   var text = without_comment(line)
   if text.is_empty() or text.starts_with("==") { return none }
   if text.size > 1 and access_kinds.has(text[0]) and text[1].is_space() {
@@ -46,6 +46,8 @@ pub fn parse_access(line: [u8]) -> Access? {
 // Reads a line of a frame list, such as `7` or `0x100-0x1ff`. Returns none if it has only a
 // comment.
 pub fn parse_run(line: [u8]) -> Run? {
+  claim never panics
+
   text = without_comment(line)
   if text.is_empty() { return none }
   (first_text, last_text) = text.cut('-')
@@ -57,6 +59,8 @@ pub fn parse_run(line: [u8]) -> Run? {
 
 // Reads a line of a placement, such as `0x7ffc0000 213`. Returns none if it has only a comment.
 pub fn parse_mapping(line: [u8]) -> Mapping? {
+  claim never panics
+
   match without_comment(line).words().list() {
     [] => none
     [address, frame] => Mapping { address: parse_address(address), frame: parse_frame(frame) }
