@@ -2,11 +2,37 @@
 import ./cache { Color }
 import ./traces { Page, Step, Trace }
 
+// The misses that a coloring has: the cold ones, and those of each step that finds another page
+// where its line should be.
+pub spec fn misses_under(trace: Trace, coloring: [Color]) -> Int {
+  trace.cold_misses + step_misses(trace.steps, coloring)
+}
+
+spec fn step_misses(steps: [Step], coloring: [Color]) -> Int {
+  last = steps.last() else return 0
+  earlier = steps[..steps.size - 1]
+  is_hit = latest_page(earlier, coloring, coloring.get(last.page) else 0) == last.page
+  step_misses(earlier, coloring) + if is_hit { 0 } else { Int(last.weight) }
+}
+
+// Before a color's first step, the answer doesn't matter, since that step has no weight.
+spec fn latest_page(steps: [Step], coloring: [Color], color: Int) -> Int {
+  last = steps.last() else return 0
+  if (coloring.get(last.page) else 0) == color { return last.page }
+  latest_page(steps[..steps.size - 1], coloring, color)
+}
+
 pub fn count_misses(trace: Trace, coloring: [Color]) -> Int {
   require coloring.size == trace.page_count()
+  claim result == misses_under(trace, coloring)
 
   var cached = List.filled(trace.cache.color_count, Page(0)), misses: Int = trace.cold_misses
-  for step in trace.steps {
+  for at, step in trace.steps {
+    invariant misses == trace.cold_misses + step_misses(trace.steps[..at], coloring)
+    invariant every color, page in cached {
+      page == latest_page(trace.steps[..at], coloring, color)
+    }
+
     color = coloring[step.page]
     misses += step.weight * Int(cached[color] != step.page)
     cached[color] = step.page
@@ -19,37 +45,55 @@ pub const lane_count = 8
 
 // Counts the misses of several colorings in one pass, which takes about a third of the time for
 // each. They share the work of reading a step, and their cache lookups overlap.
-pub fn count_side_by_side(trace: Trace, colorings: [List<Color>]) -> List<Int> {
+pub simd fn count_side_by_side(trace: Trace, colorings: [List<Color>]) -> List<Int> {
   require colorings.size <= lane_count
   require colorings.all(coloring => coloring.size == trace.page_count())
+  claim result.size == colorings.size
+  claim every lane, coloring in colorings { result[lane] == misses_under(trace, coloring) }
 
-  // The lanes' caches are interleaved in one list. A lane with no coloring only uses its color 0.
-  var slots = List.filled(trace.page_count(), [u32(0), 1, 2, 3, 4, 5, 6, 7])
-  for lane, coloring in colorings {
-    for page, color in coloring { slots[page][lane] += color * lane_count }
-  }
+  var cached = List.filled(trace.cache.color_count * lane_count, Page(0)), misses = [0; lane_count]
+  slots = slots_of(colorings, trace.page_count())
+  for at, step in trace.steps {
+    invariant every count in misses {
+      0 <= count <= trace.steps[..at].sum(done => Int(done.weight))
+    }
 
-  conflicts = run_lanes(trace.steps, slots, trace.cache.color_count * lane_count)
-  List.filled_by(colorings.size, lane => trace.cold_misses + Int(conflicts[lane]))
-}
+    invariant every lane, coloring in colorings {
+      misses[lane] == step_misses(trace.steps[..at], coloring)
+    }
 
-simd fn run_lanes(
-  steps: [Step],
-  slots: [[u32; lane_count]],
-  slot_count: Size,
-) -> [u64; lane_count] {
-  var cached = List.filled(slot_count, Page(0)), misses = [u64(0); lane_count]
-  for step in steps {
+    invariant every lane, coloring in colorings {
+      every color in 0..trace.cache.color_count {
+        cached[color * lane_count + lane] == latest_page(trace.steps[..at], coloring, color)
+      }
+    }
+
     row = slots[step.page]
     var found = [Page(0); lane_count]
     for lane in 0..lane_count { found[lane] = cached[row[lane]] }
     for lane in 0..lane_count { cached[row[lane]] = step.page }
-
-    // This can't wrap, since the weights add up to no more than the accesses that were recorded.
     for lane in 0..lane_count {
-      misses[lane] +%= u64(if found[lane] != step.page { step.weight } else { 0 })
+      misses[lane] +%= Int(if found[lane] != step.page { step.weight } else { 0 })
     }
   }
 
-  misses
+  List.filled_by(colorings.size, lane => trace.cold_misses + misses[lane])
+}
+
+// The lanes' caches are interleaved in one list. This returns where each page goes in each lane. A
+// lane with no coloring only uses its color 0.
+fn slots_of(colorings: [List<Color>], page_count: Size) -> List<[u32; lane_count]> {
+  claim result.size == page_count
+  claim every page, row in result {
+    every lane in 0..lane_count {
+      row[lane]
+        == lane + lane_count * if lane < colorings.size { Int(colorings[lane][page]) } else { 0 }
+    }
+  }
+
+  List.filled_by(page_count, page => {
+    var row = [u32(0), 1, 2, 3, 4, 5, 6, 7]
+    for lane, coloring in colorings { row[lane] += coloring[page] * lane_count }
+    row
+  })
 }

@@ -16,8 +16,14 @@ const max_rounds_without_gain = 4
 pub data Suggestion { placement: List<Frame>, misses: Int }
 
 // Returns the search's coloring if it beats the best trial, and otherwise that trial's placement.
-pub fn suggest(trace: Trace, available: Frames, best: Trial, edges: [Edge]) -> Suggestion {
+pub fn suggest(trace: Trace, available: Frames, trials: [Trial], edges: [Edge]) -> Suggestion {
   require trace.page_count() <= available.count
+  claim placements.fits(result.placement, trace.page_count(), available)
+  claim every trial in trials { result.misses <= trial.misses }
+  claim if (every trial in trials { trial.is_true_of(trace, available) }) {
+    result.misses
+      == replay.misses_under(trace, placements.coloring_of(result.placement, trace.cache))
+  }
 
   placement = available.assign(search(trace, available, edges), trace.cache)
     else panic("the planner keeps to each color's room")
@@ -26,6 +32,7 @@ pub fn suggest(trace: Trace, available: Frames, best: Trial, edges: [Edge]) -> S
   }
 
   misses = replay.count_misses(trace, placements.coloring_of(placement, trace.cache))
+  best = trials.min_by(trial => trial.misses) else panic("there's at least one trial")
   if misses < best.misses { return Suggestion { placement, misses } }
   Suggestion {
     placement: placements.draw(best.seed, trace.page_count(), available),

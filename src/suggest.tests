@@ -4,7 +4,7 @@ import ./model { Few, Workload, by_address, visits }
 
 fn suggestion_for(trace: Trace, available: Frames, trials: [Trial]) -> Suggestion {
   edges = graph.build(trace, available, trials.last_items(2).map(trial => trial.seed), 100)
-  suggest(trace, available, trials[0], edges)
+  suggest(trace, available, trials, edges)
 }
 
 // The frames are scattered and scarce, so that some colors have few or none.

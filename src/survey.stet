@@ -8,19 +8,36 @@ import ./traces { Trace }
 // A random placement, and how it did.
 pub data Trial { seed: Int, misses: Int }
 
+pub spec fn Trial.is_true_of(self, trace: Trace, available: Frames) -> Bool {
+  @misses == replay.misses_under(trace, placements.draw_coloring(@seed, trace, available))
+}
+
 // Tries `count` seeds in a row. The result has the fewest misses first, and ties in seed order.
 pub fn run(trace: Trace, available: Frames, first_seed: Int, count: Size) -> List<Trial> {
   require trace.page_count() <= available.count
+  claim result.size == count
+  claim every trial in result { trial.is_true_of(trace, available) }
+  claim every trial in result { result[0].misses <= trial.misses }
 
   batches = parallel.filled_by(count.ceil_div(lane_count), batch => {
     done = batch * lane_count
     run_batch(trace, available, first_seed + done, min(lane_count, count - done))
   })
 
-  batches.flatten().sorted_by(trial => trial.misses)
+  var trials = List<Trial>()
+  for at, batch in batches {
+    invariant trials.size == min(at * lane_count, count)
+
+    trials.extend(batch)
+  }
+
+  trials.sorted_by(trial => trial.misses)
 }
 
 fn run_batch(trace: Trace, available: Frames, first_seed: Int, count: Size) -> List<Trial> {
+  claim result.size == count
+  claim every trial in result { trial.is_true_of(trace, available) }
+
   colorings =
     List.filled_by(count, lane => placements.draw_coloring(first_seed + lane, trace, available))
   misses = replay.count_side_by_side(trace, colorings)

@@ -25,7 +25,10 @@ pub type Trace {
   // The columns, one after another. A page's first step in a column has no weight, so it doesn't
   // matter what the column before left in the cache, and a replay needn't know where one ends.
   pub readonly steps: List<Step>,
+  pub readonly total_weight: Size,
 }
+  // So a replay can add up weights without checking for overflow.
+  claim @total_weight == @steps.sum(step => Int(step.weight))
 
 pub fn Trace.page_count(self) -> Size { @addresses.size }
 
@@ -86,6 +89,7 @@ pub fn Recorder.finish(take self) -> Trace {
     addresses: numbers.map(number => number << @cache.page_bits),
     access_count: @access_count,
     cold_misses,
+    total_weight: steps.sum(step => Int(step.weight)),
     steps,
   }
 }
