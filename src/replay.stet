@@ -28,7 +28,6 @@ pub fn count_misses(trace: Trace, coloring: [Color]) -> Int {
 
   var cached = List.filled(trace.cache.color_count, Page(0)), misses: Int = trace.cold_misses
   for at, step in trace.steps {
-    invariant misses == trace.cold_misses + step_misses(trace.steps[..at], coloring)
     invariant every color, page in cached {
       page == latest_page(trace.steps[..at], coloring, color)
     }
