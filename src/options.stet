@@ -39,7 +39,7 @@ pub Options is cli.Cli {
 pub Find is cli.Cli { budget as "--budget MISSES" }
 pub Replay is cli.Cli
 
-type Count = Size where 1 <= it
+type Count = Int where 1 <= it <= 1 << 56
 type FrameCount = Int where 1 <= it <= 1 << 56
 pub type Seed = Int where 0 <= it
 
