@@ -16,3 +16,18 @@
 4. The suggested coloring fits: every page gets an available frame, and no two get the same one.
 5. The suggested coloring has no more misses than the best random placement that was tried.
 6. A line of input that can't be understood stops the run. It's never skipped or guessed at.
+
+## Other rules that a user would notice
+- A miss on a line that was cached before is blamed on the page that evicted that line. Cold misses
+  are blamed on nobody.
+- A pair's count is the most that it cost in any one of the graph's placements, and not a total.
+- Each placement adds only its 65,536 worst pairs to the graph, or `--top` pairs if that's more.
+- An access touches each line that it covers once, in rising order, whatever its letter is.
+- What a seed stands for depends only on which pages the trace has, and which frames are available.
+- If the search doesn't beat the best random placement, that placement is the suggestion.
+- With `--save`, `find` writes the suggested placement to the file in place of printing it.
+- `--save` refuses to replace a trace or a frame list that the command line names.
+- A trace with no accesses, or with more pages than there are frames, is refused.
+- A placement file has to give each of the trace's pages, and no others, an available frame to itself.
+- Line and page sizes are powers of two, and the cache is a whole number of pages. There can be up
+  to 16,777,216 colors, and as many lines in a page.
