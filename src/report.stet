@@ -40,7 +40,8 @@ pub fn spread_of_misses(trials: [Trial], budget: Size?) -> Text {
   text += "\n" + chart(spread.histogram(trials))
   if budget is some(limit) {
     failures = trials.count(trial => trial.misses > limit)
-    text += "\nOver the budget of {limit.with_commas()}: {failures.with_commas()} of {trials.size.with_commas()} placements\n"
+    share = "{failures.with_commas()} of {counted(trials.size, "placement", "placements")}"
+    text += "\nOver the budget of {limit.with_commas()}: {share}\n"
   }
 
   text
@@ -90,7 +91,8 @@ pub fn worst_pairs(trace: Trace, edges: [Edge], placement_count: Int, top: Size)
 pub fn suggestion(found: Suggestion, best: Trial) -> Text {
   gain = best.misses - found.misses
   comparison = if gain > 0 { "{gain.with_commas()} fewer than" } else { "the same as" }
-  "Suggested coloring: {counted(found.misses, "miss", "misses")}, {comparison} the best random placement\n"
+  total = counted(found.misses, "miss", "misses")
+  "Suggested coloring: {total}, {comparison} the best random placement\n"
 }
 
 // Lists a placement in the form that `replay --placement` reads.
