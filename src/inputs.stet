@@ -1,19 +1,28 @@
 // Reads the input files, and says where they're wrong.
 import cli
+import cores
 import io
 import ./cache { Cache }
 import ./frames { Frame, Frames, Run }
+import ./pieces { Scanner }
 import ./syntax { LineError }
 import ./traces { Recorder, Trace }
 
 pub data BadInput { message: LogLine }
 
+// Each core takes this much of a trace at a time. Smaller pieces repeat more of each other's work,
+// and larger ones leave cores idle at the end.
+const file_piece_bytes = 8 << 20
+const stream_piece_bytes = 1 << 20
+
+// A piece of a file is read through a buffer that stays in the core's own cache.
+const buffer_bytes = 256 << 10
+
 pub fn read_trace(file: cli.FileOrDash, cache: Cache, available: Frames) -> Trace {
   name: LogLine = if file.file() is none { "standard input" } else { "{file.text()}" }
-  var recorder = Recorder.new(cache, available.count)
-  for_each_line(io.reader_or_stdin(file.path()), name, line => {
-    if syntax.parse_access(line) is some(access) { recorder.add(access) }
-  })
+  recorder = record(file.path(), cache, available.count) catch traces.BadLine(bad) {
+    fail BadInput { message: "{name}: line {bad.number}: {bad.error.message}" }
+  }
 
   trace = recorder.finish()
   if trace.access_count == 0 {
@@ -21,6 +30,110 @@ pub fn read_trace(file: cli.FileOrDash, cache: Cache, available: Frames) -> Trac
   }
 
   trace
+}
+
+fn record(path: Path?, cache: Cache, max_pages: Size) -> Recorder {
+  input = io.reader_or_stdin(path)
+  if path is some(named) and (input.size() else 0) > stream_piece_bytes and input.position() == 0 {
+    return record_file(io.open(named), file_piece_bytes, cache, max_pages)
+  }
+
+  record_stream(input, stream_piece_bytes, cache, max_pages)
+}
+
+// Each core reads its own pieces, since copying them from the system is half of the work.
+fn record_file(file: io.File, piece_bytes: Size, cache: Cache, max_pages: Size) -> Recorder {
+  size = file.size()
+  cores.fold(
+    List.filled_by(size.ceil_div(piece_bytes), number => number * piece_bytes),
+    :in_order,
+    Recorder.new(cache, max_pages),
+    start => {
+      var scanner = Scanner.new(cache, max_pages)
+      scan_range(
+        file,
+        next_line_start(file, start, size),
+        next_line_start(file, min(start + piece_bytes, size), size),
+        edit scanner,
+      )
+      scanner.finish()
+    },
+    (edit recorder, take piece) => recorder.add(piece),
+  )
+}
+
+// Returns the first offset from `start` on where a line starts, or `size` if there's none.
+fn next_line_start(file: io.File, start: Size, size: Size) -> Size {
+  if start == 0 { return 0 }
+  var buffer = [u8(0); 4096]
+  for at in start - 1..size by buffer.size {
+    count = min(buffer.size, size - at)
+    read_fully(file, at, edit buffer[..count])
+    if buffer[..count].find('\n') is some(found) { return at + found + 1 }
+  }
+
+  size
+}
+
+// The range has to hold whole lines.
+fn scan_range(file: io.File, start: Size, end: Size, edit scanner: Scanner) {
+  var buffer = List.filled(buffer_bytes, u8(0)), at = start
+  while at < end and not scanner.has_failed() {
+    count = min(buffer.size, end - at)
+    read_fully(file, at, edit buffer[..count])
+    whole = if at + count == end { count } else { (buffer.find_last('\n') else -1) + 1 }
+    if whole == 0 { buffer.grow_by(buffer.size, 0) }
+    scanner.add_text(if at == 0 { without_order_mark(buffer[..whole]) } else { buffer[..whole] })
+    at += whole
+  }
+}
+
+// Fails as an `io.Reader` does if the file has shrunk.
+fn read_fully(file: io.File, at: Size, edit into: [u8]) {
+  if file.read_at(at, edit into) < into.size { fail file.error(:busy) }
+}
+
+fn without_order_mark(text: [u8]) -> [u8] { text.strip_prefix("\u{feff}") else text }
+
+type Stream { input: io.Reader, piece_bytes: Size }
+
+data Lines { text: List<u8>, is_first: Bool }
+
+fn Stream.next(edit self) -> Lines? {
+  is_first = @input.position() == 0
+  var wanted = @piece_bytes, whole = 0
+  while whole == 0 {
+    count = @input.fill(wanted)
+    if count == 0 { return none }
+    whole = if count < wanted { count } else { (@input.buffered().find_last('\n') else -1) + 1 }
+    wanted = 2 * count
+  }
+
+  text = copy @input.buffered()[..whole]
+  @input.skip(whole)
+  Lines { text, is_first }
+}
+
+fn record_stream(
+  take input: io.Reader,
+  piece_bytes: Size,
+  cache: Cache,
+  max_pages: Size,
+) -> Recorder {
+  (recorder, _) = cores.fold_stream(
+    Stream { input, piece_bytes },
+    Stream.next,
+    :in_order,
+    Recorder.new(cache, max_pages),
+    lines => {
+      var scanner = Scanner.new(cache, max_pages)
+      scanner.add_text(if lines.is_first { without_order_mark(lines.text) } else { lines.text })
+      scanner.finish()
+    },
+    (edit joined, take piece) => joined.add(piece),
+  )
+
+  recorder
 }
 
 pub fn read_frames(file: cli.File) -> Frames {

@@ -1,21 +1,9 @@
 import random
+import ./plain { weights_by_history }
 
 fn steps_of(pages: [Int]) -> List<Step> { pages.map(page => Step { page: u32(page), weight: 1 }) }
 
 fn counting(from: Int, count: Int) -> List<Int> { List.filled_by(count, i => from + i) }
-
-// Adds up the weights by each step's page and the pages since that page's last step, in the order
-// that they first came. That's all that a miss or its blame can depend on.
-fn weights_by_history(steps: [Step]) -> Map<(u32, List<u32>?), Int> {
-  var weights = Map<(u32, List<u32>?), Int>()
-  for at, step in steps {
-    previous = steps[..at].find_last_where(earlier => earlier.page == step.page)
-    history = previous.map(since => Set.of(steps[since + 1..at].map(other => other.page)).keys())
-    weights.get_or_insert((step.page, history), 0) += step.weight
-  }
-
-  weights
-}
 
 fn any_nest(edit rng: random.Rng, depth: Int) -> List<Int> {
   if depth == 0 { return List.filled_by(rng.between(1, 3), _ => rng.below(5)) }

@@ -2,6 +2,7 @@
 // its physical address, and knows nothing of colors or columns.
 import ./cache { Cache }
 import ./frames { Frame }
+import ./pieces { Scanner }
 import ./syntax { Access }
 import ./traces { Recorder, Trace }
 
@@ -70,8 +71,9 @@ pub fn access_of(address: Int, size: Int = 1) -> Access {
 
 pub fn record(shape: Shape, accesses: [Access]) -> Trace {
   cache = Cache.new(shape.cache_bytes, shape.page_bytes, shape.line_bytes)
-  var recorder = Recorder.new(cache, 1 << 20)
-  for access in accesses { recorder.add(access) }
+  var scanner = Scanner.new(cache, 1 << 20), recorder = Recorder.new(cache, 1 << 20)
+  for access in accesses { scanner.add(access) }
+  recorder.add(scanner.finish())
   recorder.finish()
 }
 

@@ -1,14 +1,13 @@
 // Reduces a trace to the accesses that a placement can affect, so that each replay is short.
 //
-// Wherever two pages land, their lines only compete if they're at the same place in their pages. So
-// the trace falls apart into a *column* for each such place, which can be replayed by itself, and
-// in which a page stands for one line. An access that follows another to the same page in its
-// column always hits, and is dropped. The first access to a line always misses, and is counted
-// once, here. Loops are folded, and columns that are alike are only kept once.
+// Each column (see pieces.stet) can be replayed by itself. The first access to a line always
+// misses, and is counted once, here. Loops are folded, and columns that are alike are only kept
+// once.
 import parallel
 import ./cache { Cache }
 import ./loops
-import ./syntax { Access, LineError }
+import ./pieces { Banks, Piece, Segment }
+import ./syntax { LineError }
 
 // A page's position in `Trace.addresses`.
 pub type Page = u32
@@ -38,47 +37,53 @@ pub fn Trace.page_at(self, address: u64) -> Size? {
   if @addresses.get(page) == address { page } else { none }
 }
 
+// Joins a trace's pieces.
 pub type Recorder {
   cache: Cache,
   max_pages: Size,
+  line_count: Size = 0,
   access_count: Size = 0,
-
-  // Until `finish`, pages are numbered in the order that they were first seen.
-  pages: Map<u64, Page> = Map(),
-  columns: List<List<Page>>,
+  page_numbers: Set<u64> = Set(),
+  segments: List<Segment> = [],
 }
+
+pub data BadLine { number: Size, error: LineError }
 
 pub fn Recorder.new(cache: Cache, max_pages: Size) -> Recorder {
-  Recorder { cache, max_pages, columns: List.filled(cache.lines_per_page, List<Page>()) }
+  Recorder { cache, max_pages: min(max_pages, Int(Page.max_value()) + 1) }
 }
 
-pub fn Recorder.add(edit self, access: Access) {
-  @access_count += 1
-  for line in (access.first >> @cache.line_bits)..=(access.last >> @cache.line_bits) {
-    page = @pages.get_or_insert(
-      line >> (@cache.page_bits - @cache.line_bits),
-      Page.of(@pages.size) else fail LineError.too_many_pages,
-    )
-    edit column = @columns[Int(line & u64(@cache.lines_per_page - 1))]
-    if column.last() != page { column.push(page) }
-    if @pages.size > @max_pages { fail LineError.too_many_pages }
+// Adds the next piece, or fails with the trace's first mistake.
+pub fn Recorder.add(edit self, take piece: Piece) {
+  for page, line in piece.first_lines {
+    if @page_numbers.add(page) and @page_numbers.size > @max_pages {
+      fail BadLine { number: @line_count + line, error: :too_many_pages }
+    }
   }
+
+  @line_count += piece.line_count
+  if piece.error is some(error) { fail BadLine { number: @line_count, error } }
+  @access_count += piece.access_count
+  @segments.append(take piece.segments)
 }
 
 pub fn Recorder.finish(take self) -> Trace {
-  numbers = @pages.keys().sorted()
-  var renumbered = List.filled(numbers.size, Page(0))
-  for position, number in numbers {
-    renumbered[@pages.get(number) else panic("each number is a key")] = Page(position)
-  }
+  numbers = @page_numbers.keys().sorted()
+  banks = Banks.of(@cache)
+  places = parallel.map(@segments, segment => segment.keys.map(key => Place {
+    page: Page(numbers.partition_point(number => number < banks.page_of(key))),
+    column: banks.column_of(key),
+  }))
 
   var copies = Map<List<Page>, Int>()
-  for column in take @columns { copies.get_or_insert(column, 0) += 1 }
+  for bank in parallel.filled_by(banks.count(), bank => columns_in(bank, @segments, places)) {
+    for column in bank { copies.get_or_insert(column, 0) += 1 }
+  }
 
   var steps = List<Step>(), cold_misses = 0
   for reduced in parallel.map(
     copies.entry_list(),
-    each_column => reduce(each_column.key, u32(each_column.value), renumbered),
+    each_column => reduce(each_column.key, u32(each_column.value)),
   ) {
     steps.extend(reduced.steps)
     cold_misses += reduced.cold_misses
@@ -94,12 +99,30 @@ pub fn Recorder.finish(take self) -> Trace {
   }
 }
 
+// What a segment's key stands for.
+data Place { page: Page, column: u32 }
+
+// Returns the pages that each of a bank's columns visits, without repeats in a row.
+fn columns_in(bank: Size, segments: [Segment], places: [List<Place>]) -> List<List<Page>> {
+  var columns = List<List<Page>>()
+  for at, segment in segments {
+    for code in segment.codes_in(bank) {
+      place = places[at][code]
+      if columns.size <= place.column { columns.grow_to(place.column + 1, []) }
+      edit column = columns[place.column]
+      if column.last() != place.page { column.push(place.page) }
+    }
+  }
+
+  columns
+}
+
 data Reduced { steps: List<Step>, cold_misses: Size }
 
-fn reduce(column: [Page], copies: u32, renumbered: [Page]) -> Reduced {
+fn reduce(column: [Page], copies: u32) -> Reduced {
   var seen = Set<Page>(), steps = List<Step>()
   for page in column {
-    steps.push(Step { page: renumbered[page], weight: if seen.add(page) { 0 } else { copies } })
+    steps.push(Step { page, weight: if seen.add(page) { 0 } else { copies } })
   }
 
   Reduced { steps: loops.fold(steps), cold_misses: seen.size * copies }

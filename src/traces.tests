@@ -1,4 +1,5 @@
 import ./model { Shape, access_of, record }
+import ./syntax { Access }
 
 const shape = Shape { cache_bytes: 8192, page_bytes: 4096, line_bytes: 64 }
 
@@ -14,15 +15,15 @@ test "an access that has to hit takes no step" {
 }
 
 test "the last byte of the address space has a page" {
-  var recorder = Recorder.new(Cache.new(8192, 4096, each(1, 64)), 1)
-  recorder.add(Access { first: u64.max_value(), last: u64.max_value() })
-  expect recorder.finish().addresses == [0xffff_ffff_ffff_f000]
+  last_byte = Access { first: u64.max_value(), last: u64.max_value() }
+  trace = record(Shape { ..shape, line_bytes: each(1, 64) }, [last_byte])
+  expect trace.addresses == [0xffff_ffff_ffff_f000]
 }
 
 test "recording stops at the first page that's one too many" {
-  var recorder = Recorder.new(Cache.new(8192, 4096, 64), 2)
-  recorder.add(access_of(0, 8192))
-  expect recorder.add(access_of(0, 1 << 60)) fails :too_many_pages
+  var scanner = pieces.Scanner.new(Cache.new(8192, 4096, 64), 2)
+  scanner.add(access_of(0, 8192))
+  expect scanner.add(access_of(0, 1 << 60)) fails :too_many_pages
 }
 
 test "a sweep through whole pages costs no more steps than one of its columns" {
@@ -30,4 +31,10 @@ test "a sweep through whole pages costs no more steps than one of its columns" {
   trace = record(shape, sweep.repeat(30))
   expect trace.cold_misses == 640 and trace.steps.size <= 40
   expect trace.steps.sum(step => Int(step.weight)) == 29 * 640
+}
+
+test "a piece can have more lines of cache than one segment has codes for" {
+  sweep = access_of(0, 70_000)
+  trace = record(Shape { cache_bytes: 1, page_bytes: 1, line_bytes: 1 }, [sweep, access_of(5)])
+  expect trace.cold_misses == 70_000 and trace.steps.last() == Step { page: 5, weight: 1 }
 }

@@ -1,0 +1,72 @@
+import random
+import system { FakeDisk }
+import ./plain { weights_by_history }
+import ./traces { BadLine }
+
+with Fs, Disk, FileInfo, FileControl = FakeDisk.new()
+
+// What reading a trace comes to, in a form that doesn't depend on how it's folded.
+type Reading = bad(BadLine) | good(List<u64>, Size, Size, Map<(u32, List<u32>?), Int>)
+
+fn plain_reading(text: [u8], cache: Cache, max_pages: Size) -> Reading {
+  found = plain.read_trace(text, cache, max_pages) catch e { return :bad(e) }
+  :good(found.addresses, found.access_count, found.cold_misses, weights_by_history(found.steps))
+}
+
+fn reading(take recorder: Recorder) -> Reading {
+  found = recorder.finish()
+  :good(found.addresses, found.access_count, found.cold_misses, weights_by_history(found.steps))
+}
+
+fn expect_plain_reading(text: [u8], piece_bytes: Size, cache: Cache, max_pages: Size) {
+  io.save("trace", text, durable: false)
+  from_file = reading(
+    record_file(io.open("trace"), piece_bytes, cache, max_pages)
+  ) catch BadLine(bad) {
+    :bad(bad)
+  }
+
+  from_stream = reading(
+    record_stream(io.reader("trace"), piece_bytes, cache, max_pages)
+  ) catch BadLine(bad) {
+    :bad(bad)
+  }
+
+  expected = plain_reading(text, cache, max_pages)
+  expect from_file == expected
+  expect from_stream == expected
+}
+
+fn any_line(edit rng: random.Rng) -> Text {
+  address = rng.below(6) * 4096 + rng.below(3) * 1000
+  match rng.below(100) {
+    0 => "oops"
+    1..=5 => ""
+    6..=10 => "# {"x".repeat(rng.below(200))}"
+    11..=40 => "{address.hex(1)}\r"
+    else => " L {address.hex(8)},{rng.between(1, 99)}"
+  }
+}
+
+test "a trace reads the same wherever it's cut into pieces" (seed: u32) {
+  var rng = random.new(seed)
+  lines = List.filled_by(rng.below(60), _ => any_line(edit rng))
+  text = "\u{feff}".repeat(rng.below(2)) + lines.join("\n") + "\n".repeat(rng.below(2))
+  cache = Cache.new(8192, 4096, 1 << rng.between(0, 12))
+  expect_plain_reading(text, rng.between(1, 300), cache, rng.between(4, 9))
+}
+
+test "a line can be longer than the buffer" {
+  text = "1000\n{" ".repeat(2 * buffer_bytes)}2000\n1000\n"
+  expect_plain_reading(text, each(100_000, 1 << 20), Cache.new(8192, 4096, 64), 9)
+}
+
+test "only the first line can have a byte-order mark" {
+  expect_plain_reading("1000\n\u{feff}2000\n", 5, Cache.new(8192, 4096, 64), 9)
+}
+
+test "a file that has shrunk isn't taken for a short one" {
+  io.save("trace", "1000\n")
+  var scanner = Scanner.new(Cache.new(8192, 4096, 64), 9)
+  expect scan_range(io.open("trace"), 0, 10, edit scanner) fails io.Error { reason: :busy, .. }
+}

@@ -1,0 +1,50 @@
+// Plain versions of the parts that were tuned, which have to give just the same answers.
+import ./cache { Cache }
+import ./syntax
+import ./traces { BadLine, Page, Step }
+
+// A trace with nothing folded.
+pub data Unfolded { addresses: List<u64>, access_count: Size, cold_misses: Size, steps: List<Step> }
+
+// Reads a line at a time.
+pub fn read_trace(text: [u8], cache: Cache, max_pages: Size) -> Unfolded {
+  var columns = Map<u64, List<u64>>(), pages = Set<u64>(), access_count = 0
+  for at, text_line in (text.strip_prefix("\u{feff}") else text).split('\n').list() {
+    parsed = syntax.parse_access(text_line) catch error { fail BadLine { number: at + 1, error } }
+    access = parsed else continue
+    access_count += 1
+    for line in (access.first >> cache.line_bits)..=(access.last >> cache.line_bits) {
+      address = line << cache.line_bits >> cache.page_bits << cache.page_bits
+      edit column = columns.get_or_insert(line % u64(cache.lines_per_page), [])
+      if column.last() != address { column.push(address) }
+      _ = pages.add(address)
+      if pages.size > max_pages { fail BadLine { number: at + 1, error: :too_many_pages } }
+    }
+  }
+
+  addresses = pages.keys().sorted()
+  var steps = List<Step>()
+  for column in columns.keys().sorted() {
+    var seen = Set<u64>()
+    for address in columns[column] {
+      page = Page(addresses.partition_point(start => start < address))
+      steps.push(Step { page, weight: u32(not seen.add(address)) })
+    }
+  }
+
+  Unfolded { addresses, access_count, cold_misses: steps.count(step => step.weight == 0), steps }
+}
+
+// Adds up the weights by each step's page and the pages since that page's last step, in the order
+// that they first came. That's all that a miss or its blame can depend on.
+pub fn weights_by_history(steps: [Step]) -> Map<(u32, List<u32>?), Int> {
+  var weights = Map<(u32, List<u32>?), Int>()
+  for at, step in steps {
+    if step.weight == 0 { continue }
+    previous = steps[..at].find_last_where(earlier => earlier.page == step.page)
+    history = previous.map(since => Set.of(steps[since + 1..at].map(other => other.page)).keys())
+    weights.get_or_insert((step.page, history), 0) += step.weight
+  }
+
+  weights
+}
