@@ -70,3 +70,28 @@ test "a file that has shrunk isn't taken for a short one" {
   var scanner = Scanner.new(Cache.new(8192, 4096, 64), 9)
   expect scan_range(io.open("trace"), 0, 10, edit scanner) fails io.Error { reason: :busy, .. }
 }
+
+const python = embed "../samples/python.trace"
+
+test "a real trace reads as it does a line at a time" {
+  cache = Cache.new(1 << 20, each(256, 4096, 1 << 20), each(16, 64, 256))
+  expect_plain_reading(python, 20_000, cache, 1 << 20)
+}
+
+test "the line with one page too many is found among Lackey's" {
+  expect_plain_reading(python, 20_000, Cache.new(8192, 4096, 64), each(1, 5, 20))
+}
+
+// The addresses are close enough to repeat, disturb and cross into each other's lines.
+test "Lackey's lines read as they do one at a time" (seed: u32) {
+  var rng = random.new(seed), text = ""
+  for _ in 0..rng.below(400) {
+    address = rng.below(3) * 4096 + rng.below(3) * 64 + rng.between(56, 64)
+    text.add(
+      if rng.chance(0.003) { "# a comment\n" } else { "I  {address.hex(8)},{rng.between(1, 8)}\n" }
+    )
+  }
+
+  cache = Cache.new(8192, [64, 128, 4096][rng.below(3)], 64)
+  expect_plain_reading(text, rng.between(500, 6000), cache, 99)
+}

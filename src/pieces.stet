@@ -4,7 +4,9 @@
 // a trace falls apart into a *column* for each such place, in which a page stands for one line. An
 // access that follows another to the same page in its column always hits, and can be dropped.
 import hint
+import masks
 import ./cache { Cache }
+import ./lackey { Block }
 import ./syntax { Access, LineError }
 
 const max_bank_bits = 6
@@ -90,17 +92,97 @@ pub fn Scanner.add_text(edit self, text: [u8]) {
 fn Scanner.add_lines(edit self, text: [u8]) {
   var at = 0
   while at < text.size {
-    line = text[at..at + text[at..].find_or_end('\n')]
-    @piece.line_count += 1
-    if syntax.parse_access(line) is some(access) { @add(access) }
-    at += line.size + 1
+    at += @add_blocks(text[at..])
+    end = min(at + lackey.block_bytes, text.size)
+    while at < end {
+      line = text[at..at + text[at..].find_or_end('\n')]
+      @piece.line_count += 1
+      if syntax.parse_access(line) is some(access) { @add(access) }
+      at += line.size + 1
+    }
   }
 }
+
+// Reads blocks for as long as they have only Lackey's usual lines, and returns their size.
+simd fn Scanner.add_blocks(edit self, text: [u8]) -> Size {
+  var block = Block.new(), touches = [Touch { line: 0, access: 0 }; 2 * lackey.max_lines], at = 0
+  while block.decode(text[at..], @cache.line_bits) {
+    count = sift(block, @filter_mask(), edit @latest, edit touches)
+    @record_touches(touches[..count])
+    @piece.line_count += block.line_count
+    @piece.access_count += block.line_count
+    at += block.byte_count
+  }
+
+  at
+}
+
+// A cache line, and the position in a block of the access that touches it.
+data Touch { line: u32, access: u32 }
+
+// Lists the block's touches that get through the filter, and returns how many there are.
+inline fn sift(
+  block: Block,
+  mask: u8,
+  edit latest: [u64; filter_size],
+  edit touches: [Touch; 2 * lackey.max_lines],
+) -> Size {
+  var count = 0
+  for start in 0..block.line_count by 64 {
+    var new_firsts = u64(0), crossers = u64(0)
+    for part in 0..4 {
+      at = lackey.margin + start + 16 * part
+      new_firsts |= u64(masks.bitmask_x16(k => not is_repeat(block, at + k, mask))) << (16 * part)
+      crossers |= u64(masks.bitmask_x16(k => block.firsts[at + k] != block.lasts[at + k]))
+        << (16 * part)
+    }
+
+    // An access that crosses into a second line nearly always repeats its first.
+    doubles = new_firsts & crossers
+    var left = (new_firsts | crossers) & (u64.max_value() >> max(start + 64 - block.line_count, 0))
+    while left != 0 {
+      bit = masks.first_set_bit(left)
+      left = masks.clear_first_set_bit(left)
+      access = start + bit
+      if (doubles >> bit) & 1 == 1 {
+        first = block.firsts[lackey.margin + access]
+        touches[count] = Touch { line: first, access: u32(access) }
+        count += Int(replace(edit latest[u8.wrap(first) & mask], u64(first)) != u64(first))
+      }
+
+      last = block.lasts[lackey.margin + access]
+      touches[count] = Touch { line: last, access: u32(access) }
+      count += Int(replace(edit latest[u8.wrap(last) & mask], u64(last)) != u64(last))
+    }
+  }
+
+  count
+}
+
+// Whether an access starts in a line that one of the two before it left in its column. That's so of
+// three in four, and vector lanes can tell without the filter's table.
+inline fn is_repeat(block: Block, at: Int, mask: u8) -> Bool {
+  require 2 <= at < block.firsts.size
+
+  line = block.firsts[at]
+  is_undisturbed = ((line ^ block.firsts[at - 1]) & u32(mask) != 0)
+    & ((line ^ block.lasts[at - 1]) & u32(mask) != 0)
+  (line == block.lasts[at - 1]) | ((line == block.lasts[at - 2]) & is_undisturbed)
+}
+
+fn Scanner.record_touches(edit self, touches: [Touch]) {
+  hint.no_inline()
+  for touch in touches {
+    @record(u64(touch.line), @piece.line_count + Int(touch.access) + 1)
+  }
+}
+
+fn Scanner.filter_mask(self) -> u8 { u8.wrap(@cache.lines_per_page - 1) }
 
 pub fn Scanner.add(edit self, access: Access) {
   @piece.access_count += 1
   for line in (access.first >> @cache.line_bits)..=(access.last >> @cache.line_bits) {
-    edit latest = @latest[Int(line & u64(@cache.lines_per_page - 1) & (filter_size - 1))]
+    edit latest = @latest[u8.wrap(line) & @filter_mask()]
     if latest == line and line != no_line { continue }
     latest = line
     @record(line, @piece.line_count)
