@@ -7,7 +7,8 @@ import parallel
 import ./cache { Color }
 import ./frames { Frames }
 import ./placements
-import ./traces { Page, Trace }
+import ./recordings { Page }
+import ./traces { Trace }
 
 // A large, irregular trace has millions of slight conflicts in each placement. They'd take
 // gigabytes, and say little about how to color it.

@@ -5,8 +5,8 @@ import io
 import ./cache { Cache }
 import ./frames { Frame, Frames, Run }
 import ./pieces { Scanner }
+import ./recordings { BadLine, Recorder, Recording }
 import ./syntax { LineError }
-import ./traces { Recorder, Trace }
 
 pub data BadInput { message: LogLine }
 
@@ -18,18 +18,18 @@ const stream_piece_bytes = 1 << 20
 // A piece of a file is read through a buffer that stays in the core's own cache.
 const buffer_bytes = 256 << 10
 
-pub fn read_trace(file: cli.FileOrDash, cache: Cache, available: Frames) -> Trace {
+pub fn read_trace(file: cli.FileOrDash, cache: Cache, available: Frames) -> Recording {
   name: LogLine = if file.file() is none { "standard input" } else { "{file.text()}" }
-  recorder = record(file.path(), cache, available.count) catch traces.BadLine(bad) {
+  recorder = record(file.path(), cache, available.count) catch BadLine(bad) {
     fail BadInput { message: "{name}: line {bad.number}: {bad.error.message}" }
   }
 
-  trace = recorder.finish()
-  if trace.access_count == 0 {
+  recording = recorder.finish()
+  if recording.access_count == 0 {
     fail BadInput { message: "{name}: the trace has no accesses" }
   }
 
-  trace
+  recording
 }
 
 fn record(path: Path?, cache: Cache, max_pages: Size) -> Recorder {
@@ -147,12 +147,12 @@ pub fn read_frames(file: cli.File) -> Frames {
   Frames.of(runs)
 }
 
-pub fn read_placement(file: cli.File, trace: Trace, available: Frames) -> List<Frame> {
+pub fn read_placement(file: cli.File, recording: Recording, available: Frames) -> List<Frame> {
   name: LogLine = "{file.text()}"
-  var placed = List<Frame?>.filled(trace.page_count(), none), taken = Set<Frame>()
+  var placed = List<Frame?>.filled(recording.page_count(), none), taken = Set<Frame>()
   for_each_line(io.reader(file.path()), name, line => {
     mapping = syntax.parse_mapping(line) else return
-    page = trace.page_at(mapping.address) else fail LineError.unknown_page
+    page = recording.page_at(mapping.address) else fail LineError.unknown_page
     if placed[page] is not none { fail LineError.repeated_page }
     if not available.has(mapping.frame) { fail LineError.unavailable_frame }
     if not taken.add(mapping.frame) { fail LineError.repeated_frame }
@@ -161,8 +161,9 @@ pub fn read_placement(file: cli.File, trace: Trace, available: Frames) -> List<F
 
   var placement = List<Frame>()
   for page, frame in placed {
-    placement.push(frame
-      else fail BadInput { message: "{name}: page 0x{trace.addresses[page].hex(1)} has no frame" })
+    placement.push(frame else fail BadInput {
+      message: "{name}: page 0x{recording.addresses[page].hex(1)} has no frame",
+    })
   }
 
   placement

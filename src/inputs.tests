@@ -1,7 +1,7 @@
 import random
 import system { FakeDisk }
 import ./plain { weights_by_history }
-import ./traces { BadLine }
+import ./traces { Trace }
 
 with Fs, Disk, FileInfo, FileControl = FakeDisk.new()
 
@@ -14,8 +14,9 @@ fn plain_reading(text: [u8], cache: Cache, max_pages: Size) -> Reading {
 }
 
 fn reading(take recorder: Recorder) -> Reading {
-  found = recorder.finish()
-  :good(found.addresses, found.access_count, found.cold_misses, weights_by_history(found.steps))
+  recording = recorder.finish()
+  found = Trace.of(recording)
+  :good(found.addresses, recording.access_count, found.cold_misses, weights_by_history(found.steps))
 }
 
 fn expect_plain_reading(text: [u8], piece_bytes: Size, cache: Cache, max_pages: Size) {

@@ -7,6 +7,7 @@ import ./graph
 import ./inputs
 import ./options { Find, Options, Replay }
 import ./placements
+import ./recordings { Recording }
 import ./replay
 import ./report
 import ./suggest
@@ -35,21 +36,26 @@ fn run(given: Options) {
   check_output(given.save, [trace_file.file(), given.frame_list])
   shape = Cache.new(given.cache.bytes, given.page.bytes, given.line.bytes)
   available = available_frames(given)
-  trace = inputs.read_trace(trace_file, shape, available)
+  recording = inputs.read_trace(trace_file, shape, available)
+  setup = report.setup(recording, available)
+  addresses = copy recording.addresses
   outcome = match given.command {
-    :find(_, request) => run_find(trace, available, request, given.save is not none)
-    :replay(_, request) => run_replay(trace, available, request)
+    :find(_, request) => run_find(Trace.of(recording), available, request, given.save is not none)
+    :replay(_, request) => run_replay(recording, available, request)
   }
 
   if given.save is some(file) {
-    io.save_or_print(file.path(), add => add(report.placement_file(trace, outcome.placement)))
+    io.save_or_print(
+      file.path(),
+      add => add(report.placement_file(addresses, shape, outcome.placement)),
+    )
   }
 
-  io.write_stdout(report.setup(trace, available) + "\n" + outcome.text)
+  io.write_stdout(setup + report.cold_misses(outcome.cold_misses) + "\n" + outcome.text)
 }
 
 // What a command prints, and the placement that `--save` writes.
-data Outcome { text: Text, placement: List<Frame> }
+data Outcome { cold_misses: Size, text: Text, placement: List<Frame> }
 
 fn check_output(output: cli.File?, sources: [cli.File?]) {
   saved = output else return
@@ -72,20 +78,23 @@ fn run_find(trace: Trace, available: Frames, request: Find, is_saving: Bool) -> 
   found = suggest.suggest(trace, available, trials, edges)
 
   var text = report.spread_of_misses(trials, request.budget)
-  text += "\n" + report.worst_pairs(trace, edges, worst_seeds.size, request.top)
+  text += "\n" + report.worst_pairs(trace.addresses, edges, worst_seeds.size, request.top)
   text += "\n" + report.suggestion(found, trials[0])
-  if not is_saving { text += report.placement_file(trace, found.placement) }
-  Outcome { text, placement: found.placement }
-}
-
-fn run_replay(trace: Trace, available: Frames, request: Replay) -> Outcome {
-  placement = if request.placement is some(file) {
-    inputs.read_placement(file, trace, available)
-  } else {
-    seed = request.seed else panic("there's a seed or a placement")
-    placements.draw(seed, trace.page_count(), available)
+  if not is_saving {
+    text += report.placement_file(trace.addresses, trace.cache, found.placement)
   }
 
-  misses = replay.count_misses(trace, placements.coloring_of(placement, trace.cache))
-  Outcome { text: report.misses(misses), placement }
+  Outcome { cold_misses: trace.cold_misses, text, placement: found.placement }
+}
+
+fn run_replay(recording: Recording, available: Frames, request: Replay) -> Outcome {
+  placement = if request.placement is some(file) {
+    inputs.read_placement(file, recording, available)
+  } else {
+    seed = request.seed else panic("there's a seed or a placement")
+    placements.draw(seed, recording.page_count(), available)
+  }
+
+  misses = replay.count_recorded(recording, placements.coloring_of(placement, recording.cache))
+  Outcome { cold_misses: misses.cold, text: report.misses(misses.all), placement }
 }

@@ -3,8 +3,9 @@
 import ./cache { Cache }
 import ./frames { Frame }
 import ./pieces { Scanner }
+import ./recordings { Recorder, Recording }
 import ./syntax { Access }
-import ./traces { Recorder, Trace }
+import ./traces { Trace }
 
 pub data Shape { cache_bytes: Int, page_bytes: Int, line_bytes: Int }
 
@@ -69,7 +70,9 @@ pub fn access_of(address: Int, size: Int = 1) -> Access {
   Access { first: u64(address), last: u64(address + size - 1) }
 }
 
-pub fn record(shape: Shape, accesses: [Access]) -> Trace {
+pub fn record(shape: Shape, accesses: [Access]) -> Trace { Trace.of(recording_of(shape, accesses)) }
+
+pub fn recording_of(shape: Shape, accesses: [Access]) -> Recording {
   cache = Cache.new(shape.cache_bytes, shape.page_bytes, shape.line_bytes)
   var scanner = Scanner.new(cache, 1 << 20), recorder = Recorder.new(cache, 1 << 20)
   for access in accesses { scanner.add(access) }

@@ -1,7 +1,8 @@
 // Plain versions of the parts that were tuned, which have to give just the same answers.
 import ./cache { Cache }
+import ./recordings { BadLine, Page }
 import ./syntax
-import ./traces { BadLine, Page, Step }
+import ./traces { Step }
 
 // A trace with nothing folded.
 pub data Unfolded { addresses: List<u64>, access_count: Size, cold_misses: Size, steps: List<Step> }

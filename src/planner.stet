@@ -1,7 +1,8 @@
 // Proposes colorings from the graph. Its guesses may be poor, so the caller replays them.
 import ./cache { Color }
 import ./graph { Conflict }
-import ./traces { Page, Trace }
+import ./recordings { Page }
+import ./traces { Trace }
 
 // Another page, and what sharing a color with it has been seen to cost.
 data Rival { page: Page, misses: Int }

@@ -1,6 +1,8 @@
 // Counts a trace's misses. A *coloring* has a color for each of the trace's pages.
+import parallel
 import ./cache { Color }
-import ./traces { Page, Step, Trace }
+import ./recordings { Page, Recording }
+import ./traces { Step, Trace }
 
 // The misses that a coloring has: the cold ones, and those of each step that finds another page
 // where its line should be.
@@ -38,6 +40,46 @@ pub fn count_misses(trace: Trace, coloring: [Color]) -> Int {
   }
 
   misses
+}
+
+pub data Misses { all: Size = 0, cold: Size = 0 }
+
+// Counts one coloring's misses straight from a recording, which is quicker than reducing it first.
+pub fn count_recorded(recording: Recording, coloring: [Color]) -> Misses {
+  require coloring.size == recording.page_count()
+
+  by_bank = parallel.filled_by(recording.bank_count(), bank => {
+    var cached = List.filled(recording.cache.color_count, Page(0))
+    var latest_columns = List.filled(coloring.size, u32(0)), misses = Misses {}
+    recording.visit_bank(bank, (column, pages) => {
+      found = count_visits(column, pages, coloring, edit cached, edit latest_columns)
+      misses.all += found.all
+      misses.cold += found.cold
+    })
+
+    misses
+  })
+
+  Misses { all: by_bank.sum(misses => misses.all), cold: by_bank.sum(misses => misses.cold) }
+}
+
+fn count_visits(
+  column: u32,
+  pages: [Page],
+  coloring: [Color],
+  edit cached: [Page],
+  edit latest_columns: [u32],
+) -> Misses {
+  require latest_columns.size == coloring.size
+
+  var all = 0, cold = 0
+  for page in pages {
+    is_cold = replace(edit latest_columns[page], column) != column
+    all += Int(is_cold | (replace(edit cached[coloring[page]], page) != page))
+    cold += Int(is_cold)
+  }
+
+  Misses { all, cold }
 }
 
 pub const lane_count = 8

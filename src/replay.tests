@@ -1,6 +1,6 @@
 import random
 import ./frames { Frame }
-import ./model { Workload, by_address, visits }
+import ./model { Shape, Workload, access_of, by_address, recording_of, visits }
 
 test "two pages only fight if they share a color" {
   trace = visits(2, [1, 2, 1, 2, 1, 2])
@@ -14,6 +14,32 @@ test "it counts the misses that the model has" (workload: Workload, seed: u32) {
   frames = rng.sample(List<Frame>.filled_by(32, frame => frame), trace.page_count())
   expected = model.run(workload.shape(), workload.accesses(), by_address(trace, frames))
   expect count_misses(trace, frames.map(frame => trace.cache.color_of(frame))) == expected.misses
+}
+
+// With lines of one byte, a page of 256 has several columns in each bank.
+test "a recording has the model's misses" (workload: Workload, seed: u32, is_wide: Bool) {
+  shape = if is_wide {
+    Shape { cache_bytes: 256 * workload.colors, page_bytes: 256, line_bytes: 1 }
+  } else {
+    workload.shape()
+  }
+
+  accesses = workload.accesses().map(access => {
+    if is_wide {
+      access_of(Int(access.first) % 6 * 256 + Int(access.first) / 6, 2)
+    } else {
+      access
+    }
+  })
+
+  recording = recording_of(shape, accesses)
+  trace = Trace.of(recording)
+  var rng = random.new(seed)
+  frames = rng.sample(List<Frame>.filled_by(32, frame => frame), trace.page_count())
+  expected = model.run(shape, accesses, by_address(trace, frames)).misses
+  coloring = frames.map(frame => trace.cache.color_of(frame))
+  expect count_recorded(recording, coloring) == Misses { all: expected, cold: trace.cold_misses }
+  expect count_misses(trace, coloring) == expected
 }
 
 test "each lane counts what a lone replay does" (workload: Workload, seed: u32) {

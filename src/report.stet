@@ -1,24 +1,28 @@
 // Words the results.
 import unicode
+import ./cache { Cache }
 import ./frames { Frame, Frames }
 import ./graph { Edge }
+import ./recordings { Recording }
 import ./spread
 import ./suggest { Suggestion }
 import ./survey { Trial }
-import ./traces { Trace }
 
 const bar_width = 40
 
-pub fn setup(trace: Trace, available: Frames) -> Text {
-  accesses = counted(trace.access_count, "access", "accesses")
-  pages = counted(trace.page_count(), "page", "pages")
-  colors = counted(trace.cache.color_count, "color", "colors")
+pub fn setup(recording: Recording, available: Frames) -> Text {
+  accesses = counted(recording.access_count, "access", "accesses")
+  pages = counted(recording.page_count(), "page", "pages")
+  colors = counted(recording.cache.color_count, "color", "colors")
   """
     Trace: {accesses} to {pages}
     Machine: {colors}, {counted(available.count, "frame", "frames")}
-    Cold misses, which no placement avoids: {trace.cold_misses.with_commas()}
 
     """
+}
+
+pub fn cold_misses(count: Int) -> Text {
+  "Cold misses, which no placement avoids: {count.with_commas()}\n"
 }
 
 pub fn misses(count: Int) -> Text { "Misses: {count.with_commas()}\n" }
@@ -70,15 +74,15 @@ fn chart(bins: [spread.Bin]) -> Text {
 }
 
 // The edges have the most misses first, and come from `placement_count` placements.
-pub fn worst_pairs(trace: Trace, edges: [Edge], placement_count: Int, top: Size) -> Text {
+pub fn worst_pairs(addresses: [u64], edges: [Edge], placement_count: Int, top: Size) -> Text {
   source = "the worst {counted(placement_count, "placement", "placements")}"
   if edges.is_empty() { return "No pages cost each other a miss in {source}.\n" }
 
   var rows: List<List<Text>> = []
   for edge in edges.first_items(top) {
     rows.push([
-      page_name(trace, edge.conflict.low),
-      page_name(trace, edge.conflict.high),
+      page_name(addresses[edge.conflict.low]),
+      page_name(addresses[edge.conflict.high]),
       counted(edge.conflict.misses, "miss", "misses"),
       "color {edge.color}",
       "seed {edge.seed}",
@@ -96,10 +100,10 @@ pub fn suggestion(found: Suggestion, best: Trial) -> Text {
 }
 
 // Lists a placement in the form that `replay --placement` reads.
-pub fn placement_file(trace: Trace, placement: [Frame]) -> Text {
+pub fn placement_file(addresses: [u64], cache: Cache, placement: [Frame]) -> Text {
   var rows: List<List<Text>> = [["# page", "frame"]]
   for page, frame in placement {
-    rows.push([page_name(trace, page), "{frame}", "# color {trace.cache.color_of(frame)}"])
+    rows.push([page_name(addresses[page]), "{frame}", "# color {cache.color_of(frame)}"])
   }
 
   unicode.format_table(rows, [:left, :right])
@@ -109,7 +113,7 @@ fn table_of(rows: [List<Text>], alignments: [unicode.Align]) -> Text {
   unicode.format_table(rows, alignments).lines().map(line => "  {line.trim_end()}\n").join("")
 }
 
-fn page_name(trace: Trace, page: Size) -> Text { "0x{trace.addresses[page].hex(1)}" }
+fn page_name(address: u64) -> Text { "0x{address.hex(1)}" }
 
 fn counted(count: Int, one: Str, many: Str) -> Text {
   "{count.with_commas()} {if count == 1 { one } else { many }}"

@@ -1,12 +1,14 @@
-import ./model { Shape, access_of, record }
+import ./model { Shape, access_of, record, recording_of }
+import ./pieces
 import ./syntax { Access }
 
 const shape = Shape { cache_bytes: 8192, page_bytes: 4096, line_bytes: 64 }
 
 test "pages are listed by address, and each line that's touched is one cold miss" {
-  trace = record(shape, [access_of(0x5000), access_of(0x1fff, 2), access_of(0x503f)])
+  recording = recording_of(shape, [access_of(0x5000), access_of(0x1fff, 2), access_of(0x503f)])
+  trace = Trace.of(recording)
   expect trace.addresses == [0x1000, 0x2000, 0x5000]
-  expect trace.access_count == 3 and trace.cold_misses == 3
+  expect recording.access_count == 3 and trace.cold_misses == 3
 }
 
 test "an access that has to hit takes no step" {
