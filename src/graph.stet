@@ -9,6 +9,7 @@ import ./frames { Frames }
 import ./placements
 import ./recordings { Page }
 import ./traces { Trace }
+import ./tracks
 
 // A large, irregular trace has millions of slight conflicts in each placement. They'd take
 // gigabytes, and say little about how to color it.
@@ -29,10 +30,11 @@ spec fn Edge.is_fair_under(self, coloring: [Color]) -> Bool {
   share_color(coloring, @conflict.low, @conflict.high) and coloring[@conflict.low] == @color
 }
 
-// Returns the `limit` worst conflicts, or all of them if there are no more, with the worst first.
+// Returns the `limit` worst conflicts, or all of them if there are no more, in no special order.
+// Ties go to the lower `low` page, and then to the pair that was first to cost a miss.
 pub fn conflicts(trace: Trace, coloring: [Color], limit: Size) -> List<Conflict> {
   require coloring.size == trace.page_count()
-  claim every conflict in result { share_color(coloring, conflict.low, conflict.high) }
+  tested claim every conflict in result { share_color(coloring, conflict.low, conflict.high) }
 
   var found = List<Conflict>(), totals = List.filled(coloring.size, 0)
   for low, own in charges(trace, coloring) {
@@ -45,8 +47,88 @@ pub fn conflicts(trace: Trace, coloring: [Color], limit: Size) -> List<Conflict>
     }
   }
 
-  found.sort_by_int(conflict => -conflict.misses)
-  copy found.first_items(limit)
+  worst_conflicts(found, limit, trace, coloring)
+}
+
+// The conflicts have to be in the order of their `low` pages.
+fn worst_conflicts(
+  take all: List<Conflict>,
+  limit: Size,
+  trace: Trace,
+  coloring: [Color],
+) -> List<Conflict> {
+  if all.size <= limit { return all }
+
+  least = least_of_top(all, limit, conflict => conflict.misses)
+  var worst = all.filter(conflict => conflict.misses > least)
+  tied = all.filter(conflict => conflict.misses == least)
+  last_low = (tied.get(limit - worst.size) else return worst + tied).low
+  worst.extend(tied[..tied.partition_point(conflict => conflict.low < last_low)])
+
+  rivals = tied.filter(conflict => conflict.low == last_low).map(conflict => conflict.high)
+  for high in first_to_clash(last_low, rivals, limit - worst.size, trace, coloring) {
+    worst.push(Conflict { low: last_low, high, misses: least })
+  }
+
+  worst
+}
+
+// Returns a count that at least `top` of the items reach, and that no more than `top` exceed. It
+// settles eleven bits at a time, from the highest.
+inline fn least_of_top<T>(items: [T], top: Size, count_of: fn(T) -> Int) -> Int {
+  require top <= items.size
+
+  var all_bits = 0, least = 0, room = top
+  for item in items { all_bits |= count_of(item) }
+  for shift in reverse 0..all_bits.bit_width() by 11 {
+    var counts = [0; 1 << 11], digit = counts.size - 1
+    for item in items {
+      if count_of(item) >> shift >> 11 == least { counts[(count_of(item) >> shift) & 2047] += 1 }
+    }
+
+    while counts[digit] < room {
+      room -= counts[digit]
+      digit -= 1
+    }
+
+    least = least * 2048 + digit
+  }
+
+  least
+}
+
+// Returns the `count` of these rivals that are first to share a miss with `low`. To tell that, it
+// follows the steps in the order of time.
+fn first_to_clash(
+  low: Page,
+  rivals: [Page],
+  count: Size,
+  trace: Trace,
+  coloring: [Color],
+) -> List<Page> {
+  var waiting = Set.of(rivals), first = List<Page>(), batch = tracks.Batch.new()
+  var cached = List<Page?>.filled(trace.cache.color_count, none)
+  var successors = List.filled(coloring.size, Page(0)), owed = List.filled(coloring.size, u32(0))
+  for track in trace.tracks {
+    for start in reverse 0..track.size() by tracks.batch_size {
+      batch.load(track, start)
+      for at, page in reverse batch.pages[..batch.size] {
+        if first.size == count { return first }
+
+        if replace(edit cached[coloring[page]], page) is some(previous) {
+          successors[previous] = page
+        }
+
+        other = successors[page]
+        weight = replace(edit owed[page], batch.weights[at])
+        if min(page, other) == low and weight > 0 and waiting.swap_remove(max(page, other)) {
+          first.push(max(page, other))
+        }
+      }
+    }
+  }
+
+  first
 }
 
 // One step's misses, which are listed under the lower page of the pair that they belong to. Adding
@@ -54,35 +136,20 @@ pub fn conflicts(trace: Trace, coloring: [Color], limit: Size) -> List<Conflict>
 data Charge { high: Page, misses: u32 }
 
 fn charges(trace: Trace, coloring: [Color]) -> List<List<Charge>> {
-  claim every low, own in result {
+  tested claim every low, own in result {
     every charge in own { share_color(coloring, low, charge.high) }
   }
 
-  var cached = List<Page?>.filled(trace.cache.color_count, none)
-  var evicted_by = List<Page?>.filled(coloring.size, none)
+  var cached = List.filled(trace.cache.color_count, Page(0))
   var by_low = List.filled(coloring.size, List<Charge>())
-  for step in trace.steps {
-    invariant every color, held in cached {
-      if held is some(page) { page < coloring.size and coloring[page] == color }
+  tracks.for_each_batch(trace.tracks, batch => {
+    for at, page in batch.pages[..batch.size] {
+      other = replace(edit cached[coloring[page]], page)
+      if other != page and batch.weights[at] > 0 {
+        by_low[min(page, other)].push(Charge { high: max(page, other), misses: batch.weights[at] })
+      }
     }
-
-    invariant every victim, evictor in evicted_by {
-      if evictor is some(page) { share_color(coloring, min(victim, page), max(victim, page)) }
-    }
-
-    color = coloring[step.page]
-    if cached[color] == step.page { continue }
-    if step.weight > 0 {
-      other = evicted_by[step.page] else panic("a step with weight follows one to the same line")
-      by_low[min(step.page, other)].push(Charge {
-        high: max(step.page, other),
-        misses: step.weight,
-      })
-    }
-
-    if cached[color] is some(victim) { evicted_by[victim] = step.page }
-    cached[color] = step.page
-  }
+  })
 
   by_low
 }
@@ -92,7 +159,7 @@ fn charges(trace: Trace, coloring: [Color]) -> List<List<Charge>> {
 // seeds is kept.
 pub fn build(trace: Trace, available: Frames, seeds: [Int], limit: Size) -> List<Edge> {
   // Both pages have the edge's color, in the placement that the edge names.
-  claim every edge in result {
+  tested claim every edge in result {
     edge.is_fair_under(placements.draw_coloring(edge.seed, trace, available))
   }
 
@@ -114,7 +181,7 @@ pub fn build(trace: Trace, available: Frames, seeds: [Int], limit: Size) -> List
 }
 
 fn edges_of(trace: Trace, available: Frames, seed: Int, limit: Size) -> List<Edge> {
-  claim every edge in result {
+  tested claim every edge in result {
     edge.is_fair_under(placements.draw_coloring(edge.seed, trace, available))
   }
 

@@ -1,5 +1,8 @@
+import random
 import ./frames { Run }
-import ./model { Workload, by_address, visits }
+import ./model { Shape, Workload, by_address, visits }
+import ./plain
+import ./syntax
 
 test "the page that evicted a line is blamed, and not one that came after it" {
   trace = visits(2, [0, 1, 2, 3, 0])
@@ -43,4 +46,25 @@ test "a limit on conflicts doesn't change that many worst pairs' misses" (
   limited = build(trace, available, [1, 2, 3], limit).map(edge => edge.conflict.misses)
   whole = build(trace, available, [1, 2, 3], usual_conflict_limit).map(edge => edge.conflict.misses)
   expect limited.size <= 3 * limit and limited.first_items(limit) == whole.first_items(limit)
+}
+
+// Many pairs cost the same, so the limit usually falls among ties.
+test "a limit keeps the conflicts that the plain tally keeps" (seed: u32) {
+  var rng = random.new(seed), text = ""
+  for _ in 0..rng.below(60) {
+    column = rng.below(3) * 65
+    body = List.filled_by(rng.between(1, 3), _ => "{(rng.below(9) * 4096 + column * 16).hex(1)}\n")
+    text.add(
+      body.join("").repeat([1, 1, 1, 2, 3, 1500][rng.below(if rng.chance(0.02) { 6 } else { 5 })])
+    )
+  }
+
+  shape = Shape { cache_bytes: 8192, page_bytes: 4096, line_bytes: [1, 64][rng.below(2)] }
+  reduced = model.record(shape, text.lines().filter_map(line => syntax.parse_access(line)))
+  steps = plain.read_trace(text, reduced.cache, 9).steps
+  coloring = reduced.addresses.map(_ => Color(rng.below(2)))
+  for limit in 0..16 {
+    expect Set.of(conflicts(reduced, coloring, limit))
+      == Set.of(plain.conflicts(steps, coloring, limit))
+  }
 }

@@ -16,7 +16,12 @@ fn plain_reading(text: [u8], cache: Cache, max_pages: Size) -> Reading {
 fn reading(take recorder: Recorder) -> Reading {
   recording = recorder.finish()
   found = Trace.of(recording)
-  :good(found.addresses, recording.access_count, found.cold_misses, weights_by_history(found.steps))
+  :good(
+    found.addresses,
+    recording.access_count,
+    found.cold_misses,
+    weights_by_history(plain.forward_steps(found)),
+  )
 }
 
 fn expect_plain_reading(text: [u8], piece_bytes: Size, cache: Cache, max_pages: Size) {

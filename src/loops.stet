@@ -3,64 +3,68 @@
 // Whether a step misses, and which page is to blame, depends only on the steps since its page's
 // previous one. In a loop, those are the same in every pass after the first. So two passes are
 // enough, if the second also carries the weight of all the later ones.
-import ./traces { Step }
+import ./tracks { Step }
 
 // A loop is found by looking for where the last few pages were seen before. A short memory finds
 // inner loops, and a long one finds the outer loops in which those recur.
-const memories = [4, 16, 64]
+const memories = [4, 32]
+
+// That's looked up only this often, since most lookups find nothing.
+const stride = 16
 
 const hash_factor = u64(0x9e37_79b9_7f4a_7c15)  // This is 2^64 over the golden ratio.
 const max_table_bits = 16
 
-pub fn fold(take steps: List<Step>) -> List<Step> {
-  var folded = steps
-  for memory in memories { folded = fold_once(folded, memory) }
-  folded
+// Leaves the folded steps at the start of `steps`, and returns how many there are.
+pub fn fold(edit steps: [Step]) -> Size {
+  var size = steps.size
+  for memory in memories { size = fold_once(edit steps[..size], memory) }
+  size
 }
 
 // The hash only suggests a period, and the pages themselves confirm it. So a collision can leave a
 // loop unfolded, but it can't change a count.
-fn fold_once(steps: [Step], memory: Int) -> List<Step> {
+fn fold_once(edit steps: [Step], memory: Int) -> Size {
   require 2 <= memory <= 64
 
   table_bits = (steps.size.bit_width() + 1).clamp(1, max_table_bits)
   shift = 64 / memory  // A page is shifted out of the hash after `memory` steps.
-  var last_seen = List.filled(1 << table_bits, 0), hash = u64(0)
-  var output = Output {}, period = 0, start = 0
-  for at, step in steps {
-    hash = (hash <<% shift) +% (u64(step.page) + 1) *% hash_factor
-    edit seen_at = last_seen[Int((hash *% hash_factor) >> (64 - table_bits))]
-    if period == 0 or steps[at - period].page != step.page {
-      output.add_loop(steps[..at], start, period)
-      period = at - seen_at
-      start = seen_at + 1
+  var last_seen = List.filled(1 << table_bits, u32(0)), hash = u64(0)
+
+  // The first `kept` steps now stand for the first `covered` that there were.
+  var kept = 0, covered = 0, at = 0
+  while at + stride <= steps.size {
+    var seen_at = u32(0)
+    for offset, step in steps[at..at + stride] {
+      hash = (hash <<% shift) +% (u64(step.page) + 1) *% hash_factor
+      seen_at = replace(edit last_seen[Int(hash >> (64 - table_bits))], u32.wrap(at + offset))
     }
 
-    seen_at = at
+    at += stride
+    period = Int(u32.wrap(at - 1) -% seen_at)
+    if period == 0 or at - period < covered { continue }
+
+    var first = at - period
+    while at < steps.size and steps[at].page == steps[at - period].page { at += 1 }
+    if at - first < 2 * period { continue }
+
+    // It took some steps to notice the loop, so it may have begun earlier.
+    while first > covered and steps[first - 1].page == steps[first - 1 + period].page { first -= 1 }
+    if at - first < 3 * period { continue }
+
+    end = at - (at - first) % period
+    second_pass = first + period
+    for later_pass in second_pass + period..end by period {
+      for offset in 0..period {
+        steps[second_pass + offset].weight += steps[later_pass + offset].weight
+      }
+    }
+
+    steps.copy_items(covered, kept, second_pass + period - covered)
+    kept += second_pass + period - covered
+    covered = end
   }
 
-  output.add_loop(steps, start, period)
-  output.steps.extend(steps[output.covered..])
-  output.steps
-}
-
-// `steps` stands for the input's first `covered` steps.
-type Output { steps: List<Step> = [], covered: Size = 0 }
-
-// The pages of `input[start..]` repeat with this period. Folds them if there's anything to gain.
-inline fn Output.add_loop(edit self, input: [Step], start: Int, period: Int) {
-  var first = max(start, @covered)
-  if period == 0 or input.size - first < 3 * period { return }
-
-  // It took some steps to notice the loop, so it may have begun earlier.
-  while first > @covered and input[first - 1].page == input[first - 1 + period].page { first -= 1 }
-
-  end = input.size - (input.size - first) % period
-  @steps.extend(input[@covered..first + 2 * period])
-  second_pass = @steps.size - period
-  for later_pass in input[first + 2 * period..end].chunks(period) {
-    for offset, step in later_pass { @steps[second_pass + offset].weight += step.weight }
-  }
-
-  @covered = end
+  steps.copy_items(covered, kept, steps.size - covered)
+  kept + steps.size - covered
 }

@@ -1,8 +1,10 @@
 // Plain versions of the parts that were tuned, which have to give just the same answers.
-import ./cache { Cache }
+import ./cache { Cache, Color }
+import ./graph { Conflict }
 import ./recordings { BadLine, Page }
 import ./syntax
-import ./traces { Step }
+import ./traces { Trace }
+import ./tracks { Step }
 
 // A trace with nothing folded.
 pub data Unfolded { addresses: List<u64>, access_count: Size, cold_misses: Size, steps: List<Step> }
@@ -48,4 +50,34 @@ pub fn weights_by_history(steps: [Step]) -> Map<(u32, List<u32>?), Int> {
   }
 
   weights
+}
+
+// Returns a reduced trace's steps in the order of time, with each weight on the step that may miss.
+pub fn forward_steps(reduced: Trace) -> List<Step> {
+  var steps = List<Step>(), owed = Map<Page, u32>()
+  for track in reduced.tracks {
+    for step in tracks.steps_of([track]).reversed() {
+      steps.push(Step { page: step.page, weight: owed.put(step.page, step.weight) else 0 })
+    }
+  }
+
+  steps
+}
+
+// Returns the `limit` worst conflicts, with the worst first.
+pub fn conflicts(steps: [Step], coloring: [Color], limit: Size) -> List<Conflict> {
+  var cached = Map<Color, Page>(), evicted_by = Map<Page, Page>(), totals = Map<(Page, Page), Int>()
+  for step in steps {
+    victim = cached.put(coloring[step.page], step.page) else continue
+    if victim == step.page { continue }
+    if step.weight > 0 {
+      other = evicted_by[step.page]
+      totals.get_or_insert((min(step.page, other), max(step.page, other)), 0) += step.weight
+    }
+
+    evicted_by[victim] = step.page
+  }
+
+  all = totals.map((pair, misses) => Conflict { low: pair.0, high: pair.1, misses })
+  copy all.sorted_by(conflict => (-conflict.misses, conflict.low)).first_items(limit)
 }

@@ -16,9 +16,7 @@ pub type Planner {
 }
 
 pub fn Planner.new(trace: Trace, room: [Int]) -> Planner {
-  var weights = List.filled(trace.page_count(), 0)
-  for step in trace.steps { weights[step.page] += step.weight }
-
+  weights = trace.page_weights
   order = List<Size>.filled_by(weights.size, page => page).sorted_by(page => -weights[page])
   var ranks = List<Size>.filled(order.size, 0)
   for rank, page in order { ranks[page] = rank }

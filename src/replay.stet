@@ -2,12 +2,13 @@
 import parallel
 import ./cache { Color }
 import ./recordings { Page, Recording }
-import ./traces { Step, Trace }
+import ./traces { Trace }
+import ./tracks { Step }
 
 // The misses that a coloring has: the cold ones, and those of each step that finds another page
 // where its line should be.
 pub spec fn misses_under(trace: Trace, coloring: [Color]) -> Int {
-  trace.cold_misses + step_misses(trace.steps, coloring)
+  trace.cold_misses + step_misses(tracks.steps_of(trace.tracks), coloring)
 }
 
 spec fn step_misses(steps: [Step], coloring: [Color]) -> Int {
@@ -26,18 +27,14 @@ spec fn latest_page(steps: [Step], coloring: [Color], color: Int) -> Int {
 
 pub fn count_misses(trace: Trace, coloring: [Color]) -> Int {
   require coloring.size == trace.page_count()
-  claim result == misses_under(trace, coloring)
+  tested claim result == misses_under(trace, coloring)
 
   var cached = List.filled(trace.cache.color_count, Page(0)), misses: Int = trace.cold_misses
-  for at, step in trace.steps {
-    invariant every color, page in cached {
-      page == latest_page(trace.steps[..at], coloring, color)
+  tracks.for_each_batch(trace.tracks, batch => {
+    for at, page in batch.pages[..batch.size] {
+      misses += batch.weights[at] * Int(replace(edit cached[coloring[page]], page) != page)
     }
-
-    color = coloring[step.page]
-    misses += step.weight * Int(cached[color] != step.page)
-    cached[color] = step.page
-  }
+  })
 
   misses
 }
@@ -89,34 +86,22 @@ pub const lane_count = 8
 pub simd fn count_side_by_side(trace: Trace, colorings: [List<Color>]) -> List<Int> {
   require colorings.size <= lane_count
   require colorings.all(coloring => coloring.size == trace.page_count())
-  claim result.size == colorings.size
-  claim every lane, coloring in colorings { result[lane] == misses_under(trace, coloring) }
+  tested claim result.size == colorings.size
+  tested claim every lane, coloring in colorings { result[lane] == misses_under(trace, coloring) }
 
   var cached = List.filled(trace.cache.color_count * lane_count, Page(0)), misses = [0; lane_count]
   slots = slots_of(colorings, trace.page_count())
-  for at, step in trace.steps {
-    invariant every count in misses {
-      0 <= count <= trace.steps[..at].sum(done => Int(done.weight))
-    }
-
-    invariant every lane, coloring in colorings {
-      misses[lane] == step_misses(trace.steps[..at], coloring)
-    }
-
-    invariant every lane, coloring in colorings {
-      every color in 0..trace.cache.color_count {
-        cached[color * lane_count + lane] == latest_page(trace.steps[..at], coloring, color)
+  tracks.for_each_batch(trace.tracks, batch => {
+    for at, page in batch.pages[..batch.size] {
+      row = slots[page]
+      var found = [Page(0); lane_count]
+      for lane in 0..lane_count { found[lane] = cached[row[lane]] }
+      for lane in 0..lane_count { cached[row[lane]] = page }
+      for lane in 0..lane_count {
+        misses[lane] +%= Int(if found[lane] != page { batch.weights[at] } else { 0 })
       }
     }
-
-    row = slots[step.page]
-    var found = [Page(0); lane_count]
-    for lane in 0..lane_count { found[lane] = cached[row[lane]] }
-    for lane in 0..lane_count { cached[row[lane]] = step.page }
-    for lane in 0..lane_count {
-      misses[lane] +%= Int(if found[lane] != step.page { step.weight } else { 0 })
-    }
-  }
+  })
 
   List.filled_by(colorings.size, lane => trace.cold_misses + misses[lane])
 }

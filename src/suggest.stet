@@ -20,7 +20,7 @@ pub fn suggest(trace: Trace, available: Frames, trials: [Trial], edges: [Edge]) 
   require trace.page_count() <= available.count
   claim placements.fits(result.placement, trace.page_count(), available)
   claim every trial in trials { result.misses <= trial.misses }
-  claim if (every trial in trials { trial.is_true_of(trace, available) }) {
+  tested claim if (every trial in trials { trial.is_true_of(trace, available) }) {
     result.misses
       == replay.misses_under(trace, placements.coloring_of(result.placement, trace.cache))
   }

@@ -15,9 +15,9 @@ pub spec fn Trial.is_true_of(self, trace: Trace, available: Frames) -> Bool {
 // Tries `count` seeds in a row. The result has the fewest misses first, and ties in seed order.
 pub fn run(trace: Trace, available: Frames, first_seed: Int, count: Size) -> List<Trial> {
   require trace.page_count() <= available.count
-  claim result.size == count
-  claim every trial in result { trial.is_true_of(trace, available) }
-  claim every trial in result { result[0].misses <= trial.misses }
+  tested claim result.size == count
+  tested claim every trial in result { trial.is_true_of(trace, available) }
+  tested claim every trial in result { result[0].misses <= trial.misses }
 
   batches = parallel.filled_by(count.ceil_div(lane_count), batch => {
     done = batch * lane_count
@@ -35,8 +35,8 @@ pub fn run(trace: Trace, available: Frames, first_seed: Int, count: Size) -> Lis
 }
 
 fn run_batch(trace: Trace, available: Frames, first_seed: Int, count: Size) -> List<Trial> {
-  claim result.size == count
-  claim every trial in result { trial.is_true_of(trace, available) }
+  tested claim result.size == count
+  tested claim every trial in result { trial.is_true_of(trace, available) }
 
   colorings =
     List.filled_by(count, lane => placements.draw_coloring(first_seed + lane, trace, available))

@@ -1,76 +1,171 @@
 // Reduces a trace to the accesses that a placement can affect, so that each replay is short.
 //
 // Each column (see pieces.stet) can be replayed by itself. The first access to a line always
-// misses, and is counted once, here. Loops are folded, and columns that are alike are only kept
-// once.
+// misses, and is counted once, here. Loops are folded, and banks that are alike are only kept once.
+//
+// The steps are then turned around, to run from the column's end to its start. A line is evicted
+// between two accesses whichever way that's read, so the misses are the same. But read backward,
+// the page that a miss finds in the cache is the one that was first to evict it, and is to blame.
 import parallel
 import ./cache { Cache }
 import ./loops
 import ./recordings { Page, Recording }
-
-// An access to a page's line in some column, which costs `weight` misses if the line isn't cached.
-pub data Step { page: Page, weight: u32 }
+import ./tracks { Step, Track }
 
 pub type Trace {
   pub readonly cache: Cache,
   pub readonly addresses: List<u64>,  // Each page's virtual address, in rising order.
   pub readonly cold_misses: Size,
 
-  // The columns, one after another. A page's first step in a column has no weight, so it doesn't
-  // matter what the column before left in the cache, and a replay needn't know where one ends.
-  pub readonly steps: List<Step>,
-  pub readonly total_weight: Size,
+  // A track has a bank's columns, from the last to the first. A page's first step in a track has no
+  // weight, so it doesn't matter what the cache held before.
+  pub readonly tracks: List<Track>,
+  pub readonly page_weights: List<Int>,  // The weight of all of each page's steps.
 }
-  // So a replay can add up weights without checking for overflow.
-  claim @total_weight == @steps.sum(step => Int(step.weight))
+  tested claim every track in @tracks { starts_cold(tracks.steps_of([track]), @page_count()) }
+  tested claim @page_weights == weights_by_page(tracks.steps_of(@tracks), @page_count())
+
+// The steps have only the trace's pages, and each page's first has no weight.
+spec fn starts_cold(steps: [Step], page_count: Size) -> Bool {
+  var seen = List.filled(page_count, false)
+  for step in steps {
+    if step.page >= page_count or (step.weight > 0 and not seen[step.page]) { return false }
+    seen[step.page] = true
+  }
+
+  true
+}
+
+spec fn weights_by_page(steps: [Step], page_count: Size) -> List<Int> {
+  var weights = List.filled(page_count, 0)
+  for step in steps { weights[step.page] += step.weight }
+  weights
+}
 
 pub fn Trace.page_count(self) -> Size { @addresses.size }
 
 pub fn Trace.of(take recording: Recording) -> Trace {
-  var copies = Map<List<Page>, Int>()
-  for bank in parallel.filled_by(recording.bank_count(), bank => columns_in(recording, bank)) {
-    for column in bank { copies.get_or_insert(column, 0) += 1 }
-  }
+  bank_count = recording.bank_count()
+  parts = parallel.filled_by(bank_count.ceil_div(banks_per_part), part => {
+    var reducer = Reducer.new(recording.page_count())
+    for bank in part * banks_per_part..min((part + 1) * banks_per_part, bank_count) {
+      recording.visit_bank(bank, (column, pages) => reducer.add(column, pages))
+      reducer.end_bank()
+    }
 
-  var steps = List<Step>(), cold_misses = 0
-  for reduced in parallel.map(
-    copies.entry_list(),
-    each_column => reduce(each_column.key, u32(each_column.value)),
-  ) {
-    steps.extend(reduced.steps)
-    cold_misses += reduced.cold_misses
+    take reducer.reduced
+  })
+
+  var whole = Reduced.new(recording.page_count())
+  for part in take parts {
+    whole.cold_misses += part.cold_misses
+    for page, weight in part.page_weights { whole.page_weights[page] += weight }
+    whole.tracks.append(take part.tracks)
   }
 
   Trace {
     cache: recording.cache,
     addresses: recording.addresses,
-    cold_misses,
-    total_weight: steps.sum(step => Int(step.weight)),
-    steps,
+    cold_misses: whole.cold_misses,
+    tracks: tracks.merge(take whole.tracks),
+    page_weights: take whole.page_weights,
   }
 }
 
-// Returns the pages that each of a bank's columns visits, without repeats in a row.
-fn columns_in(recording: Recording, bank: Size) -> List<List<Page>> {
-  var columns = List<List<Page>>()
-  recording.visit_bank(bank, (number, pages) => {
-    if columns.size < number { columns.grow_to(number, []) }
-    edit column = columns[number - 1]
-    for page in pages {
-      if column.last() != page { column.push(page) }
+// Some banks share one reducer, which saves setting up its tables for each.
+const banks_per_part = 2
+
+data Reduced { tracks: List<Track> = [], cold_misses: Size = 0, page_weights: List<Int> }
+
+fn Reduced.new(page_count: Size) -> Reduced { Reduced { page_weights: List.filled(page_count, 0) } }
+
+const rally_table_size = 1 << 13
+
+type Reducer {
+  reduced: Reduced,
+
+  // The bank so far, in the order of time.
+  steps: List<Step> = [],
+  column: u32 = 0,
+  column_start: Size = 0,
+  latest_columns: List<u32>,  // The last of the bank's columns that each page was in.
+
+  // A *rally* is two pages that take turns, as in A B A B. For each, this has a guess at where in
+  // `steps` its second turn was kept.
+  rallies: List<Size> = List.filled(rally_table_size, 0),
+}
+
+fn Reducer.new(page_count: Size) -> Reducer {
+  Reducer { reduced: Reduced.new(page_count), latest_columns: List.filled(page_count, 0) }
+}
+
+fn Reducer.add(edit self, column: u32, pages: [Page]) {
+  if column != @column {
+    @end_column()
+    @column = column
+  }
+
+  // These are the pages of the column's last three steps, or -1 where it has none.
+  var third = @recent_page(3), second = @recent_page(2), last = @recent_page(1)
+  for page in pages {
+    if page == last { continue }
+    if (page == second) & (last == third) and @fold_rally(page) {
+      (third, second, last) = (@recent_page(3), last, page)
+      continue
     }
-  })
 
-  columns
+    is_cold = replace(edit @latest_columns[page], column) != column
+    @reduced.cold_misses += Int(is_cold)
+    @steps.push(Step { page, weight: u32(not is_cold) })
+    (third, second, last) = (second, last, page)
+  }
 }
 
-data Reduced { steps: List<Step>, cold_misses: Size }
+inline fn Reducer.recent_page(self, back: Int) -> Int {
+  if @steps.size - back < @column_start { -1 } else { @steps[@steps.size - back].page }
+}
 
-fn reduce(column: [Page], copies: u32) -> Reduced {
-  var seen = Set<Page>(), steps = List<Step>()
-  for page in column {
-    steps.push(Step { page, weight: if seen.add(page) { 0 } else { copies } })
+// The last step and this page are a rally's second turn. If the column has had the same one before,
+// that one gets their weight. Rallies are a third of a real trace, and mostly too short for `fold`.
+inline fn Reducer.fold_rally(edit self, page: Page) -> Bool {
+  at = @steps.size - 1
+  last = @steps[at]
+  edit earlier = @rallies[(Int(last.page) * 181 + page) & (rally_table_size - 1)]
+  if @column_start + 2 <= earlier and earlier + 2 <= at {
+    edit turns = @steps[earlier - 2..earlier + 2]
+    if (turns[0].page, turns[1].page, turns[2].page, turns[3].page)
+        == (last.page, page, last.page, page) {
+      turns[2].weight += last.weight
+      turns[3].weight += 1
+      @steps.truncate(at)
+      return true
+    }
   }
 
-  Reduced { steps: loops.fold(steps), cold_misses: seen.size * copies }
+  earlier = at
+  false
+}
+
+fn Reducer.end_column(edit self) {
+  folded_size = loops.fold(edit @steps[@column_start..])
+  @steps.truncate(@column_start + folded_size)
+  @column_start = @steps.size
+}
+
+fn Reducer.end_bank(edit self) {
+  @end_column()
+
+  // Each weight moves to the other end of the stretch that it's about.
+  @steps.reverse()
+  var moving = List.filled(@latest_columns.size, u32(0))
+  for edit step in @steps {
+    @reduced.page_weights[step.page] += step.weight
+    swap(edit step.weight, edit moving[step.page])
+  }
+
+  @reduced.tracks.push(Track.of(@steps))
+  @steps.clear()
+  @latest_columns.fill(0)
+  @column = 0
+  @column_start = 0
 }

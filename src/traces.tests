@@ -1,6 +1,9 @@
-import ./model { Shape, access_of, record, recording_of }
+import random
+import ./model { Shape, access_of, record, recording_of, visits }
 import ./pieces
+import ./plain { forward_steps, weights_by_history }
 import ./syntax { Access }
+import ./tracks { steps_of }
 
 const shape = Shape { cache_bytes: 8192, page_bytes: 4096, line_bytes: 64 }
 
@@ -13,7 +16,7 @@ test "pages are listed by address, and each line that's touched is one cold miss
 
 test "an access that has to hit takes no step" {
   trace = record(shape, [access_of(0), access_of(0x1040), access_of(8), access_of(0x1048)])
-  expect trace.steps.size == 2
+  expect steps_of(trace.tracks).size == 2
 }
 
 test "the last byte of the address space has a page" {
@@ -31,12 +34,33 @@ test "recording stops at the first page that's one too many" {
 test "a sweep through whole pages costs no more steps than one of its columns" {
   sweep = List.filled_by(10 * 64, line => access_of(64 * line))
   trace = record(shape, sweep.repeat(30))
-  expect trace.cold_misses == 640 and trace.steps.size <= 40
-  expect trace.steps.sum(step => Int(step.weight)) == 29 * 640
+  expect trace.cold_misses == 640 and steps_of(trace.tracks).size <= 40
+  expect steps_of(trace.tracks).sum(step => Int(step.weight)) == 29 * 640
 }
 
 test "a piece can have more lines of cache than one segment has codes for" {
   sweep = access_of(0, 70_000)
   trace = record(Shape { cache_bytes: 1, page_bytes: 1, line_bytes: 1 }, [sweep, access_of(5)])
-  expect trace.cold_misses == 70_000 and trace.steps.last() == Step { page: 5, weight: 1 }
+  expect trace.cold_misses == 70_000
+  expect steps_of(trace.tracks).filter(step => step.weight > 0) == [Step { page: 5, weight: 1 }]
+}
+
+test "a rally that comes up again and again takes no more steps than its first turn" {
+  pages = List.filled_by(100, n => n + 2).flat_map(page => [0, 1].repeat(page % 3 + 2) + [page])
+  expect steps_of(visits(1, pages).tracks).size <= 3 * 100 + 3
+}
+
+test "folding rallies keeps the weight of every history" (seed: u32) {
+  var rng = random.new(seed), pages = List<Int>()
+  for _ in 0..rng.below(30) {
+    pages.extend([rng.below(4), rng.below(4)].repeat(4)[..rng.below(9)])
+  }
+
+  reduced = visits(1, pages)
+  text = pages.map(page => "{(4096 * page).hex(1)}\n").join("")
+  expected = plain.read_trace(text, reduced.cache, 4).steps
+  expect weights_by_history(forward_steps(reduced)) == weights_by_history(expected)
+  for page, weight in reduced.page_weights {
+    expect weight == expected.sum(step => if step.page == page { Int(step.weight) } else { 0 })
+  }
 }

@@ -1,0 +1,112 @@
+// Keeps steps in about three bytes each, and hands them out in batches.
+import ./recordings { Page }
+
+pub const batch_size = 2048
+
+// An access to a page's line in some column, which costs `weight` misses if the line isn't cached.
+pub data Step { page: Page, weight: u32 }
+
+pub type Track {
+  pub readonly lows: List<u16>,  // The low half of each step's page.
+  highs: List<u16>,              // The high halves, or nothing if they're all 0.
+  weights: List<u8>,             // A weight that's too large for a byte is in `heavy` instead.
+  heavy: List<Heavy>,
+  copies: u32 = 1,  // The track stands for this many that are alike.
+} where weights.size == lows.size and (highs.is_empty() or highs.size == lows.size)
+
+data Heavy { at: Size, weight: u32 }
+
+pub simd fn Track.of(steps: [Step]) -> Track {
+  var all_pages = u32(0), all_weights = u32(0), heavy = List<Heavy>()
+  for step in steps {
+    all_pages |= step.page
+    all_weights |= step.weight
+  }
+
+  if all_weights > 255 {
+    for at, step in steps {
+      if step.weight > 255 { heavy.push(Heavy { at, weight: step.weight }) }
+    }
+  }
+
+  Track {
+    lows: steps.map(step => u16.wrap(step.page)),
+    highs: if all_pages >> 16 == 0 { [] } else { steps.map(step => u16(step.page >> 16)) },
+    weights: steps.map(step => u8.wrap(step.weight)),
+    heavy,
+  }
+}
+
+pub fn Track.size(self) -> Size { @lows.size }
+
+// Keeps only the first of tracks that are alike, and has it stand for the rest.
+pub fn merge(take tracks: List<Track>) -> List<Track> {
+  var merged = List<Track>()
+  for track in take tracks {
+    if edit merged.first_where(earlier => earlier.is_like(track)) is some(twin) {
+      twin.copies += track.copies
+    } else if track.size() > 0 {
+      merged.push(track)
+    }
+  }
+
+  merged
+}
+
+fn Track.is_like(self, other: Track) -> Bool {
+  @lows == other.lows
+    and @highs == other.highs
+    and @weights == other.weights
+    and @heavy == other.heavy
+}
+
+// Some consecutive steps of a track.
+pub type Batch {
+  pub readonly size: Int where 0 <= it <= batch_size = 0,
+  pub readonly pages: [Page; batch_size] = [0; batch_size],
+  pub readonly weights: [u32; batch_size] = [0; batch_size],
+}
+
+pub fn Batch.new() -> Batch { Batch {} }
+
+// Loads as many steps as fit, from `start` on.
+pub simd fn Batch.load(edit self, track: Track, start: Size) {
+  size = min(batch_size, track.size() - start)
+  @size = size
+  for at, low in track.lows[start..start + size] { @pages[at] = low }
+  if not track.highs.is_empty() {
+    for at, high in track.highs[start..start + size] { @pages[at] |= u32(high) << 16 }
+  }
+
+  for at, weight in track.weights[start..start + size] { @weights[at] = weight }
+  for step in track.heavy[track.heavy.partition_point(step => step.at < start)..] {
+    if step.at >= start + size { break }
+    @weights[step.at - start] = step.weight
+  }
+
+  if track.copies > 1 {
+    for edit weight in @weights[..size] { weight *= track.copies }
+  }
+}
+
+pub inline fn for_each_batch(tracks: [Track], visit: fn(Batch)) {
+  var batch = Batch.new()
+  for track in tracks {
+    for start in 0..track.size() by batch_size {
+      batch.load(track, start)
+      visit(batch)
+    }
+  }
+}
+
+// Unpacks the steps, which only claims and tests have a use for.
+pub fn steps_of(tracks: [Track]) -> List<Step> {
+  var steps = List<Step>()
+  for_each_batch(tracks, batch => {
+    for at in 0..batch.size {
+      steps.push(Step { page: batch.pages[at], weight: batch.weights[at] })
+    }
+  })
+
+  steps
+}

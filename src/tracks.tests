@@ -1,0 +1,11 @@
+test "a track gives back its steps" (steps: List<Step>, repeats: u8) {
+  many = steps.first_items(20).repeat(repeats)
+  expect steps_of([Track.of(many)]) == many
+}
+
+test "tracks that are alike are kept once, with the weight of all" {
+  first = Track.of([Step { page: 1, weight: 0 }, Step { page: 1 << 16, weight: 300 }])
+  second = Track.of([Step { page: 1, weight: 0 }, Step { page: 1 << 16, weight: 300 + 256 }])
+  merged = merge([first, Track.of([]), second, first])
+  expect merged.size == 2 and steps_of(merged).map(step => step.weight) == [0, 600, 0, 556]
+}
