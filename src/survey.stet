@@ -3,6 +3,7 @@ import parallel
 import ./frames { Frames }
 import ./placements
 import ./replay { lane_count }
+import ./sweep { Sweep }
 import ./traces { Trace }
 
 // A random placement, and how it did.
@@ -19,27 +20,41 @@ pub fn run(trace: Trace, available: Frames, first_seed: Int, count: Size) -> Lis
   tested claim every trial in result { trial.is_true_of(trace, available) }
   tested claim every trial in result { result[0].misses <= trial.misses }
 
-  batches = parallel.filled_by(count.ceil_div(lane_count), batch => {
-    done = batch * lane_count
-    run_batch(trace, available, first_seed + done, min(lane_count, count - done))
-  })
-
-  var trials = List<Trial>()
-  for at, batch in batches {
-    invariant trials.size == min(at * lane_count, count)
-
-    trials.extend(batch)
+  misses = if cheaper_sweep(trace, available, first_seed, count) is some(plan) {
+    plan.count_misses(trace, available, first_seed, count)
+  } else {
+    count_in_lanes(trace, available, first_seed, count)
   }
 
-  trials.sorted_by(trial => trial.misses)
+  var trials = List.filled_by(count, at => Trial { seed: first_seed + at, misses: misses[at] })
+  trials.sort_by_int(trial => trial.misses)
+  trials
 }
 
-fn run_batch(trace: Trace, available: Frames, first_seed: Int, count: Size) -> List<Trial> {
-  tested claim result.size == count
-  tested claim every trial in result { trial.is_true_of(trace, available) }
+// About how many instructions a lane takes for a step.
+const lane_cost = 8.0
 
-  colorings =
-    List.filled_by(count, lane => placements.draw_coloring(first_seed + lane, trace, available))
-  misses = replay.count_side_by_side(trace, colorings)
-  List.filled_by(count, lane => Trial { seed: first_seed + lane, misses: misses[lane] })
+// Sheets take a while to make, and lose if each color has very many pages.
+fn cheaper_sweep(trace: Trace, available: Frames, first_seed: Int, count: Size) -> Sweep? {
+  plan = try Sweep.plan(trace)
+  var class_sizes = List.filled(trace.slot_count(), 0)
+  slots = trace.slots_of(placements.draw_coloring(first_seed, trace, available))
+  for slot in slots { class_sizes[slot] += 1 }
+
+  class_size = F64(slots.sum(slot => class_sizes[slot])) / F64(max(slots.size, 1))
+  in_lanes = lane_cost * F64(count) * F64(trace.tracks.sum(track => track.size()))
+  if plan.cost(count, class_size) < in_lanes { plan } else { none }
+}
+
+fn count_in_lanes(trace: Trace, available: Frames, first_seed: Int, count: Size) -> List<Int> {
+  parallel
+    .filled_by(count.ceil_div(lane_count), batch => {
+      done = batch * lane_count
+      colorings = List.filled_by(min(lane_count, count - done), lane => {
+        placements.draw_coloring(first_seed + done + lane, trace, available)
+      })
+
+      replay.count_side_by_side(trace, colorings)
+    })
+    .flatten()
 }

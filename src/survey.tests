@@ -1,3 +1,4 @@
+import random
 import ./frames { Run }
 import ./model { Workload, by_address }
 
@@ -18,4 +19,16 @@ test "every seed is tried once, and has the model's misses" (
 
   expect run(trace, available, first, count)
     == expected.sorted_by(trial => (trial.misses, trial.seed))
+}
+
+test "sheets are used when there are enough steps and seeds to pay for them" {
+  set_time_limit(120s)
+  var rng = random.new(1)
+  trace = model.visits(8, List.filled_by(3000, _ => rng.below(10)))
+  available = Frames.of([Run { first: 0, last: 99 }])
+  expect cheaper_sweep(trace, available, 1, 4) is none
+  expect cheaper_sweep(trace, available, 1, 40) is not none
+
+  expected = count_in_lanes(trace, available, 1, 40)
+  expect run(trace, available, 1, 40).all(trial => trial.misses == expected[trial.seed - 1])
 }

@@ -7,7 +7,7 @@
 // between two accesses whichever way that's read, so the misses are the same. But read backward,
 // the page that a miss finds in the cache is the one that was first to evict it, and is to blame.
 import parallel
-import ./cache { Cache }
+import ./cache { Cache, Color }
 import ./loops
 import ./recordings { Page, Recording }
 import ./tracks { Step, Track }
@@ -43,6 +43,18 @@ spec fn weights_by_page(steps: [Step], page_count: Size) -> List<Int> {
 }
 
 pub fn Trace.page_count(self) -> Size { @addresses.size }
+
+// A cache can have far more colors than the trace has pages, so tables go by *slots*, of which
+// there are no more than either.
+pub fn Trace.slot_count(self) -> Size { min(@cache.color_count, @page_count()) }
+
+// Renumbers a coloring's colors as slots.
+pub fn Trace.slots_of(self, take coloring: List<Color>) -> List<Color> {
+  if @cache.color_count <= @page_count() { return coloring }
+
+  var slots = Map<Color, Color>()
+  coloring.map(color => slots.get_or_insert(color, Color(slots.size)))
+}
 
 pub fn Trace.of(take recording: Recording) -> Trace {
   bank_count = recording.bank_count()

@@ -2,6 +2,7 @@
 import ./recordings { Page }
 
 pub const batch_size = 2048
+const heavy_mark = 255
 
 // An access to a page's line in some column, which costs `weight` misses if the line isn't cached.
 pub data Step { page: Page, weight: u32 }
@@ -9,7 +10,7 @@ pub data Step { page: Page, weight: u32 }
 pub type Track {
   pub readonly lows: List<u16>,  // The low half of each step's page.
   highs: List<u16>,              // The high halves, or nothing if they're all 0.
-  weights: List<u8>,             // A weight that's too large for a byte is in `heavy` instead.
+  weights: List<u8>,             // Where this has `heavy_mark`, the weight is in `heavy`.
   heavy: List<Heavy>,
   copies: u32 = 1,  // The track stands for this many that are alike.
 } where weights.size == lows.size and (highs.is_empty() or highs.size == lows.size)
@@ -23,21 +24,28 @@ pub simd fn Track.of(steps: [Step]) -> Track {
     all_weights |= step.weight
   }
 
-  if all_weights > 255 {
+  if all_weights >= heavy_mark {
     for at, step in steps {
-      if step.weight > 255 { heavy.push(Heavy { at, weight: step.weight }) }
+      if step.weight >= heavy_mark { heavy.push(Heavy { at, weight: step.weight }) }
     }
   }
 
   Track {
     lows: steps.map(step => u16.wrap(step.page)),
     highs: if all_pages >> 16 == 0 { [] } else { steps.map(step => u16(step.page >> 16)) },
-    weights: steps.map(step => u8.wrap(step.weight)),
+    weights: steps.map(step => u8(min(step.weight, heavy_mark))),
     heavy,
   }
 }
 
 pub fn Track.size(self) -> Size { @lows.size }
+
+pub fn Track.has_weight(self, at: Size) -> Bool { @weights[at] > 0 }
+
+pub inline fn Track.weight_at(self, at: Size) -> u32 {
+  if @weights[at] < heavy_mark { return u32(@weights[at]) * @copies }
+  @heavy[@heavy.partition_point(step => step.at < at)].weight * @copies
+}
 
 // Keeps only the first of tracks that are alike, and has it stand for the rest.
 pub fn merge(take tracks: List<Track>) -> List<Track> {

@@ -1,0 +1,159 @@
+// Counts the misses of a long run of seeds by sheets, a group of pages at a time.
+import parallel
+import ./classes { Tile, tile_size }
+import ./frames { Frames }
+import ./placements
+import ./recordings { Page }
+import ./sheets
+import ./traces { Trace }
+import ./windows { Census, Found, Window }
+
+// These trade memory for time. Each group of pages takes a pass over the trace, and each run of
+// seeds takes a pass over the groups.
+pub data Limits { group_bytes: Size = 24 << 20, pages_drawn: Size = 1 << 25 }
+
+pub type Sweep {
+  limits: Limits,
+  by_track: List<List<Census>>,
+  by_page: List<Census>,
+  group_bounds: List<Size>,  // Where each group of pages starts, and where the last one ends.
+}
+
+// Returns none if the trace is too large for sheets.
+pub fn Sweep.plan(trace: Trace, limits: Limits = Limits {}) -> Sweep? {
+  if not windows.can_find(trace) { return none }
+
+  by_track = windows.take_census(trace)
+  by_page = List.filled_by(trace.page_count(), page => Census {
+    short_count: by_track.sum(census => census[page].short_count),
+    long_count: by_track.sum(census => census[page].long_count),
+  })
+
+  var group_bounds: List<Size> = [0], bytes = 0
+  for page, census in by_page {
+    own = census.bytes(by_page.size)
+    if bytes > 0 and bytes + own > limits.group_bytes {
+      group_bounds.push(page)
+      bytes = 0
+    }
+
+    bytes += own
+  }
+
+  group_bounds.push(by_page.size)
+  Sweep { limits, by_track, by_page, group_bounds }
+}
+
+fn Sweep.seeds_per_run(self) -> Size {
+  (@limits.pages_drawn / max(@by_page.size, 1) + 1).round_up(tile_size)
+}
+
+// Estimates the instructions that so many seeds take, if a page has `class_size` pages of its
+// color.
+pub fn Sweep.cost(self, seed_count: Size, class_size: F64) -> F64 {
+  pages = F64(@by_page.size)
+  all = F64(@by_page.sum(census => census.count()))
+  long = F64(@by_page.sum(census => census.long_count))
+  vectors = F64(@by_page.sum(census => census.count().ceil_div(windows.vector_bits)))
+  sheet_count = F64(@by_page.sum(census => census.count().ceil_div(sheets.max_windows)))
+  for_run = all * (100.0 + 6.0 * F64(@group_bounds.size)) + pages * (long / 4.0 + 20.0 * vectors)
+  for_seed = 30.0 * pages + (class_size + 2.0) * 4.0 * (vectors + sheet_count) + 100.0 * sheet_count
+  for_run * F64(seed_count.ceil_div(@seeds_per_run())) + for_seed * F64(seed_count)
+}
+
+// Returns the misses of `count` seeds in a row.
+pub fn Sweep.count_misses(
+  self,
+  trace: Trace,
+  available: Frames,
+  first_seed: Int,
+  count: Size,
+) -> List<Int> {
+  var misses = List<Int>.filled(count, trace.cold_misses)
+  for done in 0..count by @seeds_per_run() {
+    edit run = misses[done..min(done + @seeds_per_run(), count)]
+    tiles = draw_tiles(trace, available, first_seed + done, run.size)
+    for group in 1..@group_bounds.size {
+      @count_group(trace, @group_bounds[group - 1], @group_bounds[group], tiles, edit run)
+    }
+  }
+
+  misses
+}
+
+// The last tile is filled up with the last seed.
+fn draw_tiles(trace: Trace, available: Frames, first_seed: Int, count: Size) -> List<Tile> {
+  parallel.filled_by(count.ceil_div(tile_size), tile => {
+    Tile.of(trace.page_count(), trace.slot_count(), lane => {
+      seed = first_seed + min(tile * tile_size + lane, count - 1)
+      trace.slots_of(placements.draw_coloring(seed, trace, available))
+    })
+  })
+}
+
+fn Sweep.count_group(
+  self,
+  trace: Trace,
+  first: Size,
+  end: Size,
+  tiles: [Tile],
+  edit misses: [Int],
+) {
+  found = parallel.filled_by(trace.tracks.size, track => {
+    windows.find(trace, track, u16(first), @by_track[track][first..end])
+  })
+
+  by_page = parallel.filled_by(end - first, member => gather(found, member))
+  var jobs = List<Job>()
+  for member, own in by_page {
+    for start in 0..own.size by sheets.max_windows {
+      jobs.push(Job { member, start, end: min(start + sheets.max_windows, own.size) })
+    }
+  }
+
+  // The largest go first, so that the cores finish together.
+  jobs.sort_by_int(job => job.start - job.end)
+  sums = parallel.fold(
+    jobs.size,
+    max_parts,
+    List.filled(tiles.size * tile_size, 0),
+    (edit sums, at) => {
+      job = jobs[at]
+      own = by_page[job.member][job.start..job.end]
+      add_to(edit sums, sheets.count_misses(trace, Page(first + job.member), own, found, tiles))
+    },
+    (edit sums, take part) => add_to(edit sums, part),
+  )
+
+  add_to(edit misses, sums[..misses.size])
+}
+
+const max_parts = 64
+
+// Some of a page's windows, which make one sheet.
+data Job { member: Size, start: Size, end: Size }
+
+// Returns a page's windows: the heavy ones with the heaviest first, then the short and the long.
+fn gather(found: [Found], member: Size) -> List<Window> {
+  var heavy = List<Window>(), short = List<Window>(), long = List<Window>()
+  for in_track in found {
+    for window in in_track.windows_of(member) {
+      if window.weight > 1 {
+        heavy.push(window)
+      } else if window.is_long() {
+        long.push(window)
+      } else {
+        short.push(window)
+      }
+    }
+  }
+
+  heavy.sort_by_int(window => -window.weight.bit_width())
+  heavy + short + long
+}
+
+fn add_to(edit sums: [Int], more: [Int]) {
+  require sums.size == more.size
+
+  for at, count in more { sums[at] += count }
+}

@@ -1,0 +1,54 @@
+import random
+import ./frames { Run }
+import ./model { Workload, visits }
+import ./replay
+
+fn expect_lone_counts(trace: Trace, available: Frames, limits: Limits, count: Size) {
+  plan = Sweep.plan(trace, limits) else panic("the trace is small")
+  expected = List.filled_by(count, at => {
+    replay.count_misses(trace, placements.draw_coloring(7 + at, trace, available))
+  })
+
+  expect plan.count_misses(trace, available, 7, count) == expected
+}
+
+const plenty = Frames.of([Run { first: 0, last: 9999 }])
+
+type Count = Int where 1 <= it <= 70
+
+test "sheets count what lone replays do" (workload: Workload, count: Count, bytes: u8) {
+  limits = Limits { group_bytes: Int(bytes), pages_drawn: 100 }
+  expect_lone_counts(workload.trace(), plenty, limits, count)
+}
+
+// A few pages are busy, and have short windows and rallies. The rest have long windows.
+fn mixed_pages(seed: Int, page_count: Int, size: Int) -> List<Int> {
+  var rng = random.new(seed), pages = List<Int>()
+  while pages.size < size {
+    pages.push(rng.below(if rng.chance(0.6) { 3 } else { page_count }))
+    if rng.chance(0.01) { pages.extend(pages.last_items(2).repeat(rng.below(400))) }
+  }
+
+  pages
+}
+
+test "so they do for long, short and heavy windows, in several groups" {
+  set_time_limit(120s)
+  trace = visits(each(3, 64, 1024), mixed_pages(1, each(70, 600), 9000))
+  expect_lone_counts(trace, plenty, Limits { group_bytes: 30_000 }, 5)
+}
+
+test "so they do for sheets of every width" {
+  set_time_limit(120s)
+  var rng = random.new(2)
+  pages =
+    List.filled_by(500 * each(1..=10), _ => [0, rng.between(1, 40)]).flat_map(two => two.list())
+  expect_lone_counts(visits(16, pages), plenty, Limits {}, 5)
+}
+
+test "so they do when the clock runs out" {
+  set_time_limit(120s)
+  var rng = random.new(3)
+  pages = List.filled_by(80_000, _ => rng.below(if rng.chance(0.98) { 20 } else { 40 }))
+  expect_lone_counts(visits(32, pages), plenty, Limits {}, 2)
+}
