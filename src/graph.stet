@@ -8,15 +8,13 @@ import ./cache { Color }
 import ./frames { Frames }
 import ./placements
 import ./recordings { Page }
+import ./tally { Conflict, Seating }
 import ./traces { Trace }
 import ./tracks
 
 // A large, irregular trace has millions of slight conflicts in each placement. They'd take
 // gigabytes, and say little about how to color it.
 pub const usual_conflict_limit = 65_536
-
-// Two pages, and the misses that they cost each other under one coloring.
-pub data Conflict { low: Page, high: Page, misses: Int }
 
 // A pair's worst conflict, and the placement that it happened in.
 pub data Edge { conflict: Conflict, color: Color, seed: Int }
@@ -30,47 +28,44 @@ spec fn Edge.is_fair_under(self, coloring: [Color]) -> Bool {
   share_color(coloring, @conflict.low, @conflict.high) and coloring[@conflict.low] == @color
 }
 
-// Returns the `limit` worst conflicts, or all of them if there are no more, in no special order.
-// Ties go to the lower `low` page, and then to the pair that was first to cost a miss.
-pub fn conflicts(trace: Trace, coloring: [Color], limit: Size) -> List<Conflict> {
-  require coloring.size == trace.page_count()
-  tested claim every conflict in result { share_color(coloring, conflict.low, conflict.high) }
-
-  var found = List<Conflict>(), totals = List.filled(coloring.size, 0)
-  for low, own in charges(trace, coloring) {
-    for charge in own { totals[charge.high] += charge.misses }
-    for charge in own {
-      misses = replace(edit totals[charge.high], 0)
-      if misses > 0 {
-        found.push(Conflict { low: Page(low), high: charge.high, misses })
-      }
-    }
-  }
-
-  worst_conflicts(found, limit, trace, coloring)
-}
-
-// The conflicts have to be in the order of their `low` pages.
-fn worst_conflicts(
-  take all: List<Conflict>,
-  limit: Size,
+// Returns the `limit` worst conflicts, or all of them if there are no more, in the order of their
+// `low` pages. Ties go to the lower `low` page, and then to the pair that was first to cost a miss.
+// Up to `part_count` cores share the work.
+pub fn conflicts(
   trace: Trace,
   coloring: [Color],
+  limit: Size,
+  part_count: Size = 1,
 ) -> List<Conflict> {
-  if all.size <= limit { return all }
+  require coloring.size == trace.page_count(), part_count >= 1
+  tested claim every conflict in result { share_color(coloring, conflict.low, conflict.high) }
 
-  least = least_of_top(all, limit, conflict => conflict.misses)
-  var worst = all.filter(conflict => conflict.misses > least)
-  tied = all.filter(conflict => conflict.misses == least)
-  last_low = (tied.get(limit - worst.size) else return worst + tied).low
-  worst.extend(tied[..tied.partition_point(conflict => conflict.low < last_low)])
-
-  rivals = tied.filter(conflict => conflict.low == last_low).map(conflict => conflict.high)
-  for high in first_to_clash(last_low, rivals, limit - worst.size, trace, coloring) {
-    worst.push(Conflict { low: last_low, high, misses: least })
+  var found = if Seating.of(trace, coloring) is some(seating) {
+    seating.conflicts(trace, part_count)
+  } else {
+    conflicts_by_list(trace, coloring)
   }
 
-  worst
+  if found.size > limit { keep_worst(edit found, limit, trace, coloring) }
+  found
+}
+
+fn keep_worst(edit found: List<Conflict>, limit: Size, trace: Trace, coloring: [Color]) {
+  least = least_of_top(found, limit, conflict => conflict.misses)
+  found.retain(conflict => conflict.misses >= least)
+  tied = found.filter(conflict => conflict.misses == least)
+  room = limit - (found.size - tied.size)
+
+  // The limit falls among one page's ties.
+  last_low = (tied.get(room) else return).low
+  rivals = tied.filter(conflict => conflict.low == last_low).map(conflict => conflict.high)
+  count = room - tied.partition_point(conflict => conflict.low < last_low)
+  kept = first_to_clash(last_low, rivals, count, trace, coloring)
+  found.retain(conflict => {
+    conflict.misses > least
+      or conflict.low < last_low
+      or (conflict.low == last_low and kept.has(conflict.high))
+  })
 }
 
 // Returns a count that at least `top` of the items reach, and that no more than `top` exceed. It
@@ -105,9 +100,10 @@ fn first_to_clash(
   count: Size,
   trace: Trace,
   coloring: [Color],
-) -> List<Page> {
-  var waiting = Set.of(rivals), first = List<Page>(), batch = tracks.Batch.new()
-  var cached = List<Page?>.filled(trace.cache.color_count, none)
+) -> Set<Page> {
+  slots = trace.slots_of(coloring)
+  var waiting = Set.of(rivals), first = Set<Page>(), batch = tracks.Batch.new()
+  var cached = List<Page?>.filled(trace.slot_count(), none)
   var successors = List.filled(coloring.size, Page(0)), owed = List.filled(coloring.size, u32(0))
   for track in trace.tracks {
     for start in reverse 0..track.size() by tracks.batch_size {
@@ -115,20 +111,34 @@ fn first_to_clash(
       for at, page in reverse batch.pages[..batch.size] {
         if first.size == count { return first }
 
-        if replace(edit cached[coloring[page]], page) is some(previous) {
-          successors[previous] = page
-        }
+        if replace(edit cached[slots[page]], page) is some(previous) { successors[previous] = page }
 
         other = successors[page]
         weight = replace(edit owed[page], batch.weights[at])
         if min(page, other) == low and weight > 0 and waiting.swap_remove(max(page, other)) {
-          first.push(max(page, other))
+          _ = first.add(max(page, other))
         }
       }
     }
   }
 
   first
+}
+
+// Does without a table of the pairs, for when there are too many.
+fn conflicts_by_list(trace: Trace, coloring: [Color]) -> List<Conflict> {
+  var found = List<Conflict>(), totals = List.filled(coloring.size, 0)
+  for low, own in charges(trace, trace.slots_of(coloring)) {
+    for charge in own { totals[charge.high] += charge.misses }
+    for charge in own {
+      misses = replace(edit totals[charge.high], 0)
+      if misses > 0 {
+        found.push(Conflict { low: Page(low), high: charge.high, misses })
+      }
+    }
+  }
+
+  found
 }
 
 // One step's misses, which are listed under the lower page of the pair that they belong to. Adding
@@ -140,7 +150,7 @@ fn charges(trace: Trace, coloring: [Color]) -> List<List<Charge>> {
     every charge in own { share_color(coloring, low, charge.high) }
   }
 
-  var cached = List.filled(trace.cache.color_count, Page(0))
+  var cached = List.filled(trace.slot_count(), Page(0))
   var by_low = List.filled(coloring.size, List<Charge>())
   tracks.for_each_batch(trace.tracks, batch => {
     for at, page in batch.pages[..batch.size] {
@@ -155,37 +165,54 @@ fn charges(trace: Trace, coloring: [Color]) -> List<List<Charge>> {
 }
 
 // Returns an edge for each pair that's among the `limit` worst conflicts of any of these
-// placements, with the most misses first. If a pair's worst conflict is a tie, the earlier of the
-// seeds is kept.
+// placements, in no special order. If a pair's worst conflict is a tie, the earlier of the seeds is
+// kept.
 pub fn build(trace: Trace, available: Frames, seeds: [Int], limit: Size) -> List<Edge> {
+  require trace.page_count() <= available.count
+
   // Both pages have the edge's color, in the placement that the edge names.
   tested claim every edge in result {
     edge.is_fair_under(placements.draw_coloring(edge.seed, trace, available))
   }
 
-  var all = parallel.map(seeds, seed => edges_of(trace, available, seed, limit)).flatten()
-  all.sort_by_int(edge => Int(edge.conflict.low) * trace.page_count() + edge.conflict.high)
+  findings = parallel.map(seeds, seed => {
+    coloring = placements.draw_coloring(seed, trace, available)
+    Finding { seed, conflicts: conflicts(trace, coloring, limit), coloring }
+  })
 
-  var worst = List<Edge>()
-  for edge in all {
-    if edit worst.last() is some(last)
-        and (last.conflict.low, last.conflict.high) == (edge.conflict.low, edge.conflict.high) {
-      if edge.conflict.misses > last.conflict.misses { last = edge }
-    } else {
-      worst.push(edge)
+  // The findings are merged a `low` page at a time. `latest` has each `high` page's latest edge.
+  var edges = List<Edge>(), merged = List.filled(findings.size, 0)
+  var latest = List.filled(trace.page_count(), -1)
+  edges.reserve(findings.sum(finding => finding.conflicts.size))
+  for low in 0..trace.page_count() {
+    first = edges.size
+    for number, finding in findings {
+      for conflict in finding.conflicts[merged[number]..] {
+        if conflict.low != low { break }
+        merged[number] += 1
+        edge = Edge { conflict, color: finding.coloring[low], seed: finding.seed }
+        edit at = latest[conflict.high]
+        if at < first {
+          at = edges.size
+          edges.push(edge)
+        } else if conflict.misses > edges[at].conflict.misses {
+          edges[at] = edge
+        }
+      }
     }
   }
 
-  worst.sort_by_int(edge => -edge.conflict.misses)
-  worst
+  edges
 }
 
-fn edges_of(trace: Trace, available: Frames, seed: Int, limit: Size) -> List<Edge> {
-  tested claim every edge in result {
-    edge.is_fair_under(placements.draw_coloring(edge.seed, trace, available))
-  }
+data Finding { seed: Int, coloring: List<Color>, conflicts: List<Conflict> }
 
-  coloring = placements.draw_coloring(seed, trace, available)
-  conflicts(trace, coloring, limit)
-    .map(conflict => Edge { conflict, color: coloring[conflict.low], seed })
+// Returns the `top` edges with the most misses, with the most first, and ties in the order of their
+// pages.
+pub fn worst_edges(edges: [Edge], top: Size) -> List<Edge> {
+  least = least_of_top(edges, min(top, edges.size), edge => edge.conflict.misses)
+  var worst = edges.filter(edge => edge.conflict.misses >= least)
+  worst.sort_by(edge => (-edge.conflict.misses, edge.conflict.low, edge.conflict.high))
+  worst.truncate(top)
+  worst
 }

@@ -25,7 +25,7 @@ test "the graph has each pair's worst conflict in the model" (workload: Workload
     }
   }
 
-  edges = build(trace, available, seeds, usual_conflict_limit)
+  edges = worst_edges(build(trace, available, seeds, usual_conflict_limit), 99)
   expect edges.size == expected.size and edges.map(edge => -edge.conflict.misses).is_sorted()
   for edge in edges {
     pair = (Int(trace.addresses[edge.conflict.low]), Int(trace.addresses[edge.conflict.high]))
@@ -43,8 +43,10 @@ test "a limit on conflicts doesn't change that many worst pairs' misses" (
 ) {
   trace = workload.trace()
   available = Frames.of([Run { first: 0, last: 15 }])
-  limited = build(trace, available, [1, 2, 3], limit).map(edge => edge.conflict.misses)
-  whole = build(trace, available, [1, 2, 3], usual_conflict_limit).map(edge => edge.conflict.misses)
+  limited =
+    worst_edges(build(trace, available, [1, 2, 3], limit), 99).map(edge => edge.conflict.misses)
+  whole = worst_edges(build(trace, available, [1, 2, 3], usual_conflict_limit), 99)
+    .map(edge => edge.conflict.misses)
   expect limited.size <= 3 * limit and limited.first_items(limit) == whole.first_items(limit)
 }
 
@@ -63,8 +65,27 @@ test "a limit keeps the conflicts that the plain tally keeps" (seed: u32) {
   reduced = model.record(shape, text.lines().filter_map(line => syntax.parse_access(line)))
   steps = plain.read_trace(text, reduced.cache, 9).steps
   coloring = reduced.addresses.map(_ => Color(rng.below(2)))
+  expect Set.of(conflicts_by_list(reduced, coloring))
+    == Set.of(plain.conflicts(steps, coloring, 99))
   for limit in 0..16 {
-    expect Set.of(conflicts(reduced, coloring, limit))
+    expect Set.of(conflicts(reduced, coloring, limit, 1 + limit % 3))
       == Set.of(plain.conflicts(steps, coloring, limit))
   }
+}
+
+test "the worst edges are the first of them all, in order" (counts: List<(u8, u8, u32)>, top: u8) {
+  edges = counts.map(((low, high, count)) => {
+    misses = if count % 2 == 0 { 1 + Int(count % 3) } else { Int(count) }
+    Edge { conflict: Conflict { low, high, misses }, color: 0, seed: 0 }
+  })
+
+  in_order = edges.sorted_by(edge => (-edge.conflict.misses, edge.conflict.low, edge.conflict.high))
+  expect worst_edges(edges, top % 8) == in_order.first_items(top % 8)
+}
+
+test "a color can have too many pages for a table of their pairs" {
+  pages = List.filled_by(3000, page => page)
+  trace = visits(1, pages + [7])
+  expect Seating.of(trace, pages.map(_ => 0)) is none
+  expect conflicts(trace, pages.map(_ => 0), 9) == [Conflict { low: 7, high: 8, misses: 1 }]
 }

@@ -1,8 +1,8 @@
 // Plain versions of the parts that were tuned, which have to give just the same answers.
 import ./cache { Cache, Color }
-import ./graph { Conflict }
 import ./recordings { BadLine, Page }
 import ./syntax
+import ./tally { Conflict }
 import ./traces { Trace }
 import ./tracks { Step }
 

@@ -1,7 +1,7 @@
 // Proposes colorings from the graph. Its guesses may be poor, so the caller replays them.
 import ./cache { Color }
-import ./graph { Conflict }
 import ./recordings { Page }
+import ./tally { Conflict }
 import ./traces { Trace }
 
 // Another page, and what sharing a color with it has been seen to cost.

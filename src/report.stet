@@ -73,13 +73,13 @@ fn chart(bins: [spread.Bin]) -> Text {
   table_of(rows, [:right, :left, :right, :right])
 }
 
-// The edges have the most misses first, and come from `placement_count` placements.
+// The edges come from `placement_count` placements.
 pub fn worst_pairs(addresses: [u64], edges: [Edge], placement_count: Int, top: Size) -> Text {
   source = "the worst {counted(placement_count, "placement", "placements")}"
   if edges.is_empty() { return "No pages cost each other a miss in {source}.\n" }
 
   var rows: List<List<Text>> = []
-  for edge in edges.first_items(top) {
+  for edge in graph.worst_edges(edges, top) {
     rows.push([
       page_name(addresses[edge.conflict.low]),
       page_name(addresses[edge.conflict.high]),

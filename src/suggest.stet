@@ -13,6 +13,9 @@ import ./traces { Trace }
 const max_rounds = 24
 const max_rounds_without_gain = 4
 
+// Each core that helps to blame a proposal needs a table of its own, of up to some megabytes.
+const blame_parts = 4
+
 pub data Suggestion { placement: List<Frame>, misses: Int }
 
 // Returns the search's coloring if it beats the best trial, and otherwise that trial's placement.
@@ -54,7 +57,7 @@ fn search(trace: Trace, available: Frames, edges: [Edge]) -> List<Color> {
     }
 
     if misses == trace.cold_misses or round - best_round == max_rounds_without_gain { break }
-    for conflict in graph.conflicts(trace, coloring, graph.usual_conflict_limit) {
+    for conflict in graph.conflicts(trace, coloring, graph.usual_conflict_limit, blame_parts) {
       plan.learn(conflict)
     }
   }

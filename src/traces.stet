@@ -44,6 +44,9 @@ spec fn weights_by_page(steps: [Step], page_count: Size) -> List<Int> {
 
 pub fn Trace.page_count(self) -> Size { @addresses.size }
 
+// Whether a track's `lows` are the whole of its pages.
+pub fn Trace.is_narrow(self) -> Bool { @page_count() <= 1 << 16 }
+
 // A cache can have far more colors than the trace has pages, so tables go by *slots*, of which
 // there are no more than either.
 pub fn Trace.slot_count(self) -> Size { min(@cache.color_count, @page_count()) }
