@@ -8,6 +8,7 @@ import ./cache { Color }
 import ./frames { Frames }
 import ./placements
 import ./recordings { Page }
+import ./residents
 import ./tally { Conflict, Seating }
 import ./traces { Trace }
 import ./tracks
@@ -46,11 +47,13 @@ pub fn conflicts(
     conflicts_by_list(trace, coloring)
   }
 
-  if found.size > limit { keep_worst(edit found, limit, trace, coloring) }
+  keep_worst(edit found, limit, trace, coloring)
   found
 }
 
 fn keep_worst(edit found: List<Conflict>, limit: Size, trace: Trace, coloring: [Color]) {
+  if found.size <= limit { return }
+
   least = least_of_top(found, limit, conflict => conflict.misses)
   found.retain(conflict => conflict.misses >= least)
   tied = found.filter(conflict => conflict.misses == least)
@@ -175,10 +178,10 @@ pub fn build(trace: Trace, available: Frames, seeds: [Int], limit: Size) -> List
     edge.is_fair_under(placements.draw_coloring(edge.seed, trace, available))
   }
 
-  findings = parallel.map(seeds, seed => {
-    coloring = placements.draw_coloring(seed, trace, available)
-    Finding { seed, conflicts: conflicts(trace, coloring, limit), coloring }
-  })
+  var findings = List<Finding>()
+  for some_seeds in seeds.chunks(residents.lane_count) {
+    findings.append(examine(trace, available, some_seeds, limit))
+  }
 
   // The findings are merged a `low` page at a time. `latest` has each `high` page's latest edge.
   var edges = List<Edge>(), merged = List.filled(findings.size, 0)
@@ -206,6 +209,32 @@ pub fn build(trace: Trace, available: Frames, seeds: [Int], limit: Size) -> List
 }
 
 data Finding { seed: Int, coloring: List<Color>, conflicts: List<Conflict> }
+
+const shared_parts = 8
+
+fn examine(trace: Trace, available: Frames, seeds: [Int], limit: Size) -> List<Finding> {
+  colorings = parallel.map(seeds, seed => placements.draw_coloring(seed, trace, available))
+  seatings = colorings.filter_map(coloring => Seating.of(trace, coloring))
+  if seatings.size < seeds.size or not tally.is_worth_sharing(trace, seatings) {
+    return parallel.filled_by(seeds.size, at => {
+      Finding {
+        seed: seeds[at],
+        coloring: colorings[at],
+        conflicts: conflicts(trace, colorings[at], limit),
+      }
+    })
+  }
+
+  var findings = List<Finding>()
+  for at, found in take tally.conflicts_of_each(trace, seatings, shared_parts) {
+    findings.push(Finding { seed: seeds[at], coloring: colorings[at], conflicts: found })
+  }
+
+  findings.parallel_each(
+    (_, edit finding) => keep_worst(edit finding.conflicts, limit, trace, finding.coloring)
+  )
+  findings
+}
 
 // Returns the `top` edges with the most misses, with the most first, and ties in the order of their
 // pages.

@@ -89,3 +89,13 @@ test "a color can have too many pages for a table of their pairs" {
   expect Seating.of(trace, pages.map(_ => 0)) is none
   expect conflicts(trace, pages.map(_ => 0), 9) == [Conflict { low: 7, high: 8, misses: 1 }]
 }
+
+test "the graph is the same whether or not its placements share a pass" {
+  var rng = random.new(1)
+  trace = visits(16, List.filled_by(400, _ => rng.below(6)))
+  available = Frames.of([Run { first: 0, last: 999 }])
+  seeds = List<Int>.filled_by(32, seed => seed)
+  for finding in examine(trace, available, seeds, 1) {
+    expect finding.conflicts == conflicts(trace, finding.coloring, 1)
+  }
+}

@@ -1,9 +1,10 @@
 // Counts a trace's misses. A *coloring* has a color for each of the trace's pages.
+import arrays
 import parallel
 import ./cache { Color }
 import ./recordings { Page, Recording }
 import ./traces { Trace }
-import ./tracks { Step }
+import ./tracks { Step, Track }
 
 // The misses that a coloring has: the cold ones, and those of each step that finds another page
 // where its line should be.
@@ -29,14 +30,23 @@ pub fn count_misses(trace: Trace, coloring: [Color]) -> Int {
   require coloring.size == trace.page_count()
   tested claim result == misses_under(trace, coloring)
 
-  var cached = List.filled(trace.cache.color_count, Page(0)), misses: Int = trace.cold_misses
-  tracks.for_each_batch(trace.tracks, batch => {
-    for at, page in batch.pages[..batch.size] {
-      misses += batch.weights[at] * Int(replace(edit cached[coloring[page]], page) != page)
-    }
+  slots = trace.slots_of(coloring)
+  by_part = parallel.map(trace.parts(16), part => {
+    var cached = List.filled(trace.slot_count(), Page(0)), misses = 0
+    tracks.for_each_batch(part, batch => {
+      for at, page in batch.pages[..batch.size] {
+        misses += if replace(edit cached[slots[page]], page) != page {
+          batch.weights[at]
+        } else {
+          0
+        }
+      }
+    })
+
+    misses
   })
 
-  misses
+  trace.cold_misses + by_part.sum()
 }
 
 pub data Misses { all: Size = 0, cold: Size = 0 }
@@ -81,17 +91,99 @@ fn count_visits(
 
 pub const lane_count = 8
 
-// Counts the misses of several colorings in one pass, which takes about a third of the time for
-// each. They share the work of reading a step, and their cache lookups overlap.
-pub simd fn count_side_by_side(trace: Trace, colorings: [List<Color>]) -> List<Int> {
-  require colorings.size <= lane_count
+// Counts the misses of several colorings in one pass. They share the work of reading a step, and
+// their cache lookups overlap. Up to `part_count` cores share the tracks.
+pub fn count_side_by_side(
+  trace: Trace,
+  colorings: [List<Color>],
+  part_count: Size = 1,
+) -> List<Int> {
+  require colorings.size <= lane_count, part_count >= 1
   require colorings.all(coloring => coloring.size == trace.page_count())
   tested claim result.size == colorings.size
   tested claim every lane, coloring in colorings { result[lane] == misses_under(trace, coloring) }
 
-  var cached = List.filled(trace.cache.color_count * lane_count, Page(0)), misses = [0; lane_count]
-  slots = slots_of(colorings, trace.page_count())
-  tracks.for_each_batch(trace.tracks, batch => {
+  slots = slots_of(colorings.map(coloring => trace.slots_of(coloring)), trace.page_count())
+  slot_count = trace.slot_count() * lane_count
+  is_narrow = trace.is_narrow() and slot_count <= 1 << 16
+  narrow_slots = if is_narrow { slots.map(row => arrays.map(row, slot => u16(slot))) } else { [] }
+  parts = parallel.map(trace.parts(part_count), part => {
+    if is_narrow { count_narrow(part, narrow_slots) } else { count_wide(part, slots, slot_count) }
+  })
+
+  List.filled_by(colorings.size, lane => trace.cold_misses + parts.sum(misses => misses[lane]))
+}
+
+// With 16-bit slots, looking up what's cached needs no guards.
+fn count_narrow(part: [Track], slots: [[u16; lane_count]]) -> [Int; lane_count] {
+  var cached = [u16(0); 1 << 16], found = [u16(0); lane_count * stride], misses = [0; lane_count]
+  for track in part {
+    track.for_each_run((pages, weights, factor) => {
+      for start in 0..pages.size by stride {
+        end = min(start + stride, pages.size)
+        sums = count_stride(pages[start..end], weights[start..end], slots, edit cached, edit found)
+        for lane in 0..lane_count { misses[lane] += Int(sums[lane]) * factor }
+      }
+    })
+  }
+
+  misses
+}
+
+// The weights of this many steps fit in 16 bits.
+const stride = 256
+
+simd fn count_stride(
+  pages: [u16],
+  weights: [u8],
+  slots: [[u16; lane_count]],
+  edit cached: [u16; 1 << 16],
+  edit found: [u16; lane_count * stride],
+) -> [u16; lane_count] {
+  require pages.size <= stride, weights.size == pages.size
+
+  for at, page in pages {
+    var held = [u16(0); lane_count]
+    for lane in 0..lane_count { held[lane] = replace(edit cached[slots[page][lane]], page) }
+    for lane in 0..lane_count { found[lane_count * at + lane] = held[lane] }
+  }
+
+  // Each vector compares four steps.
+  var sums = [u16(0); 4 * lane_count], at = 0
+  while at + 4 <= pages.size {
+    for k in 0..4 * lane_count {
+      weight = u16(weights[at + k / lane_count])
+      sums[k] +%= if found[lane_count * at + k] != pages[at + k / lane_count] { weight } else { 0 }
+    }
+
+    at += 4
+  }
+
+  var total = [u16(0); lane_count]
+  for lane in 0..lane_count {
+    total[lane] = sums[lane] +% sums[lane + 8] +% sums[lane + 16] +% sums[lane + 24]
+  }
+
+  for rest in at..pages.size {
+    for lane in 0..lane_count {
+      total[lane] +%= if found[lane_count * rest + lane] != pages[rest] {
+        u16(weights[rest])
+      } else {
+        0
+      }
+    }
+  }
+
+  total
+}
+
+simd fn count_wide(
+  part: [Track],
+  slots: [[u32; lane_count]],
+  slot_count: Size,
+) -> [Int; lane_count] {
+  var cached = List.filled(slot_count, Page(0)), misses = [0; lane_count]
+  tracks.for_each_batch(part, batch => {
     for at, page in batch.pages[..batch.size] {
       row = slots[page]
       var found = [Page(0); lane_count]
@@ -103,7 +195,7 @@ pub simd fn count_side_by_side(trace: Trace, colorings: [List<Color>]) -> List<I
     }
   })
 
-  List.filled_by(colorings.size, lane => trace.cold_misses + misses[lane])
+  misses
 }
 
 // The lanes' caches are interleaved in one list. This returns where each page goes in each lane. A

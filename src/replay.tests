@@ -49,6 +49,27 @@ test "each lane counts what a lone replay does" (workload: Workload, seed: u32) 
     colorings.push(trace.addresses.map(_ => Color(rng.below(workload.colors))))
   }
 
-  expect count_side_by_side(trace, colorings)
+  expect count_side_by_side(trace, colorings, rng.between(1, 3))
     == colorings.map(coloring => count_misses(trace, coloring))
+}
+
+// Returns a trace with a heavy rally and some random steps, a coloring, and its misses.
+fn heavy_case(page_count: Size) -> (Trace, List<Color>, Int) {
+  var rng = random.new(1), cached = Map<Color, Int>()
+  pages = List.filled_by(page_count, page => page)
+    + [0, 8].repeat(300)
+    + List.filled_by(300, _ => rng.below(page_count))
+  coloring = List.filled_by(page_count, page => Color(page % 4))
+  (visits(4, pages), coloring, pages.count(page => cached.put(coloring[page], page) != page))
+}
+
+test "narrow lanes count heavy steps" {
+  (trace, coloring, expected) = heavy_case(10)
+  expect count_side_by_side(trace, [coloring]) == [expected]
+}
+
+test "wide lanes count them too, for any number of pages" {
+  (trace, coloring, expected) = heavy_case(each(10, 66_000))
+  misses = count_wide(trace.tracks, slots_of([coloring], coloring.size), 4 * lane_count)
+  expect trace.cold_misses + misses[0] == expected
 }

@@ -15,6 +15,7 @@ const max_rounds_without_gain = 4
 
 // Each core that helps to blame a proposal needs a table of its own, of up to some megabytes.
 const blame_parts = 4
+const count_parts = 16
 
 pub data Suggestion { placement: List<Frame>, misses: Int }
 
@@ -75,7 +76,7 @@ fn best_proposal(trace: Trace, plan: Planner) -> (List<Color>, Int) {
   private_counts.dedup()
 
   colorings = parallel.map(private_counts, count => plan.propose(count))
-  misses = replay.count_side_by_side(trace, colorings)
+  misses = replay.count_side_by_side(trace, colorings, count_parts)
   at = misses.find_min_by(count => count) else panic("there's always a proposal")
   (colorings[at], misses[at])
 }

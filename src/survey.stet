@@ -42,7 +42,7 @@ fn cheaper_sweep(trace: Trace, available: Frames, first_seed: Int, count: Size) 
   for slot in slots { class_sizes[slot] += 1 }
 
   class_size = F64(slots.sum(slot => class_sizes[slot])) / F64(max(slots.size, 1))
-  in_lanes = lane_cost * F64(count) * F64(trace.tracks.sum(track => track.size()))
+  in_lanes = lane_cost * F64(count) * F64(trace.step_count())
   if plan.cost(count, class_size) < in_lanes { plan } else { none }
 }
 

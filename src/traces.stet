@@ -44,6 +44,27 @@ spec fn weights_by_page(steps: [Step], page_count: Size) -> List<Int> {
 
 pub fn Trace.page_count(self) -> Size { @addresses.size }
 
+pub fn Trace.total_weight(self) -> Int { @page_weights.sum() }
+
+pub fn Trace.step_count(self) -> Size { @tracks.sum(track => track.size()) }
+
+// Divides the tracks into at most `count` parts, with about as many steps in each.
+pub fn Trace.parts(self, count: Size) -> List<[Track]> {
+  require count >= 1
+
+  share = @step_count() / count + 1
+  var parts = List<[Track]>(), start = 0, done = 0
+  for at, track in @tracks {
+    done += track.size()
+    if done >= share * (parts.size + 1) or at + 1 == @tracks.size {
+      parts.push(@tracks[start..=at])
+      start = at + 1
+    }
+  }
+
+  parts
+}
+
 // Whether a track's `lows` are the whole of its pages.
 pub fn Trace.is_narrow(self) -> Bool { @page_count() <= 1 << 16 }
 

@@ -47,6 +47,22 @@ pub inline fn Track.weight_at(self, at: Size) -> u32 {
   @heavy[@heavy.partition_point(step => step.at < at)].weight * @copies
 }
 
+// For a track whose pages all fit in 16 bits, passes on the pages and weights of a run of steps at
+// a time, and a factor for those weights.
+pub inline fn Track.for_each_run(self, visit: fn([u16], [u8], u32)) {
+  var start = 0
+  for step in @heavy {
+    if start < step.at {
+      visit(@lows[start..step.at], @weights[start..step.at], @copies)
+    }
+
+    visit(@lows[step.at..step.at + 1], [1], step.weight * @copies)
+    start = step.at + 1
+  }
+
+  visit(@lows[start..], @weights[start..], @copies)
+}
+
 // Keeps only the first of tracks that are alike, and has it stand for the rest.
 pub fn merge(take tracks: List<Track>) -> List<Track> {
   var merged = List<Track>()
