@@ -1,5 +1,6 @@
 // Plain versions of the parts that were tuned, which have to give just the same answers.
 import ./cache { Cache, Color }
+import ./planner { Planner }
 import ./recordings { BadLine, Page }
 import ./syntax
 import ./tally { Conflict }
@@ -80,4 +81,32 @@ pub fn conflicts(steps: [Step], coloring: [Color], limit: Size) -> List<Conflict
 
   all = totals.map((pair, misses) => Conflict { low: pair.0, high: pair.1, misses })
   copy all.sorted_by(conflict => (-conflict.misses, conflict.low)).first_items(limit)
+}
+
+// Searches as suggest.stet does, with every proposal replayed in full.
+pub fn search(reduced: Trace, room: [Int], known: [Conflict]) -> List<Color> {
+  var plan = Planner.new(reduced, room), steps = forward_steps(reduced)
+  for conflict in known { plan.learn(conflict) }
+
+  all = plan.usable_color_count()
+  counts =
+    [32, 24, 16, 8, 4, 2, 1].map(shared => all - (all * shared).ceil_div(32)) + [max(all - 1, 0)]
+  var best = List<Color>(), fewest_misses = Int.max_value(), best_round = 0
+  for round in 0..24 {
+    tried = counts.map(count => {
+      coloring = plan.propose(count)
+      found = conflicts(steps, coloring, 65_536)
+      (found.sum(conflict => conflict.misses), coloring, found)
+    })
+
+    (misses, coloring, found) = tried.min_by(each_try => each_try.0) else panic("there are some")
+    if misses < fewest_misses {
+      (best, fewest_misses, best_round) = (coloring, misses, round)
+    }
+
+    if misses == 0 or round - best_round == 4 { break }
+    for conflict in found { plan.learn(conflict) }
+  }
+
+  best
 }

@@ -44,6 +44,8 @@ pub fn Planner.learn(edit self, conflict: Conflict) {
 
 pub fn Planner.usable_color_count(self) -> Size { @usable.size }
 
+pub fn Planner.busiest_pages(self, count: Size) -> [Size] { @order.first_items(count) }
+
 // Gives each page in turn the color where its rivals cost the least, of those with a frame left.
 // The `private_count` busiest pages get a color to themselves, so long as the others still fit.
 pub fn Planner.propose(self, private_count: Size) -> List<Color> {
@@ -59,7 +61,11 @@ pub fn Planner.propose(self, private_count: Size) -> List<Color> {
   for rank, page in @order {
     for rival in @rivals[page] { costs[coloring[rival.page]] += rival.misses }
     color = take_cheapest(edit queue, costs)
-    for rival in @rivals[page] { costs[coloring[rival.page]] = 0 }
+    if @rivals[page].size > costs.size / 8 {
+      costs.fill(0)
+    } else {
+      for rival in @rivals[page] { costs[coloring[rival.page]] = 0 }
+    }
 
     coloring[page] = color
     room[color] -= 1

@@ -35,11 +35,7 @@ pub fn count_misses(trace: Trace, coloring: [Color]) -> Int {
     var cached = List.filled(trace.slot_count(), Page(0)), misses = 0
     tracks.for_each_batch(part, batch => {
       for at, page in batch.pages[..batch.size] {
-        misses += if replace(edit cached[slots[page]], page) != page {
-          batch.weights[at]
-        } else {
-          0
-        }
+        misses += Int(batch.weights[at]) * Int(replace(edit cached[slots[page]], page) != page)
       }
     })
 

@@ -50,15 +50,21 @@ fn search(trace: Trace, available: Frames, edges: [Edge]) -> List<Color> {
   var plan = Planner.new(trace, available.room_by_color(trace.cache))
   for edge in edges { plan.learn(edge.conflict) }
 
+  counts = private_counts(plan.usable_color_count())
+  shortcut = Shortcut.of(trace, plan.busiest_pages(counts.get(1) else 0))
   var best = List<Color>(), fewest_misses = Int.max_value(), best_round = 0
   for round in 0..max_rounds {
-    (coloring, misses) = best_proposal(trace, plan)
+    proposals = parallel.map(counts, count => plan.propose(count))
+    all_misses = count_each(trace, shortcut, proposals)
+    at = all_misses.find_min_by(count => count) else panic("there's always a proposal")
+    (coloring, misses) = (proposals[at], all_misses[at])
     if misses < fewest_misses {
       (best, fewest_misses, best_round) = (coloring, misses, round)
     }
 
     if misses == trace.cold_misses or round - best_round == max_rounds_without_gain { break }
-    for conflict in graph.conflicts(trace, coloring, graph.usual_conflict_limit, blame_parts) {
+    source = if shortcut is some(short) and short.suits(coloring) { short.trace } else { trace }
+    for conflict in graph.conflicts(source, coloring, graph.usual_conflict_limit, blame_parts) {
       plan.learn(conflict)
     }
   }
@@ -67,16 +73,40 @@ fn search(trace: Trace, available: Frames, edges: [Edge]) -> List<Color> {
 }
 
 // When a loop has more pages than there are colors, spreading them evenly makes them all miss. It's
-// better to crowd some into a few shared colors, so this tries sharing fewer and fewer 32nds of
-// the colors, and then just one color.
-fn best_proposal(trace: Trace, plan: Planner) -> (List<Color>, Int) {
-  all = plan.usable_color_count()
-  var private_counts = [32, 24, 16, 8, 4, 2, 1].map(shared => all - (all * shared).ceil_div(32))
-  if all > 1 { private_counts.push(all - 1) }
-  private_counts.dedup()
+// better to crowd some into a few shared colors, so the proposals share fewer and fewer 32nds of
+// the colors, and then just one color. This returns how many colors each keeps private.
+fn private_counts(color_count: Size) -> List<Int> {
+  var counts =
+    [32, 24, 16, 8, 4, 2, 1].map(shared => color_count - (color_count * shared).ceil_div(32))
+  if color_count > 1 { counts.push(color_count - 1) }
+  counts.dedup()
+  counts
+}
 
-  colorings = parallel.map(private_counts, count => plan.propose(count))
-  misses = replay.count_side_by_side(trace, colorings, count_parts)
-  at = misses.find_min_by(count => count) else panic("there's always a proposal")
-  (colorings[at], misses[at])
+// All the proposals but the first try to give the busiest pages private colors. Those pages then
+// always hit, and their steps are often most of a trace.
+type Shortcut { pages: List<Size>, trace: Trace }
+
+fn Shortcut.of(whole: Trace, pages: [Size]) -> Shortcut? {
+  if pages.is_empty() or not whole.is_narrow() { return none }
+
+  // The first proposal then needs a pass of its own, which takes half as long as all eight lanes.
+  trace = whole.without(pages)
+  if 2 * trace.step_count() <= whole.step_count() { Shortcut { pages, trace } } else { none }
+}
+
+fn Shortcut.suits(self, coloring: [Color]) -> Bool {
+  slots = @trace.slots_of(coloring)
+  var class_sizes = List.filled(@trace.slot_count(), 0)
+  for slot in slots { class_sizes[slot] += 1 }
+  @pages.all(page => class_sizes[slots[page]] == 1)
+}
+
+fn count_each(trace: Trace, shortcut: Shortcut?, proposals: [List<Color>]) -> List<Int> {
+  if shortcut is some(short) and proposals[1..].all(coloring => short.suits(coloring)) {
+    first = replay.count_misses(trace, proposals[0])
+    return [first] + replay.count_side_by_side(short.trace, proposals[1..], count_parts)
+  }
+
+  replay.count_side_by_side(trace, proposals, count_parts)
 }

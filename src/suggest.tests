@@ -1,6 +1,7 @@
 import random
 import ./frames { Run }
 import ./model { Few, Workload, by_address, visits }
+import ./plain
 
 fn suggestion_for(trace: Trace, available: Frames, trials: [Trial]) -> Suggestion {
   edges = graph.build(trace, available, trials.last_items(2).map(trial => trial.seed), 100)
@@ -52,4 +53,17 @@ test "no pages need no frames" {
   trace = visits(1, [])
   available = Frames.of([])
   expect suggestion_for(trace, available, survey.run(trace, available, 1, 1)).placement.is_empty()
+}
+
+// With few frames, some proposals can't keep their colors private.
+test "the search finds what it would without its shortcut" (seed: u32) {
+  var rng = random.new(seed)
+  pages =
+    List.filled_by(60, _ => rng.below(rng.between(1, 12))) + [0, 11].repeat(rng.below(2) * 300)
+  trace = visits(rng.between(1, 8), pages)
+  available = Frames.of([Run { first: 0, last: [12, 30, 999][rng.below(3)] }])
+  edges = graph.build(trace, available, [1, 2], 99)
+  room = available.room_by_color(trace.cache)
+  expect search(trace, available, edges)
+    == plain.search(trace, room, edges.map(edge => edge.conflict))
 }

@@ -115,8 +115,8 @@ pub fn is_worth_sharing(trace: Trace, seatings: [Seating]) -> Bool {
     misses += Int(replace(edit cached[seats[page].slot], page) != page)
   }
 
-  // In nanoseconds, a lone pass takes about 2 for a step, and a shared one 8, and 5 for a miss.
-  8 * sample.size + 5 * misses * seatings.size < 2 * sample.size * seatings.size
+  // In nanoseconds, a lone pass takes about 2 for a step, and a shared one 8, and 7 for a miss.
+  8 * sample.size + 7 * misses * seatings.size < 2 * sample.size * seatings.size
 }
 
 // Returns each seating's conflicts, from one pass that `part_count` cores share.

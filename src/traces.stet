@@ -20,10 +20,11 @@ pub type Trace {
   // A track has a bank's columns, from the last to the first. A page's first step in a track has no
   // weight, so it doesn't matter what the cache held before.
   pub readonly tracks: List<Track>,
-  pub readonly page_weights: List<Int>,  // The weight of all of each page's steps.
+  pub readonly page_weights: List<Int>,  // The weight of each page's steps, before `without`.
 }
   tested claim every track in @tracks { starts_cold(tracks.steps_of([track]), @page_count()) }
-  tested claim @page_weights == weights_by_page(tracks.steps_of(@tracks), @page_count())
+  tested claim @page_weights.size == @page_count()
+  tested claim @total_weight() >= tracks.steps_of(@tracks).sum(step => Int(step.weight))
 
 // The steps have only the trace's pages, and each page's first has no weight.
 spec fn starts_cold(steps: [Step], page_count: Size) -> Bool {
@@ -34,12 +35,6 @@ spec fn starts_cold(steps: [Step], page_count: Size) -> Bool {
   }
 
   true
-}
-
-spec fn weights_by_page(steps: [Step], page_count: Size) -> List<Int> {
-  var weights = List.filled(page_count, 0)
-  for step in steps { weights[step.page] += step.weight }
-  weights
 }
 
 pub fn Trace.page_count(self) -> Size { @addresses.size }
@@ -67,6 +62,22 @@ pub fn Trace.parts(self, count: Size) -> List<[Track]> {
 
 // Whether a track's `lows` are the whole of its pages.
 pub fn Trace.is_narrow(self) -> Bool { @page_count() <= 1 << 16 }
+
+// Returns a shorter trace, which has the same misses and blame under any coloring that gives each
+// of these pages a color to itself.
+pub fn Trace.without(self, pages: [Size]) -> Trace {
+  require @is_narrow()
+
+  var is_dropped = List.filled(@page_count(), false)
+  for page in pages { is_dropped[page] = true }
+  Trace {
+    cache: @cache,
+    addresses: @addresses,
+    cold_misses: @cold_misses,
+    tracks: parallel.map(@tracks, track => track.without(is_dropped)),
+    page_weights: @page_weights,
+  }
+}
 
 // A cache can have far more colors than the trace has pages, so tables go by *slots*, of which
 // there are no more than either.

@@ -44,7 +44,11 @@ pub fn Track.has_weight(self, at: Size) -> Bool { @weights[at] > 0 }
 
 pub inline fn Track.weight_at(self, at: Size) -> u32 {
   if @weights[at] < heavy_mark { return u32(@weights[at]) * @copies }
-  @heavy[@heavy.partition_point(step => step.at < at)].weight * @copies
+  @heavy_weight(at) * @copies
+}
+
+fn Track.heavy_weight(self, at: Size) -> u32 {
+  @heavy[@heavy.partition_point(step => step.at < at)].weight
 }
 
 // For a track whose pages all fit in 16 bits, passes on the pages and weights of a run of steps at
@@ -61,6 +65,25 @@ pub inline fn Track.for_each_run(self, visit: fn([u16], [u8], u32)) {
   }
 
   visit(@lows[start..], @weights[start..], @copies)
+}
+
+// Leaves out the steps of some pages, and any step that then follows another of its own page. The
+// track's pages have to fit in 16 bits.
+pub fn Track.without(self, is_dropped: [Bool]) -> Track {
+  var lows = List.filled(@size(), u16(0)), weights = List.filled(@size(), u8(0))
+  var heavy = List<Heavy>(), size = 0, previous = -1
+  for at, page in @lows {
+    is_kept = (not is_dropped[page]) & (page != previous)
+    (lows[size], weights[size]) = (page, @weights[at])
+    if @weights[at] == heavy_mark and is_kept {
+      heavy.push(Heavy { at: size, weight: @heavy_weight(at) })
+    }
+
+    previous += (page - previous) * Int(is_kept)
+    size += Int(is_kept)
+  }
+
+  Track { lows: lows[..size], highs: [], weights: weights[..size], heavy, copies: @copies }
 }
 
 // Keeps only the first of tracks that are alike, and has it stand for the rest.
