@@ -1,4 +1,5 @@
 import ./frames { Run }
+import ./model
 
 fn seven_frames() -> Frames {
   Frames.of([Run { first: 3, last: 5 }, Run { first: 10, last: 13 }])
@@ -24,4 +25,18 @@ test "a placement only fits if every page has an available frame to itself" {
   expect does_fit([13, 3], 2, seven_frames())
   expect not does_fit([13], 2, seven_frames())
   expect not does_fit([3, each(2, 3, 6, 14)], 2, seven_frames())
+}
+
+test "a drawer's colorings are those of `draw`" (seed: u32, colors: model.Few) {
+  trace = model.visits(colors, [0, 1, 2, 3, 4, 5])
+  available = each(
+    seven_frames(),
+    Frames.of([Run { first: 3, last: 200 }]),
+    Frames.of([Run { first: 1, last: 1 << 40 }]),
+  )
+
+  var drawer = Drawer.new(trace, available)
+  for later in Int(seed)..Int(seed) + 3 {
+    expect drawer.draw_coloring(later, trace, available) == draw_coloring(later, trace, available)
+  }
 }

@@ -47,14 +47,15 @@ fn cheaper_sweep(trace: Trace, available: Frames, first_seed: Int, count: Size) 
 }
 
 fn count_in_lanes(trace: Trace, available: Frames, first_seed: Int, count: Size) -> List<Int> {
-  parallel
-    .filled_by(count.ceil_div(lane_count), batch => {
-      done = batch * lane_count
-      colorings = List.filled_by(min(lane_count, count - done), lane => {
-        placements.draw_coloring(first_seed + done + lane, trace, available)
-      })
-
-      replay.count_side_by_side(trace, colorings)
+  batches = parallel.filled_by(count.ceil_div(lane_count), batch => {
+    done = batch * lane_count
+    var drawer = placements.Drawer.new(trace, available)
+    colorings = List.filled_by(min(lane_count, count - done), lane => {
+      drawer.draw_coloring(first_seed + done + lane, trace, available)
     })
-    .flatten()
+
+    replay.count_side_by_side(trace, colorings)
+  })
+
+  batches.flatten()
 }

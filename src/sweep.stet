@@ -84,9 +84,10 @@ pub fn Sweep.count_misses(
 // The last tile is filled up with the last seed.
 fn draw_tiles(trace: Trace, available: Frames, first_seed: Int, count: Size) -> List<Tile> {
   parallel.filled_by(count.ceil_div(tile_size), tile => {
+    var drawer = placements.Drawer.new(trace, available)
     Tile.of(trace.page_count(), trace.slot_count(), lane => {
       seed = first_seed + min(tile * tile_size + lane, count - 1)
-      trace.slots_of(placements.draw_coloring(seed, trace, available))
+      trace.slots_of(drawer.draw_coloring(seed, trace, available))
     })
   })
 }
