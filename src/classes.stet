@@ -1,11 +1,13 @@
 // Lists, for many placements, the *class* of pages that each color has.
 import ./cache { Color }
-import ./recordings { Page }
 
 pub const tile_size = 32
 
 // A class's last page has this bit set.
 pub const last_mark: u16 = 1 << 15
+
+// A vector of members can be read from wherever one starts.
+const overhang = 32
 
 // The classes of 32 placements, with each one in a lane.
 pub type Tile {
@@ -17,7 +19,7 @@ pub type Tile {
 pub fn Tile.of(page_count: Size, color_count: Size, coloring_in: fn(Size) -> List<Color>) -> Tile {
   require page_count <= last_mark
 
-  var members = List.filled(page_count * tile_size, u16(0))
+  var members = List.filled(page_count * tile_size + overhang, u16(0))
   var starts = List.filled(page_count, [u16(0); tile_size])
   for lane in 0..tile_size {
     coloring = coloring_in(lane)
@@ -41,15 +43,24 @@ pub fn Tile.of(page_count: Size, color_count: Size, coloring_in: fn(Size) -> Lis
   Tile { members, starts }
 }
 
-// The result starts with the page's class, and goes on past its marked end.
-pub inline fn Tile.class_of(self, page: Page, lane: Size) -> [u16] {
-  @members[lane * @starts.size + @starts[page][lane]..]
-}
+// Returns what `f` makes of the page's class in each lane of each tile. It's given a slice that
+// starts with the class, and goes on for at least 32 members past its marked end.
+pub inline fn map(tiles: [Tile], page: Size, f: fn([u16]) -> Int) -> List<Int> {
+  var results = List.filled(tiles.size * tile_size, 0)
+  for number, tile in tiles {
+    // The tiles are far too large for a core's cache, so each class is fetched a tile ahead.
+    if tiles.get(number + 3) is some(later) { later.starts.prefetch(page) }
+    next = tiles[min(number + 1, tiles.size - 1)]
+    (starts, members) = (tile.starts[page..page + 1], tile.members[..])
+    (next_starts, next_members) = (next.starts[page..page + 1], next.members[..])
+    edit own = results.chunk(number, tile_size)
+    for lane in 0..tile_size {
+      first = lane * tile.starts.size
+      next_members.prefetch(first + next_starts[0][lane])
+      next_members.prefetch(first + next_starts[0][lane] + 31)
+      own[lane] = f(members[first + starts[0][lane]..])
+    }
+  }
 
-pub inline fn Tile.prefetch_starts(self, page: Page) { @starts.prefetch(page) }
-
-pub inline fn Tile.prefetch_class(self, page: Page, lane: Size) {
-  at = lane * @starts.size + @starts[page][lane]
-  @members.prefetch(at)
-  @members.prefetch(at + 24)
+  results
 }

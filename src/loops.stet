@@ -12,7 +12,7 @@ const memories = [4, 32]
 // That's looked up only this often, since most lookups find nothing.
 const stride = 16
 
-const hash_factor = u64(0x9e37_79b9_7f4a_7c15)  // This is 2^64 over the golden ratio.
+pub const hash_factor = u64(0x9e37_79b9_7f4a_7c15)  // This is 2^64 over the golden ratio.
 const max_table_bits = 16
 
 // Leaves the folded steps at the start of `steps`, and returns how many there are.

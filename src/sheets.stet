@@ -3,8 +3,10 @@
 // A *sheet* has some thousands of one page's windows. It has a row for every page, with a bit for
 // each window that the page is in. Under any placement, the windows that miss are then the union of
 // the rows of that page's color, which takes one instruction for each 512 windows and each rival.
-import ./classes { Tile, last_mark, tile_size }
+import masks
+import ./classes { Tile, last_mark }
 import ./recordings { Page }
+import ./strips
 import ./traces { Trace }
 import ./windows { Found, Vector, Window, vector_bits }
 
@@ -46,112 +48,61 @@ fn count_in<width>(
   found: [Found],
   tiles: [Tile],
 ) -> List<Int> {
-  var rows = List.filled(trace.page_count(), [[u64(0); 8]; width]), planes = List<Plane>()
-  var strip = List.filled(windows.vectors_per_set(rows.size) * vector_bits, [u64(0); 8])
-  var is_used = List.filled(rows.size, false)
-  for vector, some_windows in own.chunks(vector_bits).list() {
-    fill_strip(trace, some_windows, found, edit strip)
-    move_strip(edit strip, vector, edit rows, edit is_used)
+  sheet = make_sheet<width>(trace, own, found)
+
+  // Picking out the rivals that have rows only pays if that leaves out several of a page's class.
+  class_size = trace.page_count() / trace.slot_count()
+  if class_size * (trace.page_count() + 1 - sheet.rows.size) > 8 * trace.page_count() {
+    count_sparse(sheet, page, tiles)
+  } else {
+    count_dense(sheet, page, tiles)
+  }
+}
+
+type Sheet<width> {
+  // The first is empty, and stands for the pages that are in no window.
+  rows: List<[Vector; width]>,
+  row_of: List<u16>,
+  planes: List<Plane>,
+}
+
+fn make_sheet<width>(trace: Trace, own: [Window], found: [Found]) -> Sheet<width> {
+  strip_size = strips.size_for(trace.page_count())
+  var all = List.filled(width * strip_size, [u64(0); 8]), is_used = List.filled(strip_size, false)
+  var planes = List<Plane>()
+  for vector in 0..width {
+    some_windows = own.chunk_up_to(vector, vector_bits)
+    strips.fill(trace, some_windows, found, edit all.chunk(vector, strip_size), edit is_used)
     add_planes(some_windows, vector, edit planes)
   }
 
-  count_rows(rows, is_used, planes, page, tiles)
+  var row_of = List.filled(trace.page_count(), u16(0))
+  rows = join_strips<width>(all, is_used[..row_of.size], edit row_of)
+  Sheet { rows, row_of, planes }
 }
 
-// Sets each page's bits for these windows, in a strip that's clear. Window i has bit i / 8 of word
-// i % 8.
-simd fn fill_strip(trace: Trace, own: [Window], found: [Found], edit strip: [Vector]) {
-  if own.any(window => window.is_long()) {
-    for bit, eight in own.chunks(8).list() { spread_sets(eight, found, bit, edit strip) }
-    for word in 0..trace.page_count().ceil_div(64) {
-      transpose_bits(edit strip[64 * word..64 * word + 64])
-    }
-  }
-
-  for at, window in own {
-    if window.is_long() { continue }
-    bit = u64(1) << (at / 8)
-    for other in trace.tracks[window.track].lows[window.start..window.start + window.size] {
-      strip[other][at % 8] |= bit
-    }
-  }
-}
-
-// Gives each of eight long windows a lane, and puts word w of their sets at `64 * w + bit`.
-inline fn spread_sets(eight: [Window], found: [Found], bit: Size, edit strip: [Vector]) {
-  vector_count = strip.size / vector_bits
-  for vector in 0..vector_count {
-    var loaded = [[u64(0); 8]; 8]
-    for lane in 0..8 {
-      if eight.get(lane) is some(window) and window.is_long() {
-        at = 8 * (Int(window.start) * vector_count + vector)
-        words = found[window.track].sets[at..at + 8]
-        for word in 0..8 { loaded[lane][word] = words[word] }
-      }
+simd fn join_strips<width>(
+  all: [Vector],
+  is_used: [Bool],
+  edit row_of: [u16],
+) -> List<[Vector; width]> {
+  strip_size = all.size / width
+  var rows = List<[Vector; width]>()
+  rows.reserve(1 + is_used.count(used => used))
+  rows.push([[0; 8]; width])
+  for page, used in is_used {
+    if not used { continue }
+    var row = [[u64(0); 8]; width]
+    for vector in 0..width {
+      bits = all[vector * strip_size + page]
+      for lane in 0..8 { row[vector][lane] = bits[lane] }
     }
 
-    edit part = strip[vector * vector_bits + bit..vector * vector_bits + bit + 7 * 64 + 1]
-    for word in 0..8 {
-      for lane in 0..8 { part[64 * word][lane] = loaded[lane][word] }
-    }
-  }
-}
-
-// In each lane, swaps bit i of word j with bit j of word i.
-inline fn transpose_bits(edit square: [Vector]) {
-  require square.size == 64
-
-  for first in 0..8 {
-    var held = [[u64(0); 8]; 8]
-    for at in 0..8 { held[at] = square[first + 8 * at] }
-    swap_bits<4, 32>(edit held)
-    swap_bits<2, 16>(edit held)
-    swap_bits<1, 8>(edit held)
-    for at in 0..8 { square[first + 8 * at] = held[at] }
+    row_of[page] = u16(rows.size)
+    rows.push(row)
   }
 
-  for first in 0..64 by 8 {
-    var held = [[u64(0); 8]; 8]
-    for at in 0..8 { held[at] = square[first + at] }
-    swap_bits<4, 4>(edit held)
-    swap_bits<2, 2>(edit held)
-    swap_bits<1, 1>(edit held)
-    for at in 0..8 { square[first + at] = held[at] }
-  }
-}
-
-// Pairs the vectors that are `apart`, and swaps the first's odd runs of bits with the second's
-// even.
-inline fn swap_bits<apart, run>(edit held: [Vector; 8]) {
-  even = u64.max_value() / ((u64(1) << run) + 1)
-  for pair in 0..4 {
-    first = pair / apart * 2 * apart + pair % apart
-    for lane in 0..8 {
-      (a, b) = (held[first][lane], held[first + apart][lane])
-      held[first][lane] = (a & even) | ((b <<% run) & ~even)
-      held[first + apart][lane] = ((a >> run) & even) | (b & ~even)
-    }
-  }
-}
-
-// Moves the strip into the sheet, and leaves it clear.
-simd fn move_strip<width>(
-  edit strip: [Vector],
-  vector: Size,
-  edit rows: [[Vector; width]],
-  edit is_used: [Bool],
-) {
-  require vector < width, is_used.size == rows.size, rows.size <= strip.size
-
-  for page in 0..rows.size {
-    bits = replace(edit strip[page], [0; 8])
-    rows[page][vector] = bits
-    var any_bits = false
-    for lane in 0..8 { any_bits |= bits[lane] != 0 }
-    is_used[page] |= any_bits
-  }
-
-  strip[rows.size..].fill([0; 8])
+  rows
 }
 
 fn add_planes(own: [Window], vector: Size, edit planes: List<Plane>) {
@@ -167,51 +118,63 @@ fn add_planes(own: [Window], vector: Size, edit planes: List<Plane>) {
   }
 }
 
-simd fn count_rows<width>(
-  rows: [[Vector; width]],
-  is_used: [Bool],
-  planes: [Plane],
-  page: Page,
-  tiles: [Tile],
-) -> List<Int> {
-  require is_used.size == rows.size
-
-  // Picking out the rivals that have any bits is only worth it if that saves a few vectors for
-  // each.
-  is_sparse = (rows.size - is_used.count(used => used)) * width > 4 * rows.size
-  var misses = List.filled(tiles.size * tile_size, 0), picked = List.filled(rows.size + 1, u16(0))
-  for number, tile in tiles {
-    if tiles.get(number + 2) is some(later) { later.prefetch_starts(page) }
-    for lane in 0..tile_size {
-      if tiles.get(number + 1) is some(next) { next.prefetch_class(page, lane) }
-
-      var missed = [[u64(0); 8]; width]
-      if is_sparse {
-        count = pick(tile.class_of(page, lane), is_used, edit picked)
-        for rival in picked[..count] { add_row(rows[rival], edit missed) }
-      } else {
-        for member in tile.class_of(page, lane) {
-          add_row(rows[member & ~last_mark], edit missed)
-          if member >= last_mark { break }
-        }
-      }
-
-      misses[number * tile_size + lane] = weigh(missed, planes)
+simd fn count_dense<width>(sheet: Sheet<width>, page: Page, tiles: [Tile]) -> List<Int> {
+  (rows, row_of, planes) = (sheet.rows[..], sheet.row_of[..], sheet.planes[..])
+  classes.map(tiles, page, class => {
+    var missed = [[u64(0); 8]; width]
+    for member in class {
+      add_row(rows[row_of[member & ~last_mark]], edit missed)
+      if member >= last_mark { break }
     }
-  }
 
-  misses
+    weigh(missed, planes)
+  })
 }
 
-inline fn pick(class: [u16], is_used: [Bool], edit picked: [u16]) -> Size {
-  var count = 0
-  for member in class {
-    picked[count] = member & ~last_mark
-    count += Int(is_used[member & ~last_mark])
-    if member >= last_mark { break }
+simd fn count_sparse<width>(sheet: Sheet<width>, page: Page, tiles: [Tile]) -> List<Int> {
+  (rows, row_of, planes) = (sheet.rows[..], sheet.row_of[..], sheet.planes[..])
+  var has_row = List.filled(row_of.size.ceil_div(512), [u16(0); 32])
+  for member, row in row_of {
+    has_row[member / 512][member / 16 % 32] |= u16(row > 0) << (member % 16)
   }
 
-  count
+  classes.map(tiles, page, class => {
+    var missed = [[u64(0); 8]; width], start = 0
+    loop {
+      members = class[start..start + 32]
+      lasts = masks.bitmask_x32(k => members[k] >= last_mark)
+      var picked = pick(members, has_row) & (lasts ^ (lasts -% 1))
+      while picked != 0 {
+        add_row(rows[row_of[members[picked.trailing_zeros()] & ~last_mark]], edit missed)
+        picked &= picked - 1
+      }
+
+      if lasts != 0 { break }
+      start += 32
+    }
+
+    weigh(missed, planes)
+  })
+}
+
+// Returns which of 32 members are in a set. Each of its parts is small enough for a shuffle to
+// read.
+inline fn pick(members: [u16], set: [[u16; 32]]) -> u32 {
+  require members.size == 32
+
+  var words = [u16(0); 32], part_number = u16(0)
+  for part in set {
+    var table = [u16(0); 32]
+    for k in 0..32 { table[k] = part[k] }
+    for k in 0..32 {
+      word = table[Int((members[k] >> 4) & 31)]
+      words[k] = if (members[k] >> 9) & 63 == part_number { word } else { words[k] }
+    }
+
+    part_number +%= 1
+  }
+
+  masks.bitmask_x32(k => (words[k] >> Int(members[k] & 15)) & 1 != 0)
 }
 
 inline fn add_row<width>(row: [Vector; width], edit missed: [Vector; width]) {

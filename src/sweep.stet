@@ -6,32 +6,38 @@ import ./placements
 import ./recordings { Page }
 import ./sheets
 import ./traces { Trace }
-import ./windows { Census, Found, Window }
+import ./windows { Census }
 
 // These trade memory for time. Each group of pages takes a pass over the trace, and each run of
 // seeds takes a pass over the groups.
 pub data Limits { group_bytes: Size = 24 << 20, pages_drawn: Size = 1 << 25 }
 
+// How many windows a page has in all the tracks.
+data Total { count: Size, long_count: Size }
+
 pub type Sweep {
   limits: Limits,
   by_track: List<List<Census>>,
-  by_page: List<Census>,
+  by_page: List<Total>,
   group_bounds: List<Size>,  // Where each group of pages starts, and where the last one ends.
 }
+
+// A window is kept once by its track, and once by its page.
+const bytes_per_window = 24
 
 // Returns none if the trace is too large for sheets.
 pub fn Sweep.plan(trace: Trace, limits: Limits = Limits {}) -> Sweep? {
   if not windows.can_find(trace) { return none }
 
   by_track = windows.take_census(trace)
-  by_page = List.filled_by(trace.page_count(), page => Census {
-    short_count: by_track.sum(census => census[page].short_count),
-    long_count: by_track.sum(census => census[page].long_count),
+  by_page = parallel.filled_by(trace.page_count(), page => Total {
+    count: by_track.sum(census => census[page].count()),
+    long_count: by_track.sum(census => census[page].long_count()),
   })
 
   var group_bounds: List<Size> = [0], bytes = 0
-  for page, census in by_page {
-    own = census.bytes(by_page.size)
+  for page, total in by_page {
+    own = bytes_per_window * total.count + windows.set_bytes(by_page.size) * total.long_count
     if bytes > 0 and bytes + own > limits.group_bytes {
       group_bounds.push(page)
       bytes = 0
@@ -52,10 +58,10 @@ fn Sweep.seeds_per_run(self) -> Size {
 // color.
 pub fn Sweep.cost(self, seed_count: Size, class_size: F64) -> F64 {
   pages = F64(@by_page.size)
-  all = F64(@by_page.sum(census => census.count()))
-  long = F64(@by_page.sum(census => census.long_count))
-  vectors = F64(@by_page.sum(census => census.count().ceil_div(windows.vector_bits)))
-  sheet_count = F64(@by_page.sum(census => census.count().ceil_div(sheets.max_windows)))
+  all = F64(@by_page.sum(total => total.count))
+  long = F64(@by_page.sum(total => total.long_count))
+  vectors = F64(@by_page.sum(total => total.count.ceil_div(windows.vector_bits)))
+  sheet_count = F64(@by_page.sum(total => total.count.ceil_div(sheets.max_windows)))
   for_run = all * (100.0 + 6.0 * F64(@group_bounds.size)) + pages * (long / 4.0 + 20.0 * vectors)
   for_seed = 30.0 * pages + (class_size + 2.0) * 4.0 * (vectors + sheet_count) + 100.0 * sheet_count
   for_run * F64(seed_count.ceil_div(@seeds_per_run())) + for_seed * F64(seed_count)
@@ -104,7 +110,7 @@ fn Sweep.count_group(
     windows.find(trace, track, u16(first), @by_track[track][first..end])
   })
 
-  by_page = parallel.filled_by(end - first, member => gather(found, member))
+  by_page = parallel.filled_by(end - first, member => windows.gather(found, member))
   var jobs = List<Job>()
   for member, own in by_page {
     for start in 0..own.size by sheets.max_windows {
@@ -133,25 +139,6 @@ const max_parts = 64
 
 // Some of a page's windows, which make one sheet.
 data Job { member: Size, start: Size, end: Size }
-
-// Returns a page's windows: the heavy ones with the heaviest first, then the short and the long.
-fn gather(found: [Found], member: Size) -> List<Window> {
-  var heavy = List<Window>(), short = List<Window>(), long = List<Window>()
-  for in_track in found {
-    for window in in_track.windows_of(member) {
-      if window.weight > 1 {
-        heavy.push(window)
-      } else if window.is_long() {
-        long.push(window)
-      } else {
-        short.push(window)
-      }
-    }
-  }
-
-  heavy.sort_by_int(window => -window.weight.bit_width())
-  heavy + short + long
-}
 
 fn add_to(edit sums: [Int], more: [Int]) {
   require sums.size == more.size

@@ -46,9 +46,21 @@ test "so they do for sheets of every width" {
   expect_lone_counts(visits(16, pages), plenty, Limits {}, 5)
 }
 
-test "so they do when the clock runs out" {
+test "so they do when a sheet has rows for few of a large class" {
   set_time_limit(120s)
-  var rng = random.new(3)
-  pages = List.filled_by(80_000, _ => rng.below(if rng.chance(0.98) { 20 } else { 40 }))
-  expect_lone_counts(visits(32, pages), plenty, Limits {}, 2)
+  var rng = random.new(4)
+  pages = List.filled_by(1100, page => page) + List.filled_by(2000, _ => 55 * rng.below(20))
+  expect_lone_counts(visits(each(2, 40), pages), plenty, Limits {}, 5)
+}
+
+// Nearly every step closes a long window, and so is a tick.
+test "so they do when the clock runs out" {
+  set_time_limit(240s)
+  var rng = random.new(3), pages = List<Int>(), pass = List.filled_by(200, page => page)
+  for _ in 0..400 {
+    rng.shuffle(edit pass)
+    pages.extend(pass)
+  }
+
+  expect_lone_counts(visits(128, pages), plenty, Limits {}, 2)
 }

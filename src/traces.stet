@@ -202,6 +202,8 @@ fn Reducer.end_column(edit self) {
 fn Reducer.end_bank(edit self) {
   @end_column()
 
+  if @latest_columns.size <= 1 << 16 { gather_weights(edit @steps, @latest_columns.size) }
+
   // Each weight moves to the other end of the stretch that it's about.
   @steps.reverse()
   var moving = List.filled(@latest_columns.size, u32(0))
@@ -216,3 +218,46 @@ fn Reducer.end_bank(edit self) {
   @column = 0
   @column_start = 0
 }
+
+// A step's page, the pages since that page's previous step, and where the step is.
+data Sighting { page: Page, between: u64, at: Size }
+
+const max_between = 4
+
+// If a step has the same few pages before it as an earlier step of its page, that one gets its
+// weight. The step itself has to stay, since it may evict others, but a survey can pass over a step
+// with no weight. Pages have to fit in 16 bits.
+fn gather_weights(edit steps: [Step], page_count: Size) {
+  // Listing these steps first saves a branch that can't be predicted.
+  var close = [Sighting { page: 0, between: 0, at: 0 }; 256]
+  var earlier = List.filled(1 << 13, Sighting { page: Page.max_value(), between: 0, at: 0 })
+  var previous = List.filled(page_count, 0), recent = u64(0)
+  for start in 0..steps.size by close.size {
+    var count = 0
+    for at in start..min(start + close.size, steps.size) {
+      Step { page, weight } = steps[at]
+      size = at - replace(edit previous[page], at + 1)
+
+      // The page itself fills the unused places, since it can't be between its own steps.
+      unused = unused_places[size & 7]
+      between = (recent & ~unused) | ((u64(page) *% 0x0001_0001_0001_0001) & unused)
+      close[count] = Sighting { page, between, at }
+      count += Int((weight > 0) & (size <= max_between))
+      recent = (recent <<% 16) | u64(page)
+    }
+
+    for step in close[..count] {
+      edit seen = earlier[Int(((step.between +% u64(step.page)) *% loops.hash_factor) >> 51)]
+      is_repeat = (seen.between == step.between) & (seen.page == step.page)
+      target = step.at + (seen.at - step.at) * Int(is_repeat)
+      weight = replace(edit steps[step.at].weight, 0)
+      steps[target].weight += weight
+      seen = Sighting { ..step, at: target }
+    }
+  }
+}
+
+const unused_places: [u64; 8] = [
+  0xffff_ffff_ffff_ffff, 0xffff_ffff_ffff_0000, 0xffff_ffff_0000_0000, 0xffff_0000_0000_0000, 0, 0,
+  0, 0,
+]

@@ -64,3 +64,10 @@ test "folding rallies keeps the weight of every history" (seed: u32) {
     expect weight == expected.sum(step => if step.page == page { Int(step.weight) } else { 0 })
   }
 }
+
+test "steps with the same few pages before them leave their weight with the first" {
+  pages = List.filled_by(50, n => n + 3).flat_map(page => [0, 1, 2, 0, page].list())
+  weights =
+    steps_of(visits(1, pages).tracks).filter(step => step.page == 0).map(step => step.weight)
+  expect weights.has(50) and weights.sum() == 99
+}

@@ -1,5 +1,6 @@
 // Finds each page's *windows*, the stretches of a column between two of its steps. The second of
 // those misses just if some page in the window has the same color.
+import hint
 import masks
 import parallel
 import ./traces { Trace }
@@ -19,21 +20,30 @@ pub const max_short = 96
 pub const vector_bits = 512
 pub type Vector = [u64; 8]
 
-pub fn vectors_per_set(page_count: Size) -> Size { page_count.ceil_div(vector_bits) }
+pub fn set_bytes(page_count: Size) -> Size { page_count.round_up(vector_bits) / 8 }
 
 // A short window has the `size` steps from `start`. A long one has the set that's at `start`.
 pub data Window { start: u32, size: u16, track: u16, weight: u32 }
 
 pub fn Window.is_long(self) -> Bool { @size > max_short }
 
-// How many windows a page has.
-pub data Census { short_count: Size = 0, long_count: Size = 0 }
+// A page's windows are kept in this order of *kinds*: heavy and short, heavy and long, light and
+// short, and light and long. A light window has a weight of 1. The fifth kind has none, and isn't
+// kept.
+const kind_count = 5
+const weightless = 4
 
-pub fn Census.count(self) -> Size { @short_count + @long_count }
-
-pub fn Census.bytes(self, page_count: Size) -> Size {
-  24 * @count() + @long_count * vectors_per_set(page_count) * vector_bits / 8
+inline fn kind_of(weight: u32, size: Int) -> Int {
+  is_kept = Int(weight > 0)
+  is_kept * (2 * Int(weight == 1) + Int(size > max_short)) + (1 - is_kept) * weightless
 }
+
+// How many windows of each kind a page has.
+pub type Census { counts: [u32; kind_count] = [0; kind_count] }
+
+pub fn Census.count(self) -> Size { @counts[..weightless].sum(count => Int(count)) }
+
+pub fn Census.long_count(self) -> Size { Int(@counts[1]) + @counts[3] }
 
 // Returns the census of each page in each track.
 pub fn take_census(trace: Trace) -> List<List<Census>> {
@@ -42,101 +52,209 @@ pub fn take_census(trace: Trace) -> List<List<Census>> {
     var starts = List.filled(trace.page_count(), 0)
     for at, page in track.lows {
       size = at - replace(edit starts[page], at + 1)
-      is_kept = track.has_weight(at)
-      census[page].short_count += Int(is_kept & (size <= max_short))
-      census[page].long_count += Int(is_kept & (size > max_short))
+      census[page].counts[kind_of(track.weight_at(at), size)] += 1
     }
 
     census
   })
 }
 
-// The windows that some pages have in one track.
+// The windows that a group of pages has in one track.
 pub type Found {
-  windows: List<Window>,  // They're in the order of their pages.
-  bounds: List<Size>,     // Where each page's start, and where the last one's end.
-  pub readonly sets: List<u64>,
+  windows: List<Window>,  // They're in the order of their pages, and then of their kinds.
+  bounds: List<Size>,     // Where each page's of each kind start.
+  pub readonly sets: List<u8>,
 }
 
-pub fn Found.windows_of(self, member: Size) -> [Window] {
-  @windows[@bounds[member]..@bounds[member + 1]]
+// Returns one page's windows from all the tracks: the heavy ones with about the heaviest first,
+// then the short and the long.
+pub fn gather(found: [Found], member: Size) -> List<Window> {
+  first = member * kind_count
+  var all = List<Window>()
+  all.reserve(found.sum(own => own.bounds[first + weightless] - own.bounds[first]))
+  for (from, to) in [(0, 2), (2, 3), (3, 4)] {
+    for own in found {
+      all.extend(own.windows[own.bounds[first + from]..own.bounds[first + to]])
+    }
+
+    if from == 0 { all.sort_by_int(window => -window.weight.bit_width()) }
+  }
+
+  all
 }
 
 // Finds the windows of the pages from `first` on, of which `census` is the census in this track.
-pub simd fn find(trace: Trace, track_number: Size, first: u16, census: [Census]) -> Found {
+pub fn find(trace: Trace, track_number: Size, first: u16, census: [Census]) -> Found {
+  var bounds = List<Size>(), total = 0
+  for own in census {
+    for kind, count in own.counts {
+      bounds.push(total)
+      if kind != weightless { total += count }
+    }
+  }
+
+  // The weightless windows all go to one spare place at the end.
+  var windows = List.filled(total + 1, Window { start: 0, size: 0, track: 0, weight: 0 })
+  var ends = copy bounds
+  for member in 0..census.size { ends[member * kind_count + weightless] = total }
+
+  // Each page's latest step, counted from 1 among `positions`.
   track = trace.tracks[track_number]
-  set_bits = vectors_per_set(trace.page_count()) * vector_bits
-  var bounds: List<Size> = [0]
-  for own in census { bounds.push(bounds[bounds.size - 1] + own.count()) }
+  positions = positions_of(track.lows, first, u16(census.size))
+  var latest = List.filled(census.size, 0)
+  var roles = List.filled(positions.size, u8(0))
+  var set_count = 0
+  for number in 1..positions.size {
+    at = Int(positions[number])
+    member = Int(track.lows[at] - first)
+    previous = replace(edit latest[member], number)
+    start = Int(positions[previous]) + 1
+    (weight, size) = (track.weight_at(at), min(at - start, max_short + 1))
+    is_long = Int((weight > 0) & (size > max_short))
+    edit end = ends[member * kind_count + kind_of(weight, size)]
+    windows[end] = Window {
+      start: u32(start + (set_count - start) * is_long),
+      size: u16.wrap(size),
+      track: u16(track_number),
+      weight,
+    }
 
-  var windows = List.filled(bounds[census.size], Window { start: 0, size: 0, track: 0, weight: 0 })
-  var ends = copy bounds, starts = List.filled(census.size, u32(0))
-  var sets = List<u64>(), set_count = 0
-  sets.reserve(census.sum(own => own.long_count) * set_bits / 64)
+    end += Int(weight > 0)
+    set_count += is_long
+    roles[previous] |= opens * u8(is_long)
+    roles[number] = closes * u8(is_long)
+  }
 
-  // The clock ticks at each step of these pages, and each page is stamped with its latest time. So
-  // a window has the pages whose stamps are later than its own page's.
-  var stamps = [u16(0); 1 << 16], clock = u16(1), at = 0
-  loop {
-    at = stamp_others(track.lows, at, first, u16(census.size), clock, edit stamps)
-    page = track.lows.get(at) else break
-    member = Int(page - first)
-    start = replace(edit starts[member], u32(at + 1))
-    if track.has_weight(at) {
-      size = u16(min(at - start, max_short + 1))
-      var window = Window { start, size, track: u16(track_number), weight: track.weight_at(at) }
-      if window.is_long() {
-        window.start = u32(set_count)
-        set_count += 1
-        add_set(stamps[..set_bits], stamps[page], edit sets)
+  var stops = List.filled(2 * set_count + 1, Stop { at: 0, is_closing: false }), stop_count = 0
+  for number, role in roles {
+    stops[stop_count] = Stop { at: positions[number], is_closing: role & closes != 0 }
+    stop_count += Int(role != 0)
+  }
+
+  sets =
+    make_sets(track.lows, stops[..stop_count], set_count, trace.page_count(), first, census.size)
+  Found { windows, bounds, sets }
+}
+
+// What a step does to long windows.
+const opens: u8 = 1
+const closes: u8 = 2
+
+// A step that opens or closes a long window.
+data Stop { at: u32, is_closing: Bool }
+
+// Returns a 0, and then where the steps of the `count` pages from `first` are.
+simd fn positions_of(pages: [u16], first: u16, count: u16) -> List<u32> {
+  var marks = List.filled(pages.size / 64, u64(0))
+  total = mark_group(pages[..64 * marks.size], first, count, edit marks)
+  var positions = List.filled(1 + total + 4, u32(0)), size = 1
+  for word, bits in marks {
+    var left = bits, at = size
+    size += bits.count_ones()
+
+    // Taking four at a time, and ignoring any too many, mostly saves an unpredictable branch.
+    loop {
+      edit four = positions[at..at + 4]
+      for k in 0..4 {
+        four[k] = u32.wrap(64 * word + left.trailing_zeros())
+        left &= left -% 1
       }
 
-      windows[ends[member]] = window
-      ends[member] += 1
+      at += 4
+      if left == 0 { break }
+    }
+  }
+
+  positions.truncate(size)
+  for at in 64 * marks.size..pages.size {
+    if pages[at] -% first < count { positions.push(u32(at)) }
+  }
+
+  positions
+}
+
+// Sets a bit for each step of the `count` pages from `first`, and returns how many there are.
+simd fn mark_group(pages: [u16], first: u16, count: u16, edit marks: [u64]) -> Size {
+  require pages.size == 64 * marks.size
+
+  hint.no_inline()
+  var total = 0
+  for word in 0..marks.size {
+    marks[word] = masks.bitmask_x64(k => pages[64 * word + k] -% first < count)
+    total += marks[word].count_ones()
+  }
+
+  total
+}
+
+// A clock ticks at each stop, and each page is stamped with its latest time. So a long window has
+// the pages whose stamps are later than its own page's.
+fn make_sets(
+  pages: [u16],
+  stops: [Stop],
+  set_count: Size,
+  page_count: Size,
+  first: u16,
+  count: Size,
+) -> List<u8> {
+  var sets = List<u8>(), made = 0
+  if set_count == 0 { return sets }
+
+  set_bits = 8 * set_bytes(page_count)
+  sets.reserve(set_count.round_up(sets_per_growth) * set_bits / 8)
+  var stamps = [u16(0); 1 << 16], clock = u16(1), start = 0
+  for stop in stops {
+    stamp(pages[start..stop.at], clock, edit stamps)
+    page = pages[stop.at]
+    if stop.is_closing {
+      put_set(stamps[..set_bits], stamps[page], made, edit sets)
+      made += 1
     }
 
     stamps[page] = clock
     clock = if clock < u16.max_value() {
       clock + 1
     } else {
-      rewind(edit stamps[..set_bits], first, census.size)
+      rewind(edit stamps[..set_bits], first, count)
     }
 
-    at += 1
+    start = Int(stop.at) + 1
   }
 
-  Found { windows, bounds, sets }
+  sets
 }
 
-// Stamps the steps from `start` up to the next one of the `count` pages from `first`, and returns
-// where that is.
-inline fn stamp_others(
-  pages: [u16],
-  start: Size,
-  first: u16,
-  count: u16,
-  clock: u16,
-  edit stamps: [u16; 1 << 16],
-) -> Size {
-  for at in start..pages.size {
-    if pages[at] -% first < count { return at }
-    stamps[pages[at]] = clock
+// Stamping a page twice does no harm, so the last eight may overlap the ones before.
+inline fn stamp(pages: [u16], clock: u16, edit stamps: [u16; 1 << 16]) {
+  if pages.size < 8 {
+    for page in pages { stamps[page] = clock }
+    return
   }
 
-  pages.size
+  for at in 0..pages.size - 8 by 8 {
+    for k in 0..8 { stamps[pages[at + k]] = clock }
+  }
+
+  for k in 0..8 { stamps[pages[pages.size - 8 + k]] = clock }
 }
 
-inline fn add_set(stamps: [u16], since: u16, edit sets: List<u64>) {
-  for part in stamps.chunks(vector_bits) {
-    whole = part[..vector_bits]
-    var vector = [u64(0); 8]
-    for word in 0..8 {
-      vector[word] = masks.bitmask_x64(k => whole[64 * word + k] > since)
-    }
+// The list grows a little at a time, so that its zeros are still cached when they're replaced.
+inline fn put_set(stamps: [u16], since: u16, number: Size, edit sets: List<u8>) {
+  size = stamps.size / 8
+  if sets.size == number * size { sets.grow_by(sets_per_growth * size, 0) }
+  mark_later(stamps, since, edit sets.chunk(number, size))
+}
 
-    sets.extend(vector)
+simd fn mark_later(stamps: [u16], since: u16, edit set: [u8]) {
+  require stamps.size == 8 * set.size
+
+  hint.no_inline()
+  for at in 0..set.size / 4 {
+    set.store_le32(4 * at, masks.bitmask_x32(k => stamps[32 * at + k] > since))
   }
 }
+
+const sets_per_growth = 16
 
 // Makes the stamps small, but keeps how each compares with those of the `count` pages from `first`.
 // Returns a time that's later than all of them.
