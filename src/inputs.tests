@@ -91,7 +91,7 @@ test "the line with one page too many is found among Lackey's" {
 // The addresses are close enough to repeat, disturb and cross into each other's lines.
 test "Lackey's lines read as they do one at a time" (seed: u32) {
   var rng = random.new(seed), text = ""
-  for _ in 0..rng.below(400) {
+  for _ in 0..rng.below(800) {
     address = rng.below(3) * 4096 + rng.below(3) * 64 + rng.between(56, 64)
     text.add(
       if rng.chance(0.003) { "# a comment\n" } else { "I  {address.hex(8)},{rng.between(1, 8)}\n" }
@@ -99,5 +99,5 @@ test "Lackey's lines read as they do one at a time" (seed: u32) {
   }
 
   cache = Cache.new(8192, [64, 128, 4096][rng.below(3)], 64)
-  expect_plain_reading(text, rng.between(500, 6000), cache, 99)
+  expect_plain_reading(text, rng.between(500, 12_000), cache, 99)
 }

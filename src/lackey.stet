@@ -5,14 +5,14 @@
 // line, it leaves that block to `syntax.parse_access`.
 import masks
 
-pub const block_bytes = 4096
+pub const block_bytes = 8192
 
 const lanes = 16
 const record_bytes = 16
 const shortest_line = 14
 
 // There's room for the lines that could end in a block, and for rounding up to a whole mask.
-pub const max_lines = 384
+pub const max_lines = 704
 
 // Decoding fills the last lanes with this line.
 const filler: [u8] = "I  00000000,1\n  "
@@ -47,27 +47,50 @@ pub inline fn Block.decode(edit self, text: [u8], line_bits: Int) -> Bool {
     @records[at..at + record_bytes].copy_from(filler)
   }
 
-  var flaws = [u32(0); lanes], extra_bytes = [u32(0); lanes]
+  var checks = Checks {}
   for start in 0..count by lanes {
     decode_lanes(
       @records[record_bytes * start..record_bytes * (start + lanes)],
       line_bits,
       edit @firsts[margin + start..margin + start + lanes],
       edit @lasts[margin + start..margin + start + lanes],
-      edit flaws,
-      edit extra_bytes,
+      edit checks,
     )
   }
 
-  var any_flaw = u32(0), all_extra_bytes = u32(0)
-  for lane in 0..lanes { any_flaw |= flaws[lane] }
-  for lane in 0..lanes { all_extra_bytes +%= extra_bytes[lane] }
   @line_count = count
   @byte_count = last_ending + 1
+  checks.have_passed(line_bits, @byte_count - shortest_line * count)
+}
+
+// What each lane has seen in a block, from which we can tell if all its lines were well formed.
+type Checks {
+  digit_codes: [u32; lanes] = [0; lanes],  // The union of the codes that should be hex digits.
+  misfits: [u32; lanes] = [0; lanes],      // The bits in which any other byte was wrong.
+  sizes: [u32; lanes] = [0; lanes],        // The union of the sizes, each less 1.
+  crossings: [u32; lanes] = [0; lanes],    // The union of how many more cache lines each touched.
+  highest: [u32; lanes] = [0; lanes],      // The highest address, without its last two digits.
+  extra_bytes: [u32; lanes] = [0; lanes],  // How much longer than the shortest the lines seemed.
+}
+
+inline fn Checks.have_passed(self, line_bits: Int, extra_bytes: Int) -> Bool {
+  require 1 <= line_bits <= 8
+
+  // No cache line gets the largest 32-bit number, which stands for none.
+  too_high = u32((1 << (24 + line_bits)) - 2)
+  var flaws = u32(0), seeming_bytes = u32(0)
+  for k in 0..lanes {
+    flaws |= (@digit_codes[k] & 0xf0f0_f0f0)
+      | @misfits[k]
+      | (@sizes[k] >> 7)
+      | (@crossings[k] >> 1)
+      | (if @highest[k] >= too_high { 1 } else { 0 })
+  }
 
   // The longest lines' endings aren't in their records. But no line is shorter than it seemed, so
   // if the total is right, none is longer.
-  any_flaw == 0 and shortest_line * count + Int(all_extra_bytes) == @byte_count
+  for k in 0..lanes { seeming_bytes +%= @extra_bytes[k] }
+  flaws == 0 and Int(seeming_bytes) == extra_bytes
 }
 
 // Copies the start of each line, and returns how many lines end within `span`. Returns none if they
@@ -96,34 +119,32 @@ inline fn try_split(text: [u8], span: Int, edit records: [u8; record_bytes * max
   count
 }
 
-// A character's *code* is a hex digit's value, one of these two, or else something larger.
-const comma = 0x10
-const ending = 0x20
-
-// A character's code is itself, flipped by the entry for its low six bits.
+// A character's *code* is a hex digit's value, or else 16 or more. It's the character itself,
+// flipped by the entry for its low six bits.
 const flips: [u8; 64] = make_flips()
 
 fn make_flips() -> [u8; 64] {
   var made = [u8(0); 64]
   for low in 0..64 { made[low] = u8(low ^ 0x30) }
   for value, digit in "0123456789abcdef".bytes { made[Int(digit & 63)] = digit ^ u8(value) }
-  made[',' & 63] = ',' ^ comma
-  made['\n' & 63] = '\n' ^ ending
   made
 }
 
-// The prefixes, as little-endian numbers, by the low three bits of their second characters.
-const prefixes: [u32; 8] = [0x20_2049, 0, 0, 0x20_5320, 0x20_4c20, 0x20_4d20, 0, 0]
+// The prefixes, as little-endian numbers, by the low four bits of their second characters.
+const prefixes: [u32; 16] = [
+  0x20_2049, 0, 0, 0x20_5320, 0, 0, 0, 0, 0, 0, 0, 0, 0x20_4c20, 0x20_4d20, 0, 0,
+]
 
-// Sets some bit of `flaws` in each lane whose line can't be decoded, and adds to `extra_bytes` how
-// much longer than the shortest it is.
+// What a size's two digits add to it, less 1 in all. What isn't a decimal digit makes it too large.
+const tens: [u32; 16] = [0, 10, 20, 30, 40, 50, 60, 70, 80, 90, 256, 256, 256, 256, 256, 256]
+const units: [u32; 16] = [0xffff_ffff, 0, 1, 2, 3, 4, 5, 6, 7, 8, 256, 256, 256, 256, 256, 256]
+
 inline fn decode_lanes(
   records: [u8],
   line_bits: Int,
   edit firsts: [u32],
   edit lasts: [u32],
-  edit flaws: [u32; lanes],
-  edit extra_bytes: [u32; lanes],
+  edit checks: Checks,
 ) {
   require records.size == record_bytes * lanes, firsts.size == lanes, lasts.size == lanes
   require 1 <= line_bits <= 8
@@ -145,45 +166,43 @@ inline fn decode_lanes(
   high = codes_of(words[0])
   low = codes_of(words[1])
   tail = codes_of(words[2])
-  rest = codes_of(words[3])
   eight_digits = join_digits(high, low)
-  var expected = [u32(0); lanes]
-  for k in 0..lanes { expected[k] = prefixes[Int((words[3][k] >> 16) & 7)] }
-
-  // No cache line gets the largest number, which stands for none.
-  too_high = u32((1 << (24 + line_bits)) - 2)
   for k in 0..lanes {
-    is_long = (tail[k] & 0xff) != comma
-    from_comma = if is_long {
-      (tail[k] >> 16) | ((rest[k] & 0xff) <<% 16) | (ending << 24)
+    prefix = words[3][k] >> 8
+    is_long = (words[2][k] & 0xff) != ','
+    checks.digit_codes[k] |= high[k] | low[k]
+    checks.misfits[k] |= prefix ^ prefixes[Int((words[3][k] >> 16) & 15)]
+    checks.misfits[k] |= if is_long {
+      (tail[k] & 0xf0f0) | ((words[2][k] ^ 0x2c_0000) & 0xff_0000)
     } else {
-      tail[k]
+      0
     }
 
-    is_wide = (from_comma & 0xff_0000) != ending << 16
-    padded = if is_wide {
-      from_comma
-    } else {
-      (from_comma & 0xff) | ((from_comma <<% 8) & 0xffff_0000)
-    }
+    // These are the comma, two digits and the ending, each flipped by what it should be or by '0'.
+    // A lone digit moves up, and the comma's 0 takes its place.
+    from_comma = 0x3030_302c
+      ^ (if is_long {
+        (words[2][k] >> 16) | ((words[3][k] & 0xff) <<% 16) | 0x0a00_0000
+      } else {
+        words[2][k]
+      })
 
-    size_digits = padded ^ (comma | (ending << 24))
-    size = ((size_digits >> 8) & 0xff) *% 10 +% (size_digits >> 16)
+    is_wide = (from_comma & 0xff_0000) != 0x3a_0000
+    padded = if is_wide { from_comma } else { from_comma <<% 8 }
+    checks.misfits[k] |= (padded ^ 0x3a00_0000) & 0xfff0_f0ff
+    size_less_one = tens[Int((padded >> 8) & 15)] +% units[Int((padded >> 16) & 15)]
+    checks.sizes[k] |= size_less_one
 
     low_byte = 0xff & (if is_long { (tail[k] <<% 4) | (tail[k] >> 8) } else { eight_digits[k] })
     above = if is_long { eight_digits[k] } else { eight_digits[k] >> 8 }
-    first = (above <<% (8 - line_bits)) | (low_byte >> line_bits)
-    crossings = ((low_byte & u32((1 << line_bits) - 1)) +% size -% 1) >> line_bits
-    firsts[k] = first
-    lasts[k] = first +% crossings
-
-    flaws[k] |= ((high[k] | low[k]) & 0xf0f0_f0f0)
-      | (if is_long { tail[k] & 0xf0f0 } else { 0 })
-      | ((size_digits | (size_digits +% 0x06_0600)) & 0xfff0_f0ff)
-      | (crossings >> 1)
-      | ((words[3][k] >> 8) ^ expected[k])
-      | (if size == 0 or above >= too_high { 1 } else { 0 })
-    extra_bytes[k] +%= (if is_long { 2 } else { 0 }) +% (if is_wide { 1 } else { 0 })
+    base = above <<% (8 - line_bits)
+    (first, last) = (low_byte >> line_bits, (low_byte +% size_less_one) >> line_bits)
+    firsts[k] = base | first
+    lasts[k] = base +% last
+    checks.crossings[k] |= last -% first
+    checks.highest[k] = max(checks.highest[k], above)
+    checks.extra_bytes[k] = if is_long { checks.extra_bytes[k] +% 2 } else { checks.extra_bytes[k] }
+    checks.extra_bytes[k] = if is_wide { checks.extra_bytes[k] +% 1 } else { checks.extra_bytes[k] }
   }
 }
 

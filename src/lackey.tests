@@ -30,7 +30,7 @@ fn decodes_plainly(lines: [u8], line_bits: Int) -> Bool {
 
 test "Lackey's usual lines are decoded" (seed: u32) {
   var rng = random.new(seed)
-  lines = List.filled_by(rng.below(350), _ => any_line(edit rng)).join("")
+  lines = List.filled_by(rng.below(700), _ => any_line(edit rng)).join("")
   expect decodes_plainly(lines, rng.between(6, 8))
 }
 

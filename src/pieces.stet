@@ -11,7 +11,7 @@ import ./syntax { Access, LineError }
 
 const max_bank_bits = 6
 const max_keys = 1 << 16
-const memo_size = 1 << 13
+const memo_bits = 13
 const filter_size = 256
 
 // A page can have millions of columns, so neighboring ones are kept together, in up to 64 *banks*.
@@ -19,24 +19,24 @@ const filter_size = 256
 pub type Banks {
   pub readonly bank_bits: Int where 0 <= it <= max_bank_bits,
   pub readonly column_bits: Int where 0 <= it <= 24,
+  mask: u64,  // The bits of a cache line's number that give its bank. The rest are its key.
 }
 
 pub fn Banks.of(cache: Cache) -> Banks {
   bits = cache.lines_per_page.trailing_zeros()
-  Banks { bank_bits: min(bits, max_bank_bits), column_bits: max(bits - max_bank_bits, 0) }
+  (bank_bits, column_bits) = (min(bits, max_bank_bits), max(bits - max_bank_bits, 0))
+  Banks { bank_bits, column_bits, mask: u64((1 << bits) - (1 << column_bits)) }
 }
 
 pub fn Banks.count(self) -> Size { 1 << @bank_bits }
 
-pub fn Banks.page_of(self, key: u64) -> u64 { key >> @column_bits }
+pub fn Banks.page_of(self, key: u64) -> u64 { key >> (@column_bits + @bank_bits) }
 
 pub fn Banks.column_of(self, key: u64) -> u32 { u32(key & ((u64(1) << @column_bits) - 1)) }
 
-fn Banks.bank_of(self, line: u64) -> Size { Int((line >> @column_bits) & u64(@count() - 1)) }
+inline fn Banks.bank_of(self, line: u64) -> Size { Int((line & @mask) >> @column_bits) }
 
-fn Banks.key_of(self, line: u64) -> u64 {
-  (line >> @column_bits >> @bank_bits <<% @column_bits) | u64(@column_of(line))
-}
+inline fn Banks.key_of(self, line: u64) -> u64 { line & ~@mask }
 
 // A stretch of accesses with few enough keys that each access takes two bytes.
 pub type Segment {
@@ -69,7 +69,7 @@ pub type Scanner {
   // lookups.
   keys: List<u64> = [],
   codes_by_key: Map<u64, u16> = Map(),
-  memo: List<u16> = List.filled(memo_size, 0),
+  memo: [u16; 1 << memo_bits] = [0; 1 << memo_bits],
   codes_by_bank: List<List<u16>>,
 }
 
@@ -105,58 +105,91 @@ fn Scanner.add_lines(edit self, text: [u8]) {
 
 // Reads blocks for as long as they have only Lackey's usual lines, and returns their size.
 simd fn Scanner.add_blocks(edit self, text: [u8]) -> Size {
-  var block = Block.new(), touches = [Touch { line: 0, access: 0 }; 2 * lackey.max_lines], at = 0
+  var block = Block.new(), lines = [u32(0); 2 * lackey.max_lines], at = 0
   while block.decode(text[at..], @cache.line_bits) {
-    count = sift(block, @filter_mask(), edit @latest, edit touches)
-    @record_touches(touches[..count])
+    known_pages = @piece.first_lines.size
+    var done = 0, count = sift(block, @filter_mask(), edit @latest, edit lines)
+    loop {
+      done += record_known(lines[done..count], @banks, @memo, @keys, edit @codes_by_bank)
+      if done == count { break }
+      @record(u64(lines[done]))
+      done += 1
+    }
+
+    if @piece.first_lines.size > known_pages { @find_first_lines(block, known_pages) }
     @piece.line_count += block.line_count
     @piece.access_count += block.line_count
     at += block.byte_count
+    if @piece.first_lines.size > @max_pages { fail LineError.too_many_pages }
   }
 
   at
 }
 
-// A cache line, and the position in a block of the access that touches it.
-data Touch { line: u32, access: u32 }
+// Corrects the first lines of the pages that this block has added, which are in the order they
+// came.
+fn Scanner.find_first_lines(edit self, block: Block, known_pages: Size) {
+  var at = lackey.margin
+  for position in known_pages..@piece.first_lines.size {
+    page = @piece.first_lines.key_at(position)
+    while @banks.page_of(block.firsts[at]) != page and @banks.page_of(block.lasts[at]) != page {
+      at += 1
+    }
 
-// Lists the block's touches that get through the filter, and returns how many there are.
+    @piece.first_lines.value_at(position) = @piece.line_count + at - lackey.margin + 1
+  }
+}
+
+// Lists the block's cache lines that get through the filter, and returns how many there are.
 inline fn sift(
   block: Block,
   mask: u8,
   edit latest: [u64; filter_size],
-  edit touches: [Touch; 2 * lackey.max_lines],
+  edit lines: [u32; 2 * lackey.max_lines],
 ) -> Size {
   var count = 0
   for start in 0..block.line_count by 64 {
+    firsts = block.firsts[lackey.margin + start..lackey.margin + start + 64]
+    lasts = block.lasts[lackey.margin + start..lackey.margin + start + 64]
     var new_firsts = u64(0), crossers = u64(0)
-    for part in 0..4 {
-      at = lackey.margin + start + 16 * part
-      new_firsts |= u64(masks.bitmask_x16(k => not is_repeat(block, at + k, mask))) << (16 * part)
-      crossers |= u64(masks.bitmask_x16(k => block.firsts[at + k] != block.lasts[at + k]))
-        << (16 * part)
+    for part in 0..64 by 16 {
+      at = lackey.margin + start + part
+      new_firsts |= u64(masks.bitmask_x16(k => not is_repeat(block, at + k, mask))) << part
+      crossers |= u64(masks.bitmask_x16(k => firsts[part + k] != lasts[part + k])) << part
     }
 
-    // An access that crosses into a second line nearly always repeats its first.
-    doubles = new_firsts & crossers
     var left = (new_firsts | crossers) & (u64.max_value() >> max(start + 64 - block.line_count, 0))
-    while left != 0 {
-      bit = masks.first_set_bit(left)
-      left = masks.clear_first_set_bit(left)
-      access = start + bit
-      if (doubles >> bit) & 1 == 1 {
-        first = block.firsts[lackey.margin + access]
-        touches[count] = Touch { line: first, access: u32(access) }
-        count += Int(replace(edit latest[u8.wrap(first) & mask], u64(first)) != u64(first))
+
+    // An access that crosses into a second line nearly always repeats its first.
+    while left & new_firsts & crossers != 0 {
+      at = masks.first_set_bit(left)
+      if ((new_firsts & crossers) >> at) & 1 == 1 {
+        pass(firsts[at], mask, edit latest, edit lines, edit count)
       }
 
-      last = block.lasts[lackey.margin + access]
-      touches[count] = Touch { line: last, access: u32(access) }
-      count += Int(replace(edit latest[u8.wrap(last) & mask], u64(last)) != u64(last))
+      pass(lasts[at], mask, edit latest, edit lines, edit count)
+      left = masks.clear_first_set_bit(left)
+    }
+
+    while left != 0 {
+      pass(lasts[masks.first_set_bit(left)], mask, edit latest, edit lines, edit count)
+      left = masks.clear_first_set_bit(left)
     }
   }
 
   count
+}
+
+// Adds a cache line to the first `count` of `lines`, unless it's the latest in its column.
+inline fn pass(
+  line: u32,
+  mask: u8,
+  edit latest: [u64; filter_size],
+  edit lines: [u32],
+  edit count: Int,
+) {
+  lines[count] = line
+  count +%= Int(replace(edit latest[Int(line & u32(mask))], u64(line)) != u64(line))
 }
 
 // Whether an access starts in a line that one of the two before it left in its column. That's so of
@@ -170,12 +203,27 @@ inline fn is_repeat(block: Block, at: Int, mask: u8) -> Bool {
   (line == block.lasts[at - 1]) | ((line == block.lasts[at - 2]) & is_undisturbed)
 }
 
-fn Scanner.record_touches(edit self, touches: [Touch]) {
+// Records cache lines up to the first whose key the memo doesn't have, and returns how many.
+simd fn record_known(
+  lines: [u32],
+  banks: Banks,
+  memo: [u16; 1 << memo_bits],
+  keys: [u64],
+  edit codes_by_bank: [List<u16>],
+) -> Size {
   hint.no_inline()
-  for touch in touches {
-    @record(u64(touch.line), @piece.line_count + Int(touch.access) + 1)
+  for at, line in lines {
+    key = banks.key_of(line)
+    code = memo[memo_slot(key)]
+    if keys.get(code) != key { return at }
+    codes_by_bank[banks.bank_of(line)].push(code)
   }
+
+  lines.size
 }
+
+// The factor is 2^58 over the golden ratio, since keys are usually 64 apart.
+inline fn memo_slot(key: u64) -> Int { Int((key *% 0x0278_dde6_e5fd_29f1) >> (64 - memo_bits)) }
 
 fn Scanner.filter_mask(self) -> u8 { u8.wrap(@cache.lines_per_page - 1) }
 
@@ -185,23 +233,21 @@ pub fn Scanner.add(edit self, access: Access) {
     edit latest = @latest[u8.wrap(line) & @filter_mask()]
     if latest == line and line != no_line { continue }
     latest = line
-    @record(line, @piece.line_count)
+    @record(line)
+    if @piece.first_lines.size > @max_pages { fail LineError.too_many_pages }
   }
 }
 
-inline fn Scanner.record(edit self, line: u64, line_number: Size) {
+fn Scanner.record(edit self, line: u64) {
   key = @banks.key_of(line)
-  slot = Int((key +% (key >> 13) *% 2533) & (memo_size - 1))
-  if @keys.get(@memo[slot]) != key { @memo[slot] = @code_for(key, line_number) }
-  @codes_by_bank[@banks.bank_of(line)].push(@memo[slot])
+  if @keys.get(@memo[memo_slot(key)]) != key { @memo[memo_slot(key)] = @code_for(key) }
+  @codes_by_bank[@banks.bank_of(line)].push(@memo[memo_slot(key)])
 }
 
-fn Scanner.code_for(edit self, key: u64, line_number: Size) -> u16 {
-  hint.no_inline()
+fn Scanner.code_for(edit self, key: u64) -> u16 {
   if @codes_by_key.get(key) is some(code) { return code }
 
-  _ = @piece.first_lines.get_or_insert(@banks.page_of(key), line_number)
-  if @piece.first_lines.size > @max_pages { fail LineError.too_many_pages }
+  _ = @piece.first_lines.get_or_insert(@banks.page_of(key), @piece.line_count)
   if @keys.size == max_keys { @end_segment() }
   code = u16(@keys.size)
   @keys.push(key)
