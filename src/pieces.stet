@@ -3,7 +3,6 @@
 // Wherever two pages land, their lines only compete if they're at the same place in their pages. So
 // a trace falls apart into a *column* for each such place, in which a page stands for one line. An
 // access that follows another to the same page in its column always hits, and can be dropped.
-import hint
 import masks
 import ./cache { Cache }
 import ./lackey { Block }
@@ -211,7 +210,6 @@ simd fn record_known(
   keys: [u64],
   edit codes_by_bank: [List<u16>],
 ) -> Size {
-  hint.no_inline()
   for at, line in lines {
     key = banks.key_of(line)
     code = memo[memo_slot(key)]

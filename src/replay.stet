@@ -1,5 +1,4 @@
 // Counts a trace's misses. A *coloring* has a color for each of the trace's pages.
-import arrays
 import parallel
 import ./cache { Color }
 import ./recordings { Page, Recording }
@@ -102,12 +101,18 @@ pub fn count_side_by_side(
   slots = slots_of(colorings.map(coloring => trace.slots_of(coloring)), trace.page_count())
   slot_count = trace.slot_count() * lane_count
   is_narrow = trace.is_narrow() and slot_count <= 1 << 16
-  narrow_slots = if is_narrow { slots.map(row => arrays.map(row, slot => u16(slot))) } else { [] }
+  narrow_slots = if is_narrow { slots.map(narrowed) } else { [] }
   parts = parallel.map(trace.parts(part_count), part => {
     if is_narrow { count_narrow(part, narrow_slots) } else { count_wide(part, slots, slot_count) }
   })
 
   List.filled_by(colorings.size, lane => trace.cold_misses + parts.sum(misses => misses[lane]))
+}
+
+fn narrowed(row: [u32; lane_count]) -> [u16; lane_count] {
+  var narrow = [u16(0); lane_count]
+  for lane, slot in row { narrow[lane] = u16(slot) }
+  narrow
 }
 
 // With 16-bit slots, looking up what's cached needs no guards.

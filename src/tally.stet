@@ -1,6 +1,5 @@
 // Adds up the misses that each pair of pages costs under one coloring, in a table of all the pairs
 // that share a color.
-import hint
 import parallel
 import ./cache { Color }
 import ./recordings { Page }
@@ -83,7 +82,8 @@ simd fn add_cells(edit cells: [u32], other: [u32]) {
   for at, misses in other { cells[at] +%= misses }
 }
 
-fn charge(
+// Being `simd` keeps this from being inlined, which would leave its loop short of registers.
+simd fn charge(
   pages: [u16],
   weights: [u8],
   factor: u32,
@@ -93,7 +93,6 @@ fn charge(
 ) {
   require weights.size == pages.size
 
-  hint.no_inline()
   for at, page in pages {
     seat = seats[page]
     other = replace(edit cached[seat.slot], seat.rank)
@@ -170,13 +169,10 @@ fn charge_lanes(
     cell = Int(seat.row) + rank
     misses = Int(low_bytes[cell]) + weight
     low_bytes[cell] = u8.wrap(misses)
-    if misses > 255 { carry(edit carries[lane], cell, misses & ~255) }
+    if misses > 255 {
+      carries[lane].push(Carry { cell: u32(cell), misses: u32(misses & ~255) })
+    }
   })
 
   Charges { low_bytes, carries }
-}
-
-fn carry(edit carries: List<Carry>, cell: Size, misses: Int) {
-  hint.no_inline()
-  carries.push(Carry { cell: u32(cell), misses: u32(misses) })
 }

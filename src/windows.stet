@@ -1,6 +1,5 @@
 // Finds each page's *windows*, the stretches of a column between two of its steps. The second of
 // those misses just if some page in the window has the same color.
-import hint
 import masks
 import parallel
 import ./traces { Trace }
@@ -144,9 +143,19 @@ const closes: u8 = 2
 data Stop { at: u32, is_closing: Bool }
 
 // Returns a 0, and then where the steps of the `count` pages from `first` are.
-simd fn positions_of(pages: [u16], first: u16, count: u16) -> List<u32> {
+fn positions_of(pages: [u16], first: u16, count: u16) -> List<u32> {
   var marks = List.filled(pages.size / 64, u64(0))
   total = mark_group(pages[..64 * marks.size], first, count, edit marks)
+  var positions = list_marks(marks, total)
+  for at in 64 * marks.size..pages.size {
+    if pages[at] -% first < count { positions.push(u32(at)) }
+  }
+
+  positions
+}
+
+// Returns a 0, and then where each of the `total` set bits is.
+simd fn list_marks(marks: [u64], total: Size) -> List<u32> {
   var positions = List.filled(1 + total + 4, u32(0)), size = 1
   for word, bits in marks {
     var left = bits, at = size
@@ -166,10 +175,6 @@ simd fn positions_of(pages: [u16], first: u16, count: u16) -> List<u32> {
   }
 
   positions.truncate(size)
-  for at in 64 * marks.size..pages.size {
-    if pages[at] -% first < count { positions.push(u32(at)) }
-  }
-
   positions
 }
 
@@ -177,7 +182,6 @@ simd fn positions_of(pages: [u16], first: u16, count: u16) -> List<u32> {
 simd fn mark_group(pages: [u16], first: u16, count: u16, edit marks: [u64]) -> Size {
   require pages.size == 64 * marks.size
 
-  hint.no_inline()
   var total = 0
   for word in 0..marks.size {
     marks[word] = masks.bitmask_x64(k => pages[64 * word + k] -% first < count)
@@ -248,7 +252,6 @@ inline fn put_set(stamps: [u16], since: u16, number: Size, edit sets: List<u8>) 
 simd fn mark_later(stamps: [u16], since: u16, edit set: [u8]) {
   require stamps.size == 8 * set.size
 
-  hint.no_inline()
   for at in 0..set.size / 4 {
     set.store_le32(4 * at, masks.bitmask_x32(k => stamps[32 * at + k] > since))
   }
