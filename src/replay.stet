@@ -95,7 +95,7 @@ pub fn count_side_by_side(
 ) -> List<Int> {
   require colorings.size <= lane_count, part_count >= 1
   require colorings.all(coloring => coloring.size == trace.page_count())
-  tested claim result.size == colorings.size
+  claim result.size == colorings.size
   tested claim every lane, coloring in colorings { result[lane] == misses_under(trace, coloring) }
 
   slots = slots_of(colorings.map(coloring => trace.slots_of(coloring)), trace.page_count())

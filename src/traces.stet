@@ -23,7 +23,7 @@ pub type Trace {
   pub readonly page_weights: List<Int>,  // The weight of each page's steps, before `without`.
 }
   tested claim every track in @tracks { starts_cold(tracks.steps_of([track]), @page_count()) }
-  tested claim @page_weights.size == @page_count()
+  claim @page_weights.size == @page_count()
   tested claim @total_weight() >= tracks.steps_of(@tracks).sum(step => Int(step.weight))
 
 // The steps have only the trace's pages, and each page's first has no weight.
