@@ -69,6 +69,8 @@ fn keep_worst(edit found: List<Conflict>, limit: Size, trace: Trace, coloring: [
       or conflict.low < last_low
       or (conflict.low == last_low and kept.has(conflict.high))
   })
+
+  found.shrink_to_fit()
 }
 
 // Returns a count that at least `top` of the items reach, and that no more than `top` exceed. It

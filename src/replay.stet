@@ -100,7 +100,9 @@ pub fn count_side_by_side(
 
   slots = slots_of(colorings.map(coloring => trace.slots_of(coloring)), trace.page_count())
   slot_count = trace.slot_count() * lane_count
-  is_narrow = trace.is_narrow() and slot_count <= 1 << 16
+
+  // A short trace doesn't repay clearing the narrow lanes' table.
+  is_narrow = trace.is_narrow() and slot_count <= 1 << 16 and trace.step_count() > 2000
   narrow_slots = if is_narrow { slots.map(narrowed) } else { [] }
   parts = parallel.map(trace.parts(part_count), part => {
     if is_narrow { count_narrow(part, narrow_slots) } else { count_wide(part, slots, slot_count) }

@@ -49,8 +49,11 @@ test "each lane counts what a lone replay does" (workload: Workload, seed: u32) 
     colorings.push(trace.addresses.map(_ => Color(rng.below(workload.colors))))
   }
 
-  expect count_side_by_side(trace, colorings, rng.between(1, 3))
-    == colorings.map(coloring => count_misses(trace, coloring))
+  expected = colorings.map(coloring => count_misses(trace, coloring))
+  expect count_side_by_side(trace, colorings, rng.between(1, 3)) == expected
+
+  narrow = count_narrow(trace.tracks, slots_of(colorings, trace.page_count()).map(narrowed))
+  expect narrow[..expected.size].map(misses => trace.cold_misses + misses) == expected
 }
 
 // Returns a trace with a heavy rally and some random steps, a coloring, and its misses.
@@ -65,7 +68,8 @@ fn heavy_case(page_count: Size) -> (Trace, List<Color>, Int) {
 
 test "narrow lanes count heavy steps" {
   (trace, coloring, expected) = heavy_case(10)
-  expect count_side_by_side(trace, [coloring]) == [expected]
+  misses = count_narrow(trace.tracks, slots_of([coloring], coloring.size).map(narrowed))
+  expect trace.cold_misses + misses[0] == expected
 }
 
 test "wide lanes count them too, for any number of pages" {

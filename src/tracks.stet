@@ -13,7 +13,9 @@ pub type Track {
   weights: List<u8>,             // Where this has `heavy_mark`, the weight is in `heavy`.
   heavy: List<Heavy>,
   copies: u32 = 1,  // The track stands for this many that are alike.
-} where weights.size == lows.size and (highs.is_empty() or highs.size == lows.size)
+}
+  where weights.size == lows.size and (highs.is_empty() or highs.size == lows.size),
+    every i in 1..heavy.size { heavy[i - 1].at < heavy[i].at }
 
 data Heavy { at: Size, weight: u32 }
 
