@@ -1,6 +1,8 @@
 // Lists, for many placements, the *class* of pages that each color has.
+import parallel
 import ./cache { Color }
 
+// The placements come in *tiles*, with each in a lane, so that a page's lanes fill a line of cache.
 pub const tile_size = 32
 
 // A class's last page has this bit set.
@@ -9,56 +11,82 @@ pub const last_mark: u16 = 1 << 15
 // A vector of members can be read from wherever one starts.
 const overhang = 32
 
-// The classes of 32 placements, with each one in a lane.
-pub type Tile {
-  members: List<u16>,              // Each lane's pages, a class at a time.
-  starts: List<[u16; tile_size]>,  // For each page and lane, where its class starts in that lane.
+// The tables are read all over, so each is one list, which is large enough to get huge pages.
+pub type Classes {
+  pub readonly tile_count: Size,
+  page_count: Size,
+  members: List<u16>,              // Each placement's pages, a class at a time.
+  starts: List<[u16; tile_size]>,  // For each tile, page and lane, where its class starts.
 }
 
-// `coloring_in` returns a lane's coloring, whose colors are all below `color_count`.
-pub fn Tile.of(page_count: Size, color_count: Size, coloring_in: fn(Size) -> List<Color>) -> Tile {
+// `colorings_in` returns a tile's colorings, whose colors are all below `color_count`.
+pub fn Classes.of(
+  tile_count: Size,
+  page_count: Size,
+  color_count: Size,
+  colorings_in: pure fn(Size) -> List<List<Color>>,
+) -> Classes {
   require page_count <= last_mark
 
-  var members = List.filled(page_count * tile_size + overhang, u16(0))
-  var starts = List.filled(page_count, [u16(0); tile_size])
-  for lane in 0..tile_size {
-    coloring = coloring_in(lane)
-    var ends = List.filled(color_count, u16(0)), total = u16(0)
-    for color in coloring { ends[color] += 1 }
-    for edit end in ends { total += replace(edit end, total) }
-
-    firsts = copy ends
-    edit own = members.chunk(lane, page_count)
-    for page, color in coloring {
-      starts[page][lane] = firsts[color]
-      own[ends[color]] = u16(page)
-      ends[color] += 1
+  tile_members = tile_size * page_count
+  var members = List.filled(tile_count * tile_members + overhang, u16(0))
+  var starts = List.filled(tile_count * page_count, [u16(0); tile_size])
+  parallel.each_index(tile_count, tile => {
+    edit own_members = members.chunk(tile, tile_members)
+    edit own_starts = starts.chunk(tile, page_count)
+    for lane, coloring in colorings_in(tile) {
+      sort_pages(
+        coloring,
+        color_count,
+        lane,
+        edit own_members.chunk(lane, page_count),
+        edit own_starts,
+      )
     }
+  })
 
-    for end in ends {
-      if end > 0 { own[end - 1] |= last_mark }
-    }
-  }
-
-  Tile { members, starts }
+  Classes { tile_count, page_count, members, starts }
 }
 
-// Returns what `f` makes of the page's class in each lane of each tile. It's given a slice that
-// starts with the class, and goes on for at least 32 members past its marked end.
-pub inline fn map(tiles: [Tile], page: Size, f: fn([u16]) -> Int) -> List<Int> {
-  var results = List.filled(tiles.size * tile_size, 0)
-  for number, tile in tiles {
-    // The tiles are far too large for a core's cache, so each class is fetched a tile ahead.
-    if tiles.get(number + 3) is some(later) { later.starts.prefetch(page) }
-    next = tiles[min(number + 1, tiles.size - 1)]
-    (starts, members) = (tile.starts[page..page + 1], tile.members[..])
-    (next_starts, next_members) = (next.starts[page..page + 1], next.members[..])
-    edit own = results.chunk(number, tile_size)
-    for lane in 0..tile_size {
-      first = lane * tile.starts.size
-      next_members.prefetch(first + next_starts[0][lane])
-      next_members.prefetch(first + next_starts[0][lane] + 31)
-      own[lane] = f(members[first + starts[0][lane]..])
+fn sort_pages(
+  coloring: [Color],
+  color_count: Size,
+  lane: Size,
+  edit members: [u16],
+  edit starts: [[u16; tile_size]],
+) {
+  require lane < tile_size, starts.size == coloring.size
+
+  var ends = List.filled(color_count, u16(0)), total = u16(0)
+  for color in coloring { ends[color] += 1 }
+  for edit end in ends { total += replace(edit end, total) }
+  for page, color in coloring { starts[page][lane] = ends[color] }
+  for page, color in coloring {
+    members[ends[color]] = u16(page)
+    ends[color] += 1
+  }
+
+  for end in ends {
+    if end > 0 { members[end - 1] |= last_mark }
+  }
+}
+
+// Returns what `f` makes of the page's class in each placement. It's given a slice that starts with
+// the class, and goes on for at least 32 members past its marked end.
+pub inline fn Classes.map(self, page: Size, f: fn([u16]) -> Int) -> List<Int> {
+  var results = List.filled(@tile_count * tile_size, 0)
+  (members, tile_members) = (@members[..], tile_size * @page_count)
+  for tile in 0..@tile_count {
+    // The tables are far too large for a core's cache, so each class is fetched a tile ahead.
+    @starts.prefetch((tile + 3) * @page_count + page)
+    starts = @starts[tile * @page_count + page]
+    next_starts = @starts[min(tile + 1, @tile_count - 1) * @page_count + page]
+    var first = tile * tile_members
+    for lane, edit result in results.chunk(tile, tile_size) {
+      members.prefetch(first +% tile_members +% Int(next_starts[lane]))
+      members.prefetch(first +% tile_members +% Int(next_starts[lane]) +% 31)
+      result = f(members[first + starts[lane]..])
+      first += @page_count
     }
   }
 

@@ -75,10 +75,11 @@ fn run_find(trace: Trace, available: Frames, request: Find, is_saving: Bool) -> 
   trials = survey.run(trace, available, request.seed, request.placements)
   worst_seeds = trials.last_items(request.blame).reversed().map(trial => trial.seed)
   edges = graph.build(trace, available, worst_seeds, max(request.top, graph.usual_conflict_limit))
-  found = suggest.suggest(trace, available, trials, edges)
 
   var text = report.spread_of_misses(trials, request.budget)
   text += "\n" + report.worst_pairs(trace.addresses, edges, worst_seeds.size, request.top)
+
+  found = suggest.suggest(trace, available, trials, edges)
   text += "\n" + report.suggestion(found, trials[0])
   if not is_saving {
     text += report.placement_file(trace.addresses, trace.cache, found.placement)

@@ -4,7 +4,7 @@
 // each window that the page is in. Under any placement, the windows that miss are then the union of
 // the rows of that page's color, which takes one instruction for each 512 windows and each rival.
 import masks
-import ./classes { Tile, last_mark }
+import ./classes { Classes, last_mark }
 import ./recordings { Page }
 import ./strips
 import ./traces { Trace }
@@ -18,26 +18,26 @@ pub const max_windows = max_width * vector_bits
 // The windows of one vector whose weight, less the one that all have, has this bit set.
 data Plane { windows: Vector, vector: Size, bit: Int where 0 <= it < 32 }
 
-// Returns what these windows of `page` cost under each of the tiles' placements. It's quickest if
+// Returns what these windows of `page` cost under each of the drawn placements. It's quickest if
 // those that weigh more than 1 are together.
 pub fn count_misses(
   trace: Trace,
   page: Page,
   own: [Window],
   found: [Found],
-  tiles: [Tile],
+  drawn: Classes,
 ) -> List<Int> {
   require 1 <= own.size <= max_windows
 
   match own.size.ceil_div(vector_bits) {
-    1 => count_in<1>(trace, page, own, found, tiles)
-    2 => count_in<2>(trace, page, own, found, tiles)
-    3 => count_in<3>(trace, page, own, found, tiles)
-    4 => count_in<4>(trace, page, own, found, tiles)
-    5 => count_in<5>(trace, page, own, found, tiles)
-    6 => count_in<6>(trace, page, own, found, tiles)
-    7 => count_in<7>(trace, page, own, found, tiles)
-    else => count_in<max_width>(trace, page, own, found, tiles)
+    1 => count_in<1>(trace, page, own, found, drawn)
+    2 => count_in<2>(trace, page, own, found, drawn)
+    3 => count_in<3>(trace, page, own, found, drawn)
+    4 => count_in<4>(trace, page, own, found, drawn)
+    5 => count_in<5>(trace, page, own, found, drawn)
+    6 => count_in<6>(trace, page, own, found, drawn)
+    7 => count_in<7>(trace, page, own, found, drawn)
+    else => count_in<max_width>(trace, page, own, found, drawn)
   }
 }
 
@@ -46,16 +46,16 @@ fn count_in<width>(
   page: Page,
   own: [Window],
   found: [Found],
-  tiles: [Tile],
+  drawn: Classes,
 ) -> List<Int> {
   sheet = make_sheet<width>(trace, own, found)
 
   // Picking out the rivals that have rows only pays if that leaves out several of a page's class.
   class_size = trace.page_count() / trace.slot_count()
   if class_size * (trace.page_count() + 1 - sheet.rows.size) > 8 * trace.page_count() {
-    count_sparse(sheet, page, tiles)
+    count_sparse(sheet, page, drawn)
   } else {
-    count_dense(sheet, page, tiles)
+    count_dense(sheet, page, drawn)
   }
 }
 
@@ -118,27 +118,45 @@ fn add_planes(own: [Window], vector: Size, edit planes: List<Plane>) {
   }
 }
 
-simd fn count_dense<width>(sheet: Sheet<width>, page: Page, tiles: [Tile]) -> List<Int> {
-  (rows, row_of, planes) = (sheet.rows[..], sheet.row_of[..], sheet.planes[..])
-  classes.map(tiles, page, class => {
-    var missed = [[u64(0); 8]; width]
-    for member in class {
-      add_row(rows[row_of[member & ~last_mark]], edit missed)
-      if member >= last_mark { break }
+simd fn count_dense<width>(sheet: Sheet<width>, page: Page, drawn: Classes) -> List<Int> {
+  (rows, planes) = (sheet.rows[..], sheet.planes[..])
+
+  // Members are taken four at a time. Any past the class's end count as the class's own page, which
+  // is in none of its windows.
+  var row_of = [u16(0); 1 << 16]
+  row_of[..sheet.row_of.size].copy_from(sheet.row_of)
+  row_of[last_mark..last_mark + sheet.row_of.size].copy_from(sheet.row_of)
+  fillers = u64(page) * each_member
+  drawn.map(page, class => {
+    var missed = [[u64(0); 8]; width], start = 0
+    loop {
+      four = class[start..start + 4]
+      members = u64(four[0]) | (u64(four[1]) << 16) | (u64(four[2]) << 32) | (u64(four[3]) << 48)
+      lasts = members & (u64(last_mark) * each_member)
+      inside = lasts ^ (lasts -% 1)
+      rivals = (members & inside) | (fillers & ~inside)
+      for k in 0..4 {
+        add_row(rows[row_of[u16.wrap(rivals >> (16 * k))]], edit missed)
+      }
+
+      if lasts != 0 { break }
+      start += 4
     }
 
     weigh(missed, planes)
   })
 }
 
-simd fn count_sparse<width>(sheet: Sheet<width>, page: Page, tiles: [Tile]) -> List<Int> {
+const each_member = u64(0x0001_0001_0001_0001)
+
+simd fn count_sparse<width>(sheet: Sheet<width>, page: Page, drawn: Classes) -> List<Int> {
   (rows, row_of, planes) = (sheet.rows[..], sheet.row_of[..], sheet.planes[..])
   var has_row = List.filled(row_of.size.ceil_div(512), [u16(0); 32])
   for member, row in row_of {
     has_row[member / 512][member / 16 % 32] |= u16(row > 0) << (member % 16)
   }
 
-  classes.map(tiles, page, class => {
+  drawn.map(page, class => {
     var missed = [[u64(0); 8]; width], start = 0
     loop {
       members = class[start..start + 32]

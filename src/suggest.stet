@@ -20,7 +20,12 @@ const count_parts = 16
 pub data Suggestion { placement: List<Frame>, misses: Int }
 
 // Returns the search's coloring if it beats the best trial, and otherwise that trial's placement.
-pub fn suggest(trace: Trace, available: Frames, trials: [Trial], edges: [Edge]) -> Suggestion {
+pub fn suggest(
+  trace: Trace,
+  available: Frames,
+  trials: [Trial],
+  take edges: List<Edge>,
+) -> Suggestion {
   require trace.page_count() <= available.count
   claim placements.fits(result.placement, trace.page_count(), available)
   claim every trial in trials { result.misses <= trial.misses }
@@ -46,9 +51,9 @@ pub fn suggest(trace: Trace, available: Frames, trials: [Trial], edges: [Edge]) 
 
 // The graph only has the pairs that happened to meet. So each round replays a proposal, and tells
 // the planner about the conflicts that it turns out to have.
-fn search(trace: Trace, available: Frames, edges: [Edge]) -> List<Color> {
+fn search(trace: Trace, available: Frames, take edges: List<Edge>) -> List<Color> {
   var plan = Planner.new(trace, available.room_by_color(trace.cache))
-  for edge in edges { plan.learn(edge.conflict) }
+  for edge in take edges { plan.learn(edge.conflict) }
 
   counts = private_counts(plan.usable_color_count())
   shortcut = Shortcut.of(trace, plan.busiest_pages(counts.get(1) else 0))

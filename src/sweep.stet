@@ -1,6 +1,6 @@
 // Counts the misses of a long run of seeds by sheets, a group of pages at a time.
 import parallel
-import ./classes { Tile, tile_size }
+import ./classes { Classes, tile_size }
 import ./frames { Frames }
 import ./placements
 import ./recordings { Page }
@@ -78,9 +78,9 @@ pub fn Sweep.count_misses(
   var misses = List<Int>.filled(count, trace.cold_misses)
   for done in 0..count by @seeds_per_run() {
     edit run = misses[done..min(done + @seeds_per_run(), count)]
-    tiles = draw_tiles(trace, available, first_seed + done, run.size)
+    drawn = draw_classes(trace, available, first_seed + done, run.size)
     for group in 1..@group_bounds.size {
-      @count_group(trace, @group_bounds[group - 1], @group_bounds[group], tiles, edit run)
+      @count_group(trace, @group_bounds[group - 1], @group_bounds[group], drawn, edit run)
     }
   }
 
@@ -88,10 +88,10 @@ pub fn Sweep.count_misses(
 }
 
 // The last tile is filled up with the last seed.
-fn draw_tiles(trace: Trace, available: Frames, first_seed: Int, count: Size) -> List<Tile> {
-  parallel.filled_by(count.ceil_div(tile_size), tile => {
+fn draw_classes(trace: Trace, available: Frames, first_seed: Int, count: Size) -> Classes {
+  Classes.of(count.ceil_div(tile_size), trace.page_count(), trace.slot_count(), tile => {
     var drawer = placements.Drawer.new(trace, available)
-    Tile.of(trace.page_count(), trace.slot_count(), lane => {
+    List.filled_by(tile_size, lane => {
       seed = first_seed + min(tile * tile_size + lane, count - 1)
       trace.slots_of(drawer.draw_coloring(seed, trace, available))
     })
@@ -103,7 +103,7 @@ fn Sweep.count_group(
   trace: Trace,
   first: Size,
   end: Size,
-  tiles: [Tile],
+  drawn: Classes,
   edit misses: [Int],
 ) {
   found = parallel.filled_by(trace.tracks.size, track => {
@@ -123,11 +123,11 @@ fn Sweep.count_group(
   sums = parallel.fold(
     jobs.size,
     max_parts,
-    List.filled(tiles.size * tile_size, 0),
+    List.filled(drawn.tile_count * tile_size, 0),
     (edit sums, at) => {
       job = jobs[at]
       own = by_page[job.member][job.start..job.end]
-      add_to(edit sums, sheets.count_misses(trace, Page(first + job.member), own, found, tiles))
+      add_to(edit sums, sheets.count_misses(trace, Page(first + job.member), own, found, drawn))
     },
     (edit sums, take part) => add_to(edit sums, part),
   )
