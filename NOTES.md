@@ -22,6 +22,7 @@
   are blamed on nobody.
 - A pair's count is the most that it cost in any one of the graph's placements, and not a total.
 - Each placement adds only its 65,536 worst pairs to the graph, or `--top` pairs if that's more.
+  Ties go to the pair with the lowest page, and then to the one that was first to cost a miss.
 - An access touches each line that it covers once, in rising order, whatever its letter is.
 - What a seed stands for depends only on which pages the trace has, and which frames are available.
 - If the search doesn't beat the best random placement, that placement is the suggestion.

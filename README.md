@@ -89,34 +89,54 @@ decimal, and so are frames unless they start with `0x`.
 
 ## Speed
 
-The trace is first reduced to the accesses that a placement can affect, with its loops folded. Then
-each core replays eight placements at a time. No count is an estimate. With the defaults, on four
-cores:
+No count is an estimate.
 
-| Trace | Accesses | Pages | Time | Memory |
-|-|-:|-:|-:|-:|
-| Matrix multiplication | 17 million | 64 | 1 s | 80 MB |
-| gzip, from Lackey | 49 million | 246 | 4 s | 100 MB |
-| Uniformly random, where nothing folds | 10 million | 16,384 | 10 s | 760 MB |
+- The trace is read in pieces, on all cores. Lackey's usual lines are decoded sixteen at a time, and
+  any others one by one, which is several times slower.
+- `replay` counts straight from what was read. `find` first reduces that to the accesses that a
+  placement can affect, with its loops folded.
+- `find` then gives each page a bit for each access that it would spoil if it had that access's
+  color, and counts a placement's misses 512 accesses at a time. With few seeds or very many pages,
+  it replays the placements instead.
+
+These times are for the default cache, on four cores with AVX-512, with the file already in memory.
+The first four traces are Lackey's, and take no longer with a 2M cache. Without AVX-512, expect up
+to half as long again.
+
+| Trace | Accesses | Pages | `replay` | `find` | `find`, 10,000 placements |
+|-|-:|-:|-:|-:|-:|
+| gzip | 73 million | 257 | 0.13 s, 20 MB | 0.4 s, 60 MB | 0.5 s, 70 MB |
+| sort | 71 million | 1,025 | 0.14 s, 20 MB | 0.3 s, 55 MB | 0.5 s, 90 MB |
+| A chained hash table | 118 million | 1,852 | 0.24 s, 40 MB | 1.3 s, 100 MB | 2.1 s, 150 MB |
+| Python | 91 million | 1,828 | 0.19 s, 30 MB | 0.8 s, 90 MB | 1.6 s, 150 MB |
+| Uniformly random, where nothing folds | 10 million | 16,384 | | 6 s, 400 MB | |
 
 ## What's proved
 
-These hold for every input. Those about misses start from the reduced trace.
-- The count that's found for each seed is the one that a lone replay of that seed gives, as `replay`
-  does it. So is the suggested placement's.
-- The two pages of every pair in the graph have the same color, in the placement that it names.
-- A random placement gives every page an available frame, and no two pages the same one.
-- The suggested coloring has no more misses than any random placement that was tried.
-- Parsing a line of an input file can't crash.
+These hold for every input.
+- The placement that a seed stands for gives every page an available frame, and no two pages the
+  same one. To count many seeds, `find` draws them a faster way, which is only tested to agree.
+- The count that's reported for the suggested coloring is no higher than the count that was found
+  for any random placement that was tried. That those counts are right is only tested.
+- The parsers that take an input file's lines one by one can't crash. Cutting a file into lines, and
+  the decoder for Lackey's lines, are only tested.
 
 That the suggested coloring fits the available frames is checked on every run.
 
 ## What's only tested
 
-- That reducing a trace changes no count, that each frame is given its true color, and that each
-  miss is blamed on the right pair. These are compared with a plain cache that follows every byte to
-  its physical address. test/large.sh also compares the counts with a second simulator, on five
-  million accesses.
+These were proved before the program was tuned, and are now `tested` claims:
+- The count that's found for each seed is the one that a lone replay of the reduced trace gives. So
+  is the suggested placement's.
+- The two pages of every pair in the graph have the same color, in the placement that it names.
+
+These have tests alone:
+- That `replay` gives the counts that `find` printed, that reducing a trace changes no count, that
+  each frame is given its true color, and that each miss is blamed on the right pair. The counts and
+  pairs are compared with a plain cache that follows every byte to its physical address.
+  test/large.sh also compares the counts with a second simulator, on five million accesses.
+- That tuning changed no answer. The fast ways to read, draw placements, tally blame and search are
+  compared with plain ones, and test/tuned.sh compares the output with that of the untuned program.
 - Reading the files, including which frames a list makes available, and printing and saving the
   results.
 - How good the suggestion is. It comes from a heuristic search, so a better coloring may exist.

@@ -1,8 +1,9 @@
 // Counts the misses of many placements at once, from the windows of the trace's pages.
 //
-// A *sheet* has some thousands of one page's windows. It has a row for every page, with a bit for
-// each window that the page is in. Under any placement, the windows that miss are then the union of
-// the rows of that page's color, which takes one instruction for each 512 windows and each rival.
+// A *sheet* has some thousands of one page's windows. It has a row for each page that's in any of
+// them, with a bit for each one that it's in. Under any placement, the windows that miss are then
+// the union of the rows of their own page's color, which takes one instruction for each 512 windows
+// and each rival.
 import masks
 import ./classes { Classes, last_mark }
 import ./recordings { Page }
