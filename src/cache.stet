@@ -17,6 +17,7 @@ pub type Cache {
   pub readonly page_bits: Bits,
   pub readonly line_bits: Bits,
 }
+  claim @line_bits <= @page_bits and @lines_per_page == 1 << (@page_bits - @line_bits)
 
 pub table ShapeError | message: LogLine {
   line_size          | "the line size has to be a power of two"
@@ -27,6 +28,13 @@ pub table ShapeError | message: LogLine {
 }
 
 pub fn Cache.new(cache_bytes: Int, page_bytes: Int, line_bytes: Int) -> Cache {
+  claim if succeeds {
+    result.color_count * page_bytes == cache_bytes
+      and result.lines_per_page * line_bytes == page_bytes
+      and 1 << result.page_bits == page_bytes
+      and 1 << result.line_bits == line_bytes
+  }
+
   if not line_bytes.is_power_of_two() { fail ShapeError.line_size }
   if not page_bytes.is_power_of_two() or page_bytes < line_bytes { fail ShapeError.page_size }
   if cache_bytes < page_bytes or cache_bytes % page_bytes != 0 { fail ShapeError.cache_size }
@@ -40,3 +48,24 @@ pub fn Cache.new(cache_bytes: Int, page_bytes: Int, line_bytes: Int) -> Cache {
 }
 
 pub fn Cache.color_of(self, frame: Size) -> Color { Color(frame % @color_count) }
+
+// Where a direct-mapped cache keeps one of a frame's lines, going by its physical address alone.
+spec fn Cache.place_of(self, frame: Int, line: Int) -> Int {
+  (frame * @lines_per_page + line) % (@color_count * @lines_per_page)
+}
+
+// Two lines compete just if they're at the same place in their pages, and their frames are given
+// the same color.
+pub proof fn colors_are_true(cache: Cache, frame: Size, line: Size, other: Size, its_line: Size) {
+  require line < cache.lines_per_page, its_line < cache.lines_per_page
+  claim (cache.place_of(frame, line) == cache.place_of(other, its_line))
+    == (line == its_line and cache.color_of(frame) == cache.color_of(other))
+
+  place_by_color(cache, frame, line)
+  place_by_color(cache, other, its_line)
+}
+
+proof fn place_by_color(cache: Cache, frame: Size, line: Size) {
+  require line < cache.lines_per_page
+  claim cache.place_of(frame, line) == frame % cache.color_count * cache.lines_per_page + line
+}

@@ -10,17 +10,38 @@ pub data Run { first: Frame, last: Frame } where first <= last
 pub fn Run.size(self) -> Int { @last - @first + 1 }
 
 pub type Frames {
-  pub readonly runs: List<Run>,  // They're in rising order, and don't overlap.
+  pub readonly runs: List<Run>,
   pub readonly count: Size,
   ranks: List<Size>,  // For each run, how many frames come before it.
 }
   claim @ranks.size == @runs.size and (@ranks.first() else @count) == 0
   claim every at, run in @runs { @ranks[at] + run.size() == (@ranks.get(at + 1) else @count) }
 
+  // The runs are in rising order, and don't overlap.
+  claim every j in 0..@runs.size {
+    every i in 0..j { @runs[i].last < @runs[j].first }
+  }
+  claim every j in 0..@runs.size {
+    every i in 0..j { @ranks[i] + @runs[i].size() <= @ranks[j] }
+  }
+
+spec fn is_listed(runs: [Run], frame: Int) -> Bool {
+  any run in runs { run.first <= frame <= run.last }
+}
+
 // The runs may overlap, and be in any order.
 pub fn Frames.of(listed: [Run]) -> Frames {
+  claim every frame: Frame { result.includes(frame) == is_listed(listed, frame) }
+
   var runs = List<Run>(), ranks = List<Size>(), count = 0, first_unlisted = 0
-  for run in listed.sorted_by(each_run => each_run.first) {
+  in_order = listed.sorted_by(run => run.first)
+  for at, run in in_order {
+    invariant every frame: Frame { is_listed(runs, frame) == is_listed(in_order[..at], frame) }
+    invariant first_unlisted == 0 or (any i in 0..at { in_order[i].last + 1 == first_unlisted })
+    invariant every earlier in runs { earlier.last < first_unlisted }
+    invariant ranks.size == runs.size
+    invariant every i in 0..runs.size { ranks[i] + runs[i].size() <= count }
+
     if run.last < first_unlisted { continue }
     fresh = Run { first: max(run.first, first_unlisted), last: run.last }
     runs.push(fresh)
@@ -32,12 +53,10 @@ pub fn Frames.of(listed: [Run]) -> Frames {
   Frames { runs, count, ranks }
 }
 
-pub spec fn Frames.includes(self, frame: Int) -> Bool {
-  any run in @runs { run.first <= frame <= run.last }
-}
+pub spec fn Frames.includes(self, frame: Int) -> Bool { is_listed(@runs, frame) }
 
 pub fn Frames.has(self, frame: Frame) -> Bool {
-  claim if result { @includes(frame) }
+  claim result == @includes(frame)
 
   at = @runs.partition_point(run => run.last < frame)
   at < @runs.size and @runs[at].first <= frame
@@ -50,6 +69,12 @@ pub fn Frames.at(self, rank: Size) -> Frame {
 
   at = @ranks.partition_point(before => before <= rank) - 1
   @runs[at].first + rank - @ranks[at]
+}
+
+// No two ranks have the same frame.
+pub proof fn frames_rise(available: Frames, lower: Size, higher: Size) {
+  require lower < higher < available.count
+  claim available.at(lower) < available.at(higher)
 }
 
 // Returns how many frames each color has.
