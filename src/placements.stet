@@ -39,10 +39,28 @@ pub fn draw(seed: Int, page_count: Size, available: Frames) -> List<Frame> {
 }
 
 pub fn coloring_of(placement: [Frame], cache: Cache) -> List<Color> {
+  claim result == colors_in(placement, cache)
+
   placement.map(frame => cache.color_of(frame))
 }
 
+pub spec fn colors_in(placement: [Frame], cache: Cache) -> [Color] {
+  placement.map(frame => cache.color_of(frame))
+}
+
+// It has the colors of the placement that `draw` gives for the seed.
+pub spec fn is_coloring_for(seed: Int, trace: Trace, available: Frames, coloring: [Color]) -> Bool {
+  trace.page_count() <= available.count
+    and coloring.size == trace.page_count()
+    and (every color in coloring { color < trace.cache.color_count })
+    and if draw(seed, trace.page_count(), available) returns placement {
+      coloring == colors_in(placement, trace.cache)
+    }
+}
+
 pub fn draw_coloring(seed: Int, trace: Trace, available: Frames) -> List<Color> {
+  claim is_coloring_for(seed, trace, available, result)
+
   coloring_of(draw(seed, trace.page_count(), available), trace.cache)
 }
 
@@ -53,6 +71,11 @@ pub type Drawer {
   // A bit for each rank, which is clear between draws. It's empty if there are too many frames for
   // that to pay.
   taken: List<u64>,
+}
+  claim every word in @taken { word == 0 }
+
+spec fn has_rank(taken: [u64], rank: Int) -> Bool {
+  0 <= rank < 64 * taken.size and (taken[rank / 64] >> (rank % 64)) & 1 == 1
 }
 
 const max_frames_per_page = 1 << 14
@@ -68,23 +91,97 @@ pub fn Drawer.new(trace: Trace, available: Frames) -> Drawer {
 pub fn Drawer.draw_coloring(edit self, seed: Int, trace: Trace, available: Frames) -> List<Color> {
   require trace.page_count() == @ranks.size <= available.count
 
+  claim is_coloring_for(seed, trace, available, result)
+
   if @taken.is_empty() { return draw_coloring(seed, trace, available) }
 
   var rng = random.new(seed), count = 0
+  spec var passes = 0
+  spec size = trace.page_count()
   while count < @ranks.size {
+    invariant @ranks.size == size and 0 <= count <= size
+    invariant every i in 0..count { @ranks[i] < available.count }
+
+    spec is_drawn = draw(seed, size, available) returns _
+    spec plain = if is_drawn and draw.given(seed, size, available).reaches(passes) {
+      draw.given(seed, size, available).after(passes).placement
+    } else {
+      []
+    }
+
+    invariant if is_drawn { draw.given(seed, size, available).reaches(passes) }
+    invariant if is_drawn {
+      identical(rng, draw.given(seed, size, available).after(passes).rng)
+    }
+
+    invariant if is_drawn {
+      every frame: Frame {
+        draw.given(seed, size, available).after(passes).taken.has(frame) == plain.has(frame)
+      }
+    }
+
+    invariant if is_drawn { plain.size == count }
+    invariant if is_drawn {
+      every i in 0..count { plain[i] == available.at(@ranks[i]) }
+    }
+
+    invariant every other: Size { has_rank(@taken, other) == @ranks[..count].has(other) }
+
     rank = rng.below(available.count)
-    bit = u64(1) << (rank & 63)
-    if @taken[rank >> 6] & bit != 0 { continue }
-    @taken[rank >> 6] |= bit
+    prove every i in 0..count {
+      (available.at(@ranks[i]) == available.at(rank)) == (@ranks[i] == rank)
+    } by {
+      if @ranks[i] < rank { frames.frames_rise(available, @ranks[i], rank) }
+      if @ranks[i] > rank { frames.frames_rise(available, rank, @ranks[i]) }
+    }
+
+    prove if is_drawn { plain.has(available.at(rank)) == has_rank(@taken, rank) }
+    prove if is_drawn {
+      draw.given(seed, size, available).after(passes + 1).placement
+        == if has_rank(@taken, rank) { plain } else { plain + [available.at(rank)] }
+    }
+
+    spec passes += 1
+    if not mark(edit @taken, rank) { continue }
     @ranks[count] = rank
     count += 1
   }
 
-  for rank in @ranks { @taken[rank >> 6] = 0 }
+  spec marked = @taken
+  prove every word, bits in marked {
+    bits == 0 or has_rank(marked, 64 * word + bits.trailing_zeros())
+  }
+
+  for at, rank in @ranks {
+    invariant @taken.size == marked.size
+    invariant every word, bits in @taken {
+      bits == 0 or (any i in at..size { @ranks[i] / 64 == word })
+    }
+
+    @taken[rank >> 6] = 0
+  }
+
   colors_of(@ranks, available, trace.cache)
 }
 
+// Returns false if the rank was taken already.
+inline fn mark(edit taken: [u64], rank: Size) -> Bool {
+  claim result == not has_rank(old taken, rank)
+  claim every other: Size {
+    has_rank(taken, other) == (other == rank or has_rank(old taken, other))
+  }
+
+  bit = u64(1) << (rank & 63)
+  if taken[rank >> 6] & bit != 0 { return false }
+  taken[rank >> 6] |= bit
+  true
+}
+
 simd fn colors_of(ranks: [Size], available: Frames, cache: Cache) -> List<Color> {
+  proved require every rank in ranks { rank < available.count }
+  claim result.size == ranks.size
+  claim every page, rank in ranks { result[page] == cache.color_of(available.at(rank)) }
+
   if available.runs is [run] and cache.color_count.is_power_of_two() {
     return ranks.map(rank => Color((run.first + rank) & (cache.color_count - 1)))
   }
