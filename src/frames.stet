@@ -79,9 +79,19 @@ pub proof fn frames_rise(available: Frames, lower: Size, higher: Size) {
 
 // Returns how many frames each color has.
 pub fn Frames.room_by_color(self, cache: Cache) -> List<Int> {
+  claim result.size == cache.color_count and result.sum() == @count
+  claim every frames in result { frames >= 0 }
+
   var room = List.filled(cache.color_count, 0)
-  for run in @runs {
+  for at, run in @runs {
+    invariant room.sum() == (@ranks.get(at) else @count)
+
+    spec laps = run.size() / cache.color_count
+    spec rest = run.size() % cache.color_count
     for first in run.first..run.end_of_first_lap(cache) {
+      invariant room.sum() == @ranks[at] + (first - run.first) * laps + min(first - run.first, rest)
+
+      prove (run.last - first) / cache.color_count + 1 == laps + Int(first - run.first < rest)
       room[cache.color_of(first)] += (run.last - first) / cache.color_count + 1
     }
   }
@@ -91,6 +101,8 @@ pub fn Frames.room_by_color(self, cache: Cache) -> List<Int> {
 
 // Gives each page the lowest frame of its color that's left. Returns none if a color runs out.
 pub fn Frames.assign(self, coloring: [Color], cache: Cache) -> List<Frame>? {
+  if coloring.any(color => color >= cache.color_count) { return none }
+
   var waiting = List.filled(cache.color_count, List<Size>())
   for page, color in reverse coloring { waiting[color].push(page) }
 

@@ -14,14 +14,32 @@ pub type Planner {
   ranks: List<Size>,          // Each page's position in `order`.
   rivals: List<List<Rival>>,  // For each page, its rivals that come before it in `order`.
 }
+  claim every color in @usable { color < @room.size and @room[color] > 0 }
+  claim are_distinct(@usable)
+  claim @order.size <= @room.sum() and room_in(@usable, @room) == @room.sum()
+
+spec fn are_distinct(colors: [Color]) -> Bool {
+  every color: Color { colors.count_of(color) <= 1 }
+}
+
+spec fn room_in(colors: [Color], room: [Int]) -> Int { colors.sum(color => room.get(color) else 0) }
 
 pub fn Planner.new(trace: Trace, room: [Int]) -> Planner {
+  proved require trace.page_count() <= room.sum(), every frames in room { frames >= 0 }
+
   weights = trace.page_weights
   order = List<Size>.filled_by(weights.size, page => page).sorted_by(page => -weights[page])
   var ranks = List<Size>.filled(order.size, 0)
   for rank, page in order { ranks[page] = rank }
 
-  usable = List.filled_by(room.size, color => Color(color)).filter(color => room[color] > 0)
+  var usable = List<Color>()
+  for color, frames in room {
+    invariant every other in usable { other < color and room[other] > 0 }
+    invariant are_distinct(usable) and room_in(usable, room) == room[..color].sum()
+
+    if frames > 0 { usable.push(Color(color)) }
+  }
+
   Planner {
     room,
     usable: usable.sorted_by(color => room[color]),
@@ -55,12 +73,24 @@ pub fn Planner.propose(self, private_count: Size) -> List<Color> {
 
   // A color that's used goes to the back, so pages with no known rivals are spread evenly.
   var queue = Deque<Color>()
-  for color in @usable { queue.push_back(color) }
+  for at, color in @usable {
+    invariant queue.items() == @usable[..at]
+
+    queue.push_back(color)
+  }
 
   var spare_frames = room.sum() - @order.size
   for rank, page in @order {
+    // The queue has a frame for each page that's left.
+    invariant spare_frames >= 0 and are_distinct(queue.items())
+    invariant every other in queue.items() { other < room.size and room[other] > 0 }
+    invariant room_in(queue.items(), room) == spare_frames + @order.size - rank
+
     for rival in @rivals[page] { costs[coloring[rival.page]] += rival.misses }
+    spec waiting = queue.items()
     color = take_cheapest(edit queue, costs)
+    proof take_from_queue(waiting, queue.items(), color, room)
+    spec room_before = room
     if @rivals[page].size > costs.size / 8 {
       costs.fill(0)
     } else {
@@ -69,6 +99,7 @@ pub fn Planner.propose(self, private_count: Size) -> List<Color> {
 
     coloring[page] = color
     room[color] -= 1
+    proof same_room(queue.items(), room, room_before)
     if rank < private_count and room[color] <= spare_frames {
       spare_frames -= room[color]
     } else if room[color] > 0 {
@@ -81,11 +112,35 @@ pub fn Planner.propose(self, private_count: Size) -> List<Color> {
 
 // This stops at a color that's free, so it looks at no more colors than the page has rivals.
 fn take_cheapest(edit queue: Deque<Color>, costs: [Int]) -> Color {
+  proved require queue.size > 0
+  claim is_permutation(queue.items() + [result], old queue.items())
+
   var cheapest = queue.pop_front() else panic("there's a frame for every page")
   for at in 0..queue.size {
+    invariant is_permutation(queue.items() + [cheapest], old queue.items())
+
     if costs[cheapest] == 0 { break }
-    if costs[queue[at]] < costs[cheapest] { cheapest = replace(edit queue[at], cheapest) }
+    if costs[queue[at]] < costs[cheapest] {
+      spec (waiting, held) = (queue.items(), cheapest)
+      cheapest = replace(edit queue[at], cheapest)
+      prove queue.items() == waiting.with_item_at(at, held)
+      prove is_permutation(queue.items() + [cheapest], waiting + [held])
+    }
   }
 
   cheapest
+}
+
+proof fn take_from_queue(before: [Color], after: [Color], color: Color, room: [Int]) {
+  require is_permutation(after + [color], before), are_distinct(before)
+  claim are_distinct(after + [color]) and are_distinct(after) and not after.has(color)
+  claim before.has(color) and (every other in after { before.has(other) })
+  claim room_in(before, room) == room_in(after, room) + (room.get(color) else 0)
+
+  permutation_sum(after + [color], before, other => room.get(other) else 0)
+}
+
+proof fn same_room(colors: [Color], room: [Int], other: [Int]) {
+  require every color in colors { room.get(color) == other.get(color) }
+  claim room_in(colors, room) == room_in(colors, other)
 }

@@ -34,15 +34,18 @@ pub fn suggest(
       == replay.misses_under(trace, placements.coloring_of(result.placement, trace.cache))
   }
 
-  placement = available.assign(search(trace, available, edges), trace.cache)
-    else panic("the planner keeps to each color's room")
-  if not placements.does_fit(placement, trace.page_count(), available) {
-    panic("the assigned frames don't fit")
+  better_of(search(trace, available, edges), trials, trace, available)
+}
+
+// Nothing is taken on trust from the search. A proposal that doesn't fit just loses.
+fn better_of(proposal: [Color], trials: [Trial], trace: Trace, available: Frames) -> Suggestion {
+  best = trials.min_by(trial => trial.misses) else panic("there's at least one trial")
+  if available.assign(proposal, trace.cache) is some(placement)
+      and placements.does_fit(placement, trace.page_count(), available) {
+    misses = replay.count_misses(trace, placements.coloring_of(placement, trace.cache))
+    if misses < best.misses { return Suggestion { placement, misses } }
   }
 
-  misses = replay.count_misses(trace, placements.coloring_of(placement, trace.cache))
-  best = trials.min_by(trial => trial.misses) else panic("there's at least one trial")
-  if misses < best.misses { return Suggestion { placement, misses } }
   Suggestion {
     placement: placements.draw(best.seed, trace.page_count(), available),
     misses: best.misses,
@@ -52,6 +55,8 @@ pub fn suggest(
 // The graph only has the pairs that happened to meet. So each round replays a proposal, and tells
 // the planner about the conflicts that it turns out to have.
 fn search(trace: Trace, available: Frames, take edges: List<Edge>) -> List<Color> {
+  proved require trace.page_count() <= available.count
+
   var plan = Planner.new(trace, available.room_by_color(trace.cache))
   for edge in take edges { plan.learn(edge.conflict) }
 

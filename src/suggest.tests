@@ -24,6 +24,26 @@ test "it fits, and has no more misses than any trial" (workload: Workload, seed:
   expect trials.all(trial => found.misses <= trial.misses)
 }
 
+// If one didn't, `suggest` would quietly fall back on the best trial.
+test "the search's coloring always gets its frames" (workload: Workload, seed: u32, spare: Few) {
+  trace = workload.trace()
+  var rng = random.new(seed)
+  listed = rng.sample(List<Frame>.filled_by(24, frame => frame), trace.page_count() + spare - 1)
+  available = Frames.of(listed.map(frame => Run { first: frame, last: frame }))
+  coloring = search(trace, available, graph.build(trace, available, [1, 2], 100))
+  placement = available.assign(coloring, trace.cache) else panic("a color ran out of frames")
+  expect placements.does_fit(placement, trace.page_count(), available)
+  expect placements.coloring_of(placement, trace.cache) == coloring
+}
+
+test "a proposal that doesn't fit loses to the best trial" {
+  trace = visits(2, [0, 1, 0, 1])
+  even = Frames.of([Run { first: 0, last: 0 }, Run { first: 2, last: 2 }])
+  proposal = each<List<Color>>([0, 1], [0], [0, 2])
+  expect better_of(proposal, survey.run(trace, even, 1, 1), trace, even)
+    == Suggestion { placement: placements.draw(1, 2, even), misses: 4 }
+}
+
 test "phases that each fit in the cache get only cold misses" {
   // Each phase has four pages of its own, and four that all of them use.
   var pages = List<Int>()
