@@ -1,4 +1,6 @@
 // Keeps steps in about three bytes each, and hands them out in batches.
+part proofs/tracks
+
 import ./recordings { Page }
 
 pub const batch_size = 2048
@@ -16,40 +18,123 @@ pub type Track {
 }
   where weights.size == lows.size and (highs.is_empty() or highs.size == lows.size),
     every i in 1..heavy.size { heavy[i - 1].at < heavy[i].at }
+  claim lists_heavy(@heavy, @weights, @weights.size)
 
 data Heavy { at: Size, weight: u32 }
 
+// It lists just the marked steps before `end`, in order.
+spec fn lists_heavy(heavy: [Heavy], weights: [u8], end: Int) -> Bool {
+  0 <= end <= weights.size
+    and (every step in heavy { step.at < end and weights[step.at] == heavy_mark })
+    and (every j in 0..heavy.size {
+      every i in 0..j { heavy[i].at < heavy[j].at }
+    })
+    and (every at in 0..end {
+      weights[at] < heavy_mark or any step in heavy { step.at == at }
+    })
+}
+
+// Claims read a track's steps through these two.
+pub spec fn Track.page_of(self, at: Int) -> Int {
+  claim result >= 0
+
+  Int(@lows.get(at) else 0) + 65_536 * Int(@highs.get(at) else 0)
+}
+
+pub spec fn Track.weight_of(self, at: Int) -> Int {
+  opaque
+
+  claim result >= 0
+
+  own_weight(@heavy, @weights, at) * @copies
+}
+
+spec fn own_weight(heavy: [Heavy], weights: [u8], at: Int) -> Int {
+  opaque
+
+  claim result >= 0
+
+  number = heavy.find_where(step => step.at == at) else return weights.get(at) else 0
+  heavy[number].weight
+}
+
+// It has only the trace's pages, and each page's first step has no weight.
+pub spec fn Track.starts_cold(self, page_count: Int) -> Bool {
+  (every at in 0..@lows.size { @page_of(at) < page_count })
+    and (every at in 0..@lows.size { @weight_of(at) == 0 or @has_page(@page_of(at), at) })
+}
+
+// One of the first `end` steps is this page's.
+pub spec fn Track.has_page(self, page: Int, end: Int) -> Bool {
+  any at in 0..end { @page_of(at) == page }
+}
+
+// The weight of the first `end` steps.
+pub spec fn Track.weight(self, end: Int) -> Int {
+  claim result >= 0
+
+  if end <= 0 { 0 } else { @weight(end - 1) + @weight_of(end - 1) }
+}
+
+pub spec fn weight_in(tracks: [Track]) -> Int { tracks.sum(track => track.weight(track.lows.size)) }
+
+pub spec fn Track.holds(self, steps: [Step]) -> Bool {
+  @lows.size == steps.size
+    and (every at, step in steps { @page_of(at) == step.page })
+    and (every at, step in steps { @weight_of(at) == step.weight })
+}
+
 pub simd fn Track.of(steps: [Step]) -> Track {
+  claim result.holds(steps)
+
   var all_pages = u32(0), all_weights = u32(0), heavy = List<Heavy>()
-  for step in steps {
+  for at, step in steps {
+    invariant every i in 0..at {
+      steps[i].page <= all_pages and steps[i].weight <= all_weights
+    }
+
     all_pages |= step.page
     all_weights |= step.weight
   }
 
+  weights = steps.map(step => u8(min(step.weight, heavy_mark)))
   if all_weights >= heavy_mark {
     for at, step in steps {
+      invariant lists_heavy(heavy, weights, at)
+      invariant every listed in heavy { listed.weight == steps[listed.at].weight }
+
       if step.weight >= heavy_mark { heavy.push(Heavy { at, weight: step.weight }) }
     }
+  }
+
+  prove lists_heavy(heavy, weights, steps.size)
+  prove every at, step in steps { own_weight(heavy, weights, at) == step.weight } by {
+    unfold own_weight(heavy, weights, at)
   }
 
   Track {
     lows: steps.map(step => u16.wrap(step.page)),
     highs: if all_pages >> 16 == 0 { [] } else { steps.map(step => u16(step.page >> 16)) },
-    weights: steps.map(step => u8(min(step.weight, heavy_mark))),
+    weights,
     heavy,
   }
 }
 
 pub fn Track.size(self) -> Size { @lows.size }
 
-pub fn Track.has_weight(self, at: Size) -> Bool { @weights[at] > 0 }
-
 pub inline fn Track.weight_at(self, at: Size) -> u32 {
+  claim result == @weight_of(at)
+
+  proof unpack_weights(self)
   if @weights[at] < heavy_mark { return u32(@weights[at]) * @copies }
   @heavy_weight(at) * @copies
 }
 
 fn Track.heavy_weight(self, at: Size) -> u32 {
+  proved require at < @weights.size and @weights[at] == heavy_mark
+  claim result * @copies == @weight_of(at)
+
+  proof unpack_weights(self)
   @heavy[@heavy.partition_point(step => step.at < at)].weight
 }
 
@@ -120,21 +205,54 @@ pub fn Batch.new() -> Batch { Batch {} }
 
 // Loads as many steps as fit, from `start` on.
 pub simd fn Batch.load(edit self, track: Track, start: Size) {
+  claim @size == min(batch_size, track.size() - start)
+  claim every at in 0..@size { @pages[at] == track.page_of(start + at) }
+  claim every at in 0..@size { @weights[at] == track.weight_of(start + at) }
+
   size = min(batch_size, track.size() - start)
   @size = size
-  for at, low in track.lows[start..start + size] { @pages[at] = low }
+  load_pages(track, start, edit @pages[..size])
+  load_weights(track, start, edit @weights[..size])
+}
+
+inline fn load_pages(track: Track, start: Size, edit pages: [Page]) {
+  claim every at, page in pages { page == track.page_of(start + at) }
+
+  for at, low in track.lows[start..start + pages.size] { pages[at] = low }
   if not track.highs.is_empty() {
-    for at, high in track.highs[start..start + size] { @pages[at] |= u32(high) << 16 }
+    for at, high in track.highs[start..start + pages.size] {
+      invariant every i in 0..at { pages[i] == track.page_of(start + i) }
+      invariant every i in at..pages.size { pages[i] == track.lows[start + i] }
+
+      pages[at] |= u32(high) << 16
+    }
+  }
+}
+
+inline fn load_weights(track: Track, start: Size, edit weights: [u32]) {
+  claim every at, weight in weights { weight == track.weight_of(start + at) }
+
+  proof unpack_weights(track)
+  end = start + weights.size
+  for at, weight in track.weights[start..end] { weights[at] = weight }
+  var number = track.heavy.partition_point(step => step.at < start)
+  while number < track.heavy.size and track.heavy[number].at < end {
+    invariant 0 <= number <= track.heavy.size
+    invariant every at, weight in weights {
+      if track.weights[start + at] < heavy_mark
+          or number == track.heavy.size
+          or start + at < track.heavy[number].at {
+        weight == own_weight(track.heavy, track.weights, start + at)
+      }
+    }
+
+    weights[track.heavy[number].at - start] = track.heavy[number].weight
+    number += 1
   }
 
-  for at, weight in track.weights[start..start + size] { @weights[at] = weight }
-  for step in track.heavy[track.heavy.partition_point(step => step.at < start)..] {
-    if step.at >= start + size { break }
-    @weights[step.at - start] = step.weight
-  }
-
-  if track.copies > 1 {
-    for edit weight in @weights[..size] { weight *= track.copies }
+  prove every at, weight in weights { weight * track.copies == track.weight_of(start + at) }
+  if track.copies != 1 {
+    for edit weight in weights { weight *= track.copies }
   }
 }
 
