@@ -6,6 +6,8 @@
 // The steps are then turned around, to run from the column's end to its start. A line is evicted
 // between two accesses whichever way that's read, so the misses are the same. But read backward,
 // the page that a miss finds in the cache is the one that was first to evict it, and is to blame.
+part proofs/traces
+
 import parallel
 import ./cache { Cache, Color }
 import ./loops
@@ -22,20 +24,9 @@ pub type Trace {
   pub readonly tracks: List<Track>,
   pub readonly page_weights: List<Int>,  // The weight of each page's steps, before `without`.
 }
-  tested claim every track in @tracks { starts_cold(tracks.steps_of([track]), @page_count()) }
-  claim @page_weights.size == @page_count()
-  tested claim @total_weight() >= tracks.steps_of(@tracks).sum(step => Int(step.weight))
-
-// The steps have only the trace's pages, and each page's first has no weight.
-spec fn starts_cold(steps: [Step], page_count: Size) -> Bool {
-  var seen = List.filled(page_count, false)
-  for step in steps {
-    if step.page >= page_count or (step.weight > 0 and not seen[step.page]) { return false }
-    seen[step.page] = true
-  }
-
-  true
-}
+  claim tracks.all_start_cold(@tracks, @addresses.size)
+  claim @page_weights.size == @addresses.size
+  claim @page_weights.sum() >= tracks.weight_in(@tracks)
 
 pub fn Trace.page_count(self) -> Size { @addresses.size }
 
@@ -70,11 +61,13 @@ pub fn Trace.without(self, pages: [Size]) -> Trace {
 
   var is_dropped = List.filled(@page_count(), false)
   for page in pages { is_dropped[page] = true }
+  shorter = parallel.map(@tracks, track => track.without(is_dropped))
+  proof no_heavier(shorter, @tracks)
   Trace {
     cache: @cache,
     addresses: @addresses,
     cold_misses: @cold_misses,
-    tracks: parallel.map(@tracks, track => track.without(is_dropped)),
+    tracks: shorter,
     page_weights: @page_weights,
   }
 }
@@ -94,21 +87,11 @@ pub fn Trace.slots_of(self, take coloring: List<Color>) -> List<Color> {
 pub fn Trace.of(take recording: Recording) -> Trace {
   bank_count = recording.bank_count()
   parts = parallel.filled_by(bank_count.ceil_div(banks_per_part), part => {
-    var reducer = Reducer.new(recording.page_count())
-    for bank in part * banks_per_part..min((part + 1) * banks_per_part, bank_count) {
-      recording.visit_bank(bank, (column, pages) => reducer.add(column, pages))
-      reducer.end_bank()
-    }
-
-    take reducer.reduced
+    reduce(recording, part * banks_per_part, min((part + 1) * banks_per_part, bank_count))
   })
 
   var whole = Reduced.new(recording.page_count())
-  for part in take parts {
-    whole.cold_misses += part.cold_misses
-    for page, weight in part.page_weights { whole.page_weights[page] += weight }
-    whole.tracks.append(take part.tracks)
-  }
+  for part in take parts { whole.add(part) }
 
   Trace {
     cache: recording.cache,
@@ -122,7 +105,69 @@ pub fn Trace.of(take recording: Recording) -> Trace {
 // Some banks share one reducer, which saves setting up its tables for each.
 const banks_per_part = 2
 
-data Reduced { tracks: List<Track> = [], cold_misses: Size = 0, page_weights: List<Int> }
+fn reduce(recording: Recording, first_bank: Size, end_bank: Size) -> Reduced {
+  claim result.page_weights.size == recording.page_count()
+
+  var reducer = Reducer.new(recording.page_count())
+  for bank in first_bank..end_bank {
+    recording.visit_bank(bank, (column, pages) => reducer.add(column, pages))
+    reducer.end_bank()
+  }
+
+  take reducer.reduced
+}
+
+type Reduced { tracks: List<Track> = [], cold_misses: Size = 0, page_weights: List<Int> }
+  claim tracks.all_start_cold(@tracks, @page_weights.size)
+  claim @page_weights.sum() >= tracks.weight_in(@tracks)
+
+fn Reduced.add(edit self, take other: Reduced) {
+  proved require other.page_weights.size == @page_weights.size
+  claim @page_weights.size == old @page_weights.size
+
+  @cold_misses += other.cold_misses
+  for page, weight in other.page_weights {
+    invariant @page_weights.sum() == (old @page_weights).sum() + other.page_weights[..page].sum()
+
+    @page_weights[page] += weight
+  }
+
+  @tracks.append(take other.tracks)
+}
+
+// Adds a bank, whose steps are in the order of time. It leaves them turned around.
+fn Reduced.add_bank(edit self, edit steps: [Step]) {
+  claim @page_weights.size == old @page_weights.size
+
+  // Each weight moves to the other end of the stretch that it's about.
+  steps.reverse()
+  spec reversed = steps
+  var moving = List.filled(@page_weights.size, u32(0))
+  for at, edit step in steps {
+    invariant @page_weights.size == moving.size == old @page_weights.size
+    invariant every i in at..steps.size { steps[i] == reversed[i] }
+    invariant every i in 0..at {
+      reversed[i].page < moving.size and steps[i].page == reversed[i].page
+    }
+
+    invariant every i in 0..at {
+      steps[i].weight == latest_weight(reversed, reversed[i].page, i)
+    }
+
+    invariant every page, weight in moving { weight == latest_weight(reversed, page, at) }
+    invariant @page_weights.sum()
+      == (old @page_weights).sum()
+        + steps[..at].sum(each_step => Int(each_step.weight))
+        + moving.sum()
+
+    @page_weights[step.page] += step.weight
+    swap(edit step.weight, edit moving[step.page])
+  }
+
+  track = Track.of(steps)
+  proof turned_is_sound(reversed, steps, track, moving.size)
+  @tracks.push(track)
+}
 
 fn Reduced.new(page_count: Size) -> Reduced { Reduced { page_weights: List.filled(page_count, 0) } }
 
@@ -204,15 +249,7 @@ fn Reducer.end_bank(edit self) {
 
   if @latest_columns.size <= 1 << 16 { gather_weights(edit @steps, @latest_columns.size) }
 
-  // Each weight moves to the other end of the stretch that it's about.
-  @steps.reverse()
-  var moving = List.filled(@latest_columns.size, u32(0))
-  for edit step in @steps {
-    @reduced.page_weights[step.page] += step.weight
-    swap(edit step.weight, edit moving[step.page])
-  }
-
-  @reduced.tracks.push(Track.of(@steps))
+  @reduced.add_bank(edit @steps)
   @steps.clear()
   @latest_columns.fill(0)
   @column = 0

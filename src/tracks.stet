@@ -64,6 +64,10 @@ pub spec fn Track.starts_cold(self, page_count: Int) -> Bool {
     and (every at in 0..@lows.size { @weight_of(at) == 0 or @has_page(@page_of(at), at) })
 }
 
+pub spec fn all_start_cold(tracks: [Track], page_count: Int) -> Bool {
+  every track in tracks { track.starts_cold(page_count) }
+}
+
 // One of the first `end` steps is this page's.
 pub spec fn Track.has_page(self, page: Int, end: Int) -> Bool {
   any at in 0..end { @page_of(at) == page }
@@ -157,28 +161,70 @@ pub inline fn Track.for_each_run(self, visit: fn([u16], [u8], u32)) {
 // Leaves out the steps of some pages, and any step that then follows another of its own page. The
 // track's pages have to fit in 16 bits.
 pub fn Track.without(self, is_dropped: [Bool]) -> Track {
+  proved require @starts_cold(is_dropped.size), is_dropped.size <= 1 << 16
+  claim result.starts_cold(is_dropped.size)
+  claim result.weight(result.lows.size) <= @weight(@lows.size)
+
   var lows = List.filled(@size(), u16(0)), weights = List.filled(@size(), u8(0))
   var heavy = List<Heavy>(), size = 0, previous = -1
+  spec var sources = List<Int>()
   for at, page in @lows {
+    invariant lows.size == @lows.size and weights.size == @lows.size and size == sources.size <= at
+    invariant is_selection(self, sources, is_dropped, at)
+    invariant previous == if size == 0 { -1 } else { @page_of(sources[size - 1]) }
+    invariant every i in 0..size {
+      lows[i] == @lows[sources[i]] and weights[i] == @weights[sources[i]]
+    }
+
+    invariant lists_heavy(heavy, weights, size)
+    invariant every step in heavy { step.weight * @copies == @weight_of(sources[step.at]) }
+
     is_kept = (not is_dropped[page]) & (page != previous)
     (lows[size], weights[size]) = (page, @weights[at])
     if @weights[at] == heavy_mark and is_kept {
       heavy.push(Heavy { at: size, weight: @heavy_weight(at) })
     }
 
+    proof select(self, sources, is_dropped, at, is_kept)
+    spec sources = if is_kept { sources + [at] } else { sources }
     previous += (page - previous) * Int(is_kept)
     size += Int(is_kept)
   }
 
-  Track { lows: lows[..size], highs: [], weights: weights[..size], heavy, copies: @copies }
+  shorter = Track {
+    lows: lows[..size],
+    highs: [],
+    weights: weights[..size],
+    heavy,
+    copies: @copies,
+  }
+
+  proof unpack_weights(self)
+  proof unpack_weights(shorter)
+  proof selection_is_sound(self, sources, is_dropped, shorter)
+  shorter
 }
 
 // Keeps only the first of tracks that are alike, and has it stand for the rest.
 pub fn merge(take tracks: List<Track>) -> List<Track> {
+  claim every page_count: Size {
+    if all_start_cold(old tracks, page_count) { all_start_cold(result, page_count) }
+  }
+
+  claim weight_in(result) == weight_in(old tracks)
+
   var merged = List<Track>()
-  for track in take tracks {
-    if edit merged.first_where(earlier => earlier.is_like(track)) is some(twin) {
-      twin.copies += track.copies
+  for at, track in take tracks {
+    invariant every page_count: Size {
+      if all_start_cold(old tracks, page_count) { all_start_cold(merged, page_count) }
+    }
+
+    invariant weight_in(merged) == weight_in((old tracks)[..at])
+
+    if merged.find_where(earlier => earlier.is_like(track)) is some(twin) {
+      spec before = merged[twin]
+      merged[twin].copies += track.copies
+      proof add_copies(before, track, merged[twin])
     } else if track.size() > 0 {
       merged.push(track)
     }
