@@ -1,6 +1,7 @@
 // Counts a trace's misses. A *coloring* has a color for each of the trace's pages.
 import parallel
 import ./cache { Color }
+import ./questions { Question }
 import ./recordings { Page, Recording }
 import ./traces { Trace }
 import ./tracks { Step, Track }
@@ -8,40 +9,48 @@ import ./tracks { Step, Track }
 // The misses that a coloring has: the cold ones, and those of each step that finds another page
 // where its line should be.
 pub spec fn misses_under(trace: Trace, coloring: [Color]) -> Int {
-  trace.cold_misses + step_misses(tracks.steps_of(trace.tracks), coloring)
-}
-
-spec fn step_misses(steps: [Step], coloring: [Color]) -> Int {
-  last = steps.last() else return 0
-  earlier = steps[..steps.size - 1]
-  is_hit = latest_page(earlier, coloring, coloring.get(last.page) else 0) == last.page
-  step_misses(earlier, coloring) + if is_hit { 0 } else { Int(last.weight) }
-}
-
-// Before a color's first step, the answer doesn't matter, since that step has no weight.
-spec fn latest_page(steps: [Step], coloring: [Color], color: Int) -> Int {
-  last = steps.last() else return 0
-  if (coloring.get(last.page) else 0) == color { return last.page }
-  latest_page(steps[..steps.size - 1], coloring, color)
+  trace.cold_misses + tracks.cost_in(trace.tracks, Question { coloring })
 }
 
 pub fn count_misses(trace: Trace, coloring: [Color]) -> Int {
   require coloring.size == trace.page_count()
-  tested claim result == misses_under(trace, coloring)
+  claim result == misses_under(trace, coloring)
 
   slots = trace.slots_of(coloring)
-  by_part = parallel.map(trace.parts(16), part => {
-    var cached = List.filled(trace.slot_count(), Page(0)), misses = 0
-    tracks.for_each_batch(part, batch => {
+  proof tracks.only_classes_matter(trace.tracks, Question { coloring }, slots)
+  by_part = parallel.map(trace.parts(16), part => count_part(part, slots, trace.slot_count()))
+  trace.cold_misses + by_part.sum()
+}
+
+fn count_part(part: [Track], slots: [Color], slot_count: Size) -> Int {
+  proved require tracks.all_start_cold(part, slots.size)
+  claim result == tracks.cost_in(part, Question { coloring: slots })
+
+  spec question = Question { coloring: slots }
+  var cached = List.filled(slot_count, Page(0)), batch = tracks.Batch.new(), misses = 0
+  for number, track in part {
+    invariant misses == tracks.cost_in(part[..number], question)
+
+    var start = 0
+    while start < track.size() {
+      invariant 0 <= start <= track.size() and track.leaves(cached, slots, start)
+      invariant misses == tracks.cost_in(part[..number], question) + track.cost(question, start)
+
+      batch.load(track, start)
       for at, page in batch.pages[..batch.size] {
+        invariant track.leaves(cached, slots, start + at)
+        invariant misses
+          == tracks.cost_in(part[..number], question) + track.cost(question, start + at)
+
+        proof tracks.finds_a_page(track, slots.size, slots, start + at)
         misses += Int(batch.weights[at]) * Int(replace(edit cached[slots[page]], page) != page)
       }
-    })
 
-    misses
-  })
+      start += batch.size
+    }
+  }
 
-  trace.cold_misses + by_part.sum()
+  misses
 }
 
 pub data Misses { all: Size = 0, cold: Size = 0 }

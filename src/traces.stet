@@ -11,6 +11,7 @@ part proofs/traces
 import parallel
 import ./cache { Cache, Color }
 import ./loops
+import ./questions { Question }
 import ./recordings { Page, Recording }
 import ./tracks { Step, Track }
 
@@ -37,10 +38,21 @@ pub fn Trace.step_count(self) -> Size { @tracks.sum(track => track.size()) }
 // Divides the tracks into at most `count` parts, with about as many steps in each.
 pub fn Trace.parts(self, count: Size) -> List<[Track]> {
   require count >= 1
+  claim every part in result { tracks.all_start_cold(part, @page_count()) }
+  claim every question: Question {
+    result.sum(part => tracks.cost_in(part, question)) == tracks.cost_in(@tracks, question)
+  }
 
   share = @step_count() / count + 1
   var parts = List<[Track]>(), start = 0, done = 0
   for at, track in @tracks {
+    invariant 0 <= start <= at and (at < @tracks.size or start == at)
+    invariant every part in parts { tracks.all_start_cold(part, @page_count()) }
+    invariant every question: Question {
+      parts.sum(part => tracks.cost_in(part, question))
+        == tracks.cost_in(@tracks[..start], question)
+    }
+
     done += track.size()
     if done >= share * (parts.size + 1) or at + 1 == @tracks.size {
       parts.push(@tracks[start..=at])
@@ -78,10 +90,25 @@ pub fn Trace.slot_count(self) -> Size { min(@cache.color_count, @page_count()) }
 
 // Renumbers a coloring's colors as slots.
 pub fn Trace.slots_of(self, take coloring: List<Color>) -> List<Color> {
+  claim questions.have_same_classes(coloring, result)
+
   if @cache.color_count <= @page_count() { return coloring }
 
   var slots = Map<Color, Color>()
-  coloring.map(color => slots.get_or_insert(color, Color(slots.size)))
+  var renumbered = List<Color>()
+  renumbered.reserve(coloring.size)
+  for page, color in coloring {
+    invariant renumbered.size == page
+    invariant every i in 0..page { slots.get(coloring[i]) == renumbered[i] }
+    invariant every _, slot in slots { slot < slots.size }
+    invariant every first, slot in slots {
+      every second, other in slots { slot != other or first == second }
+    }
+
+    renumbered.push(slots.get_or_insert(color, Color(slots.size)))
+  }
+
+  renumbered
 }
 
 pub fn Trace.of(take recording: Recording) -> Trace {

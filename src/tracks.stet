@@ -1,6 +1,8 @@
 // Keeps steps in about three bytes each, and hands them out in batches.
 part proofs/tracks
 
+import ./cache { Color }
+import ./questions { Question, color_at }
 import ./recordings { Page }
 
 pub const batch_size = 2048
@@ -81,6 +83,40 @@ pub spec fn Track.weight(self, end: Int) -> Int {
 }
 
 pub spec fn weight_in(tracks: [Track]) -> Int { tracks.sum(track => track.weight(track.lows.size)) }
+
+// The page that a color has in the cache after `end` steps, or -1 if it has none.
+pub spec fn Track.holder(self, coloring: [Color], color: Int, end: Int) -> Int {
+  claim result == -1 or (@has_page(result, end) and color_at(coloring, result) == color)
+
+  if end <= 0 { return -1 }
+  page = @page_of(end - 1)
+  if color_at(coloring, page) == color { page } else { @holder(coloring, color, end - 1) }
+}
+
+// After `end` steps, the table has the page of each color that the track has used.
+pub spec fn Track.leaves(self, cached: [Page], coloring: [Color], end: Int) -> Bool {
+  every color, page in cached {
+    @holder(coloring, color, end) == -1 or @holder(coloring, color, end) == page
+  }
+}
+
+// The page that a step finds where its line should be.
+pub spec fn Track.found_at(self, coloring: [Color], at: Int) -> Int {
+  @holder(coloring, color_at(coloring, @page_of(at)), at)
+}
+
+// What the first `end` steps add to a question's answer.
+pub spec fn Track.cost(self, question: Question, end: Int) -> Int {
+  claim 0 <= result <= @weight(end)
+
+  if end <= 0 { return 0 }
+  is_counted = question.counts(@page_of(end - 1), @found_at(question.coloring, end - 1))
+  @cost(question, end - 1) + if is_counted { @weight_of(end - 1) } else { 0 }
+}
+
+pub spec fn cost_in(tracks: [Track], question: Question) -> Int {
+  tracks.sum(track => track.cost(question, track.lows.size))
+}
 
 pub spec fn Track.holds(self, steps: [Step]) -> Bool {
   @lows.size == steps.size

@@ -79,3 +79,46 @@ pub proof fn weight_grows(track: Track, start: Int, end: Int) {
   require start <= end
   claim track.weight(start) <= track.weight(end)
 }
+
+// A step that has weight finds one of the track's own pages.
+pub proof fn finds_a_page(track: Track, page_count: Int, coloring: [Color], at: Int) {
+  require track.starts_cold(page_count), 0 <= at < track.lows.size
+  claim track.page_of(at) < page_count and track.found_at(coloring, at) < page_count
+  claim track.weight_of(at) == 0 or track.found_at(coloring, at) >= 0
+
+  keeps_a_holder(track, coloring, track.page_of(at), at)
+}
+
+proof fn keeps_a_holder(track: Track, coloring: [Color], page: Int, end: Int) {
+  claim if track.has_page(page, end) { track.holder(coloring, color_at(coloring, page), end) >= 0 }
+}
+
+// Renaming the colors changes no answer.
+pub proof fn only_classes_matter(tracks: [Track], question: Question, other: [Color]) {
+  require all_start_cold(tracks, other.size), questions.have_same_classes(question.coloring, other)
+  claim cost_in(tracks, Question { ..question, coloring: other }) == cost_in(tracks, question)
+
+  prove every track in tracks {
+    track.cost(Question { ..question, coloring: other }, track.lows.size)
+      == track.cost(question, track.lows.size)
+  } by {
+    same_cost(track, question, other, track.lows.size)
+  }
+}
+
+proof fn same_cost(track: Track, question: Question, other: [Color], end: Int) {
+  require track.starts_cold(other.size), questions.have_same_classes(question.coloring, other)
+  require 0 <= end <= track.lows.size
+  claim track.cost(Question { ..question, coloring: other }, end) == track.cost(question, end)
+
+  if end > 0 {
+    same_cost(track, question, other, end - 1)
+    same_holder(track, question.coloring, other, track.page_of(end - 1), end - 1)
+  }
+}
+
+proof fn same_holder(track: Track, first: [Color], second: [Color], page: Int, end: Int) {
+  require track.starts_cold(first.size), questions.have_same_classes(first, second)
+  require 0 <= page < first.size, 0 <= end <= track.lows.size
+  claim track.holder(first, first[page], end) == track.holder(second, second[page], end)
+}
