@@ -1,10 +1,12 @@
 // Counts a trace's misses. A *coloring* has a color for each of the trace's pages.
+part proofs/replay
+
 import parallel
 import ./cache { Color }
 import ./questions { Question }
 import ./recordings { Page, Recording }
 import ./traces { Trace }
-import ./tracks { Step, Track }
+import ./tracks { Position, Track }
 
 // The misses that a coloring has: the cold ones, and those of each step that finds another page
 // where its line should be.
@@ -105,7 +107,7 @@ pub fn count_side_by_side(
   require colorings.size <= lane_count, part_count >= 1
   require colorings.all(coloring => coloring.size == trace.page_count())
   claim result.size == colorings.size
-  tested claim every lane, coloring in colorings { result[lane] == misses_under(trace, coloring) }
+  claim every lane, coloring in colorings { result[lane] == misses_under(trace, coloring) }
 
   slots = slots_of(colorings.map(coloring => trace.slots_of(coloring)), trace.page_count())
   slot_count = trace.slot_count() * lane_count
@@ -113,30 +115,87 @@ pub fn count_side_by_side(
   // A short trace doesn't repay clearing the narrow lanes' table.
   is_narrow = trace.is_narrow() and slot_count <= 1 << 16 and trace.step_count() > 2000
   narrow_slots = if is_narrow { slots.map(narrowed) } else { [] }
-  parts = parallel.map(trace.parts(part_count), part => {
-    if is_narrow { count_narrow(part, narrow_slots) } else { count_wide(part, slots, slot_count) }
+  parts = trace.parts(part_count)
+  wide: ProofOnly<List<[u32; lane_count]>> = proof_only(slots)
+  by_part = parallel.map(parts, part => {
+    if is_narrow {
+      count_narrow(part, narrow_slots, wide)
+    } else {
+      count_wide(part, slots, slot_count)
+    }
   })
 
-  List.filled_by(colorings.size, lane => trace.cold_misses + parts.sum(misses => misses[lane]))
+  prove every lane, coloring in colorings {
+    trace.cold_misses + by_part.sum(misses => misses[lane]) == misses_under(trace, coloring)
+  } by {
+    prove by_part.sum(misses => misses[lane])
+      == parts.sum(part => tracks.cost_in(part, in_lane(slots, lane)))
+    tracks.only_classes_matter(trace.tracks, Question { coloring }, in_lane(slots, lane).coloring)
+  }
+
+  List.filled_by(colorings.size, lane => trace.cold_misses + by_part.sum(misses => misses[lane]))
 }
 
 fn narrowed(row: [u32; lane_count]) -> [u16; lane_count] {
+  claim every lane in 0..lane_count { result[lane] == row[lane] }
+
   var narrow = [u16(0); lane_count]
   for lane, slot in row { narrow[lane] = u16(slot) }
   narrow
 }
 
 // With 16-bit slots, looking up what's cached needs no guards.
-fn count_narrow(part: [Track], slots: [[u16; lane_count]]) -> [Int; lane_count] {
+fn count_narrow(
+  part: [Track],
+  slots: [[u16; lane_count]],
+  wide: ProofOnly<List<[u32; lane_count]>>,
+) -> [Int; lane_count] {
+  proved require are_narrowed(slots, wide), tracks.all_start_cold(part, slots.size)
+  claim every lane in 0..lane_count { result[lane] == tracks.cost_in(part, in_lane(wide, lane)) }
+
   var cached = [u16(0); 1 << 16], found = [u16(0); lane_count * stride], misses = [0; lane_count]
-  for track in part {
-    track.for_each_run((pages, weights, factor) => {
-      for start in 0..pages.size by stride {
-        end = min(start + stride, pages.size)
-        sums = count_stride(pages[start..end], weights[start..end], slots, edit cached, edit found)
-        for lane in 0..lane_count { misses[lane] += Int(sums[lane]) * factor }
+  for done, track in part {
+    invariant every lane in 0..lane_count {
+      misses[lane] == tracks.cost_in(part[..done], in_lane(wide, lane))
+    }
+
+    for number in 0..track.run_count() {
+      invariant are_cached(widened(cached), track, track.run_start(number), wide)
+      invariant are_counted(misses, part[..done], track, track.run_start(number), wide)
+
+      run = track.run(number)
+      var start = 0
+      while start < run.pages.size {
+        spec at = track.run_start(number) + start
+
+        invariant 0 <= start <= run.pages.size and are_cached(widened(cached), track, at, wide)
+        invariant are_counted(misses, part[..done], track, at, wide)
+
+        end = min(start + stride, run.pages.size)
+        (pages, weights) = (run.pages[start..end], run.weights[start..end])
+        sums = count_stride(
+          pages,
+          weights,
+          slots,
+          edit cached,
+          edit found,
+          wide,
+          proof_only(Position { track, at }),
+        )
+        prove every lane in 0..lane_count {
+          sums[lane] * run.factor
+            == track.cost(in_lane(wide, lane), at + pages.size)
+              - track.cost(in_lane(wide, lane), at)
+        } by {
+          missed_is_cost(track, at, pages, weights, run.factor, found, wide, lane, pages.size)
+        }
+
+        spec before = misses
+        for lane in 0..lane_count { misses[lane] += Int(sums[lane]) * run.factor }
+        prove every lane in 0..lane_count { misses[lane] == before[lane] + sums[lane] * run.factor }
+        start = end
       }
-    })
+    }
   }
 
   misses
@@ -151,21 +210,77 @@ simd fn count_stride(
   slots: [[u16; lane_count]],
   edit cached: [u16; 1 << 16],
   edit found: [u16; lane_count * stride],
+  wide: ProofOnly<List<[u32; lane_count]>>,
+  start: ProofOnly<Position>,
 ) -> [u16; lane_count] {
   require pages.size <= stride, weights.size == pages.size
+  proved require are_narrowed(slots, wide), are_cached(widened(cached), start.track, start.at, wide)
+  proved require start.at >= 0,
+    every at, page in pages { page == start.track.page_of(start.at + at) }
+  claim are_cached(widened(cached), start.track, start.at + pages.size, wide)
+  claim are_found(found, start.track, start.at, pages.size, wide)
+  claim every lane in 0..lane_count {
+    result[lane] == missed(pages, weights, found, lane, pages.size)
+  }
 
   for at, page in pages {
+    invariant are_cached(widened(cached), start.track, start.at + at, wide)
+    invariant are_found(found, start.track, start.at, at, wide)
+
+    spec (cached_before, found_before) = (cached, found)
     var held = [u16(0); lane_count]
     for lane in 0..lane_count { held[lane] = replace(edit cached[slots[page][lane]], page) }
     for lane in 0..lane_count { found[lane_count * at + lane] = held[lane] }
+    prove every lane in 0..lane_count {
+      found[lane_count * at + lane] == cached_before[wide[page][lane]]
+    }
+
+    prove every slot in 0..cached.size {
+      cached[slot] == if slot == wide[page][slot % lane_count] { page } else { cached_before[slot] }
+    }
+
+    proof cache_step(widened(cached_before), widened(cached), start.track, start.at + at, wide)
+  }
+
+  add_missed(pages, weights, found)
+}
+
+inline fn add_missed(
+  pages: [u16],
+  weights: [u8],
+  found: [u16; lane_count * stride],
+) -> [u16; lane_count] {
+  require pages.size <= stride, weights.size == pages.size
+  claim every lane in 0..lane_count {
+    result[lane] == missed(pages, weights, found, lane, pages.size)
   }
 
   // Each vector compares four steps.
   var sums = [u16(0); 4 * lane_count], at = 0
   while at + 4 <= pages.size {
+    invariant 0 <= at <= pages.size
+    invariant every lane in 0..lane_count {
+      sums[lane] + sums[lane + 8] + sums[lane + 16] + sums[lane + 24]
+        == missed(pages, weights, found, lane, at)
+    }
+
+    spec before = sums
     for k in 0..4 * lane_count {
+      invariant every i in k..4 * lane_count { sums[i] == before[i] }
+      invariant every i in 0..k {
+        sums[i] == before[i] + missed_at(pages, weights, found, i % lane_count, at + i / lane_count)
+      }
+
+      prove before[k] <= missed(pages, weights, found, k % lane_count, at)
       weight = u16(weights[at + k / lane_count])
       sums[k] +%= if found[lane_count * at + k] != pages[at + k / lane_count] { weight } else { 0 }
+    }
+
+    prove every lane in 0..lane_count {
+      sums[lane] + sums[lane + 8] + sums[lane + 16] + sums[lane + 24]
+        == missed(pages, weights, found, lane, at + 4)
+    } by {
+      unfold missed(pages, weights, found, lane, at + 4) 4
     }
 
     at += 4
@@ -173,11 +288,19 @@ simd fn count_stride(
 
   var total = [u16(0); lane_count]
   for lane in 0..lane_count {
+    invariant every i in 0..lane { total[i] == missed(pages, weights, found, i, at) }
+
     total[lane] = sums[lane] +% sums[lane + 8] +% sums[lane + 16] +% sums[lane + 24]
   }
 
   for rest in at..pages.size {
+    invariant every i in 0..lane_count { total[i] == missed(pages, weights, found, i, rest) }
+
     for lane in 0..lane_count {
+      invariant every i in 0..lane_count {
+        total[i] == missed(pages, weights, found, i, rest + Int(i < lane))
+      }
+
       total[lane] +%= if found[lane_count * rest + lane] != pages[rest] {
         u16(weights[rest])
       } else {
@@ -194,18 +317,80 @@ simd fn count_wide(
   slots: [[u32; lane_count]],
   slot_count: Size,
 ) -> [Int; lane_count] {
-  var cached = List.filled(slot_count, Page(0)), misses = [0; lane_count]
-  tracks.for_each_batch(part, batch => {
-    for at, page in batch.pages[..batch.size] {
-      row = slots[page]
-      var found = [Page(0); lane_count]
-      for lane in 0..lane_count { found[lane] = cached[row[lane]] }
-      for lane in 0..lane_count { cached[row[lane]] = page }
-      for lane in 0..lane_count {
-        misses[lane] +%= Int(if found[lane] != page { batch.weights[at] } else { 0 })
-      }
+  proved require are_apart(slots), tracks.all_start_cold(part, slots.size)
+  claim every lane in 0..lane_count { result[lane] == tracks.cost_in(part, in_lane(slots, lane)) }
+
+  var cached = List.filled(slot_count, Page(0)), batch = tracks.Batch.new()
+  var misses = [0; lane_count]
+  for done, track in part {
+    invariant every lane in 0..lane_count {
+      misses[lane] == tracks.cost_in(part[..done], in_lane(slots, lane))
     }
-  })
+
+    var start = 0
+    while start < track.size() {
+      invariant 0 <= start <= track.size() and are_cached(cached, track, start, slots)
+      invariant are_counted(misses, part[..done], track, start, slots)
+
+      batch.load(track, start)
+      sums = count_batch(batch, slots, edit cached, proof_only(Position { track, at: start }))
+      spec before = misses
+      for lane in 0..lane_count { misses[lane] += sums[lane] }
+      prove every lane in 0..lane_count { misses[lane] == before[lane] + sums[lane] }
+      start += batch.size
+    }
+  }
+
+  misses
+}
+
+inline fn count_batch(
+  batch: tracks.Batch,
+  slots: [[u32; lane_count]],
+  edit cached: [Page],
+  start: ProofOnly<Position>,
+) -> [Int; lane_count] {
+  spec track = start.track
+  proved require are_apart(slots), track.starts_cold(slots.size), batch.is_from(track, start.at)
+  proved require are_cached(cached, track, start.at, slots)
+  claim are_cached(cached, track, start.at + batch.size, slots)
+  claim every lane in 0..lane_count {
+    result[lane] == gained(track, start.at, batch.size, in_lane(slots, lane))
+  }
+
+  var misses = [0; lane_count]
+  for at, page in batch.pages[..batch.size] {
+    invariant are_cached(cached, track, start.at + at, slots)
+    invariant every lane in 0..lane_count {
+      misses[lane] == gained(track, start.at, at, in_lane(slots, lane))
+    }
+
+    invariant every lane in 0..lane_count { 0 <= misses[lane] <= at << 32 }
+
+    spec (cached_before, before) = (cached, misses)
+    row = slots[page]
+    var found = [Page(0); lane_count]
+    for lane in 0..lane_count { found[lane] = cached[row[lane]] }
+    for lane in 0..lane_count { cached[row[lane]] = page }
+    for lane in 0..lane_count {
+      misses[lane] +%= Int(if found[lane] != page { batch.weights[at] } else { 0 })
+    }
+
+    prove every slot in 0..cached.size {
+      cached[slot] == if slot == row[slot % lane_count] { page } else { cached_before[slot] }
+    }
+
+    proof cache_step(cached_before, cached, track, start.at + at, slots)
+    prove every lane in 0..lane_count {
+      misses[lane] == before[lane] + if found[lane] != page { batch.weights[at] } else { 0 }
+    }
+
+    prove every lane in 0..lane_count {
+      misses[lane] == gained(track, start.at, at + 1, in_lane(slots, lane))
+    } by {
+      tracks.finds_a_page(track, slots.size, in_lane(slots, lane).coloring, start.at + at)
+    }
+  }
 
   misses
 }

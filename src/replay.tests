@@ -42,6 +42,10 @@ test "a recording has the model's misses" (workload: Workload, seed: u32, is_wid
   expect count_misses(trace, coloring) == expected
 }
 
+fn narrow_counts(trace: Trace, slots: List<[u32; lane_count]>) -> [Int; lane_count] {
+  count_narrow(trace.tracks, slots.map(narrowed), proof_only(slots))
+}
+
 test "each lane counts what a lone replay does" (workload: Workload, seed: u32) {
   trace = workload.trace()
   var rng = random.new(seed), colorings = List<List<Color>>()
@@ -52,7 +56,7 @@ test "each lane counts what a lone replay does" (workload: Workload, seed: u32) 
   expected = colorings.map(coloring => count_misses(trace, coloring))
   expect count_side_by_side(trace, colorings, rng.between(1, 3)) == expected
 
-  narrow = count_narrow(trace.tracks, slots_of(colorings, trace.page_count()).map(narrowed))
+  narrow = narrow_counts(trace, slots_of(colorings, trace.page_count()))
   expect narrow[..expected.size].map(misses => trace.cold_misses + misses) == expected
 }
 
@@ -68,7 +72,7 @@ fn heavy_case(page_count: Size) -> (Trace, List<Color>, Int) {
 
 test "narrow lanes count heavy steps" {
   (trace, coloring, expected) = heavy_case(10)
-  misses = count_narrow(trace.tracks, slots_of([coloring], coloring.size).map(narrowed))
+  misses = narrow_counts(trace, slots_of([coloring], coloring.size))
   expect trace.cold_misses + misses[0] == expected
 }
 

@@ -178,6 +178,49 @@ fn Track.heavy_weight(self, at: Size) -> u32 {
   @heavy[@heavy.partition_point(step => step.at < at)].weight
 }
 
+// Some consecutive steps of a track whose pages all fit in 16 bits. Each weight is to be multiplied
+// by `factor`.
+pub data Run { pages: [u16], weights: [u8], factor: u32 }
+
+// A track is read in runs of light steps, with a run for each heavy step between them.
+pub fn Track.run_count(self) -> Size { 2 * @heavy.size + 1 }
+
+pub spec fn Track.run_start(self, number: Int) -> Int {
+  claim 0 <= result <= @lows.size
+
+  if number <= 0 { return 0 }
+  step = @heavy.get((number - 1) / 2) else return @lows.size
+  step.at + (number - 1) % 2
+}
+
+pub spec fn Track.has_run(self, start: Int, pages: [u16], weights: [u8], factor: Int) -> Bool {
+  0 <= start <= @lows.size - pages.size
+    and weights.size == pages.size
+    and (every at, page in pages { page == @page_of(start + at) })
+    and (every at, weight in weights { weight * factor == @weight_of(start + at) })
+}
+
+pub inline fn Track.run(self, number: Size) -> Run {
+  proved require number < @run_count(), @starts_cold(1 << 16)
+  claim @has_run(@run_start(number), result.pages, result.weights, result.factor)
+  claim @run_start(number + 1) == @run_start(number) + result.pages.size
+
+  proof unpack_weights(self)
+  if number % 2 == 1 {
+    step = @heavy[number / 2]
+    return Run { pages: @lows[step.at..step.at + 1], weights: once, factor: step.weight * @copies }
+  }
+
+  start = if number == 0 { 0 } else { @heavy[number / 2 - 1].at + 1 }
+  end = @heavy.get(number / 2)?.at else @size()
+  Run { pages: @lows[start..end], weights: @weights[start..end], factor: @copies }
+}
+
+const once: [u8] = [1]
+
+// A step of some track, for a helper's claims to name.
+pub spec data Position { track: Track, at: Int }
+
 // For a track whose pages all fit in 16 bits, passes on the pages and weights of a run of steps at
 // a time, and a factor for those weights.
 pub inline fn Track.for_each_run(self, visit: fn([u16], [u8], u32)) {
@@ -285,11 +328,16 @@ pub type Batch {
 
 pub fn Batch.new() -> Batch { Batch {} }
 
+pub spec fn Batch.is_from(self, track: Track, start: Int) -> Bool {
+  0 <= start <= track.lows.size - @size
+    and (every at in 0..@size { @pages[at] == track.page_of(start + at) })
+    and (every at in 0..@size { @weights[at] == track.weight_of(start + at) })
+}
+
 // Loads as many steps as fit, from `start` on.
 pub simd fn Batch.load(edit self, track: Track, start: Size) {
   claim @size == min(batch_size, track.size() - start)
-  claim every at in 0..@size { @pages[at] == track.page_of(start + at) }
-  claim every at in 0..@size { @weights[at] == track.weight_of(start + at) }
+  claim @is_from(track, start)
 
   size = min(batch_size, track.size() - start)
   @size = size
