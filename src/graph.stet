@@ -7,11 +7,12 @@ import parallel
 import ./cache { Color }
 import ./frames { Frames }
 import ./placements
+import ./questions { Question }
 import ./recordings { Page }
 import ./residents
 import ./tally { Conflict, Seating }
 import ./traces { Trace }
-import ./tracks
+import ./tracks { Track }
 
 // A large, irregular trace has millions of slight conflicts in each placement. They'd take
 // gigabytes, and say little about how to color it.
@@ -20,13 +21,13 @@ pub const usual_conflict_limit = 65_536
 // A pair's worst conflict, and the placement that it happened in.
 pub data Edge { conflict: Conflict, color: Color, seed: Int }
 
-// They're two different pages, and have one color.
-spec fn share_color(coloring: [Color], low: Int, high: Int) -> Bool {
-  0 <= low < high < coloring.size and coloring[low] == coloring[high]
-}
-
-spec fn Edge.is_fair_under(self, coloring: [Color]) -> Bool {
-  share_color(coloring, @conflict.low, @conflict.high) and coloring[@conflict.low] == @color
+// In the placement that the edge names, both pages have its color and cost each other its misses.
+pub spec fn Edge.is_true_of(self, trace: Trace, available: Frames) -> Bool {
+  trace.page_count() <= available.count
+    and if placements.draw(@seed, trace.page_count(), available) returns placement {
+      coloring = placements.colors_in(placement, trace.cache)
+      @conflict.is_true_of(trace, coloring) and coloring[@conflict.low] == @color
+    }
 }
 
 // Returns the `limit` worst conflicts, or all of them if there are no more, in the order of their
@@ -39,10 +40,12 @@ pub fn conflicts(
   part_count: Size = 1,
 ) -> List<Conflict> {
   require coloring.size == trace.page_count(), part_count >= 1
-  tested claim every conflict in result { share_color(coloring, conflict.low, conflict.high) }
+  claim tally.are_true_of(result, trace, coloring)
 
   var found = if Seating.of(trace, coloring) is some(seating) {
-    seating.conflicts(trace, part_count)
+    all = seating.conflicts(trace, part_count)
+    proof tally.still_true(all, trace, seating.slots(), coloring)
+    all
   } else {
     conflicts_by_list(trace, coloring)
   }
@@ -52,6 +55,8 @@ pub fn conflicts(
 }
 
 fn keep_worst(edit found: List<Conflict>, limit: Size, trace: Trace, coloring: [Color]) {
+  claim every conflict in found { (old found).has(conflict) }
+
   if found.size <= limit { return }
 
   least = least_of_top(found, limit, conflict => conflict.misses)
@@ -132,10 +137,32 @@ fn first_to_clash(
 
 // Does without a table of the pairs, for when there are too many.
 fn conflicts_by_list(trace: Trace, coloring: [Color]) -> List<Conflict> {
+  proved require coloring.size == trace.page_count()
+  claim tally.are_true_of(result, trace, coloring)
+
+  slots = trace.slots_of(coloring)
   var found = List<Conflict>(), totals = List.filled(coloring.size, 0)
-  for low, own in charges(trace, trace.slots_of(coloring)) {
-    for charge in own { totals[charge.high] += charge.misses }
-    for charge in own {
+  for low, own in charges(trace, slots) {
+    invariant tally.are_true_of(found, trace, slots) and totals.size == coloring.size
+    invariant every total in totals { total == 0 }
+
+    for at, charge in own {
+      invariant totals.size == coloring.size
+      invariant every high, total in totals { total == charged(own[..at], high) }
+      invariant every high, total in totals {
+        total == 0 or any i in 0..at { own[i].high == high }
+      }
+
+      totals[charge.high] += charge.misses
+    }
+
+    for at, charge in own {
+      invariant tally.are_true_of(found, trace, slots) and totals.size == coloring.size
+      invariant every high, total in totals {
+        total == 0
+          or (total == charged(own, high) and any i in at..own.size { own[i].high == high })
+      }
+
       misses = replace(edit totals[charge.high], 0)
       if misses > 0 {
         found.push(Conflict { low: Page(low), high: charge.high, misses })
@@ -143,6 +170,7 @@ fn conflicts_by_list(trace: Trace, coloring: [Color]) -> List<Conflict> {
     }
   }
 
+  proof tally.still_true(found, trace, slots, coloring)
   found
 }
 
@@ -150,21 +178,72 @@ fn conflicts_by_list(trace: Trace, coloring: [Color]) -> List<Conflict> {
 // these up afterward is several times faster than keeping a Map of the pairs.
 data Charge { high: Page, misses: u32 }
 
-fn charges(trace: Trace, coloring: [Color]) -> List<List<Charge>> {
-  tested claim every low, own in result {
-    every charge in own { share_color(coloring, low, charge.high) }
-  }
+spec fn charged(own: [Charge], high: Int) -> Int {
+  own.sum(charge => if charge.high == high { Int(charge.misses) } else { 0 })
+}
 
-  var cached = List.filled(trace.slot_count(), Page(0))
-  var by_low = List.filled(coloring.size, List<Charge>())
-  tracks.for_each_batch(trace.tracks, batch => {
-    for at, page in batch.pages[..batch.size] {
-      other = replace(edit cached[coloring[page]], page)
-      if other != page and batch.weights[at] > 0 {
-        by_low[min(page, other)].push(Charge { high: max(page, other), misses: batch.weights[at] })
+// Only pages that share a color are charged, with their misses in `done` and `end` more steps.
+spec fn are_charged(
+  by_low: [List<Charge>],
+  coloring: [Color],
+  done: [Track],
+  track: Track?,
+  end: Int,
+) -> Bool {
+  by_low.size == coloring.size
+    and (every low, own in by_low {
+      every charge in own {
+        low < charge.high < coloring.size and coloring[low] == coloring[charge.high]
+      }
+    })
+    and every low, own in by_low {
+      every high in low + 1..coloring.size {
+        charged(own, high)
+          == tally.blame_between(done, coloring, low, high)
+            + if track is some(last) {
+              last.cost(Question { coloring, page: low, rival: high }, end)
+                + last.cost(Question { coloring, page: high, rival: low }, end)
+            } else {
+              0
+            }
       }
     }
-  })
+}
+
+fn charges(trace: Trace, coloring: [Color]) -> List<List<Charge>> {
+  proved require coloring.size == trace.page_count()
+  claim are_charged(result, coloring, trace.tracks, none, 0)
+
+  var cached = List.filled(trace.slot_count(), Page(0)), batch = tracks.Batch.new()
+  var by_low = List.filled(coloring.size, List<Charge>())
+  for number, track in trace.tracks {
+    spec done = trace.tracks[..number]
+
+    invariant are_charged(by_low, coloring, done, none, 0)
+
+    var start = 0
+    while start < track.size() {
+      invariant 0 <= start <= track.size() and track.leaves(cached, coloring, start)
+      invariant are_charged(by_low, coloring, done, track, start)
+
+      batch.load(track, start)
+      for at, page in batch.pages[..batch.size] {
+        invariant track.leaves(cached, coloring, start + at)
+        invariant are_charged(by_low, coloring, done, track, start + at)
+
+        proof tracks.finds_a_page(track, coloring.size, coloring, start + at)
+        other = replace(edit cached[coloring[page]], page)
+        if other != page and batch.weights[at] > 0 {
+          by_low[min(page, other)].push(Charge {
+            high: max(page, other),
+            misses: batch.weights[at],
+          })
+        }
+      }
+
+      start += batch.size
+    }
+  }
 
   by_low
 }
@@ -174,14 +253,12 @@ fn charges(trace: Trace, coloring: [Color]) -> List<List<Charge>> {
 // kept.
 pub fn build(trace: Trace, available: Frames, seeds: [Int], limit: Size) -> List<Edge> {
   require trace.page_count() <= available.count
-
-  // Both pages have the edge's color, in the placement that the edge names.
-  tested claim every edge in result {
-    edge.is_fair_under(placements.draw_coloring(edge.seed, trace, available))
-  }
+  claim every edge in result { edge.is_true_of(trace, available) }
 
   var findings = List<Finding>()
   for some_seeds in seeds.chunks(residents.lane_count) {
+    invariant every finding in findings { finding.is_true_of(trace, available) }
+
     findings.append(examine(trace, available, some_seeds, limit))
   }
 
@@ -212,35 +289,60 @@ pub fn build(trace: Trace, available: Frames, seeds: [Int], limit: Size) -> List
 
 data Finding { seed: Int, coloring: List<Color>, conflicts: List<Conflict> }
 
+spec fn Finding.is_true_of(self, trace: Trace, available: Frames) -> Bool {
+  placements.is_coloring_for(@seed, trace, available, @coloring)
+    and tally.are_true_of(@conflicts, trace, @coloring)
+}
+
 const shared_parts = 8
 
 fn examine(trace: Trace, available: Frames, seeds: [Int], limit: Size) -> List<Finding> {
+  claim every finding in result { finding.is_true_of(trace, available) }
+
   colorings = parallel.map(seeds, seed => placements.draw_coloring(seed, trace, available))
-  seatings = colorings.filter_map(coloring => Seating.of(trace, coloring))
-  if seatings.size < seeds.size or not tally.is_worth_sharing(trace, seatings) {
-    return parallel.filled_by(seeds.size, at => {
-      Finding {
-        seed: seeds[at],
-        coloring: colorings[at],
-        conflicts: conflicts(trace, colorings[at], limit),
-      }
+  if seatings_of(trace, colorings) is some(seatings) and tally.is_worth_sharing(trace, seatings) {
+    var findings = List<Finding>()
+    for at, found in take tally.conflicts_of_each(trace, seatings, shared_parts) {
+      invariant every finding in findings { finding.is_true_of(trace, available) }
+
+      proof tally.still_true(found, trace, seatings[at].slots(), colorings[at])
+      findings.push(Finding { seed: seeds[at], coloring: colorings[at], conflicts: found })
+    }
+
+    findings.parallel_each((_, edit finding) => {
+      invariant every each_finding in findings { each_finding.is_true_of(trace, available) }
+
+      keep_worst(edit finding.conflicts, limit, trace, finding.coloring)
     })
+
+    return findings
   }
 
-  var findings = List<Finding>()
-  for at, found in take tally.conflicts_of_each(trace, seatings, shared_parts) {
-    findings.push(Finding { seed: seeds[at], coloring: colorings[at], conflicts: found })
+  parallel.filled_by(seeds.size, at => Finding {
+    seed: seeds[at],
+    coloring: colorings[at],
+    conflicts: conflicts(trace, colorings[at], limit),
+  })
+}
+
+// Returns none unless they all have one.
+fn seatings_of(trace: Trace, colorings: [List<Color>]) -> List<Seating>? {
+  proved require every coloring in colorings { coloring.size == trace.page_count() }
+  claim if result is some(seatings) {
+    seatings.size == colorings.size
+      and every at, seating in seatings { seating.is_for(trace, colorings[at]) }
   }
 
-  findings.parallel_each(
-    (_, edit finding) => keep_worst(edit finding.conflicts, limit, trace, finding.coloring)
-  )
-  findings
+  var seatings = List<Seating>()
+  for coloring in colorings { seatings.push(try Seating.of(trace, coloring)) }
+  seatings
 }
 
 // Returns the `top` edges with the most misses, with the most first, and ties in the order of their
 // pages.
 pub fn worst_edges(edges: [Edge], top: Size) -> List<Edge> {
+  claim every edge in result { edges.has(edge) }
+
   least = least_of_top(edges, min(top, edges.size), edge => edge.conflict.misses)
   var worst = edges.filter(edge => edge.conflict.misses >= least)
   worst.sort_by(edge => (-edge.conflict.misses, edge.conflict.low, edge.conflict.high))

@@ -5,7 +5,7 @@ import ./recordings { BadLine, Page }
 import ./syntax
 import ./tally { Conflict }
 import ./traces { Trace }
-import ./tracks { Step }
+import ./tracks { Step, Track }
 
 // A trace with nothing folded.
 pub data Unfolded { addresses: List<u64>, access_count: Size, cold_misses: Size, steps: List<Step> }
@@ -53,11 +53,25 @@ pub fn weights_by_history(steps: [Step]) -> Map<(u32, List<u32>?), Int> {
   weights
 }
 
+pub fn steps_of(packed: [Track]) -> List<Step> {
+  var steps = List<Step>(), batch = tracks.Batch.new()
+  for track in packed {
+    for start in 0..track.size() by tracks.batch_size {
+      batch.load(track, start)
+      for at in 0..batch.size {
+        steps.push(Step { page: batch.pages[at], weight: batch.weights[at] })
+      }
+    }
+  }
+
+  steps
+}
+
 // Returns a reduced trace's steps in the order of time, with each weight on the step that may miss.
 pub fn forward_steps(reduced: Trace) -> List<Step> {
   var steps = List<Step>(), owed = Map<Page, u32>()
   for track in reduced.tracks {
-    for step in tracks.steps_of([track]).reversed() {
+    for step in steps_of([track]).reversed() {
       steps.push(Step { page: step.page, weight: owed.put(step.page, step.weight) else 0 })
     }
   }

@@ -2,75 +2,266 @@
 //
 // Each coloring has a *lane*. Each page has a bit for each lane, which says whether its line is in
 // that lane's cache. A step that hits in every lane then takes just one test.
-import masks
+part proofs/residents
+
+import ./pairs { Progress, Seat }
 import ./tracks { Track }
 
 pub const lane_count = 32
 
-// Where a page goes in one lane. `row` and `rank` are only passed on (see tally.stet).
-pub data Seat { row: u32 = 0, slot: u16 = 0, rank: u16 = 0 }
-
 data Resident { page: u16, rank: u16 }
 
-// Calls `on_miss` with the lane, the seat of the page that missed, the rank of the page that it
-// found, and the step's weight. Pages have to fit in 16 bits.
-pub inline fn follow(
+// Where each lane's cells start, and where the last one's end.
+pub type Starts = [Size; lane_count + 1]
+
+// Each lane's own seats, as a claim knows them.
+pub spec data Lanes { seats: List<List<Seat>>, starts: Starts }
+
+// So that all the lanes' cells fit in a core's cache, each has one byte, and the rest is carried.
+pub type Charges { low_bytes: List<u8>, carries: List<List<Carry>> }
+
+data Carry { cell: u32, misses: u32 }
+
+// Returns the lanes' tables of pairs. Pages have to fit in 16 bits.
+pub fn follow(
   part: [Track],
   seats: [[Seat; lane_count]],
   used_lanes: Size,
   slot_count: Size,
-  on_miss: fn(masks.Lane32, Seat, u16, u32),
-) {
+  cell_count: Size,
+  lanes: ProofOnly<Lanes>,
+) -> Charges {
   require 1 <= used_lanes <= lane_count
+  proved require lanes.are_joined_in(seats), lanes.seats.size == used_lanes
+  proved require tracks.all_start_cold(part, seats.size)
+  claim result.are_tallies_of(lanes, part)
+
+  var charges = Charges {
+    low_bytes: List.filled(cell_count, u8(0)),
+    carries: List.filled(lane_count, List<Carry>()),
+  }
 
   // Every slot starts with one of its own pages, whose line is absent all the same.
   all_lanes = u32.max_value() >> (lane_count - used_lanes)
   var absent = List.filled(1 << 16, u32(0))
   var cached = List.filled(slot_count * lane_count, Resident { page: 0, rank: 0 })
   for page, own in seats {
+    invariant absent.size == 1 << 16 and every done in 0..page { absent[done] == all_lanes }
+    invariant every lane in 0..used_lanes { are_seated(cached, lanes.seats[lane], lane, page) }
+
     absent[page] = all_lanes
     for lane in 0..used_lanes {
+      invariant every each_lane in 0..used_lanes {
+        are_seated(cached, lanes.seats[each_lane], each_lane, page + Int(each_lane < lane))
+      }
+
+      spec before = cached
       cached[Int(own[lane].slot) * lane_count + lane] = Resident {
         page: u16(page),
         rank: own[lane].rank,
       }
+
+      prove every other in 0..used_lanes {
+        are_seated(cached, lanes.seats[other], other, page + Int(other <= lane))
+      } by {
+        seat_page(
+          before,
+          cached,
+          lanes.seats[other],
+          other,
+          page + Int(other < lane),
+          lanes.seats[lane],
+          lane,
+          page,
+        )
+      }
     }
   }
 
-  for track in part {
-    track.for_each_run((pages, weights, factor) => {
-      follow_run(pages, weights, factor, seats, edit absent[..1 << 16], edit cached, on_miss)
-    })
+  prove every lane in 0..lane_count { has_lane(all_lanes, lane) == (lane < used_lanes) }
+  prove every lane in 0..used_lanes {
+    pairs.is_tally_of(charges.table(lanes.starts, lane), lanes.seats[lane], [])
   }
+
+  for done, track in part {
+    invariant absent.size == 1 << 16 and are_known(absent, cached, lanes)
+    invariant charges.are_tallies_of(lanes, part[..done])
+
+    prove every lane in 0..used_lanes {
+      has_followed(charges, cached, lanes, lane, Progress { done: part[..done], track, at: 0 })
+    } by {
+      pairs.start_track(charges.table(lanes.starts, lane), lanes.seats[lane], part[..done], track)
+    }
+
+    for number in 0..track.run_count() {
+      spec now = Progress { done: part[..done], track, at: track.run_start(number) }
+
+      invariant absent.size == 1 << 16 and are_known(absent, cached, lanes)
+      invariant every lane in 0..used_lanes { has_followed(charges, cached, lanes, lane, now) }
+
+      run = track.run(number)
+      follow_run(run, seats, edit absent, edit cached, edit charges, lanes, proof_only(now))
+    }
+
+    prove every lane in 0..used_lanes {
+      pairs.is_tally_of(charges.table(lanes.starts, lane), lanes.seats[lane], part[..done + 1])
+    } by {
+      pairs.end_track(charges.table(lanes.starts, lane), lanes.seats[lane], part, done)
+    }
+  }
+
+  charges
 }
 
 inline fn follow_run(
-  pages: [u16],
-  weights: [u8],
-  factor: u32,
+  run: tracks.Run,
   seats: [[Seat; lane_count]],
   edit absent: [u32],
   edit cached: [Resident],
-  on_miss: fn(masks.Lane32, Seat, u16, u32),
+  edit charges: Charges,
+  lanes: ProofOnly<Lanes>,
+  start: ProofOnly<Progress>,
 ) {
-  require weights.size == pages.size, absent.size == 1 << 16
+  require run.weights.size == run.pages.size, absent.size == 1 << 16
+  proved require lanes.are_joined_in(seats), start.track.starts_cold(seats.size)
+  proved require start.track.has_run(start.at, run.pages, run.weights, run.factor)
+  proved require are_known(absent, cached, lanes)
+  proved require every lane in 0..lanes.seats.size {
+    has_followed(charges, cached, lanes, lane, start)
+  }
 
-  for at, page in pages {
+  claim are_known(absent, cached, lanes)
+  claim every lane in 0..lanes.seats.size {
+    has_followed(charges, cached, lanes, lane, start.after(run.pages.size))
+  }
+
+  for at, page in run.pages {
+    spec now = start.after(at)
+
+    invariant are_known(absent, cached, lanes)
+    invariant every lane in 0..lanes.seats.size { has_followed(charges, cached, lanes, lane, now) }
+
     var missed = absent[page]
+    prove every lane in 0..lanes.seats.size {
+      has_lane(missed, lane)
+        or (has_followed(charges, cached, lanes, lane, now.after(1))
+          and is_cached(cached, lanes.seats[lane], lane, page))
+    } by {
+      if not has_lane(missed, lane) { hit_step(absent, charges, cached, lanes, lane, now) }
+    }
+
     if missed == 0 { continue }
 
-    weight = u32(weights[at]) * factor
+    weight = u32(run.weights[at]) * run.factor
     own = seats[Int(page)..Int(page) + 1]
     while missed != 0 {
+      invariant are_known(absent, cached, lanes)
+      invariant every lane in lanes.seats.size..lane_count { not has_lane(missed, lane) }
+      invariant every lane in 0..lanes.seats.size {
+        has_followed(
+          charges,
+          cached,
+          lanes,
+          lane,
+          if has_lane(missed, lane) { now } else { now.after(1) },
+        )
+      }
+
+      invariant every lane in 0..lanes.seats.size {
+        has_lane(missed, lane) or is_cached(cached, lanes.seats[lane], lane, page)
+      }
+
       lane = missed.trailing_zeros()
+      proof lowest_lane(missed)
+      spec (old_absent, old_cached, old_charges, old_missed) = (absent, cached, charges, missed)
       seat = own[0][lane]
       victim =
         replace(edit cached[Int(seat.slot) * lane_count + lane], Resident { page, rank: seat.rank })
       absent[victim.page] |= missed & (0 -% missed)
       missed &= missed - 1
-      on_miss(lane, seat, victim.rank, weight)
+      proof evict_step(old_absent, absent, old_cached, cached, lanes, lane, page)
+      proof pairs.cell_is_inside(lanes.seats[lane], lanes.size_of(lane), page, victim.page)
+      charges.add(lane, Int(seat.row) + victim.rank, weight, lanes)
+      proof miss_step(old_charges, charges, old_cached, cached, lanes, lane, now)
+      prove every other in 0..lanes.seats.size {
+        other == lane
+          or has_followed(
+            charges,
+            cached,
+            lanes,
+            other,
+            if has_lane(missed, other) { now } else { now.after(1) },
+          )
+      } by {
+        if other != lane {
+          lane_is_untouched(
+            old_charges,
+            charges,
+            old_cached,
+            cached,
+            lanes,
+            other,
+            if has_lane(old_missed, other) { now } else { now.after(1) },
+          )
+        }
+      }
     }
 
+    spec old_absent = absent
     absent[page] = 0
+    proof all_have_it(old_absent, absent, cached, lanes, page)
+  }
+}
+
+inline fn Charges.add(edit self, lane: Size, cell: Int, weight: u32, lanes: ProofOnly<Lanes>) {
+  proved require lane < lanes.seats.size <= lane_count,
+    lanes.starts[lane] <= cell < lanes.starts[lane + 1],
+    lanes.are_in_order()
+  spec before = (old self).table(lanes.starts, lane)
+  spec at = cell - lanes.starts[lane]
+  claim @table(lanes.starts, lane)
+    == before.with_item_at(at, u32((before[at] + weight) % (1 << 32)))
+  claim every other in 0..lanes.seats.size {
+    other == lane or @table(lanes.starts, other) == (old self).table(lanes.starts, other)
+  }
+
+  misses = Int(@low_bytes[cell]) + weight
+  @low_bytes[cell] = u8.wrap(misses)
+  if misses > 255 {
+    @carries[lane].push(Carry { cell: u32(cell), misses: u32(misses & ~255) })
+  }
+
+  prove every other in 0..lane_count {
+    every place: Size {
+      @total(other, place)
+        == (old self).total(other, place)
+          + if place != cell {
+            0
+          } else if other == lane {
+            Int(weight)
+          } else {
+            @low_bytes[cell] - (old @low_bytes)[cell]
+          }
+    }
+  }
+}
+
+// Adds a lane's table to `cells`.
+pub fn Charges.add_to(self, lane: Size, starts: Starts, edit cells: [u32]) {
+  proved require lane < lane_count, cells.size == starts[lane + 1] - starts[lane]
+  claim every at, sum in cells {
+    sum == ((old cells)[at] + @table(starts, lane)[at]) % (1 << 32)
+  }
+
+  start = starts[lane]
+  for at, low_byte in @low_bytes[start..starts[lane + 1]] { cells[at] +%= u32(low_byte) }
+  for done, rest in @carries[lane] {
+    invariant every at, sum in cells {
+      sum
+        == ((old cells)[at] + @low_bytes[start + at] + carried(@carries[lane][..done], start + at))
+          % (1 << 32)
+    }
+
+    cells[rest.cell - start] +%= rest.misses
   }
 }

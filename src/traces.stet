@@ -38,6 +38,7 @@ pub fn Trace.step_count(self) -> Size { @tracks.sum(track => track.size()) }
 // Divides the tracks into at most `count` parts, with about as many steps in each.
 pub fn Trace.parts(self, count: Size) -> List<[Track]> {
   require count >= 1
+  claim result.flat_map(part => part) == @tracks
   claim every part in result { tracks.all_start_cold(part, @page_count()) }
   claim every question: Question {
     result.sum(part => tracks.cost_in(part, question)) == tracks.cost_in(@tracks, question)
@@ -47,6 +48,7 @@ pub fn Trace.parts(self, count: Size) -> List<[Track]> {
   var parts = List<[Track]>(), start = 0, done = 0
   for at, track in @tracks {
     invariant 0 <= start <= at and (at < @tracks.size or start == at)
+    invariant parts.flat_map(part => part) == @tracks[..start]
     invariant every part in parts { tracks.all_start_cold(part, @page_count()) }
     invariant every question: Question {
       parts.sum(part => tracks.cost_in(part, question))

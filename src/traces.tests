@@ -1,9 +1,8 @@
 import random
 import ./model { Shape, access_of, record, recording_of, visits }
 import ./pieces
-import ./plain { forward_steps, weights_by_history }
+import ./plain { forward_steps, steps_of, weights_by_history }
 import ./syntax { Access }
-import ./tracks { steps_of }
 
 const shape = Shape { cache_bytes: 8192, page_bytes: 4096, line_bytes: 64 }
 

@@ -221,22 +221,6 @@ const once: [u8] = [1]
 // A step of some track, for a helper's claims to name.
 pub spec data Position { track: Track, at: Int }
 
-// For a track whose pages all fit in 16 bits, passes on the pages and weights of a run of steps at
-// a time, and a factor for those weights.
-pub inline fn Track.for_each_run(self, visit: fn([u16], [u8], u32)) {
-  var start = 0
-  for step in @heavy {
-    if start < step.at {
-      visit(@lows[start..step.at], @weights[start..step.at], @copies)
-    }
-
-    visit(@lows[step.at..step.at + 1], [1], step.weight * @copies)
-    start = step.at + 1
-  }
-
-  visit(@lows[start..], @weights[start..], @copies)
-}
-
 // Leaves out the steps of some pages, and any step that then follows another of its own page. The
 // track's pages have to fit in 16 bits.
 pub fn Track.without(self, is_dropped: [Bool]) -> Track {
@@ -384,26 +368,4 @@ inline fn load_weights(track: Track, start: Size, edit weights: [u32]) {
   if track.copies != 1 {
     for edit weight in weights { weight *= track.copies }
   }
-}
-
-pub inline fn for_each_batch(tracks: [Track], visit: fn(Batch)) {
-  var batch = Batch.new()
-  for track in tracks {
-    for start in 0..track.size() by batch_size {
-      batch.load(track, start)
-      visit(batch)
-    }
-  }
-}
-
-// Unpacks the steps, which only claims and tests have a use for.
-pub fn steps_of(tracks: [Track]) -> List<Step> {
-  var steps = List<Step>()
-  for_each_batch(tracks, batch => {
-    for at in 0..batch.size {
-      steps.push(Step { page: batch.pages[at], weight: batch.weights[at] })
-    }
-  })
-
-  steps
 }

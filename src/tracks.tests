@@ -1,3 +1,5 @@
+import ./plain { steps_of }
+
 test "a track gives back its steps" (steps: List<Step>, repeats: u8) {
   many = steps.first_items(20).repeat(repeats)
   expect steps_of([Track.of(many)]) == many
