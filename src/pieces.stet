@@ -44,7 +44,25 @@ pub type Segment {
   bounds: List<Size>,  // Where each bank starts in `codes`, and where the last one ends.
 }
 
-pub fn Segment.codes_in(self, bank: Size) -> [u16] { @codes[@bounds[bank]..@bounds[bank + 1]] }
+pub fn Segment.codes_in(self, bank: Size) -> [u16] {
+  claim @keys_in(bank) == keys_for(result, @keys)
+
+  @codes[@bounds[bank]..@bounds[bank + 1]]
+}
+
+// The key of each of a bank's accesses.
+pub spec fn Segment.keys_in(self, bank: Int) -> [u64] {
+  (start, end) = (@bounds.get(bank) else 0, @bounds.get(bank + 1) else 0)
+  if start <= end <= @codes.size { keys_for(@codes[start..end], @keys) } else { [] }
+}
+
+pub spec fn keys_for(codes: [u16], keys: [u64]) -> [u64] {
+  codes.map(code => keys.get(code) else 0)
+}
+
+pub spec fn bank_keys(segments: [Segment], bank: Int) -> [u64] {
+  segments.flat_map(segment => segment.keys_in(bank))
+}
 
 pub data Piece {
   line_count: Size = 0,

@@ -1,7 +1,11 @@
 // Joins a trace's pieces, and hands out its columns.
+part proofs/recordings
+
 import parallel
-import ./cache { Cache }
+import ./cache { Cache, Color }
+import ./columns
 import ./pieces { Banks, Piece, Segment }
+import ./questions { Question }
 import ./syntax { LineError }
 
 // A page's position in `Recording.addresses`.
@@ -14,6 +18,52 @@ pub type Recording {
   segments: List<Segment>,
   pages: List<List<Page>>,  // For each segment, the page of each of its keys.
 }
+  claim @pages.size == @segments.size
+  claim every at, segment in @segments { @pages[at] == pages_for(segment.keys, @addresses, @cache) }
+
+// Where each key's page is among the addresses.
+pub spec fn pages_for(keys: [u64], addresses: [u64], cache: Cache) -> [Page] {
+  keys.map(key => page_for(key, addresses, cache))
+}
+
+pub spec fn page_for(key: u64, addresses: [u64], cache: Cache) -> Page {
+  opaque
+
+  start = Banks.of(cache).page_of(key) << cache.page_bits
+  Page((addresses.find_where(address => address == start) else 0) % (1 << 32))
+}
+
+// The pages that one column visits, in the order of time.
+pub spec fn Recording.column(self, bank: Int, column: Int) -> [Page] {
+  @column_among(pieces.bank_keys(@segments, bank), column)
+}
+
+spec fn Recording.column_among(self, keys: [u64], column: Int) -> [Page] {
+  pages_for(keys.filter(key => Banks.of(@cache).column_of(key) == column), @addresses, @cache)
+}
+
+pub spec fn Recording.columns_per_bank(self) -> Int { 1 << Banks.of(@cache).column_bits }
+
+pub spec fn Recording.cold_in(self, bank: Int) -> Int {
+  range_list(0, @columns_per_bank()).sum(column => columns.cold_misses(@column(bank, column)))
+}
+
+pub spec fn Recording.cost_in(self, bank: Int, question: Question) -> Int {
+  range_list(0, @columns_per_bank()).sum(column => columns.cost(@column(bank, column), question))
+}
+
+pub spec fn Recording.cold_misses(self) -> Int {
+  range_list(0, @bank_count()).sum(bank => @cold_in(bank))
+}
+
+pub spec fn Recording.cost(self, question: Question) -> Int {
+  range_list(0, @bank_count()).sum(bank => @cost_in(bank, question))
+}
+
+// The misses that a coloring has, if each column is replayed in full.
+pub spec fn Recording.misses_under(self, coloring: [Color]) -> Int {
+  @cold_misses() + @cost(Question { coloring })
+}
 
 pub fn Recording.page_count(self) -> Size { @addresses.size }
 
@@ -25,38 +75,114 @@ pub fn Recording.page_at(self, address: u64) -> Size? {
   if @addresses.get(page) == address { page } else { none }
 }
 
-// Passes on the pages that each of a bank's columns visits, in one or more parts. A part comes with
-// a number that's above 0, and that rises with each column. A page may come twice in a row.
-pub inline fn Recording.visit_bank(self, bank: Size, visit: fn(u32, [Page])) {
-  banks = Banks.of(@cache)
-  if banks.column_bits == 0 {
-    var part = List<Page>()
-    for at, segment in @segments {
-      look_up(segment.codes_in(bank), @pages[at], edit part)
-      visit(1, part)
-    }
-  } else {
-    for at, column in @columns_in(bank, banks) { visit(u32(at + 1), column) }
+// Hands out the pages that each of a bank's columns visits, in parts. A page may come twice in a
+// row.
+pub type Bank {
+  recording: read Recording,
+  number: Size,
+
+  // A bank that's all one column is read a segment at a time. Any other is sorted out here first.
+  columns: List<List<Page>>?,
+}
+  claim @columns is not none or @recording.columns_per_bank() == 1
+
+pub fn Recording.bank(self, number: Size) -> Bank {
+  claim result.cold_until(result.column_count()) == @cold_in(number)
+  claim every question: Question {
+    result.cost_until(result.column_count(), question) == @cost_in(number, question)
   }
+
+  banks = Banks.of(@cache)
+  sorted = if banks.column_bits == 0 { none } else { @columns_in(number, banks) }
+  bank = Bank { recording: self, number, columns: sorted }
+  prove every question: Question {
+    bank.cost_until(bank.column_count(), question) == @cost_in(number, question)
+  } by {
+    bank_is_whole(bank, question)
+  }
+
+  proof bank_is_whole(bank, Question { coloring: [] })
+  bank
+}
+
+pub fn Bank.column_count(self) -> Size {
+  if @columns is some(sorted) { sorted.size } else { 1 }
+}
+
+pub fn Bank.part_count(self) -> Size {
+  if @columns is none { @recording.segments.size } else { 1 }
+}
+
+// The pages in a column's first `count` parts.
+pub spec fn Bank.so_far(self, column: Int, count: Int) -> [Page] {
+  claim count > 0 or result.size == 0
+
+  if count <= 0 { return [] }
+  if @columns is some(sorted) {
+    return if 0 <= column < sorted.size { sorted[column] } else { [] }
+  }
+
+  segments = @recording.segments[..min(count, @recording.segments.size)]
+  pages_for(pieces.bank_keys(segments, @number), @recording.addresses, @recording.cache)
+}
+
+pub spec fn Bank.cold_until(self, end: Int) -> Int {
+  if end <= 0 { return 0 }
+  @cold_until(end - 1) + columns.cold_misses(@so_far(end - 1, @part_count()))
+}
+
+pub spec fn Bank.cost_until(self, end: Int, question: Question) -> Int {
+  if end <= 0 { return 0 }
+  @cost_until(end - 1, question) + columns.cost(@so_far(end - 1, @part_count()), question)
+}
+
+pub fn Bank.load(self, column: Size, part: Size, edit pages: List<Page>) {
+  proved require column < @column_count(), part < @part_count()
+  claim @so_far(column, part + 1) == @so_far(column, part) + pages
+
+  pages.clear()
+  if @columns is some(sorted) { return pages.extend(sorted[column]) }
+  look_up(@recording.segments[part].codes_in(@number), @recording.pages[part], edit pages)
+  prove pages
+    == pages_for(@recording.segments[part].keys_in(@number), @recording.addresses, @recording.cache)
+  proof one_more_segment(@recording.segments, part, @number)
 }
 
 fn look_up(codes: [u16], pages: [Page], edit found: List<Page>) {
-  found.clear()
+  proved require found.is_empty()
+  claim found.size == codes.size
+    and every at, code in codes { code < pages.size and found[at] == pages[code] }
+
   for code in codes { found.push(pages[code]) }
 }
 
 fn Recording.columns_in(self, bank: Size, banks: Banks) -> List<List<Page>> {
-  var columns = List<List<Page>>()
+  proved require banks == Banks.of(@cache)
+  claim @are_sorted_out(result, pieces.bank_keys(@segments, bank))
+
+  var sorted = List<List<Page>>()
   for at, segment in @segments {
-    for code in segment.codes_in(bank) {
+    spec earlier = pieces.bank_keys(@segments[..at], bank)
+
+    invariant @are_sorted_out(sorted, earlier)
+
+    spec keys = segment.keys_in(bank)
+    for done, code in segment.codes_in(bank) {
+      invariant @are_sorted_out(sorted, earlier + keys[..done])
+
+      spec before = sorted
       column = banks.column_of(segment.keys[code])
-      if columns.size <= column { columns.grow_to(column + 1, []) }
+      if sorted.size <= column { sorted.grow_to(column + 1, []) }
       page = @pages[at][code]
-      if columns[column].last() != page { columns[column].push(page) }
+      if sorted[column].last() != page { sorted[column].push(page) }
+      prove earlier + keys[..done + 1] == earlier + keys[..done] + [keys[done]]
+      proof sort_out_key(self, before, sorted, earlier + keys[..done], keys[done])
     }
+
+    proof one_more_segment(@segments, at, bank)
   }
 
-  columns
+  sorted
 }
 
 pub type Recorder {
@@ -90,17 +216,42 @@ pub fn Recorder.add(edit self, take piece: Piece) {
 }
 
 pub fn Recorder.finish(take self) -> Recording {
-  Recorder { cache, access_count, pages: unnumbered, segments, .. } = take self
-  var pages = unnumbered
-  numbers = pages.keys().sorted()
-  for position, number in numbers { pages[number] = Page(position) }
+  claim result.cache == old @cache and result.access_count == old @access_count
 
-  banks = Banks.of(cache)
+  Recorder { cache, access_count, pages: unnumbered, segments, .. } = take self
+  numbers = unnumbered.keys().sorted()
+  addresses = numbers.map(number => number << cache.page_bits)
+  var positions = Map<u64, Page>()
+  for position, number in numbers {
+    invariant every known, page in positions { page < position and numbers[page] == known }
+
+    positions[number] = Page(position)
+  }
+
+  prove every j in 0..numbers.size {
+    every i in 0..j { numbers[i] != numbers[j] }
+  }
+
   Recording {
     cache,
-    addresses: numbers.map(number => number << cache.page_bits),
     access_count,
-    pages: parallel.map(segments, segment => segment.keys.map(key => pages[banks.page_of(key)])),
+    pages: parallel.map(segments, segment => pages_of(segment.keys, positions, addresses, cache)),
+    addresses,
     segments,
   }
+}
+
+fn pages_of(keys: [u64], positions: Map<u64, Page>, _addresses: [u64], cache: Cache) -> List<Page> {
+  proved require every j in 0..(_addresses.size) {
+    every i in 0..j { _addresses[i] != _addresses[j] }
+  }
+
+  proved require every number, page in positions {
+    _addresses.get(page) is some(address) and address == number << cache.page_bits
+  }
+
+  claim result == pages_for(keys, _addresses, cache)
+
+  banks = Banks.of(cache)
+  keys.map(key => positions[banks.page_of(key)])
 }

@@ -3,8 +3,9 @@ part proofs/replay
 
 import parallel
 import ./cache { Color }
+import ./columns
 import ./questions { Question }
-import ./recordings { Page, Recording }
+import ./recordings { Bank, Page, Recording }
 import ./traces { Trace }
 import ./tracks { Position, Track }
 
@@ -60,33 +61,82 @@ pub data Misses { all: Size = 0, cold: Size = 0 }
 // Counts one coloring's misses straight from a recording, which is quicker than reducing it first.
 pub fn count_recorded(recording: Recording, coloring: [Color]) -> Misses {
   require coloring.size == recording.page_count()
+  claim result.all == recording.misses_under(coloring) and result.cold == recording.cold_misses()
 
-  by_bank = parallel.filled_by(recording.bank_count(), bank => {
-    var cached = List.filled(recording.cache.color_count, Page(0))
-    var latest_columns = List.filled(coloring.size, u32(0)), misses = Misses {}
-    recording.visit_bank(bank, (column, pages) => {
-      found = count_visits(column, pages, coloring, edit cached, edit latest_columns)
-      misses.all += found.all
-      misses.cold += found.cold
-    })
-
-    misses
+  by_bank = parallel.filled_by(recording.bank_count(), number => {
+    count_bank(recording.bank(number), coloring, recording.cache.color_count)
   })
 
+  prove by_bank.sum(misses => misses.cold) == recording.cold_misses()
+  prove by_bank.sum(misses => misses.all - misses.cold) == recording.cost(Question { coloring })
   Misses { all: by_bank.sum(misses => misses.all), cold: by_bank.sum(misses => misses.cold) }
 }
 
+fn count_bank(bank: Bank, coloring: [Color], color_count: Size) -> Misses {
+  spec question = Question { coloring }
+  claim result.cold == bank.cold_until(bank.column_count())
+  claim result.all - result.cold == bank.cost_until(bank.column_count(), question)
+
+  var cached = List.filled(color_count, Page(0)), pages = List<Page>()
+  var latest_columns = List.filled(coloring.size, u32(0)), misses = Misses {}
+  for column in 0..bank.column_count() {
+    invariant latest_columns.size == coloring.size
+      and every latest in latest_columns { latest <= column }
+    invariant misses.cold == bank.cold_until(column)
+    invariant misses.all - misses.cold == bank.cost_until(column, question)
+
+    for part in 0..bank.part_count() {
+      spec seen = bank.so_far(column, part)
+
+      invariant have_seen(cached, latest_columns, column + 1, seen, coloring)
+      invariant misses.cold == bank.cold_until(column) + columns.cold_misses(seen)
+      invariant misses.all - misses.cold
+        == bank.cost_until(column, question) + columns.cost(seen, question)
+
+      bank.load(column, part, edit pages)
+      found = count_visits(
+        u32(column + 1),
+        pages,
+        coloring,
+        edit cached,
+        edit latest_columns,
+        proof_only(seen),
+      )
+      misses.all += found.all
+      misses.cold += found.cold
+    }
+  }
+
+  misses
+}
+
+// Columns are numbered from 1 here. The column has visited the pages in `seen` before these.
 fn count_visits(
   column: u32,
   pages: [Page],
   coloring: [Color],
   edit cached: [Page],
   edit latest_columns: [u32],
+  seen: ProofOnly<List<Page>>,
 ) -> Misses {
   require latest_columns.size == coloring.size
+  spec question = Question { coloring }
+  proved require have_seen(cached, latest_columns, column, seen, coloring)
+  claim have_seen(cached, latest_columns, column, seen + pages, coloring)
+  claim result.cold == columns.cold_misses(seen + pages) - columns.cold_misses(seen)
+  claim result.all - result.cold
+    == columns.cost(seen + pages, question) - columns.cost(seen, question)
 
   var all = 0, cold = 0
-  for page in pages {
+  for at, page in pages {
+    spec earlier = seen + pages[..at]
+
+    invariant have_seen(cached, latest_columns, column, earlier, coloring)
+    invariant cold == columns.cold_misses(earlier) - columns.cold_misses(seen)
+    invariant all - cold == columns.cost(earlier, question) - columns.cost(seen, question)
+
+    prove seen + pages[..at + 1] == earlier + [page]
+    proof columns.one_more(earlier, page, question)
     is_cold = replace(edit latest_columns[page], column) != column
     all += Int(is_cold | (replace(edit cached[coloring[page]], page) != page))
     cold += Int(is_cold)

@@ -138,8 +138,16 @@ fn reduce(recording: Recording, first_bank: Size, end_bank: Size) -> Reduced {
   claim result.page_weights.size == recording.page_count()
 
   var reducer = Reducer.new(recording.page_count())
-  for bank in first_bank..end_bank {
-    recording.visit_bank(bank, (column, pages) => reducer.add(column, pages))
+  var pages = List<Page>()
+  for number in first_bank..end_bank {
+    bank = recording.bank(number)
+    for column in 0..bank.column_count() {
+      for part in 0..bank.part_count() {
+        bank.load(column, part, edit pages)
+        reducer.add(u32(column + 1), pages)
+      }
+    }
+
     reducer.end_bank()
   }
 

@@ -119,3 +119,21 @@ proof fn missed_is_cost(
     tracks.finds_a_page(track, slots.size, in_lane(slots, lane).coloring, start + end - 1)
   }
 }
+
+// The tables say which pages the column has seen, and which of those are cached.
+spec fn have_seen(
+  cached: [Page],
+  latest_columns: [u32],
+  column: Int,
+  seen: [Page],
+  coloring: [Color],
+) -> Bool {
+  latest_columns.size == coloring.size and every page: Page {
+    if page < coloring.size {
+      evictor = columns.evictor_after(seen, coloring, page)
+      latest_columns[page] <= column
+        and (latest_columns[page] == column) == (evictor != columns.unseen)
+        and (evictor == columns.unseen or (cached.get(coloring[page]) == page) == (evictor == page))
+    }
+  }
+}
