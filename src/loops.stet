@@ -3,6 +3,7 @@
 // Whether a step misses, and which page is to blame, depends only on the steps since its page's
 // previous one. In a loop, those are the same in every pass after the first. So two passes are
 // enough, if the second also carries the weight of all the later ones.
+import ./histories { are_alike }
 import ./tracks { Step }
 
 // A loop is found by looking for where the last few pages were seen before. A short memory finds
@@ -17,8 +18,18 @@ const max_table_bits = 16
 
 // Leaves the folded steps at the start of `steps`, and returns how many there are.
 pub fn fold(edit steps: [Step]) -> Size {
+  claim result <= steps.size and are_alike(steps[..result], old steps)
+
   var size = steps.size
-  for memory in memories { size = fold_once(edit steps[..size], memory) }
+  proof histories.is_like_itself(steps)
+  for memory in memories {
+    invariant size <= steps.size and are_alike(steps[..size], old steps)
+
+    spec before = steps[..size]
+    size = fold_once(edit steps[..size], memory)
+    proof histories.chain(steps[..size], before, old steps)
+  }
+
   size
 }
 
@@ -26,6 +37,7 @@ pub fn fold(edit steps: [Step]) -> Size {
 // loop unfolded, but it can't change a count.
 fn fold_once(edit steps: [Step], memory: Int) -> Size {
   require 2 <= memory <= 64
+  claim result <= steps.size and are_alike(steps[..result], old steps)
 
   table_bits = (steps.size.bit_width() + 1).clamp(1, max_table_bits)
   shift = 64 / memory  // A page is shifted out of the hash after `memory` steps.
@@ -33,7 +45,11 @@ fn fold_once(edit steps: [Step], memory: Int) -> Size {
 
   // The first `kept` steps now stand for the first `covered` that there were.
   var kept = 0, covered = 0, at = 0
+  proof histories.is_like_itself(steps)
   while at + stride <= steps.size {
+    invariant 0 <= kept <= covered <= at <= steps.size
+    invariant are_alike(steps[..kept] + steps[covered..], old steps)
+
     var seen_at = u32(0)
     for offset, step in steps[at..at + stride] {
       hash = (hash <<% shift) +% (u64(step.page) + 1) *% hash_factor
@@ -45,26 +61,116 @@ fn fold_once(edit steps: [Step], memory: Int) -> Size {
     if period == 0 or at - period < covered { continue }
 
     var first = at - period
-    while at < steps.size and steps[at].page == steps[at - period].page { at += 1 }
+    while at < steps.size and steps[at].page == steps[at - period].page {
+      invariant first + period <= at <= steps.size and repeats(steps, first, period, at)
+
+      at += 1
+    }
+
     if at - first < 2 * period { continue }
 
     // It took some steps to notice the loop, so it may have begun earlier.
-    while first > covered and steps[first - 1].page == steps[first - 1 + period].page { first -= 1 }
-    if at - first < 3 * period { continue }
+    while first > covered and steps[first - 1].page == steps[first - 1 + period].page {
+      invariant covered <= first <= at - 2 * period and repeats(steps, first, period, at)
 
-    end = at - (at - first) % period
-    second_pass = first + period
-    for later_pass in second_pass + period..end by period {
-      for offset in 0..period {
-        steps[second_pass + offset].weight += steps[later_pass + offset].weight
-      }
+      first -= 1
     }
 
-    steps.copy_items(covered, kept, second_pass + period - covered)
-    kept += second_pass + period - covered
+    if at - first < 3 * period { continue }
+
+    spec before = steps
+    end = fold_passes(edit steps, first, period, at)
+    spec folded = steps
+    count = first + 2 * period - covered
+    steps.copy_items(covered, kept, count)
+    proof {
+      lead = before[..kept] + before[covered..first]
+      histories.replace_within(
+        lead,
+        folded[first..first + 2 * period],
+        before[first..end],
+        before[end..],
+      )
+      prove lead + before[first..end] + before[end..] == before[..kept] + before[covered..]
+      prove steps[..kept + count] == lead + folded[first..first + 2 * period]
+      prove steps[end..] == before[end..]
+      histories.chain(
+        steps[..kept + count] + steps[end..],
+        before[..kept] + before[covered..],
+        old steps,
+      )
+    }
+
+    kept += count
     covered = end
   }
 
+  spec left = steps[..kept] + steps[covered..]
   steps.copy_items(covered, kept, steps.size - covered)
+  prove steps[..kept + steps.size - covered] == left
   kept + steps.size - covered
+}
+
+// From `first` to `end`, the pages go round with this period.
+spec fn repeats(steps: [Step], first: Int, period: Int, end: Int) -> Bool {
+  first >= 0
+    and period > 0
+    and end <= steps.size
+    and every at in first + period..end { steps[at].page == steps[at - period].page }
+}
+
+// Adds the weights of a loop's later whole passes to its second, and returns where they end.
+inline fn fold_passes(edit steps: [Step], first: Int, period: Int, end: Int) -> Int {
+  proved require repeats(steps, first, period, end), first + 2 * period <= end
+  spec third = first + 2 * period
+  claim third <= result <= end and are_alike(steps[first..third], (old steps)[first..result])
+  claim steps[..first] == (old steps)[..first] and steps[third..] == (old steps)[third..]
+
+  second = first + period
+  var pass = second + period
+  proof histories.is_like_itself(steps[first..third])
+  while pass + period <= end {
+    invariant third <= pass <= end and histories.have_same_pages(steps, old steps)
+    invariant every at, step in steps { second <= at < third or step == (old steps)[at] }
+    invariant every offset in 0..period {
+      (old steps)[pass - period + offset].page == (old steps)[first + offset].page
+    }
+
+    invariant are_alike(steps[first..third], (old steps)[first..pass])
+
+    spec before = steps
+    for offset in 0..period {
+      invariant histories.have_same_pages(steps, before)
+      invariant every at, step in steps {
+        step.weight
+          == before[at].weight
+            + if second <= at < second + offset {
+              Int(before[pass + at - second].weight)
+            } else {
+              0
+            }
+      }
+
+      steps[second + offset].weight += steps[pass + offset].weight
+    }
+
+    proof {
+      later = (old steps)[pass..pass + period]
+      prove every offset in 0..period { later[offset].page == (old steps)[first + offset].page }
+      histories.fold_pass(before[first..second], before[second..third], later, steps[second..third])
+      histories.replace_within([], before[first..third], (old steps)[first..pass], later)
+      prove steps[first..third] == before[first..second] + steps[second..third]
+      prove before[first..third] == before[first..second] + before[second..third]
+      prove (old steps)[first..pass + period] == (old steps)[first..pass] + later
+      histories.chain(
+        steps[first..third],
+        before[first..third] + later,
+        (old steps)[first..pass + period],
+      )
+    }
+
+    pass += period
+  }
+
+  pass
 }
