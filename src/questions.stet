@@ -11,6 +11,8 @@ pub spec fn Question.counts(self, page: Int, evictor: Int) -> Bool {
   evictor != page and (@page else page) == page and (@rival else evictor) == evictor
 }
 
+pub spec fn Question.about(self, page: Int) -> Question { Question { ..self, page } }
+
 pub spec fn color_at(coloring: [Color], page: Int) -> Int { coloring.get(page) else 0 }
 
 // The same pages share a color in both.

@@ -10,9 +10,11 @@ part proofs/traces
 
 import parallel
 import ./cache { Cache, Color }
+import ./columns { next_evictor, unseen }
+import ./histories { Probe, are_alike }
 import ./loops
 import ./questions { Question }
-import ./recordings { Page, Recording }
+import ./recordings { Bank, Page, Recording }
 import ./tracks { Step, Track }
 
 pub type Trace {
@@ -113,14 +115,40 @@ pub fn Trace.slots_of(self, take coloring: List<Color>) -> List<Color> {
   renumbered
 }
 
+// Reducing has changed no count, and no blame.
+pub spec fn Trace.stands_for(self, recording: Recording) -> Bool {
+  @cache == recording.cache
+    and @addresses == recording.addresses
+    and @cold_misses == recording.cold_misses()
+    and every question: Question {
+      tracks.cost_in(@tracks, question) == recording.cost(question)
+    }
+}
+
 pub fn Trace.of(take recording: Recording) -> Trace {
+  claim result.stands_for(old recording)
+
   bank_count = recording.bank_count()
   parts = parallel.filled_by(bank_count.ceil_div(banks_per_part), part => {
     reduce(recording, part * banks_per_part, min((part + 1) * banks_per_part, bank_count))
   })
 
   var whole = Reduced.new(recording.page_count())
-  for part in take parts { whole.add(part) }
+  for at, part in take parts {
+    invariant whole.has_banks(recording, 0, min(at * banks_per_part, bank_count))
+
+    spec before = whole
+    spec added = part
+    whole.add(part)
+    proof join_banks(
+      before,
+      added,
+      whole,
+      recording,
+      at * banks_per_part,
+      min((at + 1) * banks_per_part, bank_count),
+    )
+  }
 
   Trace {
     cache: recording.cache,
@@ -135,23 +163,20 @@ pub fn Trace.of(take recording: Recording) -> Trace {
 const banks_per_part = 2
 
 fn reduce(recording: Recording, first_bank: Size, end_bank: Size) -> Reduced {
-  claim result.page_weights.size == recording.page_count()
+  proved require first_bank <= end_bank
+  claim result.has_banks(recording, first_bank, end_bank)
 
-  var reducer = Reducer.new(recording.page_count())
-  var pages = List<Page>()
+  var reduced = Reduced.new(recording.page_count()), reducer = Reducer.new(recording.page_count())
   for number in first_bank..end_bank {
-    bank = recording.bank(number)
-    for column in 0..bank.column_count() {
-      for part in 0..bank.part_count() {
-        bank.load(column, part, edit pages)
-        reducer.add(u32(column + 1), pages)
-      }
-    }
+    invariant reduced.has_banks(recording, first_bank, number)
+    invariant reducer.latest_columns.size == recording.page_count()
 
-    reducer.end_bank()
+    bank = recording.bank(number)
+    reduced.cold_misses += reducer.read(bank)
+    reduced.add_bank(edit reducer.steps, bank)
   }
 
-  take reducer.reduced
+  reduced
 }
 
 type Reduced { tracks: List<Track> = [], cold_misses: Size = 0, page_weights: List<Int> }
@@ -160,6 +185,8 @@ type Reduced { tracks: List<Track> = [], cold_misses: Size = 0, page_weights: Li
 
 fn Reduced.add(edit self, take other: Reduced) {
   proved require other.page_weights.size == @page_weights.size
+  claim @cold_misses == old @cold_misses + old other.cold_misses
+    and @tracks == old @tracks + old other.tracks
   claim @page_weights.size == old @page_weights.size
 
   @cold_misses += other.cold_misses
@@ -173,8 +200,13 @@ fn Reduced.add(edit self, take other: Reduced) {
 }
 
 // Adds a bank, whose steps are in the order of time. It leaves them turned around.
-fn Reduced.add_bank(edit self, edit steps: [Step]) {
-  claim @page_weights.size == old @page_weights.size
+fn Reduced.add_bank(edit self, edit steps: [Step], _bank: Bank) {
+  proved require have_columns(steps, _bank, _bank.column_count())
+  claim @page_weights.size == old @page_weights.size and @cold_misses == old @cold_misses
+  claim every question: Question {
+    tracks.cost_in(@tracks, question)
+      == tracks.cost_in(old @tracks, question) + _bank.cost_until(_bank.column_count(), question)
+  }
 
   // Each weight moves to the other end of the stretch that it's about.
   steps.reverse()
@@ -203,6 +235,12 @@ fn Reduced.add_bank(edit self, edit steps: [Step]) {
 
   track = Track.of(steps)
   proof turned_is_sound(reversed, steps, track, moving.size)
+  prove every question: Question {
+    track.cost(question, track.lows.size) == _bank.cost_until(_bank.column_count(), question)
+  } by {
+    turning_changes_nothing(old steps, reversed, track, _bank, question)
+  }
+
   @tracks.push(track)
 }
 
@@ -211,13 +249,11 @@ fn Reduced.new(page_count: Size) -> Reduced { Reduced { page_weights: List.fille
 const rally_table_size = 1 << 13
 
 type Reducer {
-  reduced: Reduced,
-
   // The bank so far, in the order of time.
   steps: List<Step> = [],
-  column: u32 = 0,
   column_start: Size = 0,
-  latest_columns: List<u32>,  // The last of the bank's columns that each page was in.
+  cold_misses: Size = 0,
+  latest_columns: List<u32>,  // The last of the bank's columns that each page was in, from 1.
 
   // A *rally* is two pages that take turns, as in A B A B. For each, this has a guess at where in
   // `steps` its second turn was kept.
@@ -225,27 +261,104 @@ type Reducer {
 }
 
 fn Reducer.new(page_count: Size) -> Reducer {
-  Reducer { reduced: Reduced.new(page_count), latest_columns: List.filled(page_count, 0) }
+  Reducer { latest_columns: List.filled(page_count, 0) }
 }
 
-fn Reducer.add(edit self, column: u32, pages: [Page]) {
-  if column != @column {
-    @end_column()
-    @column = column
+// Leaves the bank's folded steps in `steps`, and returns its cold misses.
+fn Reducer.read(edit self, bank: Bank) -> Size {
+  claim @latest_columns.size == old @latest_columns.size
+  claim result == bank.cold_until(bank.column_count())
+  claim have_columns(@steps, bank, bank.column_count())
+
+  @steps.clear()
+  @latest_columns.fill(0)
+  @cold_misses = 0
+  var pages = List<Page>()
+  for column in 0..bank.column_count() {
+    invariant @latest_columns.size == old @latest_columns.size
+    invariant every latest in @latest_columns { latest <= column }
+    invariant have_columns(@steps, bank, column) and @cold_misses == bank.cold_until(column)
+
+    @column_start = @steps.size
+    spec earlier = @steps
+    proof histories.is_like_itself([])
+    for part in 0..bank.part_count() {
+      spec seen = bank.so_far(column, part)
+
+      invariant @latest_columns.size == old @latest_columns.size
+        and @has_seen(earlier, column + 1, seen)
+      invariant @cold_misses == bank.cold_until(column) + columns.cold_misses(seen)
+
+      bank.load(column, part, edit pages)
+      @add(u32(column + 1), pages, proof_only(earlier), proof_only(seen))
+    }
+
+    spec own = @steps[@column_start..]
+    folded_size = loops.fold(edit @steps[@column_start..])
+    @steps.truncate(@column_start + folded_size)
+    prove @steps == earlier + @steps[@column_start..]
+    proof one_more_column(earlier, own, @steps[@column_start..], bank, column)
   }
+
+  spec ungathered = @steps
+  if @latest_columns.size <= 1 << 16 {
+    proof columns_start_cold(@steps, bank, bank.column_count())
+    gather_weights(edit @steps, @latest_columns.size)
+    prove have_columns(@steps, bank, bank.column_count()) by {
+      unfold are_alike(@steps, ungathered)
+    }
+  }
+
+  @cold_misses
+}
+
+// The bank had the `earlier` steps before this column, which has visited the pages in `seen`.
+fn Reducer.add(
+  edit self,
+  column: u32,
+  pages: [Page],
+  earlier: ProofOnly<List<Step>>,
+  seen: ProofOnly<List<Page>>,
+) {
+  proved require @has_seen(earlier, column, seen)
+  claim @has_seen(earlier, column, seen + pages)
+    and @latest_columns.size == old @latest_columns.size
+  claim @cold_misses
+    == old @cold_misses + columns.cold_misses(seen + pages) - columns.cold_misses(seen)
 
   // These are the pages of the column's last three steps, or -1 where it has none.
   var third = @recent_page(3), second = @recent_page(2), last = @recent_page(1)
-  for page in pages {
-    if page == last { continue }
+  for at, page in pages {
+    spec visited = seen + pages[..at]
+
+    invariant @has_seen(earlier, column, visited)
+      and @latest_columns.size == old @latest_columns.size
+    invariant third == @recent_page(3) and second == @recent_page(2) and last == @recent_page(1)
+    invariant @cold_misses
+      == old @cold_misses + columns.cold_misses(visited) - columns.cold_misses(seen)
+
+    prove seen + pages[..at + 1] == visited + [page]
+    spec own = @steps[@column_start..]
+    proof one_more_visit(own, visited, page)
+    if page == last {
+      proof drop_repeat(own, visited, page)
+      continue
+    }
+
     if (page == second) & (last == third) and @fold_rally(page) {
+      proof histories.chain(
+        @steps[@column_start..],
+        own + [Step { page, weight: 1 }],
+        plain_steps(visited + [page]),
+      )
       (third, second, last) = (@recent_page(3), last, page)
       continue
     }
 
     is_cold = replace(edit @latest_columns[page], column) != column
-    @reduced.cold_misses += Int(is_cold)
+    @cold_misses += Int(is_cold)
     @steps.push(Step { page, weight: u32(not is_cold) })
+    prove @steps[@column_start..] == own + [Step { page, weight: u32(visited.has(page)) }]
     (third, second, last) = (second, last, page)
   }
 }
@@ -257,6 +370,20 @@ inline fn Reducer.recent_page(self, back: Int) -> Int {
 // The last step and this page are a rally's second turn. If the column has had the same one before,
 // that one gets their weight. Rallies are a third of a real trace, and mostly too short for `fold`.
 inline fn Reducer.fold_rally(edit self, page: Page) -> Bool {
+  proved require @column_start + 3 <= @steps.size
+  proved require @recent_page(2) == page, @recent_page(3) == @recent_page(1)
+  claim identical(self, Reducer { ..old self, steps: @steps, rallies: @rallies })
+  claim result or @steps == old @steps
+  claim if result {
+    @steps.size == old @steps.size - 1
+      and @steps[..@column_start] == (old @steps)[..@column_start]
+      and histories.have_same_pages(@steps, (old @steps)[..@steps.size])
+      and are_alike(
+        @steps[@column_start..],
+        (old @steps)[@column_start..] + [Step { page, weight: 1 }],
+      )
+  }
+
   at = @steps.size - 1
   last = @steps[at]
   edit earlier = @rallies[(Int(last.page) * 181 + page) & (rally_table_size - 1)]
@@ -267,30 +394,17 @@ inline fn Reducer.fold_rally(edit self, page: Page) -> Bool {
       turns[2].weight += last.weight
       turns[3].weight += 1
       @steps.truncate(at)
+      proof rally_is_alike(
+        (old @steps)[@column_start..],
+        @steps[@column_start..],
+        earlier - @column_start,
+      )
       return true
     }
   }
 
   earlier = at
   false
-}
-
-fn Reducer.end_column(edit self) {
-  folded_size = loops.fold(edit @steps[@column_start..])
-  @steps.truncate(@column_start + folded_size)
-  @column_start = @steps.size
-}
-
-fn Reducer.end_bank(edit self) {
-  @end_column()
-
-  if @latest_columns.size <= 1 << 16 { gather_weights(edit @steps, @latest_columns.size) }
-
-  @reduced.add_bank(edit @steps)
-  @steps.clear()
-  @latest_columns.fill(0)
-  @column = 0
-  @column_start = 0
 }
 
 // A step's page, the pages since that page's previous step, and where the step is.
@@ -302,33 +416,69 @@ const max_between = 4
 // weight. The step itself has to stay, since it may evict others, but a survey can pass over a step
 // with no weight. Pages have to fit in 16 bits.
 fn gather_weights(edit steps: [Step], page_count: Size) {
+  proved require page_count <= 1 << 16, starts_cold(steps)
+  claim are_alike(steps, old steps)
+
   // Listing these steps first saves a branch that can't be predicted.
   var close = [Sighting { page: 0, between: 0, at: 0 }; 256]
   var earlier = List.filled(1 << 13, Sighting { page: Page.max_value(), between: 0, at: 0 })
-  var previous = List.filled(page_count, 0), recent = u64(0)
-  for start in 0..steps.size by close.size {
-    var count = 0
-    for at in start..min(start + close.size, steps.size) {
-      Step { page, weight } = steps[at]
-      size = at - replace(edit previous[page], at + 1)
+  var previous = List.filled(page_count, 0), recent = u64(0), start = 0
+  proof histories.is_like_itself(steps)
+  while start < steps.size {
+    invariant 0 <= start <= steps.size and previous.size == page_count
+    invariant are_alike(steps, old steps) and histories.have_same_pages(steps, old steps)
+    invariant are_previous(previous, old steps, start) and are_recent(recent, old steps, start)
+    invariant every seen in earlier { seen.page == Page.max_value() or seen.is_in(old steps) }
 
-      // The page itself fills the unused places, since it can't be between its own steps.
-      unused = unused_places[size & 7]
-      between = (recent & ~unused) | ((u64(page) *% 0x0001_0001_0001_0001) & unused)
-      close[count] = Sighting { page, between, at }
+    end = min(start + close.size, steps.size)
+    var count = 0
+    for at in start..end {
+      invariant 0 <= count <= at - start and previous.size == page_count
+      invariant are_previous(previous, old steps, at) and are_recent(recent, old steps, at)
+      invariant every i in 0..count { close[i].is_in(old steps) }
+
+      Step { page, weight } = steps[at]
+      proof if weight > 0 { weighted_is_seen(steps, old steps, at) }
+      size = at - replace(edit previous[page], at + 1)
+      close[count] = Sighting { page, between: pages_between(recent, size, page), at }
+      proof if weight > 0 and size <= max_between {
+        sighting_is_in(old steps, close[count], size, recent)
+      }
+
       count += Int((weight > 0) & (size <= max_between))
+      proof remember_page(recent, old steps, at)
       recent = (recent <<% 16) | u64(page)
     }
 
     for step in close[..count] {
+      invariant are_alike(steps, old steps) and histories.have_same_pages(steps, old steps)
+      invariant every seen in earlier { seen.page == Page.max_value() or seen.is_in(old steps) }
+
       edit seen = earlier[Int(((step.between +% u64(step.page)) *% loops.hash_factor) >> 51)]
       is_repeat = (seen.between == step.between) & (seen.page == step.page)
       target = step.at + (seen.at - step.at) * Int(is_repeat)
+      spec before = steps
       weight = replace(edit steps[step.at].weight, 0)
       steps[target].weight += weight
       seen = Sighting { ..step, at: target }
+      proof move_weight(old steps, before, steps, step, seen)
+    }
+
+    start = end
+  }
+}
+
+// Keeps the last `size` of the recent pages. The page itself fills the unused places, since it
+// can't be between its own steps.
+inline fn pages_between(recent: u64, size: Int, page: Page) -> u64 {
+  claim if 0 <= size <= max_between and page < 1 << 16 {
+    every k in 0..4 {
+      place(result, k) == if k < size { place(recent, k) } else { Int(page) }
     }
   }
+
+  unused = unused_places[size & 7]
+  (recent & ~unused) | ((u64(page) *% 0x0001_0001_0001_0001) & unused)
 }
 
 const unused_places: [u64; 8] = [

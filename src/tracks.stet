@@ -275,6 +275,7 @@ pub fn merge(take tracks: List<Track>) -> List<Track> {
   }
 
   claim weight_in(result) == weight_in(old tracks)
+  claim every question: Question { cost_in(result, question) == cost_in(old tracks, question) }
 
   var merged = List<Track>()
   for at, track in take tracks {
@@ -283,6 +284,9 @@ pub fn merge(take tracks: List<Track>) -> List<Track> {
     }
 
     invariant weight_in(merged) == weight_in((old tracks)[..at])
+    invariant every question: Question {
+      cost_in(merged, question) == cost_in((old tracks)[..at], question)
+    }
 
     if merged.find_where(earlier => earlier.is_like(track)) is some(twin) {
       spec before = merged[twin]

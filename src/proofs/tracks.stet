@@ -14,8 +14,28 @@ proof fn unpack_weights(track: Track) {
   }
 }
 
+proof fn add_costs(first: Track, second: Track, both: Track, question: Question, end: Int) {
+  require first.is_like(second), first.is_like(both)
+  require every at in 0..end {
+    both.weight_of(at) == first.weight_of(at) + second.weight_of(at)
+  }
+
+  claim both.cost(question, end) == first.cost(question, end) + second.cost(question, end)
+  claim every color: Color {
+    both.holder(question.coloring, color, end) == first.holder(question.coloring, color, end)
+      and both.holder(question.coloring, color, end) == second.holder(question.coloring, color, end)
+  }
+
+  if end > 0 { add_costs(first, second, both, question, end - 1) }
+}
+
 proof fn add_copies(first: Track, second: Track, both: Track) {
   require first.is_like(second), first.is_like(both), both.copies == first.copies + second.copies
+  claim every question: Question {
+    both.cost(question, both.lows.size)
+      == first.cost(question, first.lows.size) + second.cost(question, second.lows.size)
+  }
+
   claim every page_count: Size {
     if first.starts_cold(page_count) and second.starts_cold(page_count) {
       both.starts_cold(page_count)
@@ -30,6 +50,13 @@ proof fn add_copies(first: Track, second: Track, both: Track) {
   unpack_weights(both)
   prove every at in 0..both.lows.size {
     both.weight_of(at) == first.weight_of(at) + second.weight_of(at)
+  }
+
+  prove every question: Question {
+    both.cost(question, both.lows.size)
+      == first.cost(question, first.lows.size) + second.cost(question, second.lows.size)
+  } by {
+    add_costs(first, second, both, question, both.lows.size)
   }
 
   prove every end in 0..both.lows.size + 1 {
