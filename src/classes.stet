@@ -1,6 +1,12 @@
 // Lists, for many placements, the *class* of pages that each color has.
+part proofs/classes
+
 import parallel
 import ./cache { Color }
+import ./frames { Frames }
+import ./placements
+import ./questions { have_same_classes }
+import ./traces { Trace }
 
 // The placements come in *tiles*, with each in a lane, so that a page's lanes fill a line of cache.
 pub const tile_size = 32
@@ -14,38 +20,134 @@ const overhang = 32
 // The tables are read all over, so each is one list, which is large enough to get huge pages.
 pub type Classes {
   pub readonly tile_count: Size,
-  page_count: Size,
+  pub readonly page_count: Size,
   members: List<u16>,              // Each placement's pages, a class at a time.
   starts: List<[u16; tile_size]>,  // For each tile, page and lane, where its class starts.
 }
+  claim @starts.size == @tile_count * @page_count and @page_count <= last_mark
+  claim @members.size >= @tile_count * (tile_size * @page_count)
+  claim every tile in 0..@tile_count {
+    is_tile(
+      piece(@members, tile, tile_size * @page_count),
+      piece(@starts, tile, @page_count),
+      tile_size,
+    )
+  }
 
-// `colorings_in` returns a tile's colorings, whose colors are all below `color_count`.
-pub fn Classes.of(
-  tile_count: Size,
-  page_count: Size,
-  color_count: Size,
-  colorings_in: pure fn(Size) -> List<List<Color>>,
-) -> Classes {
-  require page_count <= last_mark
+// A placement's coloring, with each color named by where its class starts.
+pub spec fn Classes.coloring(self, placement: Int) -> [Color] {
+  lane_of(piece(@starts, placement / tile_size, @page_count), placement % tile_size)
+}
 
+// The members that follow the start of a page's class.
+pub spec fn Classes.class_at(self, placement: Int, page: Int) -> [u16] {
+  opaque
+
+  start = placement * @page_count + Int(@coloring(placement).get(page) else 0)
+  if 0 <= start <= @members.size { @members[start..] } else { [] }
+}
+
+// How many members there are, up to the first that's marked.
+pub spec fn class_size(members: [u16]) -> Int {
+  (members.find_where(member => member >= last_mark) else members.size) + 1
+}
+
+// The members start with a class that has just the pages of this one's color.
+pub spec fn is_class(members: [u16], coloring: [Color], page: Int) -> Bool {
+  0 <= page < coloring.size
+    and class_size(members) <= members.size
+    and (every at in 0..class_size(members) {
+      coloring.get(members[at] % last_mark) == coloring[page]
+    })
+    and every other, color in coloring {
+      color != coloring[page]
+        or any at in 0..class_size(members) { members[at] % last_mark == other }
+    }
+}
+
+pub spec fn is_drawn(coloring: [Color], seed: Int, trace: Trace, available: Frames) -> Bool {
+  opaque
+
+  trace.page_count() <= available.count
+    and Int.min_value() <= seed <= Int.max_value()
+    and if placements.draw(seed, trace.page_count(), available) returns placement {
+      have_same_classes(placements.colors_in(placement, trace.cache), coloring)
+    }
+}
+
+// Draws `count` seeds in a row. The last tile is filled up with the last seed.
+pub fn Classes.draw(trace: Trace, available: Frames, first_seed: Int, count: Size) -> Classes {
+  require trace.page_count() <= last_mark
+  claim result.page_count == trace.page_count() and result.tile_count == count.ceil_div(tile_size)
+  claim every at in 0..count {
+    is_drawn(result.coloring(at), first_seed + at, trace, available)
+  }
+
+  (tile_count, page_count) = (count.ceil_div(tile_size), trace.page_count())
   tile_members = tile_size * page_count
   var members = List.filled(tile_count * tile_members + overhang, u16(0))
   var starts = List.filled(tile_count * page_count, [u16(0); tile_size])
   parallel.each_index(tile_count, tile => {
-    edit own_members = members.chunk(tile, tile_members)
-    edit own_starts = starts.chunk(tile, page_count)
-    for lane, coloring in colorings_in(tile) {
-      sort_pages(
-        coloring,
-        color_count,
-        lane,
-        edit own_members.chunk(lane, page_count),
-        edit own_starts,
+    invariant every done in 0..tile {
+      is_tile(piece(members, done, tile_members), piece(starts, done, page_count), tile_size)
+    }
+
+    invariant every done in 0..tile {
+      are_drawn(
+        piece(starts, done, page_count),
+        first_seed + done * tile_size,
+        min(count - done * tile_size, tile_size),
+        trace,
+        available,
       )
     }
+
+    done = tile * tile_size
+    draw_tile(
+      first_seed + done,
+      min(count - done, tile_size),
+      trace,
+      available,
+      edit members.chunk(tile, tile_members),
+      edit starts.chunk(tile, page_count),
+    )
   })
 
   Classes { tile_count, page_count, members, starts }
+}
+
+fn draw_tile(
+  first_seed: Int,
+  count: Size,
+  trace: Trace,
+  available: Frames,
+  edit members: [u16],
+  edit starts: [[u16; tile_size]],
+) {
+  proved require starts.size == trace.page_count() and starts.size <= last_mark
+  proved require members.size == tile_size * starts.size, count <= tile_size
+  claim is_tile(members, starts, tile_size)
+    and are_drawn(starts, first_seed, count, trace, available)
+
+  var drawer = placements.Drawer.new(trace, available)
+  for lane in 0..tile_size {
+    invariant is_tile(members, starts, lane)
+      and are_drawn(starts, first_seed, min(lane, count), trace, available)
+
+    seed = first_seed + min(lane, count - 1)
+    coloring = drawer.draw_coloring(seed, trace, available)
+    slots = trace.slots_of(coloring)
+    spec (old_members, old_starts) = (members, starts)
+    sort_pages(slots, trace.slot_count(), lane, edit members.chunk(lane, starts.size), edit starts)
+    prove every done in 0..lane { lane_of(starts, done) == lane_of(old_starts, done) }
+    prove every done in 0..lane {
+      piece(members, done, starts.size) == piece(old_members, done, starts.size)
+    }
+
+    prove is_drawn(lane_of(starts, lane), seed, trace, available) by {
+      unfold is_drawn(lane_of(starts, lane), seed, trace, available)
+    }
+  }
 }
 
 fn sort_pages(
@@ -56,19 +158,56 @@ fn sort_pages(
   edit starts: [[u16; tile_size]],
 ) {
   require lane < tile_size, starts.size == coloring.size
+  proved require members.size == coloring.size and coloring.size <= last_mark
+  claim are_classes(members, lane_of(starts, lane))
+    and have_same_classes(coloring, lane_of(starts, lane))
+  claim every page, own in starts {
+    every other in 0..tile_size { other == lane or own[other] == (old starts)[page][other] }
+  }
 
   var ends = List.filled(color_count, u16(0)), total = u16(0)
-  for color in coloring { ends[color] += 1 }
-  for edit end in ends { total += replace(edit end, total) }
-  for page, color in coloring { starts[page][lane] = ends[color] }
   for page, color in coloring {
-    members[ends[color]] = u16(page)
+    invariant ends.size == color_count and every i in 0..page { coloring[i] < color_count }
+    invariant every each_color, end in ends { end == pages_of(coloring, each_color, page) }
+
     ends[color] += 1
   }
 
-  for end in ends {
+  for color, edit end in ends {
+    invariant total == start_of(coloring, color)
+    invariant every i in 0..color { ends[i] == start_of(coloring, i) }
+    invariant every i in color..ends.size { ends[i] == pages_of(coloring, i, coloring.size) }
+
+    total += replace(edit end, total)
+  }
+
+  for page, color in coloring {
+    invariant every i in 0..page { starts[i][lane] == start_of(coloring, coloring[i]) }
+    invariant every i, own in starts {
+      every other in 0..tile_size { other == lane or own[other] == (old starts)[i][other] }
+    }
+
+    starts[page][lane] = ends[color]
+  }
+
+  for page, color in coloring {
+    invariant ends.size == color_count and are_placed(members, coloring, page)
+    invariant every i, end in ends { end == start_of(coloring, i) + pages_of(coloring, i, page) }
+
+    spec before = members
+    members[ends[color]] = u16(page)
+    proof place_page(before, members, coloring, page)
+    ends[color] += 1
+  }
+
+  spec unmarked = members
+  for color, end in ends {
+    invariant are_marked(members, unmarked, coloring, color)
+
     if end > 0 { members[end - 1] |= last_mark }
   }
+
+  proof classes_are_whole(members, unmarked, coloring, color_count, lane_of(starts, lane))
 }
 
 // Returns what `f` makes of the page's class in each placement. It's given a slice that starts with

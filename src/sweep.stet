@@ -2,7 +2,6 @@
 import parallel
 import ./classes { Classes, tile_size }
 import ./frames { Frames }
-import ./placements
 import ./recordings { Page }
 import ./sheets
 import ./traces { Trace }
@@ -78,24 +77,13 @@ pub fn Sweep.count_misses(
   var misses = List<Int>.filled(count, trace.cold_misses)
   for done in 0..count by @seeds_per_run() {
     edit run = misses[done..min(done + @seeds_per_run(), count)]
-    drawn = draw_classes(trace, available, first_seed + done, run.size)
+    drawn = Classes.draw(trace, available, first_seed + done, run.size)
     for group in 1..@group_bounds.size {
       @count_group(trace, @group_bounds[group - 1], @group_bounds[group], drawn, edit run)
     }
   }
 
   misses
-}
-
-// The last tile is filled up with the last seed.
-fn draw_classes(trace: Trace, available: Frames, first_seed: Int, count: Size) -> Classes {
-  Classes.of(count.ceil_div(tile_size), trace.page_count(), trace.slot_count(), tile => {
-    var drawer = placements.Drawer.new(trace, available)
-    List.filled_by(tile_size, lane => {
-      seed = first_seed + min(tile * tile_size + lane, count - 1)
-      trace.slots_of(drawer.draw_coloring(seed, trace, available))
-    })
-  })
 }
 
 fn Sweep.count_group(

@@ -1,6 +1,7 @@
 import random
 import ./frames { Run }
 import ./model { Workload, visits }
+import ./placements
 import ./replay
 
 fn expect_lone_counts(trace: Trace, available: Frames, limits: Limits, count: Size) {
