@@ -36,6 +36,8 @@ const lane_cost = 8.0
 
 // Sheets take a while to make, and lose if each color has very many pages.
 fn cheaper_sweep(trace: Trace, available: Frames, first_seed: Int, count: Size) -> Sweep? {
+  claim if result is some(plan) { plan.is_for(trace) }
+
   plan = try Sweep.plan(trace)
   var class_sizes = List.filled(trace.slot_count(), 0)
   slots = trace.slots_of(placements.draw_coloring(first_seed, trace, available))

@@ -24,8 +24,22 @@ pub type Sweep {
 // A window is kept once by its track, and once by its page.
 const bytes_per_window = 24
 
+pub spec fn Sweep.is_for(self, trace: Trace) -> Bool {
+  windows.can_find(trace)
+    and @by_track.size == trace.tracks.size
+    and (every number, census in @by_track {
+      census.size == trace.page_count() and windows.is_census(census, trace.tracks[number], 0)
+    })
+    and @group_bounds.first() == 0
+    and @group_bounds.last() == trace.page_count()
+    and (every bound in @group_bounds { bound <= trace.page_count() })
+    and every group in 1..@group_bounds.size { @group_bounds[group - 1] <= @group_bounds[group] }
+}
+
 // Returns none if the trace is too large for sheets.
 pub fn Sweep.plan(trace: Trace, limits: Limits = Limits {}) -> Sweep? {
+  claim if result is some(plan) { plan.is_for(trace) }
+
   if not windows.can_find(trace) { return none }
 
   by_track = windows.take_census(trace)
@@ -36,6 +50,9 @@ pub fn Sweep.plan(trace: Trace, limits: Limits = Limits {}) -> Sweep? {
 
   var group_bounds: List<Size> = [0], bytes = 0
   for page, total in by_page {
+    invariant group_bounds.first() == 0 and every bound in group_bounds { bound <= page }
+    invariant every group in 1..group_bounds.size { group_bounds[group - 1] <= group_bounds[group] }
+
     own = bytes_per_window * total.count + windows.set_bytes(by_page.size) * total.long_count
     if bytes > 0 and bytes + own > limits.group_bytes {
       group_bounds.push(page)
@@ -74,6 +91,8 @@ pub fn Sweep.count_misses(
   first_seed: Int,
   count: Size,
 ) -> List<Int> {
+  proved require @is_for(trace)
+
   var misses = List<Int>.filled(count, trace.cold_misses)
   for done in 0..count by @seeds_per_run() {
     edit run = misses[done..min(done + @seeds_per_run(), count)]
@@ -94,6 +113,8 @@ fn Sweep.count_group(
   drawn: Classes,
   edit misses: [Int],
 ) {
+  proved require @is_for(trace), first <= end <= trace.page_count()
+
   found = parallel.filled_by(trace.tracks.size, track => {
     windows.find(trace, track, u16(first), @by_track[track][first..end])
   })
