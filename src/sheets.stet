@@ -29,6 +29,7 @@ pub fn count_misses(
   drawn: Classes,
 ) -> List<Int> {
   require 1 <= own.size <= max_windows
+  proved require found.size == trace.tracks.size
 
   match own.size.ceil_div(vector_bits) {
     1 => count_in<1>(trace, page, own, found, drawn)
@@ -49,6 +50,8 @@ fn count_in<width>(
   found: [Found],
   drawn: Classes,
 ) -> List<Int> {
+  proved require found.size == trace.tracks.size
+
   sheet = make_sheet<width>(trace, own, found)
 
   // Picking out the rivals that have rows only pays if that leaves out several of a page's class.
@@ -68,10 +71,14 @@ type Sheet<width> {
 }
 
 fn make_sheet<width>(trace: Trace, own: [Window], found: [Found]) -> Sheet<width> {
+  proved require found.size == trace.tracks.size
+
   strip_size = strips.size_for(trace.page_count())
   var all = List.filled(width * strip_size, [u64(0); 8]), is_used = List.filled(strip_size, false)
   var planes = List<Plane>()
   for vector in 0..width {
+    invariant every at in vector * strip_size..all.size { strips.is_clear(all[at]) }
+
     some_windows = own.chunk_up_to(vector, vector_bits)
     strips.fill(trace, some_windows, found, edit all.chunk(vector, strip_size), edit is_used)
     add_planes(some_windows, vector, edit planes)

@@ -119,7 +119,8 @@ fn Sweep.count_group(
     windows.find(trace, track, u16(first), @by_track[track][first..end])
   })
 
-  by_page = parallel.filled_by(end - first, member => windows.gather(found, member))
+  by_page =
+    parallel.filled_by(end - first, member => windows.gather(found, member, trace, first + member))
   var jobs = List<Job>()
   for member, own in by_page {
     for start in 0..own.size by sheets.max_windows {

@@ -161,21 +161,75 @@ pub spec fn Found.is_true_of(
     }
 }
 
+// Whether a page is in the window, given what was found in each of the trace's tracks.
+pub spec fn Window.is_around(self, trace: Trace, found: [Found], page: Int) -> Bool {
+  @track < min(trace.tracks.size, found.size)
+    and @has(trace.tracks[@track].lows, found[@track].sets, trace.page_count(), page)
+}
+
+pub spec fn Window.is_missed(
+  self,
+  trace: Trace,
+  found: [Found],
+  coloring: [Color],
+  page: Int,
+) -> Bool {
+  any other, color in coloring {
+    color == color_at(coloring, page) and @is_around(trace, found, other)
+  }
+}
+
+pub spec fn cost_of(
+  own: [Window],
+  trace: Trace,
+  found: [Found],
+  coloring: [Color],
+  page: Int,
+) -> Int {
+  own.sum(window => if window.is_missed(trace, found, coloring, page) {
+    Int(window.weight)
+  } else {
+    0
+  })
+}
+
+// They're all of one page's windows.
+pub spec fn are_all_of(own: [Window], trace: Trace, found: [Found], page: Int) -> Bool {
+  (every window in own { not window.is_around(trace, found, page) })
+    and every coloring: List<Color> {
+      coloring.size != trace.page_count()
+        or cost_of(own, trace, found, coloring, page)
+          == tracks.cost_in(trace.tracks, Question { coloring, page })
+    }
+}
+
 // Returns one page's windows from all the tracks: the heavy ones with about the heaviest first,
 // then the short and the long.
-pub fn gather(found: [Found], member: Size) -> List<Window> {
+pub fn gather(found: [Found], member: Size, _trace: Trace, _page: Size) -> List<Window> {
+  proved require found.size == _trace.tracks.size
+  proved require every number, own in found { own.is_true_of(_trace, number, member, _page) }
+  claim are_all_of(result, _trace, found, _page)
+
   first = member * kind_count
   var all = List<Window>()
   all.reserve(found.sum(own => own.bounds[first + weightless] - own.bounds[first]))
-  for (from, to) in [(0, 2), (2, 3), (3, 4)] {
-    for own in found {
-      all.extend(own.windows[own.bounds[first + from]..own.bounds[first + to]])
-    }
-
-    if from == 0 { all.sort_by_int(window => -window.weight.bit_width()) }
-  }
-
+  add_between(found, first, first + 2, edit all)
+  all.sort_by_int(window => -window.weight.bit_width())
+  spec heavy = all
+  add_between(found, first + 2, first + 3, edit all)
+  add_between(found, first + 3, first + 4, edit all)
+  proof all_are_gathered(found, member, _trace, _page, heavy, all)
   all
+}
+
+fn add_between(found: [Found], from: Size, to: Size, edit all: List<Window>) {
+  claim all == old all + all_between(found, from, to)
+
+  for at, own in found {
+    invariant all == old all + all_between(found[..at], from, to)
+
+    all.extend(own.windows[own.bounds[from]..own.bounds[to]])
+  }
 }
 
 // Finds the windows of the pages from `first` on, of which `census` is the census in this track.

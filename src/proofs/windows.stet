@@ -364,3 +364,125 @@ proof fn found_is_true(found: Found, group: Group, ends: [Size], trace: Trace, m
 
   unfold found.is_true_of(trace, group.number, member, group.first + member)
 }
+
+spec fn all_between(found: [Found], from: Int, to: Int) -> [Window] {
+  found.flat_map(own => own.between(from, to))
+}
+
+proof fn track_is_gathered(
+  found: [Found],
+  member: Int,
+  trace: Trace,
+  page: Int,
+  coloring: List<Color>,
+  number: Int,
+) {
+  require 0 <= number < found.size,
+    found[number].is_true_of(trace, number, member, page),
+    coloring.size == trace.page_count()
+
+  spec (own, first) = (found[number], member * kind_count)
+  claim number < trace.tracks.size
+  claim cost_of(own.between(first, first + 2), trace, found, coloring, page)
+      + cost_of(own.between(first + 2, first + 3), trace, found, coloring, page)
+      + cost_of(own.between(first + 3, first + 4), trace, found, coloring, page)
+    == trace.tracks[number].cost(Question { coloring, page }, trace.tracks[number].lows.size)
+
+  unfold own.is_true_of(trace, number, member, page)
+  sum_same(
+    own.of_page(member),
+    window => window.cost(trace.tracks[number].lows, own.sets, coloring, page),
+    window => if window.is_missed(trace, found, coloring, page) { Int(window.weight) } else { 0 },
+  )
+}
+
+proof fn tracks_are_gathered(
+  found: [Found],
+  member: Int,
+  trace: Trace,
+  page: Int,
+  coloring: List<Color>,
+  end: Int,
+) {
+  require 0 <= end <= found.size,
+    found.size == trace.tracks.size,
+    coloring.size == trace.page_count()
+  require every number, own in found { own.is_true_of(trace, number, member, page) }
+
+  spec first = member * kind_count
+  claim cost_of(all_between(found[..end], first, first + 2), trace, found, coloring, page)
+      + cost_of(all_between(found[..end], first + 2, first + 3), trace, found, coloring, page)
+      + cost_of(all_between(found[..end], first + 3, first + 4), trace, found, coloring, page)
+    == tracks.cost_in(trace.tracks[..end], Question { coloring, page })
+
+  if end > 0 {
+    tracks_are_gathered(found, member, trace, page, coloring, end - 1)
+    track_is_gathered(found, member, trace, page, coloring, end - 1)
+    prove found[..end] == found[..end - 1] + [found[end - 1]]
+  }
+}
+
+proof fn none_is_around(
+  found: [Found],
+  member: Int,
+  trace: Trace,
+  page: Int,
+  from: Int,
+  to: Int,
+  end: Int,
+) {
+  require 0 <= end <= found.size,
+    every number, own in found { own.is_true_of(trace, number, member, page) }
+  require [(0, 2), (2, 3), (3, 4)].has((from - member * kind_count, to - member * kind_count))
+  claim every window in all_between(found[..end], from, to) {
+    not window.is_around(trace, found, page)
+  }
+
+  if end > 0 {
+    none_is_around(found, member, trace, page, from, to, end - 1)
+    unfold found[end - 1].is_true_of(trace, end - 1, member, page)
+    prove every window in found[end - 1].between(from, to) {
+      not window.is_around(trace, found, page)
+    }
+
+    prove found[..end] == found[..end - 1] + [found[end - 1]]
+  }
+}
+
+proof fn all_are_gathered(
+  found: [Found],
+  member: Int,
+  trace: Trace,
+  page: Int,
+  heavy: [Window],
+  all: [Window],
+) {
+  spec first = member * kind_count
+
+  require found.size == trace.tracks.size,
+    every number, own in found { own.is_true_of(trace, number, member, page) }
+  require is_permutation(heavy, all_between(found, first, first + 2))
+  require all
+    == heavy + all_between(found, first + 2, first + 3) + all_between(found, first + 3, first + 4)
+
+  claim are_all_of(all, trace, found, page)
+
+  none_is_around(found, member, trace, page, first, first + 2, found.size)
+  none_is_around(found, member, trace, page, first + 2, first + 3, found.size)
+  none_is_around(found, member, trace, page, first + 3, first + 4, found.size)
+  prove every coloring: List<Color> {
+    coloring.size != trace.page_count()
+      or cost_of(all, trace, found, coloring, page)
+        == tracks.cost_in(trace.tracks, Question { coloring, page })
+  } by {
+    if coloring.size == trace.page_count() {
+      tracks_are_gathered(found, member, trace, page, coloring, found.size)
+    }
+
+    permutation_sum(
+      heavy,
+      all_between(found, first, first + 2),
+      window => if window.is_missed(trace, found, coloring, page) { Int(window.weight) } else { 0 },
+    )
+  }
+}
