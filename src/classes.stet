@@ -210,24 +210,50 @@ fn sort_pages(
   proof classes_are_whole(members, unmarked, coloring, color_count, lane_of(starts, lane))
 }
 
-// Returns what `f` makes of the page's class in each placement. It's given a slice that starts with
-// the class, and goes on for at least 32 members past its marked end.
-pub inline fn Classes.map(self, page: Size, f: fn([u16]) -> Int) -> List<Int> {
-  var results = List.filled(@tile_count * tile_size, 0)
-  (members, tile_members) = (@members[..], tile_size * @page_count)
-  for tile in 0..@tile_count {
-    // The tables are far too large for a core's cache, so each class is fetched a tile ahead.
-    @starts.prefetch((tile + 3) * @page_count + page)
-    starts = @starts[tile * @page_count + page]
-    next_starts = @starts[min(tile + 1, @tile_count - 1) * @page_count + page]
-    var first = tile * tile_members
-    for lane, edit result in results.chunk(tile, tile_size) {
-      members.prefetch(first +% tile_members +% Int(next_starts[lane]))
-      members.prefetch(first +% tile_members +% Int(next_starts[lane]) +% 31)
-      result = f(members[first + starts[lane]..])
-      first += @page_count
-    }
+// Where one page's class is in each of a tile's placements, and in the next tile's.
+pub type Tile {
+  members: [u16],
+  page_count: Size,
+  first: Size,
+  starts: [u16; tile_size],
+  next_starts: [u16; tile_size],
+}
+
+pub spec fn Tile.class_at(self, lane: Int) -> [u16] {
+  start = @first + lane * @page_count + Int(@starts.get(lane) else 0)
+  if 0 <= start <= @members.size { @members[start..] } else { [] }
+}
+
+pub inline fn Classes.tile(self, tile: Size, page: Size) -> Tile {
+  proved require tile < @tile_count, page < @page_count
+  claim every lane in 0..tile_size {
+    result.class_at(lane) == @class_at(tile * tile_size + lane, page)
   }
 
-  results
+  // The tables are far too large for a core's cache, so each class is fetched a tile ahead.
+  @starts.prefetch((tile + 3) * @page_count + page)
+  prove (tile + 1) * @page_count <= @tile_count * @page_count
+  prove every lane in 0..tile_size {
+    @coloring(tile * tile_size + lane).get(page) == Color(@starts[tile * @page_count + page][lane])
+  }
+
+  Tile {
+    members: @members,
+    page_count: @page_count,
+    first: tile * tile_size * @page_count,
+    starts: @starts[tile * @page_count + page],
+    next_starts: @starts[min(tile + 1, @tile_count - 1) * @page_count + page],
+  }
+}
+
+// Returns a slice that starts with a lane's class, and goes on for at least 32 members past its
+// marked end.
+pub inline fn Tile.class(self, lane: Size) -> [u16] {
+  claim result == @class_at(lane)
+
+  first = @first + lane * @page_count
+  next = first +% tile_size *% @page_count +% Int(@next_starts[lane])
+  @members.prefetch(next)
+  @members.prefetch(next +% 31)
+  @members[first + @starts[lane]..]
 }

@@ -4,6 +4,8 @@ part proofs/replay
 import parallel
 import ./cache { Color }
 import ./columns
+import ./frames { Frames }
+import ./placements
 import ./questions { Question }
 import ./recordings { Bank, Page, Recording }
 import ./traces { Trace }
@@ -13,6 +15,15 @@ import ./tracks { Position, Track }
 // where its line should be.
 pub spec fn misses_under(trace: Trace, coloring: [Color]) -> Int {
   trace.cold_misses + tracks.cost_in(trace.tracks, Question { coloring })
+}
+
+// They're the misses of the placement that a seed stands for.
+pub spec fn is_count_for(seed: Int, trace: Trace, available: Frames, misses: Int) -> Bool {
+  trace.page_count() <= available.count
+    and Int.min_value() <= seed <= Int.max_value()
+    and if placements.draw(seed, trace.page_count(), available) returns placement {
+      misses == misses_under(trace, placements.colors_in(placement, trace.cache))
+    }
 }
 
 pub fn count_misses(trace: Trace, coloring: [Color]) -> Int {

@@ -1,11 +1,18 @@
 // Counts the misses of a long run of seeds by sheets, a group of pages at a time.
+part proofs/sweep
+
 import parallel
+import ./cache { Color }
 import ./classes { Classes, tile_size }
 import ./frames { Frames }
+import ./placements
+import ./questions { Question }
 import ./recordings { Page }
+import ./replay
 import ./sheets
 import ./traces { Trace }
-import ./windows { Census }
+import ./tracks
+import ./windows { Census, Found, Window }
 
 // These trade memory for time. Each group of pages takes a pass over the trace, and each run of
 // seeds takes a pass over the groups.
@@ -92,17 +99,49 @@ pub fn Sweep.count_misses(
   count: Size,
 ) -> List<Int> {
   proved require @is_for(trace)
+  claim result.size == count
+  claim every at, misses in result {
+    replay.is_count_for(first_seed + at, trace, available, misses)
+  }
 
-  var misses = List<Int>.filled(count, trace.cold_misses)
-  for done in 0..count by @seeds_per_run() {
-    edit run = misses[done..min(done + @seeds_per_run(), count)]
-    drawn = Classes.draw(trace, available, first_seed + done, run.size)
-    for group in 1..@group_bounds.size {
-      @count_group(trace, @group_bounds[group - 1], @group_bounds[group], drawn, edit run)
+  var misses = List<Int>.filled(count, trace.cold_misses), done = 0
+  while done < count {
+    invariant misses.size == count and 0 <= done <= count
+    invariant every at in 0..done {
+      replay.is_count_for(first_seed + at, trace, available, misses[at])
     }
+
+    invariant every at in done..count { misses[at] == trace.cold_misses }
+
+    end = min(done + @seeds_per_run(), count)
+    @count_run(trace, available, first_seed + done, edit misses[done..end])
+    done = end
   }
 
   misses
+}
+
+// Adds to the cold misses of some seeds in a row.
+fn Sweep.count_run(self, trace: Trace, available: Frames, first_seed: Int, edit misses: [Int]) {
+  proved require @is_for(trace), every count in misses { count == trace.cold_misses }
+  claim every at, count in misses {
+    replay.is_count_for(first_seed + at, trace, available, count)
+  }
+
+  drawn = Classes.draw(trace, available, first_seed, misses.size)
+  for group in 1..@group_bounds.size {
+    invariant every at, count in misses {
+      count == trace.cold_misses + cost_below(trace, drawn.coloring(at), @group_bounds[group - 1])
+    }
+
+    @count_group(trace, @group_bounds[group - 1], @group_bounds[group], drawn, edit misses)
+  }
+
+  prove every at, count in misses {
+    replay.is_count_for(first_seed + at, trace, available, count)
+  } by {
+    pages_add_up(trace, available, first_seed + at, drawn.coloring(at))
+  }
 }
 
 fn Sweep.count_group(
@@ -114,6 +153,11 @@ fn Sweep.count_group(
   edit misses: [Int],
 ) {
   proved require @is_for(trace), first <= end <= trace.page_count()
+  proved require drawn.page_count == trace.page_count(), misses.size <= drawn.tile_count * tile_size
+  claim every at, count in misses {
+    count - (old misses)[at]
+      == cost_below(trace, drawn.coloring(at), end) - cost_below(trace, drawn.coloring(at), first)
+  }
 
   found = parallel.filled_by(trace.tracks.size, track => {
     windows.find(trace, track, u16(first), @by_track[track][first..end])
@@ -121,28 +165,35 @@ fn Sweep.count_group(
 
   by_page =
     parallel.filled_by(end - first, member => windows.gather(found, member, trace, first + member))
-  var jobs = List<Job>()
-  for member, own in by_page {
-    for start in 0..own.size by sheets.max_windows {
-      jobs.push(Job { member, start, end: min(start + sheets.max_windows, own.size) })
-    }
-  }
+  spec group = Group { trace, found, by_page, first }
+  var jobs = jobs_for(by_page)
 
   // The largest go first, so that the cores finish together.
+  spec unsorted = jobs
   jobs.sort_by_int(job => job.start - job.end)
-  sums = parallel.fold(
-    jobs.size,
-    max_parts,
-    List.filled(drawn.tile_count * tile_size, 0),
-    (edit sums, at) => {
-      job = jobs[at]
-      own = by_page[job.member][job.start..job.end]
-      add_to(edit sums, sheets.count_misses(trace, Page(first + job.member), own, found, drawn))
-    },
-    (edit sums, take part) => add_to(edit sums, part),
-  )
+  part_count = min(jobs.size, max_parts)
+  bounds = List.filled_by(part_count + 1, part => part * jobs.size / max(part_count, 1))
+  prove every part in 0..part_count { 0 <= bounds[part] <= bounds[part + 1] <= jobs.size }
+  by_part = parallel.filled_by(part_count, part => {
+    count_jobs(jobs[bounds[part]..bounds[part + 1]], trace, found, by_page, first, drawn)
+  })
 
-  add_to(edit misses, sums[..misses.size])
+  for part, sums in by_part {
+    invariant every at, count in misses {
+      count == (old misses)[at] + group.cost(jobs[..bounds[part]], drawn.coloring(at))
+    }
+
+    prove jobs[..bounds[part + 1]] == jobs[..bounds[part]] + jobs[bounds[part]..bounds[part + 1]]
+    add_to(edit misses, sums[..misses.size])
+  }
+
+  prove every at in 0..misses.size {
+    group.cost(jobs, drawn.coloring(at))
+      == cost_below(trace, drawn.coloring(at), end) - cost_below(trace, drawn.coloring(at), first)
+  } by {
+    classes.coloring_is_whole(drawn, at)
+    jobs_add_up(group, jobs, unsorted, drawn.coloring(at))
+  }
 }
 
 const max_parts = 64
@@ -150,8 +201,59 @@ const max_parts = 64
 // Some of a page's windows, which make one sheet.
 data Job { member: Size, start: Size, end: Size }
 
+fn jobs_for(by_page: [List<Window>]) -> List<Job> {
+  claim cover(result, by_page, by_page.size, 0)
+
+  var jobs = List<Job>()
+  for member, own in by_page {
+    invariant cover(jobs, by_page, member, 0)
+
+    var start = 0
+    while start < own.size {
+      invariant 0 <= start <= own.size and cover(jobs, by_page, member, start)
+
+      end = min(start + sheets.max_windows, own.size)
+      proof add_job(jobs, by_page, Job { member, start, end })
+      jobs.push(Job { member, start, end })
+      start = end
+    }
+  }
+
+  jobs
+}
+
+// Returns what the jobs' windows cost under each of the drawn placements.
+fn count_jobs(
+  jobs: [Job],
+  trace: Trace,
+  found: [Found],
+  by_page: [List<Window>],
+  first: Size,
+  drawn: Classes,
+) -> List<Int> {
+  spec group = Group { trace, found, by_page, first }
+  proved require every member, own in by_page {
+    sheets.can_count(trace, first + member, own, found, drawn)
+  }
+
+  claim result.size == drawn.tile_count * tile_size
+  claim every at, sum in result { sum == group.cost(jobs, drawn.coloring(at)) }
+
+  var sums = List.filled(drawn.tile_count * tile_size, 0)
+  for done, job in jobs {
+    invariant sums.size == drawn.tile_count * tile_size
+    invariant every at, sum in sums { sum == group.cost(jobs[..done], drawn.coloring(at)) }
+
+    own = by_page[job.member][job.start..job.end]
+    add_to(edit sums, sheets.count_misses(trace, Page(first + job.member), own, found, drawn))
+  }
+
+  sums
+}
+
 fn add_to(edit sums: [Int], more: [Int]) {
   require sums.size == more.size
+  claim every at, sum in sums { sum == (old sums)[at] + more[at] }
 
   for at, count in more { sums[at] += count }
 }

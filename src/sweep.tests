@@ -1,8 +1,6 @@
 import random
 import ./frames { Run }
 import ./model { Workload, visits }
-import ./placements
-import ./replay
 
 fn expect_lone_counts(trace: Trace, available: Frames, limits: Limits, count: Size) {
   plan = Sweep.plan(trace, limits) else panic("the trace is small")

@@ -207,6 +207,13 @@ proof fn class_is_whole(
   }
 }
 
+pub proof fn coloring_is_whole(drawn: Classes, placement: Int) {
+  require 0 <= placement < drawn.tile_count * tile_size
+  claim drawn.coloring(placement).size == drawn.page_count
+
+  prove (placement / tile_size + 1) * drawn.page_count <= drawn.tile_count * drawn.page_count
+}
+
 pub proof fn class_is_listed(drawn: Classes, placement: Int, page: Int) {
   require 0 <= placement < drawn.tile_count * tile_size, 0 <= page < drawn.page_count
   claim drawn.coloring(placement).size == drawn.page_count
