@@ -26,6 +26,15 @@ pub spec fn is_count_for(seed: Int, trace: Trace, available: Frames, misses: Int
     }
 }
 
+pub spec fn are_counts_for(
+  first_seed: Int,
+  trace: Trace,
+  available: Frames,
+  counts: [Int],
+) -> Bool {
+  every at, misses in counts { is_count_for(first_seed + at, trace, available, misses) }
+}
+
 pub fn count_misses(trace: Trace, coloring: [Color]) -> Int {
   require coloring.size == trace.page_count()
   claim result == misses_under(trace, coloring)

@@ -29,7 +29,7 @@ pub fn suggest(
   require trace.page_count() <= available.count
   claim placements.fits(result.placement, trace.page_count(), available)
   claim every trial in trials { result.misses <= trial.misses }
-  tested claim if (every trial in trials { trial.is_true_of(trace, available) }) {
+  claim if (every trial in trials { trial.is_true_of(trace, available) }) {
     result.misses
       == replay.misses_under(trace, placements.coloring_of(result.placement, trace.cache))
   }

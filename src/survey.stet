@@ -1,5 +1,6 @@
 // Replays a trace under many random placements, on all cores.
 import parallel
+import ./cache { Color }
 import ./frames { Frames }
 import ./placements
 import ./replay { lane_count }
@@ -10,15 +11,22 @@ import ./traces { Trace }
 pub data Trial { seed: Int, misses: Int }
 
 pub spec fn Trial.is_true_of(self, trace: Trace, available: Frames) -> Bool {
-  @misses == replay.misses_under(trace, placements.draw_coloring(@seed, trace, available))
+  replay.is_count_for(@seed, trace, available, @misses)
 }
 
 // Tries `count` seeds in a row. The result has the fewest misses first, and ties in seed order.
 pub fn run(trace: Trace, available: Frames, first_seed: Int, count: Size) -> List<Trial> {
   require trace.page_count() <= available.count
   claim result.size == count
-  tested claim every trial in result { trial.is_true_of(trace, available) }
+  claim every at in 0..count {
+    any trial in result { trial.seed == first_seed + at }
+  }
+
+  claim every trial in result { trial.is_true_of(trace, available) }
   claim every trial in result { result[0].misses <= trial.misses }
+  claim every j in 0..count {
+    every i in 0..j { result[i].misses <= result[j].misses }
+  }
 
   misses = if cheaper_sweep(trace, available, first_seed, count) is some(plan) {
     plan.count_misses(trace, available, first_seed, count)
@@ -27,7 +35,12 @@ pub fn run(trace: Trace, available: Frames, first_seed: Int, count: Size) -> Lis
   }
 
   var trials = List.filled_by(count, at => Trial { seed: first_seed + at, misses: misses[at] })
+  spec unsorted = trials
   trials.sort_by_int(trial => trial.misses)
+  prove every at in 0..count {
+    unsorted[at].seed == first_seed + at and trials.has(unsorted[at])
+  }
+
   trials
 }
 
@@ -49,15 +62,38 @@ fn cheaper_sweep(trace: Trace, available: Frames, first_seed: Int, count: Size) 
 }
 
 fn count_in_lanes(trace: Trace, available: Frames, first_seed: Int, count: Size) -> List<Int> {
+  claim replay.are_counts_for(first_seed, trace, available, result) and result.size == count
+
   batches = parallel.filled_by(count.ceil_div(lane_count), batch => {
     done = batch * lane_count
-    var drawer = placements.Drawer.new(trace, available)
-    colorings = List.filled_by(min(lane_count, count - done), lane => {
-      drawer.draw_coloring(first_seed + done + lane, trace, available)
-    })
-
-    replay.count_side_by_side(trace, colorings)
+    count_batch(trace, available, first_seed + done, min(lane_count, count - done))
   })
 
-  batches.flatten()
+  var misses = List<Int>()
+  misses.reserve(count)
+  for done, batch in batches {
+    invariant misses.size == min(done * lane_count, count)
+    invariant replay.are_counts_for(first_seed, trace, available, misses)
+
+    misses.extend(batch)
+  }
+
+  misses
+}
+
+fn count_batch(trace: Trace, available: Frames, first_seed: Int, count: Size) -> List<Int> {
+  claim replay.are_counts_for(first_seed, trace, available, result) and result.size == count
+
+  var drawer = placements.Drawer.new(trace, available), colorings = List<List<Color>>()
+  for lane in 0..count {
+    invariant colorings.size == lane
+    invariant every done, coloring in colorings {
+      first_seed + done <= Int.max_value()
+        and placements.is_coloring_for(first_seed + done, trace, available, coloring)
+    }
+
+    colorings.push(drawer.draw_coloring(first_seed + lane, trace, available))
+  }
+
+  replay.count_side_by_side(trace, colorings)
 }
