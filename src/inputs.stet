@@ -5,6 +5,7 @@ import io
 import ./cache { Cache }
 import ./frames { Frame, Frames, Run }
 import ./pieces { Scanner }
+import ./placements
 import ./recordings { BadLine, Recorder, Recording }
 import ./syntax { LineError }
 
@@ -148,9 +149,20 @@ pub fn read_frames(file: cli.File) -> Frames {
 }
 
 pub fn read_placement(file: cli.File, recording: Recording, available: Frames) -> List<Frame> {
+  claim if succeeds { placements.fits(result, recording.page_count(), available) }
+
   name: LogLine = "{file.text()}"
   var placed = List<Frame?>.filled(recording.page_count(), none), taken = Set<Frame>()
   for_each_line(io.reader(file.path()), name, line => {
+    invariant placed.size == recording.page_count()
+    invariant every given in placed {
+      if given is some(frame) { available.includes(frame) and taken.has(frame) }
+    }
+
+    invariant every j in 0..placed.size {
+      every i in 0..j { placed[i] is none or placed[i] != placed[j] }
+    }
+
     mapping = syntax.parse_mapping(line) else return
     page = recording.page_at(mapping.address) else fail LineError.unknown_page
     if placed[page] is not none { fail LineError.repeated_page }
@@ -161,6 +173,8 @@ pub fn read_placement(file: cli.File, recording: Recording, available: Frames) -
 
   var placement = List<Frame>()
   for page, frame in placed {
+    invariant placement.size == page and every i in 0..page { placed[i] == placement[i] }
+
     placement.push(frame else fail BadInput {
       message: "{name}: page 0x{recording.addresses[page].hex(1)} has no frame",
     })

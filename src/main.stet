@@ -3,15 +3,16 @@ import cli
 import io
 import ./cache { Cache }
 import ./frames { Frame, Frames, Run }
-import ./graph
+import ./graph { Edge }
 import ./inputs
 import ./options { Find, Options, Replay }
 import ./placements
+import ./questions { Question }
 import ./recordings { Recording }
 import ./replay
 import ./report
 import ./suggest
-import ./survey
+import ./survey { Trial }
 import ./traces { Trace }
 
 fn main() -> u8 {
@@ -40,7 +41,7 @@ fn run(given: Options) {
   setup = report.setup(recording, available)
   addresses = copy recording.addresses
   outcome = match given.command {
-    :find(_, request) => run_find(Trace.of(recording), available, request, given.save is not none)
+    :find(_, request) => run_find(recording, available, request, given.save is not none)
     :replay(_, request) => run_replay(recording, available, request)
   }
 
@@ -71,7 +72,78 @@ fn available_frames(given: Options) -> Frames {
   Frames.of([Run { first: 0, last: (given.frames else options.default_frame_count) - 1 }])
 }
 
-fn run_find(trace: Trace, available: Frames, request: Find, is_saving: Bool) -> Outcome {
+// What `replay` counts for a placement.
+spec fn misses_of(placement: [Frame], recording: Recording) -> Int {
+  recording.misses_under(placements.colors_in(placement, recording.cache))
+}
+
+// What `replay --seed` prints.
+spec fn is_replayed(trial: Trial, recording: Recording, available: Frames) -> Bool {
+  recording.page_count() <= available.count
+    and if placements.draw(trial.seed, recording.page_count(), available) returns placement {
+      trial.misses == misses_of(placement, recording)
+    }
+}
+
+// In the placement that the edge names, both pages have its color, and just that many of the
+// recording's misses are one's, by the other's fault.
+spec fn is_fair(edge: Edge, recording: Recording, available: Frames) -> Bool {
+  (low, high) = (Int(edge.conflict.low), Int(edge.conflict.high))
+  recording.page_count() <= available.count
+    and if placements.draw(edge.seed, recording.page_count(), available) returns placement {
+      coloring = placements.colors_in(placement, recording.cache)
+      low < high
+        and coloring.get(low) == edge.color
+        and coloring.get(high) == edge.color
+        and edge.conflict.misses
+          == recording.cost(Question { coloring, page: low, rival: high })
+            + recording.cost(Question { coloring, page: high, rival: low })
+    }
+}
+
+fn run_find(
+  take recording: Recording,
+  available: Frames,
+  request: Find,
+  is_saving: Bool,
+) -> Outcome {
+  // Every seed that was asked for is in the spread, with the count that `replay` gives it.
+  claim before report.spread_of_misses(trials, _) {
+    trials.size == request.placements
+      and (every at in 0..trials.size {
+        any trial in trials { trial.seed == request.seed + at }
+      })
+      and every trial in trials { is_replayed(trial, old recording, available) }
+  }
+
+  claim before report.worst_pairs(addresses, edges, _, _) {
+    addresses == (old recording).addresses
+      and every edge in edges { is_fair(edge, old recording, available) }
+  }
+
+  // The suggestion has the count that's reported, and no seed that was tried has fewer misses.
+  claim before report.suggestion(found, best) {
+    found.misses == misses_of(found.placement, old recording)
+      and is_replayed(best, old recording, available)
+      and found.misses <= best.misses
+  }
+
+  claim report.suggestion.calls.size <= 1
+  claim any report.suggestion(found, _) returned _ { found.placement == result.placement }
+  claim placements.fits(result.placement, (old recording).page_count(), available)
+  claim every at in 0..request.placements {
+    if placements.draw(
+      request.seed + at,
+      (old recording).page_count(),
+      available,
+    ) returns placement {
+      misses_of(result.placement, old recording) <= misses_of(placement, old recording)
+    }
+  }
+
+  claim result.cold_misses == (old recording).cold_misses()
+
+  trace = Trace.of(recording)
   trials = survey.run(trace, available, request.seed, request.placements)
   worst_seeds = trials.last_items(request.blame).reversed().map(trial => trial.seed)
   edges = graph.build(trace, available, worst_seeds, max(request.top, graph.usual_conflict_limit))
@@ -89,6 +161,17 @@ fn run_find(trace: Trace, available: Frames, request: Find, is_saving: Bool) -> 
 }
 
 fn run_replay(recording: Recording, available: Frames, request: Replay) -> Outcome {
+  claim if succeeds {
+    placements.fits(result.placement, recording.page_count(), available)
+      and result.cold_misses == recording.cold_misses()
+      and (any report.misses(count) returned text {
+        count == misses_of(result.placement, recording) and text == result.text
+      })
+      and if request.seed is some(seed) {
+        result.placement == placements.draw(seed, recording.page_count(), available)
+      }
+  }
+
   placement = if request.placement is some(file) {
     inputs.read_placement(file, recording, available)
   } else {
