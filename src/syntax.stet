@@ -28,6 +28,7 @@ const access_kinds = ascii_set("RWLSMI")
 // comment or one of Valgrind's messages.
 pub fn parse_access(line: [u8]) -> Access? {
   claim never panics
+  claim terminates
 
   var text = without_comment(line)
   if text.is_empty() or text.starts_with("==") { return none }
@@ -41,6 +42,35 @@ pub fn parse_access(line: [u8]) -> Access? {
   size = digits.trim_start().to_u64() else fail LineError.bad_size
   if size == 0 { fail LineError.bad_size }
   Access { first, last: first.checked_add(size - 1) else fail LineError.past_the_end }
+}
+
+// It has one of Lackey's prefixes, a short address in hex, a comma and a small size.
+pub spec fn is_lackeys(line: [u8], comma: Int) -> Bool {
+  5 <= comma < line.size - 1 < 16
+    and ((line[0] == 'I' and line[1] == ' ') or (line[0] == ' ' and line[1] is 'L' | 'S' | 'M'))
+    and line[2] == ' '
+    and (every at in 3..comma { digit_of(line[at]) < 16 })
+    and line[comma] == ','
+    and (every at in comma + 1..line.size { digit_of(line[at]) < 10 })
+    and value_of_digits(line[3..comma], 16) < 1 << 40
+    and 1 <= value_of_digits(line[comma + 1..], 10) < 100
+}
+
+pub proof fn reads_lackeys(line: [u8], comma: Int) {
+  require is_lackeys(line, comma)
+  claim parse_access(line) returns some(access)
+    and access.first == value_of_digits(line[3..comma], 16)
+    and access.last == access.first + value_of_digits(line[comma + 1..], 10) - 1
+
+  start = if line[0] == ' ' { 1 } else { 0 }
+  prove line.find_or_end('#') == line.size
+  prove without_comment(line) == line[start..]
+  prove line[start..][1..].trim_start() == line[3..]
+  prove line[3..].find(',') == comma - 3
+  prove line[3..].cut(',') == (line[3..comma], some(line[comma + 1..]))
+  prove hex_digits(line[3..comma]) is none
+  prove line[comma + 1..].trim_start() == line[comma + 1..]
+  unfold parse_access
 }
 
 // Reads a line of a frame list, such as `7` or `0x100-0x1ff`. Returns none if it has only a

@@ -5,6 +5,7 @@ part proofs/positions, proofs/sets, proofs/windows
 import masks
 import parallel
 import ./cache { Color }
+import ./lowest_bits
 import ./questions { Question, color_at }
 import ./traces { Trace }
 import ./tracks { Track }

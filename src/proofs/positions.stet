@@ -48,18 +48,6 @@ spec fn is_listing(
     and every k in left.trailing_zeros()..64 { has_bit(left, k) == flags[64 * word + k] }
 }
 
-proof fn lowest_bit(bits: u64) {
-  claim (bits == 0) == (bits.trailing_zeros() == 64) and (bits != 0 or bits.count_ones() == 0)
-  claim bits == 0 or has_bit(bits, bits.trailing_zeros())
-  claim every k in 0..bits.trailing_zeros() { not has_bit(bits, k) }
-  claim every k in 0..64 {
-    has_bit(bits & (bits -% 1), k) == (has_bit(bits, k) and k != bits.trailing_zeros())
-  }
-
-  claim bits == 0 or (bits & (bits -% 1)).trailing_zeros() > bits.trailing_zeros()
-  claim bits == 0 or (bits & (bits -% 1)).count_ones() == bits.count_ones() - 1
-}
-
 proof fn pass_clear(positions: [u32], flags: [Bool], start: Int, end: Int) {
   require are_positions(positions, flags, start), are_clear(flags, start, end)
   claim are_positions(positions, flags, end)
@@ -71,7 +59,7 @@ proof fn start_word(positions: [u32], at: Int, bits: u64, flags: [Bool], word: I
   require every k in 0..64 { has_bit(bits, k) == flags[64 * word + k] }
   claim is_listing(positions, at, at + bits.count_ones(), bits, flags, word)
 
-  lowest_bit(bits)
+  lowest_bits.take_one(bits)
   prove every i in 64 * word..64 * word + bits.trailing_zeros() {
     not has_bit(bits, i - 64 * word) and not flags[i]
   }
@@ -97,8 +85,8 @@ proof fn list_one(
   claim is_listing(positions, at + 1, size, left & (left -% 1), flags, word)
 
   rest = left & (left -% 1)
-  lowest_bit(left)
-  lowest_bit(rest)
+  lowest_bits.take_one(left)
+  lowest_bits.take_one(rest)
   if left == 0 {
     prove positions[..size] == before[..size]
   } else {

@@ -1,0 +1,100 @@
+// What a trace's text says, if it's read a line at a time by the plain parser. Claims measure the
+// fast ways of reading against this.
+import ./syntax { Access }
+
+// `touched` has the number of each cache line that's touched, in the order of time.
+pub spec data Reading {
+  is_valid: Bool = true,
+  line_count: Int = 0,
+  access_count: Int = 0,
+  touched: List<u64> = [],
+}
+
+pub spec fn Reading.then(self, next: Reading) -> Reading {
+  Reading {
+    is_valid: @is_valid and next.is_valid,
+    line_count: @line_count + next.line_count,
+    access_count: @access_count + next.access_count,
+    touched: @touched + next.touched,
+  }
+}
+
+pub spec fn lines_between(first: u64, last: Int) -> [u64] {
+  decreases last - first + 1
+
+  if last < first or last > u64.max_value() {
+    []
+  } else {
+    lines_between(first, last - 1) + [u64(last)]
+  }
+}
+
+pub spec fn of_access(access: Access, line_bits: Int) -> Reading {
+  bits = line_bits.clamp(0, 63)
+  Reading { access_count: 1, touched: lines_between(access.first >> bits, access.last >> bits) }
+}
+
+pub spec fn of_line(line: [u8], line_bits: Int) -> Reading {
+  opaque
+
+  if line.size <= 1 << 48 and syntax.parse_access(line) returns parsed {
+    Reading {
+      ..if parsed is some(access) { of_access(access, line_bits) } else { Reading {} },
+      line_count: 1,
+    }
+  } else {
+    Reading { is_valid: false, line_count: 1 }
+  }
+}
+
+pub spec fn of_text(text: [u8], line_bits: Int) -> Reading {
+  decreases text.size
+
+  if text.size == 0 { return Reading {} }
+  end = text.find_or_end('\n')
+  of_line(text[..end], line_bits).then(of_text(text[min(end + 1, text.size)..], line_bits))
+}
+
+// No line is cut in two at this offset.
+pub spec fn is_cut(text: [u8], at: Int) -> Bool {
+  0 <= at <= text.size and (at == 0 or at == text.size or text[at - 1] == '\n')
+}
+
+// Reading two parts loses no line, and repeats none.
+pub proof fn split(text: [u8], at: Int, line_bits: Int) {
+  require is_cut(text, at)
+  decreases text.size
+  claim of_text(text, line_bits)
+    == of_text(text[..at], line_bits).then(of_text(text[at..], line_bits))
+
+  if 0 < at < text.size {
+    end = text.find_or_end('\n')
+    prove text[..at].find_or_end('\n') == end
+    split(text[end + 1..], at - end - 1, line_bits)
+  }
+}
+
+// The part from `start` to `end` is read next.
+pub proof fn read_on(text: [u8], start: Int, end: Int, line_bits: Int) {
+  require is_cut(text, start), start <= end <= text.size
+  claim of_text(text[..end], line_bits)
+    == of_text(text[..start], line_bits).then(of_text(text[start..end], line_bits))
+
+  split(text[..end], start, line_bits)
+}
+
+pub spec fn line_from(text: [u8], start: Int) -> [u8] {
+  if 0 <= start <= text.size { text[start..start + text[start..].find_or_end('\n')] } else { [] }
+}
+
+pub proof fn read_line(text: [u8], start: Int, line_bits: Int) {
+  require is_cut(text, start), start < text.size
+
+  spec end = min(start + line_from(text, start).size + 1, text.size)
+  claim is_cut(text, end)
+  claim of_text(text[..end], line_bits)
+    == of_text(text[..start], line_bits).then(of_line(line_from(text, start), line_bits))
+
+  read_on(text, start, end, line_bits)
+  prove text[start..end].find_or_end('\n') == line_from(text, start).size
+}
