@@ -67,3 +67,12 @@ pub proof fn repeats_are_free(pages: [Page], question: Question) {
 
   if pages.size > 1 { repeats_are_free(pages[..pages.size - 1], question) }
 }
+
+pub proof fn squeeze_one_more<T: Exact + Equal>(items: [T], next: T) {
+  claim squeezed(items + [next])
+    == if items.size > 0 and items[items.size - 1] == next {
+      squeezed(items)
+    } else {
+      squeezed(items) + [next]
+    }
+}

@@ -78,8 +78,12 @@ fn next_line_start(file: io.File, start: Size, size: Size) -> Size {
 
 // The range has to hold whole lines.
 fn scan_range(file: io.File, start: Size, end: Size, edit scanner: Scanner) {
+  proved require scanner.has_read(scanner.reading())
+
   var buffer = List.filled(buffer_bytes, u8(0)), at = start
   while at < end and not scanner.has_failed() {
+    invariant scanner.has_failed() or scanner.has_read(scanner.reading())
+
     count = min(buffer.size, end - at)
     read_fully(file, at, edit buffer[..count])
     whole = if at + count == end { count } else { (buffer.find_last('\n') else -1) + 1 }

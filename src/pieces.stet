@@ -3,9 +3,13 @@
 // Wherever two pages land, their lines only compete if they're at the same place in their pages. So
 // a trace falls apart into a *column* for each such place, in which a page stands for one line. An
 // access that follows another to the same page in its column always hits, and can be dropped.
+part proofs/pieces
+
 import masks
 import ./cache { Cache }
 import ./lackey { Block }
+import ./columns { squeezed }
+import ./readings { Reading }
 import ./syntax { Access, LineError }
 
 const max_bank_bits = 6
@@ -18,7 +22,9 @@ const filter_size = 256
 pub type Banks {
   pub readonly bank_bits: Int where 0 <= it <= max_bank_bits,
   pub readonly column_bits: Int where 0 <= it <= 24,
-  mask: u64,  // The bits of a cache line's number that give its bank. The rest are its key.
+
+  // The bits of a cache line's number that give its bank. The rest are its key.
+  mask: u64 where it < 1 << 24,
 }
 
 pub fn Banks.of(cache: Cache) -> Banks {
@@ -33,9 +39,30 @@ pub fn Banks.page_of(self, key: u64) -> u64 { key >> (@column_bits + @bank_bits)
 
 pub fn Banks.column_of(self, key: u64) -> u32 { u32(key & ((u64(1) << @column_bits) - 1)) }
 
-inline fn Banks.bank_of(self, line: u64) -> Size { Int((line & @mask) >> @column_bits) }
+pub inline fn Banks.bank_of(self, line: u64) -> Size { Int((line & @mask) >> @column_bits) }
 
-inline fn Banks.key_of(self, line: u64) -> u64 { line & ~@mask }
+pub inline fn Banks.key_of(self, line: u64) -> u64 { line & ~@mask }
+
+// The keys of those cache lines that are in a bank.
+pub spec fn Banks.keys_among(self, lines: [u64], bank: Int) -> [u64] {
+  lines.filter(line => @bank_of(line) == bank).map(line => @key_of(line))
+}
+
+pub spec fn Banks.in_column(self, keys: [u64], column: Int) -> [u64] {
+  keys.filter(key => @column_of(key) == column)
+}
+
+// Each column has just the cache lines that were touched in it, in order, except that some which
+// came twice in a row are only there once.
+pub spec fn are_recorded(segments: [Segment], touched: [u64], cache: Cache) -> Bool {
+  banks = Banks.of(cache)
+  every bank in 0..banks.count() {
+    every column in 0..1 << banks.column_bits {
+      squeezed(banks.in_column(bank_keys(segments, bank), column))
+        == squeezed(banks.in_column(banks.keys_among(touched, bank), column))
+    }
+  }
+}
 
 // A stretch of accesses with few enough keys that each access takes two bytes.
 pub type Segment {
@@ -43,6 +70,7 @@ pub type Segment {
   codes: List<u16>,    // Each access's position in `keys`, for one bank after another.
   bounds: List<Size>,  // Where each bank starts in `codes`, and where the last one ends.
 }
+  claim every code in @codes { code < @keys.size }
 
 pub fn Segment.codes_in(self, bank: Size) -> [u16] {
   claim @keys_in(bank) == keys_for(result, @keys)
@@ -72,8 +100,16 @@ pub data Piece {
   error: LineError? = none,  // What's wrong with the last line that was counted.
 }
 
+// It has all that the text says, and the plain parser accepts every line.
+pub spec fn Piece.stands_for(self, reading: Reading, cache: Cache) -> Bool {
+  reading.is_valid
+    and @line_count == reading.line_count
+    and @access_count == reading.access_count
+    and are_recorded(@segments, reading.touched, cache)
+}
+
 pub type Scanner {
-  cache: Cache,
+  pub readonly cache: Cache,
   banks: Banks,
   max_pages: Size,
   piece: Piece = Piece {},
@@ -88,11 +124,26 @@ pub type Scanner {
   codes_by_key: Map<u64, u16> = Map(),
   memo: [u16; 1 << memo_bits] = [0; 1 << memo_bits],
   codes_by_bank: List<List<u16>>,
+  touched: ProofOnly<List<u64>> = proof_only([]),
+}
+  claim @banks == Banks.of(@cache) and @codes_by_bank.size == @banks.count()
+  claim every key, code in @codes_by_key { @keys.get(code) == key }
+  claim are_codes(@codes_by_bank, @keys)
+
+// It has read this much, and found nothing wrong.
+pub spec fn Scanner.has_read(self, reading: Reading) -> Bool {
+  @is_in_step() and @reading() == reading and not @has_failed()
+}
+
+pub spec fn Scanner.reading(self) -> Reading {
+  Reading { line_count: @piece.line_count, access_count: @piece.access_count, touched: @touched }
 }
 
 const no_line = u64.max_value()
 
 pub fn Scanner.new(cache: Cache, max_pages: Size) -> Scanner {
+  claim result.cache == cache and result.has_read(Reading {})
+
   banks = Banks.of(cache)
   Scanner { cache, banks, max_pages, codes_by_bank: List.filled(banks.count(), List<u16>()) }
 }
@@ -102,17 +153,50 @@ pub fn Scanner.has_failed(self) -> Bool { @piece.error is not none }
 // Reads whole lines, up to the first that's wrong. Only the trace's last line may lack its ending.
 pub fn Scanner.add_text(edit self, text: [u8]) {
   require not @has_failed()
+  proved require @has_read(@reading())
+  claim @cache == old @cache
+  claim @has_failed()
+    or @has_read((old self).reading().then(readings.of_text(text, @cache.line_bits)))
+
+  // Only a mistake or a page too many can stop it.
+  claim if readings.of_text(text, @cache.line_bits).is_valid {
+    @piece.error is none | some(:too_many_pages)
+  }
 
   @add_lines(text) catch e { @piece.error = e }
 }
 
 fn Scanner.add_lines(edit self, text: [u8]) {
+  spec bits = (old @cache).line_bits
+  proved require @has_read(@reading())
+  claim @cache == old @cache
+  claim if succeeds {
+    @has_read((old self).reading().then(readings.of_text(text, bits)))
+  }
+
+  claim if readings.of_text(text, bits).is_valid { succeeds or fails :too_many_pages }
+
   var at = 0
   while at < text.size {
+    invariant @cache == old @cache and at >= 0 and readings.is_cut(text, min(at, text.size))
+    invariant @has_read(
+      (old self).reading().then(readings.of_text(text[..min(at, text.size)], bits))
+    )
+
+    spec start = at
     at += @add_blocks(text[at..])
+    proof readings.read_on(text, start, at, bits)
     end = min(at + lackey.block_bytes, text.size)
     while at < end {
+      invariant @cache == old @cache and at >= 0 and readings.is_cut(text, min(at, text.size))
+      invariant @has_read(
+        (old self).reading().then(readings.of_text(text[..min(at, text.size)], bits))
+      )
+
       line = text[at..at + text[at..].find_or_end('\n')]
+      proof readings.read_line(text, at, bits)
+      proof readings.split(text, min(at + line.size + 1, text.size), bits)
+      proof unfold readings.of_line(line, bits)
       @piece.line_count += 1
       if syntax.parse_access(line) is some(access) { @add(access) }
       at += line.size + 1
@@ -122,20 +206,22 @@ fn Scanner.add_lines(edit self, text: [u8]) {
 
 // Reads blocks for as long as they have only Lackey's usual lines, and returns their size.
 simd fn Scanner.add_blocks(edit self, text: [u8]) -> Size {
+  spec bits = (old @cache).line_bits
+  proved require @has_read(@reading())
+  claim @cache == old @cache and (succeeds or fails :too_many_pages)
+  claim if succeeds {
+    readings.is_cut(text, result)
+      and @has_read((old self).reading().then(readings.of_text(text[..result], bits)))
+  }
+
   var block = Block.new(), lines = [u32(0); 2 * lackey.max_lines], at = 0
   while block.decode(text[at..], @cache.line_bits) {
-    known_pages = @piece.first_lines.size
-    var done = 0, count = sift(block, @filter_mask(), edit @latest, edit lines)
-    loop {
-      done += record_known(lines[done..count], @banks, @memo, @keys, edit @codes_by_bank)
-      if done == count { break }
-      @record(u64(lines[done]))
-      done += 1
-    }
+    invariant @cache == old @cache and readings.is_cut(text, at)
+    invariant @has_read((old self).reading().then(readings.of_text(text[..at], bits)))
 
-    if @piece.first_lines.size > known_pages { @find_first_lines(block, known_pages) }
-    @piece.line_count += block.line_count
-    @piece.access_count += block.line_count
+    proof readings.read_on(text, at, at + block.byte_count, bits)
+    prove text[at..][..block.byte_count] == text[at..at + block.byte_count]
+    @add_block(block, edit lines)
     at += block.byte_count
     if @piece.first_lines.size > @max_pages { fail LineError.too_many_pages }
   }
@@ -143,9 +229,50 @@ simd fn Scanner.add_blocks(edit self, text: [u8]) -> Size {
   at
 }
 
+inline fn Scanner.add_block(edit self, block: Block, edit lines: [u32; 2 * lackey.max_lines]) {
+  proved require @has_read(@reading()), block.is_in_range()
+  claim @cache == old @cache
+    and @has_read((old self).reading().then(block.reading(block.line_count)))
+
+  known_pages = @piece.first_lines.size
+  var done = 0, count = sift(block, @filter_mask(), edit @latest, edit lines, @touched)
+  spec sifted = self
+  loop {
+    invariant 0 <= done <= count and @has_added(sifted, widened(lines[..done]))
+
+    spec (before, start) = (self, done)
+    done += record_known(lines[done..count], @banks, @memo, @keys, edit @codes_by_bank)
+    prove widened(lines[..done])
+      == widened(lines[..start]) + widened(lines[start..count][..done - start])
+    proof add_more(
+      sifted,
+      before,
+      self,
+      widened(lines[..start]),
+      widened(lines[start..count][..done - start]),
+    )
+    if done == count { break }
+    spec known = self
+    @record(u64(lines[done]))
+    prove widened(lines[..done + 1]) == widened(lines[..done]) + [u64(lines[done])]
+    proof add_more(sifted, known, self, widened(lines[..done]), [u64(lines[done])])
+    done += 1
+  }
+
+  @touched = proof_only(@touched + block.touched(block.line_count))
+  if @piece.first_lines.size > known_pages { @find_first_lines(block, known_pages) }
+  @piece.line_count += block.line_count
+  @piece.access_count += block.line_count
+}
+
 // Corrects the first lines of the pages that this block has added, which are in the order they
 // came.
 fn Scanner.find_first_lines(edit self, block: Block, known_pages: Size) {
+  claim identical(self, Scanner {
+    ..old self,
+    piece: Piece { ..old @piece, first_lines: @piece.first_lines },
+  })
+
   var at = lackey.margin
   for position in known_pages..@piece.first_lines.size {
     page = @piece.first_lines.key_at(position)
@@ -163,38 +290,124 @@ inline fn sift(
   mask: u8,
   edit latest: [u64; filter_size],
   edit lines: [u32; 2 * lackey.max_lines],
+  earlier: ProofOnly<List<u64>>,
 ) -> Size {
-  var count = 0
-  for start in 0..block.line_count by 64 {
+  proved require block.is_in_range(), are_latest(latest, earlier, mask)
+  claim is_sifted(latest, lines, result, earlier, earlier + block.touched(block.line_count), mask)
+
+  var count = 0, start = 0
+  while start < block.line_count {
+    invariant start >= 0
+    invariant is_sifted(
+      latest,
+      lines,
+      count,
+      earlier,
+      earlier + block.touched(min(start, block.line_count)),
+      mask,
+    )
+
     firsts = block.firsts[lackey.margin + start..lackey.margin + start + 64]
     lasts = block.lasts[lackey.margin + start..lackey.margin + start + 64]
-    var new_firsts = u64(0), crossers = u64(0)
-    for part in 0..64 by 16 {
-      at = lackey.margin + start + part
-      new_firsts |= u64(masks.bitmask_x16(k => not is_repeat(block, at + k, mask))) << part
-      crossers |= u64(masks.bitmask_x16(k => firsts[part + k] != lasts[part + k])) << part
-    }
-
+    (new_firsts, crossers) = find_changes(block, start, mask)
     var left = (new_firsts | crossers) & (u64.max_value() >> max(start + 64 - block.line_count, 0))
+    spec var done = start
+    spec end = min(start + 64, block.line_count)
 
     // An access that crosses into a second line nearly always repeats its first.
     while left & new_firsts & crossers != 0 {
+      invariant are_left(left, block, mask, start, done, end)
+      invariant is_sifted(latest, lines, count, earlier, earlier + block.touched(done), mask)
+
       at = masks.first_set_bit(left)
+      proof pass_repeats(left, at, block, mask, start, done, end, latest, lines, count, earlier)
+      spec var seen = earlier + block.touched(start + at)
       if ((new_firsts & crossers) >> at) & 1 == 1 {
-        pass(firsts[at], mask, edit latest, edit lines, edit count)
+        pass(firsts[at], mask, edit latest, edit lines, edit count, earlier, proof_only(seen))
+        spec seen = seen + [u64(firsts[at])]
+      } else {
+        proof if firsts[at] != lasts[at] {
+          pass_first(block, mask, start + at, latest, lines, count, earlier)
+        }
+
+        spec seen = if firsts[at] != lasts[at] { seen + [u64(firsts[at])] } else { seen }
       }
 
-      pass(lasts[at], mask, edit latest, edit lines, edit count)
+      prove earlier + block.touched(start + at + 1) == seen + [u64(lasts[at])]
+      pass(lasts[at], mask, edit latest, edit lines, edit count, earlier, proof_only(seen))
       left = masks.clear_first_set_bit(left)
+      spec done = start + at + 1
     }
 
     while left != 0 {
-      pass(lasts[masks.first_set_bit(left)], mask, edit latest, edit lines, edit count)
+      invariant are_left(left, block, mask, start, done, end) and left & new_firsts & crossers == 0
+      invariant is_sifted(latest, lines, count, earlier, earlier + block.touched(done), mask)
+
+      at = masks.first_set_bit(left)
+      proof pass_repeats(left, at, block, mask, start, done, end, latest, lines, count, earlier)
+      prove not (has_bit(new_firsts, at) and has_bit(crossers, at))
+      proof if firsts[at] != lasts[at] {
+        pass_first(block, mask, start + at, latest, lines, count, earlier)
+      }
+
+      spec plain = earlier + block.touched(start + at)
+      spec seen = if firsts[at] != lasts[at] { plain + [u64(firsts[at])] } else { plain }
+      prove earlier + block.touched(start + at + 1) == seen + [u64(lasts[at])]
+      pass(lasts[at], mask, edit latest, edit lines, edit count, earlier, proof_only(seen))
       left = masks.clear_first_set_bit(left)
+      spec done = start + at + 1
     }
+
+    proof pass_repeats(
+      left,
+      end - start,
+      block,
+      mask,
+      start,
+      done,
+      end,
+      latest,
+      lines,
+      count,
+      earlier,
+    )
+    start += 64
   }
 
   count
+}
+
+// For 64 accesses, returns which may start in a new line, and which cross into a second.
+inline fn find_changes(block: Block, start: Size, mask: u8) -> (u64, u64) {
+  spec first = lackey.margin + start
+  proved require first + 64 <= block.firsts.size
+  claim every k in 0..64 {
+    has_bit(result.0, k) == not is_repeat(block, first + k, mask)
+  }
+
+  claim every k in 0..64 {
+    has_bit(result.1, k) == (block.firsts[first + k] != block.lasts[first + k])
+  }
+
+  firsts = block.firsts[lackey.margin + start..lackey.margin + start + 64]
+  lasts = block.lasts[lackey.margin + start..lackey.margin + start + 64]
+  var new_firsts = u64(0), crossers = u64(0)
+  for quarter in 0..4 {
+    invariant every k in 0..64 {
+      has_bit(new_firsts, k) == (k < 16 * quarter and not is_repeat(block, first + k, mask))
+    }
+
+    invariant every k in 0..64 {
+      has_bit(crossers, k) == (k < 16 * quarter and firsts[k] != lasts[k])
+    }
+
+    part = 16 * quarter
+    at = lackey.margin + start + part
+    new_firsts |= u64(masks.bitmask_x16(k => not is_repeat(block, at + k, mask))) << part
+    crossers |= u64(masks.bitmask_x16(k => firsts[part + k] != lasts[part + k])) << part
+  }
+
+  (new_firsts, crossers)
 }
 
 // Adds a cache line to the first `count` of `lines`, unless it's the latest in its column.
@@ -204,9 +417,17 @@ inline fn pass(
   edit latest: [u64; filter_size],
   edit lines: [u32],
   edit count: Int,
+  earlier: ProofOnly<List<u64>>,
+  seen: ProofOnly<List<u64>>,
 ) {
+  proved require is_sifted(latest, lines, count, earlier, seen, mask)
+  claim is_sifted(latest, lines, count, earlier, seen + [u64(line)], mask)
+
+  proof one_more_line(seen, line, mask)
   lines[count] = line
   count +%= Int(replace(edit latest[Int(line & u32(mask))], u64(line)) != u64(line))
+  prove widened(lines[..count])
+    == widened((old lines)[..old count]) + if count == old count { [] } else { [u64(line)] }
 }
 
 // Whether an access starts in a line that one of the two before it left in its column. That's so of
@@ -228,7 +449,15 @@ simd fn record_known(
   keys: [u64],
   edit codes_by_bank: [List<u16>],
 ) -> Size {
+  proved require are_codes(codes_by_bank, keys)
+  claim are_codes(codes_by_bank, keys) and result <= lines.size
+  claim are_added(old codes_by_bank, codes_by_bank, keys, banks, widened(lines[..result]))
+
   for at, line in lines {
+    invariant are_codes(codes_by_bank, keys)
+    invariant are_added(old codes_by_bank, codes_by_bank, keys, banks, widened(lines[..at]))
+
+    prove widened(lines[..at + 1]) == widened(lines[..at]) + [u64(line)]
     key = banks.key_of(line)
     code = memo[memo_slot(key)]
     if keys.get(code) != key { return at }
@@ -244,49 +473,106 @@ inline fn memo_slot(key: u64) -> Int { Int((key *% 0x0278_dde6_e5fd_29f1) >> (64
 fn Scanner.filter_mask(self) -> u8 { u8.wrap(@cache.lines_per_page - 1) }
 
 pub fn Scanner.add(edit self, access: Access) {
+  spec bits = (old @cache).line_bits
+  proved require @has_read(@reading()), access.first <= access.last
+  claim @cache == old @cache and (succeeds or fails :too_many_pages)
+  claim if succeeds {
+    @has_read((old self).reading().then(readings.of_access(access, bits)))
+  }
+
   @piece.access_count += 1
-  for line in (access.first >> @cache.line_bits)..=(access.last >> @cache.line_bits) {
-    edit latest = @latest[u8.wrap(line) & @filter_mask()]
-    if latest == line and line != no_line { continue }
-    latest = line
-    @record(line)
-    if @piece.first_lines.size > @max_pages { fail LineError.too_many_pages }
+  var line = access.first >> @cache.line_bits
+  loop {
+    invariant @cache == old @cache and access.first >> bits <= line <= access.last >> bits
+    invariant @has_read((old self).reading().then(Reading {
+      access_count: 1,
+      touched: readings.lines_between(access.first >> bits, Int(line) - 1),
+    }))
+
+    @touch(line)
+    if line == access.last >> @cache.line_bits { break }
+    line += 1
   }
 }
 
+inline fn Scanner.touch(edit self, line: u64) {
+  proved require @has_read(@reading())
+  claim @cache == old @cache and (succeeds or fails :too_many_pages)
+  claim if succeeds {
+    @has_read((old self).reading().then(Reading { touched: [line] }))
+  }
+
+  proof one_more_line(@touched, line, @filter_mask())
+  @touched = proof_only(@touched + [line])
+  edit latest = @latest[u8.wrap(line) & @filter_mask()]
+  if latest == line and line != no_line { return }
+  latest = line
+  @record(line)
+  if @piece.first_lines.size > @max_pages { fail LineError.too_many_pages }
+}
+
 fn Scanner.record(edit self, line: u64) {
+  claim @has_added(old self, [line])
+
   key = @banks.key_of(line)
   if @keys.get(@memo[memo_slot(key)]) != key { @memo[memo_slot(key)] = @code_for(key) }
   @codes_by_bank[@banks.bank_of(line)].push(@memo[memo_slot(key)])
 }
 
 fn Scanner.code_for(edit self, key: u64) -> u16 {
+  claim @has_added(old self, []) and @keys.get(result) == key
+
   if @codes_by_key.get(key) is some(code) { return code }
 
   _ = @piece.first_lines.get_or_insert(@banks.page_of(key), @piece.line_count)
   if @keys.size == max_keys { @end_segment() }
   code = u16(@keys.size)
+  prove every codes in @codes_by_bank { keys_for(codes, @keys + [key]) == keys_for(codes, @keys) }
   @keys.push(key)
   @codes_by_key[key] = code
   code
 }
 
 fn Scanner.end_segment(edit self) {
-  var codes = List<u16>(), bounds: List<Size> = [0]
-  codes.reserve(@codes_by_bank.sum(bank => bank.size))
-  for edit bank in @codes_by_bank {
-    codes.extend(bank)
-    bounds.push(codes.size)
-    bank.clear()
-  }
+  claim @has_added(old self, []) and every codes in @codes_by_bank { codes.is_empty() }
 
-  @piece.segments.push(Segment { keys: @keys, codes, bounds })
+  segment = Segment.of(@keys, @codes_by_bank)
+  @piece.segments.push(segment)
+  for edit codes in @codes_by_bank { codes.clear() }
   @keys.clear()
   @codes_by_key.clear()
 }
 
+fn Segment.of(keys: [u64], codes_by_bank: [List<u16>]) -> Segment {
+  proved require are_codes(codes_by_bank, keys)
+  claim every bank, own in codes_by_bank { result.keys_in(bank) == keys_for(own, keys) }
+
+  var codes = List<u16>(), bounds: List<Size> = [0]
+  codes.reserve(codes_by_bank.sum(own => own.size))
+  for bank, own in codes_by_bank {
+    invariant bounds.size == bank + 1
+      and bounds[bank] == codes.size
+      and every code in codes { code < keys.size }
+    invariant every done in 0..bank {
+      bounds[done] <= bounds[done + 1] <= codes.size
+        and codes[bounds[done]..bounds[done + 1]] == codes_by_bank[done]
+    }
+
+    codes.extend(own)
+    bounds.push(codes.size)
+  }
+
+  Segment { keys, codes, bounds }
+}
+
 pub fn Scanner.finish(take self) -> Piece {
+  claim (result.error is not none) == (old self).has_failed()
+  claim if (old self).has_read((old self).reading()) {
+    result.stands_for((old self).reading(), old @cache)
+  }
+
   var scanner = self
   scanner.end_segment()
+  proof if (old self).has_read((old self).reading()) { thinned_is_recorded(scanner) }
   take scanner.piece
 }

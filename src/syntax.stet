@@ -29,6 +29,7 @@ const access_kinds = ascii_set("RWLSMI")
 pub fn parse_access(line: [u8]) -> Access? {
   claim never panics
   claim terminates
+  claim if succeeds and result is some(access) { access.first <= access.last }
 
   var text = without_comment(line)
   if text.is_empty() or text.starts_with("==") { return none }
