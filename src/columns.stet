@@ -76,3 +76,28 @@ pub proof fn squeeze_one_more<T: Exact + Equal>(items: [T], next: T) {
       squeezed(items) + [next]
     }
 }
+
+pub proof fn squeeze_join<T: Exact + Equal>(first: [T], second: [T]) {
+  claim second.size == 0 or squeezed(second)[0] == second[0]
+  claim squeezed(first + second)
+    == squeezed(first)
+      + if first.size > 0 and second.size > 0 and first[first.size - 1] == second[0] {
+        squeezed(second)[1..]
+      } else {
+        squeezed(second)
+      }
+
+  if second.size > 0 {
+    (earlier, last) = (second[..second.size - 1], second[second.size - 1])
+    squeeze_join(first, earlier)
+    prove first + second == first + earlier + [last] and second == earlier + [last]
+    squeeze_one_more(first + earlier, last)
+    squeeze_one_more(earlier, last)
+  }
+}
+
+pub proof fn squeezing_loses_none(keys: [u64], key: u64) {
+  claim squeezed(keys).has(key) == keys.has(key)
+
+  if keys.size > 1 { squeezing_loses_none(keys[..keys.size - 1], key) }
+}

@@ -6,8 +6,10 @@ import ./frames { Frame, Frames, Run }
 import ./graph { Edge }
 import ./inputs
 import ./options { Find, Options, Replay }
+import ./physical { Machine }
 import ./placements
 import ./questions { Question }
+import ./readings { Reading }
 import ./recordings { Recording }
 import ./replay
 import ./report
@@ -75,6 +77,23 @@ fn available_frames(given: Options) -> Frames {
 // What `replay` counts for a placement.
 spec fn misses_of(placement: [Frame], recording: Recording) -> Int {
   recording.misses_under(placements.colors_in(placement, recording.cache))
+}
+
+// That's what a real direct-mapped cache has for the text that was recorded.
+pub proof fn misses_are_real(
+  placement: [Frame],
+  recording: Recording,
+  reading: Reading,
+  available: Frames,
+) {
+  require recording.stands_for(reading),
+    placements.fits(placement, recording.page_count(), available)
+  claim misses_of(placement, recording)
+    == Machine { cache: recording.cache, addresses: recording.addresses, placement }.misses(
+      reading.touched
+    )
+
+  physical.counts_are_real(recording, reading, placement)
 }
 
 // What `replay --seed` prints.

@@ -6,6 +6,7 @@ import ./cache { Cache, Color }
 import ./columns
 import ./pieces { Banks, Piece, Segment }
 import ./questions { Question }
+import ./readings { Reading }
 import ./syntax { LineError }
 
 // A page's position in `Recording.addresses`.
@@ -18,8 +19,18 @@ pub type Recording {
   segments: List<Segment>,
   pages: List<List<Page>>,  // For each segment, the page of each of its keys.
 }
-  claim @pages.size == @segments.size
+  claim @pages.size == @segments.size and @addresses.size <= 1 << 32
+  claim every segment in @segments {
+    every key in segment.keys { @addresses.has(start_of(key, @cache)) }
+  }
   claim every at, segment in @segments { @pages[at] == pages_for(segment.keys, @addresses, @cache) }
+
+// It has all that the text says, and the plain parser accepts every line.
+pub spec fn Recording.stands_for(self, reading: Reading) -> Bool {
+  reading.is_valid
+    and @access_count == reading.access_count
+    and pieces.are_recorded(@segments, reading.touched, @cache)
+}
 
 // Where each key's page is among the addresses.
 pub spec fn pages_for(keys: [u64], addresses: [u64], cache: Cache) -> [Page] {
@@ -29,7 +40,7 @@ pub spec fn pages_for(keys: [u64], addresses: [u64], cache: Cache) -> [Page] {
 pub spec fn page_for(key: u64, addresses: [u64], cache: Cache) -> Page {
   opaque
 
-  start = Banks.of(cache).page_of(key) << cache.page_bits
+  start = start_of(key, cache)
   Page((addresses.find_where(address => address == start) else 0) % (1 << 32))
 }
 
@@ -186,7 +197,7 @@ fn Recording.columns_in(self, bank: Size, banks: Banks) -> List<List<Page>> {
 }
 
 pub type Recorder {
-  cache: Cache,
+  pub readonly cache: Cache,
   max_pages: Size,
   line_count: Size = 0,
   access_count: Size = 0,
@@ -196,12 +207,31 @@ pub type Recorder {
 
 pub data BadLine { number: Size, error: LineError }
 
+pub spec fn Recorder.stands_for(self, reading: Reading) -> Bool {
+  Piece { line_count: @line_count, access_count: @access_count, segments: @segments }.stands_for(
+    reading, @cache,
+  )
+}
+
 pub fn Recorder.new(cache: Cache, max_pages: Size) -> Recorder {
+  claim result.cache == cache and result.stands_for(Reading {})
+
   Recorder { cache, max_pages: min(max_pages, Int(Page.max_value()) + 1) }
 }
 
 // Adds the next piece, or fails with the trace's first mistake.
 pub fn Recorder.add(edit self, take piece: Piece) {
+  claim @cache == old @cache and (fails or (old piece).error is none)
+  claim every before: Reading {
+    every next: Reading {
+      if succeeds and (old self).stands_for(before) and (old piece).stands_for(next, @cache) {
+        @stands_for(before.then(next))
+      }
+    }
+  } by {
+    join_recorded(old @segments, before.touched, (old piece).segments, next.touched, @cache)
+  }
+
   for number, line in piece.first_lines {
     @pages[number] = 0
     if @pages.size > @max_pages {
@@ -216,13 +246,17 @@ pub fn Recorder.add(edit self, take piece: Piece) {
 }
 
 pub fn Recorder.finish(take self) -> Recording {
-  claim result.cache == old @cache and result.access_count == old @access_count
+  claim result.cache == old @cache
+  claim every reading: Reading {
+    if (old self).stands_for(reading) { result.stands_for(reading) }
+  }
 
   Recorder { cache, access_count, pages: unnumbered, segments, .. } = take self
   numbers = unnumbered.keys().sorted()
   addresses = numbers.map(number => number << cache.page_bits)
   var positions = Map<u64, Page>()
   for position, number in numbers {
+    invariant position <= 1 << 32
     invariant every known, page in positions { page < position and numbers[page] == known }
 
     positions[number] = Page(position)
@@ -251,6 +285,7 @@ fn pages_of(keys: [u64], positions: Map<u64, Page>, _addresses: [u64], cache: Ca
   }
 
   claim result == pages_for(keys, _addresses, cache)
+  claim every key in keys { _addresses.has(start_of(key, cache)) }
 
   banks = Banks.of(cache)
   keys.map(key => positions[banks.page_of(key)])

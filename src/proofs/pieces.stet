@@ -236,15 +236,15 @@ pub proof fn column_is_place(cache: Cache, line: u64, other: u64) {
   prove u64(banks.column_of(banks.key_of(other))) == other & inner
 }
 
-spec fn column_keys(touched: [u64], banks: Banks, bank: Int, column: Int) -> [u64] {
+pub spec fn column_keys(touched: [u64], banks: Banks, bank: Int, column: Int) -> [u64] {
   banks.in_column(banks.keys_among(touched, bank), column)
 }
 
-spec fn is_in_column(line: u64, banks: Banks, bank: Int, column: Int) -> Bool {
+pub spec fn is_in_column(line: u64, banks: Banks, bank: Int, column: Int) -> Bool {
   banks.bank_of(line) == bank and banks.column_of(banks.key_of(line)) == column
 }
 
-proof fn one_more_key(touched: [u64], line: u64, banks: Banks, bank: Int, column: Int) {
+pub proof fn one_more_key(touched: [u64], line: u64, banks: Banks, bank: Int, column: Int) {
   claim column_keys(touched + [line], banks, bank, column)
     == column_keys(touched, banks, bank, column)
       + if is_in_column(line, banks, bank, column) { [banks.key_of(line)] } else { [] }

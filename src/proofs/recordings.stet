@@ -72,3 +72,105 @@ proof fn columns_are_whole(bank: Bank, question: Question, end: Int) {
     columns.repeats_are_free(recording.column(bank.number, end - 1), question)
   }
 }
+
+spec fn start_of(key: u64, cache: Cache) -> u64 { Banks.of(cache).page_of(key) <<% cache.page_bits }
+
+proof fn join_recorded(
+  segments: [Segment],
+  touched: [u64],
+  more: [Segment],
+  later: [u64],
+  cache: Cache,
+) {
+  require pieces.are_recorded(segments, touched, cache), pieces.are_recorded(more, later, cache)
+  claim pieces.are_recorded(segments + more, touched + later, cache)
+
+  banks = Banks.of(cache)
+  prove every bank in 0..banks.count() {
+    every column in 0..1 << banks.column_bits {
+      columns.squeezed(banks.in_column(pieces.bank_keys(segments + more, bank), column))
+        == columns.squeezed(pieces.column_keys(touched + later, banks, bank, column))
+    }
+  } by {
+    (first, second) = (
+      banks.in_column(pieces.bank_keys(segments, bank), column),
+      banks.in_column(pieces.bank_keys(more, bank), column),
+    )
+    (all_first, all_second) = (
+      pieces.column_keys(touched, banks, bank, column),
+      pieces.column_keys(later, banks, bank, column),
+    )
+    prove banks.in_column(pieces.bank_keys(segments + more, bank), column) == first + second
+    prove pieces.column_keys(touched + later, banks, bank, column) == all_first + all_second
+    columns.squeeze_join(first, second)
+    columns.squeeze_join(all_first, all_second)
+  }
+}
+
+proof fn squeeze_pages(keys: [u64], addresses: [u64], cache: Cache) {
+  claim columns.squeezed(pages_for(columns.squeezed(keys), addresses, cache))
+    == columns.squeezed(pages_for(keys, addresses, cache))
+
+  if keys.size > 1 {
+    (earlier, last) = (keys[..keys.size - 1], keys[keys.size - 1])
+    page = page_for(last, addresses, cache)
+    squeeze_pages(earlier, addresses, cache)
+    prove pages_for(keys, addresses, cache) == pages_for(earlier, addresses, cache) + [page]
+    columns.squeeze_one_more(pages_for(earlier, addresses, cache), page)
+    columns.squeeze_one_more(pages_for(columns.squeezed(earlier), addresses, cache), page)
+  }
+}
+
+pub proof fn column_is_touched(
+  recording: Recording,
+  reading: Reading,
+  bank: Int,
+  column: Int,
+  question: Question,
+) {
+  require recording.stands_for(reading),
+    0 <= bank < recording.bank_count(),
+    0 <= column < recording.columns_per_bank()
+
+  spec keys = pieces.column_keys(reading.touched, Banks.of(recording.cache), bank, column)
+  spec pages = pages_for(keys, recording.addresses, recording.cache)
+  claim columns.cold_misses(recording.column(bank, column)) == columns.cold_misses(pages)
+  claim columns.cost(recording.column(bank, column), question) == columns.cost(pages, question)
+
+  recorded = Banks.of(recording.cache).in_column(pieces.bank_keys(recording.segments, bank), column)
+  squeeze_pages(keys, recording.addresses, recording.cache)
+  squeeze_pages(recorded, recording.addresses, recording.cache)
+  columns.repeats_are_free(pages, question)
+  columns.repeats_are_free(recording.column(bank, column), question)
+}
+
+proof fn key_is_in_segment(segments: [Segment], bank: Int, key: u64) {
+  require pieces.bank_keys(segments, bank).has(key)
+  claim any segment in segments { segment.keys.has(key) }
+
+  last = segments.size - 1
+  one_more_segment(segments, last, bank)
+  if not segments[last].keys_in(bank).has(key) { key_is_in_segment(segments[..last], bank, key) }
+}
+
+pub proof fn has_its_page(recording: Recording, reading: Reading, line: u64) {
+  require recording.stands_for(reading), reading.touched.has(line)
+
+  spec cache = recording.cache
+  claim recording.addresses.has(line >> (cache.page_bits - cache.line_bits) <<% cache.page_bits)
+
+  banks = Banks.of(cache)
+  (bank, key) = (banks.bank_of(line), banks.key_of(line))
+  pieces.line_is_split(cache, line)
+  prove banks.keys_among(reading.touched, bank).has(key)
+  prove pieces.column_keys(reading.touched, banks, bank, banks.column_of(key)).has(key)
+  columns.squeezing_loses_none(
+    pieces.column_keys(reading.touched, banks, bank, banks.column_of(key)),
+    key,
+  )
+  columns.squeezing_loses_none(
+    banks.in_column(pieces.bank_keys(recording.segments, bank), banks.column_of(key)),
+    key,
+  )
+  key_is_in_segment(recording.segments, bank, key)
+}
