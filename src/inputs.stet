@@ -1,10 +1,13 @@
 // Reads the input files, and says where they're wrong.
+part proofs/inputs
+
 import cli
 import cores
 import io
 import ./cache { Cache }
 import ./frames { Frame, Frames, Run }
-import ./pieces { Scanner }
+import ./pieces { Piece, Scanner }
+import ./readings { Reading, without_order_mark }
 import ./placements
 import ./recordings { BadLine, Recorder, Recording }
 import ./syntax { LineError }
@@ -44,33 +47,110 @@ fn record(path: Path?, cache: Cache, max_pages: Size) -> Recorder {
 
 // Each core reads its own pieces, since copying them from the system is half of the work.
 fn record_file(file: io.File, piece_bytes: Size, cache: Cache, max_pages: Size) -> Recorder {
+  require piece_bytes > 0
+  claim never uses files except [files.read]
+  claim if succeeds { result.cache == cache }
+  claim every contents: List<u8> {
+    if succeeds and io.holds(file.name, contents) {
+      result.stands_for(readings.of_file(contents, cache.line_bits))
+    }
+  }
+
   size = file.size()
+  starts: List<Size> = List.filled_by(size.ceil_div(piece_bytes), number => number * piece_bytes)
+  prove every contents: List<u8> {
+    contents.size != size
+      or in_pieces(contents, starts, piece_bytes, cache)
+        == readings.of_file(contents, cache.line_bits)
+  } by {
+    pieces_join(contents, starts, piece_bytes, cache)
+  }
+
+  record_pieces(file, starts, piece_bytes, size, cache, max_pages)
+}
+
+fn record_pieces(
+  file: io.File,
+  starts: [Size],
+  piece_bytes: Size,
+  size: Size,
+  cache: Cache,
+  max_pages: Size,
+) -> Recorder {
+  proved require every start in starts { start <= size }
+  claim if succeeds { result.cache == cache }
+  claim every contents: List<u8> {
+    if succeeds and io.holds(file.name, contents) and contents.size == size {
+      result.stands_for(in_pieces(contents, starts, piece_bytes, cache))
+    }
+  }
+
   cores.fold(
-    List.filled_by(size.ceil_div(piece_bytes), number => number * piece_bytes),
+    starts,
     :in_order,
     Recorder.new(cache, max_pages),
-    start => {
-      var scanner = Scanner.new(cache, max_pages)
-      scan_range(
-        file,
-        next_line_start(file, start, size),
-        next_line_start(file, min(start + piece_bytes, size), size),
-        edit scanner,
-      )
-      scanner.finish()
-    },
+    start => scan_piece(file, start, min(start + piece_bytes, size), size, cache, max_pages),
     (edit recorder, take piece) => recorder.add(piece),
   )
 }
 
+fn scan_piece(
+  file: io.File,
+  start: Size,
+  end: Size,
+  size: Size,
+  cache: Cache,
+  max_pages: Size,
+) -> Piece {
+  proved require start <= end <= size
+  claim never uses files except [files.read]
+  claim every contents: List<u8> {
+    if succeeds
+        and io.holds(file.name, contents)
+        and contents.size == size
+        and result.error is none {
+      result.stands_for(lines_begun(contents, start, end, cache), cache)
+    }
+  }
+
+  var scanner = Scanner.new(cache, max_pages)
+  scan_range(
+    file,
+    next_line_start(file, start, size),
+    next_line_start(file, end, size),
+    edit scanner,
+  )
+  scanner.finish()
+}
+
 // Returns the first offset from `start` on where a line starts, or `size` if there's none.
 fn next_line_start(file: io.File, start: Size, size: Size) -> Size {
+  proved require start <= size
+  claim every contents: List<u8> {
+    if succeeds and io.holds(file.name, contents) and contents.size == size {
+      result == cut_from(contents, start)
+    }
+  }
+
   if start == 0 { return 0 }
   var buffer = [u8(0); 4096]
   for at in start - 1..size by buffer.size {
+    invariant every contents: List<u8> {
+      if io.holds(file.name, contents) and contents.size == size {
+        every i in start - 1..min(at, size) { contents[i] != '\n' }
+      }
+    }
+
     count = min(buffer.size, size - at)
     read_fully(file, at, edit buffer[..count])
+    prove every contents: List<u8> {
+      if io.holds(file.name, contents) and contents.size == size {
+        every i in at..at + count { contents[i] == buffer[i - at] }
+      }
+    }
+
     if buffer[..count].find('\n') is some(found) { return at + found + 1 }
+    prove every i in 0..count { buffer[..count][i] != '\n' }
   }
 
   size
@@ -78,27 +158,62 @@ fn next_line_start(file: io.File, start: Size, size: Size) -> Size {
 
 // The range has to hold whole lines.
 fn scan_range(file: io.File, start: Size, end: Size, edit scanner: Scanner) {
-  proved require scanner.has_read(scanner.reading())
+  proved require scanner.has_read(Reading {})
+  spec bits = (old scanner).cache.line_bits
+  claim scanner.cache == (old scanner).cache
+  claim fails or scanner.has_failed() or scanner.has_read(scanner.reading())
+  claim every contents: List<u8> {
+    if succeeds
+        and io.holds(file.name, contents)
+        and start <= end <= contents.size
+        and not scanner.has_failed() {
+      scanner.reading() == readings.of_part(contents, start, end, bits)
+    }
+  }
 
   var buffer = List.filled(buffer_bytes, u8(0)), at = start
   while at < end and not scanner.has_failed() {
+    invariant scanner.cache == (old scanner).cache and (at == start or start <= at <= end)
     invariant scanner.has_failed() or scanner.has_read(scanner.reading())
+    invariant every contents: List<u8> {
+      if io.holds(file.name, contents)
+          and start <= end <= contents.size
+          and not scanner.has_failed() {
+        scanner.reading() == readings.of_part(contents, start, at, bits)
+          and (at == start or at == end or readings.is_cut(contents, at))
+      }
+    }
 
     count = min(buffer.size, end - at)
     read_fully(file, at, edit buffer[..count])
     whole = if at + count == end { count } else { (buffer.find_last('\n') else -1) + 1 }
     if whole == 0 { buffer.grow_by(buffer.size, 0) }
     scanner.add_text(if at == 0 { without_order_mark(buffer[..whole]) } else { buffer[..whole] })
+    prove every contents: List<u8> {
+      if io.holds(file.name, contents) and end <= contents.size and not scanner.has_failed() {
+        scanner.reading() == readings.of_part(contents, start, at + whole, bits)
+      }
+    } by {
+      prove buffer[..whole] == contents[at..at + whole]
+      unfold readings.of_part(contents, at, at + whole, bits)
+      unfold readings.of_part(contents, start, start, bits)
+      if at > start { readings.join_parts(contents, start, at, at + whole, bits) }
+    }
+
     at += whole
   }
 }
 
 // Fails as an `io.Reader` does if the file has shrunk.
 fn read_fully(file: io.File, at: Size, edit into: [u8]) {
+  claim every contents: List<u8> {
+    if succeeds and io.holds(file.name, contents) and into.size > 0 {
+      at + into.size <= contents.size and into == contents[at..at + into.size]
+    }
+  }
+
   if file.read_at(at, edit into) < into.size { fail file.error(:busy) }
 }
-
-fn without_order_mark(text: [u8]) -> [u8] { text.strip_prefix("\u{feff}") else text }
 
 type Stream { input: io.Reader, piece_bytes: Size }
 

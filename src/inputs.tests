@@ -6,14 +6,14 @@ import ./traces { Trace }
 with Fs, Disk, FileInfo, FileControl = FakeDisk.new()
 
 // What reading a trace comes to, in a form that doesn't depend on how it's folded.
-type Reading = bad(BadLine) | good(List<u64>, Size, Size, Map<(u32, List<u32>?), Int>)
+type Outcome = bad(BadLine) | good(List<u64>, Size, Size, Map<(u32, List<u32>?), Int>)
 
-fn plain_reading(text: [u8], cache: Cache, max_pages: Size) -> Reading {
+fn plain_reading(text: [u8], cache: Cache, max_pages: Size) -> Outcome {
   found = plain.read_trace(text, cache, max_pages) catch e { return :bad(e) }
   :good(found.addresses, found.access_count, found.cold_misses, weights_by_history(found.steps))
 }
 
-fn reading(take recorder: Recorder) -> Reading {
+fn reading(take recorder: Recorder) -> Outcome {
   recording = recorder.finish()
   found = Trace.of(recording)
   :good(

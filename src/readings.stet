@@ -98,3 +98,36 @@ pub proof fn read_line(text: [u8], start: Int, line_bits: Int) {
   read_on(text, start, end, line_bits)
   prove text[start..end].find_or_end('\n') == line_from(text, start).size
 }
+
+pub fn without_order_mark(text: [u8]) -> [u8] { text.strip_prefix("\u{feff}") else text }
+
+// A byte order mark only counts as one at the very start of a file.
+pub spec fn of_part(contents: [u8], start: Int, end: Int, line_bits: Int) -> Reading {
+  opaque
+
+  if not 0 <= start <= end <= contents.size { return Reading {} }
+  of_text(
+    if start == 0 { without_order_mark(contents[..end]) } else { contents[start..end] },
+    line_bits,
+  )
+}
+
+pub spec fn of_file(contents: [u8], line_bits: Int) -> Reading {
+  of_text(without_order_mark(contents), line_bits)
+}
+
+pub proof fn join_parts(contents: [u8], start: Int, at: Int, end: Int, line_bits: Int) {
+  require 0 <= start <= at <= end <= contents.size, is_cut(contents, at)
+  claim of_part(contents, start, end, line_bits)
+    == of_part(contents, start, at, line_bits).then(of_part(contents, at, end, line_bits))
+
+  unfold of_part(contents, start, end, line_bits)
+  unfold of_part(contents, start, at, line_bits)
+  unfold of_part(contents, at, end, line_bits)
+  if start < at < end {
+    first = if start == 0 { end - without_order_mark(contents[..end]).size } else { start }
+    prove first <= at
+    prove start > 0 or without_order_mark(contents[..at]) == contents[first..at]
+    split(contents[first..end], at - first, line_bits)
+  }
+}
