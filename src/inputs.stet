@@ -4,6 +4,7 @@ part proofs/inputs
 import cli
 import cores
 import io
+import system
 import ./cache { Cache }
 import ./frames { Frame, Frames, Run }
 import ./pieces { Piece, Scanner }
@@ -22,7 +23,22 @@ const stream_piece_bytes = 1 << 20
 // A piece of a file is read through a buffer that stays in the core's own cache.
 const buffer_bytes = 256 << 10
 
+// Every read of the file, or of standard input, has agreed with `contents`.
+pub spec fn is_input(contents: [u8]) -> Bool {
+  contents.size <= system.no_limit
+    and every io.reader_or_stdin(_) returned input { io.holds(input.name, contents) }
+}
+
 pub fn read_trace(file: cli.FileOrDash, cache: Cache, available: Frames) -> Recording {
+  claim never uses files except [files.read]
+  claim before io.reader_or_stdin(path) { path == file.path() }
+  claim if succeeds { result.cache == cache }
+  claim every contents: List<u8> {
+    if succeeds and is_input(contents) {
+      result.stands_for(readings.of_file(contents, cache.line_bits))
+    }
+  }
+
   name: LogLine = if file.file() is none { "standard input" } else { "{file.text()}" }
   recorder = record(file.path(), cache, available.count) catch BadLine(bad) {
     fail BadInput { message: "{name}: line {bad.number}: {bad.error.message}" }
@@ -37,6 +53,13 @@ pub fn read_trace(file: cli.FileOrDash, cache: Cache, available: Frames) -> Reco
 }
 
 fn record(path: Path?, cache: Cache, max_pages: Size) -> Recorder {
+  claim if succeeds { result.cache == cache }
+  claim every contents: List<u8> {
+    if succeeds and is_input(contents) {
+      result.stands_for(readings.of_file(contents, cache.line_bits))
+    }
+  }
+
   input = io.reader_or_stdin(path)
   if path is some(named) and (input.size() else 0) > stream_piece_bytes and input.position() == 0 {
     return record_file(io.open(named), file_piece_bytes, cache, max_pages)
@@ -219,10 +242,57 @@ type Stream { input: io.Reader, piece_bytes: Size }
 
 data Lines { text: List<u8>, is_first: Bool }
 
+spec fn Lines.reading(self, line_bits: Int) -> Reading {
+  readings.of_text(if @is_first { without_order_mark(@text) } else { @text }, line_bits)
+}
+
 fn Stream.next(edit self) -> Lines? {
+  require @piece_bytes > 0
+  spec start = (old @input).position()
+  claim @input.name == (old @input).name
+    and @input.end == (old @input).end
+    and @piece_bytes == old @piece_bytes
+  claim every contents: List<u8> {
+    if succeeds
+        and io.holds(@input.name, contents)
+        and contents.size <= @input.end
+        and readings.is_cut(contents, start) {
+      readings.is_cut(contents, @input.position()) and match result {
+        none => start == contents.size and @input.position() == start
+        some(lines) => start < @input.position()
+          and lines == Lines { text: contents[start..@input.position()], is_first: start == 0 }
+      }
+    }
+  }
+
+  claim every contents: List<u8> {
+    every bits: Int {
+      if succeeds
+          and io.holds(@input.name, contents)
+          and contents.size <= @input.end
+          and readings.is_cut(contents, start)
+          and result is some(lines) {
+        readings.of_part(contents, 0, @input.position(), bits)
+          == readings.of_part(contents, 0, start, bits).then(lines.reading(bits))
+      }
+    }
+  } by {
+    readings.join_parts(contents, 0, start, @input.position(), bits)
+    unfold readings.of_part(contents, start, @input.position(), bits)
+  }
+
   is_first = @input.position() == 0
   var wanted = @piece_bytes, whole = 0
   while whole == 0 {
+    invariant @input.position() == start and wanted > 0 and 0 <= whole <= @input.buffered().size
+    invariant @input.name == (old @input).name and @input.end == (old @input).end
+    invariant every contents: List<u8> {
+      if whole > 0 and io.holds(@input.name, contents) and start <= contents.size <= @input.end {
+        readings.is_cut(contents, start + whole)
+          and @input.buffered()[..whole] == contents[start..start + whole]
+      }
+    }
+
     count = @input.fill(wanted)
     if count == 0 { return none }
     whole = if count < wanted { count } else { (@input.buffered().find_last('\n') else -1) + 1 }
@@ -234,26 +304,68 @@ fn Stream.next(edit self) -> Lines? {
   Lines { text, is_first }
 }
 
+fn scan_lines(lines: Lines, cache: Cache, max_pages: Size) -> Piece {
+  claim result.error is not none or result.stands_for(lines.reading(cache.line_bits), cache)
+
+  var scanner = Scanner.new(cache, max_pages)
+  scanner.add_text(if lines.is_first { without_order_mark(lines.text) } else { lines.text })
+  scanner.finish()
+}
+
 fn record_stream(
   take input: io.Reader,
   piece_bytes: Size,
   cache: Cache,
   max_pages: Size,
 ) -> Recorder {
-  (recorder, _) = cores.fold_stream(
-    Stream { input, piece_bytes },
+  claim if succeeds { result.cache == cache }
+  claim every contents: List<u8> {
+    if succeeds and io.holds((old input).name, contents) and is_unread(old input, contents) {
+      result.stands_for(readings.of_file(contents, cache.line_bits))
+    }
+  }
+
+  (recorder, _) = Stream { input, piece_bytes }.record(cache, max_pages)
+  recorder
+}
+
+// It starts at the start, and has no limit that stops it early.
+spec fn is_unread(input: io.Reader, contents: [u8]) -> Bool {
+  input.position() == 0 and contents.size <= input.end
+}
+
+fn Stream.record(take self, cache: Cache, max_pages: Size) -> (Recorder, Stream) {
+  claim if succeeds { result.0.cache == cache }
+  claim if succeeds {
+    result.1.input.name == (old @input).name and result.1.input.end == (old @input).end
+  }
+
+  claim every contents: List<u8> {
+    if succeeds and io.holds((old @input).name, contents) and is_unread(old @input, contents) {
+      readings.is_cut(contents, result.1.input.position())
+    }
+  }
+
+  claim every contents: List<u8> {
+    if succeeds and io.holds((old @input).name, contents) and is_unread(old @input, contents) {
+      result.0.stands_for(readings.of_part(contents, 0, result.1.input.position(), cache.line_bits))
+    }
+  }
+
+  claim every contents: List<u8> {
+    if succeeds and io.holds((old @input).name, contents) and is_unread(old @input, contents) {
+      result.1.input.position() == contents.size
+    }
+  }
+
+  cores.fold_stream(
+    self,
     Stream.next,
     :in_order,
     Recorder.new(cache, max_pages),
-    lines => {
-      var scanner = Scanner.new(cache, max_pages)
-      scanner.add_text(if lines.is_first { without_order_mark(lines.text) } else { lines.text })
-      scanner.finish()
-    },
+    lines => scan_lines(lines, cache, max_pages),
     (edit joined, take piece) => joined.add(piece),
   )
-
-  recorder
 }
 
 pub fn read_frames(file: cli.File) -> Frames {

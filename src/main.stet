@@ -32,6 +32,9 @@ fn main() -> u8 {
 }
 
 fn run(given: Options) {
+  claim before run_find(recording, _, _, _) { is_of_input(recording) }
+  claim before run_replay(recording, _, _) { is_of_input(recording) }
+
   trace_file = match given.command {
     :find(file, _) | :replay(file, _) => file
   }
@@ -55,6 +58,15 @@ fn run(given: Options) {
   }
 
   io.write_stdout(setup + report.cold_misses(outcome.cold_misses) + "\n" + outcome.text)
+}
+
+// It has what the trace file says, if nothing changed that while it was read.
+spec fn is_of_input(recording: Recording) -> Bool {
+  every contents: List<u8> {
+    if inputs.is_input(contents) {
+      recording.stands_for(readings.of_file(contents, recording.cache.line_bits))
+    }
+  }
 }
 
 // What a command prints, and the placement that `--save` writes.
@@ -187,7 +199,10 @@ fn run_replay(recording: Recording, available: Frames, request: Replay) -> Outco
         count == misses_of(result.placement, recording) and text == result.text
       })
       and if request.seed is some(seed) {
-        result.placement == placements.draw(seed, recording.page_count(), available)
+        recording.page_count() <= available.count
+          and if placements.draw(seed, recording.page_count(), available) returns drawn {
+            result.placement == drawn
+          }
       }
   }
 
