@@ -35,6 +35,15 @@ pub fn Cache.new(cache_bytes: Int, page_bytes: Int, line_bytes: Int) -> Cache {
       and 1 << result.line_bits == line_bytes
   }
 
+  claim if line_bytes.is_power_of_two()
+      and page_bytes.is_power_of_two()
+      and line_bytes <= page_bytes <= cache_bytes
+      and cache_bytes % page_bytes == 0
+      and page_bytes <= 16_777_216 * line_bytes
+      and cache_bytes <= 16_777_216 * page_bytes {
+    succeeds
+  }
+
   if not line_bytes.is_power_of_two() { fail ShapeError.line_size }
   if not page_bytes.is_power_of_two() or page_bytes < line_bytes { fail ShapeError.page_size }
   if cache_bytes < page_bytes or cache_bytes % page_bytes != 0 { fail ShapeError.cache_size }

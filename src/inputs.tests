@@ -1,5 +1,6 @@
 import random
 import system { FakeDisk }
+import ./lackey
 import ./plain { weights_by_history }
 import ./traces { Trace }
 
@@ -100,4 +101,34 @@ test "Lackey's lines read as they do one at a time" (seed: u32) {
 
   cache = Cache.new(8192, [64, 128, 4096][rng.below(3)], 64)
   expect_plain_reading(text, rng.between(500, 12_000), cache, 99)
+}
+
+// Nothing but Lackey's usual lines, with a new page now and then. Some accesses end in the next
+// page.
+fn growing_trace(edit rng: random.Rng, line_count: Size) -> Text {
+  List
+    .filled_by(line_count, number => {
+      address = (1 + rng.below(1 + number / 40)) * 4096 + 4080 + rng.below(16)
+      " L {address.hex(8)},{rng.between(1, 4)}\n"
+    })
+    .join("")
+}
+
+test "the page that's one too many is found wherever it is in a block" (seed: u32) {
+  var rng = random.new(seed)
+  text = growing_trace(edit rng, 1500)
+  expect_plain_reading(
+    text,
+    rng.between(5000, 30_000),
+    Cache.new(8192, 4096, 64),
+    rng.between(1, 45),
+  )
+}
+
+test "a scanner gives up soon after a page too many" {
+  var rng = random.new(1), scanner = Scanner.new(Cache.new(8192, 4096, 64), 3)
+  scanner.add_text(growing_trace(edit rng, 20_000))
+  piece = scanner.finish()
+  expect piece.error == some(:too_many_pages)
+  expect piece.line_count <= 200 + lackey.max_lines
 }
