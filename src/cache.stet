@@ -70,7 +70,10 @@ pub proof fn colors_are_true(cache: Cache, frame: Size, line: Size, other: Size,
   claim (cache.place_of(frame, line) == cache.place_of(other, its_line))
     == (line == its_line and cache.color_of(frame) == cache.color_of(other))
 
+  // Each place is its color's start, plus the line's place in its page.
   place_by_color(cache, frame, line)
+
+  // And so is the other.
   place_by_color(cache, other, its_line)
 }
 

@@ -140,13 +140,8 @@ fn draw_tile(
     spec (old_members, old_starts) = (members, starts)
     sort_pages(slots, trace.slot_count(), lane, edit members.chunk(lane, starts.size), edit starts)
     prove every done in 0..lane { lane_of(starts, done) == lane_of(old_starts, done) }
-    prove every done in 0..lane {
-      piece(members, done, starts.size) == piece(old_members, done, starts.size)
-    }
 
-    prove is_drawn(lane_of(starts, lane), seed, trace, available) by {
-      unfold is_drawn(lane_of(starts, lane), seed, trace, available)
-    }
+    prove is_drawn(lane_of(starts, lane), seed, trace, available)
   }
 }
 
@@ -167,31 +162,16 @@ fn sort_pages(
 
   var ends = List.filled(color_count, u16(0)), total = u16(0)
   for page, color in coloring {
-    invariant ends.size == color_count and every i in 0..page { coloring[i] < color_count }
     invariant every each_color, end in ends { end == pages_of(coloring, each_color, page) }
 
     ends[color] += 1
   }
 
-  for color, edit end in ends {
-    invariant total == start_of(coloring, color)
-    invariant every i in 0..color { ends[i] == start_of(coloring, i) }
-    invariant every i in color..ends.size { ends[i] == pages_of(coloring, i, coloring.size) }
+  for edit end in ends { total += replace(edit end, total) }
 
-    total += replace(edit end, total)
-  }
+  for page, color in coloring { starts[page][lane] = ends[color] }
 
   for page, color in coloring {
-    invariant every i in 0..page { starts[i][lane] == start_of(coloring, coloring[i]) }
-    invariant every i, own in starts {
-      every other in 0..tile_size { other == lane or own[other] == (old starts)[i][other] }
-    }
-
-    starts[page][lane] = ends[color]
-  }
-
-  for page, color in coloring {
-    invariant ends.size == color_count and are_placed(members, coloring, page)
     invariant every i, end in ends { end == start_of(coloring, i) + pages_of(coloring, i, page) }
 
     spec before = members
@@ -232,10 +212,6 @@ pub inline fn Classes.tile(self, tile: Size, page: Size) -> Tile {
 
   // The tables are far too large for a core's cache, so each class is fetched a tile ahead.
   @starts.prefetch((tile + 3) * @page_count + page)
-  prove (tile + 1) * @page_count <= @tile_count * @page_count
-  prove every lane in 0..tile_size {
-    @coloring(tile * tile_size + lane).get(page) == Color(@starts[tile * @page_count + page][lane])
-  }
 
   Tile {
     members: @members,

@@ -90,9 +90,6 @@ pub proof fn squeeze_join<T: Exact + Equal>(first: [T], second: [T]) {
   if second.size > 0 {
     (earlier, last) = (second[..second.size - 1], second[second.size - 1])
     squeeze_join(first, earlier)
-    prove first + second == first + earlier + [last] and second == earlier + [last]
-    squeeze_one_more(first + earlier, last)
-    squeeze_one_more(earlier, last)
   }
 }
 

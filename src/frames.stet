@@ -39,8 +39,6 @@ pub fn Frames.of(listed: [Run]) -> Frames {
     invariant every frame: Frame { is_listed(runs, frame) == is_listed(in_order[..at], frame) }
     invariant first_unlisted == 0 or (any i in 0..at { in_order[i].last + 1 == first_unlisted })
     invariant every earlier in runs { earlier.last < first_unlisted }
-    invariant ranks.size == runs.size
-    invariant every i in 0..runs.size { ranks[i] + runs[i].size() <= count }
 
     if run.last < first_unlisted { continue }
     fresh = Run { first: max(run.first, first_unlisted), last: run.last }

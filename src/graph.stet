@@ -143,15 +143,8 @@ fn conflicts_by_list(trace: Trace, coloring: [Color]) -> List<Conflict> {
   slots = trace.slots_of(coloring)
   var found = List<Conflict>(), totals = List.filled(coloring.size, 0)
   for low, own in charges(trace, slots) {
-    invariant tally.are_true_of(found, trace, slots) and totals.size == coloring.size
-    invariant every total in totals { total == 0 }
-
     for at, charge in own {
-      invariant totals.size == coloring.size
       invariant every high, total in totals { total == charged(own[..at], high) }
-      invariant every high, total in totals {
-        total == 0 or any i in 0..at { own[i].high == high }
-      }
 
       totals[charge.high] += charge.misses
     }
@@ -303,15 +296,11 @@ fn examine(trace: Trace, available: Frames, seeds: [Int], limit: Size) -> List<F
   if seatings_of(trace, colorings) is some(seatings) and tally.is_worth_sharing(trace, seatings) {
     var findings = List<Finding>()
     for at, found in take tally.conflicts_of_each(trace, seatings, shared_parts) {
-      invariant every finding in findings { finding.is_true_of(trace, available) }
-
       proof tally.still_true(found, trace, seatings[at].slots(), colorings[at])
       findings.push(Finding { seed: seeds[at], coloring: colorings[at], conflicts: found })
     }
 
     findings.parallel_each((_, edit finding) => {
-      invariant every each_finding in findings { each_finding.is_true_of(trace, available) }
-
       keep_worst(edit finding.conflicts, limit, trace, finding.coloring)
     })
 

@@ -75,8 +75,6 @@ pub proof fn join(start: [Step], its_like: [Step], end: [Step], like_end: [Step]
   prove every probe: Probe { probe.confuses(start + end, its_like + like_end) } by {
     split(start, end, probe)
     split(its_like, like_end, probe)
-    use_likeness(start, its_like, probe)
-    use_likeness(end, like_end, probe.after(start))
   }
 }
 
@@ -85,10 +83,7 @@ pub proof fn replace_within(before: [Step], steps: [Step], like: [Step], after: 
   require are_alike(steps, like)
   claim are_alike(before + steps + after, before + like + after)
 
-  is_like_itself(before)
-  is_like_itself(after)
   join(before, before, steps, like)
-  join(before + steps, before + like, after, after)
 }
 
 pub proof fn weights_evict_nothing(first: [Step], second: [Step], probe: Probe) {
@@ -110,12 +105,7 @@ pub proof fn change_weight(steps: [Step], at: Int, weight: u32, probe: Probe) {
 
   last = steps.size - 1
   weights_evict_nothing(changed[..last], steps[..last], probe)
-  if at < last {
-    change_weight(steps[..last], at, weight, probe)
-    prove changed[..last] == steps[..last].with_item_at(at, Step { page: steps[at].page, weight })
-  } else {
-    prove changed[..last] == steps[..last]
-  }
+  if at < last { change_weight(steps[..last], at, weight, probe) }
 }
 
 // After one pass of a loop, more passes leave every line as it was.
@@ -148,7 +138,6 @@ proof fn weights_add_up(sum: [Step], first: [Step], second: [Step], probe: Probe
     last = sum.size - 1
     weights_add_up(sum[..last], first[..last], second[..last], probe)
     weights_evict_nothing(sum[..last], first[..last], probe)
-    weights_evict_nothing(sum[..last], second[..last], probe)
   }
 }
 

@@ -285,13 +285,6 @@ fn Stream.next(edit self) -> Lines? {
   var wanted = @piece_bytes, whole = 0
   while whole == 0 {
     invariant @input.position() == start and wanted > 0 and 0 <= whole <= @input.buffered().size
-    invariant @input.name == (old @input).name and @input.end == (old @input).end
-    invariant every contents: List<u8> {
-      if whole > 0 and io.holds(@input.name, contents) and start <= contents.size <= @input.end {
-        readings.is_cut(contents, start + whole)
-          and @input.buffered()[..whole] == contents[start..start + whole]
-      }
-    }
 
     count = @input.fill(wanted)
     if count == 0 { return none }
@@ -385,7 +378,6 @@ pub fn read_placement(file: cli.File, recording: Recording, available: Frames) -
   name: LogLine = "{file.text()}"
   var placed = List<Frame?>.filled(recording.page_count(), none), taken = Set<Frame>()
   for_each_line(io.reader(file.path()), name, line => {
-    invariant placed.size == recording.page_count()
     invariant every given in placed {
       if given is some(frame) { available.includes(frame) and taken.has(frame) }
     }

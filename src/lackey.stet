@@ -76,7 +76,6 @@ pub inline fn Block.decode(edit self, text: [u8], line_bits: Int) -> Bool {
   span = min(block_bytes, (text.size - record_bytes - 1) & ~63)
   count = try_split(text, span, edit @records) else return false
   last_ending = text[..span].find_last('\n') else return false
-  prove line_start(text, count) == last_ending + 1
   spec split = @records
   for lane in 0..lanes {
     invariant every number in 0..count + lane {
@@ -93,18 +92,8 @@ pub inline fn Block.decode(edit self, text: [u8], line_bits: Int) -> Bool {
   if not checks.have_passed(line_bits, @byte_count - shortest_line * count) { return false }
 
   proof fillers_add_nothing(@records, count, count.round_up(lanes))
-  prove every number in 0..count {
-    is_decoded(
-      record(@records, number),
-      @firsts[margin + number],
-      @lasts[margin + number],
-      line_bits,
-    )
-  }
 
-  prove every at in margin..margin + count { @firsts[at] <= @lasts[at] < u32.max_value() } by {
-    unfold is_decoded(record(@records, at - margin), @firsts[at], @lasts[at], line_bits)
-  }
+  prove every at in margin..margin + count { @firsts[at] <= @lasts[at] < u32.max_value() }
 
   proof block_is_plain(self, text, line_bits, count)
   true
@@ -127,16 +116,14 @@ inline fn decode_all(
   }
 
   var checks = Checks {}, start = 0
-  prove sum_until(checks.extra_bytes, lanes) == 0 by {
-    unfold sum_until(checks.extra_bytes, lanes) 17
-  }
 
   while start < count {
     invariant 0 <= start < count + lanes
       and start % lanes == 0
       and start <= min(firsts.size, lasts.size)
-    invariant sum_until(checks.extra_bytes, lanes) == extra_in(records, start)
     invariant every extra in checks.extra_bytes { extra <= start }
+
+    // A lane whose checks are still clean has decoded each of its lines as the plain parser would.
     invariant every number in 0..start {
       if checks.are_clean(number % lanes, line_bits) {
         is_decoded(record(records, number), firsts[number], lasts[number], line_bits)
@@ -152,9 +139,6 @@ inline fn decode_all(
       edit lasts[start..start + lanes],
       edit checks,
     )
-    prove every number in start..start + lanes {
-      record(some_records, number - start) == record(records, number)
-    }
 
     proof add_extras(before.extra_bytes, checks.extra_bytes, records, start, lanes)
     start += lanes
@@ -283,10 +267,6 @@ inline fn decode_lanes(
   tail = codes_of(words[2])
   eight_digits = join_digits(high, low)
   for k in 0..lanes {
-    invariant every i in 0..k {
-      has_decoded(old checks, checks, i, record(records, i), firsts[i], lasts[i], line_bits)
-    }
-
     invariant every i in k..lanes { checks.lane_is_like(old checks, i) }
 
     lane =
@@ -352,14 +332,7 @@ inline fn words_in(bytes: [u8; 4 * lanes]) -> [u32; lanes] {
   }
 
   var words = [u32(0); lanes]
-  for k in 0..lanes {
-    invariant every done in 0..k {
-      every i in 0..4 { byte_of(words[done], i) == bytes[4 * done + i] }
-    }
-
-    words[k] = bytes.load_le32(4 * k)
-    prove every i in 0..4 { byte_of(words[k], i) == bytes[4 * k + i] } by { cases i }
-  }
+  for k in 0..lanes { words[k] = bytes.load_le32(4 * k) }
 
   words
 }
@@ -368,14 +341,7 @@ inline fn bytes_in(words: [u32; lanes]) -> [u8; 4 * lanes] {
   claim every at, byte in result { byte == byte_of(words[at / 4], at % 4) }
 
   var bytes = [u8(0); 4 * lanes]
-  for k in 0..lanes {
-    invariant every at in 0..4 * k { bytes[at] == byte_of(words[at / 4], at % 4) }
-
-    bytes.store_le32(4 * k, words[k])
-    prove every at in 4 * k..4 * k + 4 { bytes[at] == byte_of(words[k], at % 4) } by {
-      cases at % 4
-    }
-  }
+  for k in 0..lanes { bytes.store_le32(4 * k, words[k]) }
 
   bytes
 }

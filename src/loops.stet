@@ -21,13 +21,11 @@ pub fn fold(edit steps: [Step]) -> Size {
   claim result <= steps.size and are_alike(steps[..result], old steps)
 
   var size = steps.size
-  proof histories.is_like_itself(steps)
   for memory in memories {
+    // What's left after each round can stand in for all that there was.
     invariant size <= steps.size and are_alike(steps[..size], old steps)
 
-    spec before = steps[..size]
     size = fold_once(edit steps[..size], memory)
-    proof histories.chain(steps[..size], before, old steps)
   }
 
   size
@@ -45,7 +43,6 @@ fn fold_once(edit steps: [Step], memory: Int) -> Size {
 
   // The first `kept` steps now stand for the first `covered` that there were.
   var kept = 0, covered = 0, at = 0
-  proof histories.is_like_itself(steps)
   while at + stride <= steps.size {
     invariant 0 <= kept <= covered <= at <= steps.size
     invariant are_alike(steps[..kept] + steps[covered..], old steps)
@@ -61,20 +58,12 @@ fn fold_once(edit steps: [Step], memory: Int) -> Size {
     if period == 0 or at - period < covered { continue }
 
     var first = at - period
-    while at < steps.size and steps[at].page == steps[at - period].page {
-      invariant first + period <= at <= steps.size and repeats(steps, first, period, at)
-
-      at += 1
-    }
+    while at < steps.size and steps[at].page == steps[at - period].page { at += 1 }
 
     if at - first < 2 * period { continue }
 
     // It took some steps to notice the loop, so it may have begun earlier.
-    while first > covered and steps[first - 1].page == steps[first - 1 + period].page {
-      invariant covered <= first <= at - 2 * period and repeats(steps, first, period, at)
-
-      first -= 1
-    }
+    while first > covered and steps[first - 1].page == steps[first - 1 + period].page { first -= 1 }
 
     if at - first < 3 * period { continue }
 
@@ -94,20 +83,13 @@ fn fold_once(edit steps: [Step], memory: Int) -> Size {
       prove lead + before[first..end] + before[end..] == before[..kept] + before[covered..]
       prove steps[..kept + count] == lead + folded[first..first + 2 * period]
       prove steps[end..] == before[end..]
-      histories.chain(
-        steps[..kept + count] + steps[end..],
-        before[..kept] + before[covered..],
-        old steps,
-      )
     }
 
     kept += count
     covered = end
   }
 
-  spec left = steps[..kept] + steps[covered..]
   steps.copy_items(covered, kept, steps.size - covered)
-  prove steps[..kept + steps.size - covered] == left
   kept + steps.size - covered
 }
 
@@ -128,7 +110,6 @@ inline fn fold_passes(edit steps: [Step], first: Int, period: Int, end: Int) -> 
 
   second = first + period
   var pass = second + period
-  proof histories.is_like_itself(steps[first..third])
   while pass + period <= end {
     invariant third <= pass <= end and histories.have_same_pages(steps, old steps)
     invariant every at, step in steps { second <= at < third or step == (old steps)[at] }
@@ -136,37 +117,16 @@ inline fn fold_passes(edit steps: [Step], first: Int, period: Int, end: Int) -> 
       (old steps)[pass - period + offset].page == (old steps)[first + offset].page
     }
 
+    // The two passes that are kept stand in for all the passes so far.
     invariant are_alike(steps[first..third], (old steps)[first..pass])
 
     spec before = steps
-    for offset in 0..period {
-      invariant histories.have_same_pages(steps, before)
-      invariant every at, step in steps {
-        step.weight
-          == before[at].weight
-            + if second <= at < second + offset {
-              Int(before[pass + at - second].weight)
-            } else {
-              0
-            }
-      }
-
-      steps[second + offset].weight += steps[pass + offset].weight
-    }
+    for offset in 0..period { steps[second + offset].weight += steps[pass + offset].weight }
 
     proof {
       later = (old steps)[pass..pass + period]
-      prove every offset in 0..period { later[offset].page == (old steps)[first + offset].page }
       histories.fold_pass(before[first..second], before[second..third], later, steps[second..third])
       histories.replace_within([], before[first..third], (old steps)[first..pass], later)
-      prove steps[first..third] == before[first..second] + steps[second..third]
-      prove before[first..third] == before[first..second] + before[second..third]
-      prove (old steps)[first..pass + period] == (old steps)[first..pass] + later
-      histories.chain(
-        steps[first..third],
-        before[first..third] + later,
-        (old steps)[first..pass + period],
-      )
     }
 
     pass += period

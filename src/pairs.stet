@@ -136,7 +136,6 @@ pub proof fn charge_step(before: [u32], after: [u32], seats: [Seat], now: Progre
   }
 
   unfold now.has_tallied(before, seats)
-  unfold now.after(1).has_tallied(after, seats)
 }
 
 // Passing over a step that hits loses nothing.
@@ -147,10 +146,6 @@ pub proof fn skip_step(cells: [u32], seats: [Seat], now: Progress) {
   require now.has_tallied(cells, seats), found == -1 or found == now.page()
 
   claim now.after(1).has_tallied(cells, seats)
-
-  tracks.finds_a_page(now.track, seats.size, slots_in(seats), now.at)
-  unfold now.has_tallied(cells, seats)
-  unfold now.after(1).has_tallied(cells, seats)
 }
 
 pub proof fn add_tallies(

@@ -216,11 +216,9 @@ simd fn Scanner.add_blocks(edit self, text: [u8]) -> Size {
 
   var block = Block.new(), lines = [u32(0); 2 * lackey.max_lines], at = 0
   while block.decode(text[at..], @cache.line_bits) {
-    invariant @cache == old @cache and readings.is_cut(text, at)
     invariant @has_read((old self).reading().then(readings.of_text(text[..at], bits)))
 
     proof readings.read_on(text, at, at + block.byte_count, bits)
-    prove text[at..][..block.byte_count] == text[at..at + block.byte_count]
     @add_block(block, edit lines)
     at += block.byte_count
     if @piece.first_lines.size > @max_pages { fail LineError.too_many_pages }
@@ -423,11 +421,8 @@ inline fn pass(
   proved require is_sifted(latest, lines, count, earlier, seen, mask)
   claim is_sifted(latest, lines, count, earlier, seen + [u64(line)], mask)
 
-  proof one_more_line(seen, line, mask)
   lines[count] = line
   count +%= Int(replace(edit latest[Int(line & u32(mask))], u64(line)) != u64(line))
-  prove widened(lines[..count])
-    == widened((old lines)[..old count]) + if count == old count { [] } else { [u64(line)] }
 }
 
 // Whether an access starts in a line that one of the two before it left in its column. That's so of
@@ -454,7 +449,6 @@ simd fn record_known(
   claim are_added(old codes_by_bank, codes_by_bank, keys, banks, widened(lines[..result]))
 
   for at, line in lines {
-    invariant are_codes(codes_by_bank, keys)
     invariant are_added(old codes_by_bank, codes_by_bank, keys, banks, widened(lines[..at]))
 
     prove widened(lines[..at + 1]) == widened(lines[..at]) + [u64(line)]
@@ -483,7 +477,6 @@ pub fn Scanner.add(edit self, access: Access) {
   @piece.access_count += 1
   var line = access.first >> @cache.line_bits
   loop {
-    invariant @cache == old @cache and access.first >> bits <= line <= access.last >> bits
     invariant @has_read((old self).reading().then(Reading {
       access_count: 1,
       touched: readings.lines_between(access.first >> bits, Int(line) - 1),
@@ -527,7 +520,6 @@ fn Scanner.code_for(edit self, key: u64) -> u16 {
   _ = @piece.first_lines.get_or_insert(@banks.page_of(key), @piece.line_count)
   if @keys.size == max_keys { @end_segment() }
   code = u16(@keys.size)
-  prove every codes in @codes_by_bank { keys_for(codes, @keys + [key]) == keys_for(codes, @keys) }
   @keys.push(key)
   @codes_by_key[key] = code
   code

@@ -90,7 +90,6 @@ pub fn Planner.propose(self, private_count: Size) -> List<Color> {
     spec waiting = queue.items()
     color = take_cheapest(edit queue, costs)
     proof take_from_queue(waiting, queue.items(), color, room)
-    spec room_before = room
     if @rivals[page].size > costs.size / 8 {
       costs.fill(0)
     } else {
@@ -99,7 +98,6 @@ pub fn Planner.propose(self, private_count: Size) -> List<Color> {
 
     coloring[page] = color
     room[color] -= 1
-    proof same_room(queue.items(), room, room_before)
     if rank < private_count and room[color] <= spare_frames {
       spare_frames -= room[color]
     } else if room[color] > 0 {
@@ -117,6 +115,7 @@ fn take_cheapest(edit queue: Deque<Color>, costs: [Int]) -> Color {
 
   var cheapest = queue.pop_front() else panic("there's a frame for every page")
   for at in 0..queue.size {
+    // No color is lost: each is in the queue, or is the one that's held.
     invariant is_permutation(queue.items() + [cheapest], old queue.items())
 
     if costs[cheapest] == 0 { break }
@@ -124,7 +123,6 @@ fn take_cheapest(edit queue: Deque<Color>, costs: [Int]) -> Color {
       spec (waiting, held) = (queue.items(), cheapest)
       cheapest = replace(edit queue[at], cheapest)
       prove queue.items() == waiting.with_item_at(at, held)
-      prove is_permutation(queue.items() + [cheapest], waiting + [held])
     }
   }
 
@@ -136,11 +134,4 @@ proof fn take_from_queue(before: [Color], after: [Color], color: Color, room: [I
   claim are_distinct(after + [color]) and are_distinct(after) and not after.has(color)
   claim before.has(color) and (every other in after { before.has(other) })
   claim room_in(before, room) == room_in(after, room) + (room.get(color) else 0)
-
-  permutation_sum(after + [color], before, other => room.get(other) else 0)
-}
-
-proof fn same_room(colors: [Color], room: [Int], other: [Int]) {
-  require every color in colors { room.get(color) == other.get(color) }
-  claim room_in(colors, room) == room_in(colors, other)
 }

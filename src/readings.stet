@@ -69,7 +69,6 @@ pub proof fn split(text: [u8], at: Int, line_bits: Int) {
 
   if 0 < at < text.size {
     end = text.find_or_end('\n')
-    prove text[..at].find_or_end('\n') == end
     split(text[end + 1..], at - end - 1, line_bits)
   }
 }
@@ -96,7 +95,6 @@ pub proof fn read_line(text: [u8], start: Int, line_bits: Int) {
     == of_text(text[..start], line_bits).then(of_line(line_from(text, start), line_bits))
 
   read_on(text, start, end, line_bits)
-  prove text[start..end].find_or_end('\n') == line_from(text, start).size
 }
 
 pub fn without_order_mark(text: [u8]) -> [u8] { text.strip_prefix("\u{feff}") else text }
@@ -121,13 +119,8 @@ pub proof fn join_parts(contents: [u8], start: Int, at: Int, end: Int, line_bits
   claim of_part(contents, start, end, line_bits)
     == of_part(contents, start, at, line_bits).then(of_part(contents, at, end, line_bits))
 
-  unfold of_part(contents, start, end, line_bits)
-  unfold of_part(contents, start, at, line_bits)
-  unfold of_part(contents, at, end, line_bits)
   if start < at < end {
     first = if start == 0 { end - without_order_mark(contents[..end]).size } else { start }
-    prove first <= at
-    prove start > 0 or without_order_mark(contents[..at]) == contents[first..at]
     split(contents[first..end], at - first, line_bits)
   }
 }

@@ -112,7 +112,6 @@ pub fn Recording.bank(self, number: Size) -> Bank {
     bank_is_whole(bank, question)
   }
 
-  proof bank_is_whole(bank, Question { coloring: [] })
   bank
 }
 
@@ -154,8 +153,6 @@ pub fn Bank.load(self, column: Size, part: Size, edit pages: List<Page>) {
   pages.clear()
   if @columns is some(sorted) { return pages.extend(sorted[column]) }
   look_up(@recording.segments[part].codes_in(@number), @recording.pages[part], edit pages)
-  prove pages
-    == pages_for(@recording.segments[part].keys_in(@number), @recording.addresses, @recording.cache)
   proof one_more_segment(@recording.segments, part, @number)
 }
 
@@ -175,12 +172,8 @@ fn Recording.columns_in(self, bank: Size, banks: Banks) -> List<List<Page>> {
   for at, segment in @segments {
     spec earlier = pieces.bank_keys(@segments[..at], bank)
 
-    invariant @are_sorted_out(sorted, earlier)
-
     spec keys = segment.keys_in(bank)
     for done, code in segment.codes_in(bank) {
-      invariant @are_sorted_out(sorted, earlier + keys[..done])
-
       spec before = sorted
       column = banks.column_of(segment.keys[code])
       if sorted.size <= column { sorted.grow_to(column + 1, []) }

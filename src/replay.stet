@@ -52,8 +52,6 @@ fn count_part(part: [Track], slots: [Color], slot_count: Size) -> Int {
   spec question = Question { coloring: slots }
   var cached = List.filled(slot_count, Page(0)), batch = tracks.Batch.new(), misses = 0
   for number, track in part {
-    invariant misses == tracks.cost_in(part[..number], question)
-
     var start = 0
     while start < track.size() {
       invariant 0 <= start <= track.size() and track.leaves(cached, slots, start)
@@ -100,15 +98,12 @@ fn count_bank(bank: Bank, coloring: [Color], color_count: Size) -> Misses {
   var cached = List.filled(color_count, Page(0)), pages = List<Page>()
   var latest_columns = List.filled(coloring.size, u32(0)), misses = Misses {}
   for column in 0..bank.column_count() {
-    invariant latest_columns.size == coloring.size
-      and every latest in latest_columns { latest <= column }
     invariant misses.cold == bank.cold_until(column)
     invariant misses.all - misses.cold == bank.cost_until(column, question)
 
     for part in 0..bank.part_count() {
       spec seen = bank.so_far(column, part)
 
-      invariant have_seen(cached, latest_columns, column + 1, seen, coloring)
       invariant misses.cold == bank.cold_until(column) + columns.cold_misses(seen)
       invariant misses.all - misses.cold
         == bank.cost_until(column, question) + columns.cost(seen, question)
@@ -152,11 +147,8 @@ fn count_visits(
     spec earlier = seen + pages[..at]
 
     invariant have_seen(cached, latest_columns, column, earlier, coloring)
-    invariant cold == columns.cold_misses(earlier) - columns.cold_misses(seen)
     invariant all - cold == columns.cost(earlier, question) - columns.cost(seen, question)
 
-    prove seen + pages[..at + 1] == earlier + [page]
-    proof columns.one_more(earlier, page, question)
     is_cold = replace(edit latest_columns[page], column) != column
     all += Int(is_cold | (replace(edit cached[coloring[page]], page) != page))
     cold += Int(is_cold)
@@ -230,7 +222,6 @@ fn count_narrow(
     }
 
     for number in 0..track.run_count() {
-      invariant are_cached(widened(cached), track, track.run_start(number), wide)
       invariant are_counted(misses, part[..done], track, track.run_start(number), wide)
 
       run = track.run(number)
@@ -260,9 +251,7 @@ fn count_narrow(
           missed_is_cost(track, at, pages, weights, run.factor, found, wide, lane, pages.size)
         }
 
-        spec before = misses
         for lane in 0..lane_count { misses[lane] += Int(sums[lane]) * run.factor }
-        prove every lane in 0..lane_count { misses[lane] == before[lane] + sums[lane] * run.factor }
         start = end
       }
     }
@@ -297,19 +286,9 @@ simd fn count_stride(
     invariant are_cached(widened(cached), start.track, start.at + at, wide)
     invariant are_found(found, start.track, start.at, at, wide)
 
-    spec (cached_before, found_before) = (cached, found)
     var held = [u16(0); lane_count]
     for lane in 0..lane_count { held[lane] = replace(edit cached[slots[page][lane]], page) }
     for lane in 0..lane_count { found[lane_count * at + lane] = held[lane] }
-    prove every lane in 0..lane_count {
-      found[lane_count * at + lane] == cached_before[wide[page][lane]]
-    }
-
-    prove every slot in 0..cached.size {
-      cached[slot] == if slot == wide[page][slot % lane_count] { page } else { cached_before[slot] }
-    }
-
-    proof cache_step(widened(cached_before), widened(cached), start.track, start.at + at, wide)
   }
 
   add_missed(pages, weights, found)
@@ -334,23 +313,9 @@ inline fn add_missed(
         == missed(pages, weights, found, lane, at)
     }
 
-    spec before = sums
     for k in 0..4 * lane_count {
-      invariant every i in k..4 * lane_count { sums[i] == before[i] }
-      invariant every i in 0..k {
-        sums[i] == before[i] + missed_at(pages, weights, found, i % lane_count, at + i / lane_count)
-      }
-
-      prove before[k] <= missed(pages, weights, found, k % lane_count, at)
       weight = u16(weights[at + k / lane_count])
       sums[k] +%= if found[lane_count * at + k] != pages[at + k / lane_count] { weight } else { 0 }
-    }
-
-    prove every lane in 0..lane_count {
-      sums[lane] + sums[lane + 8] + sums[lane + 16] + sums[lane + 24]
-        == missed(pages, weights, found, lane, at + 4)
-    } by {
-      unfold missed(pages, weights, found, lane, at + 4) 4
     }
 
     at += 4
@@ -358,8 +323,6 @@ inline fn add_missed(
 
   var total = [u16(0); lane_count]
   for lane in 0..lane_count {
-    invariant every i in 0..lane { total[i] == missed(pages, weights, found, i, at) }
-
     total[lane] = sums[lane] +% sums[lane + 8] +% sums[lane + 16] +% sums[lane + 24]
   }
 
@@ -367,10 +330,6 @@ inline fn add_missed(
     invariant every i in 0..lane_count { total[i] == missed(pages, weights, found, i, rest) }
 
     for lane in 0..lane_count {
-      invariant every i in 0..lane_count {
-        total[i] == missed(pages, weights, found, i, rest + Int(i < lane))
-      }
-
       total[lane] +%= if found[lane_count * rest + lane] != pages[rest] {
         u16(weights[rest])
       } else {
@@ -399,14 +358,11 @@ simd fn count_wide(
 
     var start = 0
     while start < track.size() {
-      invariant 0 <= start <= track.size() and are_cached(cached, track, start, slots)
       invariant are_counted(misses, part[..done], track, start, slots)
 
       batch.load(track, start)
       sums = count_batch(batch, slots, edit cached, proof_only(Position { track, at: start }))
-      spec before = misses
       for lane in 0..lane_count { misses[lane] += sums[lane] }
-      prove every lane in 0..lane_count { misses[lane] == before[lane] + sums[lane] }
       start += batch.size
     }
   }
@@ -430,7 +386,6 @@ inline fn count_batch(
 
   var misses = [0; lane_count]
   for at, page in batch.pages[..batch.size] {
-    invariant are_cached(cached, track, start.at + at, slots)
     invariant every lane in 0..lane_count {
       misses[lane] == gained(track, start.at, at, in_lane(slots, lane))
     }
@@ -444,10 +399,6 @@ inline fn count_batch(
     for lane in 0..lane_count { cached[row[lane]] = page }
     for lane in 0..lane_count {
       misses[lane] +%= Int(if found[lane] != page { batch.weights[at] } else { 0 })
-    }
-
-    prove every slot in 0..cached.size {
-      cached[slot] == if slot == row[slot % lane_count] { page } else { cached_before[slot] }
     }
 
     proof cache_step(cached_before, cached, track, start.at + at, slots)

@@ -47,7 +47,6 @@ pub fn follow(
   var cached = List.filled(slot_count * lane_count, Resident { page: 0, rank: 0 })
   for page, own in seats {
     invariant absent.size == 1 << 16 and every done in 0..page { absent[done] == all_lanes }
-    invariant every lane in 0..used_lanes { are_seated(cached, lanes.seats[lane], lane, page) }
 
     absent[page] = all_lanes
     for lane in 0..used_lanes {
@@ -79,9 +78,6 @@ pub fn follow(
   }
 
   prove every lane in 0..lane_count { has_lane(all_lanes, lane) == (lane < used_lanes) }
-  prove every lane in 0..used_lanes {
-    pairs.is_tally_of(charges.table(lanes.starts, lane), lanes.seats[lane], [])
-  }
 
   for done, track in part {
     invariant absent.size == 1 << 16 and are_known(absent, cached, lanes)
@@ -95,9 +91,6 @@ pub fn follow(
 
     for number in 0..track.run_count() {
       spec now = Progress { done: part[..done], track, at: track.run_start(number) }
-
-      invariant absent.size == 1 << 16 and are_known(absent, cached, lanes)
-      invariant every lane in 0..used_lanes { has_followed(charges, cached, lanes, lane, now) }
 
       run = track.run(number)
       follow_run(run, seats, edit absent, edit cached, edit charges, lanes, proof_only(now))
@@ -138,7 +131,6 @@ inline fn follow_run(
   for at, page in run.pages {
     spec now = start.after(at)
 
-    invariant are_known(absent, cached, lanes)
     invariant every lane in 0..lanes.seats.size { has_followed(charges, cached, lanes, lane, now) }
 
     var missed = absent[page]
@@ -207,9 +199,7 @@ inline fn follow_run(
       }
     }
 
-    spec old_absent = absent
     absent[page] = 0
-    proof all_have_it(old_absent, absent, cached, lanes, page)
   }
 }
 

@@ -128,7 +128,6 @@ fn make_sheet<width>(trace: Trace, own: [Window], found: [Found]) -> Sheet<width
   var all = List.filled(width * strip_size, [u64(0); 8]), is_used = List.filled(strip_size, false)
   var planes = List<Plane>()
   for vector in 0..width {
-    invariant all.size == width * strip_size and is_used.size == strip_size
     invariant every at in vector * strip_size..all.size { is_clear(all[at]) }
     invariant every done in 0..vector {
       strips.is_strip_of(strip_in(all, done, strip_size), windows_in(own, done), trace, found)
@@ -140,14 +139,9 @@ fn make_sheet<width>(trace: Trace, own: [Window], found: [Found]) -> Sheet<width
 
     invariant planes.size <= 32 * vector and are_planes(planes, own, vector)
 
-    spec (old_all, old_planes) = (all, planes)
     some_windows = own.chunk_up_to(vector, vector_bits)
     strips.fill(trace, some_windows, found, edit all.chunk(vector, strip_size), edit is_used)
-    prove every done in 0..vector {
-      strip_in(all, done, strip_size) == strip_in(old_all, done, strip_size)
-    }
 
-    prove some_windows == windows_in(own, vector)
     add_planes(some_windows, vector, edit planes)
   }
 
@@ -172,8 +166,6 @@ simd fn join_strips<width>(
   rows.reserve(1 + is_used.count(used => used))
   rows.push([[0; 8]; width])
   for page, used in is_used {
-    invariant rows.size > 0 and is_blank(rows[0]) and are_joined(rows, row_of, all, is_used, page)
-
     if not used { continue }
     var row = [[u64(0); 8]; width]
     for vector in 0..width {
@@ -264,12 +256,8 @@ simd fn count_dense<width>(sheet: Sheet<width>, page: Page, drawn: Classes) -> L
   var row_of = [u16(0); 1 << 16]
   row_of[..sheet.row_of.size].copy_from(sheet.row_of)
   row_of[last_mark..last_mark + sheet.row_of.size].copy_from(sheet.row_of)
-  prove every member, row in row_of { row == (sheet.row_of.get(member % last_mark) else 0) }
   var costs = List.filled(drawn.tile_count * tile_size, 0)
   for number in 0..drawn.tile_count {
-    invariant costs.size == drawn.tile_count * tile_size
-      and are_weighed(costs, sheet, page, drawn, number * tile_size)
-
     tile = drawn.tile(number, page)
     for lane in 0..tile_size {
       invariant costs.size == drawn.tile_count * tile_size
@@ -304,7 +292,6 @@ inline fn unite_all<width>(
     invariant 0 <= start < class_size(class) and is_union(missed, rows, _sheet.row_of, class, start)
 
     (rivals, is_last) = four_rivals(class[start..start + 4], page)
-    proof class_from(class, start, 4)
     for k in 0..4 {
       invariant is_union(missed, rows, _sheet.row_of, class, min(start + k, class_size(class)))
 
@@ -358,7 +345,6 @@ simd fn count_sparse<width>(sheet: Sheet<width>, page: Page, drawn: Classes) -> 
   (rows, row_of, planes) = (sheet.rows[..], sheet.row_of[..], sheet.planes[..])
   var has_row = List.filled(row_of.size.ceil_div(512), [u16(0); 32])
   for member, row in row_of {
-    invariant has_row.size == row_of.size.ceil_div(512)
     invariant every done in 0..member { row_of[done] == 0 or is_in(has_row, done) }
 
     has_row[member / 512][member / 16 % 32] |= u16(row > 0) << (member % 16)
@@ -366,9 +352,6 @@ simd fn count_sparse<width>(sheet: Sheet<width>, page: Page, drawn: Classes) -> 
 
   var costs = List.filled(drawn.tile_count * tile_size, 0)
   for number in 0..drawn.tile_count {
-    invariant costs.size == drawn.tile_count * tile_size
-      and are_weighed(costs, sheet, page, drawn, number * tile_size)
-
     tile = drawn.tile(number, page)
     for lane in 0..tile_size {
       invariant costs.size == drawn.tile_count * tile_size
@@ -442,16 +425,9 @@ inline fn pick(members: [u16], set: [[u16; 32]]) -> u32 {
     invariant part_number == done
     invariant every k in 0..32 { words[k] == word_for(set[..done], members[k] % last_mark) }
 
-    spec before = words
     var table = [u16(0); 32]
     for k in 0..32 { table[k] = part[k] }
     for k in 0..32 {
-      invariant every i in 0..k {
-        words[i] == word_for(set[..done + 1], members[i] % last_mark)
-      }
-
-      invariant every i in k..32 { words[i] == before[i] }
-
       word = table[Int((members[k] >> 4) & 31)]
       words[k] = if (members[k] >> 9) & 63 == part_number { word } else { words[k] }
     }
@@ -481,14 +457,7 @@ inline fn weigh<width>(missed: [Vector; width], planes: [Plane]) -> Int {
 
   var sums = [u64(0); 8], total = u64(0)
   for vector in 0..width {
-    invariant total_of(sums) == ones_until(missed, vector)
-      and every sum in sums { sum <= 64 * vector }
-
-    spec before = sums
     for lane in 0..8 { sums[lane] +%= u64(missed[vector][lane].count_ones()) }
-    prove every lane in 0..8 {
-      sums[lane] == before[lane] + missed[vector][lane].count_ones()
-    }
   }
 
   if not planes.is_empty() {
@@ -501,7 +470,6 @@ inline fn weigh<width>(missed: [Vector; width], planes: [Plane]) -> Int {
       spec before = sums
       bits = stored[plane.vector]
       for lane in 0..8 {
-        invariant every i in lane..8 { sums[i] == before[i] }
         invariant every i in 0..lane {
           sums[i] == before[i] + ((bits[i] & plane.windows[i]).count_ones() << plane.bit)
             and sums[i] <= (done + 2) << 37

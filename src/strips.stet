@@ -49,9 +49,6 @@ pub fn fill(
 
   for at, window in own {
     invariant has_windows(strip, own, trace, found, at, 0)
-    invariant every page, used in is_used {
-      used or (is_clear(strip[page]) and not (old is_used)[page])
-    }
 
     if own.get(at + 16) is some(later) and not later.is_long() {
       trace.tracks[later.track].lows.prefetch(later.start)
@@ -61,9 +58,6 @@ pub fn fill(
     bit = u64(1) << (at / 8)
     for done, other in trace.tracks[window.track].lows[window.start..window.start + window.size] {
       invariant has_windows(strip, own, trace, found, at, done)
-      invariant every page, used in is_used {
-        used or (is_clear(strip[page]) and not (old is_used)[page])
-      }
 
       spec before = strip[other]
       strip[other][at % 8] |= bit
@@ -84,8 +78,6 @@ simd fn spread_sets(own: [Window], found: [Found], edit strip: [Vector]) {
   set_bytes = windows.set_bytes(strip.size)
   var staged = List.filled(8 * set_bytes / 64, [u64(0); 8])
   for bit in 0..own.size.ceil_div(8) {
-    invariant staged.size == set_bytes / 8 and is_spread(strip, own, found, bit, 0)
-
     stage(own, found, bit, set_bytes, edit staged)
     var first = 0
     while first < word_count {
@@ -95,21 +87,10 @@ simd fn spread_sets(own: [Window], found: [Found], edit strip: [Vector]) {
       for word in 0..8 {
         invariant is_spread(strip, own, found, bit, first + word)
 
-        prove every lane in 0..8 {
-          turned[word][lane] == set_word(own, found, set_bytes, 8 * bit + lane, first + word)
-        }
-
         if first + word < word_count { strip[64 * (first + word) + bit] = turned[word] }
       }
 
       first += 8
-    }
-  }
-
-  prove every at in 0..strip.size {
-    every lane in 0..8 {
-      8 * (at % 64) + lane < own.size
-        or set_word(own, found, set_bytes, 8 * (at % 64) + lane, at / 64) == 0
     }
   }
 }
@@ -143,11 +124,7 @@ inline fn stage(own: [Window], found: [Found], bit: Size, set_bytes: Size, edit 
         }
       }
     } else {
-      for vector in 0..set_bytes / 64 {
-        invariant are_staged(staged, own, found, bit, lane, vector)
-
-        staged[8 * vector + lane] = [0; 8]
-      }
+      for vector in 0..set_bytes / 64 { staged[8 * vector + lane] = [0; 8] }
     }
   }
 }
@@ -176,7 +153,6 @@ simd fn transpose_squares(edit strip: [Vector]) {
   claim every at in 0..strip.size { is_transposed(old strip, strip, at) }
 
   for number in 0..strip.size / 64 {
-    invariant every at in 0..64 * number { is_transposed(old strip, strip, at) }
     invariant every at in 64 * number..strip.size { strip[at] == (old strip)[at] }
 
     edit square = strip[64 * number..64 * number + 64]
@@ -235,8 +211,6 @@ inline fn swap_among<step>(edit square: [Vector], first: Size) {
     every lane in 0..8 {
       square[first + i * step][lane] == swapped_word(old square, first, step, i, lane)
     }
-  } by {
-    cases i
   }
 
   prove every row in 0..64 {

@@ -35,11 +35,7 @@ pub fn run(trace: Trace, available: Frames, first_seed: Int, count: Size) -> Lis
   }
 
   var trials = List.filled_by(count, at => Trial { seed: first_seed + at, misses: misses[at] })
-  spec unsorted = trials
   trials.sort_by_int(trial => trial.misses)
-  prove every at in 0..count {
-    unsorted[at].seed == first_seed + at and trials.has(unsorted[at])
-  }
 
   trials
 }
@@ -73,7 +69,6 @@ fn count_in_lanes(trace: Trace, available: Frames, first_seed: Int, count: Size)
   misses.reserve(count)
   for done, batch in batches {
     invariant misses.size == min(done * lane_count, count)
-    invariant replay.are_counts_for(first_seed, trace, available, misses)
 
     misses.extend(batch)
   }
@@ -86,12 +81,6 @@ fn count_batch(trace: Trace, available: Frames, first_seed: Int, count: Size) ->
 
   var drawer = placements.Drawer.new(trace, available), colorings = List<List<Color>>()
   for lane in 0..count {
-    invariant colorings.size == lane
-    invariant every done, coloring in colorings {
-      first_seed + done <= Int.max_value()
-        and placements.is_coloring_for(first_seed + done, trace, available, coloring)
-    }
-
     colorings.push(drawer.draw_coloring(first_seed + lane, trace, available))
   }
 

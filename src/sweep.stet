@@ -58,7 +58,6 @@ pub fn Sweep.plan(trace: Trace, limits: Limits = Limits {}) -> Sweep? {
   var group_bounds: List<Size> = [0], bytes = 0
   for page, total in by_page {
     invariant group_bounds.first() == 0 and every bound in group_bounds { bound <= page }
-    invariant every group in 1..group_bounds.size { group_bounds[group - 1] <= group_bounds[group] }
 
     own = bytes_per_window * total.count + windows.set_bytes(by_page.size) * total.long_count
     if bytes > 0 and bytes + own > limits.group_bytes {
@@ -106,12 +105,10 @@ pub fn Sweep.count_misses(
 
   var misses = List<Int>.filled(count, trace.cold_misses), done = 0
   while done < count {
-    invariant misses.size == count and 0 <= done <= count
+    // The seeds of earlier runs have their whole counts.
     invariant every at in 0..done {
       replay.is_count_for(first_seed + at, trace, available, misses[at])
     }
-
-    invariant every at in done..count { misses[at] == trace.cold_misses }
 
     end = min(done + @seeds_per_run(), count)
     @count_run(trace, available, first_seed + done, edit misses[done..end])
@@ -173,7 +170,6 @@ fn Sweep.count_group(
   jobs.sort_by_int(job => job.start - job.end)
   part_count = min(jobs.size, max_parts)
   bounds = List.filled_by(part_count + 1, part => part * jobs.size / max(part_count, 1))
-  prove every part in 0..part_count { 0 <= bounds[part] <= bounds[part + 1] <= jobs.size }
   by_part = parallel.filled_by(part_count, part => {
     count_jobs(jobs[bounds[part]..bounds[part + 1]], trace, found, by_page, first, drawn)
   })
@@ -191,7 +187,6 @@ fn Sweep.count_group(
     group.cost(jobs, drawn.coloring(at))
       == cost_below(trace, drawn.coloring(at), end) - cost_below(trace, drawn.coloring(at), first)
   } by {
-    classes.coloring_is_whole(drawn, at)
     jobs_add_up(group, jobs, unsorted, drawn.coloring(at))
   }
 }
@@ -206,14 +201,9 @@ fn jobs_for(by_page: [List<Window>]) -> List<Job> {
 
   var jobs = List<Job>()
   for member, own in by_page {
-    invariant cover(jobs, by_page, member, 0)
-
     var start = 0
     while start < own.size {
-      invariant 0 <= start <= own.size and cover(jobs, by_page, member, start)
-
       end = min(start + sheets.max_windows, own.size)
-      proof add_job(jobs, by_page, Job { member, start, end })
       jobs.push(Job { member, start, end })
       start = end
     }
@@ -241,7 +231,6 @@ fn count_jobs(
 
   var sums = List.filled(drawn.tile_count * tile_size, 0)
   for done, job in jobs {
-    invariant sums.size == drawn.tile_count * tile_size
     invariant every at, sum in sums { sum == group.cost(jobs[..done], drawn.coloring(at)) }
 
     own = by_page[job.member][job.start..job.end]

@@ -65,9 +65,7 @@ pub fn Seating.of(trace: Trace, coloring: [Color]) -> Seating? {
   for page, slot in slots {
     invariant are_sorted_into(classes, slots, page)
 
-    spec before = classes
     classes[slot].push(Page(page))
-    proof sort_one_more(before, classes, slots, Page(page))
   }
 
   if classes.sum(class => class.size * class.size) > max_cells { return none }
@@ -84,17 +82,8 @@ fn seat_pages(classes: [List<Page>], slots: [Color]) -> (List<Seat>, Size) {
 
   var seats = List.filled(slots.size, Seat {}), cell_count = 0
   for slot, class in classes {
-    invariant seats.size == slots.size
-    invariant every done in 0..slot { is_seated(seats, classes[done], done, classes[done].size) }
-    invariant cell_count == first_row(classes, slot)
-    invariant every page in 0..slots.size {
-      if slots[page] < slot { has_row(seats, classes, slots, page) }
-    }
-
     for rank, page in class {
-      invariant seats.size == slots.size
       invariant every done in 0..slot { is_seated(seats, classes[done], done, classes[done].size) }
-      invariant is_seated(seats, class, slot, rank)
       invariant cell_count == first_row(classes, slot) + rank * class.size
       invariant every i in 0..rank {
         seats[class[i]].row == first_row(classes, slot) + i * class.size
@@ -123,13 +112,9 @@ pub fn Seating.conflicts(self, trace: Trace, part_count: Size) -> List<Conflict>
   var tables = parallel.map(parts, part => @tally(part))
   var cells = tables.pop() else return []
   while tables.pop() is some(other) {
-    invariant tables.size < parts.size
-      and every at, table in tables { is_tally_of(table, @seats, parts[at]) }
     invariant is_tally_of(cells, @seats, parts[tables.size..].flat_map(part => part))
 
-    spec (before, later) = (cells, parts[tables.size + 1..].flat_map(part => part))
     add_cells(edit cells, other)
-    proof pairs.add_tallies(other, before, cells, @seats, parts[tables.size], later)
   }
 
   @conflicts_in(cells, trace)
@@ -141,14 +126,9 @@ fn Seating.tally(self, part: [Track]) -> List<u32> {
 
   var table = List.filled(@cell_count, u32(0)), cached = [u16(0); 1 << 16]
   for done, track in part {
-    invariant table.size == @cell_count and is_tally_of(table, @seats, part[..done])
-
     proof pairs.start_track(table, @seats, part[..done], track)
     for number in 0..track.run_count() {
       spec now = Progress { done: part[..done], track, at: track.run_start(number) }
-
-      invariant table.size == @cell_count and now.has_tallied(table, @seats)
-      invariant has_ranks(cached, @seats, now)
 
       run = track.run(number)
       charge(run.pages, run.weights, run.factor, @seats, edit cached, edit table, proof_only(now))
@@ -172,8 +152,6 @@ fn Seating.conflicts_in(self, cells: [u32], _trace: Trace) -> List<Conflict> {
     class = @classes[seat.slot]
     first_row = Int(seat.row) - Int(seat.rank) * class.size
     for rank in Int(seat.rank) + 1..class.size {
-      invariant are_true_of(found, _trace, slots_in(@seats))
-
       proof cells_of_pair(self, cells, _trace.tracks, low, rank)
       misses = Int(cells[Int(seat.row) + rank]) + cells[first_row + rank * class.size + seat.rank]
       if misses > 0 {
@@ -287,9 +265,7 @@ fn Seating.add_up(
 
     invariant cells.size == @cell_count and is_tally_of(cells, @seats, earlier)
 
-    spec before = cells
     charges.add_to(lane, starts, edit cells)
-    proof pairs.add_tallies(before, charges.table(starts, lane), cells, @seats, earlier, _parts[at])
   }
 
   cells
@@ -325,8 +301,6 @@ inline fn seats_of(page: Size, seatings: [Seating], starts: Starts) -> [Seat; la
 
   var own = [Seat {}; lane_count]
   for lane, seating in seatings {
-    invariant every i in 0..lane { own[i].is_moved(seatings[i].seats[page], starts[i]) }
-
     own[lane] = Seat { ..seating.seats[page], row: u32(starts[lane] + seating.seats[page].row) }
   }
 

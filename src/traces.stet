@@ -51,7 +51,6 @@ pub fn Trace.parts(self, count: Size) -> List<[Track]> {
   for at, track in @tracks {
     invariant 0 <= start <= at and (at < @tracks.size or start == at)
     invariant parts.flat_map(part => part) == @tracks[..start]
-    invariant every part in parts { tracks.all_start_cold(part, @page_count()) }
     invariant every question: Question {
       parts.sum(part => tracks.cost_in(part, question))
         == tracks.cost_in(@tracks[..start], question)
@@ -78,7 +77,6 @@ pub fn Trace.without(self, pages: [Size]) -> Trace {
   var is_dropped = List.filled(@page_count(), false)
   for page in pages { is_dropped[page] = true }
   shorter = parallel.map(@tracks, track => track.without(is_dropped))
-  proof no_heavier(shorter, @tracks)
   Trace {
     cache: @cache,
     addresses: @addresses,
@@ -190,11 +188,7 @@ fn Reduced.add(edit self, take other: Reduced) {
   claim @page_weights.size == old @page_weights.size
 
   @cold_misses += other.cold_misses
-  for page, weight in other.page_weights {
-    invariant @page_weights.sum() == (old @page_weights).sum() + other.page_weights[..page].sum()
-
-    @page_weights[page] += weight
-  }
+  for page, weight in other.page_weights { @page_weights[page] += weight }
 
   @tracks.append(take other.tracks)
 }
@@ -213,16 +207,6 @@ fn Reduced.add_bank(edit self, edit steps: [Step], _bank: Bank) {
   spec reversed = steps
   var moving = List.filled(@page_weights.size, u32(0))
   for at, edit step in steps {
-    invariant @page_weights.size == moving.size == old @page_weights.size
-    invariant every i in at..steps.size { steps[i] == reversed[i] }
-    invariant every i in 0..at {
-      reversed[i].page < moving.size and steps[i].page == reversed[i].page
-    }
-
-    invariant every i in 0..at {
-      steps[i].weight == latest_weight(reversed, reversed[i].page, i)
-    }
-
     invariant every page, weight in moving { weight == latest_weight(reversed, page, at) }
     invariant @page_weights.sum()
       == (old @page_weights).sum()
@@ -275,18 +259,14 @@ fn Reducer.read(edit self, bank: Bank) -> Size {
   @cold_misses = 0
   var pages = List<Page>()
   for column in 0..bank.column_count() {
-    invariant @latest_columns.size == old @latest_columns.size
     invariant every latest in @latest_columns { latest <= column }
     invariant have_columns(@steps, bank, column) and @cold_misses == bank.cold_until(column)
 
     @column_start = @steps.size
     spec earlier = @steps
-    proof histories.is_like_itself([])
     for part in 0..bank.part_count() {
       spec seen = bank.so_far(column, part)
 
-      invariant @latest_columns.size == old @latest_columns.size
-        and @has_seen(earlier, column + 1, seen)
       invariant @cold_misses == bank.cold_until(column) + columns.cold_misses(seen)
 
       bank.load(column, part, edit pages)
@@ -296,17 +276,12 @@ fn Reducer.read(edit self, bank: Bank) -> Size {
     spec own = @steps[@column_start..]
     folded_size = loops.fold(edit @steps[@column_start..])
     @steps.truncate(@column_start + folded_size)
-    prove @steps == earlier + @steps[@column_start..]
     proof one_more_column(earlier, own, @steps[@column_start..], bank, column)
   }
 
-  spec ungathered = @steps
   if @latest_columns.size <= 1 << 16 {
     proof columns_start_cold(@steps, bank, bank.column_count())
     gather_weights(edit @steps, @latest_columns.size)
-    prove have_columns(@steps, bank, bank.column_count()) by {
-      unfold are_alike(@steps, ungathered)
-    }
   }
 
   @cold_misses
@@ -423,17 +398,12 @@ fn gather_weights(edit steps: [Step], page_count: Size) {
   var close = [Sighting { page: 0, between: 0, at: 0 }; 256]
   var earlier = List.filled(1 << 13, Sighting { page: Page.max_value(), between: 0, at: 0 })
   var previous = List.filled(page_count, 0), recent = u64(0), start = 0
-  proof histories.is_like_itself(steps)
   while start < steps.size {
-    invariant 0 <= start <= steps.size and previous.size == page_count
-    invariant are_alike(steps, old steps) and histories.have_same_pages(steps, old steps)
     invariant are_previous(previous, old steps, start) and are_recent(recent, old steps, start)
-    invariant every seen in earlier { seen.page == Page.max_value() or seen.is_in(old steps) }
 
     end = min(start + close.size, steps.size)
     var count = 0
     for at in start..end {
-      invariant 0 <= count <= at - start and previous.size == page_count
       invariant are_previous(previous, old steps, at) and are_recent(recent, old steps, at)
       invariant every i in 0..count { close[i].is_in(old steps) }
 

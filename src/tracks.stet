@@ -147,11 +147,6 @@ pub simd fn Track.of(steps: [Step]) -> Track {
     }
   }
 
-  prove lists_heavy(heavy, weights, steps.size)
-  prove every at, step in steps { own_weight(heavy, weights, at) == step.weight } by {
-    unfold own_weight(heavy, weights, at)
-  }
-
   Track {
     lows: steps.map(step => u16.wrap(step.page)),
     highs: if all_pages >> 16 == 0 { [] } else { steps.map(step => u16(step.page >> 16)) },
@@ -165,7 +160,6 @@ pub fn Track.size(self) -> Size { @lows.size }
 pub inline fn Track.weight_at(self, at: Size) -> u32 {
   claim result == @weight_of(at)
 
-  proof unpack_weights(self)
   if @weights[at] < heavy_mark { return u32(@weights[at]) * @copies }
   @heavy_weight(at) * @copies
 }
@@ -174,7 +168,6 @@ fn Track.heavy_weight(self, at: Size) -> u32 {
   proved require at < @weights.size and @weights[at] == heavy_mark
   claim result * @copies == @weight_of(at)
 
-  proof unpack_weights(self)
   @heavy[@heavy.partition_point(step => step.at < at)].weight
 }
 
@@ -205,7 +198,6 @@ pub inline fn Track.run(self, number: Size) -> Run {
   claim @has_run(@run_start(number), result.pages, result.weights, result.factor)
   claim @run_start(number + 1) == @run_start(number) + result.pages.size
 
-  proof unpack_weights(self)
   if number % 2 == 1 {
     step = @heavy[number / 2]
     return Run { pages: @lows[step.at..step.at + 1], weights: once, factor: step.weight * @copies }
@@ -239,7 +231,6 @@ pub fn Track.without(self, is_dropped: [Bool]) -> Track {
       lows[i] == @lows[sources[i]] and weights[i] == @weights[sources[i]]
     }
 
-    invariant lists_heavy(heavy, weights, size)
     invariant every step in heavy { step.weight * @copies == @weight_of(sources[step.at]) }
 
     is_kept = (not is_dropped[page]) & (page != previous)
@@ -248,7 +239,6 @@ pub fn Track.without(self, is_dropped: [Bool]) -> Track {
       heavy.push(Heavy { at: size, weight: @heavy_weight(at) })
     }
 
-    proof select(self, sources, is_dropped, at, is_kept)
     spec sources = if is_kept { sources + [at] } else { sources }
     previous += (page - previous) * Int(is_kept)
     size += Int(is_kept)
@@ -279,14 +269,7 @@ pub fn merge(take tracks: List<Track>) -> List<Track> {
 
   var merged = List<Track>()
   for at, track in take tracks {
-    invariant every page_count: Size {
-      if all_start_cold(old tracks, page_count) { all_start_cold(merged, page_count) }
-    }
-
     invariant weight_in(merged) == weight_in((old tracks)[..at])
-    invariant every question: Question {
-      cost_in(merged, question) == cost_in((old tracks)[..at], question)
-    }
 
     if merged.find_where(earlier => earlier.is_like(track)) is some(twin) {
       spec before = merged[twin]
@@ -338,24 +321,17 @@ inline fn load_pages(track: Track, start: Size, edit pages: [Page]) {
 
   for at, low in track.lows[start..start + pages.size] { pages[at] = low }
   if not track.highs.is_empty() {
-    for at, high in track.highs[start..start + pages.size] {
-      invariant every i in 0..at { pages[i] == track.page_of(start + i) }
-      invariant every i in at..pages.size { pages[i] == track.lows[start + i] }
-
-      pages[at] |= u32(high) << 16
-    }
+    for at, high in track.highs[start..start + pages.size] { pages[at] |= u32(high) << 16 }
   }
 }
 
 inline fn load_weights(track: Track, start: Size, edit weights: [u32]) {
   claim every at, weight in weights { weight == track.weight_of(start + at) }
 
-  proof unpack_weights(track)
   end = start + weights.size
   for at, weight in track.weights[start..end] { weights[at] = weight }
   var number = track.heavy.partition_point(step => step.at < start)
   while number < track.heavy.size and track.heavy[number].at < end {
-    invariant 0 <= number <= track.heavy.size
     invariant every at, weight in weights {
       if track.weights[start + at] < heavy_mark
           or number == track.heavy.size
@@ -368,7 +344,6 @@ inline fn load_weights(track: Track, start: Size, edit weights: [u32]) {
     number += 1
   }
 
-  prove every at, weight in weights { weight * track.copies == track.weight_of(start + at) }
   if track.copies != 1 {
     for edit weight in weights { weight *= track.copies }
   }

@@ -97,7 +97,6 @@ fn census_of(track: Track, page_count: Size) -> List<Census> {
 
   var census = List.filled(page_count, Census {}), starts = List.filled(page_count, 0)
   for at, page in track.lows {
-    invariant census.size == page_count and starts.size == page_count
     invariant every other, start in starts { start == last_seen(track.lows, other, at) }
     invariant every other, own in census {
       every kind in 0..kind_count { own.counts[kind] == count_kind(track, other, kind, at) }
@@ -226,11 +225,7 @@ pub fn gather(found: [Found], member: Size, _trace: Trace, _page: Size) -> List<
 fn add_between(found: [Found], from: Size, to: Size, edit all: List<Window>) {
   claim all == old all + all_between(found, from, to)
 
-  for at, own in found {
-    invariant all == old all + all_between(found[..at], from, to)
-
-    all.extend(own.windows[own.bounds[from]..own.bounds[to]])
-  }
+  for own in found { all.extend(own.windows[own.bounds[from]..own.bounds[to]]) }
 }
 
 // Finds the windows of the pages from `first` on, of which `census` is the census in this track.
@@ -251,7 +246,6 @@ pub fn find(trace: Trace, track_number: Size, first: u16, census: [Census]) -> F
   var windows = List.filled(total + 1, Window { start: 0, size: 0, track: 0, weight: 0 })
   var ends = copy bounds
   for member in 0..census.size {
-    invariant ends.size == bounds.size
     invariant every bucket, end in ends {
       end
         == if bucket % kind_count == weightless and bucket < member * kind_count {
@@ -268,10 +262,6 @@ pub fn find(trace: Trace, track_number: Size, first: u16, census: [Census]) -> F
   var latest = List.filled(census.size, 0)
   var roles = List.filled(positions.size, u8(0))
   var set_count = 0
-  prove group.is_of(track.lows, trace.page_count())
-  prove every bucket in 0..ends.size { group.bound(bucket) <= total } by {
-    bounds_rise(group, bucket, ends.size)
-  }
 
   for number in 1..positions.size {
     spec done = after(positions, number - 1)
@@ -282,7 +272,6 @@ pub fn find(trace: Trace, track_number: Size, first: u16, census: [Census]) -> F
 
     at = Int(positions[number])
     proof skip_others(group, done, at)
-    proof kept_stay(group, windows, ends, done, at)
     proof weighted_has_previous(track, trace.page_count(), at)
     spec (old_windows, old_ends, old_roles, old_latest) = (windows, ends, roles, latest)
     member = Int(track.lows[at] - first)
@@ -291,7 +280,6 @@ pub fn find(trace: Trace, track_number: Size, first: u16, census: [Census]) -> F
     (weight, size) = (track.weight_at(at), min(at - start, max_short + 1))
     prove weight == 0 or start == last_seen(track.lows, track.lows[at], at)
     is_long = Int((weight > 0) & (size > max_short))
-    prove is_long == Int(group.is_long_at(at)) and kind_of(weight, size) == kind_at(track, at)
     edit end = ends[member * kind_count + kind_of(weight, size)]
     windows[end] = Window {
       start: u32(start + (set_count - start) * is_long),
@@ -300,7 +288,6 @@ pub fn find(trace: Trace, track_number: Size, first: u16, census: [Census]) -> F
       weight,
     }
 
-    prove weight == 0 or windows[end] == group.window_at(at)
     end += Int(weight > 0)
     set_count += is_long
     roles[previous] |= opens * u8(is_long)
@@ -310,7 +297,6 @@ pub fn find(trace: Trace, track_number: Size, first: u16, census: [Census]) -> F
   }
 
   proof skip_others(group, after(positions, positions.size - 1), track.lows.size)
-  proof kept_stay(group, windows, ends, after(positions, positions.size - 1), track.lows.size)
   stops = stops_of(roles, positions, set_count, proof_only(group))
   sets = make_sets(
     track.lows,
@@ -339,12 +325,8 @@ fn bounds_of(census: [Census], group: ProofOnly<Group>) -> (List<Size>, Size) {
 
   var bounds = List<Size>(), total = 0
   for member, own in census {
-    invariant bounds.size == member * kind_count and total == group.bound(bounds.size)
-    invariant every bucket, bound in bounds { bound == group.bound(bucket) }
-
     for kind, count in own.counts {
       invariant bounds.size == member * kind_count + kind and total == group.bound(bounds.size)
-      invariant every bucket, bound in bounds { bound == group.bound(bucket) }
 
       bounds.push(total)
       if kind != weightless { total += count }
@@ -362,12 +344,6 @@ fn stops_of(roles: [u8], positions: [u32], set_count: Size, group: ProofOnly<Gro
 
   var stops = List.filled(2 * set_count + 1, Stop { at: 0, is_closing: false }), count = 0
   for number, role in roles {
-    invariant 0 <= count <= stops.size
-      and group.are_stops(stops[..count], after(positions, number - 1))
-    invariant every done in 1..number {
-      roles[done] == 0 or any i in 0..count { stops[i].at == positions[done] }
-    }
-
     spec before = stops[..count]
     stops[count] = Stop { at: positions[number], is_closing: role & closes != 0 }
     proof if number > 0 {
@@ -375,7 +351,6 @@ fn stops_of(roles: [u8], positions: [u32], set_count: Size, group: ProofOnly<Gro
     }
 
     count += Int(role != 0)
-    prove stops[..count] == if role != 0 { before + [stops[count - 1]] } else { before }
   }
 
   proof skip_others(group, after(positions, positions.size - 1), size)
@@ -427,8 +402,6 @@ simd fn list_marks(marks: [u64], total: Size, flags: ProofOnly<List<Bool>>) -> L
 
     // Taking four at a time, and ignoring any too many, mostly saves an unpredictable branch.
     loop {
-      invariant is_listing(positions, at, size, left, flags, word)
-
       spec start = positions
       edit four = positions[at..at + 4]
       for k in 0..4 {
@@ -490,9 +463,6 @@ fn make_sets(
   claim group.are_sets(result, page_count, pages.size)
 
   var sets = List<u8>(), made = 0
-  prove every at in 0..pages.size { not group.is_long_at(at) or set_count > 0 } by {
-    long_counts_rise(group, at + 1, pages.size)
-  }
 
   if set_count == 0 { return sets }
 
@@ -501,7 +471,6 @@ fn make_sets(
   var stamps = [u16(0); 1 << 16], clock = u16(1), start = 0
   for number, stop in stops {
     invariant start == end_of(stops, number) and made == group.long_count(start)
-    invariant are_stamped(stamps, clock, set_bits, pages, stops[..number], start)
     invariant group.are_sets(sets, page_count, start)
 
     spec (unstamped, old_sets) = (stamps, sets)
@@ -511,9 +480,6 @@ fn make_sets(
     page = pages[stop.at]
     if stop.is_closing {
       put_set(stamps[..set_bits], stamps[page], made, edit sets)
-      prove every other in 0..page_count {
-        (stamps[other] > stamps[page]) == is_between(pages, other, stop.at)
-      }
 
       proof add_set(group, old_sets, sets, page_count, stop.at)
       made += 1
@@ -521,23 +487,16 @@ fn make_sets(
 
     spec before_tick = stamps
     stamps[page] = clock
-    prove stops[..number + 1] == stops[..number] + [stop]
     proof tick(before_tick, stamps, clock, set_bits, pages, stops[..number], stop)
     if clock < u16.max_value() {
       clock += 1
     } else {
-      spec late = stamps
       clock = rewind(edit stamps[..set_bits], first, count)
-      prove every i in 0..number + 1 { first <= pages[stops[i].at] < first + count }
-      prove are_stamped(stamps, clock, set_bits, pages, stops[..number + 1], stop.at + 1) by {
-        unfold are_stamped(late, 1 << 16, set_bits, pages, stops[..number + 1], stop.at + 1)
-      }
     }
 
     start = Int(stop.at) + 1
   }
 
-  proof skip_short(group, sets, page_count, start, pages.size)
   sets
 }
 
@@ -546,33 +505,19 @@ inline fn stamp(pages: [u16], clock: u16, edit stamps: [u16; 1 << 16]) {
   claim are_stamped_until(old stamps, stamps, clock, pages, pages.size)
 
   if pages.size < 8 {
-    for at, page in pages {
-      invariant are_stamped_until(old stamps, stamps, clock, pages, at)
-
-      stamps[page] = clock
-    }
+    for page in pages { stamps[page] = clock }
 
     return
   }
 
   var at = 0
   while at < pages.size - 8 {
-    invariant at >= 0 and are_stamped_until(old stamps, stamps, clock, pages, at)
-
-    for k in 0..8 {
-      invariant are_stamped_until(old stamps, stamps, clock, pages, at + k)
-
-      stamps[pages[at + k]] = clock
-    }
+    for k in 0..8 { stamps[pages[at + k]] = clock }
 
     at += 8
   }
 
-  for k in 0..8 {
-    invariant are_stamped_until(old stamps, stamps, clock, pages, pages.size - 8 + k)
-
-    stamps[pages[pages.size - 8 + k]] = clock
-  }
+  for k in 0..8 { stamps[pages[pages.size - 8 + k]] = clock }
 }
 
 // The list grows a little at a time, so that its zeros are still cached when they're replaced.
@@ -599,7 +544,6 @@ simd fn mark_later(stamps: [u16], since: u16, edit set: [u8]) {
 
     later = masks.bitmask_x32(k => stamps[32 * at + k] > since)
     set.store_le32(4 * at, later)
-    proof bits_of_bytes(set, 4 * at, later)
   }
 }
 
@@ -618,11 +562,9 @@ fn rewind(edit stamps: [u16], first: u16, count: Size) -> u16 {
   marks = stamps[first..first + count].sorted()
   for at, edit stamp in stamps {
     invariant every i in 0..at { is_rank(marks, (old stamps)[i], stamps[i]) }
-    invariant every i in at..stamps.size { stamps[i] == (old stamps)[i] }
 
     stamp = u16(marks.partition_point(mark => mark < stamp))
   }
 
-  prove every page in first..first + count { marks.has((old stamps)[page]) }
   u16(count + 1)
 }

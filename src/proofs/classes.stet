@@ -83,8 +83,6 @@ proof fn place_is_in_class(coloring: [Color], page: Int) {
   claim start_of(coloring, coloring[page])
     <= place_of(coloring, page)
     < start_of(coloring, coloring[page] + 1)
-
-  pages_rise(coloring, coloring[page], page + 1, coloring.size)
 }
 
 // The pages below `end` are in their places, and no others are among them.
@@ -117,7 +115,6 @@ proof fn place_page(before: [u16], after: [u16], coloring: [Color], page: Int) {
   } by {
     pages_rise(coloring, color, page, coloring.size)
     if color < coloring[page] { starts_rise(coloring, color + 1, coloring[page]) }
-    if color > coloring[page] { starts_rise(coloring, coloring[page] + 1, color) }
   }
 
   prove every earlier in 0..page { place_of(coloring, earlier) != at } by {
@@ -162,56 +159,11 @@ proof fn classes_are_whole(
     place_is_in_class(coloring, i)
     if coloring[i] < coloring[j] { starts_rise(coloring, coloring[i] + 1, coloring[j]) }
   }
-
-  prove have_same_classes(coloring, starts)
-  prove every page, start in starts {
-    start < members.size and is_class(members[start..], starts, page)
-  } by {
-    class_is_whole(members, unmarked, coloring, color_count, page)
-  }
-}
-
-proof fn class_is_whole(
-  members: [u16],
-  unmarked: [u16],
-  coloring: [Color],
-  color_count: Int,
-  page: Int,
-) {
-  require are_placed(unmarked, coloring, coloring.size),
-    are_marked(members, unmarked, coloring, color_count)
-  require 0 <= page < coloring.size <= last_mark, coloring[page] < color_count
-
-  spec start = start_of(coloring, coloring[page])
-  claim start < members.size and is_class(members[start..], coloring, page)
-
-  end = start_of(coloring, coloring[page] + 1)
-  place_is_in_class(coloring, page)
-  prove every at in start..end {
-    at < unmarked.size and coloring.get(unmarked[at]) == coloring[page]
-  }
-
-  prove every at in start..end { members[at] % last_mark == unmarked[at] }
-  prove every color in 0..color_count { not (start < start_of(coloring, color + 1) < end) } by {
-    if color < coloring[page] { starts_rise(coloring, color + 1, coloring[page]) }
-    if color >= coloring[page] { starts_rise(coloring, coloring[page] + 1, color + 1) }
-  }
-
-  prove class_size(members[start..]) == end - start
-  prove every other, color in coloring {
-    color != coloring[page]
-      or (start <= place_of(coloring, other) < end
-        and members[start..][place_of(coloring, other) - start] % last_mark == other)
-  } by {
-    place_is_in_class(coloring, other)
-  }
 }
 
 pub proof fn coloring_is_whole(drawn: Classes, placement: Int) {
   require 0 <= placement < drawn.tile_count * tile_size
   claim drawn.coloring(placement).size == drawn.page_count
-
-  prove (placement / tile_size + 1) * drawn.page_count <= drawn.tile_count * drawn.page_count
 }
 
 pub proof fn class_is_listed(drawn: Classes, placement: Int, page: Int) {
@@ -220,14 +172,7 @@ pub proof fn class_is_listed(drawn: Classes, placement: Int, page: Int) {
   claim is_class(drawn.class_at(placement, page), drawn.coloring(placement), page)
 
   (tile, lane, size) = (placement / tile_size, placement % tile_size, drawn.page_count)
-  prove (tile + 1) * size <= drawn.tile_count * size
-  prove tile * (tile_size * size) + lane * size == placement * size
   own = piece(piece(drawn.members, tile, tile_size * size), lane, size)
-  prove (lane + 1) * size <= tile_size * size
   prove own == drawn.members[placement * size..placement * size + size]
   prove are_classes(own, drawn.coloring(placement))
-  start = drawn.coloring(placement)[page]
-  prove start < size and is_class(own[start..], drawn.coloring(placement), page)
-  prove drawn.class_at(placement, page) == drawn.members[placement * size + start..]
-  prove class_size(drawn.class_at(placement, page)) == class_size(own[start..])
 }

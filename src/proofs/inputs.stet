@@ -30,7 +30,6 @@ proof fn pieces_join(contents: [u8], starts: [Size], piece_bytes: Int, cache: Ca
   claim end < contents.size
     or lines_begun(contents, 0, end, cache) == readings.of_file(contents, cache.line_bits)
 
-  unfold readings.of_part(contents, 0, cut_from(contents, end), cache.line_bits)
   if starts.last() is some(start) {
     pieces_join(contents, starts[..starts.size - 1], piece_bytes, cache)
     readings.join_parts(

@@ -41,7 +41,6 @@ proof fn start_copying(records: [u8], text: [u8], at: Int, endings: u64, count: 
   require every k in 0..64 { has_bit(endings, k) == (text[at + k] == '\n') }
   claim is_copying(records, text, at, endings, count + endings.count_ones(), count + 1)
 
-  lowest_bits.take_one(endings)
   prove every i in at..at + endings.trailing_zeros() {
     not has_bit(endings, i - at) and text[i] != '\n'
   }
@@ -238,11 +237,6 @@ proof fn pairs_join(joined: u32, high: u32, low: u32) {
     prove byte_of(pairs, 2) == 16 * byte_of(low, 2) + byte_of(low, 3)
     prove byte_of(pairs, 1) == 16 * byte_of(high, 0) + byte_of(high, 1)
     prove byte_of(pairs, 3) == 16 * byte_of(high, 2) + byte_of(high, 3)
-    prove joined
-      == byte_of(joined, 0)
-        + 256 * byte_of(joined, 1)
-        + 65_536 * byte_of(joined, 2)
-        + 16_777_216 * byte_of(joined, 3)
   }
 }
 
@@ -278,8 +272,6 @@ proof fn lane_has_prefix(middle: u32, end: u32, codes: u32, tail: u32, eight: u3
   claim has_prefix([byte_of(end, 1), byte_of(end, 2), byte_of(end, 3)])
 
   prove (end >> 8) == prefixes[Int((end >> 16) & 15)]
-
-  cases (end >> 16) & 15
 }
 
 proof fn lane_has_size(middle: u32, end: u32, codes: u32, tail: u32, eight: u32, line_bits: Int) {
@@ -345,9 +337,6 @@ proof fn split_address(above: u32, low_byte: u32, more: u32, line_bits: Int) {
   claim base +% last == (256 * Int(above) + low_byte + more) >> line_bits
     and base +% last == base + last
   claim first <= last and base + last < u32.max_value()
-
-  prove base == above * (256 >> line_bits) and base | first == base + first by { cases line_bits }
-  cases line_bits
 }
 
 proof fn lane_is_decoded(
@@ -381,13 +370,12 @@ proof fn lane_is_decoded(
   if lane.is_clean(line_bits) {
     lane_has_prefix(middle, end, high | low, tail, eight, line_bits)
     lane_has_lines(middle, end, high | low, tail, eight, line_bits)
-    prove every i in 0..4 { byte_of(high, i) < 16 and byte_of(low, i) < 16 } by { cases i }
+    prove every i in 0..4 { byte_of(high, i) < 16 and byte_of(low, i) < 16 }
     prove every at in 3..7 { hex_at(record, at) == byte_of(high, at - 3) }
     prove every at in 7..11 { hex_at(record, at) == byte_of(low, at - 7) }
     prove eight == 65_536 * four_digits(record, 3) + four_digits(record, 7)
     prove size_in(record) == lane.size_less_one + 1
     prove is_usual(record)
-    unfold is_decoded(record, lane.first, lane.last, line_bits)
   }
 }
 
@@ -415,8 +403,6 @@ proof fn slack_grows(records: [u8], text: [u8], count: Int, start: Int, end: Int
   if start < end {
     slack_grows(records, text, count, start, end - 1)
     usual_has_no_ending(record(records, end - 1))
-    prove readings.line_from(text, line_start(text, end - 1)).size
-      >= seeming_size(record(records, end - 1))
   }
 }
 
@@ -430,10 +416,6 @@ proof fn digits_spell_address(record: [u8]) {
     value_of_digits(record[3..end], 16)
       == 16 * value_of_digits(record[3..end - 1], 16) + hex_at(record, end - 1)
   }
-
-  prove value_of_digits(record[3..7], 16) == four_digits(record, 3)
-  prove value_of_digits(record[3..11], 16)
-    == 65_536 * four_digits(record, 3) + four_digits(record, 7)
 }
 
 proof fn line_is_plain(record: [u8], first: u32, last: u32, line_bits: Int) {
@@ -442,13 +424,9 @@ proof fn line_is_plain(record: [u8], first: u32, last: u32, line_bits: Int) {
   claim readings.of_line(record[..seeming_size(record)], line_bits)
     == Reading { line_count: 1, access_count: 1, touched: touched_by(first, last) }
 
-  unfold is_decoded(record, first, last, line_bits)
   (line, comma) = (record[..seeming_size(record)], comma_at(record))
   digits_spell_address(record)
-  prove line[3..comma] == record[3..comma] and line[comma + 1..] == record[comma + 1..line.size]
-  prove syntax.is_lackeys(line, comma)
   syntax.reads_lackeys(line, comma)
-  unfold readings.of_line(line, line_bits)
   unfold readings.lines_between(first, last) 3
 }
 
@@ -473,9 +451,7 @@ proof fn block_is_plain(block: Block, text: [u8], line_bits: Int, end: Int) {
   if end > 0 {
     block_is_plain(block, text, line_bits, end - 1)
     (own, start) = (record(block.records, end - 1), line_start(text, end - 1))
-    prove every number in 0..count { is_usual(record(block.records, number)) }
     slack_grows(block.records, text, count, 0, end - 1)
-    slack_grows(block.records, text, count, end - 1, end)
     slack_grows(block.records, text, count, end, count)
     prove readings.line_from(text, start) == own[..seeming_size(own)]
     readings.read_line(text, start, line_bits)

@@ -80,15 +80,9 @@ proof fn is_cached_in_both(machine: Machine, touched: [u64], line: u64) {
 
   if touched.last() is some(last) {
     earlier = touched[..touched.size - 1]
-    prove touched == earlier + [last]
     is_cached_in_both(machine, earlier, line)
     compare_lines(machine, line, last)
     one_more_visit(machine, earlier, last, machine.bank_of(line), machine.column_of(line))
-    columns.one_more(
-      machine.visits(earlier, machine.bank_of(line), machine.column_of(line)),
-      Page(machine.page_of(last)),
-      Question { coloring: machine.coloring() },
-    )
   }
 }
 
@@ -116,15 +110,7 @@ proof fn one_more_in_bank(machine: Machine, touched: [u64], line: u64, bank: Int
   )
 
   count = 1 << Banks.of(machine.cache).column_bits
-  pieces.line_is_split(machine.cache, line)
   one_more_in_column(machine, touched, line, bank, machine.column_of(line))
-  prove every column in 0..count {
-    column == machine.column_of(line)
-      or machine.in_column(touched + [line], bank, column)
-        == machine.in_column(touched, bank, column)
-  } by {
-    one_more_in_column(machine, touched, line, bank, column)
-  }
 
   sum_differs_at(
     range_list(0, count),
@@ -142,9 +128,7 @@ proof fn misses_by_column(machine: Machine, touched: [u64]) {
 
   if touched.last() is some(last) {
     earlier = touched[..touched.size - 1]
-    prove touched == earlier + [last]
     misses_by_column(machine, earlier)
-    pieces.line_is_split(machine.cache, last)
     one_more_in_bank(machine, earlier, last, machine.bank_of(last))
     prove every bank in 0..count {
       bank == machine.bank_of(last)

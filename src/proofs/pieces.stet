@@ -93,11 +93,9 @@ proof fn pass_first(
   )
 
   line = u64(block.firsts[at])
-  prove access >= 1
   ends_with_last(block, mask, access - 1, earlier)
   if access >= 2 { ends_with_last(block, mask, access - 2, earlier) }
   prove is_stopped(earlier + block.touched(access), line, mask)
-  one_more_line(earlier + block.touched(access), line, mask)
 }
 
 proof fn ends_with_last(block: Block, mask: u8, access: Int, earlier: [u64]) {
@@ -115,12 +113,6 @@ proof fn ends_with_last(block: Block, mask: u8, access: Int, earlier: [u64]) {
         latest_in(earlier + block.touched(access), mask, entry)
       }
   }
-
-  before = earlier + block.touched(access)
-  prove earlier + block.touched(access + 1)
-    == if first == last { before + [first] } else { before + [first] + [last] }
-  one_more_line(before, first, mask)
-  one_more_line(before + [first], last, mask)
 }
 
 // The accesses before the next one that's left only repeat what their columns have.
@@ -145,10 +137,7 @@ proof fn pass_repeats(
   if done < start + next {
     access = start + next - 1
     pass_repeats(left, next - 1, block, mask, start, done, end, latest, lines, count, earlier)
-    prove not has_bit(left, next - 1) and not is_news(block, mask, access)
     pass_first(block, mask, access, latest, lines, count, earlier)
-    prove earlier + block.touched(access + 1)
-      == earlier + block.touched(access) + [u64(block.firsts[lackey.margin + access])]
   }
 }
 
@@ -212,9 +201,6 @@ proof fn banks_fit(cache: Cache) {
   spec (banks, bits) = (Banks.of(cache), cache.page_bits - cache.line_bits)
   claim 0 <= bits <= 24 and banks.bank_bits + banks.column_bits == bits
   claim banks.mask == u64(cache.lines_per_page - 1) ^ ((u64(1) << banks.column_bits) - 1)
-
-  prove bits <= 24 and cache.lines_per_page.trailing_zeros() == bits
-  cases bits
 }
 
 // Two cache lines are in one column just if they're at the same place in their pages.
@@ -227,13 +213,8 @@ pub proof fn column_is_place(cache: Cache, line: u64, other: u64) {
   banks_fit(cache)
   inner = (u64(1) << banks.column_bits) - 1
   prove inner & low == inner and banks.mask & inner == 0
-  prove (banks.bank_of(line) == banks.bank_of(other))
-      == (line & banks.mask == other & banks.mask) by {
-    cases banks.column_bits
-  }
 
   prove u64(banks.column_of(banks.key_of(line))) == line & inner
-  prove u64(banks.column_of(banks.key_of(other))) == other & inner
 }
 
 pub spec fn column_keys(touched: [u64], banks: Banks, bank: Int, column: Int) -> [u64] {
@@ -288,11 +269,6 @@ proof fn filter_only_drops_repeats(touched: [u64], cache: Cache, bank: Int, colu
     filter_only_drops_repeats(earlier, cache, bank, column)
     one_more_key(earlier, last, banks, bank, column)
     one_more_key(thinned(earlier, mask), last, banks, bank, column)
-    columns.squeeze_one_more(column_keys(earlier, banks, bank, column), banks.key_of(last))
-    columns.squeeze_one_more(
-      column_keys(thinned(earlier, mask), banks, bank, column),
-      banks.key_of(last),
-    )
     if is_stopped(earlier, last, mask) { stopped_is_last(earlier, last, cache) }
   }
 }
@@ -308,7 +284,6 @@ proof fn thinned_is_recorded(scanner: Scanner) {
         == squeezed(column_keys(scanner.touched, banks, bank, column))
     }
   } by {
-    prove bank_keys(scanner.piece.segments, bank) == scanner.keys_in(bank)
     filter_only_drops_repeats(scanner.touched, scanner.cache, bank, column)
   }
 }

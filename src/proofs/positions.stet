@@ -59,11 +59,6 @@ proof fn start_word(positions: [u32], at: Int, bits: u64, flags: [Bool], word: I
   require every k in 0..64 { has_bit(bits, k) == flags[64 * word + k] }
   claim is_listing(positions, at, at + bits.count_ones(), bits, flags, word)
 
-  lowest_bits.take_one(bits)
-  prove every i in 64 * word..64 * word + bits.trailing_zeros() {
-    not has_bit(bits, i - 64 * word) and not flags[i]
-  }
-
   pass_clear(positions[..at], flags, 64 * word, 64 * word + bits.trailing_zeros())
 }
 
@@ -87,14 +82,8 @@ proof fn list_one(
   rest = left & (left -% 1)
   lowest_bits.take_one(left)
   lowest_bits.take_one(rest)
-  if left == 0 {
-    prove positions[..size] == before[..size]
-  } else {
+  if left != 0 {
     prove positions[..at + 1] == before[..at] + [u32(place)]
-    prove are_positions(positions[..at + 1], flags, place + 1)
-    prove every i in place + 1..64 * word + rest.trailing_zeros() {
-      not has_bit(rest, i - 64 * word) and not flags[i]
-    }
 
     pass_clear(positions[..at + 1], flags, place + 1, 64 * word + rest.trailing_zeros())
   }

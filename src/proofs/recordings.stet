@@ -149,7 +149,6 @@ proof fn key_is_in_segment(segments: [Segment], bank: Int, key: u64) {
   claim any segment in segments { segment.keys.has(key) }
 
   last = segments.size - 1
-  one_more_segment(segments, last, bank)
   if not segments[last].keys_in(bank).has(key) { key_is_in_segment(segments[..last], bank, key) }
 }
 
@@ -162,8 +161,6 @@ pub proof fn has_its_page(recording: Recording, reading: Reading, line: u64) {
   banks = Banks.of(cache)
   (bank, key) = (banks.bank_of(line), banks.key_of(line))
   pieces.line_is_split(cache, line)
-  prove banks.keys_among(reading.touched, bank).has(key)
-  prove pieces.column_keys(reading.touched, banks, bank, banks.column_of(key)).has(key)
   columns.squeezing_loses_none(
     pieces.column_keys(reading.touched, banks, bank, banks.column_of(key)),
     key,

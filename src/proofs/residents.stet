@@ -152,8 +152,6 @@ proof fn hit_step(
   require now.page() < absent.size, not has_lane(absent[now.page()], lane)
   claim has_followed(charges, cached, lanes, lane, now.after(1))
   claim is_cached(cached, lanes.seats[lane], lane, now.page())
-
-  pairs.skip_step(charges.table(lanes.starts, lane), lanes.seats[lane], now)
 }
 
 proof fn evict_step(
@@ -182,10 +180,6 @@ proof fn evict_step(
   claim pairs.share_slot(lanes.seats[lane], page, victim)
   claim lanes.seats[lane].get(victim)?.rank
     == resident_in(before, lane, lanes.seats[lane][page].slot).rank
-
-  prove every other, own in lanes.seats { are_seated(after, own, other, own.size) } by {
-    seat_page(before, after, own, other, own.size, lanes.seats[lane], lane, page)
-  }
 }
 
 proof fn miss_step(
@@ -233,12 +227,4 @@ proof fn lane_is_untouched(
   }
 
   claim has_followed(charges, after, lanes, lane, now)
-}
-
-proof fn all_have_it(before: [u32], after: [u32], cached: [Resident], lanes: Lanes, page: Int) {
-  require are_known(before, cached, lanes),
-    0 <= page < before.size,
-    after == before.with_item_at(page, 0)
-  require every lane, own in lanes.seats { is_cached(cached, own, lane, page) }
-  claim are_known(after, cached, lanes)
 }

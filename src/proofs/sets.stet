@@ -88,10 +88,7 @@ proof fn skip_short(group: Group, sets: [u8], page_count: Int, start: Int, end: 
   require group.long_count(start) == group.long_count(end)
   claim group.are_sets(sets, page_count, end)
 
-  prove every at in start..end { not group.is_long_at(at) } by {
-    long_counts_rise(group, start, at)
-    long_counts_rise(group, at + 1, end)
-  }
+  prove every at in start..end { not group.is_long_at(at) }
 }
 
 proof fn add_set(group: Group, before: [u8], sets: [u8], page_count: Int, at: Int) {
@@ -165,14 +162,6 @@ proof fn stamp_run(
     are_stamped(before, clock, page_count, pages, stops, start)
   require are_stamped_until(before, stamps, clock, pages[start..end], end - start)
   claim are_stamped(stamps, clock, page_count, pages, stops, end)
-
-  prove every page in 0..page_count {
-    if last_seen(pages, page, end) > start {
-      pages[start..end][last_seen(pages, page, end) - 1 - start] == page and stamps[page] == clock
-    } else {
-      stamps[page] == before[page] and last_seen(pages, page, end) == last_seen(pages, page, start)
-    }
-  }
 }
 
 proof fn tick(
@@ -187,13 +176,6 @@ proof fn tick(
   require are_stamped(before, clock, page_count, pages, stops, stop.at), stop.at < pages.size
   require pages[stop.at] < page_count, stamps == before.with_item_at(pages[stop.at], clock)
   claim are_stamped(stamps, clock + 1, page_count, pages, stops + [stop], stop.at + 1)
-}
-
-proof fn bits_of_bytes(set: [u8], at: Int, word: u32) {
-  require 0 <= at <= set.size - 4, every i in 0..4 { set[at + i] == (word >> (8 * i)) & 0xff }
-  claim every page in 8 * at..8 * at + 32 {
-    set_has(set, 0, page) == ((word >> (page - 8 * at)) & 1 == 1)
-  }
 }
 
 // Just so many of the sorted marks are below the time.

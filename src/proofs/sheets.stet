@@ -57,13 +57,6 @@ spec fn is_sheet_of<width>(
     }
 }
 
-proof fn has_no_bits(word: u64) {
-  require every k in 0..64 { not has_bit(word, k) }
-  claim word == 0
-
-  prove word == 0 or has_bit(word, word.trailing_zeros())
-}
-
 proof fn own_row_is_clear<width>(
   sheet: Sheet<width>,
   own: [Window],
@@ -82,8 +75,6 @@ proof fn own_row_is_clear<width>(
     prove every k in 0..64 {
       not has_window(row[vector], 8 * k + lane) and not has_bit(row[vector][lane], k)
     }
-
-    has_no_bits(row[vector][lane])
   }
 }
 
@@ -154,10 +145,6 @@ spec fn count_windows(bits: Vector, end: Int) -> Int {
 proof fn one_more_bit(word: u64, low: Int) {
   require 0 <= low < 64
   claim ones_from(word, low) == Int(has_bit(word, low)) + ones_from(word, low + 1)
-
-  high = word >> low
-  prove high.count_ones() == Int(high & 1) + (high >> 1).count_ones() by bits
-  prove high >> 1 == if low == 63 { 0 } else { word >> (low + 1) }
 }
 
 proof fn count_by_rows(bits: Vector, low: Int) {
@@ -172,8 +159,6 @@ proof fn count_by_rows(bits: Vector, low: Int) {
     } by {
       one_more_bit(bits[lane], low - 1)
     }
-
-    unfold count_windows(bits, 8 * low) 8
   }
 }
 
@@ -228,10 +213,6 @@ proof fn add_to_plane(before: Vector, plane: Vector, own: [Window], at: Int, bit
   }
 
   claim is_plane_of(plane, own[..at + 1], bit)
-
-  prove every i in 0..vector_bits {
-    has_window(plane, i) == ((i == at and is_set) or has_window(before, i))
-  }
 }
 
 proof fn no_bits_add_nothing(missed: Vector, own: [Window], end: Int) {
@@ -249,8 +230,6 @@ proof fn next_bit(number: Int, bit: Int) {
   require 0 <= number < 1 << 32, 0 <= bit < 32
   claim low_bits(number, bit + 1)
     == low_bits(number, bit) + if (number >> bit) % 2 == 1 { 1 << bit } else { 0 }
-
-  cases bit
 }
 
 proof fn plane_adds_its_bit(missed: Vector, plane: Vector, own: [Window], bit: Int, end: Int) {
@@ -326,7 +305,6 @@ proof fn first_marked(members: [u16], lasts: u32) {
   }
 
   lowest_pick(lasts)
-  prove class_size(members) == lasts.trailing_zeros() + 1
 }
 
 proof fn lowest_pick(bits: u32) {
@@ -442,8 +420,6 @@ proof fn row_costs_its_windows(
       vector_bits,
     )
     ones_are_windows(missed[end - 1])
-    prove own[..min(end * vector_bits, own.size)]
-      == own[..min((end - 1) * vector_bits, own.size)] + windows_in(own, end - 1)
   }
 }
 
@@ -469,11 +445,6 @@ proof fn union_is_missed<width>(
       == (at < some_windows.size and some_windows[at].is_missed(trace, found, coloring, page))
   } by {
     bit_of_union(sheet.rows, sheet.row_of, class, class_size(class), vector, at)
-    prove every i in 0..class_size(class) {
-      has_window(row_for(sheet.rows, sheet.row_of, class[i])[vector], at)
-        == (at < some_windows.size
-          and some_windows[at].is_around(trace, found, class[i] % last_mark))
-    }
   }
 }
 

@@ -56,14 +56,6 @@ spec fn word_at(sets: [u8], at: Int) -> u64 {
     | (u64(sets.get(at + 7) else 0) << 56)
 }
 
-proof fn bits_of_word(sets: [u8], start: Int, page: Int) {
-  require page >= 0
-  claim has_bit(word_at(sets, start + 8 * (page / 64)), page % 64)
-    == windows.set_has(sets, start, page)
-
-  cases page % 64 / 8
-}
-
 // The lanes below this one are staged, and so are its first vectors.
 spec fn are_staged(
   staged: [Vector],
@@ -119,20 +111,13 @@ proof fn has_long_windows(
   claim has_windows(strip, own, trace, found, 0, 0)
 
   size = windows.set_size(trace.page_count())
-  prove windows.set_size(strip.size) == size
   prove every page in 0..trace.page_count() {
     every i in 0..vector_bits {
       has_window(strip[page], i)
         == (i < own.size and own[i].is_long() and own[i].is_around(trace, found, page))
     }
   } by {
-    prove is_transposed(spread, strip, page)
-    prove has_window(strip[page], i) == has_bit(spread[page / 64 * 64 + i / 8][i % 8], page % 64)
     prove spread[page / 64 * 64 + i / 8][i % 8] == set_word(own, found, size, i, page / 64)
-    unfold set_word(own, found, size, i, page / 64)
-    if i < own.size and own[i].track < found.size {
-      bits_of_word(found[own[i].track].sets, own[i].start * size, page)
-    }
   }
 }
 
@@ -161,8 +146,6 @@ proof fn two_swaps_transpose(whole: [Vector], halfway: [Vector], square: [Vector
       }
     }
   }
-
-  prove is_swapped(whole, halfway, 8, 0) and is_swapped(halfway, square, 1, 0)
 }
 
 spec fn even_runs(run: Int) -> u64 { u64.max_value() / ((u64(1) << run.clamp(1, 32)) + 1) }
@@ -194,11 +177,6 @@ proof fn bit_of_runs(first: u64, second: u64, run: Int, is_high: Bool, bit: Int)
 
   even = even_runs(run)
   prove has_bit(even, bit) == (bit & run == 0) by { cases run }
-  prove if bit & run == 0 { bit + run < 64 } else { bit >= run }
-  prove has_bit(first >> run, bit) == (bit + run < 64 and has_bit(first, bit + run))
-  prove has_bit(second <<% run, bit) == (bit >= run and has_bit(second, bit - run))
-  unfold low_runs(first, second, run)
-  unfold high_runs(first, second, run)
 }
 
 spec fn word_in(square: [Vector], row: Int, lane: Int) -> u64 {
@@ -286,7 +264,6 @@ proof fn after_first_round(
     j,
     rest,
   )
-  cases step == 1
 }
 
 proof fn after_second_round(
@@ -323,7 +300,6 @@ proof fn after_second_round(
     j / 4 * 4 + i / 2 % 2 * 2 + j % 2,
     rest,
   )
-  cases i, j
 }
 
 proof fn bit_of_swapped(
@@ -350,7 +326,6 @@ proof fn bit_of_swapped(
     rest,
   )
   after_second_round(square, first, step, low + j % 2, lane, j / 2 * 2 + i % 2, rest)
-  cases i, j
 }
 
 proof fn row_is_swapped(before: [Vector], after: [Vector], first: Int, step: Int, row: Int) {
@@ -374,8 +349,5 @@ proof fn row_is_swapped(before: [Vector], after: [Vector], first: Int, step: Int
     }
   } by {
     bit_of_swapped(before, first, step, i, lane, bit / step % 8, bit - bit / step % 8 * step)
-    cases step == 1
   }
-
-  cases step == 1
 }

@@ -49,12 +49,6 @@ spec fn cover(jobs: [Job], by_page: [List<Window>], member: Int, end: Int) -> Bo
     and cover(jobs[..jobs.size - 1], by_page, member, last.start)
 }
 
-proof fn add_job(jobs: [Job], by_page: [List<Window>], job: Job) {
-  require cover(jobs, by_page, job.member, job.start), job.member < by_page.size
-  require job.start < job.end <= by_page[job.member].size
-  claim cover(jobs + [job], by_page, job.member, job.end)
-}
-
 proof fn cover_costs(group: Group, jobs: [Job], coloring: List<Color>, member: Size, end: Size) {
   require cover(jobs, group.by_page, member, end),
     group.first >= 0,
@@ -72,8 +66,6 @@ proof fn cover_costs(group: Group, jobs: [Job], coloring: List<Color>, member: S
   if end > 0 {
     last = jobs[jobs.size - 1]
     cover_costs(group, jobs[..jobs.size - 1], coloring, member, last.start)
-    own = group.by_page[member]
-    prove own[0..end] == own[0..last.start] + own[last.start..end]
   } else if member > 0 {
     cover_costs(group, jobs, coloring, member - 1, group.by_page[member - 1].size)
   }
@@ -90,7 +82,6 @@ proof fn jobs_add_up(group: Group, jobs: [Job], unsorted: [Job], coloring: List<
     == cost_below(group.trace, coloring, group.first + group.by_page.size)
       - cost_below(group.trace, coloring, group.first)
 
-  permutation_sum(jobs, unsorted, job => group.cost_of(job, coloring))
   cover_costs(group, unsorted, coloring, group.by_page.size, 0)
 }
 
@@ -130,12 +121,7 @@ proof fn pages_add_up(trace: Trace, available: Frames, seed: Int, coloring: [Col
     trace.cold_misses + cost_below(trace, coloring, trace.page_count()),
   )
 
-  unfold classes.is_drawn(coloring, seed, trace, available)
   tracks_by_page(trace.tracks, coloring, trace.page_count())
-  prove every end in 0..trace.page_count() + 1 {
-    cost_below(trace, coloring, end)
-      == range_list(0, end).sum(page => tracks.cost_in(trace.tracks, Question { coloring, page }))
-  }
 
   if placements.draw(seed, trace.page_count(), available) returns placement {
     tracks.only_classes_matter(

@@ -16,12 +16,6 @@ spec fn are_sorted_into(classes: [List<Page>], slots: [Color], end: Int) -> Bool
     })
 }
 
-proof fn sort_one_more(before: [List<Page>], after: [List<Page>], slots: [Color], page: Page) {
-  require are_sorted_into(before, slots, page), page < slots.size, slots[page] < before.size
-  require after == before.with_item_at(slots[page], before[slots[page]] + [page])
-  claim are_sorted_into(after, slots, page + 1)
-}
-
 // The first `count` of the class have their seats.
 spec fn is_seated(seats: [Seat], class: [Page], slot: Int, count: Int) -> Bool {
   count <= class.size and every rank in 0..count {
@@ -52,20 +46,6 @@ proof fn first_rows_rise(classes: [List<Page>], slot: Int, later: Int) {
   claim first_row(classes, slot) <= first_row(classes, later)
 }
 
-proof fn cell_in_square(
-  seats: [Seat],
-  classes: [List<Page>],
-  slots: [Color],
-  page: Int,
-  rival: Int,
-) {
-  require has_row(seats, classes, slots, page), has_row(seats, classes, slots, rival)
-  require slots[page] == slots[rival]
-  claim first_row(classes, slots[page])
-    <= pairs.cell_of(seats, page, rival)
-    < first_row(classes, slots[page] + 1)
-}
-
 proof fn cells_differ(
   seats: [Seat],
   classes: [List<Page>],
@@ -80,28 +60,13 @@ proof fn cells_differ(
   require pairs.cell_of(seats, page, rival) == pairs.cell_of(seats, other, its_rival)
   claim page == other and rival == its_rival
 
-  cell_in_square(seats, classes, slots, page, rival)
-  cell_in_square(seats, classes, slots, other, its_rival)
   if slots[page] < slots[other] { first_rows_rise(classes, slots[page] + 1, slots[other]) }
   if slots[page] > slots[other] { first_rows_rise(classes, slots[other] + 1, slots[page]) }
-  prove slots[page] == slots[other]
-  prove seats[page].rank == seats[other].rank
 }
 
 proof fn rows_are_apart(seats: [Seat], classes: [List<Page>], slots: [Color]) {
   require every page in 0..seats.size { has_row(seats, classes, slots, page) }
   claim pairs.have_own_cells(seats, first_row(classes, classes.size))
-
-  prove every page in 0..seats.size {
-    every rival in 0..seats.size {
-      if pairs.share_slot(seats, page, rival) {
-        pairs.cell_of(seats, page, rival) < first_row(classes, classes.size)
-      }
-    }
-  } by {
-    cell_in_square(seats, classes, slots, page, rival)
-    first_rows_rise(classes, slots[page] + 1, classes.size)
-  }
 
   prove every page in 0..seats.size {
     every rival in 0..seats.size {
@@ -146,10 +111,6 @@ proof fn cells_of_pair(seating: Seating, cells: [u32], part: [Track], low: Int, 
 
   prove is_seated(seating.seats, class, seat.slot, class.size)
   prove class[seat.rank] == low
-  prove pairs.cell_of(seating.seats, class[rank], low)
-    == seat.row - seat.rank * class.size + rank * class.size + seat.rank
-  tracks.cost_is_within_weight(part, pairs.about_pair(seating.seats, low, class[rank]))
-  tracks.cost_is_within_weight(part, pairs.about_pair(seating.seats, class[rank], low))
 }
 
 pub proof fn still_true(conflicts: [Conflict], trace: Trace, slots: [Color], coloring: [Color]) {
@@ -161,11 +122,6 @@ pub proof fn still_true(conflicts: [Conflict], trace: Trace, slots: [Color], col
     tracks.only_classes_matter(
       trace.tracks,
       Question { coloring, page: conflict.low, rival: conflict.high },
-      slots,
-    )
-    tracks.only_classes_matter(
-      trace.tracks,
-      Question { coloring, page: conflict.high, rival: conflict.low },
       slots,
     )
   }

@@ -1,14 +1,5 @@
 part of traces
 
-proof fn no_heavier(lighter: [Track], heavier: [Track]) {
-  require lighter.size == heavier.size
-  require every at, track in lighter {
-    track.weight(track.lows.size) <= heavier[at].weight(heavier[at].lows.size)
-  }
-
-  claim tracks.weight_in(lighter) <= tracks.weight_in(heavier)
-}
-
 // The weight of the page's last step before `end`, or 0.
 spec fn latest_weight(steps: [Step], page: Int, end: Int) -> Int {
   claim result == 0 or any at in 0..end { at < steps.size and steps[at].page == page }
@@ -27,10 +18,6 @@ proof fn turned_is_sound(reversed: [Step], turned: [Step], track: Track, page_co
   require every at, step in turned { step.weight == latest_weight(reversed, step.page, at) }
   claim track.starts_cold(page_count)
   claim track.weight(track.lows.size) == turned.sum(step => Int(step.weight))
-
-  prove every end in 0..turned.size + 1 {
-    track.weight(end) == turned[..end].sum(step => Int(step.weight))
-  }
 }
 
 spec fn Reduced.has_banks(self, recording: Recording, first: Int, end: Int) -> Bool {
@@ -110,8 +97,6 @@ proof fn one_more_column(earlier: [Step], own: [Step], folded: [Step], bank: Ban
     probe.cost(earlier + folded) == bank.cost_until(column + 1, probe.question())
   } by {
     histories.split(earlier, folded, probe)
-    histories.use_likeness(folded, own, probe.after(earlier))
-    histories.use_likeness(own, plain_steps(pages), probe.after(earlier))
     plain_steps_cost(pages, probe.after(earlier))
   }
 }
@@ -136,8 +121,6 @@ proof fn one_more_visit(own: [Step], seen: [Page], page: Page) {
   claim columns.cold_misses(seen + [page]) == columns.cold_misses(seen) + Int(not seen.has(page))
   claim if (any earlier in own { earlier.page == page }) { seen.has(page) }
 
-  histories.replace_within([], own, plain_steps(seen), [step])
-  histories.use_likeness(own, plain_steps(seen), first_sight(page))
   unseen_until_met(own, page)
   plain_steps_cost(seen, first_sight(page))
 }
@@ -145,12 +128,6 @@ proof fn one_more_visit(own: [Step], seen: [Page], page: Page) {
 proof fn drop_repeat(own: [Step], seen: [Page], page: Page) {
   require are_alike(own, plain_steps(seen)), own.last()?.page == page
   claim are_alike(own, plain_steps(seen + [page]))
-
-  longer = own + [Step { page, weight: u32(seen.has(page)) }]
-  prove every probe: Probe { probe.confuses(own, longer) }
-  prove are_alike(own, longer)
-  one_more_visit(own, seen, page)
-  histories.chain(own, longer, plain_steps(seen + [page]))
 }
 
 // The steps at `at` and after it, like the last step and the one to come, are a rally's second
@@ -224,15 +201,7 @@ proof fn bank_blames_pages(bank: Bank, count: Int, question: Question) {
   require question.rival == unseen
   claim bank.cost_until(count, question) == 0
 
-  if count > 0 {
-    bank_blames_pages(bank, count - 1, question)
-    column_blames_pages(bank.so_far(count - 1, bank.part_count()), question)
-  }
-}
-
-proof fn column_blames_pages(pages: [Page], question: Question) {
-  require question.rival == unseen
-  claim columns.cost(pages, question) == 0
+  if count > 0 { bank_blames_pages(bank, count - 1, question) }
 }
 
 proof fn weighted_is_seen(steps: [Step], like: [Step], at: Int) {
@@ -242,8 +211,6 @@ proof fn weighted_is_seen(steps: [Step], like: [Step], at: Int) {
 
   probe = first_sight(steps[at].page)
   histories.use_likeness(steps, like, probe)
-  histories.split(steps[..at + 1], steps[at + 1..], probe)
-  evictor_step(steps, at, probe)
   unseen_until_met(steps[..at], steps[at].page)
 }
 
@@ -303,6 +270,7 @@ proof fn sighting_is_in(steps: [Step], seen: Sighting, size: Int, recent: u64) {
   prove every probe: Probe {
     probe.page != seen.page or probe.evictor_after(steps[..seen.at]) == seen.evictor(probe.coloring)
   } by {
+    // Walk back over each page that came between, and then to the page itself.
     evictor_step(steps, seen.at - 1, probe)
     if size >= 1 { evictor_step(steps, seen.at - 2, probe) }
     if size >= 2 { evictor_step(steps, seen.at - 3, probe) }
@@ -332,8 +300,6 @@ proof fn move_weight(like: [Step], before: [Step], after: [Step], from: Sighting
     unfold from.is_settled(like[..from.at])
     unfold to.is_settled(like[..to.at])
   }
-
-  histories.chain(after, before, like)
 }
 
 spec fn is_turned(forward: [Step], reversed: [Step], track: Track) -> Bool {
@@ -366,10 +332,7 @@ proof fn turn_steps(forward: [Step], reversed: [Step], track: Track, probe: Prob
         0
       }
 
-  if end > 0 {
-    turn_steps(forward, reversed, track, probe, end - 1)
-    evictor_step(forward, forward.size - end, probe)
-  }
+  if end > 0 { turn_steps(forward, reversed, track, probe, end - 1) }
 }
 
 proof fn turning_changes_nothing(

@@ -45,13 +45,6 @@ proof fn add_copies(first: Track, second: Track, both: Track) {
   claim both.weight(both.lows.size)
     == first.weight(first.lows.size) + second.weight(second.lows.size)
 
-  unpack_weights(first)
-  unpack_weights(second)
-  unpack_weights(both)
-  prove every at in 0..both.lows.size {
-    both.weight_of(at) == first.weight_of(at) + second.weight_of(at)
-  }
-
   prove every question: Question {
     both.cost(question, both.lows.size)
       == first.cost(question, first.lows.size) + second.cost(question, second.lows.size)
@@ -78,14 +71,6 @@ spec fn is_selection(track: Track, sources: [Int], is_dropped: [Bool], end: Int)
     })
 }
 
-proof fn select(track: Track, sources: [Int], is_dropped: [Bool], at: Int, is_kept: Bool) {
-  require at >= 0, is_selection(track, sources, is_dropped, at)
-  require is_kept
-    == (is_dropped.get(track.page_of(at)) == false
-      and (sources.size == 0 or track.page_of(sources[sources.size - 1]) != track.page_of(at)))
-  claim is_selection(track, if is_kept { sources + [at] } else { sources }, is_dropped, at + 1)
-}
-
 proof fn selection_is_sound(track: Track, sources: [Int], is_dropped: [Bool], shorter: Track) {
   require track.starts_cold(is_dropped.size),
     is_selection(track, sources, is_dropped, track.lows.size)
@@ -98,8 +83,6 @@ proof fn selection_is_sound(track: Track, sources: [Int], is_dropped: [Bool], sh
   prove every at in 0..sources.size { shorter.weight(at + 1) <= track.weight(sources[at] + 1) } by {
     weight_grows(track, if at == 0 { 0 } else { sources[at - 1] + 1 }, sources[at])
   }
-
-  if sources.last() is some(last) { weight_grows(track, last + 1, track.lows.size) }
 }
 
 pub proof fn weight_grows(track: Track, start: Int, end: Int) {
@@ -112,12 +95,6 @@ pub proof fn finds_a_page(track: Track, page_count: Int, coloring: [Color], at: 
   require track.starts_cold(page_count), 0 <= at < track.lows.size
   claim track.page_of(at) < page_count and track.found_at(coloring, at) < page_count
   claim track.weight_of(at) == 0 or track.found_at(coloring, at) >= 0
-
-  keeps_a_holder(track, coloring, track.page_of(at), at)
-}
-
-proof fn keeps_a_holder(track: Track, coloring: [Color], page: Int, end: Int) {
-  claim if track.has_page(page, end) { track.holder(coloring, color_at(coloring, page), end) >= 0 }
 }
 
 // Renaming the colors changes no answer.

@@ -12,11 +12,6 @@ spec fn is_of_kind(track: Track, page: Int, kind: Int, at: Int) -> Bool {
   0 <= at < track.lows.size and track.lows[at] == page and kind_at(track, at) == kind
 }
 
-proof fn counts_rise(track: Track, page: Int, kind: Int, start: Int, end: Int) {
-  require start <= end
-  claim count_kind(track, page, kind, start) <= count_kind(track, page, kind, end)
-}
-
 // The window that ends at a step.
 spec fn Group.window_at(self, at: Int) -> Window {
   start = last_seen(@track.lows, @track.lows.get(at) else 0, at)
@@ -104,13 +99,6 @@ proof fn skip_others(group: Group, start: Int, end: Int) {
   if start < end { skip_others(group, start, end - 1) }
 }
 
-proof fn kept_stay(group: Group, windows: [Window], ends: [Size], start: Int, end: Int) {
-  require are_clear(group.flags(), start, end), group.are_kept(windows, ends, start)
-  claim group.are_kept(windows, ends, end)
-
-  skip_others(group, start, end)
-}
-
 proof fn weighted_has_previous(track: Track, page_count: Int, at: Int) {
   require track.starts_cold(page_count), page_count <= max_pages, 0 <= at < track.lows.size
   claim track.page_of(at) == track.lows[at]
@@ -120,14 +108,6 @@ proof fn weighted_has_previous(track: Track, page_count: Int, at: Int) {
 proof fn bucket_has_room(group: Group, bucket: Int, done: Int) {
   require bucket >= 0, bucket % kind_count != weightless, done <= group.track.lows.size
   claim group.bound(bucket) + group.bucket(bucket, done).size <= group.bound(bucket + 1)
-
-  counts_rise(
-    group.track,
-    group.first + bucket / kind_count,
-    bucket % kind_count,
-    done,
-    group.track.lows.size,
-  )
 }
 
 proof fn keep_window(
@@ -163,11 +143,8 @@ proof fn keep_window(
   } by {
     if bucket % kind_count != weightless {
       bucket_has_room(group, bucket, at)
-      bounds_rise(group, bucket + 1, ends.size)
-      if kind != weightless { bucket_has_room(group, own, at + 1) }
       if bucket < own { bounds_rise(group, bucket + 1, own) }
       if bucket > own { bounds_rise(group, own + 1, bucket) }
-      prove bucket == own or end < group.bound(bucket) or end >= moved
     }
   }
 }
@@ -228,10 +205,7 @@ proof fn holder_is_latest(track: Track, coloring: [Color], color: Int, end: Int)
     own != color or last_seen(track.lows, page, end) <= last_seen(track.lows, holder, end)
   }
 
-  if end > 0 {
-    holder_is_latest(track, coloring, color, end - 1)
-    weighted_has_previous(track, coloring.size, end - 1)
-  }
+  if end > 0 { holder_is_latest(track, coloring, color, end - 1) }
 }
 
 proof fn window_is_true(group: Group, sets: [u8], page_count: Int, at: Int) {
@@ -259,10 +233,7 @@ proof fn step_costs_its_window(group: Group, sets: [u8], coloring: [Color], at: 
     == if track.found_at(coloring, at) != lows[at] { track.weight_of(at) } else { 0 }
 
   window_is_true(group, sets, coloring.size, at)
-  weighted_has_previous(track, coloring.size, at)
   holder_is_latest(track, coloring, coloring[lows[at]], at)
-  found = track.found_at(coloring, at)
-  prove found == lows[at] or (found >= 0 and is_between(lows, found, at))
 }
 
 spec fn Group.of_page(self, member: Int, end: Int) -> [Window] {
@@ -308,12 +279,7 @@ proof fn bucket_lacks_page(group: Group, sets: [u8], page_count: Int, bucket: In
       and not window.has(group.track.lows, sets, page_count, group.first + bucket / kind_count)
   }
 
-  if end > 0 {
-    bucket_lacks_page(group, sets, page_count, bucket, end - 1)
-    if group.has_step(end - 1) and group.track.weight_of(end - 1) > 0 {
-      window_is_true(group, sets, page_count, end - 1)
-    }
-  }
+  if end > 0 { bucket_lacks_page(group, sets, page_count, bucket, end - 1) }
 }
 
 proof fn bucket_is_found(found: Found, group: Group, ends: [Size], bucket: Int) {
@@ -322,8 +288,6 @@ proof fn bucket_is_found(found: Found, group: Group, ends: [Size], bucket: Int) 
   require 0 <= bucket < ends.size, bucket % kind_count != weightless
   claim found.bounds[bucket] <= found.bounds[bucket + 1] <= found.windows.size
   claim found.between(bucket, bucket + 1) == group.bucket(bucket, group.track.lows.size)
-
-  prove ends[bucket] == group.bound(bucket + 1)
 }
 
 proof fn found_is_true(found: Found, group: Group, ends: [Size], trace: Trace, member: Int) {
@@ -338,19 +302,13 @@ proof fn found_is_true(found: Found, group: Group, ends: [Size], trace: Trace, m
   claim found.is_true_of(trace, group.number, member, group.first + member)
 
   first = member * kind_count
-  bucket_is_found(found, group, ends, first)
-  bucket_is_found(found, group, ends, first + 1)
   bucket_is_found(found, group, ends, first + 2)
-  bucket_is_found(found, group, ends, first + 3)
   prove found.of_page(member) == group.of_page(member, size)
   prove every window in group.of_page(member, size) {
     window.track == group.number
       and not window.has(group.track.lows, found.sets, page_count, group.first + member)
   } by {
     bucket_lacks_page(group, found.sets, page_count, first, size)
-    bucket_lacks_page(group, found.sets, page_count, first + 1, size)
-    bucket_lacks_page(group, found.sets, page_count, first + 2, size)
-    bucket_lacks_page(group, found.sets, page_count, first + 3, size)
   }
 
   prove every coloring: List<Color> {
@@ -361,8 +319,6 @@ proof fn found_is_true(found: Found, group: Group, ends: [Size], trace: Trace, m
   } by {
     if coloring.size == page_count { buckets_cost(group, found.sets, coloring, member, size) }
   }
-
-  unfold found.is_true_of(trace, group.number, member, group.first + member)
 }
 
 spec fn all_between(found: [Found], from: Int, to: Int) -> [Window] {
@@ -388,7 +344,6 @@ proof fn track_is_gathered(
       + cost_of(own.between(first + 3, first + 4), trace, found, coloring, page)
     == trace.tracks[number].cost(Question { coloring, page }, trace.tracks[number].lows.size)
 
-  unfold own.is_true_of(trace, number, member, page)
   sum_same(
     own.of_page(member),
     window => window.cost(trace.tracks[number].lows, own.sets, coloring, page),
@@ -418,7 +373,6 @@ proof fn tracks_are_gathered(
   if end > 0 {
     tracks_are_gathered(found, member, trace, page, coloring, end - 1)
     track_is_gathered(found, member, trace, page, coloring, end - 1)
-    prove found[..end] == found[..end - 1] + [found[end - 1]]
   }
 }
 
@@ -440,12 +394,6 @@ proof fn none_is_around(
 
   if end > 0 {
     none_is_around(found, member, trace, page, from, to, end - 1)
-    unfold found[end - 1].is_true_of(trace, end - 1, member, page)
-    prove every window in found[end - 1].between(from, to) {
-      not window.is_around(trace, found, page)
-    }
-
-    prove found[..end] == found[..end - 1] + [found[end - 1]]
   }
 }
 
@@ -478,11 +426,5 @@ proof fn all_are_gathered(
     if coloring.size == trace.page_count() {
       tracks_are_gathered(found, member, trace, page, coloring, found.size)
     }
-
-    permutation_sum(
-      heavy,
-      all_between(found, first, first + 2),
-      window => if window.is_missed(trace, found, coloring, page) { Int(window.weight) } else { 0 },
-    )
   }
 }
