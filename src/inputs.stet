@@ -8,7 +8,7 @@ import system
 import ./cache { Cache }
 import ./frames { Frame, Frames, Run }
 import ./pieces { Piece, Scanner }
-import ./readings { Reading, without_order_mark }
+import ./readings { Reading }
 import ./placements
 import ./recordings { BadLine, Recorder, Recording }
 import ./syntax { LineError }
@@ -238,12 +238,18 @@ fn read_fully(file: io.File, at: Size, edit into: [u8]) {
   if file.read_at(at, edit into) < into.size { fail file.error(:busy) }
 }
 
+fn without_order_mark(text: [u8]) -> [u8] {
+  claim result == readings.unmarked(text)
+
+  text.strip_prefix("\u{feff}") else text
+}
+
 type Stream { input: io.Reader, piece_bytes: Size }
 
 data Lines { text: List<u8>, is_first: Bool }
 
 spec fn Lines.reading(self, line_bits: Int) -> Reading {
-  readings.of_text(if @is_first { without_order_mark(@text) } else { @text }, line_bits)
+  readings.of_text(if @is_first { readings.unmarked(@text) } else { @text }, line_bits)
 }
 
 fn Stream.next(edit self) -> Lines? {

@@ -97,21 +97,24 @@ pub proof fn read_line(text: [u8], start: Int, line_bits: Int) {
   read_on(text, start, end, line_bits)
 }
 
-pub fn without_order_mark(text: [u8]) -> [u8] { text.strip_prefix("\u{feff}") else text }
+pub spec fn unmarked(text: [u8]) -> [u8] {
+  if text.size >= 3 and text[0] == 0xef and text[1] == 0xbb and text[2] == 0xbf {
+    text[3..]
+  } else {
+    text
+  }
+}
 
 // A byte order mark only counts as one at the very start of a file.
 pub spec fn of_part(contents: [u8], start: Int, end: Int, line_bits: Int) -> Reading {
   opaque
 
   if not 0 <= start <= end <= contents.size { return Reading {} }
-  of_text(
-    if start == 0 { without_order_mark(contents[..end]) } else { contents[start..end] },
-    line_bits,
-  )
+  of_text(if start == 0 { unmarked(contents[..end]) } else { contents[start..end] }, line_bits)
 }
 
 pub spec fn of_file(contents: [u8], line_bits: Int) -> Reading {
-  of_text(without_order_mark(contents), line_bits)
+  of_text(unmarked(contents), line_bits)
 }
 
 pub proof fn join_parts(contents: [u8], start: Int, at: Int, end: Int, line_bits: Int) {
@@ -120,7 +123,7 @@ pub proof fn join_parts(contents: [u8], start: Int, at: Int, end: Int, line_bits
     == of_part(contents, start, at, line_bits).then(of_part(contents, at, end, line_bits))
 
   if start < at < end {
-    first = if start == 0 { end - without_order_mark(contents[..end]).size } else { start }
+    first = if start == 0 { end - unmarked(contents[..end]).size } else { start }
     split(contents[first..end], at - first, line_bits)
   }
 }
