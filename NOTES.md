@@ -25,7 +25,8 @@
   Ties go to the pair with the lowest page, and then to the one that was first to cost a miss.
 - An access touches each line that it covers once, in rising order, whatever its letter is.
 - What a seed stands for depends only on which pages the trace has, and which frames are available.
-- If the search doesn't beat the best random placement, that placement is the suggestion.
+- If the search doesn't find a coloring that fits and beats the best random placement, that placement
+  is the suggestion.
 - With `--save`, `find` writes the suggested placement to the file in place of printing it.
 - `--save` refuses to replace a trace or a frame list that the command line names.
 - A trace with no accesses, or with more pages than there are frames, is refused.

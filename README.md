@@ -113,30 +113,51 @@ to half as long again.
 
 ## What's proved
 
-These hold for every input.
-- The placement that a seed stands for gives every page an available frame, and no two pages the
-  same one. To count many seeds, `find` draws them a faster way, which is only tested to agree.
-- The count that's reported for the suggested coloring is no higher than the count that was found
-  for any random placement that was tried. That those counts are right is only tested.
-- The parsers that take an input file's lines one by one can't crash. Cutting a file into lines, and
-  the decoder for Lackey's lines, are only tested.
+These hold for every trace, cache and set of frames, in any run that finishes. They're about the
+tuned code itself. The claims on the two commands are in src/main.stet.
 
-That the suggested coloring fits the available frames is checked on every run.
+- **The counts are real.** Each miss count is what a direct-mapped cache that goes by physical
+  addresses would have, for that trace and placement. That covers `replay`'s count, the count of
+  every seed that `find` tries, and the suggestion's. The cache that they're measured against is in
+  src/physical.stet.
+- **`find` and `replay` agree.** A seed stands for the same placement in both, and a placement has
+  the same count in both, although they draw and count in different ways.
+- **No line of a trace is lost, repeated or guessed at.** A file or a stream is read as the plain
+  parser would read it a line at a time, wherever it's cut into pieces, and whether or not Lackey's
+  lines are decoded the fast way. If that parser refuses any line, there's no answer. This assumes
+  that the file doesn't change while it's read.
+- **Blame is fair.** The two pages of each pair have the color that's given, in the placement that's
+  named. The pair's count is just the misses that each had there because the other had evicted its
+  line. That's measured against a plain replay by colors, in src/columns.stet.
+- **Placements fit.** A seed's placement, the suggestion, and any placement file that's accepted
+  give every page an available frame, and no two pages the same one. For the suggestion, that's
+  because the search's coloring is checked on every run, and loses to the best random placement if
+  it doesn't fit.
+- **The suggestion has no more misses than any seed that was tried,** and every seed that was asked
+  for is tried.
+- The parsers for single lines can't crash, and every cache shape within the limits is accepted.
+
+## Where the proofs stop
+
+- They take the plain parser's word for what a line means, and end at the numbers that are handed
+  over to be printed or saved.
+- They don't say that a run finishes. It could still run out of memory, or stop on a check. For
+  example, an access that a loop repeats more than four billion times can overflow its counter,
+  which stops `find` and never gives a wrong count.
+- They rely on Stet's own library, such as its promise that the pieces are joined in order.
 
 ## What's only tested
 
-These were proved before the program was tuned, and are now `tested` claims:
-- The count that's found for each seed is the one that a lone replay of the reduced trace gives. So
-  is the suggested placement's.
-- The two pages of every pair in the graph have the same color, in the placement that it names.
+- What the plain parser makes of a line, and reading the options, frame lists and placement files.
+- That a good trace is accepted, that one with too many pages is refused, the number of the line
+  that an error names, and that only pages that the trace touches are listed.
+- That the pairs are the *worst* ones, that none is left out, and that each is given with the
+  placement in which it cost the most. These are compared with a plain cache that follows every
+  byte to its physical address.
+- The percentiles, the histogram and the budget, and printing and saving the results.
+- That each placement is equally likely.
+- That the search's coloring gets its frames, and how good it is. The search is a heuristic, so a
+  better coloring may exist.
 
-These have tests alone:
-- That `replay` gives the counts that `find` printed, that reducing a trace changes no count, that
-  each frame is given its true color, and that each miss is blamed on the right pair. The counts and
-  pairs are compared with a plain cache that follows every byte to its physical address.
-  test/large.sh also compares the counts with a second simulator, on five million accesses.
-- That tuning changed no answer. The fast ways to read, draw placements, tally blame and search are
-  compared with plain ones, and test/tuned.sh compares the output with that of the untuned program.
-- Reading the files, including which frames a list makes available, and printing and saving the
-  results.
-- How good the suggestion is. It comes from a heuristic search, so a better coloring may exist.
+Beside the proofs, test/large.sh compares the built program's counts with a second simulator's, on
+five million accesses, and test/tuned.sh compares its output with that of the untuned program.
