@@ -1,9 +1,49 @@
 #!/bin/sh
-# Checks that --save leaves the inputs of the built program, $PROGRAM, alone. A simulated machine
-# can't redirect standard input from a file.
-set -eu
+# Checks that --save leaves the inputs of the built program, $PROGRAM, alone, however they're given
+# and however it names them. A simulated machine can't redirect standard input from a file.
+set -u
 
-printf '1000\n2000\n1000\n' > trace
-cp trace original
-"$PROGRAM" find - --save trace < trace > /dev/null || true
-cmp trace original
+failed=0
+
+# Runs a command line among new inputs, and checks its exit code and that they haven't changed.
+expect() {
+  rm -f trace trace.soft trace.hard frames frames.soft frames.hard new other
+  printf '1000\n2000\n1000\n' > trace
+  echo 0-9 > frames
+  echo old > other
+  for input in trace frames; do
+    ln -s $input $input.soft
+    ln $input $input.hard
+  done
+
+  before=$(cksum trace* frames*)
+  sh -c "$2" > /dev/null 2>&1
+  code=$?
+  [ $code = "$1" ] || { echo "exited with $code: $2"; failed=1; }
+  [ "$(cksum trace* frames*)" = "$before" ] || { echo "changed an input: $2"; failed=1; }
+}
+
+for command in find 'replay --seed 1'; do
+  run="\"\$PROGRAM\" $command"
+  for line in \
+    "$run trace --frame-list frames" \
+    "$run trace.soft --frame-list frames.soft" \
+    "$run trace --frame-list /dev/stdin < frames" \
+    "$run /dev/stdin --frame-list frames < trace" \
+    "$run - --frame-list frames < trace" \
+    "$run - --frame-list frames < trace.soft" \
+    "$run - --frame-list frames <> trace" \
+    "exec < trace; read -r skipped; $run - --frame-list frames"
+  do
+    for input in trace frames; do
+      for name in $input ./$input $input.soft $input.hard; do expect 2 "$line --save $name"; done
+    done
+
+    # Any other file is saved.
+    for name in new other; do expect 0 "$line --save $name && grep -q color $name"; done
+  done
+
+  expect 0 "cat trace | $run - --save other && grep -q color other"
+done
+
+exit $failed
