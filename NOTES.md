@@ -28,7 +28,8 @@
 - If the search doesn't find a coloring that fits and beats the best random placement, that placement
   is the suggestion.
 - With `--save`, `find` writes the suggested placement to the file in place of printing it.
-- `--save` refuses to replace a trace or a frame list that the command line names.
+- `--save` refuses to replace the trace or the frame list, even one that standard input is redirected
+  from. It can't tell which file a pipe's text came from.
 - A trace with no accesses, or with more pages than there are frames, is refused.
 - A placement file has to give each of the trace's pages, and no others, an available frame to itself.
 - Line and page sizes are powers of two, and the cache is a whole number of pages. There can be up

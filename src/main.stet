@@ -39,7 +39,7 @@ fn run(given: Options) {
     :find(file, _) | :replay(file, _) => file
   }
 
-  check_output(given.save, [trace_file.file(), given.frame_list])
+  check_output(given.save, [trace_file.path() else "/dev/stdin", given.frame_list?.path()])
   shape = Cache.new(given.cache.bytes, given.page.bytes, given.line.bytes)
   available = available_frames(given)
   recording = inputs.read_trace(trace_file, shape, available)
@@ -72,10 +72,13 @@ spec fn is_of_input(recording: Recording) -> Bool {
 // What a command prints, and the placement that `--save` writes.
 data Outcome { cold_misses: Size, text: Text, placement: List<Frame> }
 
-fn check_output(output: cli.File?, sources: [cli.File?]) {
-  saved = output else return
+fn check_output(output: cli.File?, sources: [Path?]) {
+  saved = output?.path() else return
+
+  // Only a regular file is replaced. A terminal or a socket can be both input and output.
+  if io.stat(saved)?.kind != some(:file) { return }
   for source in sources {
-    if source is some(file) and io.is_same_file(saved.path(), file.path()) {
+    if source is some(path) and io.is_same_file(saved, path) {
       fail cli.invalid("pagecolor", "--save would overwrite an input")
     }
   }
