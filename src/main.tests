@@ -27,6 +27,21 @@ test "replay counts a seed's misses, from a file or from standard input" with sc
   })
 }
 
+test "a warning in Lackey's log doesn't stop the run" with scenarios {
+  log = """
+    ==5834== Lackey, an example Valgrind tool
+    I  0494a827,2
+    --5834-- WARNING: unhandled amd64-linux syscall: 999
+    --5834-- You may be able to write your own handler.
+    I  0494a829,6
+
+    """
+  with_tool(() => {
+    replayed = run_command("replay - --seed 1", input: log)
+    expect replayed.stderr == "" and replayed.stdout.starts_with("Trace: 2 accesses to 1 page\n")
+  })
+}
+
 test "a bad trace is refused" with scenarios {
   with_tool(() => {
     expect run_command("replay - --seed 1", input: "10\n\nxyz\n")
