@@ -11,6 +11,25 @@ test "it reads Lackey's lines" {
 
 expect parse_access(each("", "  ", "# a comment")) is none
 
+// With --time-stamp=yes, the time comes before the process's id.
+test "none of Valgrind's own messages is an access" (process: u32, message: Text) {
+  mark = each("==", "--")
+  time = each("", "00:01:02:03.456 ")
+  expect parse_access("{mark}{time}{process}{mark} {message}") is none
+  expect parse_access("{mark}{time}{process}{mark}") is none
+}
+
+test "a line that only resembles one of them is refused" {
+  expect parse_access(
+    each("--", "----", "-- --", "--1000", "--1000-", "-1000--", "--1000,8--", "-- L 1000 --")
+  ) fails :bad_address
+}
+
+// It needn't end its line, so to skip it could lose an access.
+test "so is what the traced program prints through Valgrind" {
+  expect parse_access("**7553** no newlineI  00109228,3") fails :bad_address
+}
+
 test "an access may end at the last address, but not after it" {
   expect parse_access("fffffffffffffffe,2")?.last == u64.max_value()
   expect parse_access("fffffffffffffffe,3") fails :past_the_end
