@@ -82,8 +82,8 @@ In each of these, `#` starts a comment. Addresses are in hex, with or without `0
 decimal, and so are frames unless they start with `0x`.
 
 - **A trace** has a virtual address on each line, as in `7ffe0010` or `W 0x7ffe0010,8`. The letter
-  (R, W, L, S, M or I) and the size in bytes are optional. Valgrind's `==` lines are ignored. A trace
-  that's named `-` is read from standard input.
+  (R, W, L, S, M or I) and the size in bytes are optional. Valgrind's messages, which start with `==`
+  or as in `--123--`, are ignored. A trace that's named `-` is read from standard input.
 - **A frame list** has a frame or a run on each line, as in `7` or `0x100-0x1ff`.
 - **A placement** has a page's address and its frame on each line.
 

@@ -32,7 +32,7 @@ pub fn parse_access(line: [u8]) -> Access? {
   claim if succeeds and result is some(access) { access.first <= access.last }
 
   var text = without_comment(line)
-  if text.is_empty() or text.starts_with("==") { return none }
+  if text.is_empty() or is_valgrinds(text) { return none }
   if text.size > 1 and access_kinds.has(text[0]) and text[1].is_space() {
     text = text[1..].trim_start()
   }
@@ -43,6 +43,17 @@ pub fn parse_access(line: [u8]) -> Access? {
   size = digits.trim_start().to_u64() else fail LineError.bad_size
   if size == 0 { fail LineError.bad_size }
   Access { first, last: first.checked_add(size - 1) else fail LineError.past_the_end }
+}
+
+const tag_bytes = ascii_set("0123456789:. ")
+
+// Valgrind tags its messages as in `==123==`, and its warnings as in `--123--`. That's the
+// process's id, which may follow a time.
+fn is_valgrinds(text: [u8]) -> Bool {
+  if text.starts_with("==") { return true }
+  rest = text.strip_prefix("--") else return false
+  end = rest.skip(0, tag_bytes)
+  end > 0 and rest[end - 1].is_digit() and rest[end..].starts_with("--")
 }
 
 // It has one of Lackey's prefixes, a short address in hex, a comma and a small size.
