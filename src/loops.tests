@@ -1,5 +1,5 @@
 import random
-import ./plain { weights_by_history }
+import ./plain { any_weight, weights_by_history }
 
 fn steps_of(pages: [Int]) -> List<Step> { pages.map(page => Step { page: u32(page), weight: 1 }) }
 
@@ -21,6 +21,12 @@ fn any_nest(edit rng: random.Rng, depth: Int) -> List<Int> {
 test "folding keeps the weight of every history" (seed: u32) {
   var rng = random.new(seed)
   steps = any_nest(edit rng, 3).map(page => Step { page: u32(page), weight: u32(rng.below(3)) })
+  expect weights_by_history(folded_copy(steps)) == weights_by_history(steps)
+}
+
+test "folding keeps the weight of every history, however heavy the steps are" (seed: u32) {
+  var rng = random.new(seed)
+  steps = any_nest(edit rng, 3).map(page => Step { page: u32(page), weight: any_weight(edit rng) })
   expect weights_by_history(folded_copy(steps)) == weights_by_history(steps)
 }
 

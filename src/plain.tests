@@ -1,4 +1,5 @@
 // Plain versions of the parts that were tuned, which have to give just the same answers.
+import random
 import ./cache { Cache, Color }
 import ./planner { Planner }
 import ./recordings { BadLine, Page }
@@ -51,6 +52,11 @@ pub fn weights_by_history(steps: [Step]) -> Map<(u32, List<u32>?), Int> {
   }
 
   weights
+}
+
+// A weight that's small, or that overflows with a few more, or with one or two of its like.
+pub fn any_weight(edit rng: random.Rng) -> u32 {
+  u32([3, 3, u32.max_value() / 3, 1 << 31, u32.max_value()][rng.below(5)] - rng.below(3))
 }
 
 pub fn steps_of(packed: [Track]) -> List<Step> {

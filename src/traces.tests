@@ -1,7 +1,7 @@
 import random
 import ./model { Shape, access_of, record, recording_of, visits }
 import ./pieces
-import ./plain { forward_steps, steps_of, weights_by_history }
+import ./plain { any_weight, forward_steps, steps_of, weights_by_history }
 import ./syntax { Access }
 
 const shape = Shape { cache_bytes: 8192, page_bytes: 4096, line_bytes: 64 }
@@ -69,4 +69,30 @@ test "steps with the same few pages before them leave their weight with the firs
   weights =
     steps_of(visits(1, pages).tracks).filter(step => step.page == 0).map(step => step.weight)
   expect weights.has(50) and weights.sum() == 99
+}
+
+// Only billions of accesses would make such weights, so they're written in.
+fn heavy_steps(edit rng: random.Rng, pages: [Page]) -> List<Step> {
+  var seen = Set<Page>()
+  pages.map(page => Step { page, weight: if seen.add(page) { 0 } else { any_weight(edit rng) } })
+}
+
+test "a rally keeps the weight of every history, however heavy its turns are" (seed: u32) {
+  var rng = random.new(seed), reducer = Reducer.new(2)
+  for turn in 0..20 {
+    reducer.steps = heavy_steps(edit rng, reducer.steps.map(step => step.page))
+    page = Page(turn % 2)
+    expected = weights_by_history(reducer.steps + [Step { page, weight: u32(turn >= 2) }])
+    reducer.add(1, [page], proof_only([]), proof_only([]))
+    expect weights_by_history(reducer.steps) == expected
+  }
+}
+
+test "gathering keeps the weight of every history, however heavy the steps are" (seed: u32) {
+  var rng = random.new(seed)
+  pages = List.filled_by(rng.below(60), _ => Page(rng.below(3)))
+  steps = heavy_steps(edit rng, pages)
+  var gathered = copy steps
+  gather_weights(edit gathered, 3)
+  expect weights_by_history(gathered) == weights_by_history(steps)
 }

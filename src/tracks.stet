@@ -22,6 +22,10 @@ pub type Track {
     every i in 1..heavy.size { heavy[i - 1].at < heavy[i].at }
   claim lists_heavy(@heavy, @weights, @weights.size)
 
+  // Each step's weight fits in 32 bits, with all of its copies.
+  claim heavy_mark * Int(@copies) <= u32.max_value()
+  claim every step in @heavy { Int(step.weight) * @copies <= u32.max_value() }
+
 data Heavy { at: Size, weight: u32 }
 
 // It lists just the marked steps before `end`, in order.
