@@ -141,9 +141,7 @@ tuned code itself. The claims on the two commands are in src/main.stet.
 
 - They take the plain parser's word for what a line means, and end at the numbers that are handed
   over to be printed or saved.
-- They don't say that a run finishes. It could still run out of memory, or stop on a check. For
-  example, an access that a loop repeats more than four billion times can overflow its counter,
-  which stops `find` and never gives a wrong count.
+- They don't say that a run finishes. It could still run out of memory, or stop on a check.
 - They rely on Stet's own library, such as its promise that the pieces are joined in order.
 
 ## What's only tested
@@ -155,9 +153,12 @@ tuned code itself. The claims on the two commands are in src/main.stet.
   placement in which it cost the most. These are compared with a plain cache that follows every
   byte to its physical address.
 - The percentiles, the histogram and the budget, and printing and saving the results.
+- That `find` still finishes when a loop has more than four billion misses.
 - That each placement is equally likely.
 - That the search's coloring gets its frames, and how good it is. The search is a heuristic, so a
   better coloring may exist.
 
 Beside the proofs, test/large.sh compares the built program's counts with a second simulator's, on
 five million accesses, and test/tuned.sh compares its output with that of the untuned program.
+test/saving.sh checks that `--save` spares the inputs. slow/heavy.sh runs a loop with eight billion
+misses. It needs 17 GB of memory, so run it by hand, as `PROGRAM=./pagecolor slow/heavy.sh`.

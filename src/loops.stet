@@ -101,7 +101,8 @@ spec fn repeats(steps: [Step], first: Int, period: Int, end: Int) -> Bool {
     and every at in first + period..end { steps[at].page == steps[at - period].page }
 }
 
-// Adds the weights of a loop's later whole passes to its second, and returns where they end.
+// Adds the weights of a loop's later whole passes to its second, for as long as they fit, and
+// returns where those passes end.
 inline fn fold_passes(edit steps: [Step], first: Int, period: Int, end: Int) -> Int {
   proved require repeats(steps, first, period, end), first + 2 * period <= end
   spec third = first + 2 * period
@@ -120,6 +121,8 @@ inline fn fold_passes(edit steps: [Step], first: Int, period: Int, end: Int) -> 
     // The two passes that are kept stand in for all the passes so far.
     invariant are_alike(steps[first..third], (old steps)[first..pass])
 
+    if not can_take(steps[second..second + period], steps[pass..pass + period]) { break }
+
     spec before = steps
     for offset in 0..period { steps[second + offset].weight += steps[pass + offset].weight }
 
@@ -133,4 +136,14 @@ inline fn fold_passes(edit steps: [Step], first: Int, period: Int, end: Int) -> 
   }
 
   pass
+}
+
+inline fn can_take(kept: [Step], later: [Step]) -> Bool {
+  require kept.size == later.size
+
+  for at, step in kept {
+    if not step.can_take(later[at].weight) { return false }
+  }
+
+  true
 }

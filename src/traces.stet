@@ -365,7 +365,9 @@ inline fn Reducer.fold_rally(edit self, page: Page) -> Bool {
   if @column_start + 2 <= earlier and earlier + 2 <= at {
     edit turns = @steps[earlier - 2..earlier + 2]
     if (turns[0].page, turns[1].page, turns[2].page, turns[3].page)
-        == (last.page, page, last.page, page) {
+          == (last.page, page, last.page, page)
+        and turns[2].can_take(last.weight)
+        and turns[3].can_take(1) {
       turns[2].weight += last.weight
       turns[3].weight += 1
       @steps.truncate(at)
@@ -426,9 +428,10 @@ fn gather_weights(edit steps: [Step], page_count: Size) {
 
       edit seen = earlier[Int(((step.between +% u64(step.page)) *% loops.hash_factor) >> 51)]
       is_repeat = (seen.between == step.between) & (seen.page == step.page)
-      target = step.at + (seen.at - step.at) * Int(is_repeat)
+      var target = step.at + (seen.at - step.at) * Int(is_repeat)
       spec before = steps
       weight = replace(edit steps[step.at].weight, 0)
+      if not steps[target].can_take(weight) { target = step.at }
       steps[target].weight += weight
       seen = Sighting { ..step, at: target }
       proof move_weight(old steps, before, steps, step, seen)

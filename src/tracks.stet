@@ -11,6 +11,9 @@ const heavy_mark = 255
 // An access to a page's line in some column, which costs `weight` misses if the line isn't cached.
 pub data Step { page: Page, weight: u32 }
 
+// Whether it has room for this much more weight. Where it hasn't, steps are left unfolded.
+pub inline fn Step.can_take(self, more: u32) -> Bool { Int(@weight) + more <= u32.max_value() }
+
 pub type Track {
   pub readonly lows: List<u16>,  // The low half of each step's page.
   highs: List<u16>,              // The high halves, or nothing if they're all 0.
@@ -262,7 +265,7 @@ pub fn Track.without(self, is_dropped: [Bool]) -> Track {
   shorter
 }
 
-// Keeps only the first of tracks that are alike, and has it stand for the rest.
+// Keeps only the first of tracks that are alike, and has it stand for as many as it can.
 pub fn merge(take tracks: List<Track>) -> List<Track> {
   claim every page_count: Size {
     if all_start_cold(old tracks, page_count) { all_start_cold(result, page_count) }
@@ -275,7 +278,8 @@ pub fn merge(take tracks: List<Track>) -> List<Track> {
   for at, track in take tracks {
     invariant weight_in(merged) == weight_in((old tracks)[..at])
 
-    if merged.find_where(earlier => earlier.is_like(track)) is some(twin) {
+    if merged.find_where(earlier => earlier.is_like(track) and earlier.can_take(track.copies))
+        is some(twin) {
       spec before = merged[twin]
       merged[twin].copies += track.copies
       proof add_copies(before, track, merged[twin])
@@ -292,6 +296,13 @@ fn Track.is_like(self, other: Track) -> Bool {
     and @highs == other.highs
     and @weights == other.weights
     and @heavy == other.heavy
+}
+
+// Whether its weights would still fit with this many more copies.
+fn Track.can_take(self, more: u32) -> Bool {
+  copies = Int(@copies) + more
+  heavy_mark * copies <= u32.max_value()
+    and @heavy.all(step => step.weight * copies <= u32.max_value())
 }
 
 // Some consecutive steps of a track.
