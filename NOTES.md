@@ -8,6 +8,16 @@
   which holds at most one page. A color then has room for as many pages as it has frames.
 - **Which placements does the graph cover?** Blaming a miss costs far more than counting it, so we
   build the graph from the worst placements, and let the user say how many.
+- **Should an unfinished trace be refused?** We answer for what's there, with no warning. A file that's
+  still growing is read up to the size that it had at first, and a last line that's cut short, as in
+  ` L 1ffef`, counts as that address. We could insist on a final line ending, but hand-written traces
+  often lack one.
+- **What about a program that forks?** Valgrind then writes both processes to one log, and we take
+  them for one address space, with no warning. `--log-file=trace.%p` keeps them apart. We could refuse
+  a log whose messages name two processes.
+- **Should `--save` only replace a placement?** It replaces any file but the trace and the frame list.
+  So `cat t | pagecolor find - --save t` loses the trace, and saving over the `--placement` file drops
+  its comments. We could refuse a file that doesn't start as a saved placement does.
 
 ## Rules that must always hold
 1. If I replay a placement that was reported, I get exactly the miss count that was reported.
@@ -22,7 +32,10 @@
   are blamed on nobody.
 - A pair's count is the most that it cost in any one of the graph's placements, and not a total.
 - Each placement adds only its 65,536 worst pairs to the graph, or `--top` pairs if that's more.
-  Ties go to the pair with the lowest page, and then to the one that was first to cost a miss.
+  Ties go to the pair with the lowest page, then to the one that cost a miss at the lowest offset in
+  its pages, and then to the first to do so.
+- Any line of a trace that starts with `==` is skipped. A `**123**` line, which the traced program
+  prints through Valgrind, is refused, since it can have an access at its end.
 - An access touches each line that it covers once, in rising order, whatever its letter is.
 - What a seed stands for depends only on which pages the trace has, and which frames are available.
 - If the search doesn't find a coloring that fits and beats the best random placement, that placement

@@ -31,8 +31,8 @@ pub spec fn Edge.is_true_of(self, trace: Trace, available: Frames) -> Bool {
 }
 
 // Returns the `limit` worst conflicts, or all of them if there are no more, in the order of their
-// `low` pages. Ties go to the lower `low` page, and then to the pair that was first to cost a miss.
-// Up to `part_count` cores share the work.
+// `low` pages. Ties go to the lower `low` page, and then to the pair that was first to cost a miss,
+// taking one column after another. Up to `part_count` cores share the work.
 pub fn conflicts(
   trace: Trace,
   coloring: [Color],
@@ -103,7 +103,7 @@ inline fn least_of_top<T>(items: [T], top: Size, count_of: fn(T) -> Int) -> Int 
 }
 
 // Returns the `count` of these rivals that are first to share a miss with `low`. To tell that, it
-// follows the steps in the order of time.
+// follows each column's steps in the order of time.
 fn first_to_clash(
   low: Page,
   rivals: [Page],
