@@ -1,13 +1,6 @@
 # Notes
 
 ## Open questions about the spec
-- **What is a trace?** The spec gives no format. We read one virtual address on each line, in a form
-  that also covers the output of Valgrind's Lackey. Reads, writes and instruction fetches all go
-  through the one cache, which starts empty.
-- **What are the available frames?** We take them to be physical frames that the user lists, each of
-  which holds at most one page. A color then has room for as many pages as it has frames.
-- **Which placements does the graph cover?** Blaming a miss costs far more than counting it, so we
-  build the graph from the worst placements, and let the user say how many.
 - **Should an unfinished trace be refused?** We answer for what's there, with no warning. A file that's
   still growing is read up to the size that it had at first, and a last line that's cut short, as in
   ` L 1ffef`, counts as that address. We could insist on a final line ending, but hand-written traces
@@ -28,6 +21,8 @@
 6. A line of input that can't be understood stops the run. It's never skipped or guessed at.
 
 ## Other rules that a user would notice
+- Reads, writes and instruction fetches all go through the one cache, which starts empty.
+- A frame holds at most one page, so a color has room for as many pages as it has available frames.
 - A miss on a line that was cached before is blamed on the page that evicted that line. Cold misses
   are blamed on nobody.
 - A pair's count is the most that it cost in any one of the graph's placements, and not a total.
