@@ -12,6 +12,10 @@ fn refusal(exit_code: u8, message: Str) -> CommandResult {
   CommandResult { exit_code, stderr: "pagecolor: {message}\n" }
 }
 
+fn not_a_placement(name: Str) -> CommandResult {
+  refusal(2, "--save would overwrite \"{name}\", which isn't a saved placement (see --help)")
+}
+
 test "replay counts a seed's misses, from a file or from standard input" with scenarios {
   expected = """
     Trace: 6 accesses to 2 pages
@@ -129,6 +133,14 @@ test "saving never overwrites the trace or the frame list" with scenarios {
     }
 
     expect read_file("trace") == ping_pong and read_file("list") == "0-9"
+  })
+}
+
+test "saving spares a trace that came through a pipe" with scenarios {
+  with_tool(() => {
+    found = run_command("find - --save trace", input: ping_pong)
+    expect read_file("trace") == ping_pong
+    expect found == not_a_placement("trace")
   })
 }
 
