@@ -1,8 +1,11 @@
 // These tests run the real main on a simulated machine.
-import server/scenarios { CommandResult, read_file, run_command, write_file }
+import server/scenarios {
+  CommandResult, read_file, read_file_bytes, run_command, start_command, write_file,
+}
 import ./model { Workload }
 
 const ping_pong = "1000\n2000\n1000\n2000\n1000\n2000\n"
+const commands = ["find", "replay --seed 1"]
 
 fn with_tool(scene: fn()) {
   scenarios.run(main, autostart: false, files: [("trace", ping_pong)], scene)
@@ -125,14 +128,21 @@ test "a placement that doesn't fit is refused" with scenarios {
 }
 
 test "saving never overwrites the trace or the frame list" with scenarios {
+  heading = each("", "# page frame\n")
   with_tool(() => {
-    write_file("list", "0-9")
+    write_file("trace", heading + ping_pong)
+    write_file("list", heading + "0-9")
     for input in ["./trace", "list"] {
-      expect run_command("replay trace --seed 1 --frame-list list --save {input}")
-        == refusal(2, "--save would overwrite an input (see --help)")
+      expected = if heading == "" {
+        not_a_placement(input)
+      } else {
+        refusal(2, "--save would overwrite an input (see --help)")
+      }
+
+      expect run_command("replay trace --seed 1 --frame-list list --save {input}") == expected
     }
 
-    expect read_file("trace") == ping_pong and read_file("list") == "0-9"
+    expect read_file("trace") == heading + ping_pong and read_file("list") == heading + "0-9"
   })
 }
 
@@ -141,6 +151,82 @@ test "saving spares a trace that came through a pipe" with scenarios {
     found = run_command("find - --save trace", input: ping_pong)
     expect read_file("trace") == ping_pong
     expect found == not_a_placement("trace")
+  })
+}
+
+fn expect_saving(contents: [u8], is_replaced: Bool) {
+  write_file("out", contents)
+  for command in commands {
+    ran = run_command("{command} trace --save out")
+    if is_replaced {
+      expect ran.exit_code == 0 and ran == run_command("{command} trace --save new")
+      expect read_file("out") == read_file("new")
+      write_file("out", contents)
+    } else {
+      expect read_file_bytes("out") == contents
+      expect ran == not_a_placement("out")
+    }
+  }
+}
+
+table Scrap | text: Str {
+  hash      | "#"
+  page      | "page"
+  frame     | "frame"
+  letter    | "s"
+  nothing   | ""
+  space     | " "
+  tab       | "\t"
+  line_feed | "\n"
+  cr_lf     | "\r\n"
+}
+
+type ScrapPosition = Int where 0 <= it < 8
+
+// It starts from a saved placement, and replaces a few of its parts.
+test "saving replaces just the files that are empty or have the heading" (
+  changes: List<(ScrapPosition, Scrap)>,
+) with scenarios {
+  var parts = ["", "#", " ", "page", "   ", "frame", "", "\n1000 7  # mine\n"]
+  for (at, scrap) in changes.first_items(3) { parts[at] = scrap.text }
+  text = parts.join("")
+  is_placement = text.cut('\n').0.words().list() == ["#", "page", "frame"]
+  with_tool(() => expect_saving(text, is_replaced: is_placement or text.is_empty()))
+}
+
+test "saving judges empty, binary and very wide files by the same rule" with scenarios {
+  gap = " ".repeat(100_000)
+  with_tool(() => {
+    expect_saving("", is_replaced: true)
+    expect_saving("# page frame", is_replaced: true)
+    expect_saving("\u{feff}# page frame\r\n", is_replaced: true)
+    expect_saving("#{gap}page{gap}frame{gap}\n", is_replaced: true)
+    expect_saving("# page frame{gap}and notes\n", is_replaced: false)
+    expect_saving("\n", is_replaced: false)
+    expect_saving([0x1f, 0x8b, 8, 0, 0xff], is_replaced: false)
+  })
+}
+
+test "a file that can't be replaced is refused before the trace is read" with scenarios {
+  with_tool(() => {
+    waiting = start_command("{each(commands)} - --save trace")
+    expect waiting.wait_for_exit(1s) == 2
+  })
+}
+
+// As in `valgrind ... | tee out | pagecolor find - --save out`.
+test "saving spares a file that's filled while the trace is read" with scenarios {
+  with_tool(() => {
+    if each(true, false) { write_file("out", "") }
+    running = start_command("{each(commands)} - --save out")
+    expect running.wait_for_exit(1s) is none
+
+    write_file("out", ping_pong)
+    running.type_text(ping_pong)
+    running.close_input()
+    expect running.wait_for_exit(1m) == 2
+    expect read_file("out") == ping_pong
+    expect running.stdout() == "" and running.stderr() == not_a_placement("out").stderr
   })
 }
 

@@ -10,7 +10,8 @@ expect() {
   rm -f trace trace.soft trace.hard frames frames.soft frames.hard new other
   printf '1000\n2000\n1000\n' > trace
   echo 0-9 > frames
-  echo old > other
+  echo '# page frame' > other
+  gzip < trace > trace.gz
   for input in trace frames; do
     ln -s $input $input.soft
     ln $input $input.hard
@@ -39,11 +40,27 @@ for command in find 'replay --seed 1'; do
       for name in $input ./$input $input.soft $input.hard; do expect 2 "$line --save $name"; done
     done
 
-    # Any other file is saved.
+    # A new file or an old placement is saved.
     for name in new other; do expect 0 "$line --save $name && grep -q color $name"; done
   done
 
   expect 0 "cat trace | $run - --save other && grep -q color other"
+  expect 2 "gzip -dc trace.gz | $run - --save trace.gz"
+  for name in trace trace.soft trace.hard '/dev/stdout 1<> trace' '/dev/stdout >> trace'; do
+    expect 2 "cat trace | $run - --save $name"
+  done
+
+  # An input is spared even if it starts as a placement does.
+  for source in other '- < other'; do
+    expect 2 "cat trace >> other; $run $source --save other"
+  done
+
+  # Empty files, pipes and devices are written.
+  expect 0 ": > new; $run trace --save new && grep -q '# color' new"
+  expect 0 "$run trace --save /dev/stdout > new && grep -q '# color' new"
+  expect 0 "$run trace --save /dev/stdout | grep -q '# color'"
+  expect 0 "mkfifo new; $run trace --save new & timeout 20 grep -q '# color' new"
+  expect 0 "$run trace --save /dev/null"
 done
 
 exit $failed
