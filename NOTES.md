@@ -8,9 +8,6 @@
 - **What about a program that forks?** Valgrind then writes both processes to one log, and we take
   them for one address space, with no warning. `--log-file=trace.%p` keeps them apart. We could refuse
   a log whose messages name two processes.
-- **Should `--save` only replace a placement?** It replaces any file but the trace and the frame list.
-  So `cat t | pagecolor find - --save t` loses the trace, and saving over the `--placement` file drops
-  its comments. We could refuse a file that doesn't start as a saved placement does.
 
 ## Rules that must always hold
 1. If I replay a placement that was reported, I get exactly the miss count that was reported.
@@ -19,6 +16,7 @@
 4. The suggested coloring fits: every page gets an available frame, and no two get the same one.
 5. The suggested coloring has no more misses than the best random placement that was tried.
 6. A line of input that can't be understood stops the run. It's never skipped or guessed at.
+7. `--save` never changes a file that holds anything but a saved placement, going by its heading.
 
 ## Other rules that a user would notice
 - Reads, writes and instruction fetches all go through the one cache, which starts empty.
@@ -36,8 +34,11 @@
 - If the search doesn't find a coloring that fits and beats the best random placement, that placement
   is the suggestion.
 - With `--save`, `find` writes the suggested placement to the file in place of printing it.
-- `--save` refuses to replace the trace or the frame list, even one that standard input is redirected
-  from. It can't tell which file a pipe's text came from.
+- A heading may have spaces or tabs around its words as well as between them, a byte order mark before
+  it and CR LF after it. `#page frame` isn't one.
+- `--save` looks at its file again just before it writes, and exits with 2 if something else has
+  filled it meanwhile. A file that isn't empty and can't be read is refused too.
+- `--save /dev/stdout >> log` counts as saving to that log, so it's refused if the log has other text.
 - A trace with no accesses, or with more pages than there are frames, is refused.
 - A placement file has to give each of the trace's pages, and no others, an available frame to itself.
 - Line and page sizes are powers of two, and the cache is a whole number of pages. There can be up

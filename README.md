@@ -87,6 +87,11 @@ decimal, and so are frames unless they start with `0x`.
 - **A frame list** has a frame or a run on each line, as in `7` or `0x100-0x1ff`.
 - **A placement** has a page's address and its frame on each line.
 
+`--save` replaces a regular file only if it's empty, or its first line is a saved placement's heading,
+`# page frame`, with any spaces between the words. Otherwise it exits with 2 before reading the trace.
+A placement that's replaced loses any comments that you added. The trace and the frame list are spared
+even if they have that heading, except when they come through a pipe, which hides its source.
+
 ## Speed
 
 No count is an estimate.
@@ -153,6 +158,7 @@ tuned code itself. The claims on the two commands are in src/main.stet.
   placement in which it cost the most. These are compared with a plain cache that follows every
   byte to its physical address.
 - The percentiles, the histogram and the budget, and printing and saving the results.
+- Which files `--save` replaces.
 - That `find` still finishes when a loop has more than four billion misses.
 - That each placement is equally likely.
 - That the search's coloring gets its frames, and how good it is. The search is a heuristic, so a
@@ -160,5 +166,5 @@ tuned code itself. The claims on the two commands are in src/main.stet.
 
 Beside the proofs, test/large.sh compares the built program's counts with a second simulator's, on
 five million accesses, and test/tuned.sh compares its output with that of the untuned program.
-test/saving.sh checks that `--save` spares the inputs. slow/heavy.sh runs a loop with eight billion
+test/saving.sh tries `--save` with real pipes and links. slow/heavy.sh runs a loop with eight billion
 misses. It needs 17 GB of memory, so run it by hand, as `PROGRAM=./pagecolor slow/heavy.sh`.

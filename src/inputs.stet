@@ -412,6 +412,23 @@ pub fn read_placement(file: cli.File, recording: Recording, available: Frames) -
   placement
 }
 
+const placement_heading = "# page frame"
+
+// Whether the first line has just the words that a saved placement starts with. Another kind of
+// file may be one huge line, so this keeps one space of each run, and stops once it has too much.
+pub fn has_placement_heading(path: Path) -> Bool {
+  longest = "\u{feff} {placement_heading} ".size
+  var input = io.reader(path), line = List<u8>()
+  while line.size <= longest and input.fill(1) > 0 {
+    byte = input.buffered()[0]
+    if byte == '\n' { break }
+    if not byte.is_space() { line.push(byte) } else if line.last() != ' ' { line.push(' ') }
+    input.skip(1)
+  }
+
+  without_order_mark(line).trim() == placement_heading
+}
+
 fn for_each_line(take input: io.Reader, name: LogLine, handle: fn([u8]) fails LineError) {
   var line_number = 0
   input.each_line(line => {

@@ -39,7 +39,8 @@ fn run(given: Options) {
     :find(file, _) | :replay(file, _) => file
   }
 
-  check_output(given.save, [trace_file.path() else "/dev/stdin", given.frame_list?.path()])
+  sources: List<Path?> = [trace_file.path() else "/dev/stdin", given.frame_list?.path()]
+  if given.save is some(file) { check_output(file, sources) }
   shape = Cache.new(given.cache.bytes, given.page.bytes, given.line.bytes)
   available = available_frames(given)
   recording = inputs.read_trace(trace_file, shape, available)
@@ -51,6 +52,8 @@ fn run(given: Options) {
   }
 
   if given.save is some(file) {
+    // The file may have been filled meanwhile, as by `tee` in the pipe that brought the trace.
+    check_output(file, sources)
     io.save_or_print(
       file.path(),
       add => add(report.placement_file(addresses, shape, outcome.placement)),
@@ -72,11 +75,19 @@ spec fn is_of_input(recording: Recording) -> Bool {
 // What a command prints, and the placement that `--save` writes.
 data Outcome { cold_misses: Size, text: Text, placement: List<Frame> }
 
-fn check_output(output: cli.File?, sources: [Path?]) {
-  saved = output?.path() else return
+fn check_output(output: cli.File, sources: [Path?]) {
+  saved = output.path()
+  found = io.stat(saved) else return
 
   // Only a regular file is replaced. A terminal or a socket can be both input and output.
-  if io.stat(saved)?.kind != some(:file) { return }
+  if found.kind != :file { return }
+  if found.size > 0 and not inputs.has_placement_heading(saved) {
+    fail cli.invalid(
+      "pagecolor",
+      "--save would overwrite {output.text()}, which isn't a saved placement",
+    )
+  }
+
   for source in sources {
     if source is some(path) and io.is_same_file(saved, path) {
       fail cli.invalid("pagecolor", "--save would overwrite an input")

@@ -16,7 +16,7 @@ fn refusal(exit_code: u8, message: Str) -> CommandResult {
 }
 
 fn not_a_placement(name: Str) -> CommandResult {
-  refusal(2, "--save would overwrite \"{name}\", which isn't a saved placement (see --help)")
+  refusal(2, "--save would overwrite {name}, which isn't a saved placement (see --help)")
 }
 
 test "replay counts a seed's misses, from a file or from standard input" with scenarios {
