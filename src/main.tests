@@ -60,6 +60,70 @@ test "a bad trace is refused" with scenarios {
   })
 }
 
+const second_process =
+  "this message is from a second process, so trace each one apart with --log-file=trace.%p"
+
+// Both commands refuse it, from a file and from standard input, and save nothing.
+fn expect_refused(log: Str, message: Str) {
+  write_file("log", log)
+  for command in commands {
+    expect run_command("{command} log --save out") == refusal(1, "\"log\": {message}")
+    expect run_command("{command} - --save out", input: log)
+      == refusal(1, "standard input: {message}")
+    expect read_file("out") is none
+  }
+}
+
+test "a log of two processes is refused" with scenarios {
+  forked = """
+    ==5610== Lackey
+     L 00001000,8
+     L 00002000,8
+    ==5611== Exit code: 0
+     L 00001000,8
+    ==5610== Exit code: 0
+
+    """
+  with_later_mistakes = """
+    ==00:00:00:00.000 5610== Lackey
+     L 00001000,8
+    --00:00:00:01.250 5611-- WARNING
+    nonsense
+     L 0000
+    """
+  with_tool(() => {
+    expect_refused(forked, "line 4: {second_process}")
+    expect_refused(with_later_mistakes, "line 3: {second_process}")
+  })
+}
+
+test "a log of one process is answered, whatever other numbers it has" with scenarios {
+  log = """
+    ==00:00:00:00.000 5610== Lackey
+    ==00:00:00:00.001 5610== Parent PID: 5609
+     L 00001000,8
+    == phase 2 ==
+     L 00002000,8 # ==7==
+    --00:00:00:01.250 5610-- WARNING
+     L 00001000,8
+    ==5610== Exit code: 0
+    """
+  with_tool(() => expect_three_accesses(log))
+}
+
+fn expect_three_accesses(log: Str) {
+  expected = """
+    Trace: 3 accesses to 2 pages
+    Machine: 1 color, 1,048,576 frames
+    Cold misses, which no placement avoids: 2
+
+    Misses: 3
+
+    """
+  expect run_command("replay - --cache 4K --seed 1", input: log)
+    == CommandResult { stdout: expected }
+}
+
 test "a bad command line is refused" with scenarios {
   with_tool(() => {
     expect run_command("replay gone --seed 1") == refusal(2, "\"gone\": no such file or folder")
