@@ -63,6 +63,30 @@ test "a trace reads the same wherever it's cut into pieces" (seed: u32) {
   expect_plain_reading(text, rng.between(1, 300), cache, rng.between(4, 9))
 }
 
+fn any_message(edit rng: random.Rng) -> Text {
+  mark = ["==", "--"][rng.below(2)]
+  time = ["", "00:00:00:0{rng.below(10)}.250 "][rng.below(2)]
+  id = if rng.chance(0.8) { "70" } else { ["7", "71", "070", "phase 2"][rng.below(4)] }
+  "{mark}{time}{id}{mark} Parent PID: 69"
+}
+
+// It may also have a bad line or a page too many, before a second process or after it.
+fn any_log(edit rng: random.Rng) -> Text {
+  lines = List.filled_by(rng.below(40), _ => if rng.chance(0.2) {
+    any_message(edit rng)
+  } else {
+    any_line(edit rng)
+  })
+
+  "\u{feff}".repeat(rng.below(2)) + lines.join("\n") + "\n"
+}
+
+test "a log's first mistake is found wherever it's cut into pieces" (seed: u32) {
+  var rng = random.new(seed)
+  text = any_log(edit rng)
+  expect_plain_reading(text, rng.between(1, 300), Cache.new(8192, 4096, 64), rng.between(4, 9))
+}
+
 test "a line can be longer than the buffer" {
   text = "1000\n{" ".repeat(2 * buffer_bytes)}2000\n1000\n"
   expect_plain_reading(text, each(100_000, 1 << 20), Cache.new(8192, 4096, 64), 9)
@@ -122,6 +146,22 @@ test "the page that's one too many is found wherever it is in a block" (seed: u3
     rng.between(5000, 30_000),
     Cache.new(8192, 4096, 64),
     rng.between(1, 45),
+  )
+}
+
+test "messages are compared across Lackey's blocks" (seed: u32) {
+  var rng = random.new(seed), text = ""
+  for _ in 0..3 {
+    line_count = rng.below(900)
+    text.add(growing_trace(edit rng, line_count))
+    text.add("{any_message(edit rng)}\n")
+  }
+
+  expect_plain_reading(
+    text,
+    rng.between(5000, 30_000),
+    Cache.new(8192, 4096, 64),
+    rng.between(10, 45),
   )
 }
 

@@ -2,12 +2,18 @@
 // fast ways of reading against this.
 import ./syntax { Access }
 
-// `touched` has the number of each cache line that's touched, in the order of time.
+// `touched` has the number of each cache line that's touched, in the order of time, and
+// `processes` has an id for each message that names one.
 pub spec data Reading {
   is_valid: Bool = true,
   line_count: Int = 0,
   access_count: Int = 0,
   touched: List<u64> = [],
+  processes: List<List<u8>> = [],
+}
+
+pub spec fn Reading.names_two_processes(self) -> Bool {
+  any id in @processes { id != @processes[0] }
 }
 
 pub spec fn Reading.then(self, next: Reading) -> Reading {
@@ -16,6 +22,7 @@ pub spec fn Reading.then(self, next: Reading) -> Reading {
     line_count: @line_count + next.line_count,
     access_count: @access_count + next.access_count,
     touched: @touched + next.touched,
+    processes: @processes + next.processes,
   }
 }
 
@@ -34,12 +41,20 @@ pub spec fn of_access(access: Access, line_bits: Int) -> Reading {
   Reading { access_count: 1, touched: lines_between(access.first >> bits, access.last >> bits) }
 }
 
+pub spec fn of_skipped(line: [u8]) -> Reading {
+  if line.size <= 1 << 48 and syntax.process_of(line) is some(id) {
+    Reading { processes: [id] }
+  } else {
+    Reading {}
+  }
+}
+
 pub spec fn of_line(line: [u8], line_bits: Int) -> Reading {
   opaque
 
   if line.size <= 1 << 48 and syntax.parse_access(line) returns parsed {
     Reading {
-      ..if parsed is some(access) { of_access(access, line_bits) } else { Reading {} },
+      ..if parsed is some(access) { of_access(access, line_bits) } else { of_skipped(line) },
       line_count: 1,
     }
   } else {

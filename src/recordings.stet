@@ -25,9 +25,10 @@ pub type Recording {
   }
   claim every at, segment in @segments { @pages[at] == pages_for(segment.keys, @addresses, @cache) }
 
-// It has all that the text says, and the plain parser accepts every line.
+// It has all that the text says. The plain parser accepts every line, and they're one process's.
 pub spec fn Recording.stands_for(self, reading: Reading) -> Bool {
   reading.is_valid
+    and not reading.names_two_processes()
     and @access_count == reading.access_count
     and pieces.are_recorded(@segments, reading.touched, @cache)
 }

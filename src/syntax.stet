@@ -12,6 +12,7 @@ pub table LineError | message: LogLine {
   bad_size          | "expected a size in bytes after the comma, of at least 1"
   past_the_end      | "the access runs past the end of the address space"
   too_many_pages    | "the trace has more pages than there are frames"
+  second_process    | "this message is from a second process, so trace each one apart with --log-file=trace.%p"
   bad_frame         | "expected a frame's number, below 2^56"
   backward_run      | "the run's last frame is below its first"
   bad_mapping       | "expected a page's address and a frame"
@@ -55,6 +56,31 @@ fn is_valgrinds(text: [u8]) -> Bool {
   end = rest.skip(0, tag_bytes)
   end > 0 and rest[end - 1].is_digit() and rest[end..].starts_with("--")
 }
+
+// Returns the id, as it's written, of the process that a line of a trace names.
+pub fn process_of(line: [u8]) -> [u8]? {
+  claim never panics
+  claim terminates
+
+  text = without_comment(line)
+  if not is_valgrinds(text) { return none }
+  (mark, rest) = (text[..2], text[2..])
+  end = rest.skip(0, tag_bytes)
+  if not rest[end..].starts_with(mark) { return none }
+  match rest[..end].cut(' ') {
+    (id, none) if is_number(id) => id
+    (time, some(id)) if is_time_stamp(time) and is_number(id) => id
+    else => none
+  }
+}
+
+// As in `00:00:00:01.250`.
+fn is_time_stamp(text: [u8]) -> Bool {
+  (clock, fraction) = text.cut('.')
+  clock.has(':') and clock.split(':').all(is_number) and is_number(fraction else "0")
+}
+
+fn is_number(text: [u8]) -> Bool { not text.is_empty() and text.all(byte => byte.is_digit()) }
 
 // It has one of Lackey's prefixes, a short address in hex, a comma and a small size.
 pub spec fn is_lackeys(line: [u8], comma: Int) -> Bool {

@@ -19,6 +19,22 @@ test "none of Valgrind's own messages is an access" (process: u32, message: Text
   expect parse_access("{mark}{time}{process}{mark}") is none
 }
 
+test "a message names its process as it's written" (process: u64, message: Text) {
+  mark = each("==", "--")
+  time = each("", "00:01:02:03.456 ")
+  id = "{each("", "00", "9".repeat(20))}{process}"
+  expect process_of("{each("", " ")}{mark}{time}{id}{mark}{message}") == id.bytes
+}
+
+test "any other line names none" {
+  expect process_of(each("", "7", "# ==7==", "1000 # ==7==", "**7**", "== phase 2 ==")) is none
+  expect process_of(each("==", "====", "==7", "==7=", "==7--", "===7===", "==a== ==7==")) is none
+
+  mark = each("==", "--")
+  tag = each(" 7", "7 ", "1.5", "0:7", "1 7", ": 7", "0:1. 7", "0:1.2 ", "0:1.2  7", "0:1.2 6 7")
+  expect process_of("{mark}{tag}{mark}") is none
+}
+
 test "a line that only resembles one of them is refused" {
   expect parse_access(
     each("--", "----", "-- --", "--1000", "--1000-", "-1000--", "--1000,8--", "-- L 1000 --")
