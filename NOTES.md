@@ -5,9 +5,6 @@
   still growing is read up to the size that it had at first, and a last line that's cut short, as in
   ` L 1ffef`, counts as that address. We could insist on a final line ending, but hand-written traces
   often lack one.
-- **What about a program that forks?** Valgrind then writes both processes to one log, and we take
-  them for one address space, with no warning. `--log-file=trace.%p` keeps them apart. We could refuse
-  a log whose messages name two processes.
 
 ## Rules that must always hold
 1. If I replay a placement that was reported, I get exactly the miss count that was reported.
@@ -17,6 +14,8 @@
 5. The suggested coloring has no more misses than the best random placement that was tried.
 6. A line of input that can't be understood stops the run. It's never skipped or guessed at.
 7. `--save` never changes a file that holds anything but a saved placement, going by its heading.
+8. A trace that names two processes is never answered, however large it is and however far apart the
+   messages are.
 
 ## Other rules that a user would notice
 - Reads, writes and instruction fetches all go through the one cache, which starts empty.
@@ -29,6 +28,8 @@
   its pages, and then to the first to do so.
 - Any line of a trace that starts with `==` is skipped. A `**123**` line, which the traced program
   prints through Valgrind, is refused, since it can have an access at its end.
+- An indented message still names its process. A time stamp is numbers joined by colons, with or
+  without a fraction, so `==1 7==` and `== 7==` name none.
 - An access touches each line that it covers once, in rising order, whatever its letter is.
 - What a seed stands for depends only on which pages the trace has, and which frames are available.
 - If the search doesn't find a coloring that fits and beats the best random placement, that placement

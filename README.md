@@ -64,6 +64,10 @@ To try a real program:
     valgrind --tool=lackey --trace-mem=yes --log-file=gzip.trace gzip -c README.md > /dev/null
     ./pagecolor find gzip.trace
 
+If the program forks, give Valgrind `--log-file=trace.%p`, which writes a log for each process. A
+trace whose messages name two processes is refused. But a child that goes on to run another program
+can leave no message, and its accesses are then counted as its parent's, so use `%p` for that too.
+
 | Option | What it sets | Default |
 |-|-|-|
 | `--cache`, `--page`, `--line` | The sizes. The number of colors is the cache's over the page's. | 256K, 4K, 64 |
@@ -83,7 +87,9 @@ decimal, and so are frames unless they start with `0x`.
 
 - **A trace** has a virtual address on each line, as in `7ffe0010` or `W 0x7ffe0010,8`. The letter
   (R, W, L, S, M or I) and the size in bytes are optional. Valgrind's messages, which start with `==`
-  or as in `--123--`, are ignored. A trace that's named `-` is read from standard input.
+  or as in `--123--`, are skipped. One names a process if it starts with `==N==` or `--N--`, where N
+  is decimal digits, compared as written, and may follow a time stamp and a space. A trace that's
+  named `-` is read from standard input.
 - **A frame list** has a frame or a run on each line, as in `7` or `0x100-0x1ff`.
 - **A placement** has a page's address and its frame on each line.
 
@@ -131,6 +137,8 @@ tuned code itself. The claims on the two commands are in src/main.stet.
   parser would read it a line at a time, wherever it's cut into pieces, and whether or not Lackey's
   lines are decoded the fast way. If that parser refuses any line, there's no answer. This assumes
   that the file doesn't change while it's read.
+- **A trace that names two processes is never answered,** however far apart the messages are. Which
+  process a line names is up to the plain parser.
 - **Blame is fair.** The two pages of each pair have the color that's given, in the placement that's
   named. The pair's count is just the misses that each had there because the other had evicted its
   line. That's measured against a plain replay by colors, in src/columns.stet.

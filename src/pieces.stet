@@ -97,15 +97,22 @@ pub data Piece {
   access_count: Size = 0,
   first_lines: Map<u64, Size> = Map(),  // The line of text on which each page is first seen.
   segments: List<Segment> = [],
-  error: LineError? = none,  // What's wrong with the last line that was counted.
+  error: LineError? = none,   // What's wrong with the last line that was counted.
+  process: List<u8>? = none,  // The first that a message names, and the line that it's on.
+  process_line: Size = 0,
 }
 
-// It has all that the text says, and the plain parser accepts every line.
+// It has all that the text says. The plain parser accepts every line, and they're one process's.
 pub spec fn Piece.stands_for(self, reading: Reading, cache: Cache) -> Bool {
   reading.is_valid
     and @line_count == reading.line_count
     and @access_count == reading.access_count
     and are_recorded(@segments, reading.touched, cache)
+    and are_all(reading.processes, @process)
+}
+
+pub spec fn are_all(ids: [List<u8>], process: List<u8>?) -> Bool {
+  ids.first() == process and every id in ids { id == process }
 }
 
 pub type Scanner {
@@ -125,6 +132,7 @@ pub type Scanner {
   memo: [u16; 1 << memo_bits] = [0; 1 << memo_bits],
   codes_by_bank: List<List<u16>>,
   touched: ProofOnly<List<u64>> = proof_only([]),
+  processes: ProofOnly<List<List<u8>>> = proof_only([]),
 }
   claim @banks == Banks.of(@cache) and @codes_by_bank.size == @banks.count()
   claim every key, code in @codes_by_key { @keys.get(code) == key }
@@ -132,11 +140,19 @@ pub type Scanner {
 
 // It has read this much, and found nothing wrong.
 pub spec fn Scanner.has_read(self, reading: Reading) -> Bool {
-  @is_in_step() and @reading() == reading and not @has_failed()
+  @is_in_step()
+    and are_all(@processes, @piece.process)
+    and @reading() == reading
+    and not @has_failed()
 }
 
 pub spec fn Scanner.reading(self) -> Reading {
-  Reading { line_count: @piece.line_count, access_count: @piece.access_count, touched: @touched }
+  Reading {
+    line_count: @piece.line_count,
+    access_count: @piece.access_count,
+    touched: @touched,
+    processes: @processes,
+  }
 }
 
 const no_line = u64.max_value()
@@ -155,11 +171,11 @@ pub fn Scanner.add_text(edit self, text: [u8]) {
   require not @has_failed()
   proved require @has_read(@reading())
   claim @cache == old @cache
-  claim @has_failed()
-    or @has_read((old self).reading().then(readings.of_text(text, @cache.line_bits)))
+  spec whole = (old self).reading().then(readings.of_text(text, (old @cache).line_bits))
+  claim @has_failed() or @has_read(whole)
 
-  // Only a mistake or a page too many can stop it.
-  claim if readings.of_text(text, @cache.line_bits).is_valid {
+  // Only a mistake, a second process or a page too many can stop it.
+  claim if whole.is_valid and not whole.names_two_processes() {
     @piece.error is none | some(:too_many_pages)
   }
 
@@ -170,11 +186,9 @@ fn Scanner.add_lines(edit self, text: [u8]) {
   spec bits = (old @cache).line_bits
   proved require @has_read(@reading())
   claim @cache == old @cache
-  claim if succeeds {
-    @has_read((old self).reading().then(readings.of_text(text, bits)))
-  }
-
-  claim if readings.of_text(text, bits).is_valid { succeeds or fails :too_many_pages }
+  spec whole = (old self).reading().then(readings.of_text(text, bits))
+  claim if succeeds { @has_read(whole) }
+  claim if whole.is_valid and not whole.names_two_processes() { succeeds or fails :too_many_pages }
 
   var at = 0
   while at < text.size {
@@ -198,10 +212,29 @@ fn Scanner.add_lines(edit self, text: [u8]) {
       proof readings.split(text, min(at + line.size + 1, text.size), bits)
       proof unfold readings.of_line(line, bits)
       @piece.line_count += 1
-      if syntax.parse_access(line) is some(access) { @add(access) }
+      if syntax.parse_access(line) is some(access) {
+        @add(access)
+      } else if syntax.process_of(line) is some(id) {
+        @add_process(id)
+      }
+
       at += line.size + 1
     }
   }
+}
+
+fn Scanner.add_process(edit self, id: [u8]) {
+  spec whole = (old self).reading().then(Reading { processes: [id] })
+  proved require @has_read(@reading())
+  claim @cache == old @cache
+  claim if succeeds { @has_read(whole) } else { whole.names_two_processes() }
+
+  @processes = proof_only(@processes + [id])
+  if @piece.process is none {
+    (@piece.process, @piece.process_line) = (id, @piece.line_count)
+  }
+
+  if @piece.process != id { fail LineError.second_process }
 }
 
 // Reads blocks for as long as they have only Lackey's usual lines, and returns their size.

@@ -197,14 +197,18 @@ pub type Recorder {
   access_count: Size = 0,
   pages: Map<u64, Page> = Map(),  // Only `finish` knows the pages' positions.
   segments: List<Segment> = [],
+  process: List<u8>? = none,
 }
 
 pub data BadLine { number: Size, error: LineError }
 
 pub spec fn Recorder.stands_for(self, reading: Reading) -> Bool {
-  Piece { line_count: @line_count, access_count: @access_count, segments: @segments }.stands_for(
-    reading, @cache,
-  )
+  Piece {
+    line_count: @line_count,
+    access_count: @access_count,
+    segments: @segments,
+    process: @process,
+  }.stands_for(reading, @cache)
 }
 
 pub fn Recorder.new(cache: Cache, max_pages: Size) -> Recorder {
@@ -226,17 +230,29 @@ pub fn Recorder.add(edit self, take piece: Piece) {
     join_recorded(old @segments, before.touched, (old piece).segments, next.touched, @cache)
   }
 
+  mistake = @mistake_in(piece)
   for number, line in piece.first_lines {
+    if mistake is some(bad) and bad.number <= @line_count + line { break }
     @pages[number] = 0
     if @pages.size > @max_pages {
       fail BadLine { number: @line_count + line, error: :too_many_pages }
     }
   }
 
+  if mistake is some(bad) { fail bad }
+  if @process is none { @process = piece.process }
   @line_count += piece.line_count
-  if piece.error is some(error) { fail BadLine { number: @line_count, error } }
   @access_count += piece.access_count
   @segments.append(take piece.segments)
+}
+
+// Returns the next piece's first mistake, unless its pages prove to be too many before that.
+fn Recorder.mistake_in(self, piece: Piece) -> BadLine? {
+  if @process is some(known) and piece.process is some(named) and named != known {
+    return BadLine { number: @line_count + piece.process_line, error: :second_process }
+  }
+
+  BadLine { number: @line_count + piece.line_count, error: try piece.error }
 }
 
 pub fn Recorder.finish(take self) -> Recording {

@@ -177,6 +177,7 @@ spec fn Scanner.has_added(self, before: Scanner, lines: [u64]) -> Bool {
     and @latest == before.latest
     and @reading() == before.reading()
     and @piece.error == before.piece.error
+    and @piece.process == before.piece.process
     and every bank in 0..@banks.count() {
       @keys_in(bank) == before.keys_in(bank) + @banks.keys_among(lines, bank)
     }
