@@ -124,6 +124,16 @@ fn expect_three_accesses(log: Str) {
     == CommandResult { stdout: expected }
 }
 
+const cut_short = "the log was cut short, since its last access has no line feed after it"
+
+test "a log that was cut inside an access is refused" with scenarios {
+  with_tool(() => expect_refused("==5610== Lackey\nI  04023125,4\nI  0402", "line 3: {cut_short}"))
+}
+
+test "a trace that names no process needs no line feed at its end" with scenarios {
+  with_tool(() => expect_three_accesses("{each("", "== phase 2 ==\n")}1000\n2000\n1000"))
+}
+
 test "a bad command line is refused" with scenarios {
   with_tool(() => {
     expect run_command("replay gone --seed 1") == refusal(2, "\"gone\": no such file or folder")
