@@ -70,7 +70,7 @@ fn any_message(edit rng: random.Rng) -> Text {
   "{mark}{time}{id}{mark} Parent PID: 69"
 }
 
-// It may also have a bad line or a page too many, before a second process or after it.
+// It may have a bad line, a page too many and a second process in any order, and may be cut short.
 fn any_log(edit rng: random.Rng) -> Text {
   lines = List.filled_by(rng.below(40), _ => if rng.chance(0.2) {
     any_message(edit rng)
@@ -78,13 +78,32 @@ fn any_log(edit rng: random.Rng) -> Text {
     any_line(edit rng)
   })
 
-  "\u{feff}".repeat(rng.below(2)) + lines.join("\n") + "\n"
+  "\u{feff}".repeat(rng.below(2)) + lines.join("\n") + "\n".repeat(rng.below(2))
 }
 
 test "a log's first mistake is found wherever it's cut into pieces" (seed: u32) {
   var rng = random.new(seed)
   text = any_log(edit rng)
   expect_plain_reading(text, rng.between(1, 300), Cache.new(8192, 4096, 64), rng.between(4, 9))
+}
+
+test "wherever a log stops, it's refused or answered for its whole lines" {
+  log =
+    "==56== Lackey\nI  04023125,4\n--56-- WARNING\n S 1ffefffff8,16\r\nI  04023129,3\n==56== Exit\n"
+  cache = Cache.new(8192, 4096, 64)
+  text = log.bytes[..each(0..=log.size)]
+  whole = text[..(text.find_last('\n') else -1) + 1]
+  expect_plain_reading(text, each(1, 20, 1000), cache, 9)
+  match plain_reading(text, cache, 9) {
+    :bad(bad) => expect whole != text and bad.number == whole.count(byte => byte == '\n') + 1
+    answer => expect answer == plain_reading(whole, cache, 9)
+  }
+}
+
+test "a cut is reported, and not the page too many that it seems to add" {
+  (text, cache) = ("==56== Lackey\nI  04023125,4\nI  0402", Cache.new(8192, 4096, 64))
+  expect plain_reading(text, cache, 1) == :bad(BadLine { number: 3, error: :cut_short })
+  expect_plain_reading(text, each(1, 20, 1000), cache, 1)
 }
 
 test "a line can be longer than the buffer" {

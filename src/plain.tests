@@ -15,11 +15,16 @@ pub data Unfolded { addresses: List<u64>, access_count: Size, cold_misses: Size,
 pub fn read_trace(text: [u8], cache: Cache, max_pages: Size) -> Unfolded {
   var columns = Map<u64, List<u64>>(), pages = Set<u64>(), access_count = 0
   var processes = Set<List<u8>>()
-  for at, text_line in (text.strip_prefix("\u{feff}") else text).split('\n').list() {
+  text_lines = (text.strip_prefix("\u{feff}") else text).split('\n').list()
+  for at, text_line in text_lines {
     parsed = syntax.parse_access(text_line) catch error { fail BadLine { number: at + 1, error } }
     if syntax.process_of(text_line) is some(id) { _ = processes.add(id) }
     if processes.size > 1 { fail BadLine { number: at + 1, error: :second_process } }
     access = parsed else continue
+    if at == text_lines.size - 1 and processes.size > 0 {
+      fail BadLine { number: at + 1, error: :cut_short }
+    }
+
     access_count += 1
     for line in (access.first >> cache.line_bits)..=(access.last >> cache.line_bits) {
       address = line << cache.line_bits >> cache.page_bits << cache.page_bits

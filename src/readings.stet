@@ -10,11 +10,14 @@ pub spec data Reading {
   access_count: Int = 0,
   touched: List<u64> = [],
   processes: List<List<u8>> = [],
+  has_unended_access: Bool = false,  // Some access has no line feed after it.
 }
 
 pub spec fn Reading.names_two_processes(self) -> Bool {
   any id in @processes { id != @processes[0] }
 }
+
+pub spec fn Reading.is_cut_short(self) -> Bool { @has_unended_access and @processes.size > 0 }
 
 pub spec fn Reading.then(self, next: Reading) -> Reading {
   Reading {
@@ -23,6 +26,7 @@ pub spec fn Reading.then(self, next: Reading) -> Reading {
     access_count: @access_count + next.access_count,
     touched: @touched + next.touched,
     processes: @processes + next.processes,
+    has_unended_access: @has_unended_access or next.has_unended_access,
   }
 }
 
@@ -62,12 +66,18 @@ pub spec fn of_line(line: [u8], line_bits: Int) -> Reading {
   }
 }
 
+// What a line says if it has no line feed after it.
+pub spec fn Reading.unended(self) -> Reading {
+  Reading { ..self, has_unended_access: @access_count > 0 }
+}
+
 pub spec fn of_text(text: [u8], line_bits: Int) -> Reading {
   decreases text.size
 
   if text.size == 0 { return Reading {} }
   end = text.find_or_end('\n')
-  of_line(text[..end], line_bits).then(of_text(text[min(end + 1, text.size)..], line_bits))
+  first = of_line(text[..end], line_bits)
+  if end == text.size { first.unended() } else { first.then(of_text(text[end + 1..], line_bits)) }
 }
 
 // No line is cut in two at this offset.
@@ -105,9 +115,11 @@ pub proof fn read_line(text: [u8], start: Int, line_bits: Int) {
   require is_cut(text, start), start < text.size
 
   spec end = min(start + line_from(text, start).size + 1, text.size)
+  spec line = of_line(line_from(text, start), line_bits)
+  spec is_ended = start + line_from(text, start).size < text.size
   claim is_cut(text, end)
   claim of_text(text[..end], line_bits)
-    == of_text(text[..start], line_bits).then(of_line(line_from(text, start), line_bits))
+    == of_text(text[..start], line_bits).then(if is_ended { line } else { line.unended() })
 
   read_on(text, start, end, line_bits)
 }

@@ -25,10 +25,11 @@ pub type Recording {
   }
   claim every at, segment in @segments { @pages[at] == pages_for(segment.keys, @addresses, @cache) }
 
-// It has all that the text says. The plain parser accepts every line, and they're one process's.
+// It has all that the text says, and the text has no bad line, second process or cut access.
 pub spec fn Recording.stands_for(self, reading: Reading) -> Bool {
   reading.is_valid
     and not reading.names_two_processes()
+    and not reading.is_cut_short()
     and @access_count == reading.access_count
     and pieces.are_recorded(@segments, reading.touched, @cache)
 }

@@ -22,4 +22,14 @@ expect 0 '2,000,000 accesses to 1 page'
 { echo '==5610== Lackey'; cat accesses; echo '==5611== Exit code: 0'; cat accesses; } > log
 expect 1 'line 2000002: .* second process'
 
+{ echo '==5610== Lackey'; cat accesses; } > log
+expect 0 '2,000,000 accesses to 1 page'
+printf 'I  0402' >> log
+expect 1 'line 2000002: .* cut'
+printf '3129,4' >> log
+expect 1 'line 2000002: .* cut'
+
+{ cat accesses; printf 'I  0402'; } > log
+expect 0 '2,000,001 accesses to 2 pages'
+
 exit $failed
