@@ -1,10 +1,7 @@
 # Notes
 
 ## Open questions about the spec
-- **Should an unfinished trace be refused?** We answer for what's there, with no warning. A file that's
-  still growing is read up to the size that it had at first, and a last line that's cut short, as in
-  ` L 1ffef`, counts as that address. We could insist on a final line ending, but hand-written traces
-  often lack one.
+None.
 
 ## Rules that must always hold
 1. If I replay a placement that was reported, I get exactly the miss count that was reported.
@@ -30,6 +27,9 @@
   prints through Valgrind, is refused, since it can have an access at its end.
 - An indented message still names its process. A time stamp is numbers joined by colons, with or
   without a fraction, so `==1 7==` and `== 7==` name none.
+- A last line that's cut so that it no longer reads as an access, as in `I  04023129,`, is refused as
+  any bad line is. One that's cut and also has a page too many is reported as cut.
+- A file that's still growing is read up to the size that it had at first.
 - An access touches each line that it covers once, in rising order, whatever its letter is.
 - What a seed stands for depends only on which pages the trace has, and which frames are available.
 - If the search doesn't find a coloring that fits and beats the best random placement, that placement

@@ -68,6 +68,10 @@ If the program forks, give Valgrind `--log-file=trace.%p`, which writes a log fo
 trace whose messages name two processes is refused. But a child that goes on to run another program
 can leave no message, and its accesses are then counted as its parent's, so use `%p` for that too.
 
+A log that was cut inside an access is refused too: one that names a process, and whose last line reads
+as an access and has no line feed after it. That has two limits. A trace that names no process may
+still end that way, and a log that stops after a whole line is answered for what's there.
+
 | Option | What it sets | Default |
 |-|-|-|
 | `--cache`, `--page`, `--line` | The sizes. The number of colors is the cache's over the page's. | 256K, 4K, 64 |
@@ -139,6 +143,7 @@ tuned code itself. The claims on the two commands are in src/main.stet.
   that the file doesn't change while it's read.
 - **A trace that names two processes is never answered,** however far apart the messages are. Which
   process a line names is up to the plain parser.
+- **Nor is one that names a process and ends in an access with no line feed.**
 - **Blame is fair.** The two pages of each pair have the color that's given, in the placement that's
   named. The pair's count is just the misses that each had there because the other had evicted its
   line. That's measured against a plain replay by colors, in src/columns.stet.

@@ -100,6 +100,7 @@ pub data Piece {
   error: LineError? = none,   // What's wrong with the last line that was counted.
   process: List<u8>? = none,  // The first that a message names, and the line that it's on.
   process_line: Size = 0,
+  has_unended_access: Bool = false,  // Its last line is an access, with no line feed after it.
 }
 
 // It has all that the text says. The plain parser accepts every line, and they're one process's.
@@ -109,6 +110,7 @@ pub spec fn Piece.stands_for(self, reading: Reading, cache: Cache) -> Bool {
     and @access_count == reading.access_count
     and are_recorded(@segments, reading.touched, cache)
     and are_all(reading.processes, @process)
+    and @has_unended_access == reading.has_unended_access
 }
 
 pub spec fn are_all(ids: [List<u8>], process: List<u8>?) -> Bool {
@@ -152,6 +154,7 @@ pub spec fn Scanner.reading(self) -> Reading {
     access_count: @piece.access_count,
     touched: @touched,
     processes: @processes,
+    has_unended_access: @piece.has_unended_access,
   }
 }
 
@@ -213,6 +216,7 @@ fn Scanner.add_lines(edit self, text: [u8]) {
       proof unfold readings.of_line(line, bits)
       @piece.line_count += 1
       if syntax.parse_access(line) is some(access) {
+        if at + line.size == text.size { @piece.has_unended_access = true }
         @add(access)
       } else if syntax.process_of(line) is some(id) {
         @add_process(id)

@@ -199,17 +199,20 @@ pub type Recorder {
   pages: Map<u64, Page> = Map(),  // Only `finish` knows the pages' positions.
   segments: List<Segment> = [],
   process: List<u8>? = none,
+  has_unended_access: Bool = false,
 }
 
 pub data BadLine { number: Size, error: LineError }
 
 pub spec fn Recorder.stands_for(self, reading: Reading) -> Bool {
-  Piece {
-    line_count: @line_count,
-    access_count: @access_count,
-    segments: @segments,
-    process: @process,
-  }.stands_for(reading, @cache)
+  not reading.is_cut_short()
+    and Piece {
+      line_count: @line_count,
+      access_count: @access_count,
+      segments: @segments,
+      process: @process,
+      has_unended_access: @has_unended_access,
+    }.stands_for(reading, @cache)
 }
 
 pub fn Recorder.new(cache: Cache, max_pages: Size) -> Recorder {
@@ -242,6 +245,7 @@ pub fn Recorder.add(edit self, take piece: Piece) {
 
   if mistake is some(bad) { fail bad }
   if @process is none { @process = piece.process }
+  if piece.has_unended_access { @has_unended_access = true }
   @line_count += piece.line_count
   @access_count += piece.access_count
   @segments.append(take piece.segments)
@@ -253,7 +257,13 @@ fn Recorder.mistake_in(self, piece: Piece) -> BadLine? {
     return BadLine { number: @line_count + piece.process_line, error: :second_process }
   }
 
-  BadLine { number: @line_count + piece.line_count, error: try piece.error }
+  last_line = @line_count + piece.line_count
+  names_process = @process is not none or piece.process is not none
+  if names_process and (@has_unended_access or piece.has_unended_access) {
+    return BadLine { number: last_line, error: :cut_short }
+  }
+
+  BadLine { number: last_line, error: try piece.error }
 }
 
 pub fn Recorder.finish(take self) -> Recording {
