@@ -37,7 +37,7 @@ Misses in 1,000 random placements:
 
 Over the budget of 1,000: 343 of 1,000 placements
 
-Worst pairs in the worst 32 placements:
+Worst pairs in the worst 256 placements:
   0x10000000  0x10001000  1,152 misses  color 6   seed 519
   0x10000000  0x20000000  1,152 misses  color 14  seed 861
   0x10000000  0x20001000  1,152 misses  color 15  seed 393
@@ -79,7 +79,7 @@ still end that way, and a log that stops after a whole line is answered for what
 | `--save FILE` | Where to write the suggested or replayed placement | |
 | `--placements N`, `--seed N` | How many seeds `find` tries, and the first of them | 1000, 1 |
 | `--budget MISSES` | The most misses with which the test passes | |
-| `--blame N` | How many of the worst placements the graph is built from | 32 |
+| `--blame N` | How many of the worst placements the graph is built from | 256 |
 | `--top N` | How many pairs are printed | 10 |
 
 It exits with 1 for a mistake in an input, and with 2 for a bad option or a file that it can't use.
@@ -116,7 +116,8 @@ No count is an estimate.
 
 These times are for the default cache, on four cores with AVX-512, with the file already in memory.
 The first four traces are Lackey's, and take no longer with a 2M cache. Without AVX-512, expect up
-to half as long again.
+to half as long again. `find` was timed with `--blame 32`. With the default of 256, it takes about twice
+as long on Lackey's traces, and on the random one four times as long, with twice the memory.
 
 | Trace | Accesses | Pages | `replay` | `find` | `find`, 10,000 placements |
 |-|-:|-:|-:|-:|-:|

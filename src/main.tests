@@ -339,6 +339,32 @@ test "find shows the spread, how often the test would fail, and why" with scenar
   })
 }
 
+test "find builds its graph from the worst 256 placements by default" with scenarios {
+  expected = """
+    Trace: 3 accesses to 2 pages
+    Machine: 2 colors, 2 frames
+    Cold misses, which no placement avoids: 2
+
+    Misses in 1,000 random placements:
+      best             2  seed 1
+      median           2  seed 500
+      95th percentile  2  seed 950
+      worst            2  seed 1000
+
+      2  to  2  1,000  ########################################
+
+    No pages cost each other a miss in the worst 256 placements.
+
+    Suggested coloring: 2 misses, the same as the best random placement
+
+    """
+  with_tool(() => {
+    write_file("trace", "1000\n2000\n1000\n")
+    expect run_command("find trace --cache 8K --frames 2 --save new")
+      == CommandResult { stdout: expected }
+  })
+}
+
 test "the seeds can reach the largest number, but not pass it" with scenarios {
   with_tool(() => {
     expect run_command("find trace --seed {Int.max_value() - 8} --placements 9").exit_code == 0

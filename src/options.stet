@@ -22,7 +22,7 @@ pub type Command =
 pub data Find {
   placements: Count = 1000,  // how many random placements to try
   seed: Seed = 1,            // the first placement's seed, from which the others count up
-  blame: Count = 32,         // how many of the worst placements to build the graph from
+  blame: Count = 256,        // how many of the worst placements to build the graph from
   top: Size = 10,            // how many pairs to print
   budget: Size?,             // the most misses that the timing test can have and still pass
 } where placements - 1 <= Int.max_value() - seed, "--seed is too large for that many placements"

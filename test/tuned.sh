@@ -29,11 +29,12 @@ expect() {
   [ "$found" = "$expected" ] || { echo "$*: expected $expected, found $found"; head -n 40 printed; exit 1; }
 }
 
-expect 1361623303 find lackey
-expect 1361623303 find - < lackey
-expect 3046252237 find lackey --cache 2M --placements 3000 --top 500
+expect 213635241 find lackey
+expect 1361623303 find lackey --blame 32
+expect 1361623303 find - --blame 32 < lackey
+expect 3046252237 find lackey --cache 2M --placements 3000 --top 500 --blame 32
 expect 3357561566 find lackey --cache 12K --placements 100 --blame 2
-expect 139929979 find lackey --page 64K --cache 1M --line 32
+expect 139929979 find lackey --page 64K --cache 1M --line 32 --blame 32
 expect 1584962679 replay lackey --seed 7
 expect 3471464596 find wide --placements 20 --cache 8M
 expect 1165122479 replay wide --seed 7
