@@ -183,6 +183,16 @@ test "a saved placement replays as its seed did" with scenarios {
   })
 }
 
+test "a placement that replaced an older one replays too" with scenarios {
+  with_tool(() => {
+    write_file("trace", "1000\n2000\n1000")
+    write_file("steady", "# page       frame\n0x601000    737066  # color 10\n")
+    drawn = run_command("replay trace --cache 4K --seed 1 --save steady")
+    expect drawn.stdout.ends_with("\nMisses: 3\n")
+    expect run_command("replay trace --cache 4K --placement steady") == drawn
+  })
+}
+
 table BadPlacement | text: Str        | message: Str {
   outside_trace    | "1000 1\n3000 2" | "line 2: no page of the trace starts at that address"
   inside_page      | "1001 1"         | "line 1: no page of the trace starts at that address"
