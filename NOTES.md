@@ -1,7 +1,9 @@
 # Notes
 
 ## Open questions about the spec
-None.
+- **What about a piped trace that starts with `# page frame`?** `cat t | pagecolor find - --save t`
+  replaces such a t, since it has a placement's heading and the pipe hides that it's the trace. To
+  spare it, `--save` would have to judge more than the first line.
 
 ## Rules that must always hold
 1. If I replay a placement that was reported, I get exactly the miss count that was reported.

@@ -180,5 +180,6 @@ tuned code itself. The claims on the two commands are in src/main.stet.
 
 Beside the proofs, test/large.sh compares the built program's counts with a second simulator's, on
 five million accesses, and test/tuned.sh compares its output with that of the untuned program.
-test/saving.sh tries `--save` with real pipes and links. slow/heavy.sh runs a loop with eight billion
-misses. It needs 17 GB of memory, so run it by hand, as `PROGRAM=./pagecolor slow/heavy.sh`.
+test/saving.sh tries `--save` with real pipes and links, and test/logs.sh tries long logs that are mixed
+or cut. slow/heavy.sh runs a loop with eight billion misses. It needs 17 GB of memory, so run it by
+hand, as `PROGRAM=./pagecolor slow/heavy.sh`.
