@@ -1,9 +1,7 @@
 # Notes
 
 ## Open questions about the spec
-- **What about a piped trace that starts with `# page frame`?** `cat t | pagecolor find - --save t`
-  replaces such a t, since it has a placement's heading and the pipe hides that it's the trace. To
-  spare it, `--save` would have to judge more than the first line.
+None.
 
 ## Rules that must always hold
 1. If I replay a placement that was reported, I get exactly the miss count that was reported.
@@ -15,6 +13,12 @@
 7. `--save` never changes a file that holds anything but a saved placement, going by its heading.
 8. A trace that names two processes is never answered, however large it is and however far apart the
    messages are.
+9. In every placement that's drawn or suggested, each pinned page has its frame, and no other page has
+   a pinned frame.
+10. Given to `find --pins` with the same options, the pins from `pin` leave no placement over the
+    budget, and reproduce its counts exactly.
+11. If `find` suggests a coloring within the budget, `pin` succeeds with the same options.
+12. The fresh seeds play no part in choosing the pins.
 
 ## Other rules that a user would notice
 - Reads, writes and instruction fetches all go through the one cache, which starts empty.
@@ -33,7 +37,12 @@
   any bad line is. One that's cut and also has a page too many is reported as cut.
 - A file that's still growing is read up to the size that it had at first.
 - An access touches each line that it covers once, in rising order, whatever its letter is.
-- What a seed stands for depends only on which pages the trace has, and which frames are available.
+- What a seed stands for depends only on which pages the trace has, which frames are available, and
+  the pins, in whatever order they're listed.
+- `--pins` prints its `Pinned:` line even if the file lists no pins.
+- A pin file is read before the trace, so a bad line in it is reported first.
+- `pin` holds pages to the frames that `find` suggests. So it exits with 3 just when that suggestion
+  is over the budget, although a better coloring may exist.
 - If the search doesn't find a coloring that fits and beats the best random placement, that placement
   is the suggestion.
 - With `--save`, `find` writes the suggested placement to the file in place of printing it.
