@@ -60,6 +60,32 @@ pub fn Frames.has(self, frame: Frame) -> Bool {
   at < @runs.size and @runs[at].first <= frame
 }
 
+pub fn Frames.without(self, taken: [Frame]) -> Frames {
+  claim every frame: Frame {
+    result.includes(frame) == (@includes(frame) and not taken.has(frame))
+  }
+
+  if taken.is_empty() { return self }
+
+  gaps = taken.sorted()
+  var runs = List<Run>()
+  for run in @runs { runs.append(run.without(gaps)) }
+  Frames.of(runs)
+}
+
+// The gaps are in rising order.
+fn Run.without(self, gaps: [Frame]) -> List<Run> {
+  var runs = List<Run>(), first: Int = @first
+  for gap in gaps[gaps.partition_point(frame => frame < @first)..] {
+    if gap > @last { break }
+    if first < gap { runs.push(Run { first, last: gap - 1 }) }
+    first = gap + 1
+  }
+
+  if first <= @last { runs.push(Run { first, last: @last }) }
+  runs
+}
+
 // Returns the frame that has `rank` available frames below it.
 pub fn Frames.at(self, rank: Size) -> Frame {
   require rank < @count

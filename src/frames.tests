@@ -13,6 +13,15 @@ test "it has each listed frame once, and no others" (ends: List<(Low, Low)>) {
   for frame in 0..32 { expect frames.has(frame) == expected.has(frame) }
 }
 
+test "taking frames away leaves just the others" (ends: List<(Low, Low)>, taken: List<Low>) {
+  frames = Frames.of(ends.map(((a, b)) => Run { first: min(a, b), last: max(a, b) }))
+  left = frames.without(taken.map(frame => Frame(frame)))
+  expect List.filled_by(left.count, rank => left.at(rank))
+    == List
+      .filled_by(frames.count, rank => frames.at(rank))
+      .filter(frame => not taken.any(other => other == frame))
+}
+
 test "every frame can be available" {
   frames = Frames.of([Run { first: 0, last: (1 << 56) - 1 }, Run { first: 5, last: 5 }])
   expect frames.count == 1 << 56 and frames.at(frames.count - 1) == (1 << 56) - 1

@@ -24,7 +24,7 @@ pub fn does_fit(placement: [Frame], page_count: Int, available: Frames) -> Bool 
   placement.size == page_count
 }
 
-// Returns the placement that a seed stands for. Each one that fits is equally likely.
+// Returns the placement that a seed stands for with no pins. Each one that fits is equally likely.
 pub fn draw(seed: Int, page_count: Size, available: Frames) -> List<Frame> {
   require page_count <= available.count
   claim fits(result, page_count, available)

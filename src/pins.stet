@@ -1,0 +1,87 @@
+// A *pin* holds a page to one frame, which no other page may then have.
+import ./frames { Frame, Frames }
+import ./placements
+import ./recordings { Recording }
+
+// What a pin file lists: a frame for each of some pages' addresses.
+pub type Pins = Map<u64, Frame>
+
+// Where a trace's pages may go.
+pub type Memory {
+  // These include the frames of the trace's pinned pages, but not those of pages outside it.
+  pub readonly frames: Frames,
+  pub readonly pins: List<Frame?>,  // Each page's frame, if it's pinned.
+  pinned_frames: Set<Frame>,
+}
+  claim @pins.size <= @frames.count
+  claim every frame: Frame { @pinned_frames.has(frame) == @pins.has(frame) }
+  claim every frame in @pinned_frames { @frames.includes(frame) }
+  claim every j in 0..@pins.size {
+    every i in 0..j { @pins[i] is none or @pins[i] != @pins[j] }
+  }
+
+pub fn Memory.new(available: Frames, pins: [Frame?]) -> Memory {
+  require pins.size <= available.count
+  claim identical(result.frames, available) and result.pins == pins
+
+  var pinned_frames = Set<Frame>()
+  for pin in pins {
+    frame = pin else continue
+    if not available.has(frame) or not pinned_frames.add(frame) {
+      panic("each pin has an available frame to itself")
+    }
+  }
+
+  Memory { frames: available, pins, pinned_frames }
+}
+
+pub fn Memory.unpinned(page_count: Size, available: Frames) -> Memory {
+  Memory.new(available, List<Frame?>.filled(page_count, none))
+}
+
+// Returns none if too few frames remain for the pages that aren't pinned.
+pub fn Memory.of(recording: Recording, available: Frames, pins: Pins) -> Memory? {
+  var outside = List<Frame>()
+  for address, frame in pins {
+    if recording.page_at(address) is none { outside.push(frame) }
+  }
+
+  remaining = available.without(outside)
+  if remaining.count < recording.page_count() { return none }
+  Memory.new(remaining, recording.addresses.map(address => pins.get(address)))
+}
+
+pub fn Memory.page_count(self) -> Size { @pins.size }
+
+pub fn Memory.pin_count(self) -> Size { @pinned_frames.size }
+
+// The placement fits, and each pinned page has its frame.
+pub spec fn Memory.allows(self, placement: [Frame]) -> Bool {
+  placements.fits(placement, @pins.size, @frames)
+    and every page, pin in @pins { pin is none or pin == placement[page] }
+}
+
+// Returns the placement that a seed stands for. Each one that's allowed is equally likely.
+pub fn Memory.draw(self, seed: Int) -> List<Frame> {
+  claim @allows(result)
+
+  @with_pins(placements.draw(seed, @page_count(), @frames))
+}
+
+// Moves the pinned pages to their frames. A page that's in the way gets a frame that one of them
+// left, and the rest stay put, so one more pin changes little of what a seed stands for. This
+// treats all the unpinned frames alike, which keeps a draw fair.
+pub fn Memory.with_pins(self, take placement: List<Frame>) -> List<Frame> {
+  proved require placements.fits(placement, @pins.size, @frames)
+  claim @allows(result)
+
+  var donor = 0
+  for page, pin in @pins {
+    while pin is none and @pinned_frames.has(placement[page]) {
+      if @pins[donor] is not none { placement.swap(page, donor) }
+      donor += 1
+    }
+  }
+
+  List.filled_by(@pins.size, page => @pins[page] else placement[page])
+}
