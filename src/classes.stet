@@ -3,7 +3,7 @@ part proofs/classes
 
 import parallel
 import ./cache { Color }
-import ./frames { Frames }
+import ./pins { Memory }
 import ./placements
 import ./questions { have_same_classes }
 import ./traces { Trace }
@@ -65,22 +65,22 @@ pub spec fn is_class(members: [u16], coloring: [Color], page: Int) -> Bool {
     }
 }
 
-pub spec fn is_drawn(coloring: [Color], seed: Int, trace: Trace, available: Frames) -> Bool {
+pub spec fn is_drawn(coloring: [Color], seed: Int, trace: Trace, memory: Memory) -> Bool {
   opaque
 
-  trace.page_count() <= available.count
+  trace.page_count() == memory.page_count()
     and Int.min_value() <= seed <= Int.max_value()
-    and if placements.draw(seed, trace.page_count(), available) returns placement {
+    and if memory.draw(seed) returns placement {
       have_same_classes(placements.colors_in(placement, trace.cache), coloring)
     }
 }
 
 // Draws `count` seeds in a row. The last tile is filled up with the last seed.
-pub fn Classes.draw(trace: Trace, available: Frames, first_seed: Int, count: Size) -> Classes {
+pub fn Classes.draw(trace: Trace, memory: Memory, first_seed: Int, count: Size) -> Classes {
   require trace.page_count() <= last_mark
   claim result.page_count == trace.page_count() and result.tile_count == count.ceil_div(tile_size)
   claim every at in 0..count {
-    is_drawn(result.coloring(at), first_seed + at, trace, available)
+    is_drawn(result.coloring(at), first_seed + at, trace, memory)
   }
 
   (tile_count, page_count) = (count.ceil_div(tile_size), trace.page_count())
@@ -98,7 +98,7 @@ pub fn Classes.draw(trace: Trace, available: Frames, first_seed: Int, count: Siz
         first_seed + done * tile_size,
         min(count - done * tile_size, tile_size),
         trace,
-        available,
+        memory,
       )
     }
 
@@ -107,7 +107,7 @@ pub fn Classes.draw(trace: Trace, available: Frames, first_seed: Int, count: Siz
       first_seed + done,
       min(count - done, tile_size),
       trace,
-      available,
+      memory,
       edit members.chunk(tile, tile_members),
       edit starts.chunk(tile, page_count),
     )
@@ -120,28 +120,27 @@ fn draw_tile(
   first_seed: Int,
   count: Size,
   trace: Trace,
-  available: Frames,
+  memory: Memory,
   edit members: [u16],
   edit starts: [[u16; tile_size]],
 ) {
   proved require starts.size == trace.page_count() and starts.size <= last_mark
   proved require members.size == tile_size * starts.size, count <= tile_size
-  claim is_tile(members, starts, tile_size)
-    and are_drawn(starts, first_seed, count, trace, available)
+  claim is_tile(members, starts, tile_size) and are_drawn(starts, first_seed, count, trace, memory)
 
-  var drawer = placements.Drawer.new(trace, available)
+  var drawer = placements.Drawer.new(trace, memory)
   for lane in 0..tile_size {
     invariant is_tile(members, starts, lane)
-      and are_drawn(starts, first_seed, min(lane, count), trace, available)
+      and are_drawn(starts, first_seed, min(lane, count), trace, memory)
 
     seed = first_seed + min(lane, count - 1)
-    coloring = drawer.draw_coloring(seed, trace, available)
+    coloring = drawer.draw_coloring(seed, trace, memory)
     slots = trace.slots_of(coloring)
     spec (old_members, old_starts) = (members, starts)
     sort_pages(slots, trace.slot_count(), lane, edit members.chunk(lane, starts.size), edit starts)
     prove every done in 0..lane { lane_of(starts, done) == lane_of(old_starts, done) }
 
-    prove is_drawn(lane_of(starts, lane), seed, trace, available)
+    prove is_drawn(lane_of(starts, lane), seed, trace, memory)
   }
 }
 

@@ -5,7 +5,7 @@
 // again counts for nothing.
 import parallel
 import ./cache { Color }
-import ./frames { Frames }
+import ./pins { Memory }
 import ./placements
 import ./questions { Question }
 import ./recordings { Page }
@@ -22,9 +22,9 @@ pub const usual_conflict_limit = 65_536
 pub data Edge { conflict: Conflict, color: Color, seed: Int }
 
 // In the placement that the edge names, both pages have its color and cost each other its misses.
-pub spec fn Edge.is_true_of(self, trace: Trace, available: Frames) -> Bool {
-  trace.page_count() <= available.count
-    and if placements.draw(@seed, trace.page_count(), available) returns placement {
+pub spec fn Edge.is_true_of(self, trace: Trace, memory: Memory) -> Bool {
+  trace.page_count() == memory.page_count()
+    and if memory.draw(@seed) returns placement {
       coloring = placements.colors_in(placement, trace.cache)
       @conflict.is_true_of(trace, coloring) and coloring[@conflict.low] == @color
     }
@@ -244,15 +244,15 @@ fn charges(trace: Trace, coloring: [Color]) -> List<List<Charge>> {
 // Returns an edge for each pair that's among the `limit` worst conflicts of any of these
 // placements, in no special order. If a pair's worst conflict is a tie, the earlier of the seeds is
 // kept.
-pub fn build(trace: Trace, available: Frames, seeds: [Int], limit: Size) -> List<Edge> {
-  require trace.page_count() <= available.count
-  claim every edge in result { edge.is_true_of(trace, available) }
+pub fn build(trace: Trace, memory: Memory, seeds: [Int], limit: Size) -> List<Edge> {
+  require trace.page_count() == memory.page_count()
+  claim every edge in result { edge.is_true_of(trace, memory) }
 
   var findings = List<Finding>()
   for some_seeds in seeds.chunks(residents.lane_count) {
-    invariant every finding in findings { finding.is_true_of(trace, available) }
+    invariant every finding in findings { finding.is_true_of(trace, memory) }
 
-    findings.append(examine(trace, available, some_seeds, limit))
+    findings.append(examine(trace, memory, some_seeds, limit))
   }
 
   // The findings are merged a `low` page at a time. `latest` has each `high` page's latest edge.
@@ -282,17 +282,17 @@ pub fn build(trace: Trace, available: Frames, seeds: [Int], limit: Size) -> List
 
 data Finding { seed: Int, coloring: List<Color>, conflicts: List<Conflict> }
 
-spec fn Finding.is_true_of(self, trace: Trace, available: Frames) -> Bool {
-  placements.is_coloring_for(@seed, trace, available, @coloring)
+spec fn Finding.is_true_of(self, trace: Trace, memory: Memory) -> Bool {
+  placements.is_coloring_for(@seed, trace, memory, @coloring)
     and tally.are_true_of(@conflicts, trace, @coloring)
 }
 
 const shared_parts = 8
 
-fn examine(trace: Trace, available: Frames, seeds: [Int], limit: Size) -> List<Finding> {
-  claim every finding in result { finding.is_true_of(trace, available) }
+fn examine(trace: Trace, memory: Memory, seeds: [Int], limit: Size) -> List<Finding> {
+  claim every finding in result { finding.is_true_of(trace, memory) }
 
-  colorings = parallel.map(seeds, seed => placements.draw_coloring(seed, trace, available))
+  colorings = parallel.map(seeds, seed => placements.draw_coloring(seed, trace, memory))
   if seatings_of(trace, colorings) is some(seatings) and tally.is_worth_sharing(trace, seatings) {
     var findings = List<Finding>()
     for at, found in take tally.conflicts_of_each(trace, seatings, shared_parts) {

@@ -1,5 +1,5 @@
 import random
-import ./frames { Run }
+import ./frames { Frames, Run }
 import ./model { Shape, Workload, by_address, visits }
 import ./plain
 import ./syntax
@@ -14,10 +14,11 @@ test "the page that evicted a line is blamed, and not one that came after it" {
 test "the graph has each pair's worst conflict in the model" (workload: Workload, first: u32) {
   trace = workload.trace()
   available = Frames.of([Run { first: 0, last: 15 }])
+  memory = model.with_and_without_pins(trace, available, first)
   seeds = List<Int>.filled_by(3, offset => first + offset)
   var expected = Map<(Int, Int), (Int, Int)>()
   for seed in seeds {
-    frames = by_address(trace, placements.draw(seed, trace.page_count(), available))
+    frames = by_address(trace, memory.draw(seed))
     outcome = model.run(workload.shape(), workload.accesses(), frames)
     expect outcome.blamed.values().sum() == outcome.misses - trace.cold_misses
     for pair, misses in outcome.blamed {
@@ -25,13 +26,13 @@ test "the graph has each pair's worst conflict in the model" (workload: Workload
     }
   }
 
-  edges = worst_edges(build(trace, available, seeds, usual_conflict_limit), 99)
+  edges = worst_edges(build(trace, memory, seeds, usual_conflict_limit), 99)
   expect edges.size == expected.size and edges.map(edge => -edge.conflict.misses).is_sorted()
   for edge in edges {
     pair = (Int(trace.addresses[edge.conflict.low]), Int(trace.addresses[edge.conflict.high]))
     expect expected.get(pair) == (edge.conflict.misses, edge.seed)
 
-    placement = placements.draw(edge.seed, trace.page_count(), available)
+    placement = memory.draw(edge.seed)
     expect placement[edge.conflict.low] % workload.colors == edge.color
     expect placement[edge.conflict.high] % workload.colors == edge.color
   }
@@ -42,10 +43,10 @@ test "a limit on conflicts doesn't change that many worst pairs' misses" (
   limit: model.Few,
 ) {
   trace = workload.trace()
-  available = Frames.of([Run { first: 0, last: 15 }])
+  memory = model.unpinned(trace, Frames.of([Run { first: 0, last: 15 }]))
   limited =
-    worst_edges(build(trace, available, [1, 2, 3], limit), 99).map(edge => edge.conflict.misses)
-  whole = worst_edges(build(trace, available, [1, 2, 3], usual_conflict_limit), 99)
+    worst_edges(build(trace, memory, [1, 2, 3], limit), 99).map(edge => edge.conflict.misses)
+  whole = worst_edges(build(trace, memory, [1, 2, 3], usual_conflict_limit), 99)
     .map(edge => edge.conflict.misses)
   expect limited.size <= 3 * limit and limited.first_items(limit) == whole.first_items(limit)
 }
@@ -93,9 +94,9 @@ test "a color can have too many pages for a table of their pairs" {
 test "the graph is the same whether or not its placements share a pass" {
   var rng = random.new(1)
   trace = visits(16, List.filled_by(400, _ => rng.below(6)))
-  available = Frames.of([Run { first: 0, last: 999 }])
+  memory = model.unpinned(trace, Frames.of([Run { first: 0, last: 999 }]))
   seeds = List<Int>.filled_by(32, seed => seed)
-  for finding in examine(trace, available, seeds, 1) {
+  for finding in examine(trace, memory, seeds, 1) {
     expect finding.conflicts == conflicts(trace, finding.coloring, 1)
   }
 }

@@ -7,6 +7,7 @@ import ./graph { Edge }
 import ./inputs
 import ./options { Find, Options, Replay }
 import ./physical { Machine }
+import ./pins { Memory }
 import ./placements
 import ./questions { Question }
 import ./readings { Reading }
@@ -44,11 +45,12 @@ fn run(given: Options) {
   shape = Cache.new(given.cache.bytes, given.page.bytes, given.line.bytes)
   available = available_frames(given)
   recording = inputs.read_trace(trace_file, shape, available)
+  memory = Memory.unpinned(recording.page_count(), available)
   setup = report.setup(recording, available)
   addresses = copy recording.addresses
   outcome = match given.command {
-    :find(_, request) => run_find(recording, available, request, given.save is not none)
-    :replay(_, request) => run_replay(recording, available, request)
+    :find(_, request) => run_find(recording, memory, request, given.save is not none)
+    :replay(_, request) => run_replay(recording, memory, request)
   }
 
   if given.save is some(file) {
@@ -123,19 +125,19 @@ pub proof fn misses_are_real(
 }
 
 // What `replay --seed` prints.
-spec fn is_replayed(trial: Trial, recording: Recording, available: Frames) -> Bool {
-  recording.page_count() <= available.count
-    and if placements.draw(trial.seed, recording.page_count(), available) returns placement {
+spec fn is_replayed(trial: Trial, recording: Recording, memory: Memory) -> Bool {
+  recording.page_count() == memory.page_count()
+    and if memory.draw(trial.seed) returns placement {
       trial.misses == misses_of(placement, recording)
     }
 }
 
 // In the placement that the edge names, both pages have its color, and just that many of the
 // recording's misses are one's, by the other's fault.
-spec fn is_fair(edge: Edge, recording: Recording, available: Frames) -> Bool {
+spec fn is_fair(edge: Edge, recording: Recording, memory: Memory) -> Bool {
   (low, high) = (Int(edge.conflict.low), Int(edge.conflict.high))
-  recording.page_count() <= available.count
-    and if placements.draw(edge.seed, recording.page_count(), available) returns placement {
+  recording.page_count() == memory.page_count()
+    and if memory.draw(edge.seed) returns placement {
       coloring = placements.colors_in(placement, recording.cache)
       low < high
         and coloring.get(low) == edge.color
@@ -146,42 +148,33 @@ spec fn is_fair(edge: Edge, recording: Recording, available: Frames) -> Bool {
     }
 }
 
-fn run_find(
-  take recording: Recording,
-  available: Frames,
-  request: Find,
-  is_saving: Bool,
-) -> Outcome {
+fn run_find(take recording: Recording, memory: Memory, request: Find, is_saving: Bool) -> Outcome {
   // Every seed that was asked for is in the spread, with the count that `replay` gives it.
   claim before report.spread_of_misses(trials, _) {
     trials.size == request.placements
       and (every at in 0..trials.size {
         any trial in trials { trial.seed == request.seed + at }
       })
-      and every trial in trials { is_replayed(trial, old recording, available) }
+      and every trial in trials { is_replayed(trial, old recording, memory) }
   }
 
   claim before report.worst_pairs(addresses, edges, _, _) {
     addresses == (old recording).addresses
-      and every edge in edges { is_fair(edge, old recording, available) }
+      and every edge in edges { is_fair(edge, old recording, memory) }
   }
 
   // The suggestion has the count that's reported, and no seed that was tried has fewer misses.
   claim before report.suggestion(found, best) {
     found.misses == misses_of(found.placement, old recording)
-      and is_replayed(best, old recording, available)
+      and is_replayed(best, old recording, memory)
       and found.misses <= best.misses
   }
 
   claim report.suggestion.calls.size <= 1
   claim any report.suggestion(found, _) returned _ { found.placement == result.placement }
-  claim placements.fits(result.placement, (old recording).page_count(), available)
+  claim memory.allows(result.placement) and memory.page_count() == (old recording).page_count()
   claim every at in 0..request.placements {
-    if placements.draw(
-      request.seed + at,
-      (old recording).page_count(),
-      available,
-    ) returns placement {
+    if memory.draw(request.seed + at) returns placement {
       misses_of(result.placement, old recording) <= misses_of(placement, old recording)
     }
   }
@@ -189,14 +182,14 @@ fn run_find(
   claim result.cold_misses == (old recording).cold_misses()
 
   trace = Trace.of(recording)
-  trials = survey.run(trace, available, request.seed, request.placements)
+  trials = survey.run(trace, memory, request.seed, request.placements)
   worst_seeds = trials.last_items(request.blame).reversed().map(trial => trial.seed)
-  edges = graph.build(trace, available, worst_seeds, max(request.top, graph.usual_conflict_limit))
+  edges = graph.build(trace, memory, worst_seeds, max(request.top, graph.usual_conflict_limit))
 
   var text = report.spread_of_misses(trials, request.budget)
   text += "\n" + report.worst_pairs(trace.addresses, edges, worst_seeds.size, request.top)
 
-  found = suggest.suggest(trace, available, trials, edges)
+  found = suggest.suggest(trace, memory, trials, edges)
   text += "\n" + report.suggestion(found, trials[0])
   if not is_saving {
     text += report.placement_file(trace.addresses, trace.cache, found.placement)
@@ -205,26 +198,24 @@ fn run_find(
   Outcome { cold_misses: trace.cold_misses, text, placement: found.placement }
 }
 
-fn run_replay(recording: Recording, available: Frames, request: Replay) -> Outcome {
+fn run_replay(recording: Recording, memory: Memory, request: Replay) -> Outcome {
   claim if succeeds {
-    placements.fits(result.placement, recording.page_count(), available)
+    placements.fits(result.placement, recording.page_count(), memory.frames)
       and result.cold_misses == recording.cold_misses()
       and (any report.misses(count) returned text {
         count == misses_of(result.placement, recording) and text == result.text
       })
       and if request.seed is some(seed) {
-        recording.page_count() <= available.count
-          and if placements.draw(seed, recording.page_count(), available) returns drawn {
-            result.placement == drawn
-          }
+        recording.page_count() == memory.page_count()
+          and if memory.draw(seed) returns drawn { result.placement == drawn }
       }
   }
 
   placement = if request.placement is some(file) {
-    inputs.read_placement(file, recording, available)
+    inputs.read_placement(file, recording, memory.frames)
   } else {
     seed = request.seed else panic("there's a seed or a placement")
-    placements.draw(seed, recording.page_count(), available)
+    memory.draw(seed)
   }
 
   misses = replay.count_recorded(recording, placements.coloring_of(placement, recording.cache))

@@ -1,8 +1,11 @@
 // A slow and obvious cache for the tests to compare with. It follows every byte of every access to
 // its physical address, and knows nothing of colors or columns.
+import random
 import ./cache { Cache }
-import ./frames { Frame }
+import ./frames { Frame, Frames }
 import ./pieces { Scanner }
+import ./pins { Memory }
+import ./placements
 import ./recordings { Recorder, Recording }
 import ./syntax { Access }
 import ./traces { Trace }
@@ -90,4 +93,20 @@ pub fn by_address(trace: Trace, frames: [Frame]) -> Map<Int, Int> {
   var found = Map<Int, Int>()
   for page, address in trace.addresses { found[Int(address)] = frames[page] }
   found
+}
+
+pub fn unpinned(trace: Trace, available: Frames) -> Memory {
+  Memory.unpinned(trace.page_count(), available)
+}
+
+// Pins about a third of the pages, to any frames.
+pub fn partly_pinned(trace: Trace, available: Frames, seed: Int) -> Memory {
+  var rng = random.new(seed)
+  placement = placements.draw(rng.below(1 << 32), trace.page_count(), available)
+  Memory.new(available, placement.map(frame => if rng.below(3) == 0 { some(frame) } else { none }))
+}
+
+// The test runs once each way.
+pub fn with_and_without_pins(trace: Trace, available: Frames, seed: Int) -> Memory {
+  if each(false, true) { partly_pinned(trace, available, seed) } else { unpinned(trace, available) }
 }

@@ -61,6 +61,17 @@ pub spec fn Memory.allows(self, placement: [Frame]) -> Bool {
     and every page, pin in @pins { pin is none or pin == placement[page] }
 }
 
+pub fn Memory.does_allow(self, placement: [Frame]) -> Bool {
+  claim if result { @allows(placement) }
+
+  if not placements.does_fit(placement, @page_count(), @frames) { return false }
+  for page, pin in @pins {
+    if pin is some(frame) and frame != placement[page] { return false }
+  }
+
+  true
+}
+
 // Returns the placement that a seed stands for. Each one that's allowed is equally likely.
 pub fn Memory.draw(self, seed: Int) -> List<Frame> {
   claim @allows(result)

@@ -2,6 +2,7 @@
 import random
 import ./cache { Cache, Color }
 import ./frames { Frame, Frames }
+import ./pins { Memory }
 import ./traces { Trace }
 
 // Every page has an available frame to itself.
@@ -48,20 +49,19 @@ pub spec fn colors_in(placement: [Frame], cache: Cache) -> [Color] {
   placement.map(frame => cache.color_of(frame))
 }
 
-// It has the colors of the placement that `draw` gives for the seed.
-pub spec fn is_coloring_for(seed: Int, trace: Trace, available: Frames, coloring: [Color]) -> Bool {
-  trace.page_count() <= available.count
+// It has the colors of the placement that the seed stands for.
+pub spec fn is_coloring_for(seed: Int, trace: Trace, memory: Memory, coloring: [Color]) -> Bool {
+  trace.page_count() == memory.page_count()
     and coloring.size == trace.page_count()
     and (every color in coloring { color < trace.cache.color_count })
-    and if draw(seed, trace.page_count(), available) returns placement {
-      coloring == colors_in(placement, trace.cache)
-    }
+    and if memory.draw(seed) returns placement { coloring == colors_in(placement, trace.cache) }
 }
 
-pub fn draw_coloring(seed: Int, trace: Trace, available: Frames) -> List<Color> {
-  claim is_coloring_for(seed, trace, available, result)
+pub fn draw_coloring(seed: Int, trace: Trace, memory: Memory) -> List<Color> {
+  require trace.page_count() == memory.page_count()
+  claim is_coloring_for(seed, trace, memory, result)
 
-  coloring_of(draw(seed, trace.page_count(), available), trace.cache)
+  coloring_of(memory.draw(seed), trace.cache)
 }
 
 // Draws one seed's coloring after another, in a fraction of the time that `draw_coloring` takes.
@@ -80,21 +80,23 @@ spec fn has_rank(taken: [u64], rank: Int) -> Bool {
 
 const max_frames_per_page = 1 << 14
 
-pub fn Drawer.new(trace: Trace, available: Frames) -> Drawer {
-  is_worth_it = available.count / max_frames_per_page < trace.page_count()
+pub fn Drawer.new(trace: Trace, memory: Memory) -> Drawer {
+  frame_count = memory.frames.count
+  is_worth_it = frame_count / max_frames_per_page < trace.page_count()
   Drawer {
     ranks: List.filled(trace.page_count(), 0),
-    taken: List.filled(if is_worth_it { available.count.ceil_div(64) } else { 0 }, 0),
+    taken: List.filled(if is_worth_it { frame_count.ceil_div(64) } else { 0 }, 0),
   }
 }
 
-pub fn Drawer.draw_coloring(edit self, seed: Int, trace: Trace, available: Frames) -> List<Color> {
-  require trace.page_count() == @ranks.size <= available.count
+pub fn Drawer.draw_coloring(edit self, seed: Int, trace: Trace, memory: Memory) -> List<Color> {
+  require trace.page_count() == @ranks.size == memory.page_count()
 
-  claim is_coloring_for(seed, trace, available, result)
+  claim is_coloring_for(seed, trace, memory, result)
 
-  if @taken.is_empty() { return draw_coloring(seed, trace, available) }
+  if @taken.is_empty() { return draw_coloring(seed, trace, memory) }
 
+  available = memory.frames
   var rng = random.new(seed), count = 0
   spec var passes = 0
   spec size = trace.page_count()
@@ -161,7 +163,8 @@ pub fn Drawer.draw_coloring(edit self, seed: Int, trace: Trace, available: Frame
     @taken[rank >> 6] = 0
   }
 
-  colors_of(@ranks, available, trace.cache)
+  if memory.pin_count() == 0 { return colors_of(@ranks, available, trace.cache) }
+  coloring_of(memory.with_pins(@ranks.map(rank => available.at(rank))), trace.cache)
 }
 
 // Returns false if the rank was taken already.

@@ -35,8 +35,9 @@ test "a drawer's colorings are those of `draw`" (seed: u32, colors: model.Few) {
     Frames.of([Run { first: 1, last: 1 << 40 }]),
   )
 
-  var drawer = Drawer.new(trace, available)
+  memory = model.with_and_without_pins(trace, available, seed)
+  var drawer = Drawer.new(trace, memory)
   for later in Int(seed)..Int(seed) + 3 {
-    expect drawer.draw_coloring(later, trace, available) == draw_coloring(later, trace, available)
+    expect drawer.draw_coloring(later, trace, memory) == draw_coloring(later, trace, memory)
   }
 }

@@ -4,7 +4,7 @@ part proofs/replay
 import parallel
 import ./cache { Color }
 import ./columns
-import ./frames { Frames }
+import ./pins { Memory }
 import ./placements
 import ./questions { Question }
 import ./recordings { Bank, Page, Recording }
@@ -18,21 +18,16 @@ pub spec fn misses_under(trace: Trace, coloring: [Color]) -> Int {
 }
 
 // They're the misses of the placement that a seed stands for.
-pub spec fn is_count_for(seed: Int, trace: Trace, available: Frames, misses: Int) -> Bool {
-  trace.page_count() <= available.count
+pub spec fn is_count_for(seed: Int, trace: Trace, memory: Memory, misses: Int) -> Bool {
+  trace.page_count() == memory.page_count()
     and Int.min_value() <= seed <= Int.max_value()
-    and if placements.draw(seed, trace.page_count(), available) returns placement {
+    and if memory.draw(seed) returns placement {
       misses == misses_under(trace, placements.colors_in(placement, trace.cache))
     }
 }
 
-pub spec fn are_counts_for(
-  first_seed: Int,
-  trace: Trace,
-  available: Frames,
-  counts: [Int],
-) -> Bool {
-  every at, misses in counts { is_count_for(first_seed + at, trace, available, misses) }
+pub spec fn are_counts_for(first_seed: Int, trace: Trace, memory: Memory, counts: [Int]) -> Bool {
+  every at, misses in counts { is_count_for(first_seed + at, trace, memory, misses) }
 }
 
 pub fn count_misses(trace: Trace, coloring: [Color]) -> Int {

@@ -2,8 +2,9 @@
 // held to one coloring has the same count on every run.
 import parallel
 import ./cache { Color }
-import ./frames { Frame, Frames }
+import ./frames { Frame }
 import ./graph { Edge }
+import ./pins { Memory }
 import ./placements
 import ./planner { Planner }
 import ./replay
@@ -22,42 +23,39 @@ pub data Suggestion { placement: List<Frame>, misses: Int }
 // Returns the search's coloring if it beats the best trial, and otherwise that trial's placement.
 pub fn suggest(
   trace: Trace,
-  available: Frames,
+  memory: Memory,
   trials: [Trial],
   take edges: List<Edge>,
 ) -> Suggestion {
-  require trace.page_count() <= available.count
-  claim placements.fits(result.placement, trace.page_count(), available)
+  require trace.page_count() == memory.page_count()
+  claim memory.allows(result.placement)
   claim every trial in trials { result.misses <= trial.misses }
-  claim if (every trial in trials { trial.is_true_of(trace, available) }) {
+  claim if (every trial in trials { trial.is_true_of(trace, memory) }) {
     result.misses
       == replay.misses_under(trace, placements.coloring_of(result.placement, trace.cache))
   }
 
-  better_of(search(trace, available, edges), trials, trace, available)
+  better_of(search(trace, memory, edges), trials, trace, memory)
 }
 
 // Nothing is taken on trust from the search. A proposal that doesn't fit just loses.
-fn better_of(proposal: [Color], trials: [Trial], trace: Trace, available: Frames) -> Suggestion {
+fn better_of(proposal: [Color], trials: [Trial], trace: Trace, memory: Memory) -> Suggestion {
   best = trials.min_by(trial => trial.misses) else panic("there's at least one trial")
-  if available.assign(proposal, trace.cache) is some(placement)
-      and placements.does_fit(placement, trace.page_count(), available) {
+  if memory.frames.assign(proposal, trace.cache) is some(placement)
+      and memory.does_allow(placement) {
     misses = replay.count_misses(trace, placements.coloring_of(placement, trace.cache))
     if misses < best.misses { return Suggestion { placement, misses } }
   }
 
-  Suggestion {
-    placement: placements.draw(best.seed, trace.page_count(), available),
-    misses: best.misses,
-  }
+  Suggestion { placement: memory.draw(best.seed), misses: best.misses }
 }
 
 // The graph only has the pairs that happened to meet. So each round replays a proposal, and tells
 // the planner about the conflicts that it turns out to have.
-fn search(trace: Trace, available: Frames, take edges: List<Edge>) -> List<Color> {
-  proved require trace.page_count() <= available.count
+fn search(trace: Trace, memory: Memory, take edges: List<Edge>) -> List<Color> {
+  proved require trace.page_count() == memory.page_count()
 
-  var plan = Planner.new(trace, available.room_by_color(trace.cache))
+  var plan = Planner.new(trace, memory.frames.room_by_color(trace.cache))
   for edge in take edges { plan.learn(edge.conflict) }
 
   counts = private_counts(plan.usable_color_count())

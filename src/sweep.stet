@@ -4,7 +4,7 @@ part proofs/sweep
 import parallel
 import ./cache { Color }
 import ./classes { Classes, tile_size }
-import ./frames { Frames }
+import ./pins { Memory }
 import ./placements
 import ./questions { Question }
 import ./recordings { Page }
@@ -93,25 +93,23 @@ pub fn Sweep.cost(self, seed_count: Size, class_size: F64) -> F64 {
 pub fn Sweep.count_misses(
   self,
   trace: Trace,
-  available: Frames,
+  memory: Memory,
   first_seed: Int,
   count: Size,
 ) -> List<Int> {
   proved require @is_for(trace)
   claim result.size == count
-  claim every at, misses in result {
-    replay.is_count_for(first_seed + at, trace, available, misses)
-  }
+  claim every at, misses in result { replay.is_count_for(first_seed + at, trace, memory, misses) }
 
   var misses = List<Int>.filled(count, trace.cold_misses), done = 0
   while done < count {
     // The seeds of earlier runs have their whole counts.
     invariant every at in 0..done {
-      replay.is_count_for(first_seed + at, trace, available, misses[at])
+      replay.is_count_for(first_seed + at, trace, memory, misses[at])
     }
 
     end = min(done + @seeds_per_run(), count)
-    @count_run(trace, available, first_seed + done, edit misses[done..end])
+    @count_run(trace, memory, first_seed + done, edit misses[done..end])
     done = end
   }
 
@@ -119,13 +117,11 @@ pub fn Sweep.count_misses(
 }
 
 // Adds to the cold misses of some seeds in a row.
-fn Sweep.count_run(self, trace: Trace, available: Frames, first_seed: Int, edit misses: [Int]) {
+fn Sweep.count_run(self, trace: Trace, memory: Memory, first_seed: Int, edit misses: [Int]) {
   proved require @is_for(trace), every count in misses { count == trace.cold_misses }
-  claim every at, count in misses {
-    replay.is_count_for(first_seed + at, trace, available, count)
-  }
+  claim every at, count in misses { replay.is_count_for(first_seed + at, trace, memory, count) }
 
-  drawn = Classes.draw(trace, available, first_seed, misses.size)
+  drawn = Classes.draw(trace, memory, first_seed, misses.size)
   for group in 1..@group_bounds.size {
     invariant every at, count in misses {
       count == trace.cold_misses + cost_below(trace, drawn.coloring(at), @group_bounds[group - 1])
@@ -135,9 +131,9 @@ fn Sweep.count_run(self, trace: Trace, available: Frames, first_seed: Int, edit 
   }
 
   prove every at, count in misses {
-    replay.is_count_for(first_seed + at, trace, available, count)
+    replay.is_count_for(first_seed + at, trace, memory, count)
   } by {
-    pages_add_up(trace, available, first_seed + at, drawn.coloring(at))
+    pages_add_up(trace, memory, first_seed + at, drawn.coloring(at))
   }
 }
 

@@ -1,14 +1,18 @@
 import random
-import ./frames { Run }
+import ./frames { Frames, Run }
 import ./model { Workload, visits }
 
 fn expect_lone_counts(trace: Trace, available: Frames, limits: Limits, count: Size) {
+  expect_lone_counts_in(trace, model.unpinned(trace, available), limits, count)
+}
+
+fn expect_lone_counts_in(trace: Trace, memory: Memory, limits: Limits, count: Size) {
   plan = Sweep.plan(trace, limits) else panic("the trace is small")
   expected = List.filled_by(count, at => {
-    replay.count_misses(trace, placements.draw_coloring(7 + at, trace, available))
+    replay.count_misses(trace, placements.draw_coloring(7 + at, trace, memory))
   })
 
-  expect plan.count_misses(trace, available, 7, count) == expected
+  expect plan.count_misses(trace, memory, 7, count) == expected
 }
 
 const plenty = Frames.of([Run { first: 0, last: 9999 }])
@@ -18,6 +22,11 @@ type Count = Int where 1 <= it <= 70
 test "sheets count what lone replays do" (workload: Workload, count: Count, bytes: u8) {
   limits = Limits { group_bytes: Int(bytes), pages_drawn: 100 }
   expect_lone_counts(workload.trace(), plenty, limits, count)
+}
+
+test "so they do with pins" (workload: Workload, seed: u32) {
+  trace = workload.trace()
+  expect_lone_counts_in(trace, model.partly_pinned(trace, plenty, seed), Limits {}, 5)
 }
 
 // A few pages are busy, and have short windows and rallies. The rest have long windows.

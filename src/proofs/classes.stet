@@ -38,10 +38,10 @@ spec fn are_drawn(
   first_seed: Int,
   count: Int,
   trace: Trace,
-  available: Frames,
+  memory: Memory,
 ) -> Bool {
   every lane in 0..count {
-    is_drawn(lane_of(starts, lane), first_seed + lane, trace, available)
+    is_drawn(lane_of(starts, lane), first_seed + lane, trace, memory)
   }
 }
 

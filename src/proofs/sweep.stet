@@ -112,18 +112,18 @@ proof fn tracks_by_page(part: [tracks.Track], coloring: [Color], page_count: Int
   }
 }
 
-proof fn pages_add_up(trace: Trace, available: Frames, seed: Int, coloring: [Color]) {
-  require classes.is_drawn(coloring, seed, trace, available)
+proof fn pages_add_up(trace: Trace, memory: Memory, seed: Int, coloring: [Color]) {
+  require classes.is_drawn(coloring, seed, trace, memory)
   claim replay.is_count_for(
     seed,
     trace,
-    available,
+    memory,
     trace.cold_misses + cost_below(trace, coloring, trace.page_count()),
   )
 
   tracks_by_page(trace.tracks, coloring, trace.page_count())
 
-  if placements.draw(seed, trace.page_count(), available) returns placement {
+  if memory.draw(seed) returns placement {
     tracks.only_classes_matter(
       trace.tracks,
       Question { coloring: placements.colors_in(placement, trace.cache) },
