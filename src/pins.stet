@@ -1,4 +1,5 @@
 // A *pin* holds a page to one frame, which no other page may then have.
+import ./cache { Cache, Color }
 import ./frames { Frame, Frames }
 import ./placements
 import ./recordings { Recording }
@@ -95,4 +96,20 @@ pub fn Memory.with_pins(self, take placement: List<Frame>) -> List<Frame> {
   }
 
   List.filled_by(@pins.size, page => @pins[page] else placement[page])
+}
+
+pub fn Memory.pinned_colors(self, cache: Cache) -> List<Color?> {
+  @pins.map(pin => pin.map(frame => cache.color_of(frame)))
+}
+
+// Gives each unpinned page a frame of its color. Returns none if a color runs out.
+pub fn Memory.assign(self, coloring: [Color], cache: Cache) -> List<Frame>? {
+  if coloring.size != @page_count() { return none }
+
+  unpinned = List.filled_by(@page_count(), page => page).filter(page => @pins[page] is none)
+  remaining = @frames.without(@pinned_frames.keys())
+  assigned = try remaining.assign(unpinned.map(page => coloring[page]), cache)
+  var placement: List<Frame> = @pins.map(pin => pin else 0)
+  for at, page in unpinned { placement[page] = assigned[at] }
+  placement
 }

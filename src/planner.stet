@@ -8,11 +8,13 @@ import ./traces { Trace }
 data Rival { page: Page, misses: Int }
 
 pub type Planner {
-  room: List<Int>,            // How many frames each color has.
-  usable: List<Color>,        // The colors that have any, with the least room first.
-  order: List<Size>,          // The pages, with the busiest first.
-  ranks: List<Size>,          // Each page's position in `order`.
-  rivals: List<List<Rival>>,  // For each page, its rivals that come before it in `order`.
+  room: List<Int>,              // How many unpinned frames each color has.
+  usable: List<Color>,          // The colors that have any, with the best to keep private first.
+  pinned: List<Color?>,         // Each page's color, if it's pinned.
+  order: List<Size>,            // The other pages, with the busiest first.
+  ranks: List<Size>,            // For each page, how many are busier.
+  pin_ranks: Map<Color, Size>,  // The rank of the busiest page that's pinned to each color.
+  rivals: List<List<Rival>>,    // For each page, its rivals that get their colors before it does.
 }
   claim every color in @usable { color < @room.size and @room[color] > 0 }
   claim are_distinct(@usable)
@@ -24,13 +26,24 @@ spec fn are_distinct(colors: [Color]) -> Bool {
 
 spec fn room_in(colors: [Color], room: [Int]) -> Int { colors.sum(color => room.get(color) else 0) }
 
-pub fn Planner.new(trace: Trace, room: [Int]) -> Planner {
+// The room includes the pinned pages' frames.
+pub fn Planner.new(trace: Trace, take room: List<Int>, pinned: [Color?]) -> Planner {
   proved require trace.page_count() <= room.sum(), every frames in room { frames >= 0 }
 
   weights = trace.page_weights
-  order = List<Size>.filled_by(weights.size, page => page).sorted_by(page => -weights[page])
-  var ranks = List<Size>.filled(order.size, 0)
-  for rank, page in order { ranks[page] = rank }
+  by_weight = List<Size>.filled_by(weights.size, page => page).sorted_by(page => -weights[page])
+  var order = List<Size>(), ranks = List<Size>.filled(weights.size, 0)
+  var pin_ranks = Map<Color, Size>()
+  for rank, page in by_weight {
+    ranks[page] = rank
+    if pinned[page] is some(color) {
+      if room[color] == 0 { panic("a pinned page has an available frame") }
+      room[color] -= 1
+      _ = pin_ranks.get_or_insert(color, rank)
+    } else {
+      order.push(page)
+    }
+  }
 
   var usable = List<Color>()
   for color, frames in room {
@@ -40,18 +53,25 @@ pub fn Planner.new(trace: Trace, room: [Int]) -> Planner {
     if frames > 0 { usable.push(Color(color)) }
   }
 
+  usable.sort_by(color => room[color])
+  if not pin_ranks.is_empty() {
+    usable.sort_by(color => -(pin_ranks.get(color) else ranks.size))
+  }
+
   Planner {
     room,
-    usable: usable.sorted_by(color => room[color]),
+    usable,
+    pinned,
     order,
     ranks,
-    rivals: List.filled(order.size, List<Rival>()),
+    pin_ranks,
+    rivals: List.filled(ranks.size, List<Rival>()),
   }
 }
 
 // A pair's conflicts add up, so a pair that keeps ending up together is pushed apart ever harder.
 pub fn Planner.learn(edit self, conflict: Conflict) {
-  (earlier, later) = if @ranks[conflict.low] < @ranks[conflict.high] {
+  (earlier, later) = if @turn_of(conflict.low) < @turn_of(conflict.high) {
     (conflict.low, conflict.high)
   } else {
     (conflict.high, conflict.low)
@@ -60,31 +80,40 @@ pub fn Planner.learn(edit self, conflict: Conflict) {
   @rivals[later].push(Rival { page: earlier, misses: conflict.misses })
 }
 
+fn Planner.turn_of(self, page: Page) -> Int {
+  if @pinned[page] is none { @ranks[page] } else { -1 }
+}
+
 pub fn Planner.usable_color_count(self) -> Size { @usable.size }
 
-pub fn Planner.busiest_pages(self, count: Size) -> [Size] { @order.first_items(count) }
+// Returns those of the `count` busiest pages that aren't pinned.
+pub fn Planner.busiest_pages(self, count: Size) -> [Size] {
+  @order[..@order.partition_point(page => @ranks[page] < count)]
+}
 
-// Gives each page in turn the color where its rivals cost the least, of those with a frame left.
-// The `private_count` busiest pages get a color to themselves, so long as the others still fit.
+// Gives each unpinned page in turn the color where its rivals cost the least, of those with a frame
+// left. No page joins one of the `private_count` busiest, so long as the others still fit.
 pub fn Planner.propose(self, private_count: Size) -> List<Color> {
   var room = copy @room
   var costs = List.filled(room.size, 0)
-  var coloring = List.filled(@order.size, Color(0))
+  var coloring = @pinned.map(color => color else 0)
 
   // A color that's used goes to the back, so pages with no known rivals are spread evenly.
-  var queue = Deque<Color>()
-  for at, color in @usable {
-    invariant queue.items() == @usable[..at]
-
-    queue.push_back(color)
+  var queue = Deque<Color>(), spare_frames = room.sum() - @order.size
+  for color in @usable {
+    is_private = @pin_ranks.get(color) is some(rank) and rank < private_count
+    if is_private and room[color] <= spare_frames {
+      spare_frames -= room[color]
+    } else {
+      queue.push_back(color)
+    }
   }
 
-  var spare_frames = room.sum() - @order.size
-  for rank, page in @order {
+  for done, page in @order {
     // The queue has a frame for each page that's left.
     invariant spare_frames >= 0 and are_distinct(queue.items())
     invariant every other in queue.items() { other < room.size and room[other] > 0 }
-    invariant room_in(queue.items(), room) == spare_frames + @order.size - rank
+    invariant room_in(queue.items(), room) == spare_frames + @order.size - done
 
     for rival in @rivals[page] { costs[coloring[rival.page]] += rival.misses }
     spec waiting = queue.items()
@@ -98,7 +127,7 @@ pub fn Planner.propose(self, private_count: Size) -> List<Color> {
 
     coloring[page] = color
     room[color] -= 1
-    if rank < private_count and room[color] <= spare_frames {
+    if @ranks[page] < private_count and room[color] <= spare_frames {
       spare_frames -= room[color]
     } else if room[color] > 0 {
       queue.push_back(color)

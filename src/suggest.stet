@@ -41,8 +41,7 @@ pub fn suggest(
 // Nothing is taken on trust from the search. A proposal that doesn't fit just loses.
 fn better_of(proposal: [Color], trials: [Trial], trace: Trace, memory: Memory) -> Suggestion {
   best = trials.min_by(trial => trial.misses) else panic("there's at least one trial")
-  if memory.frames.assign(proposal, trace.cache) is some(placement)
-      and memory.does_allow(placement) {
+  if memory.assign(proposal, trace.cache) is some(placement) and memory.does_allow(placement) {
     misses = replay.count_misses(trace, placements.coloring_of(placement, trace.cache))
     if misses < best.misses { return Suggestion { placement, misses } }
   }
@@ -55,7 +54,8 @@ fn better_of(proposal: [Color], trials: [Trial], trace: Trace, memory: Memory) -
 fn search(trace: Trace, memory: Memory, take edges: List<Edge>) -> List<Color> {
   proved require trace.page_count() == memory.page_count()
 
-  var plan = Planner.new(trace, memory.frames.room_by_color(trace.cache))
+  room = memory.frames.room_by_color(trace.cache)
+  var plan = Planner.new(trace, room, memory.pinned_colors(trace.cache))
   for edge in take edges { plan.learn(edge.conflict) }
 
   counts = private_counts(plan.usable_color_count())

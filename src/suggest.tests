@@ -35,9 +35,10 @@ test "the search's coloring always gets its frames" (workload: Workload, seed: u
   trace = workload.trace()
   var rng = random.new(seed)
   listed = rng.sample(List<Frame>.filled_by(24, frame => frame), trace.page_count() + spare - 1)
-  memory = model.unpinned(trace, Frames.of(listed.map(frame => Run { first: frame, last: frame })))
+  available = Frames.of(listed.map(frame => Run { first: frame, last: frame }))
+  memory = model.with_and_without_pins(trace, available, seed)
   coloring = search(trace, memory, graph.build(trace, memory, [1, 2], 100))
-  placement = memory.frames.assign(coloring, trace.cache) else panic("a color ran out of frames")
+  placement = memory.assign(coloring, trace.cache) else panic("a color ran out of frames")
   expect memory.does_allow(placement)
   expect placements.coloring_of(placement, trace.cache) == coloring
 }
@@ -48,6 +49,13 @@ test "a proposal that doesn't fit loses to the best trial" {
   proposal = each<List<Color>>([0, 1], [0], [0, 2])
   expect better_of(proposal, survey.run(trace, even, 1, 1), trace, even)
     == Suggestion { placement: even.draw(1), misses: 4 }
+}
+
+test "a proposal can't move a pinned page, even to save misses" {
+  trace = visits(2, [0, 1, 0, 1])
+  memory = Memory.new(Frames.of([Run { first: 0, last: 9 }]), [4, 2])
+  expect better_of([0, 1], survey.run(trace, memory, 1, 1), trace, memory)
+    == Suggestion { placement: [4, 2], misses: 4 }
 }
 
 test "phases that each fit in the cache get only cold misses" {
@@ -86,8 +94,14 @@ test "the search finds what it would without its shortcut" (seed: u32) {
   pages =
     List.filled_by(60, _ => rng.below(rng.between(1, 12))) + [0, 11].repeat(rng.below(2) * 300)
   trace = visits(rng.between(1, 8), pages)
-  memory = model.unpinned(trace, Frames.of([Run { first: 0, last: [12, 30, 999][rng.below(3)] }]))
+  available = Frames.of([Run { first: 0, last: [12, 30, 999][rng.below(3)] }])
+  memory = model.with_and_without_pins(trace, available, seed)
   edges = graph.build(trace, memory, [1, 2], 99)
   room = memory.frames.room_by_color(trace.cache)
-  expect search(trace, memory, edges) == plain.search(trace, room, edges.map(edge => edge.conflict))
+  expect search(trace, memory, edges) == plain.search(
+    trace,
+    room,
+    memory.pinned_colors(trace.cache),
+    edges.map(edge => edge.conflict),
+  )
 }
