@@ -8,6 +8,7 @@ import system
 import ./cache { Cache }
 import ./frames { Frame, Frames, Run }
 import ./pieces { Piece, Scanner }
+import ./pins { Pins }
 import ./readings { Reading }
 import ./placements
 import ./recordings { BadLine, Recorder, Recording }
@@ -410,6 +411,20 @@ pub fn read_placement(file: cli.File, recording: Recording, available: Frames) -
   }
 
   placement
+}
+
+pub fn read_pins(file: cli.File, cache: Cache, available: Frames) -> Pins {
+  var listed = Map<u64, Frame>(), taken = Set<Frame>()
+  for_each_line(io.reader(file.path()), "{file.text()}", line => {
+    mapping = syntax.parse_mapping(line) else return
+    if mapping.address.trailing_zeros() < cache.page_bits { fail LineError.inside_page }
+    if listed.has(mapping.address) { fail LineError.repeated_page }
+    if not available.has(mapping.frame) { fail LineError.unavailable_frame }
+    if not taken.add(mapping.frame) { fail LineError.repeated_frame }
+    listed[mapping.address] = mapping.frame
+  })
+
+  listed
 }
 
 const placement_heading = "# page frame"

@@ -7,7 +7,7 @@ import ./graph { Edge }
 import ./inputs
 import ./options { Find, Options, Replay }
 import ./physical { Machine }
-import ./pins { Memory }
+import ./pins { Memory, Pins }
 import ./placements
 import ./questions { Question }
 import ./readings { Reading }
@@ -36,17 +36,32 @@ fn run(given: Options) {
   claim before run_find(recording, _, _, _) { is_of_input(recording) }
   claim before run_replay(recording, _, _) { is_of_input(recording) }
 
-  trace_file = match given.command {
-    :find(file, _) | :replay(file, _) => file
+  (trace_file, pin_file) = match given.command {
+    :find(file, request) => (file, request.pins)
+    :replay(file, request) => (file, request.pins)
   }
 
-  sources: List<Path?> = [trace_file.path() else "/dev/stdin", given.frame_list?.path()]
+  sources: List<Path?> = [
+    trace_file.path() else "/dev/stdin",
+    given.frame_list?.path(),
+    pin_file?.path(),
+  ]
   if given.save is some(file) { check_output(file, sources) }
   shape = Cache.new(given.cache.bytes, given.page.bytes, given.line.bytes)
   available = available_frames(given)
+  listed: Pins = if pin_file is some(file) {
+    inputs.read_pins(file, shape, available)
+  } else {
+    Map()
+  }
+
   recording = inputs.read_trace(trace_file, shape, available)
-  memory = Memory.unpinned(recording.page_count(), available)
-  setup = report.setup(recording, available)
+  memory = Memory.of(recording, available, listed) else fail inputs.BadInput {
+    message: "the pins leave too few frames for the trace's other pages",
+  }
+
+  var setup = report.setup(recording, available)
+  if pin_file is not none { setup += report.pinned(listed, memory) }
   addresses = copy recording.addresses
   outcome = match given.command {
     :find(_, request) => run_find(recording, memory, request, given.save is not none)

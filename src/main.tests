@@ -382,19 +382,30 @@ test "the seeds can reach the largest number, but not pass it" with scenarios {
   })
 }
 
-test "every count that find prints can be replayed" (workload: Workload, seed: u32) with scenarios {
-  // The first line keeps the trace from being empty.
+// Writes its trace, and returns the options for its machine.
+fn write_workload(workload: Workload) -> Text {
   lines =
     workload.accesses().map(access => "R {access.first.hex(1)},{access.last - access.first + 1}\n")
-  machine = "--cache {workload.shape().cache_bytes} --page 8 --line 4 --frames 9"
+
+  // The first line keeps the trace from being empty.
+  write_file("trace", "0\n" + lines.join(""))
+  "--cache {workload.shape().cache_bytes} --page 8 --line 4 --frames 9"
+}
+
+test "every count that find prints can be replayed" (workload: Workload, seed: u32) with scenarios {
+  pinning = each("", "--pins pins")
   with_tool(() => {
-    write_file("trace", "0\n" + lines.join(""))
-    found = run_command("find trace {machine} --seed {seed} --placements 11 --save saved").stdout
+    machine = write_workload(workload)
+    write_file("pins", "0 {seed % 7}\n18 7\n800 8\n")
+    found = run_command(
+      "find trace {machine} {pinning} --seed {seed} --placements 11 --save saved"
+    ).stdout
     var replayed = 0
     for line in found.lines() {
       (misses, source) = match line.words().list() {
-        ["best" | "median" | "worst", count, "seed", its_seed] => (count, "--seed {its_seed}")
-        ["95th", _, count, "seed", its_seed] => (count, "--seed {its_seed}")
+        ["best" | "median" | "worst", count, "seed", its_seed] =>
+          (count, "--seed {its_seed} {pinning}")
+        ["95th", _, count, "seed", its_seed] => (count, "--seed {its_seed} {pinning}")
         ["Suggested", _, count, ..] => (count, "--placement saved")
         else => continue
       }
@@ -404,5 +415,116 @@ test "every count that find prints can be replayed" (workload: Workload, seed: u
     }
 
     expect replayed == 5
+  })
+}
+
+test "the spread, the pairs and the suggestion keep even bad pins" with scenarios {
+  expected = """
+    Trace: 5 accesses to 3 pages
+    Machine: 2 colors, 4 frames
+    Pinned: 2 of 3 pages, and 1 outside the trace
+    Cold misses, which no placement avoids: 3
+
+    Misses in 10 random placements:
+      best             5  seed 1
+      median           5  seed 5
+      95th percentile  5  seed 10
+      worst            5  seed 10
+
+      5  to  5  10  ########################################
+
+    Over the budget of 3: 10 of 10 placements
+
+    Worst pairs in the worst 10 placements:
+      0x1000  0x2000  2 misses  color 0  seed 10
+
+    Suggested coloring: 5 misses, the same as the best random placement
+    # page  frame
+    0x1000      0  # color 0
+    0x2000      2  # color 0
+    0x3000      3  # color 1
+
+    """
+  with_tool(() => {
+    write_file("t", "1000\n2000\n1000\n2000\n3000\n")
+    write_file("p", "0x9000 1\n2000 2  # shares a color with the next\n0x1000 0\n")
+    expect run_command("find t --cache 8K --frames 4 --placements 10 --budget 3 --pins p")
+      == CommandResult { stdout: expected }
+  })
+}
+
+test "pins outside the trace still take their frames" with scenarios {
+  expected = """
+    Trace: 3 accesses to 2 pages
+    Machine: 2 colors, 4 frames
+    Pinned: 0 of 2 pages, and 2 outside the trace
+    Cold misses, which no placement avoids: 2
+
+    Misses: 3
+
+    """
+  with_tool(() => {
+    write_file("t", "1000\n2000\n1000\n")
+    write_file("wider", "1000\n2000\n1000\n2000\n3000\n")
+    write_file("p", "0x8000 1\n0x9000 3\n")
+    expect run_command("replay t --cache 8K --frames 4 --seed 1 --pins p")
+      == CommandResult { stdout: expected }
+    expect run_command("{each(commands)} wider --cache 8K --frames 4 --pins p")
+      == refusal(1, "the pins leave too few frames for the trace's other pages")
+  })
+}
+
+test "a file with no pins only adds a line" with scenarios {
+  command = "{each(commands)} trace --cache 16K"
+  with_tool(() => {
+    write_file("p", each("", "# page  frame\n"))
+    expect run_command("{command} --pins p").stdout
+      == run_command(command).stdout.replace("Cold", "Pinned: 0 of 2 pages\nCold")
+  })
+}
+
+test "a replayed placement lists just the trace's pages" with scenarios {
+  with_tool(() => {
+    write_file("p", "5000 3\n0 7\n")
+    replayed = run_command("replay - --seed 1 --pins p --save out", input: "10\n")
+    expect replayed.stdout.contains("\nPinned: 1 of 1 page, and 1 outside the trace\n")
+    expect read_file("out") == "# page  frame\n0x0         7  # color 7\n"
+  })
+}
+
+table BadPins  | text: Str          | message: Str {
+  no_frame     | "# mine\n1000"     | "line 2: expected a page's address and a frame"
+  inside_page  | "1800 1"           | "line 1: that address isn't the start of a page"
+  inside_other | "9001 1"           | "line 1: that address isn't the start of a page"
+  page_twice   | "1000 1\n0x1000 1" | "line 2: that page already has a frame"
+  other_twice  | "9000 1\n9000 2"   | "line 2: that page already has a frame"
+  frame_twice  | "9000 1\n2000 1"   | "line 2: that frame already has a page"
+  unavailable  | "1000 1\n9000 8"   | "line 2: that frame isn't available"
+}
+
+test "a bad pin file is refused" with scenarios {
+  bad = each(BadPins.all)
+  with_tool(() => {
+    write_file("bad", bad.text)
+    expect run_command("{each(commands)} trace --frames 8 --pins bad")
+      == refusal(1, "\"bad\": {bad.message}")
+  })
+}
+
+test "pins don't go with a placement file" with scenarios {
+  with_tool(() => {
+    write_file("p", "1000 1\n2000 2\n")
+    expect run_command("replay trace --placement p --pins p")
+      == refusal(2, "give --pins with --seed, and not with --placement (see --help)")
+  })
+}
+
+test "saving never overwrites the pin file" with scenarios {
+  text = each("", "# page frame\n1000 1\n")
+  with_tool(() => {
+    write_file("p", text)
+    expect run_command("{each(commands)} trace --pins p --save ./p")
+      == refusal(2, "--save would overwrite an input (see --help)")
+    expect read_file("p") == text
   })
 }

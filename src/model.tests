@@ -96,7 +96,7 @@ pub fn by_address(trace: Trace, frames: [Frame]) -> Map<Int, Int> {
 }
 
 pub fn unpinned(trace: Trace, available: Frames) -> Memory {
-  Memory.unpinned(trace.page_count(), available)
+  Memory.new(available, List<Frame?>.filled(trace.page_count(), none))
 }
 
 // Pins about a third of the pages, to any frames.

@@ -25,12 +25,16 @@ pub data Find {
   blame: Count = 256,        // how many of the worst placements to build the graph from
   top: Size = 10,            // how many pairs to print
   budget: Size?,             // the most misses that the timing test can have and still pass
+  pins: cli.File?,           // hold the pages that this file lists to their frames
 } where placements - 1 <= Int.max_value() - seed, "--seed is too large for that many placements"
 
 pub data Replay {
   seed: Seed?,           // replay the random placement that has this seed
   placement: cli.File?,  // replay the placement in this file
-} where (seed is none) != (placement is none), "give either --seed or --placement"
+  pins: cli.File?,       // with --seed, hold the pages that this file lists to their frames
+}
+  where (seed is none) != (placement is none), "give either --seed or --placement",
+    pins is none or placement is none, "give --pins with --seed, and not with --placement"
 
 pub Options is cli.Cli {
   cache as "--cache SIZE", page as "--page SIZE", line as "--line SIZE", command as "COMMAND"

@@ -36,10 +36,6 @@ pub fn Memory.new(available: Frames, pins: [Frame?]) -> Memory {
   Memory { frames: available, pins, pinned_frames }
 }
 
-pub fn Memory.unpinned(page_count: Size, available: Frames) -> Memory {
-  Memory.new(available, List<Frame?>.filled(page_count, none))
-}
-
 // Returns none if too few frames remain for the pages that aren't pinned.
 pub fn Memory.of(recording: Recording, available: Frames, pins: Pins) -> Memory? {
   var outside = List<Frame>()

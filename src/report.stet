@@ -3,6 +3,7 @@ import unicode
 import ./cache { Cache }
 import ./frames { Frame, Frames }
 import ./graph { Edge }
+import ./pins { Memory, Pins }
 import ./recordings { Recording }
 import ./spread
 import ./suggest { Suggestion }
@@ -19,6 +20,13 @@ pub fn setup(recording: Recording, available: Frames) -> Text {
     Machine: {colors}, {counted(available.count, "frame", "frames")}
 
     """
+}
+
+pub fn pinned(listed: Pins, memory: Memory) -> Text {
+  pages = counted(memory.page_count(), "page", "pages")
+  outside = listed.size - memory.pin_count()
+  rest: Text = if outside > 0 { ", and {outside.with_commas()} outside the trace" } else { "" }
+  "Pinned: {memory.pin_count().with_commas()} of {pages}{rest}\n"
 }
 
 pub fn cold_misses(count: Int) -> Text {

@@ -18,6 +18,7 @@ pub table LineError | message: LogLine {
   backward_run      | "the run's last frame is below its first"
   bad_mapping       | "expected a page's address and a frame"
   unknown_page      | "no page of the trace starts at that address"
+  inside_page       | "that address isn't the start of a page"
   repeated_page     | "that page already has a frame"
   unavailable_frame | "that frame isn't available"
   repeated_frame    | "that frame already has a page"

@@ -7,21 +7,22 @@ failed=0
 
 # Runs a command line among new inputs, and checks its exit code and that they haven't changed.
 expect() {
-  rm -f trace trace.soft trace.hard frames frames.soft frames.hard new other
+  rm -f trace trace.soft trace.hard frames frames.soft frames.hard pins* new other
   printf '1000\n2000\n1000\n' > trace
   echo 0-9 > frames
   echo '# page frame' > other
+  printf '# page frame\n1000 1\n' > pins
   gzip < trace > trace.gz
-  for input in trace frames; do
+  for input in trace frames pins; do
     ln -s $input $input.soft
     ln $input $input.hard
   done
 
-  before=$(cksum trace* frames*)
+  before=$(cksum trace* frames* pins*)
   sh -c "$2" > /dev/null 2>&1
   code=$?
   [ $code = "$1" ] || { echo "exited with $code: $2"; failed=1; }
-  [ "$(cksum trace* frames*)" = "$before" ] || { echo "changed an input: $2"; failed=1; }
+  [ "$(cksum trace* frames* pins*)" = "$before" ] || { echo "changed an input: $2"; failed=1; }
 }
 
 for command in find 'replay --seed 1'; do
@@ -54,6 +55,14 @@ for command in find 'replay --seed 1'; do
   for source in other '- < other'; do
     expect 2 "cat trace >> other; $run $source --save other"
   done
+
+  for name in pins ./pins pins.soft pins.hard; do
+    for source in pins pins.soft '/dev/stdin < pins'; do
+      expect 2 "$run trace --pins $source --save $name"
+    done
+  done
+
+  expect 0 "$run trace --pins pins --save other && grep -q color other"
 
   # Empty files, pipes and devices are written.
   expect 0 ": > new; $run trace --save new && grep -q '# color' new"
