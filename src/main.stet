@@ -198,7 +198,7 @@ fn run_find(take recording: Recording, memory: Memory, request: Find, is_saving:
 
   trace = Trace.of(recording)
   trials = survey.run(trace, memory, request.seed, request.placements)
-  worst_seeds = trials.last_items(request.blame).reversed().map(trial => trial.seed)
+  worst_seeds = survey.worst_seeds(trials, request.blame)
   edges = graph.build(trace, memory, worst_seeds, max(request.top, graph.usual_conflict_limit))
 
   var text = report.spread_of_misses(trials, request.budget)

@@ -48,6 +48,13 @@ pub fn Memory.of(recording: Recording, available: Frames, pins: Pins) -> Memory?
   Memory.new(remaining, recording.addresses.map(address => pins.get(address)))
 }
 
+// Unpins all but these pages.
+pub fn Memory.keeping(self, pages: [Size]) -> Memory {
+  var kept = List<Frame?>.filled(@page_count(), none)
+  for page in pages { kept[page] = @pins[page] }
+  Memory.new(@frames, kept)
+}
+
 pub fn Memory.page_count(self) -> Size { @pins.size }
 
 pub fn Memory.pin_count(self) -> Size { @pinned_frames.size }

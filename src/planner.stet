@@ -30,11 +30,9 @@ spec fn room_in(colors: [Color], room: [Int]) -> Int { colors.sum(color => room.
 pub fn Planner.new(trace: Trace, take room: List<Int>, pinned: [Color?]) -> Planner {
   proved require trace.page_count() <= room.sum(), every frames in room { frames >= 0 }
 
-  weights = trace.page_weights
-  by_weight = List<Size>.filled_by(weights.size, page => page).sorted_by(page => -weights[page])
-  var order = List<Size>(), ranks = List<Size>.filled(weights.size, 0)
+  var order = List<Size>(), ranks = List<Size>.filled(trace.page_count(), 0)
   var pin_ranks = Map<Color, Size>()
-  for rank, page in by_weight {
+  for rank, page in trace.busiest_first() {
     ranks[page] = rank
     if pinned[page] is some(color) {
       if room[color] == 0 { panic("a pinned page has an available frame") }

@@ -40,6 +40,11 @@ pub fn run(trace: Trace, memory: Memory, first_seed: Int, count: Size) -> List<T
   trials
 }
 
+// Returns the last `count` trials' seeds, with the worst first.
+pub fn worst_seeds(trials: [Trial], count: Size) -> List<Int> {
+  trials.last_items(count).reversed().map(trial => trial.seed)
+}
+
 // About how many instructions a lane takes for a step.
 const lane_cost = 8.0
 

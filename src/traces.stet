@@ -35,6 +35,10 @@ pub fn Trace.page_count(self) -> Size { @addresses.size }
 
 pub fn Trace.total_weight(self) -> Int { @page_weights.sum() }
 
+pub fn Trace.busiest_first(self) -> List<Size> {
+  List<Size>.filled_by(@page_count(), page => page).sorted_by(page => -@page_weights[page])
+}
+
 pub fn Trace.step_count(self) -> Size { @tracks.sum(track => track.size()) }
 
 // Divides the tracks into at most `count` parts, with about as many steps in each.

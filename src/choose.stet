@@ -1,0 +1,146 @@
+// Chooses a few pages to pin, so that no seed that's tried is over a budget. It holds the most
+// blamed pages to their suggested frames, and then lets go of those that it can do without.
+import ./cache { Color }
+import ./graph { Edge }
+import ./pins { Memory }
+import ./placements
+import ./replay { lane_count }
+import ./suggest
+import ./survey { Trial }
+import ./traces { Trace }
+
+// None of `seed_count` seeds in a row may have more misses than the budget.
+pub data Goal { budget: Size, first_seed: Int, seed_count: Size } where seed_count > 0
+
+// Some pins, and how the goal's seeds do with them, with the fewest misses first.
+pub data Choice { memory: Memory, trials: List<Trial> } where trials.size > 0
+
+pub fn Choice.of(trace: Trace, take memory: Memory, goal: Goal) -> Choice {
+  trials = survey.run(trace, memory, goal.first_seed, goal.seed_count)
+  Choice { memory, trials }
+}
+
+pub fn Choice.most_misses(self) -> Int { @trials[@trials.size - 1].misses }
+
+pub data OutOfReach { budget: Size, suggested_misses: Int }
+
+// Fails if the coloring that `find` suggests is over the budget.
+pub fn few_pins(trace: Trace, unpinned: Choice, goal: Goal, blame: Size) -> Choice {
+  if unpinned.most_misses() <= goal.budget { return unpinned }
+
+  worst_seeds = survey.worst_seeds(unpinned.trials, blame)
+  edges = graph.build(trace, unpinned.memory, worst_seeds, graph.usual_conflict_limit)
+  orders = [by_worst_pair(trace, edges), by_all_pairs(trace, edges)]
+  found = suggest.suggest(trace, unpinned.memory, unpinned.trials, edges)
+  if found.misses > goal.budget {
+    fail OutOfReach { budget: goal.budget, suggested_misses: found.misses }
+  }
+
+  whole = Memory.new(unpinned.memory.frames, found.placement.map(frame => some(frame)))
+  var search = Search { trace, goal, suspects: survey.worst_seeds(unpinned.trials, suspect_count) }
+  for order in orders { search.pin_first(whole, order) }
+  search.let_go(whole, orders[0])
+  search.best else Choice.of(trace, whole, goal)
+}
+
+// Neither measure of a page's blame always needs fewer pins than the other. This one keeps a pair's
+// pages together when pairs are tied, since pinning just one of them does nothing.
+fn by_worst_pair(trace: Trace, edges: [Edge]) -> List<Size> {
+  var keys = List.filled(trace.page_count(), (0, 0))
+  for edge in edges {
+    key = (-edge.conflict.misses, Int(edge.conflict.low))
+    for page in [edge.conflict.low, edge.conflict.high] {
+      if key < keys[page] { keys[page] = key }
+    }
+  }
+
+  trace.busiest_first().sorted_by(page => keys[page])
+}
+
+fn by_all_pairs(trace: Trace, edges: [Edge]) -> List<Size> {
+  var totals = List.filled(trace.page_count(), 0)
+  for edge in edges {
+    for page in [edge.conflict.low, edge.conflict.high] { totals[page] += edge.conflict.misses }
+  }
+
+  trace.busiest_first().sorted_by(page => -totals[page])
+}
+
+const suspect_count = 64
+const count_parts = 16
+
+// Work is measured in passes over the trace, and not by the clock, so that every run chooses the
+// same pins. Letting go of pins seldom saves a tenth of them, so it only gets a few seconds' worth.
+const max_steps_to_let_go = 1 << 30
+const steps_per_drawn_page = 64
+const surveyed_seeds_per_pass = 32
+
+type Search {
+  trace: read Trace,
+  goal: Goal,
+  best: Choice? = none,  // The fewest pins so far that meet the goal.
+  suspects: List<Int>,   // The seeds that are likeliest to be over the budget.
+  passes: Size = 0,
+}
+
+// Pins ever more of the first pages, until they meet the goal or can't beat the best. It can't
+// bisect, since more pins can be worse: a suggestion may crowd many pages into a few colors.
+fn Search.pin_first(edit self, whole: Memory, order: [Size]) {
+  limit = @best?.memory.pin_count() else order.size
+  for counts in counts_below(limit).chunks(lane_count) {
+    // Most counts are far too low, and one seed is enough to show it.
+    memories = counts.map(count => whole.keeping(order[..count]))
+    seed = @suspects[0]
+    misses = @count_misses(memories.map(memory => placements.draw_coloring(seed, @trace, memory)))
+    for at, memory in take memories {
+      if misses[at] <= @goal.budget and @attempt(memory) { return }
+    }
+  }
+}
+
+// Each is one more than the last, or about 3% more.
+fn counts_below(limit: Size) -> List<Size> {
+  var counts = List<Size>(), count = 1
+  while count < limit {
+    counts.push(count)
+    count += 1 + count / 32
+  }
+
+  counts
+}
+
+// Tries the best pins without each of their pages, from the least blamed to the most.
+fn Search.let_go(edit self, whole: Memory, order: [Size]) {
+  steps_per_pass = @trace.step_count() + steps_per_drawn_page * @trace.page_count()
+  start = @passes
+  var kept = order.filter(page => @best is not some(best) or best.memory.pins[page] is not none)
+  for page in kept.reversed() {
+    if (@passes - start) * steps_per_pass >= max_steps_to_let_go { return }
+    others = kept.filter(other => other != page)
+    if @attempt(whole.keeping(others)) { kept = others }
+  }
+}
+
+// Makes these pins the best if they meet the goal. The suspects go first, to save most surveys.
+fn Search.attempt(edit self, take memory: Memory) -> Bool {
+  for first in 0..@suspects.size by lane_count {
+    seeds = @suspects[first..].first_items(lane_count)
+    misses = @count_misses(seeds.map(seed => placements.draw_coloring(seed, @trace, memory)))
+    if misses.find_max_by(count => count) is some(worst) and misses[worst] > @goal.budget {
+      @suspects.swap(0, first + worst)
+      return false
+    }
+  }
+
+  choice = Choice.of(@trace, memory, @goal)
+  @passes += @goal.seed_count.ceil_div(surveyed_seeds_per_pass)
+  @suspects = survey.worst_seeds(choice.trials, suspect_count)
+  if choice.most_misses() > @goal.budget { return false }
+  @best = choice
+  true
+}
+
+fn Search.count_misses(edit self, colorings: [List<Color>]) -> List<Int> {
+  @passes += 1
+  replay.count_side_by_side(@trace, colorings, count_parts)
+}

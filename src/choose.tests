@@ -1,0 +1,89 @@
+import random
+import ./frames { Frame, Frames, Run }
+import ./model { Few, Workload, by_address, visits }
+
+const plenty = Frames.of([Run { first: 0, last: 9999 }])
+
+fn pinned_pages(trace: Trace, goal: Goal) -> List<Int> {
+  chosen = few_pins(trace, Choice.of(trace, model.unpinned(trace, plenty), goal), goal, 256)
+  List
+    .filled_by(trace.page_count(), page => page)
+    .filter(page => chosen.memory.pins[page] is not none)
+}
+
+// The frames are scattered and scarce, and the graph is built from very few placements.
+test "it meets just the budgets that the suggestion does, by the model's counts" (
+  workload: Workload,
+  seed: u32,
+  spare: Few,
+  blame: Few,
+) {
+  trace = workload.trace()
+  var rng = random.new(seed)
+  listed = rng.sample(List<Frame>.filled_by(24, frame => frame), trace.page_count() + spare - 1)
+  memory = model.unpinned(trace, Frames.of(listed.map(frame => Run { first: frame, last: frame })))
+  trials = survey.run(trace, memory, seed, 6)
+  edges = graph.build(trace, memory, survey.worst_seeds(trials, blame), 100)
+  suggested = suggest.suggest(trace, memory, trials, edges).misses
+  budget = max(rng.between(suggested - 1, trials[5].misses), 0)
+  goal = Goal { budget, first_seed: seed, seed_count: 6 }
+  if budget < suggested {
+    expect few_pins(trace, Choice { memory, trials }, goal, blame) fails OutOfReach { .. }
+    return
+  }
+
+  chosen = few_pins(trace, Choice { memory, trials }, goal, blame)
+  counts = List.filled_by(6, at => {
+    placement = by_address(trace, chosen.memory.draw(seed + at))
+    model.run(workload.shape(), workload.accesses(), placement).misses
+  })
+
+  expect counts.max() == chosen.most_misses() and chosen.most_misses() <= budget
+  expect (chosen.memory.pin_count() == 0) == (trials[5].misses <= budget)
+}
+
+test "every page is pinned if it has to be" {
+  trace = visits(4, [0, 1, 2, 3].repeat(9))
+  expect pinned_pages(trace, Goal { budget: 4, first_seed: 1, seed_count: 50 }) == [0, 1, 2, 3]
+}
+
+test "a tighter budget pins more pairs, and a placement may just meet it" {
+  // The first pair costs up to 20 misses. Each of the others costs up to 10.
+  trace = visits(2, [0, 1].repeat(11) + [2, 3].repeat(6) + [4, 5].repeat(6))
+  for (extra, count) in [(40, 0), (39, 2), (20, 2), (19, 4), (10, 4), (9, 6)] {
+    expect pinned_pages(trace, Goal { budget: 6 + extra, first_seed: 1, seed_count: 100 }).size
+      == count
+  }
+}
+
+test "pages that cost nothing are let go" {
+  // The counts that are tried skip from 64 to 67, and 66 pages have rivals.
+  pairs = List.filled_by(33, pair => [2 * pair, 2 * pair + 1].repeat(3)).flat_map(pages => pages)
+  trace = visits(2, pairs + List.filled_by(20, at => 66 + at))
+  expect pinned_pages(trace, Goal { budget: 86, first_seed: 1, seed_count: 40 })
+    == List.filled_by(66, page => page)
+}
+
+// That holds one more of the most blamed pages to its suggested frame, until no seed is over.
+test "it needs no more pins than the plain method" {
+  set_time_limit(120s)
+  var rng = random.new(each(1..=4))
+  trace = visits(8, List.filled_by(600, _ => rng.below(rng.between(1, rng.between(1, 30)))))
+  memory = model.unpinned(trace, plenty)
+  trials = survey.run(trace, memory, 1, 100)
+  edges = graph.build(trace, memory, survey.worst_seeds(trials, 256), 999)
+  found = suggest.suggest(trace, memory, trials, edges)
+  budget = found.misses + (trials[99].misses - found.misses) * each(1, 3, 6) / 8
+  order = List.filled_by(trace.page_count(), page => page).sorted_by(page => {
+    own = edges.filter(edge => edge.conflict.low == page or edge.conflict.high == page)
+    -own.sum(edge => edge.conflict.misses)
+  })
+
+  var held = List<Frame?>.filled(order.size, none), needed = 0
+  while survey.run(trace, Memory.new(plenty, held), 1, 100)[99].misses > budget {
+    held[order[needed]] = found.placement[order[needed]]
+    needed += 1
+  }
+
+  expect pinned_pages(trace, Goal { budget, first_seed: 1, seed_count: 100 }).size <= needed
+}
