@@ -1,11 +1,13 @@
 // pagecolor shows how the luck of page placement makes a timing test flaky.
 import cli
 import io
+import system
 import ./cache { Cache }
+import ./choose { Choice, Goal }
 import ./frames { Frame, Frames, Run }
 import ./graph { Edge }
 import ./inputs
-import ./options { Find, Options, Replay }
+import ./options { Find, Options, Pin, Replay }
 import ./physical { Machine }
 import ./pins { Memory, Pins }
 import ./placements
@@ -24,6 +26,8 @@ fn main() -> u8 {
     return match e {
       inputs.BadInput(bad) => io.report(1, "pagecolor: {bad.message}")
       cache.ShapeError(shape) => io.report(2, "pagecolor: {shape.message}")
+      choose.OutOfReach(failure) =>
+        io.report(3, "pagecolor: {system.unquoted_line(report.out_of_reach(failure))}")
       cli.Error(usage) => cli.report(usage)
       io.Error(reason) => io.report(2, "pagecolor: {reason}")
     }
@@ -36,9 +40,14 @@ fn run(given: Options) {
   claim before run_find(recording, _, _, _) { is_of_input(recording) }
   claim before run_replay(recording, _, _) { is_of_input(recording) }
 
-  (trace_file, pin_file) = match given.command {
-    :find(file, request) => (file, request.pins)
-    :replay(file, request) => (file, request.pins)
+  trace_file = match given.command {
+    :find(file, _) | :replay(file, _) | :pin(file, _) => file
+  }
+
+  pin_file = match given.command {
+    :find(_, request) => request.pins
+    :replay(_, request) => request.pins
+    :pin(_, _) => none
   }
 
   sources: List<Path?> = [
@@ -62,10 +71,10 @@ fn run(given: Options) {
 
   var setup = report.setup(recording, available)
   if pin_file is not none { setup += report.pinned(listed, memory) }
-  addresses = copy recording.addresses
   outcome = match given.command {
     :find(_, request) => run_find(recording, memory, request, given.save is not none)
     :replay(_, request) => run_replay(recording, memory, request)
+    :pin(_, request) => run_pin(recording, memory, request, given.save is not none)
   }
 
   if given.save is some(file) {
@@ -73,7 +82,7 @@ fn run(given: Options) {
     check_output(file, sources)
     io.save_or_print(
       file.path(),
-      add => add(report.placement_file(addresses, shape, outcome.placement)),
+      add => add(report.placement_file(outcome.addresses, shape, outcome.placement)),
     )
   }
 
@@ -89,8 +98,8 @@ spec fn is_of_input(recording: Recording) -> Bool {
   }
 }
 
-// What a command prints, and the placement that `--save` writes.
-data Outcome { cold_misses: Size, text: Text, placement: List<Frame> }
+// What a command prints, and the pages and frames that `--save` writes.
+data Outcome { cold_misses: Size, text: Text, addresses: List<u64>, placement: List<Frame> }
 
 fn check_output(output: cli.File, sources: [Path?]) {
   saved = output.path()
@@ -210,7 +219,12 @@ fn run_find(take recording: Recording, memory: Memory, request: Find, is_saving:
     text += report.placement_file(trace.addresses, trace.cache, found.placement)
   }
 
-  Outcome { cold_misses: trace.cold_misses, text, placement: found.placement }
+  Outcome {
+    cold_misses: trace.cold_misses,
+    text,
+    addresses: trace.addresses,
+    placement: found.placement,
+  }
 }
 
 fn run_replay(recording: Recording, memory: Memory, request: Replay) -> Outcome {
@@ -234,5 +248,31 @@ fn run_replay(recording: Recording, memory: Memory, request: Replay) -> Outcome 
   }
 
   misses = replay.count_recorded(recording, placements.coloring_of(placement, recording.cache))
-  Outcome { cold_misses: misses.cold, text: report.misses(misses.all), placement }
+  Outcome {
+    cold_misses: misses.cold,
+    text: report.misses(misses.all),
+    addresses: recording.addresses,
+    placement,
+  }
+}
+
+fn run_pin(take recording: Recording, memory: Memory, request: Pin, is_saving: Bool) -> Outcome {
+  trace = Trace.of(recording)
+  goal = Goal { budget: request.budget, first_seed: request.seed, seed_count: request.placements }
+  unpinned = Choice.of(trace, memory, goal)
+  chosen = choose.few_pins(trace, unpinned, goal, request.blame)
+  fresh = survey.run(trace, chosen.memory, request.seed + request.placements, request.placements)
+
+  var addresses = List<u64>(), placement = List<Frame>()
+  for page, pin in chosen.memory.pins {
+    placement.push(pin else continue)
+    addresses.push(trace.addresses[page])
+  }
+
+  var text = report.choice(request.budget, unpinned.trials, chosen, fresh)
+  if not is_saving {
+    text += report.placement_file(addresses, trace.cache, placement)
+  }
+
+  Outcome { cold_misses: trace.cold_misses, text, addresses, placement }
 }

@@ -5,7 +5,8 @@ import server/scenarios {
 import ./model { Workload }
 
 const ping_pong = "1000\n2000\n1000\n2000\n1000\n2000\n"
-const commands = ["find", "replay --seed 1"]
+const commands = ["find", "replay --seed 1", "pin --budget 2 --placements 50"]
+const commands_with_pins = ["find", "replay --seed 1"]
 
 fn with_tool(scene: fn()) {
   scenarios.run(main, autostart: false, files: [("trace", ping_pong)], scene)
@@ -63,7 +64,7 @@ test "a bad trace is refused" with scenarios {
 const second_process =
   "this message is from a second process, so trace each one apart with --log-file=trace.%p"
 
-// Both commands refuse it, from a file and from standard input, and save nothing.
+// All the commands refuse it, from a file and from standard input, and save nothing.
 fn expect_refused(log: Str, message: Str) {
   write_file("log", log)
   for command in commands {
@@ -469,13 +470,13 @@ test "pins outside the trace still take their frames" with scenarios {
     write_file("p", "0x8000 1\n0x9000 3\n")
     expect run_command("replay t --cache 8K --frames 4 --seed 1 --pins p")
       == CommandResult { stdout: expected }
-    expect run_command("{each(commands)} wider --cache 8K --frames 4 --pins p")
+    expect run_command("{each(commands_with_pins)} wider --cache 8K --frames 4 --pins p")
       == refusal(1, "the pins leave too few frames for the trace's other pages")
   })
 }
 
 test "a file with no pins only adds a line" with scenarios {
-  command = "{each(commands)} trace --cache 16K"
+  command = "{each(commands_with_pins)} trace --cache 16K"
   with_tool(() => {
     write_file("p", each("", "# page  frame\n"))
     expect run_command("{command} --pins p").stdout
@@ -506,7 +507,7 @@ test "a bad pin file is refused" with scenarios {
   bad = each(BadPins.all)
   with_tool(() => {
     write_file("bad", bad.text)
-    expect run_command("{each(commands)} trace --frames 8 --pins bad")
+    expect run_command("{each(commands_with_pins)} trace --frames 8 --pins bad")
       == refusal(1, "\"bad\": {bad.message}")
   })
 }
@@ -523,8 +524,140 @@ test "saving never overwrites the pin file" with scenarios {
   text = each("", "# page frame\n1000 1\n")
   with_tool(() => {
     write_file("p", text)
-    expect run_command("{each(commands)} trace --pins p --save ./p")
+    expect run_command("{each(commands_with_pins)} trace --pins p --save ./p")
       == refusal(2, "--save would overwrite an input (see --help)")
     expect read_file("p") == text
+  })
+}
+
+// Only 0x3000 and 0x6000 can cost each other a miss.
+const one_rivalry = "1000\n2000\n4000\n5000\n7000\n8000\n3000\n6000\n3000\n6000\n3000\n6000\n"
+
+const one_rivalry_setup = """
+  Trace: 12 accesses to 8 pages
+  Machine: 2 colors, 1,048,576 frames
+  Cold misses, which no placement avoids: 8
+
+  """
+
+test "pin finds the pages that matter, and its pins steady another trace" with scenarios {
+  expected = """
+    {one_rivalry_setup}
+    Over the budget of 8 with no pins: 483 of 1,000 placements
+    Pages to pin: 2 of 8
+    Most misses with those pins: 8
+    Over the budget with fresh seeds: 0 of 1,000 placements
+
+    """
+  steadied = """
+    Trace: 10 accesses to 4 pages
+    Machine: 2 colors, 1,048,576 frames
+    Pinned: 2 of 4 pages
+    Cold misses, which no placement avoids: 4
+
+    Misses in 1,000 random placements:
+      best             4  seed 1
+      median           4  seed 500
+      95th percentile  4  seed 950
+      worst            4  seed 1000
+
+      4  to  4  1,000  ########################################
+
+    Over the budget of 4: 0 of 1,000 placements
+
+    No pages cost each other a miss in the worst 256 placements.
+
+    Suggested coloring: 4 misses, the same as the best random placement
+
+    """
+  with_tool(() => {
+    write_file("t", one_rivalry)
+    expect run_command("pin t --cache 8K --budget 8 --save p") == CommandResult { stdout: expected }
+    listed = read_file("p") else panic("it was saved")
+    expect listed.lines().map(line => line.first_bytes(7)) == ["# page ", "0x3000 ", "0x6000 "]
+    expect run_command("pin - --cache 8K --budget 8", input: one_rivalry).stdout
+      == expected + listed
+
+    write_file("next", "9000\na000\n6000\n3000\n6000\n3000\n6000\n3000\n6000\n3000\n")
+    expect run_command("find next --cache 8K --budget 4 --pins p --save whole")
+      == CommandResult { stdout: steadied }
+  })
+}
+
+test "pin pins nothing if the tried seeds pass, even though a fresh one fails" with scenarios {
+  expected = """
+    {one_rivalry_setup}
+    Over the budget of 8 with no pins: 0 of 2 placements
+    Pages to pin: 0 of 8
+    Most misses with those pins: 8
+    Over the budget with fresh seeds: 1 of 2 placements
+
+    """
+  command = "pin t --cache 8K --budget 8 --seed 16"
+  with_tool(() => {
+    write_file("t", one_rivalry)
+    write_file("p", "# page frame\n3000 1\n")
+    expect run_command("{command} --placements 2 --save p") == CommandResult { stdout: expected }
+    expect read_file("p") == "# page  frame\n"
+    expect run_command("{command} --placements 1").stdout.count(": 0 of 1 placement\n") == 2
+  })
+}
+
+test "pin prints and saves nothing if the budget is out of reach" with scenarios {
+  with_tool(() => {
+    write_file("t", one_rivalry)
+    expect run_command("pin t --cache 4K --budget 11 {each("", "--save p")}") == refusal(
+      3,
+      "found no pins for the budget of 11, since even the suggested coloring has 12 misses",
+    )
+    expect read_file("p") is none
+  })
+}
+
+test "pin needs a budget, and takes neither --top nor --pins" with scenarios {
+  with_tool(() => {
+    write_file("p", "")
+    ran = run_command("pin trace {each("", "--budget 9 --top 3", "--budget 9 --pins p")}")
+    expect ran.exit_code == 2 and ran.stdout == ""
+  })
+}
+
+test "the fresh seeds can reach the largest number, but not pass it" with scenarios {
+  command = "pin trace --cache 8K --budget 2 --placements 5"
+  with_tool(() => {
+    expect run_command("{command} --seed {Int.max_value() - 9}").exit_code == 0
+    expect run_command("{command} --seed {Int.max_value() - 8}").exit_code == 2
+  })
+}
+
+// Returns what follows the label, on the report's first line that has it.
+fn after(label: Str, printed: Str) -> Text {
+  rest = printed.cut_text(label).1 else panic("the report has that line")
+  rest.cut('\n').0.trim()
+}
+
+fn count_after(label: Str, printed: Str) -> Int {
+  after(label, printed).cut(' ').0.replace(",", "").to_int() else panic("it's a number")
+}
+
+test "find reproduces all that pin prints" (workload: Workload, seed: u32, slack: u8)
+    with scenarios {
+  with_tool(() => {
+    common = "trace {write_workload(workload)} --placements 7 --blame 2"
+    first = run_command("find {common} --seed {seed}").stdout
+    (least, most) = (count_after("coloring:", first), count_after("worst", first))
+    budget = least + Int(slack) % (most - least + 1)
+    tried = "{common} --budget {budget} --seed {seed}"
+    pinned = run_command("pin {tried} --save p").stdout
+    over = "budget of {budget.with_commas()}:"
+    expect after("no pins:", pinned) == after(over, run_command("find {tried}").stdout)
+
+    again = run_command("find {tried} --pins p").stdout
+    expect after(over, again) == "0 of 7 placements"
+    expect count_after("those pins:", pinned) == count_after("worst", again)
+    expect count_after("to pin:", pinned) == count_after("Pinned:", again)
+
+    fresh = run_command("find {common} --budget {budget} --seed {Int(seed) + 7} --pins p").stdout
+    expect after("fresh seeds:", pinned) == after(over, fresh)
   })
 }

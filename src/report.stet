@@ -1,6 +1,7 @@
 // Words the results.
 import unicode
 import ./cache { Cache }
+import ./choose { Choice, OutOfReach }
 import ./frames { Frame, Frames }
 import ./graph { Edge }
 import ./pins { Memory, Pins }
@@ -51,12 +52,15 @@ pub fn spread_of_misses(trials: [Trial], budget: Size?) -> Text {
   )
   text += "\n" + chart(spread.histogram(trials))
   if budget is some(limit) {
-    failures = trials.count(trial => trial.misses > limit)
-    share = "{failures.with_commas()} of {counted(trials.size, "placement", "placements")}"
-    text += "\nOver the budget of {limit.with_commas()}: {share}\n"
+    text += "\nOver the budget of {limit.with_commas()}: {share_over(limit, trials)}\n"
   }
 
   text
+}
+
+fn share_over(budget: Size, trials: [Trial]) -> Text {
+  failures = trials.count(trial => trial.misses > budget)
+  "{failures.with_commas()} of {counted(trials.size, "placement", "placements")}"
 }
 
 fn trial_row(label: Str, trial: Trial) -> List<Text> {
@@ -107,7 +111,24 @@ pub fn suggestion(found: Suggestion, best: Trial) -> Text {
   "Suggested coloring: {total}, {comparison} the best random placement\n"
 }
 
-// Lists a placement in the form that `replay --placement` reads.
+pub fn choice(budget: Size, unpinned: [Trial], chosen: Choice, fresh: [Trial]) -> Text {
+  (count, page_count) = (chosen.memory.pin_count(), chosen.memory.page_count())
+  """
+    Over the budget of {budget.with_commas()} with no pins: {share_over(budget, unpinned)}
+    Pages to pin: {count.with_commas()} of {page_count.with_commas()}
+    Most misses with those pins: {chosen.most_misses().with_commas()}
+    Over the budget with fresh seeds: {share_over(budget, fresh)}
+
+    """
+}
+
+pub fn out_of_reach(failure: OutOfReach) -> Text {
+  (budget, total) =
+    (failure.budget.with_commas(), counted(failure.suggested_misses, "miss", "misses"))
+  "found no pins for the budget of {budget}, since even the suggested coloring has {total}"
+}
+
+// Lists pages and their frames, in the form that `--placement` and `--pins` read.
 pub fn placement_file(addresses: [u64], cache: Cache, placement: [Frame]) -> Text {
   var rows: List<List<Text>> = [["# page", "frame"]]
   for page, frame in placement {

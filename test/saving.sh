@@ -8,7 +8,7 @@ failed=0
 # Runs a command line among new inputs, and checks its exit code and that they haven't changed.
 expect() {
   rm -f trace trace.soft trace.hard frames frames.soft frames.hard pins* new other
-  printf '1000\n2000\n1000\n' > trace
+  printf '1000\n2000\n1000\n2000\n' > trace
   echo 0-9 > frames
   echo '# page frame' > other
   printf '# page frame\n1000 1\n' > pins
@@ -25,7 +25,7 @@ expect() {
   [ "$(cksum trace* frames* pins*)" = "$before" ] || { echo "changed an input: $2"; failed=1; }
 }
 
-for command in find 'replay --seed 1'; do
+for command in find 'replay --seed 1' 'pin --cache 8K --budget 2'; do
   run="\"\$PROGRAM\" $command"
   for line in \
     "$run trace --frame-list frames" \
@@ -56,6 +56,16 @@ for command in find 'replay --seed 1'; do
     expect 2 "cat trace >> other; $run $source --save other"
   done
 
+  # Empty files, pipes and devices are written.
+  expect 0 ": > new; $run trace --save new && grep -q '# color' new"
+  expect 0 "$run trace --save /dev/stdout > new && grep -q '# color' new"
+  expect 0 "$run trace --save /dev/stdout | grep -q '# color'"
+  expect 0 "mkfifo new; $run trace --save new & timeout 20 grep -q '# color' new"
+  expect 0 "$run trace --save /dev/null"
+done
+
+for command in find 'replay --seed 1'; do
+  run="\"\$PROGRAM\" $command"
   for name in pins ./pins pins.soft pins.hard; do
     for source in pins pins.soft '/dev/stdin < pins'; do
       expect 2 "$run trace --pins $source --save $name"
@@ -63,13 +73,6 @@ for command in find 'replay --seed 1'; do
   done
 
   expect 0 "$run trace --pins pins --save other && grep -q color other"
-
-  # Empty files, pipes and devices are written.
-  expect 0 ": > new; $run trace --save new && grep -q '# color' new"
-  expect 0 "$run trace --save /dev/stdout > new && grep -q '# color' new"
-  expect 0 "$run trace --save /dev/stdout | grep -q '# color'"
-  expect 0 "mkfifo new; $run trace --save new & timeout 20 grep -q '# color' new"
-  expect 0 "$run trace --save /dev/null"
 done
 
 exit $failed
