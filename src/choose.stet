@@ -15,7 +15,24 @@ pub data Goal { budget: Size, first_seed: Int, seed_count: Size } where seed_cou
 // Some pins, and how the goal's seeds do with them, with the fewest misses first.
 pub data Choice { memory: Memory, trials: List<Trial> } where trials.size > 0
 
-pub fn Choice.of(trace: Trace, take memory: Memory, goal: Goal) -> Choice {
+// It has a trial for each of the goal's seeds, with the misses that the seed has with its pins.
+pub spec fn Choice.is_true_of(self, trace: Trace, goal: Goal) -> Bool {
+  @trials.size == goal.seed_count
+    and (every at in 0..goal.seed_count {
+      any trial in @trials { trial.seed == goal.first_seed + at }
+    })
+    and every trial in @trials {
+      trial.is_true_of(trace, @memory) and trial.misses <= @most_misses()
+    }
+}
+
+pub spec fn Choice.meets(self, trace: Trace, goal: Goal) -> Bool {
+  @is_true_of(trace, goal) and @most_misses() <= goal.budget
+}
+
+pub fn Choice.of(trace: Trace, memory: Memory, goal: Goal) -> Choice {
+  claim result.is_true_of(trace, goal) and identical(result.memory, memory)
+
   trials = survey.run(trace, memory, goal.first_seed, goal.seed_count)
   Choice { memory, trials }
 }
@@ -26,6 +43,14 @@ pub data OutOfReach { budget: Size, suggested_misses: Int }
 
 // Fails if the coloring that `find` suggests is over the budget.
 pub fn few_pins(trace: Trace, unpinned: Choice, goal: Goal, blame: Size) -> Choice {
+  proved require unpinned.is_true_of(trace, goal)
+  claim if succeeds {
+    result.meets(trace, goal) and identical(result.memory.frames, unpinned.memory.frames)
+  }
+
+  claim if unpinned.meets(trace, goal) { succeeds and identical(result, unpinned) }
+  claim succeeds or any suggest.suggest(_, _, _, _) returned found { found.misses > goal.budget }
+
   if unpinned.most_misses() <= goal.budget { return unpinned }
 
   worst_seeds = survey.worst_seeds(unpinned.trials, blame)
@@ -37,10 +62,24 @@ pub fn few_pins(trace: Trace, unpinned: Choice, goal: Goal, blame: Size) -> Choi
   }
 
   whole = Memory.new(unpinned.memory.frames, found.placement.map(frame => some(frame)))
-  var search = Search { trace, goal, suspects: survey.worst_seeds(unpinned.trials, suspect_count) }
-  for order in orders { search.pin_first(whole, order) }
-  search.let_go(whole, orders[0])
-  search.best else Choice.of(trace, whole, goal)
+  var search = Search {
+    trace,
+    goal,
+    whole,
+    suspects: survey.worst_seeds(unpinned.trials, suspect_count),
+  }
+
+  for order in orders { search.pin_first(order) }
+  search.let_go(orders[0])
+  if search.best is some(best) { return best }
+
+  // With every page pinned, each seed stands for the suggestion.
+  trials = List.filled_by(goal.seed_count, at => Trial {
+    seed: goal.first_seed + at,
+    misses: found.misses,
+  })
+
+  Choice { memory: whole, trials }
 }
 
 // Neither measure of a page's blame always needs fewer pins than the other. This one keeps a pair's
@@ -78,22 +117,27 @@ const surveyed_seeds_per_pass = 32
 type Search {
   trace: read Trace,
   goal: Goal,
+  whole: read Memory,    // It pins every page to its suggested frame.
   best: Choice? = none,  // The fewest pins so far that meet the goal.
   suspects: List<Int>,   // The seeds that are likeliest to be over the budget.
   passes: Size = 0,
 }
+  claim if @best is some(choice) {
+    choice.meets(@trace, @goal) and identical(choice.memory.frames, @whole.frames)
+  }
 
 // Pins ever more of the first pages, until they meet the goal or can't beat the best. It can't
 // bisect, since more pins can be worse: a suggestion may crowd many pages into a few colors.
-fn Search.pin_first(edit self, whole: Memory, order: [Size]) {
+fn Search.pin_first(edit self, order: [Size]) {
   limit = @best?.memory.pin_count() else order.size
   for counts in counts_below(limit).chunks(lane_count) {
     // Most counts are far too low, and one seed is enough to show it.
-    memories = counts.map(count => whole.keeping(order[..count]))
-    seed = @suspects[0]
-    misses = @count_misses(memories.map(memory => placements.draw_coloring(seed, @trace, memory)))
-    for at, memory in take memories {
-      if misses[at] <= @goal.budget and @attempt(memory) { return }
+    colorings = counts.map(count => {
+      placements.draw_coloring(@suspects[0], @trace, @whole.keeping(order[..count]))
+    })
+
+    for at, misses in @count_misses(colorings) {
+      if misses <= @goal.budget and @attempt(order[..counts[at]]) { return }
     }
   }
 }
@@ -110,19 +154,21 @@ fn counts_below(limit: Size) -> List<Size> {
 }
 
 // Tries the best pins without each of their pages, from the least blamed to the most.
-fn Search.let_go(edit self, whole: Memory, order: [Size]) {
+fn Search.let_go(edit self, order: [Size]) {
   steps_per_pass = @trace.step_count() + steps_per_drawn_page * @trace.page_count()
   start = @passes
   var kept = order.filter(page => @best is not some(best) or best.memory.pins[page] is not none)
   for page in kept.reversed() {
     if (@passes - start) * steps_per_pass >= max_steps_to_let_go { return }
     others = kept.filter(other => other != page)
-    if @attempt(whole.keeping(others)) { kept = others }
+    if @attempt(others) { kept = others }
   }
 }
 
-// Makes these pins the best if they meet the goal. The suspects go first, to save most surveys.
-fn Search.attempt(edit self, take memory: Memory) -> Bool {
+// Returns whether pinning these pages meets the goal, and if so makes that the best.
+// The suspects go first, to save most surveys.
+fn Search.attempt(edit self, pages: [Size]) -> Bool {
+  memory = @whole.keeping(pages)
   for first in 0..@suspects.size by lane_count {
     seeds = @suspects[first..].first_items(lane_count)
     misses = @count_misses(seeds.map(seed => placements.draw_coloring(seed, @trace, memory)))

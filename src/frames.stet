@@ -69,14 +69,33 @@ pub fn Frames.without(self, taken: [Frame]) -> Frames {
 
   gaps = taken.sorted()
   var runs = List<Run>()
-  for run in @runs { runs.append(run.without(gaps)) }
+  for at, run in @runs {
+    invariant every frame: Frame {
+      is_listed(runs, frame) == (is_listed(@runs[..at], frame) and not gaps.has(frame))
+    }
+
+    runs.append(run.without(gaps))
+  }
+
   Frames.of(runs)
 }
 
-// The gaps are in rising order.
 fn Run.without(self, gaps: [Frame]) -> List<Run> {
+  proved require gaps.is_sorted()
+  claim every frame: Frame {
+    is_listed(result, frame) == (@first <= frame <= @last and not gaps.has(frame))
+  }
+
   var runs = List<Run>(), first: Int = @first
-  for gap in gaps[gaps.partition_point(frame => frame < @first)..] {
+  for at in gaps.partition_point(frame => frame < @first)..gaps.size {
+    invariant @first <= first <= @last + 1 and every i in 0..at { gaps[i] < first }
+    invariant every frame: Frame {
+      is_listed(runs, frame) == (@first <= frame < first and not gaps.has(frame))
+    }
+
+    invariant every i in at..gaps.size { first <= gaps[i] + 1 }
+
+    gap = gaps[at]
     if gap > @last { break }
     if first < gap { runs.push(Run { first, last: gap - 1 }) }
     first = gap + 1

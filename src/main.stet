@@ -37,8 +37,17 @@ fn main() -> u8 {
 }
 
 fn run(given: Options) {
-  claim before run_find(recording, _, _, _) { is_of_input(recording) }
-  claim before run_replay(recording, _, _) { is_of_input(recording) }
+  claim before run_find(recording, memory, _, _) {
+    is_of_input(recording) and is_as_given(memory, recording)
+  }
+
+  claim before run_replay(recording, memory, _) {
+    is_of_input(recording) and is_as_given(memory, recording)
+  }
+
+  claim before run_pin(recording, memory, _, _) {
+    is_of_input(recording) and is_as_given(memory, recording)
+  }
 
   trace_file = match given.command {
     :find(file, _) | :replay(file, _) | :pin(file, _) => file
@@ -95,6 +104,18 @@ spec fn is_of_input(recording: Recording) -> Bool {
     if inputs.is_input(contents) {
       recording.stands_for(readings.of_file(contents, recording.cache.line_bits))
     }
+  }
+}
+
+// It only has available frames, and has the pins of any pin file that was read.
+spec fn is_as_given(memory: Memory, recording: Recording) -> Bool {
+  any available_frames(_) returned available {
+    (every frame: Frame {
+      if memory.frames.includes(frame) { available.includes(frame) }
+    })
+      and every inputs.read_pins(_, _, _) returned listed {
+        memory.stands_for(recording.addresses, available, listed)
+      }
   }
 }
 
@@ -156,6 +177,18 @@ spec fn is_replayed(trial: Trial, recording: Recording, memory: Memory) -> Bool 
     }
 }
 
+// They're of seeds in a row, and each has the count that `replay` gives it.
+spec fn are_replayed(
+  trials: [Trial],
+  first_seed: Int,
+  recording: Recording,
+  memory: Memory,
+) -> Bool {
+  (every at in 0..trials.size {
+    any trial in trials { trial.seed == first_seed + at }
+  }) and every trial in trials { is_replayed(trial, recording, memory) }
+}
+
 // In the placement that the edge names, both pages have its color, and just that many of the
 // recording's misses are one's, by the other's fault.
 spec fn is_fair(edge: Edge, recording: Recording, memory: Memory) -> Bool {
@@ -175,11 +208,7 @@ spec fn is_fair(edge: Edge, recording: Recording, memory: Memory) -> Bool {
 fn run_find(take recording: Recording, memory: Memory, request: Find, is_saving: Bool) -> Outcome {
   // Every seed that was asked for is in the spread, with the count that `replay` gives it.
   claim before report.spread_of_misses(trials, _) {
-    trials.size == request.placements
-      and (every at in 0..trials.size {
-        any trial in trials { trial.seed == request.seed + at }
-      })
-      and every trial in trials { is_replayed(trial, old recording, memory) }
+    trials.size == request.placements and are_replayed(trials, request.seed, old recording, memory)
   }
 
   claim before report.worst_pairs(addresses, edges, _, _) {
@@ -257,6 +286,23 @@ fn run_replay(recording: Recording, memory: Memory, request: Replay) -> Outcome 
 }
 
 fn run_pin(take recording: Recording, memory: Memory, request: Pin, is_saving: Bool) -> Outcome {
+  // Each count is the one that `find` and `replay` give that seed, with no pins or with these.
+  claim before report.choice(budget, unpinned, chosen, fresh) {
+    budget == request.budget
+      and unpinned.size == chosen.trials.size == fresh.size == request.placements
+      and identical(chosen.memory.frames, memory.frames)
+      and are_replayed(unpinned, request.seed, old recording, memory)
+      and are_replayed(chosen.trials, request.seed, old recording, chosen.memory)
+      and are_replayed(fresh, request.seed + request.placements, old recording, chosen.memory)
+  }
+
+  // With the pins, no seed that was tried is over the budget.
+  claim before report.choice(_, _, chosen, _) {
+    every trial in chosen.trials { trial.misses <= chosen.most_misses() <= request.budget }
+  }
+
+  claim if succeeds { result.cold_misses == (old recording).cold_misses() }
+
   trace = Trace.of(recording)
   goal = Goal { budget: request.budget, first_seed: request.seed, seed_count: request.placements }
   unpinned = Choice.of(trace, memory, goal)

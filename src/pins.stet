@@ -36,20 +36,38 @@ pub fn Memory.new(available: Frames, pins: [Frame?]) -> Memory {
   Memory { frames: available, pins, pinned_frames }
 }
 
+// It has just the listed pins, and the available frames that no page outside the trace has taken.
+pub spec fn Memory.stands_for(self, addresses: [u64], available: Frames, listed: Pins) -> Bool {
+  @pins.size == addresses.size
+    and (every page, address in addresses { @pins[page] == listed.get(address) })
+    and (every frame: Frame {
+      if @frames.includes(frame) { available.includes(frame) }
+    })
+    and every _, frame in listed { @pins.has(frame) or not @frames.includes(frame) }
+}
+
 // Returns none if too few frames remain for the pages that aren't pinned.
-pub fn Memory.of(recording: Recording, available: Frames, pins: Pins) -> Memory? {
+pub fn Memory.of(recording: Recording, available: Frames, listed: Pins) -> Memory? {
+  claim if result is some(memory) { memory.stands_for(recording.addresses, available, listed) }
+
   var outside = List<Frame>()
-  for address, frame in pins {
+  for address, frame in listed {
+    invariant every done, its_frame in listed {
+      _rest.has(done) or recording.addresses.has(done) or outside.has(its_frame)
+    }
+
     if recording.page_at(address) is none { outside.push(frame) }
   }
 
   remaining = available.without(outside)
   if remaining.count < recording.page_count() { return none }
-  Memory.new(remaining, recording.addresses.map(address => pins.get(address)))
+  Memory.new(remaining, recording.addresses.map(address => listed.get(address)))
 }
 
 // Unpins all but these pages.
 pub fn Memory.keeping(self, pages: [Size]) -> Memory {
+  claim identical(result.frames, @frames)
+
   var kept = List<Frame?>.filled(@page_count(), none)
   for page in pages { kept[page] = @pins[page] }
   Memory.new(@frames, kept)
@@ -63,6 +81,25 @@ pub fn Memory.pin_count(self) -> Size { @pinned_frames.size }
 pub spec fn Memory.allows(self, placement: [Frame]) -> Bool {
   placements.fits(placement, @pins.size, @frames)
     and every page, pin in @pins { pin is none or pin == placement[page] }
+}
+
+// Each pinned page has its frame, and no other page has a pinned frame.
+pub proof fn pins_are_kept(
+  memory: Memory,
+  placement: [Frame],
+  addresses: [u64],
+  available: Frames,
+  listed: Pins,
+) {
+  require memory.stands_for(addresses, available, listed), memory.allows(placement)
+  claim placements.fits(placement, addresses.size, available)
+  claim every page, address in addresses {
+    if listed.get(address) is some(frame) {
+      placement[page] == frame
+    } else {
+      every _, frame in listed { placement[page] != frame }
+    }
+  }
 }
 
 pub fn Memory.does_allow(self, placement: [Frame]) -> Bool {
@@ -87,18 +124,33 @@ pub fn Memory.draw(self, seed: Int) -> List<Frame> {
 // left, and the rest stay put, so one more pin changes little of what a seed stands for. This
 // treats all the unpinned frames alike, which keeps a draw fair.
 pub fn Memory.with_pins(self, take placement: List<Frame>) -> List<Frame> {
-  proved require placements.fits(placement, @pins.size, @frames)
-  claim @allows(result)
+  require placement.size == @page_count()
+  claim if placements.fits(old placement, @pins.size, @frames) { @allows(result) }
+  claim result.size == @page_count() and (@pin_count() > 0 or result == old placement)
+
+  if @pin_count() == 0 { return placement }
 
   var donor = 0
+  spec did_fit = placements.fits(placement, @pins.size, @frames)
   for page, pin in @pins {
+    invariant if did_fit { @is_cleared(placement, page) }
+
     while pin is none and @pinned_frames.has(placement[page]) {
+      invariant if did_fit { @is_cleared(placement, page) }
+
       if @pins[donor] is not none { placement.swap(page, donor) }
       donor += 1
     }
   }
 
   List.filled_by(@pins.size, page => @pins[page] else placement[page])
+}
+
+// The placement fits, and no unpinned page below `end` has a pinned frame.
+spec fn Memory.is_cleared(self, placement: [Frame], end: Int) -> Bool {
+  placements.fits(placement, @pins.size, @frames) and every page, pin in @pins {
+    page >= end or pin is not none or not @pinned_frames.has(placement[page])
+  }
 }
 
 pub fn Memory.pinned_colors(self, cache: Cache) -> List<Color?> {

@@ -33,6 +33,9 @@ pub fn Planner.new(trace: Trace, take room: List<Int>, pinned: [Color?]) -> Plan
   var order = List<Size>(), ranks = List<Size>.filled(trace.page_count(), 0)
   var pin_ranks = Map<Color, Size>()
   for rank, page in trace.busiest_first() {
+    invariant room.sum() - order.size >= trace.page_count() - rank
+    invariant every frames in room { frames >= 0 }
+
     ranks[page] = rank
     if pinned[page] is some(color) {
       if room[color] == 0 { panic("a pinned page has an available frame") }
@@ -98,7 +101,15 @@ pub fn Planner.propose(self, private_count: Size) -> List<Color> {
 
   // A color that's used goes to the back, so pages with no known rivals are spread evenly.
   var queue = Deque<Color>(), spare_frames = room.sum() - @order.size
-  for color in @usable {
+  for at, color in @usable {
+    invariant spare_frames >= 0
+    invariant every other: Color {
+      queue.items().count_of(other) <= @usable[..at].count_of(other)
+    }
+
+    invariant room_in(queue.items(), room) + room_in(@usable[at..], room)
+      == spare_frames + @order.size
+
     is_private = @pin_ranks.get(color) is some(rank) and rank < private_count
     if is_private and room[color] <= spare_frames {
       spare_frames -= room[color]
