@@ -52,3 +52,21 @@ done
 # The answer doesn't depend on the number of cores, or on where the trace comes from.
 STET_CORES=1 "$PROGRAM" find - --frame-list frames --save again < trace | cmp - report
 cmp again suggested
+
+# With pins for a budget that half of the seeds miss, the worst seed has the count that `pin` gave.
+budget=$(reported median 2)
+"$PROGRAM" pin trace --frame-list frames --budget "$budget" --save pins > report
+most=$(reported Most 6)
+check "$most" -le "$budget"
+STET_CORES=1 "$PROGRAM" pin - --frame-list frames --budget "$budget" --save again < trace | cmp - report
+cmp again pins
+
+"$PROGRAM" find trace --frame-list frames --pins pins --save suggested > report
+"$PROGRAM" replay trace --frame-list frames --pins pins --seed "$(reported worst 4)" --save drawn > replayed
+check "$(reported worst 2)" = "$most"
+check "$(simulate drawn)" = "$most"
+check "$(simulate suggested)" = "$(reported Suggested 3)"
+for placement in drawn suggested; do
+  moved=$(awk 'NR == FNR { frame[$1] = $2; next } frame[$1] != $2' $placement pins)
+  check -z "$moved"
+done

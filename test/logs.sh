@@ -4,9 +4,9 @@ set -u
 
 failed=0
 
-# Runs both commands on the log, from a file and a pipe. Checks the exit code and what's printed.
+# Runs each command on the log, from a file and a pipe. Checks the exit code and what's printed.
 expect() {
-  for command in find 'replay --seed 1'; do
+  for command in find 'replay --seed 1' 'pin --budget 9'; do
     for line in "\"\$PROGRAM\" $command log" "cat log | \"\$PROGRAM\" $command -"; do
       sh -c "$line" > printed 2>&1
       [ $? = "$1" ] && grep -q "$2" printed || { echo "expected $*: $line"; head -n 1 printed; failed=1; }
