@@ -76,13 +76,49 @@ still end that way, and a log that stops after a whole line is answered for what
 |-|-|-|
 | `--cache`, `--page`, `--line` | The sizes. The number of colors is the cache's over the page's. | 256K, 4K, 64 |
 | `--frames N` or `--frame-list FILE` | The available frames: 0 to N-1, or those in the file | 1,048,576 |
-| `--save FILE` | Where to write the suggested or replayed placement | |
-| `--placements N`, `--seed N` | How many seeds `find` tries, and the first of them | 1000, 1 |
-| `--budget MISSES` | The most misses with which the test passes | |
+| `--save FILE` | Where to write the suggested or replayed placement, or the chosen pins | |
+| `--pins FILE` | Pages that `find` and `replay --seed` hold to their frames | |
+| `--placements N`, `--seed N` | How many seeds `find` or `pin` tries, and the first of them | 1000, 1 |
+| `--budget MISSES` | The most misses with which the test passes. `pin` needs it | |
 | `--blame N` | How many of the worst placements the graph is built from | 256 |
-| `--top N` | How many pairs are printed | 10 |
+| `--top N` | How many pairs `find` prints | 10 |
 
 It exits with 1 for a mistake in an input, and with 2 for a bad option or a file that it can't use.
+
+## Pinning a few pages
+
+The suggestion fixes every page. `pin` chooses a few pages and their frames, so that no seed that it
+tries is over the budget, and leaves the rest to luck:
+
+    ./pagecolor pin samples/filter.trace --cache 64K --budget 1500
+
+```text
+Trace: 80 accesses to 6 pages
+Machine: 16 colors, 1,048,576 frames
+Cold misses, which no placement avoids: 292
+
+Over the budget of 1,500 with no pins: 122 of 1,000 placements
+Pages to pin: 4 of 6
+Most misses with those pins: 1,012
+Over the budget with fresh seeds: 0 of 1,000 placements
+# page       frame
+0x10000000  545717  # color 5
+0x10001000  601993  # color 9
+0x20000000  410337  # color 1
+0x20001000  731044  # color 4
+```
+
+The fresh seeds are the `--placements` seeds that follow the tried ones. They play no part in choosing
+the pins, so they show how often the test would still fail.
+
+`pin` holds ever more of the most blamed pages to the frames that `find` suggests, until no seed is over
+the budget, and then lets go of some that it can do without. That may not be the fewest possible. If
+even the suggestion is over the budget, it exits with 3, and prints and saves nothing.
+
+Save the pins with `--save`, and give that file, or one of your own, to `find` or `replay --seed` as
+`--pins FILE`. Each pinned page then gets its frame, and a seed draws the other pages from the frames
+that remain, so it needs the same pins to be replayed. The pins also work on a trace that has other
+pages. One for a page that the trace never touches still takes its frame.
 
 ## Files
 
@@ -96,11 +132,13 @@ decimal, and so are frames unless they start with `0x`.
   named `-` is read from standard input.
 - **A frame list** has a frame or a run on each line, as in `7` or `0x100-0x1ff`.
 - **A placement** has a page's address and its frame on each line.
+- **A pin file** has the same form, but lists any pages, or none, in any order.
 
 `--save` replaces a regular file only if it's empty, or its first line is a saved placement's heading,
 `# page frame`, with any spaces between the words. Otherwise it exits with 2 before reading the trace.
-A placement that's replaced loses any comments that you added. The trace and the frame list are spared
-even if they have that heading, except when they come through a pipe, which hides its source.
+A placement that's replaced loses any comments that you added. The trace, the frame list and the pin
+file are spared even if they have that heading, except when they come through a pipe, which hides its
+source.
 
 ## Speed
 
@@ -127,17 +165,21 @@ as long on Lackey's traces, and on the random one four times as long, with twice
 | Python | 91 million | 1,828 | 0.19 s, 30 MB | 0.8 s, 90 MB | 1.6 s, 150 MB |
 | Uniformly random, where nothing folds | 10 million | 16,384 | | 6 s, 400 MB | |
 
+On Lackey's traces of 70 to 190 million accesses and up to 3,300 pages, `pin` took 2 to 11 s, or about
+three times as long as `find`. A budget so tight that most of a hash table's pages had to be pinned
+took 23 s.
+
 ## What's proved
 
 These hold for every trace, cache and set of frames, in any run that finishes. They're about the
-tuned code itself. The claims on the two commands are in src/main.stet.
+tuned code itself. The claims on the three commands are in src/main.stet.
 
 - **The counts are real.** Each miss count is what a direct-mapped cache that goes by physical
   addresses would have, for that trace and placement. That covers `replay`'s count, the count of
-  every seed that `find` tries, and the suggestion's. The cache that they're measured against is in
-  src/physical.stet.
-- **`find` and `replay` agree.** A seed stands for the same placement in both, and a placement has
-  the same count in both, although they draw and count in different ways.
+  every seed that `find` or `pin` runs, and the suggestion's, with or without pins. The cache that
+  they're measured against is in src/physical.stet.
+- **The commands agree.** With the same pins, a seed stands for the same placement in each, and a
+  placement has the same count in each, although they draw and count in different ways.
 - **No line of a trace is lost, repeated or guessed at.** A file or a stream is read as the plain
   parser would read it a line at a time, wherever it's cut into pieces, and whether or not Lackey's
   lines are decoded the fast way. If that parser refuses any line, there's no answer. This assumes
@@ -154,6 +196,11 @@ tuned code itself. The claims on the two commands are in src/main.stet.
   it doesn't fit.
 - **The suggestion has no more misses than any seed that was tried,** and every seed that was asked
   for is tried.
+- **Pins are kept.** In a seed's placement and in the suggestion, each pinned page has its frame, and
+  no other page has a pinned frame, even one whose page is outside the trace. For the search's
+  coloring, that too is checked on every run.
+- **With the pins that `pin` chooses, no seed that it tried is over the budget.** It pins nothing if
+  none was over, and only gives up if its suggested coloring is over the budget.
 - The parsers for single lines can't crash, and every cache shape within the limits is accepted.
 
 ## Where the proofs stop
@@ -165,13 +212,16 @@ tuned code itself. The claims on the two commands are in src/main.stet.
 
 ## What's only tested
 
-- What the plain parser makes of a line, and reading the options, frame lists and placement files.
+- What the plain parser makes of a line, and reading the options, frame lists, placement files and
+  pin files.
 - That a good trace is accepted, that one with too many pages is refused, the number of the line
   that an error names, and that only pages that the trace touches are listed.
 - That the pairs are the *worst* ones, that none is left out, and that each is given with the
   placement in which it cost the most. These are compared with a plain cache that follows every
   byte to its physical address.
 - The percentiles, the histogram and the budget, and printing and saving the results.
+- That good pins are accepted, and that the pins that `pin` writes read back as the ones that it chose.
+- That `pin` starts from the same suggestion as `find`, and how few pages it pins.
 - Which files `--save` replaces.
 - That `find` still finishes when a loop has more than four billion misses.
 - That each placement is equally likely.
