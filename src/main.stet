@@ -49,6 +49,10 @@ fn run(given: Options) {
     is_of_input(recording) and is_as_given(memory, recording)
   }
 
+  claim before run_pin(_, memory, _, _) {
+    every pin in memory.pins { pin is none }
+  }
+
   trace_file = match given.command {
     :find(file, _) | :replay(file, _) | :pin(file, _) => file
   }
