@@ -1,7 +1,9 @@
 # Notes
 
 ## Open questions about the spec
-None.
+- Should `pin --pins` list the given pins whose pages are outside the trace? The ticket has it list the
+  trace's pinned pages. But those other pins take frames, so without them a seed stands for another
+  placement, and rule 10 breaks. So they're listed too, although `Pages to pin:` doesn't count them.
 
 ## Rules that must always hold
 1. If I replay a placement that was reported, I get exactly the miss count that was reported.
@@ -19,6 +21,8 @@ None.
     budget, and reproduce its counts exactly.
 11. If `find` suggests a coloring within the budget, `pin` succeeds with the same options.
 12. The fresh seeds play no part in choosing the pins.
+13. `pin` never moves a page that I pinned to another frame.
+14. Without `--pins`, `pin` answers as it did before it had that option, and as quickly.
 
 ## Other rules that a user would notice
 - Reads, writes and instruction fetches all go through the one cache, which starts empty.
@@ -41,8 +45,10 @@ None.
   the pins, in whatever order they're listed.
 - `--pins` prints its `Pinned:` line even if the file lists no pins.
 - A pin file is read before the trace, so a bad line in it is reported first.
-- `pin` holds pages to the frames that `find` suggests. So it exits with 3 just when that suggestion
-  is over the budget, although a better coloring may exist.
+- `pin` holds pages to the frames that `find` suggests with the same pins. So it exits with 3 just
+  when that suggestion is over the budget, although a better coloring may exist.
+- `pin` keeps every given pin, even a bad or needless one, and adds none if no tried seed is over the
+  budget with them.
 - If the search doesn't find a coloring that fits and beats the best random placement, that placement
   is the suggestion.
 - With `--save`, `find` writes the suggested placement to the file in place of printing it.
