@@ -1,6 +1,7 @@
 // Chooses a few pages to pin, so that no seed that's tried is over a budget. It holds the most
 // blamed pages to their suggested frames, and then lets go of those that it can do without.
 import ./cache { Color }
+import ./frames { Frame }
 import ./graph { Edge }
 import ./pins { Memory }
 import ./placements
@@ -41,32 +42,33 @@ pub fn Choice.most_misses(self) -> Int { @trials[@trials.size - 1].misses }
 
 pub data OutOfReach { budget: Size, suggested_misses: Int }
 
-// Fails if the coloring that `find` suggests is over the budget.
-pub fn few_pins(trace: Trace, unpinned: Choice, goal: Goal, blame: Size) -> Choice {
-  proved require unpinned.is_true_of(trace, goal)
+// Adds to the given pins. Fails if the coloring that `find` suggests with them is over the budget.
+pub fn few_pins(trace: Trace, given: Choice, goal: Goal, blame: Size) -> Choice {
+  proved require given.is_true_of(trace, goal)
   claim if succeeds {
-    result.meets(trace, goal) and identical(result.memory.frames, unpinned.memory.frames)
+    result.meets(trace, goal) and identical(result.memory.frames, given.memory.frames)
   }
 
-  claim if unpinned.meets(trace, goal) { succeeds and identical(result, unpinned) }
+  claim if given.meets(trace, goal) { succeeds and identical(result, given) }
   claim succeeds or any suggest.suggest(_, _, _, _) returned found { found.misses > goal.budget }
 
-  if unpinned.most_misses() <= goal.budget { return unpinned }
+  if given.most_misses() <= goal.budget { return given }
 
-  worst_seeds = survey.worst_seeds(unpinned.trials, blame)
-  edges = graph.build(trace, unpinned.memory, worst_seeds, graph.usual_conflict_limit)
-  orders = [by_worst_pair(trace, edges), by_all_pairs(trace, edges)]
-  found = suggest.suggest(trace, unpinned.memory, unpinned.trials, edges)
+  worst_seeds = survey.worst_seeds(given.trials, blame)
+  edges = graph.build(trace, given.memory, worst_seeds, graph.usual_conflict_limit)
+  free = trace.busiest_first().filter(page => given.memory.pins[page] is none)
+  orders = [by_worst_pair(free, trace, edges), by_all_pairs(free, trace, edges)]
+  found = suggest.suggest(trace, given.memory, given.trials, edges)
   if found.misses > goal.budget {
     fail OutOfReach { budget: goal.budget, suggested_misses: found.misses }
   }
 
-  whole = Memory.new(unpinned.memory.frames, found.placement.map(frame => some(frame)))
   var search = Search {
     trace,
     goal,
-    whole,
-    suspects: survey.worst_seeds(unpinned.trials, suspect_count),
+    given: given.memory,
+    suggested: found.placement,
+    suspects: survey.worst_seeds(given.trials, suspect_count),
   }
 
   for order in orders { search.pin_first(order) }
@@ -74,6 +76,7 @@ pub fn few_pins(trace: Trace, unpinned: Choice, goal: Goal, blame: Size) -> Choi
   if search.best is some(best) { return best }
 
   // With every page pinned, each seed stands for the suggestion.
+  whole = Memory.new(given.memory.frames, found.placement.map(frame => some(frame)))
   trials = List.filled_by(goal.seed_count, at => Trial {
     seed: goal.first_seed + at,
     misses: found.misses,
@@ -84,7 +87,7 @@ pub fn few_pins(trace: Trace, unpinned: Choice, goal: Goal, blame: Size) -> Choi
 
 // Neither measure of a page's blame always needs fewer pins than the other. This one keeps a pair's
 // pages together when pairs are tied, since pinning just one of them does nothing.
-fn by_worst_pair(trace: Trace, edges: [Edge]) -> List<Size> {
+fn by_worst_pair(pages: [Size], trace: Trace, edges: [Edge]) -> List<Size> {
   var keys = List.filled(trace.page_count(), (0, 0))
   for edge in edges {
     key = (-edge.conflict.misses, Int(edge.conflict.low))
@@ -93,16 +96,16 @@ fn by_worst_pair(trace: Trace, edges: [Edge]) -> List<Size> {
     }
   }
 
-  trace.busiest_first().sorted_by(page => keys[page])
+  pages.sorted_by(page => keys[page])
 }
 
-fn by_all_pairs(trace: Trace, edges: [Edge]) -> List<Size> {
+fn by_all_pairs(pages: [Size], trace: Trace, edges: [Edge]) -> List<Size> {
   var totals = List.filled(trace.page_count(), 0)
   for edge in edges {
     for page in [edge.conflict.low, edge.conflict.high] { totals[page] += edge.conflict.misses }
   }
 
-  trace.busiest_first().sorted_by(page => -totals[page])
+  pages.sorted_by(page => -totals[page])
 }
 
 const suspect_count = 64
@@ -117,23 +120,29 @@ const surveyed_seeds_per_pass = 32
 type Search {
   trace: read Trace,
   goal: Goal,
-  whole: read Memory,    // It pins every page to its suggested frame.
+  given: read Memory,  // The pins that every attempt adds to.
+  suggested: [Frame],
   best: Choice? = none,  // The fewest pins so far that meet the goal.
   suspects: List<Int>,   // The seeds that are likeliest to be over the budget.
   passes: Size = 0,
 }
   claim if @best is some(choice) {
-    choice.meets(@trace, @goal) and identical(choice.memory.frames, @whole.frames)
+    choice.meets(@trace, @goal) and identical(choice.memory.frames, @given.frames)
   }
 
 // Pins ever more of the first pages, until they meet the goal or can't beat the best. It can't
 // bisect, since more pins can be worse: a suggestion may crowd many pages into a few colors.
 fn Search.pin_first(edit self, order: [Size]) {
-  limit = @best?.memory.pin_count() else order.size
+  limit = if @best is some(best) {
+    best.memory.pin_count() - @given.pin_count()
+  } else {
+    order.size
+  }
+
   for counts in counts_below(limit).chunks(lane_count) {
     // Most counts are far too low, and one seed is enough to show it.
     colorings = counts.map(count => {
-      placements.draw_coloring(@suspects[0], @trace, @whole.keeping(order[..count]))
+      placements.draw_coloring(@suspects[0], @trace, @given.adding(order[..count], @suggested))
     })
 
     for at, misses in @count_misses(colorings) {
@@ -153,7 +162,7 @@ fn counts_below(limit: Size) -> List<Size> {
   counts
 }
 
-// Tries the best pins without each of their pages, from the least blamed to the most.
+// Tries the best pins without each page that was added, from the least blamed to the most.
 fn Search.let_go(edit self, order: [Size]) {
   steps_per_pass = @trace.step_count() + steps_per_drawn_page * @trace.page_count()
   start = @passes
@@ -165,10 +174,10 @@ fn Search.let_go(edit self, order: [Size]) {
   }
 }
 
-// Returns whether pinning these pages meets the goal, and if so makes that the best.
+// Returns whether adding these pages meets the goal, and if so makes that the best.
 // The suspects go first, to save most surveys.
 fn Search.attempt(edit self, pages: [Size]) -> Bool {
-  memory = @whole.keeping(pages)
+  memory = @given.adding(pages, @suggested)
   for first in 0..@suspects.size by lane_count {
     seeds = @suspects[first..].first_items(lane_count)
     misses = @count_misses(seeds.map(seed => placements.draw_coloring(seed, @trace, memory)))

@@ -5,10 +5,19 @@ import ./model { Few, Workload, by_address, visits }
 const plenty = Frames.of([Run { first: 0, last: 9999 }])
 
 fn pinned_pages(trace: Trace, goal: Goal) -> List<Int> {
-  chosen = few_pins(trace, Choice.of(trace, model.unpinned(trace, plenty), goal), goal, 256)
+  added_pages(trace, model.unpinned(trace, plenty), goal)
+}
+
+fn added_pages(trace: Trace, given: Memory, goal: Goal) -> List<Int> {
+  chosen = few_pins(trace, Choice.of(trace, given, goal), goal, 256)
+  expect_kept(given, chosen.memory)
   List
     .filled_by(trace.page_count(), page => page)
-    .filter(page => chosen.memory.pins[page] is not none)
+    .filter(page => chosen.memory.pins[page] != given.pins[page])
+}
+
+fn expect_kept(given: Memory, chosen: Memory) {
+  for page, pin in given.pins { expect pin is none or chosen.pins[page] == pin }
 }
 
 // The frames are scattered and scarce, and the graph is built from very few placements.
@@ -21,7 +30,8 @@ test "it meets just the budgets that the suggestion does, by the model's counts"
   trace = workload.trace()
   var rng = random.new(seed)
   listed = rng.sample(List<Frame>.filled_by(24, frame => frame), trace.page_count() + spare - 1)
-  memory = model.unpinned(trace, Frames.of(listed.map(frame => Run { first: frame, last: frame })))
+  available = Frames.of(listed.map(frame => Run { first: frame, last: frame }))
+  memory = model.with_and_without_pins(trace, available, seed)
   trials = survey.run(trace, memory, seed, 6)
   edges = graph.build(trace, memory, survey.worst_seeds(trials, blame), 100)
   suggested = suggest.suggest(trace, memory, trials, edges).misses
@@ -39,7 +49,8 @@ test "it meets just the budgets that the suggestion does, by the model's counts"
   })
 
   expect counts.max() == chosen.most_misses() and chosen.most_misses() <= budget
-  expect (chosen.memory.pin_count() == 0) == (trials[5].misses <= budget)
+  expect (chosen.memory.pin_count() == memory.pin_count()) == (trials[5].misses <= budget)
+  expect_kept(memory, chosen.memory)
 }
 
 test "every page is pinned if it has to be" {
@@ -64,26 +75,43 @@ test "pages that cost nothing are let go" {
     == List.filled_by(66, page => page)
 }
 
+test "only the missing pins are added, even to bad or needless ones" {
+  // Pages 0 and 1 are held to one color, which costs 20 misses. 2 is the rival of 3, and 4 of 5.
+  trace = visits(2, [0, 1].repeat(11) + [2, 3].repeat(7) + [4, 5].repeat(6) + [6, 7])
+  given = Memory.new(plenty, [0, 2, 5, none, none, none, 9, none])
+  for (extra, count) in [(42, 0), (41, 1), (30, 1), (29, 3), (20, 3)] {
+    goal = Goal { budget: 8 + extra, first_seed: 1, seed_count: 100 }
+    expect added_pages(trace, given, goal) == [3, 4, 5][..count]
+  }
+
+  expect added_pages(trace, given, Goal {
+    budget: 27,
+    first_seed: 1,
+    seed_count: 100,
+  }) fails OutOfReach { budget: 27, suggested_misses: 28 }
+}
+
 // That holds one more of the most blamed pages to its suggested frame, until no seed is over.
 test "it needs no more pins than the plain method" {
   set_time_limit(120s)
   var rng = random.new(each(1..=4))
   trace = visits(8, List.filled_by(600, _ => rng.below(rng.between(1, rng.between(1, 30)))))
-  memory = model.unpinned(trace, plenty)
+  memory = model.with_and_without_pins(trace, plenty, 1)
   trials = survey.run(trace, memory, 1, 100)
   edges = graph.build(trace, memory, survey.worst_seeds(trials, 256), 999)
   found = suggest.suggest(trace, memory, trials, edges)
   budget = found.misses + (trials[99].misses - found.misses) * each(1, 3, 6) / 8
-  order = List.filled_by(trace.page_count(), page => page).sorted_by(page => {
+  free = List.filled_by(trace.page_count(), page => page).filter(page => memory.pins[page] is none)
+  order = free.sorted_by(page => {
     own = edges.filter(edge => edge.conflict.low == page or edge.conflict.high == page)
     -own.sum(edge => edge.conflict.misses)
   })
 
-  var held = List<Frame?>.filled(order.size, none), needed = 0
+  var held = copy memory.pins, needed = 0
   while survey.run(trace, Memory.new(plenty, held), 1, 100)[99].misses > budget {
     held[order[needed]] = found.placement[order[needed]]
     needed += 1
   }
 
-  expect pinned_pages(trace, Goal { budget, first_seed: 1, seed_count: 100 }).size <= needed
+  expect added_pages(trace, memory, Goal { budget, first_seed: 1, seed_count: 100 }).size <= needed
 }

@@ -64,13 +64,13 @@ pub fn Memory.of(recording: Recording, available: Frames, listed: Pins) -> Memor
   Memory.new(remaining, recording.addresses.map(address => listed.get(address)))
 }
 
-// Unpins all but these pages.
-pub fn Memory.keeping(self, pages: [Size]) -> Memory {
+// Also pins these pages, to their frames in a placement that it allows.
+pub fn Memory.adding(self, pages: [Size], placement: [Frame]) -> Memory {
   claim identical(result.frames, @frames)
 
-  var kept = List<Frame?>.filled(@page_count(), none)
-  for page in pages { kept[page] = @pins[page] }
-  Memory.new(@frames, kept)
+  var held = copy @pins
+  for page in pages { held[page] = placement[page] }
+  Memory.new(@frames, held)
 }
 
 pub fn Memory.page_count(self) -> Size { @pins.size }
