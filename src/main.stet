@@ -45,12 +45,12 @@ fn run(given: Options) {
     is_of_input(recording) and is_as_given(memory, recording)
   }
 
-  claim before run_pin(recording, memory, _, _) {
+  claim before run_pin(recording, memory, _, _, _) {
     is_of_input(recording) and is_as_given(memory, recording)
   }
 
-  claim before run_pin(_, memory, _, _) {
-    every pin in memory.pins { pin is none }
+  claim before run_pin(_, memory, _, request, _) {
+    request.pins is not none or every pin in memory.pins { pin is none }
   }
 
   trace_file = match given.command {
@@ -60,7 +60,7 @@ fn run(given: Options) {
   pin_file = match given.command {
     :find(_, request) => request.pins
     :replay(_, request) => request.pins
-    :pin(_, _) => none
+    :pin(_, request) => request.pins
   }
 
   sources: List<Path?> = [
@@ -87,7 +87,7 @@ fn run(given: Options) {
   outcome = match given.command {
     :find(_, request) => run_find(recording, memory, request, given.save is not none)
     :replay(_, request) => run_replay(recording, memory, request)
-    :pin(_, request) => run_pin(recording, memory, request, given.save is not none)
+    :pin(_, request) => run_pin(recording, memory, listed, request, given.save is not none)
   }
 
   if given.save is some(file) {
@@ -289,19 +289,25 @@ fn run_replay(recording: Recording, memory: Memory, request: Replay) -> Outcome 
   }
 }
 
-fn run_pin(take recording: Recording, memory: Memory, request: Pin, is_saving: Bool) -> Outcome {
-  // Each count is the one that `find` and `replay` give that seed, with no pins or with these.
-  claim before report.choice(budget, unpinned, chosen, fresh) {
+fn run_pin(
+  take recording: Recording,
+  memory: Memory,
+  listed: Pins,
+  request: Pin,
+  is_saving: Bool,
+) -> Outcome {
+  // Each count is the one that `find` and `replay` give that seed, with the given pins or these.
+  claim before report.choice(budget, given, chosen, fresh, _) {
     budget == request.budget
-      and unpinned.size == chosen.trials.size == fresh.size == request.placements
+      and given.trials.size == chosen.trials.size == fresh.size == request.placements
       and identical(chosen.memory.frames, memory.frames)
-      and are_replayed(unpinned, request.seed, old recording, memory)
+      and are_replayed(given.trials, request.seed, old recording, memory)
       and are_replayed(chosen.trials, request.seed, old recording, chosen.memory)
       and are_replayed(fresh, request.seed + request.placements, old recording, chosen.memory)
   }
 
   // With the pins, no seed that was tried is over the budget.
-  claim before report.choice(_, _, chosen, _) {
+  claim before report.choice(_, _, chosen, _, _) {
     every trial in chosen.trials { trial.misses <= chosen.most_misses() <= request.budget }
   }
 
@@ -309,17 +315,15 @@ fn run_pin(take recording: Recording, memory: Memory, request: Pin, is_saving: B
 
   trace = Trace.of(recording)
   goal = Goal { budget: request.budget, first_seed: request.seed, seed_count: request.placements }
-  unpinned = Choice.of(trace, memory, goal)
-  chosen = choose.few_pins(trace, unpinned, goal, request.blame)
+  given = Choice.of(trace, memory, goal)
+  chosen = choose.few_pins(trace, given, goal, request.blame)
   fresh = survey.run(trace, chosen.memory, request.seed + request.placements, request.placements)
 
-  var addresses = List<u64>(), placement = List<Frame>()
-  for page, pin in chosen.memory.pins {
-    placement.push(pin else continue)
-    addresses.push(trace.addresses[page])
-  }
+  together = chosen.memory.added_to(listed, trace.addresses)
+  addresses = together.keys().sorted()
+  placement = addresses.map(address => together[address])
 
-  var text = report.choice(request.budget, unpinned.trials, chosen, fresh)
+  var text = report.choice(request.budget, given, chosen, fresh, request.pins is not none)
   if not is_saving {
     text += report.placement_file(addresses, trace.cache, placement)
   }

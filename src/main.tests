@@ -6,7 +6,6 @@ import ./model { Workload }
 
 const ping_pong = "1000\n2000\n1000\n2000\n1000\n2000\n"
 const commands = ["find", "replay --seed 1", "pin --budget 2 --placements 50"]
-const commands_with_pins = ["find", "replay --seed 1"]
 
 fn with_tool(scene: fn()) {
   scenarios.run(main, autostart: false, files: [("trace", ping_pong)], scene)
@@ -470,13 +469,13 @@ test "pins outside the trace still take their frames" with scenarios {
     write_file("p", "0x8000 1\n0x9000 3\n")
     expect run_command("replay t --cache 8K --frames 4 --seed 1 --pins p")
       == CommandResult { stdout: expected }
-    expect run_command("{each(commands_with_pins)} wider --cache 8K --frames 4 --pins p")
+    expect run_command("{each(commands)} wider --cache 8K --frames 4 --pins p")
       == refusal(1, "the pins leave too few frames for the trace's other pages")
   })
 }
 
 test "a file with no pins only adds a line" with scenarios {
-  command = "{each(commands_with_pins)} trace --cache 16K"
+  command = "{each("find", "replay --seed 1")} trace --cache 16K"
   with_tool(() => {
     write_file("p", each("", "# page  frame\n"))
     expect run_command("{command} --pins p").stdout
@@ -507,7 +506,7 @@ test "a bad pin file is refused" with scenarios {
   bad = each(BadPins.all)
   with_tool(() => {
     write_file("bad", bad.text)
-    expect run_command("{each(commands_with_pins)} trace --frames 8 --pins bad")
+    expect run_command("{each(commands)} trace --frames 8 --pins bad")
       == refusal(1, "\"bad\": {bad.message}")
   })
 }
@@ -524,7 +523,7 @@ test "saving never overwrites the pin file" with scenarios {
   text = each("", "# page frame\n1000 1\n")
   with_tool(() => {
     write_file("p", text)
-    expect run_command("{each(commands_with_pins)} trace --pins p --save ./p")
+    expect run_command("{each(commands)} trace --pins p --save ./p")
       == refusal(2, "--save would overwrite an input (see --help)")
     expect read_file("p") == text
   })
@@ -614,11 +613,136 @@ test "pin prints and saves nothing if the budget is out of reach" with scenarios
   })
 }
 
-test "pin needs a budget, and takes neither --top nor --pins" with scenarios {
+test "pin needs a budget, and doesn't take --top" with scenarios {
   with_tool(() => {
-    write_file("p", "")
-    ran = run_command("pin trace {each("", "--budget 9 --top 3", "--budget 9 --pins p")}")
+    ran = run_command("pin trace {each("", "--budget 9 --top 3")}")
     expect ran.exit_code == 2 and ran.stdout == ""
+  })
+}
+
+const two_rounds = "1000\n2000\n1000\n2000\n"
+
+test "pin adds to the given pins, and lists them together" with scenarios {
+  expected = """
+    Trace: 4 accesses to 2 pages
+    Machine: 2 colors, 3 frames
+    Pinned: 1 of 2 pages
+    Cold misses, which no placement avoids: 2
+
+    Over the budget of 2 with the given pins: 502 of 1,000 placements
+    Pages to pin: 2 of 2, 1 of them new
+    Most misses with those pins: 2
+    Over the budget with fresh seeds: 0 of 1,000 placements
+    # page  frame
+    0x1000      1  # color 1
+    0x2000      2  # color 0
+
+    """
+  with_tool(() => {
+    write_file("t", two_rounds)
+    write_file("p", "2000 2\n")
+    expect run_command("pin t --cache 8K --frames 3 --budget 2 --pins p")
+      == CommandResult { stdout: expected }
+  })
+}
+
+test "pin gives up sooner than move a bad pin" with scenarios {
+  with_tool(() => {
+    write_file("t", two_rounds)
+    write_file("bad", "0x1000 0\n0x2000 2\n")
+    expect run_command("pin t --cache 8K --budget 3 --pins bad {each("", "--save q")}") == refusal(
+      3,
+      "found no pins for the budget of 3, since even the suggested coloring has 4 misses",
+    )
+    expect read_file("q") is none
+  })
+}
+
+test "a file with no pins changes the form of pin's report, but not its pins" with scenarios {
+  expected = """
+    Trace: 4 accesses to 2 pages
+    Machine: 2 colors, 1,048,576 frames
+    Pinned: 0 of 2 pages
+    Cold misses, which no placement avoids: 2
+
+    Over the budget of 2 with the given pins: 493 of 1,000 placements
+    Pages to pin: 2 of 2, 2 of them new
+    Most misses with those pins: 2
+    Over the budget with fresh seeds: 0 of 1,000 placements
+
+    """
+  with_tool(() => {
+    write_file("t", two_rounds)
+    write_file("empty", each("", "# nothing yet\n"))
+    expect run_command("pin t --cache 8K --budget 2 --pins empty --save q")
+      == CommandResult { stdout: expected }
+    expect run_command("pin t --cache 8K --budget 2 --save r").exit_code == 0
+    expect read_file("q") == read_file("r")
+  })
+}
+
+fn two_rivalries_report(pinned: Int, budget: Int, over: Int, added: Int) -> Text {
+  """
+    Trace: 12 accesses to 8 pages
+    Machine: 2 colors, 1,048,576 frames
+    Pinned: {pinned} of 8 pages
+    Cold misses, which no placement avoids: 8
+
+    Over the budget of {budget} with the given pins: {over} of 1,000 placements
+    Pages to pin: {pinned + added} of 8, {added} of them new
+    Most misses with those pins: {budget}
+    Over the budget with fresh seeds: 0 of 1,000 placements
+
+    """
+}
+
+test "pin keeps a needless pin, and adds just those that are missing" with scenarios {
+  in_order = """
+    # page  frame
+    0x1000     12  # color 0
+    0x2000      7  # color 1
+    0x9000     40  # color 0
+
+    """
+  with_tool(() => {
+    write_file("t", two_rounds + "5000\n7000\n8000\n3000\n6000\n3000\n6000\n9000\n")
+    write_file("p", "# page frame\n0x9000 40\n0x2000 7\n0x1000 12\n")
+    expect run_command("pin t --cache 8K --budget 10 --pins p") == CommandResult {
+      stdout: two_rivalries_report(pinned: 3, budget: 10, over: 0, added: 0) + in_order,
+    }
+
+    expect run_command("pin t --cache 8K --budget 8 --pins p --save q")
+      == CommandResult { stdout: two_rivalries_report(pinned: 3, budget: 8, over: 490, added: 2) }
+    expect run_command("pin t --cache 8K --budget 8 --pins q --save r")
+      == CommandResult { stdout: two_rivalries_report(pinned: 5, budget: 8, over: 0, added: 0) }
+    expect read_file("q") == read_file("r")
+  })
+}
+
+// Only odd frames are left for 0x1000. If the list left out 0x0 and 0x9000, it could get an even
+// one.
+test "pin lists the pins outside the trace too, since its counts depend on them" with scenarios {
+  expected = """
+    Trace: 4 accesses to 2 pages
+    Machine: 2 colors, 5 frames
+    Pinned: 1 of 2 pages, and 2 outside the trace
+    Cold misses, which no placement avoids: 2
+
+    Over the budget of 2 with the given pins: 0 of 1,000 placements
+    Pages to pin: 1 of 2, 0 of them new
+    Most misses with those pins: 2
+    Over the budget with fresh seeds: 0 of 1,000 placements
+    # page  frame
+    0x0         4  # color 0
+    0x2000      2  # color 0
+    0x9000      0  # color 0
+
+    """
+  with_tool(() => {
+    write_file("t", two_rounds)
+    write_file("p", "9000 0\n2000 2\n0 4\n")
+    expect run_command("pin t --cache 8K --frames 5 --budget 2 --pins p")
+      == CommandResult { stdout: expected }
   })
 }
 
@@ -642,15 +766,24 @@ fn count_after(label: Str, printed: Str) -> Int {
 
 test "find reproduces all that pin prints" (workload: Workload, seed: u32, slack: u8)
     with scenarios {
+  (pinning, start) = each(("", "no pins:"), ("--pins given", "the given pins:"))
   with_tool(() => {
     common = "trace {write_workload(workload)} --placements 7 --blame 2"
-    first = run_command("find {common} --seed {seed}").stdout
+    given: List<Text> = ["0x800 8", "0x0 {seed % 7}", "0x18 7"]
+    write_file("given", given.join("\n"))
+    first = run_command("find {common} {pinning} --seed {seed}").stdout
     (least, most) = (count_after("coloring:", first), count_after("worst", first))
     budget = least + Int(slack) % (most - least + 1)
     tried = "{common} --budget {budget} --seed {seed}"
-    pinned = run_command("pin {tried} --save p").stdout
+    pinned = run_command("pin {tried} {pinning} --save p").stdout
     over = "budget of {budget.with_commas()}:"
-    expect after("no pins:", pinned) == after(over, run_command("find {tried}").stdout)
+    expect after(start, pinned) == after(over, run_command("find {tried} {pinning}").stdout)
+    if pinning != "" {
+      saved = read_file("p") else panic("it was saved")
+      rows = saved.lines().map(line => line.words().list()[..2].join(" "))
+      expect given.all(row => rows.has(row))
+      expect after("to pin:", pinned).ends_with(", {rows.size - 1 - given.size} of them new")
+    }
 
     again = run_command("find {tried} --pins p").stdout
     expect after(over, again) == "0 of 7 placements"

@@ -46,6 +46,7 @@ pub data Pin {
   seed: Seed = default_seed,     // the first placement's seed, from which the others count up
   blame: Count = default_blame,  // how many of the worst placements to build the graph from
   budget: Size,                  // the most misses that the timing test can have and still pass
+  pins: cli.File?,               // keep the pins that this file lists, and add to them
 }
   where 2 * placements - 1 <= Int.max_value() - seed,
     "--seed is too large for that many placements, and as many fresh ones"

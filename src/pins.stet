@@ -73,6 +73,16 @@ pub fn Memory.adding(self, pages: [Size], placement: [Frame]) -> Memory {
   Memory.new(@frames, held)
 }
 
+// Returns the listed pins together with its own. Those outside the trace stay, since a seed would
+// stand for another placement if their frames were free.
+pub fn Memory.added_to(self, take listed: Pins, addresses: [u64]) -> Pins {
+  for page, pin in @pins {
+    if pin is some(frame) { listed[addresses[page]] = frame }
+  }
+
+  listed
+}
+
 pub fn Memory.page_count(self) -> Size { @pins.size }
 
 pub fn Memory.pin_count(self) -> Size { @pinned_frames.size }

@@ -111,11 +111,20 @@ pub fn suggestion(found: Suggestion, best: Trial) -> Text {
   "Suggested coloring: {total}, {comparison} the best random placement\n"
 }
 
-pub fn choice(budget: Size, unpinned: [Trial], chosen: Choice, fresh: [Trial]) -> Text {
+pub fn choice(
+  budget: Size,
+  given: Choice,
+  chosen: Choice,
+  fresh: [Trial],
+  has_pin_file: Bool,
+) -> Text {
   (count, page_count) = (chosen.memory.pin_count(), chosen.memory.page_count())
+  start = if has_pin_file { "the given pins" } else { "no pins" }
+  added = count - given.memory.pin_count()
+  rest: Text = if has_pin_file { ", {added.with_commas()} of them new" } else { "" }
   """
-    Over the budget of {budget.with_commas()} with no pins: {share_over(budget, unpinned)}
-    Pages to pin: {count.with_commas()} of {page_count.with_commas()}
+    Over the budget of {budget.with_commas()} with {start}: {share_over(budget, given.trials)}
+    Pages to pin: {count.with_commas()} of {page_count.with_commas()}{rest}
     Most misses with those pins: {chosen.most_misses().with_commas()}
     Over the budget with fresh seeds: {share_over(budget, fresh)}
 
