@@ -46,7 +46,7 @@ pub data OutOfReach { budget: Size, suggested_misses: Int }
 pub fn few_pins(trace: Trace, given: Choice, goal: Goal, blame: Size) -> Choice {
   proved require given.is_true_of(trace, goal)
   claim if succeeds {
-    result.meets(trace, goal) and identical(result.memory.frames, given.memory.frames)
+    result.meets(trace, goal) and result.memory.keeps(given.memory)
   }
 
   claim if given.meets(trace, goal) { succeeds and identical(result, given) }
@@ -126,9 +126,8 @@ type Search {
   suspects: List<Int>,   // The seeds that are likeliest to be over the budget.
   passes: Size = 0,
 }
-  claim if @best is some(choice) {
-    choice.meets(@trace, @goal) and identical(choice.memory.frames, @given.frames)
-  }
+  claim @given.allows(@suggested)
+  claim if @best is some(choice) { choice.meets(@trace, @goal) and choice.memory.keeps(@given) }
 
 // Pins ever more of the first pages, until they meet the goal or can't beat the best. It can't
 // bisect, since more pins can be worse: a suggestion may crowd many pages into a few colors.

@@ -49,8 +49,15 @@ fn run(given: Options) {
     is_of_input(recording) and is_as_given(memory, recording)
   }
 
-  claim before run_pin(_, memory, _, request, _) {
-    request.pins is not none or every pin in memory.pins { pin is none }
+  // `pin` starts from the pin file's pins, or from none if there's no file.
+  claim before run_pin(_, memory, listed, request, _) {
+    if request.pins is some(file) {
+      any inputs.read_pins(source, _, _) returned in_file {
+        identical(source, file) and identical(in_file, listed)
+      }
+    } else {
+      listed.is_empty() and every pin in memory.pins { pin is none }
+    }
   }
 
   trace_file = match given.command {
@@ -289,6 +296,15 @@ fn run_replay(recording: Recording, memory: Memory, request: Replay) -> Outcome 
   }
 }
 
+// It has every listed page, even one outside the trace, and only with its listed frame.
+spec fn lists_unmoved(addresses: [u64], placement: [Frame], listed: Pins) -> Bool {
+  addresses.size == placement.size
+    and (every address, _ in listed { addresses.has(address) })
+    and every at, address in addresses {
+      not listed.has(address) or listed.get(address) == placement[at]
+    }
+}
+
 fn run_pin(
   take recording: Recording,
   memory: Memory,
@@ -296,11 +312,14 @@ fn run_pin(
   request: Pin,
   is_saving: Bool,
 ) -> Outcome {
+  proved require memory.agrees_with(listed, recording.addresses)
+
   // Each count is the one that `find` and `replay` give that seed, with the given pins or these.
   claim before report.choice(budget, given, chosen, fresh, _) {
     budget == request.budget
       and given.trials.size == chosen.trials.size == fresh.size == request.placements
-      and identical(chosen.memory.frames, memory.frames)
+      and identical(given.memory, memory)
+      and chosen.memory.keeps(memory)
       and are_replayed(given.trials, request.seed, old recording, memory)
       and are_replayed(chosen.trials, request.seed, old recording, chosen.memory)
       and are_replayed(fresh, request.seed + request.placements, old recording, chosen.memory)
@@ -311,6 +330,12 @@ fn run_pin(
     every trial in chosen.trials { trial.misses <= chosen.most_misses() <= request.budget }
   }
 
+  // No given pin is moved or lost, in the list that's printed or the one that's saved.
+  claim before report.placement_file(addresses, _, placement) {
+    lists_unmoved(addresses, placement, listed)
+  }
+
+  claim if succeeds { lists_unmoved(result.addresses, result.placement, listed) }
   claim if succeeds { result.cold_misses == (old recording).cold_misses() }
 
   trace = Trace.of(recording)

@@ -64,18 +64,36 @@ pub fn Memory.of(recording: Recording, available: Frames, listed: Pins) -> Memor
   Memory.new(remaining, recording.addresses.map(address => listed.get(address)))
 }
 
+// It has the same frames as the other, and all of the other's pins.
+pub spec fn Memory.keeps(self, other: Memory) -> Bool {
+  identical(@frames, other.frames)
+    and @pins.size == other.pins.size
+    and every page, pin in other.pins { pin is none or pin == @pins[page] }
+}
+
 // Also pins these pages, to their frames in a placement that it allows.
 pub fn Memory.adding(self, pages: [Size], placement: [Frame]) -> Memory {
-  claim identical(result.frames, @frames)
+  proved require @allows(placement)
+  claim result.keeps(self)
 
   var held = copy @pins
   for page in pages { held[page] = placement[page] }
   Memory.new(@frames, held)
 }
 
+// Each of the trace's pages that's listed is pinned to its listed frame.
+pub spec fn Memory.agrees_with(self, listed: Pins, addresses: [u64]) -> Bool {
+  @pins.size == addresses.size and every page, address in addresses {
+    not listed.has(address) or @pins[page] == listed.get(address)
+  }
+}
+
 // Returns the listed pins together with its own. Those outside the trace stay, since a seed would
 // stand for another placement if their frames were free.
 pub fn Memory.added_to(self, take listed: Pins, addresses: [u64]) -> Pins {
+  proved require @agrees_with(listed, addresses)
+  claim every address, frame in old listed { result.get(address) == frame }
+
   for page, pin in @pins {
     if pin is some(frame) { listed[addresses[page]] = frame }
   }
