@@ -70,3 +70,20 @@ for placement in drawn suggested; do
   moved=$(awk 'NR == FNR { frame[$1] = $2; next } frame[$1] != $2' $placement pins)
   check -z "$moved"
 done
+
+# A tighter budget adds to those pins, and keeps them all, even one that's outside the trace.
+budget=$(reported median 2)
+spare=$(awk '{ taken[$2] = 1 } END { for (frame = 100; frame in taken; frame++); print frame }' pins)
+echo "0xffff0000 $spare" >> pins
+"$PROGRAM" pin trace --frame-list frames --budget "$budget" --pins pins --save more > report
+most=$(reported Most 6)
+check "$most" -le "$budget"
+check "$(reported Pages 7)" -gt 0
+check "$(reported Pages 7)" = $(($(wc -l < more) - $(wc -l < pins)))
+moved=$(awk 'NR == FNR { frame[$1] = $2; next } frame[$1] != $2' more pins)
+check -z "$moved"
+
+"$PROGRAM" find trace --frame-list frames --pins more > report
+"$PROGRAM" replay trace --frame-list frames --pins more --seed "$(reported worst 4)" --save drawn > replayed
+check "$(reported worst 2)" = "$most"
+check "$(simulate drawn)" = "$most"

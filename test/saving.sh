@@ -64,7 +64,7 @@ for command in find 'replay --seed 1' 'pin --cache 8K --budget 2'; do
   expect 0 "$run trace --save /dev/null"
 done
 
-for command in find 'replay --seed 1'; do
+for command in find 'replay --seed 1' 'pin --cache 8K --budget 2'; do
   run="\"\$PROGRAM\" $command"
   for name in pins ./pins pins.soft pins.hard; do
     for source in pins pins.soft '/dev/stdin < pins'; do
