@@ -77,7 +77,7 @@ still end that way, and a log that stops after a whole line is answered for what
 | `--cache`, `--page`, `--line` | The sizes. The number of colors is the cache's over the page's. | 256K, 4K, 64 |
 | `--frames N` or `--frame-list FILE` | The available frames: 0 to N-1, or those in the file | 1,048,576 |
 | `--save FILE` | Where to write the suggested or replayed placement, or the chosen pins | |
-| `--pins FILE` | Pages that `find` and `replay --seed` hold to their frames | |
+| `--pins FILE` | Pages that `find`, `pin` and `replay --seed` hold to their frames | |
 | `--placements N`, `--seed N` | How many seeds `find` or `pin` tries, and the first of them | 1000, 1 |
 | `--budget MISSES` | The most misses with which the test passes. `pin` needs it | |
 | `--blame N` | How many of the worst placements the graph is built from | 256 |
@@ -119,6 +119,29 @@ Save the pins with `--save`, and give that file, or one of your own, to `find` o
 `--pins FILE`. Each pinned page then gets its frame, and a seed draws the other pages from the frames
 that remain, so it needs the same pins to be replayed. The pins also work on a trace that has other
 pages. One for a page that the trace never touches still takes its frame.
+
+If your pins aren't enough for another trace or a tighter budget, give them to `pin`, which keeps
+them all and adds the few that are missing:
+
+    ./pagecolor pin samples/filter.trace --cache 64K --budget 1500 --save pins.txt
+    ./pagecolor pin samples/filter.trace --cache 64K --budget 900 --pins pins.txt --save more.txt
+
+```text
+Trace: 80 accesses to 6 pages
+Machine: 16 colors, 1,048,576 frames
+Pinned: 4 of 6 pages
+Cold misses, which no placement avoids: 292
+
+Over the budget of 900 with the given pins: 69 of 1,000 placements
+Pages to pin: 5 of 6, 1 of them new
+Most misses with those pins: 444
+Over the budget with fresh seeds: 0 of 1,000 placements
+```
+
+It adds none if no tried seed is over the budget with your pins, and exits with 3 if the coloring that
+`find` suggests with them is over it. The list has the given pins and the new ones together, lowest
+address first. That includes any given pins outside the trace, since the counts depend on the frames
+that they take, but `Pages to pin:` counts only the trace's pages.
 
 ## Files
 
@@ -199,8 +222,10 @@ tuned code itself. The claims on the three commands are in src/main.stet.
 - **Pins are kept.** In a seed's placement and in the suggestion, each pinned page has its frame, and
   no other page has a pinned frame, even one whose page is outside the trace. For the search's
   coloring, that too is checked on every run.
-- **With the pins that `pin` chooses, no seed that it tried is over the budget.** It pins nothing if
+- **With the pins that `pin` chooses, no seed that it tried is over the budget.** It adds no pin if
   none was over, and only gives up if its suggested coloring is over the budget.
+- **`pin` never moves or loses a given pin.** Its list has every page that was read from the pin file,
+  even one outside the trace, and only with the frame that it had there.
 - The parsers for single lines can't crash, and every cache shape within the limits is accepted.
 
 ## Where the proofs stop
@@ -221,7 +246,8 @@ tuned code itself. The claims on the three commands are in src/main.stet.
   byte to its physical address.
 - The percentiles, the histogram and the budget, and printing and saving the results.
 - That good pins are accepted, and that the pins that `pin` writes read back as the ones that it chose.
-- That `pin` starts from the same suggestion as `find`, and how few pages it pins.
+- That `pin` starts from the same suggestion as `find`, how few pages it pins, and the order of its
+  list.
 - Which files `--save` replaces.
 - That `find` still finishes when a loop has more than four billion misses.
 - That each placement is equally likely.
