@@ -195,64 +195,64 @@ took 23 s.
 ## What's proved
 
 These hold for every trace, cache and set of frames, in any run that finishes. They're about the
-tuned code itself. The claims on the three commands are in src/main.stet.
+code that really runs, with all its shortcuts. The claims on the three commands are in src/main.stet.
 
 - **The counts are real.** Each miss count is what a direct-mapped cache that goes by physical
-  addresses would have, for that trace and placement. That covers `replay`'s count, the count of
-  every seed that `find` or `pin` runs, and the suggestion's, with or without pins. The cache that
-  they're measured against is in src/physical.stet.
-- **The commands agree.** With the same pins, a seed stands for the same placement in each, and a
-  placement has the same count in each, although they draw and count in different ways.
-- **No line of a trace is lost, repeated or guessed at.** A file or a stream is read as the plain
-  parser would read it a line at a time, wherever it's cut into pieces, and whether or not Lackey's
-  lines are decoded the fast way. If that parser refuses any line, there's no answer. This assumes
-  that the file doesn't change while it's read.
-- **A trace that names two processes is never answered,** however far apart the messages are. Which
-  process a line names is up to the plain parser.
-- **Nor is one that names a process and ends in an access with no line feed.**
+  addresses would have, for that trace and placement. That covers `replay`'s count, each seed's in
+  `find` and `pin`, and the suggestion's, with or without pins. The cache that they're measured
+  against is in src/physical.stet.
+- **The commands agree.** With the same trace, sizes, frames and pins, a seed stands for the same
+  placement in each command, and has the same count.
+- **No line of a trace is lost, repeated or guessed at.** A file or a stream gives the same answer as
+  if it were read one line at a time. If any line is bad, there's no answer.
+- **A trace that names two processes is never answered,** however far apart the messages are.
+- **A cut log is never answered** if it names a process and ends in an access with no line feed.
 - **Blame is fair.** The two pages of each pair have the color that's given, in the placement that's
   named. The pair's count is just the misses that each had there because the other had evicted its
   line. That's measured against a plain replay by colors, in src/columns.stet.
 - **Placements fit.** A seed's placement, the suggestion, and any placement file that's accepted
-  give every page an available frame, and no two pages the same one. For the suggestion, that's
-  because the search's coloring is checked on every run, and loses to the best random placement if
-  it doesn't fit.
+  give every page an available frame, and no two pages the same one.
 - **The suggestion has no more misses than any seed that was tried,** and every seed that was asked
   for is tried.
 - **Pins are kept.** In a seed's placement and in the suggestion, each pinned page has its frame, and
-  no other page has a pinned frame, even one whose page is outside the trace. For the search's
-  coloring, that too is checked on every run.
-- **With the pins that `pin` chooses, no seed that it tried is over the budget.** It adds no pin if
-  none was over, and only gives up if its suggested coloring is over the budget.
+  no other page has a pinned frame, even one whose page is outside the trace.
+- **With the pins that `pin` chooses, no seed that it tried is over the budget.** A fresh seed still
+  can be. It chooses no new pin if no tried seed was over, and only gives up if its suggested coloring
+  is over the budget. That the list it prints or saves has just the pins it chose is only tested.
 - **`pin` never moves or loses a given pin.** Its list has every page that was read from the pin file,
   even one outside the trace, and only with the frame that it had there.
-- The parsers for single lines can't crash, and every cache shape within the limits is accepted.
+- Parsing a single line can't crash, and every cache shape within NOTES.md's limits is accepted.
+
+The suggestion comes from a heuristic search, whose coloring is checked on every run. If that doesn't
+fit, moves a pin or is no better, the best random placement is suggested in its place.
 
 ## Where the proofs stop
 
-- They take the plain parser's word for what a line means, and end at the numbers that are handed
-  over to be printed or saved.
+- They start from what each line is taken to say, and end at the numbers that are handed over to be
+  printed or saved.
+- They assume that the trace doesn't change while it's read. They can't tell that a log is unfinished,
+  or that it has the accesses of a second process that left no message.
 - They don't say that a run finishes. It could still run out of memory, or stop on a check.
-- They rely on Stet's own library, such as its promise that the pieces are joined in order.
+- They rely on Stet's own library, such as its promise that work on several cores is joined in order.
 
 ## What's only tested
 
-- What the plain parser makes of a line, and reading the options, frame lists, placement files and
-  pin files.
+- What a single line of a trace says: its access, the process that it names, or that it's bad.
+- Reading the options, frame lists, placement files and pin files, and that good ones are accepted.
 - That a good trace is accepted, that one with too many pages is refused, the number of the line
-  that an error names, and that only pages that the trace touches are listed.
+  that an error names, and that a placement lists only pages that the trace touches.
 - That the pairs are the *worst* ones, that none is left out, and that each is given with the
   placement in which it cost the most. These are compared with a plain cache that follows every
   byte to its physical address.
-- The percentiles, the histogram and the budget, and printing and saving the results.
-- That good pins are accepted, and that the pins that `pin` writes read back as the ones that it chose.
-- That `pin` starts from the same suggestion as `find`, how few pages it pins, and the order of its
-  list.
+- The percentiles, the histogram, the number of placements over the budget, the numbers of pinned and
+  new pages, and printing and saving the results.
+- That `pin`'s list is in order, and gives the same counts when it's passed to `find --pins`.
+- That `pin` succeeds whenever `find`, with the same options, suggests a coloring within the budget.
+- How few pages `pin` pins. It can be many times what's needed, as on a table that's read at random.
 - Which files `--save` replaces.
 - That `find` still finishes when a loop has more than four billion misses.
 - That each placement is equally likely.
-- That the search's coloring gets its frames, and how good it is. The search is a heuristic, so a
-  better coloring may exist.
+- That the search finds a coloring that fits, and how good it is. A better one may exist.
 
 Beside the proofs, test/large.sh compares the built program's counts with a second simulator's, on
 five million accesses, and test/tuned.sh compares its output with that of the untuned program.
