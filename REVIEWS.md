@@ -63,3 +63,65 @@ The worst is first. README.md or NOTES.md allows each of them.
 
 I also tried the fork that goes on to run another program, which you've settled. A log of
 `sh -c '/bin/true; /bin/true; :'` was answered with 3,716 of the children's accesses, as README.md warns.
+
+## 2027-01-08, of 0fd3d43
+
+A second review, of what the first one left out. It found one bug, and one more gap.
+
+### The bug
+**`pin` takes minutes with a frame list that has a frame on each line.**
+
+    awk 'BEGIN { for (r = 0; r < 20; r++) for (p = 0; p < 3000; p++) printf "%x\n", p * 4096 }' > loop
+    seq 0 4194303 > each
+    echo 0-4194303 > run
+    pagecolor pin loop --cache 16M --budget 6000 --frame-list each
+
+It should take about 5 s. The list is the frames of a 16 GB machine, in a form that README.md allows.
+With the same frames as `--frame-list run` or `--frames 4194304`, `pin` takes under 5 s. And `find`
+reads the long list and answers in 0.8 s.
+
+It took 137 s, for just the same output, which is right. A user can't always shorten the list, since a
+real machine's free frames are scattered. With 3.2 million frames picked at random from 8 million, it
+took 101 s, and with `seq 0 1048575`, which is just the default frames, 53 s.
+
+Real traces have it too. On Lackey's log of ten copies of a 4 MB array, with
+`--cache 16M --budget 200000`, `pin` took 67 s with `each`, and 4 s with `--frames 4194304`.
+
+### For the owner to decide
+The first review's five gaps are still open. README.md and NOTES.md allow this one too.
+
+6. **The suggestion can have many times the misses that it needs to, and `pin` then gives up on a
+   budget that's easy to meet.** Here each even page only competes with odd ones, so two colors are
+   enough to leave just the 128 cold misses:
+
+       awk 'BEGIN { x = 1; for (line = 0; line < 64; line++) {
+         x = x * 48271 % 2147483647; a = x % 16 * 2; x = x * 48271 % 2147483647; b = x % 16 * 2 + 1
+         for (i = 0; i < 100; i++) printf "%x\n%x\n", a * 4096 + line * 64, b * 4096 + line * 64 } }' > pairs
+       awk 'BEGIN { for (p = 0; p < 32; p++) printf "%x %d\n", p * 4096, p }' > all
+       pagecolor pin pairs --cache 8K --budget 1000
+       pagecolor replay pairs --cache 8K --seed 1 --pins all
+
+   `pin` exits with 3, since "even the suggested coloring has 1,118 misses", and `replay` then counts
+   128. I built 300 more traces from a coloring that has only cold misses, with other pages competing
+   at each offset, and 2 to 64 colors. The suggestion was worse on 175, by up to 5.4 times. It isn't a
+   bug, since SPEC.md only asks it to match the best random placement, which had 2,900 here. Should the
+   search try harder, or `pin` say that a better coloring may exist, as gap 5 asks?
+
+### What I tried
+Nothing else went wrong.
+- 419 generated traces at the sizes where the code changes its method, such as 8,192 colors, 32,768
+  and 65,536 pages, loops of 255 passes and `--top 65536`. The suggestion's and the worst seed's counts,
+  and the pairs' counts, agreed with a simulator of my own. `find` printed the same on one core, and for
+  158 of them under Valgrind, which has no AVX-512. Where I ran `pin`, `find --pins` reproduced its
+  worst count.
+- About 4,500 logs of 19 MB, each as a file and through a pipe, with bad, odd or very long lines where
+  the pieces and buffers meet. Each error named the first bad line, and no access was lost.
+- 600 more traces with a known best coloring, in which the pages fit the cache, at once or phase by
+  phase. With pins and scarce frames too, the suggestion was the best on all but three.
+- Lackey's logs of threads, a transpose, binary searches and long copies, of up to 65,607 pages. On two
+  logs, I also tried pages of 64 bytes to 1G, lines of 1 to 4,096 bytes, and caches of 4K to 64G.
+- Pins for `ls -l` at three budgets, under 100,000 further seeds. At most 0.25% were over the budget.
+- Sizes and numbers in odd forms, pin files and frame lists with a byte order mark or CR LF, a gigabyte
+  with no line feed, and a log that grows while it's read.
+- `--save` through links and `..`, to a full device, and past a limit on a file's size, which left the
+  old placement whole.
