@@ -17,9 +17,9 @@ pub type Frames {
   claim @ranks.size == @runs.size and (@ranks.first() else @count) == 0
   claim every at, run in @runs { @ranks[at] + run.size() == (@ranks.get(at + 1) else @count) }
 
-  // The runs are in rising order, and don't overlap.
+  // The runs are in rising order, with gaps between them, so there's one way to keep any frames.
   claim every j in 0..@runs.size {
-    every i in 0..j { @runs[i].last < @runs[j].first }
+    every i in 0..j { @runs[i].last + 1 < @runs[j].first }
   }
   claim every j in 0..@runs.size {
     every i in 0..j { @ranks[i] + @runs[i].size() <= @ranks[j] }

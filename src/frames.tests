@@ -13,6 +13,14 @@ test "it has each listed frame once, and no others" (ends: List<(Low, Low)>) {
   for frame in 0..32 { expect frames.has(frame) == expected.has(frame) }
 }
 
+test "the same frames are kept the same way, however they're listed" (ends: List<(Low, Low)>) {
+  frames = Frames.of(ends.map(((a, b)) => Run { first: min(a, b), last: max(a, b) }))
+  singles =
+    List.filled_by(frames.count, rank => { Run { first: frames.at(rank), last: frames.at(rank) } })
+
+  expect Frames.of(each(singles, singles.reversed() + singles)) == frames
+}
+
 test "taking frames away leaves just the others" (ends: List<(Low, Low)>, taken: List<Low>) {
   frames = Frames.of(ends.map(((a, b)) => Run { first: min(a, b), last: max(a, b) }))
   left = frames.without(taken.map(frame => Frame(frame)))

@@ -157,6 +157,30 @@ test "pages only land in the listed frames" with scenarios {
   })
 }
 
+test "how a list of frames is written never changes an answer" (workload: Workload, cuts: u8)
+    with scenarios {
+  // It splits 0-8 after any of its frames, and lists the parts from the highest.
+  ends = [0, 1, 2, 3, 4, 5, 6, 7, 8].filter(frame => frame == 8 or (cuts >> frame) & 1 == 1)
+  parts = List.filled_by(ends.size, at => "{(ends.get(at - 1) else -1) + 1}-{ends[at]}\n")
+  with_tool(() => {
+    machine = write_workload(workload)
+    write_file("list", parts.reversed().join("") + parts[0])
+    write_file("pins", "0 3\n800 5\n")
+    found = run_command("find trace {machine} --placements 7").stdout
+    budget = (count_after("coloring:", found) + count_after("worst", found)) / 2
+    for command in [
+      "find --placements 7",
+      "replay --seed 1",
+      "pin --placements 7 --budget {budget}",
+    ] {
+      for pinning in ["", "--pins pins"] {
+        line = "{command} trace {pinning} {machine}"
+        expect run_command(line.replace("--frames 9", "--frame-list list")) == run_command(line)
+      }
+    }
+  })
+}
+
 test "a bad frame list is refused" with scenarios {
   with_tool(() => {
     write_file("list", "")
