@@ -177,9 +177,10 @@ fn Search.let_go(edit self, order: [Size]) {
 // The suspects go first, to save most surveys.
 fn Search.attempt(edit self, pages: [Size]) -> Bool {
   memory = @given.adding(pages, @suggested)
+  var drawer = placements.Drawer.new(@trace, memory)
   for first in 0..@suspects.size by lane_count {
     seeds = @suspects[first..].first_items(lane_count)
-    misses = @count_misses(seeds.map(seed => placements.draw_coloring(seed, @trace, memory)))
+    misses = @count_misses(seeds.map(seed => drawer.draw_coloring(seed, @trace, memory)))
     if misses.find_max_by(count => count) is some(worst) and misses[worst] > @goal.budget {
       @suspects.swap(0, first + worst)
       return false

@@ -2,10 +2,10 @@ import random
 import ./frames { Frame, Frames, Run }
 import ./model { Few, Workload, by_address, visits }
 
-const plenty = Frames.of([Run { first: 0, last: 9999 }])
+fn plenty() -> Frames { Frames.of([Run { first: 0, last: 9999 }]) }
 
 fn pinned_pages(trace: Trace, goal: Goal) -> List<Int> {
-  added_pages(trace, model.unpinned(trace, plenty), goal)
+  added_pages(trace, model.unpinned(trace, plenty()), goal)
 }
 
 fn added_pages(trace: Trace, given: Memory, goal: Goal) -> List<Int> {
@@ -78,7 +78,7 @@ test "pages that cost nothing are let go" {
 test "only the missing pins are added, even to bad or needless ones" {
   // Pages 0 and 1 are held to one color, which costs 20 misses. 2 is the rival of 3, and 4 of 5.
   trace = visits(2, [0, 1].repeat(11) + [2, 3].repeat(7) + [4, 5].repeat(6) + [6, 7])
-  given = Memory.new(plenty, [0, 2, 5, none, none, none, 9, none])
+  given = Memory.new(plenty(), [0, 2, 5, none, none, none, 9, none])
   for (extra, count) in [(42, 0), (41, 1), (30, 1), (29, 3), (20, 3)] {
     goal = Goal { budget: 8 + extra, first_seed: 1, seed_count: 100 }
     expect added_pages(trace, given, goal) == [3, 4, 5][..count]
@@ -96,7 +96,7 @@ test "it needs no more pins than the plain method" {
   set_time_limit(120s)
   var rng = random.new(each(1..=4))
   trace = visits(8, List.filled_by(600, _ => rng.below(rng.between(1, rng.between(1, 30)))))
-  memory = model.with_and_without_pins(trace, plenty, 1)
+  memory = model.with_and_without_pins(trace, plenty(), 1)
   trials = survey.run(trace, memory, 1, 100)
   edges = graph.build(trace, memory, survey.worst_seeds(trials, 256), 999)
   found = suggest.suggest(trace, memory, trials, edges)
@@ -108,7 +108,7 @@ test "it needs no more pins than the plain method" {
   })
 
   var held = copy memory.pins, needed = 0
-  while survey.run(trace, Memory.new(plenty, held), 1, 100)[99].misses > budget {
+  while survey.run(trace, Memory.new(plenty(), held), 1, 100)[99].misses > budget {
     held[order[needed]] = found.placement[order[needed]]
     needed += 1
   }

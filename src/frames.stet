@@ -9,10 +9,16 @@ pub data Run { first: Frame, last: Frame } where first <= last
 
 pub fn Run.size(self) -> Int { @last - @first + 1 }
 
+// A frame's *rank* is how many available frames are below it. A real machine's list has millions of
+// runs, so copies share them.
 pub type Frames {
-  pub readonly runs: List<Run>,
+  pub readonly runs: Frozen<List<Run>>,
   pub readonly count: Size,
-  ranks: List<Size>,  // For each run, how many frames come before it.
+  ranks: Frozen<List<Size>>,  // For each run, how many frames come before it.
+
+  // There's a signpost for every 2^step_bits ranks, which makes a few for each run.
+  signposts: Frozen<List<Signpost>>,
+  step_bits: StepBits,
 }
   claim @ranks.size == @runs.size and (@ranks.first() else @count) == 0
   claim every at, run in @runs { @ranks[at] + run.size() == (@ranks.get(at + 1) else @count) }
@@ -24,6 +30,20 @@ pub type Frames {
   claim every j in 0..@runs.size {
     every i in 0..j { @ranks[i] + @runs[i].size() <= @ranks[j] }
   }
+  claim @count <= @signposts.size << @step_bits
+  claim every at, post in @signposts { post.stands_at(at << @step_bits, @runs, @ranks) }
+
+type StepBits = Int where 0 <= it <= 56
+
+// The run that has some rank. Its ranks stop before `end`, and its frames are `offset` above them.
+data Signpost { run: Size, end: Size, offset: Int }
+
+spec fn Signpost.stands_at(self, rank: Int, runs: [Run], ranks: [Size]) -> Bool {
+  @run < runs.size == ranks.size
+    and ranks[@run] <= rank
+    and @end == ranks[@run] + runs[@run].size()
+    and @offset == runs[@run].first - ranks[@run]
+}
 
 spec fn is_listed(runs: [Run], frame: Int) -> Bool {
   any run in runs { run.first <= frame <= run.last }
@@ -39,16 +59,47 @@ pub fn Frames.of(listed: [Run]) -> Frames {
     invariant every frame: Frame { is_listed(runs, frame) == is_listed(in_order[..at], frame) }
     invariant first_unlisted == 0 or (any i in 0..at { in_order[i].last + 1 == first_unlisted })
     invariant every earlier in runs { earlier.last < first_unlisted }
+    invariant if runs.last() is some(previous) { previous.last + 1 == first_unlisted }
 
     if run.last < first_unlisted { continue }
     fresh = Run { first: max(run.first, first_unlisted), last: run.last }
-    runs.push(fresh)
-    ranks.push(count)
+    if runs.last() is some(previous) and fresh.first == first_unlisted {
+      runs[runs.size - 1] = Run { first: previous.first, last: fresh.last }
+    } else {
+      runs.push(fresh)
+      ranks.push(count)
+    }
+
     count += fresh.size()
     first_unlisted = run.last + 1
   }
 
-  Frames { runs, count, ranks }
+  step_bits = max((count / max(runs.size, 1)).bit_width() - 3, 0)
+  signposts = signposts_for(runs, ranks, step_bits)
+  Frames {
+    runs: Frozen.of(runs),
+    count,
+    ranks: Frozen.of(ranks),
+    signposts: Frozen.of(signposts),
+    step_bits,
+  }
+}
+
+fn signposts_for(runs: [Run], ranks: [Size], step_bits: StepBits) -> List<Signpost> {
+  proved require ranks.size == runs.size and (ranks.first() else 0) == 0
+  proved require every at in 1..runs.size { ranks[at] == ranks[at - 1] + runs[at - 1].size() }
+  claim every at, run in runs { ranks[at] + run.size() <= result.size << step_bits }
+  claim every at, post in result { post.stands_at(at << step_bits, runs, ranks) }
+
+  var signposts = List<Signpost>()
+  for at, run in runs {
+    invariant at == runs.size or ranks[at] <= signposts.size << step_bits
+
+    post = Signpost { run: at, end: ranks[at] + run.size(), offset: run.first - ranks[at] }
+    while signposts.size << step_bits < post.end { signposts.push(post) }
+  }
+
+  signposts
 }
 
 pub spec fn Frames.includes(self, frame: Int) -> Bool { is_listed(@runs, frame) }
@@ -105,14 +156,28 @@ fn Run.without(self, gaps: [Frame]) -> List<Run> {
   runs
 }
 
-// Returns the frame that has `rank` available frames below it.
+// Returns the frame that has this rank. `pin` looks up hundreds of millions at random, so most take
+// just one read from memory.
 pub fn Frames.at(self, rank: Size) -> Frame {
   require rank < @count
+  claim never panics
+  claim terminates
+  claim any at, run in @runs {
+    result == run.first + rank - @ranks[at] and run.first <= result <= run.last
+  }
+
   claim @includes(result)
 
-  at = @ranks.partition_point(before => before <= rank) - 1
+  post = @signposts[rank >> @step_bits]
+  if rank < post.end { return rank + post.offset }
+
+  var at = post.run + 1
+  while rank >= @ranks[at] + @runs[at].size() { at += 1 }
   @runs[at].first + rank - @ranks[at]
 }
+
+// Makes a later call of `at` quicker.
+pub inline fn Frames.prefetch(self, rank: Size) { @signposts.prefetch(rank >> @step_bits) }
 
 // No two ranks have the same frame.
 pub proof fn frames_rise(available: Frames, lower: Size, higher: Size) {

@@ -76,9 +76,17 @@ pub fn Memory.adding(self, pages: [Size], placement: [Frame]) -> Memory {
   proved require @allows(placement)
   claim result.keeps(self)
 
-  var held = copy @pins
-  for page in pages { held[page] = placement[page] }
-  Memory.new(@frames, held)
+  var held = copy @pins, pinned_frames = copy @pinned_frames
+  for page in pages {
+    invariant held.size == placement.size
+    invariant every at, pin in held { pin == placement[at] or (pin is none and @pins[at] is none) }
+    invariant every frame: Frame { pinned_frames.has(frame) == held.has(frame) }
+
+    held[page] = placement[page]
+    _ = pinned_frames.add(placement[page])
+  }
+
+  Memory { frames: @frames, pins: held, pinned_frames }
 }
 
 // Each of the trace's pages that's listed is pinned to its listed frame.

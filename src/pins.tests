@@ -2,17 +2,19 @@ import random
 import ./frames { Run }
 import ./model { Few }
 
-const seven_frames = Frames.of([Run { first: 3, last: 5 }, Run { first: 10, last: 13 }])
+fn seven_frames() -> Frames {
+  Frames.of([Run { first: 3, last: 5 }, Run { first: 10, last: 13 }])
+}
 
 // The trace has the pages at 0, 8, 16 and 24.
 fn memory_with(pins: [(u64, Frame)]) -> Memory? {
   shape = model.Shape { cache_bytes: 16, page_bytes: 8, line_bytes: 4 }
   recording = model.recording_of(shape, [model.access_of(0, 32)])
-  Memory.of(recording, seven_frames, Map.of_pairs(pins))
+  Memory.of(recording, seven_frames(), Map.of_pairs(pins))
 }
 
 test "with no pins, a seed stands for the plain draw" (seed: Int) {
-  expect memory_with([])?.draw(seed) == placements.draw(seed, 4, seven_frames)
+  expect memory_with([])?.draw(seed) == placements.draw(seed, 4, seven_frames())
 }
 
 test "each pinned page has its frame, and no other page has a pinned frame" (
@@ -21,11 +23,11 @@ test "each pinned page has its frame, and no other page has a pinned frame" (
 ) {
   var rng = random.new(seed)
   addresses = rng.sample(List<u64>.filled_by(7, page => u64(8 * page)), count)
-  held = placements.draw(rng.below(1000), count, seven_frames)
+  held = placements.draw(rng.below(1000), count, seven_frames())
   pins = List.filled_by(count, at => (addresses[at], held[at]))
   placement = memory_with(pins)?.draw(seed) else panic("at most three pins are outside")
 
-  expect placements.does_fit(placement, 4, seven_frames)
+  expect placements.does_fit(placement, 4, seven_frames())
   expect memory_with(pins.reversed())?.draw(seed) == placement
   for (address, frame) in pins {
     for page in 0..4 { expect (placement[page] == frame) == (8 * page == address) }

@@ -145,6 +145,7 @@ pub fn Drawer.draw_coloring(edit self, seed: Int, trace: Trace, memory: Memory) 
 
     spec passes += 1
     if not mark(edit @taken, rank) { continue }
+    available.prefetch(rank)
     @ranks[count] = rank
     count += 1
   }
