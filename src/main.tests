@@ -607,6 +607,21 @@ test "pin finds the pages that matter, and its pins steady another trace" with s
   })
 }
 
+fn holds_pins(name: Str) -> CommandResult {
+  refusal(2, "--save would overwrite {name}, which holds saved pins (see --help)")
+}
+
+test "typing --save for --pins doesn't lose the pins" with scenarios {
+  with_tool(() => {
+    write_file("t", one_rivalry)
+    expect run_command("pin t --cache 8K --budget 8 --save p").exit_code == 0
+    saved = read_file("p")
+    ran = run_command("{each("find", "replay --seed 1")} t --cache 8K --save p")
+    expect read_file("p") == saved
+    expect ran == holds_pins("p")
+  })
+}
+
 test "pin pins nothing if the tried seeds pass, even though a fresh one fails" with scenarios {
   expected = """
     {one_rivalry_setup}
