@@ -622,6 +622,39 @@ test "typing --save for --pins doesn't lose the pins" with scenarios {
   })
 }
 
+table Saver   | line: Str                                      | saves_pins: Bool {
+  find        | "find t --placements 3"                        | false
+  find_piped  | "find - --placements 3"                        | false
+  replay      | "replay t --seed 1"                            | false
+  replay_pins | "replay t --seed 1 --pins given"               | false
+  pin         | "pin t --placements 9 --budget 8"              | true
+  pin_nothing | "pin t --placements 9 --budget 12"             | true
+  pin_more    | "pin - --placements 9 --budget 8 --pins given" | true
+}
+
+// It goes by which command saved each file, and knows nothing of how they're told apart.
+test "only pin replaces what pin saved, in any series of saves" (saves: List<(Saver, Bool)>)
+    with scenarios {
+  with_tool(() => {
+    write_file("t", one_rivalry)
+    write_file("given", "3000 1\n")
+    var with_pins = Set<Text>()
+    for (saver, is_first) in saves.first_items(6) {
+      name = if is_first { "first" } else { "second" }
+      before = read_file(name)
+      ran = run_command("{saver.line} --cache 8K --save {name}", input: one_rivalry)
+      if with_pins.has(name) and not saver.saves_pins {
+        expect read_file(name) == before and ran == holds_pins(name)
+      } else {
+        write_file("new", "")
+        expect ran == run_command("{saver.line} --cache 8K --save new", input: one_rivalry)
+        expect ran.exit_code == 0 and read_file(name) == read_file("new")
+        if saver.saves_pins { _ = with_pins.add(name) }
+      }
+    }
+  })
+}
+
 test "pin pins nothing if the tried seeds pass, even though a fresh one fails" with scenarios {
   expected = """
     {one_rivalry_setup}
