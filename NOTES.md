@@ -12,7 +12,8 @@
 4. The suggested coloring fits: every page gets an available frame, and no two get the same one.
 5. The suggested coloring has no more misses than the best random placement that was tried.
 6. A line of input that can't be understood stops the run. It's never skipped or guessed at.
-7. `--save` never changes a file that holds anything but a saved placement, going by its heading.
+7. `--save` never changes a file that holds anything but a saved placement or saved pins, going by its
+   first line. `find` and `replay` never replace saved pins.
 8. A trace that names two processes is never answered, however large it is and however far apart the
    messages are.
 9. In every placement that's drawn or suggested, each pinned page has its frame, and no other page has
@@ -52,7 +53,7 @@
 - If the search doesn't find a coloring that fits and beats the best random placement, that placement
   is the suggestion.
 - With `--save`, `find` writes the suggested placement to the file in place of printing it.
-- A heading may have spaces or tabs around its words as well as between them, a byte order mark before
+- Either saved first line may have spaces or tabs around its words as well as between them, a byte order mark before
   it and CR LF after it. `#page frame` isn't one.
 - `--save` looks at its file again just before it writes, and exits with 2 if something else has
   filled it meanwhile. A file that isn't empty and can't be read is refused too.

@@ -157,11 +157,17 @@ decimal, and so are frames unless they start with `0x`.
 - **A placement** has a page's address and its frame on each line.
 - **A pin file** has the same form, but lists any pages, or none, in any order.
 
-`--save` replaces a regular file only if it's empty, or its first line is a saved placement's heading,
-`# page frame`, with any spaces between the words. Otherwise it exits with 2 before reading the trace.
-A placement that's replaced loses any comments that you added. The trace, the frame list and the pin
-file are spared even if they have that heading, except when they come through a pipe, which hides its
-source.
+A saved placement's first line is its heading, `# page frame`. Saved pins start with the line
+`# pins saved by pagecolor`, above that heading. Either may have any spaces between its words.
+
+`--save` replaces a regular file only if it's empty or a saved placement, and `pin --save` replaces saved
+pins too. Otherwise it exits with 2 before reading the trace. A file that's replaced loses any comments
+that you added. The trace, the frame list and the pin file are spared whatever their first line is,
+except when they come through a pipe, which hides its source.
+
+Pins that an older version saved still work, but aren't protected: they start as a placement does, so
+`find` and `replay` replace them. So do pins that you copy from `pin`'s printed list. To protect such a
+file, put `# pins saved by pagecolor` at its top.
 
 ## Speed
 

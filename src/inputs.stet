@@ -12,7 +12,7 @@ import ./pins { Pins }
 import ./readings { Reading }
 import ./placements
 import ./recordings { BadLine, Recorder, Recording }
-import ./syntax { LineError }
+import ./syntax { Heading, LineError }
 
 pub data BadInput { message: LogLine }
 
@@ -427,12 +427,10 @@ pub fn read_pins(file: cli.File, cache: Cache, available: Frames) -> Pins {
   listed
 }
 
-const placement_heading = "# page frame"
-
-// Whether the first line has just the words that a saved placement starts with. Another kind of
-// file may be one huge line, so this keeps one space of each run, and stops once it has too much.
-pub fn has_placement_heading(path: Path) -> Bool {
-  longest = "\u{feff} {placement_heading} ".size
+// Returns what kind of saved file it is, going by its first line. Another kind of file may be one
+// huge line, so this keeps one space of each run, and stops once it has too much.
+pub fn read_heading(path: Path) -> Heading? {
+  longest = "\u{feff} {Heading.pins.line} ".size
   var input = io.reader(path), line = List<u8>()
   while line.size <= longest and input.fill(1) > 0 {
     byte = input.buffered()[0]
@@ -441,7 +439,7 @@ pub fn has_placement_heading(path: Path) -> Bool {
     input.skip(1)
   }
 
-  without_order_mark(line).trim() == placement_heading
+  syntax.parse_heading(without_order_mark(line))
 }
 
 fn for_each_line(take input: io.Reader, name: LogLine, handle: fn([u8]) fails LineError) {

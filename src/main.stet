@@ -18,6 +18,7 @@ import ./replay
 import ./report
 import ./suggest
 import ./survey { Trial }
+import ./syntax { Heading }
 import ./traces { Trace }
 
 fn main() -> u8 {
@@ -75,7 +76,8 @@ fn run(given: Options) {
     given.frame_list?.path(),
     pin_file?.path(),
   ]
-  if given.save is some(file) { check_output(file, sources) }
+  saves_pins = given.command is :pin(_, _)
+  if given.save is some(file) { check_output(file, sources, saves_pins) }
   shape = Cache.new(given.cache.bytes, given.page.bytes, given.line.bytes)
   available = available_frames(given)
   listed: Pins = if pin_file is some(file) {
@@ -99,11 +101,11 @@ fn run(given: Options) {
 
   if given.save is some(file) {
     // The file may have been filled meanwhile, as by `tee` in the pipe that brought the trace.
-    check_output(file, sources)
-    io.save_or_print(
-      file.path(),
-      add => add(report.placement_file(outcome.addresses, shape, outcome.placement)),
-    )
+    check_output(file, sources, saves_pins)
+    io.save_or_print(file.path(), add => {
+      if saves_pins { add("{Heading.pins.line}\n") }
+      add(report.placement_file(outcome.addresses, shape, outcome.placement))
+    })
   }
 
   io.write_stdout(setup + report.cold_misses(outcome.cold_misses) + "\n" + outcome.text)
@@ -133,17 +135,24 @@ spec fn is_as_given(memory: Memory, recording: Recording) -> Bool {
 // What a command prints, and the pages and frames that `--save` writes.
 data Outcome { cold_misses: Size, text: Text, addresses: List<u64>, placement: List<Frame> }
 
-fn check_output(output: cli.File, sources: [Path?]) {
+fn check_output(output: cli.File, sources: [Path?], saves_pins: Bool) {
   saved = output.path()
   found = io.stat(saved) else return
 
   // Only a regular file is replaced. A terminal or a socket can be both input and output.
   if found.kind != :file { return }
-  if found.size > 0 and not inputs.has_placement_heading(saved) {
-    fail cli.invalid(
+  if found.size > 0 {
+    heading = inputs.read_heading(saved) else fail cli.invalid(
       "pagecolor",
       "--save would overwrite {output.text()}, which isn't a saved placement",
     )
+
+    if heading == :pins and not saves_pins {
+      fail cli.invalid(
+        "pagecolor",
+        "--save would overwrite {output.text()}, which holds saved pins",
+      )
+    }
   }
 
   for source in sources {

@@ -19,6 +19,12 @@ fn not_a_placement(name: Str) -> CommandResult {
   refusal(2, "--save would overwrite {name}, which isn't a saved placement (see --help)")
 }
 
+fn holds_pins(name: Str) -> CommandResult {
+  refusal(2, "--save would overwrite {name}, which holds saved pins (see --help)")
+}
+
+const pins_heading = "# pins saved by pagecolor\n"
+
 test "replay counts a seed's misses, from a file or from standard input" with scenarios {
   expected = """
     Trace: 6 accesses to 2 pages
@@ -262,17 +268,18 @@ test "saving spares a trace that came through a pipe" with scenarios {
   })
 }
 
-fn expect_saving(contents: [u8], is_replaced: Bool) {
+fn expect_saving(contents: [u8], is_replaced: Bool, has_pins: Bool = false) {
   write_file("out", contents)
   for command in commands {
     ran = run_command("{command} trace --save out")
-    if is_replaced {
-      expect ran.exit_code == 0 and ran == run_command("{command} trace --save new")
-      expect read_file("out") == read_file("new")
+    if is_replaced or (has_pins and command.starts_with("pin")) {
+      new = "new.{command.cut(' ').0}"
+      expect ran.exit_code == 0 and ran == run_command("{command} trace --save {new}")
+      expect read_file("out") == read_file(new)
       write_file("out", contents)
     } else {
       expect read_file_bytes("out") == contents
-      expect ran == not_a_placement("out")
+      expect ran == if has_pins { holds_pins("out") } else { not_a_placement("out") }
     }
   }
 }
@@ -302,6 +309,15 @@ test "saving replaces just the files that are empty or have the heading" (
   with_tool(() => expect_saving(text, is_replaced: is_placement or text.is_empty()))
 }
 
+test "saved pins are told by the words of their first line" (changes: List<(ScrapPosition, Scrap)>)
+    with scenarios {
+  var parts = ["", "#", " ", "pins saved by", "   ", "pagecolor", "", "\n# page frame\n1000 7\n"]
+  for (at, scrap) in changes.first_items(2) { parts[at] = scrap.text }
+  text = parts.join("")
+  has_pins = text.cut('\n').0.words().list() == ["#", "pins", "saved", "by", "pagecolor"]
+  with_tool(() => expect_saving(text, is_replaced: false, has_pins))
+}
+
 test "saving judges empty, binary and very wide files by the same rule" with scenarios {
   gap = " ".repeat(100_000)
   with_tool(() => {
@@ -310,6 +326,14 @@ test "saving judges empty, binary and very wide files by the same rule" with sce
     expect_saving("\u{feff}# page frame\r\n", is_replaced: true)
     expect_saving("#{gap}page{gap}frame{gap}\n", is_replaced: true)
     expect_saving("# page frame{gap}and notes\n", is_replaced: false)
+    expect_saving("# pins saved by pagecolor", is_replaced: false, has_pins: true)
+    expect_saving(
+      "\u{feff} # pins\tsaved by{gap}pagecolor \r\n",
+      is_replaced: false,
+      has_pins: true,
+    )
+    expect_saving("\u{feff} # pins saved by pagecolor{gap}too\n", is_replaced: false)
+    expect_saving("# page frame\n{pins_heading}", is_replaced: true)
     expect_saving("\n", is_replaced: false)
     expect_saving([0x1f, 0x8b, 8, 0, 0xff], is_replaced: false)
   })
@@ -319,6 +343,23 @@ test "a file that can't be replaced is refused before the trace is read" with sc
   with_tool(() => {
     waiting = start_command("{each(commands)} - --save trace")
     expect waiting.wait_for_exit(1s) == 2
+  })
+}
+
+test "saved pins are spared before the trace is read, and if they're saved meanwhile"
+    with scenarios {
+  command = "{each("find", "replay --seed 1")} - --save p"
+  with_tool(() => {
+    running = start_command(command)
+    expect running.wait_for_exit(1s) is none
+
+    write_file("p", pins_heading)
+    expect start_command(command).wait_for_exit(1s) == 2
+
+    running.type_text(ping_pong)
+    running.close_input()
+    expect running.wait_for_exit(1m) == 2
+    expect read_file("p") == pins_heading and running.stderr() == holds_pins("p").stderr
   })
 }
 
@@ -553,6 +594,16 @@ test "saving never overwrites the pin file" with scenarios {
   })
 }
 
+test "pin spares saved pins that are its input" with scenarios {
+  with_tool(() => {
+    write_file("p", pins_heading)
+    expect run_command("pin trace --budget 9 --pins p --save ./p")
+      == refusal(2, "--save would overwrite an input (see --help)")
+    expect run_command("find trace --pins p --save p") == holds_pins("p")
+    expect read_file("p") == pins_heading
+  })
+}
+
 // Only 0x3000 and 0x6000 can cost each other a miss.
 const one_rivalry = "1000\n2000\n4000\n5000\n7000\n8000\n3000\n6000\n3000\n6000\n3000\n6000\n"
 
@@ -596,7 +647,7 @@ test "pin finds the pages that matter, and its pins steady another trace" with s
   with_tool(() => {
     write_file("t", one_rivalry)
     expect run_command("pin t --cache 8K --budget 8 --save p") == CommandResult { stdout: expected }
-    listed = read_file("p") else panic("it was saved")
+    listed = read_file("p")?.strip_prefix(pins_heading) else panic("it was saved as pins")
     expect listed.lines().map(line => line.first_bytes(7)) == ["# page ", "0x3000 ", "0x6000 "]
     expect run_command("pin - --cache 8K --budget 8", input: one_rivalry).stdout
       == expected + listed
@@ -607,10 +658,6 @@ test "pin finds the pages that matter, and its pins steady another trace" with s
   })
 }
 
-fn holds_pins(name: Str) -> CommandResult {
-  refusal(2, "--save would overwrite {name}, which holds saved pins (see --help)")
-}
-
 test "typing --save for --pins doesn't lose the pins" with scenarios {
   with_tool(() => {
     write_file("t", one_rivalry)
@@ -619,6 +666,29 @@ test "typing --save for --pins doesn't lose the pins" with scenarios {
     ran = run_command("{each("find", "replay --seed 1")} t --cache 8K --save p")
     expect read_file("p") == saved
     expect ran == holds_pins("p")
+  })
+}
+
+test "pin replaces saved pins, and can add to the new ones" with scenarios {
+  again = """
+    Trace: 12 accesses to 8 pages
+    Machine: 2 colors, 1,048,576 frames
+    Pinned: 2 of 8 pages
+    Cold misses, which no placement avoids: 8
+
+    Over the budget of 8 with the given pins: 0 of 1,000 placements
+    Pages to pin: 2 of 8, 0 of them new
+    Most misses with those pins: 8
+    Over the budget with fresh seeds: 0 of 1,000 placements
+
+    """
+  with_tool(() => {
+    write_file("t", one_rivalry)
+    write_file("p", "{pins_heading}# page  frame\n0x9000      5  # color 1\n")
+    expect run_command("pin t --cache 8K --budget 8 --save p").exit_code == 0
+    expect run_command("pin t --cache 8K --budget 8 --pins p --save q")
+      == CommandResult { stdout: again }
+    expect read_file("q") == read_file("p")
   })
 }
 
@@ -669,7 +739,7 @@ test "pin pins nothing if the tried seeds pass, even though a fresh one fails" w
     write_file("t", one_rivalry)
     write_file("p", "# page frame\n3000 1\n")
     expect run_command("{command} --placements 2 --save p") == CommandResult { stdout: expected }
-    expect read_file("p") == "# page  frame\n"
+    expect read_file("p") == "{pins_heading}# page  frame\n"
     expect run_command("{command} --placements 1").stdout.count(": 0 of 1 placement\n") == 2
   })
 }
@@ -852,9 +922,9 @@ test "find reproduces all that pin prints" (workload: Workload, seed: u32, slack
     expect after(start, pinned) == after(over, run_command("find {tried} {pinning}").stdout)
     if pinning != "" {
       saved = read_file("p") else panic("it was saved")
-      rows = saved.lines().map(line => line.words().list()[..2].join(" "))
+      rows = saved.lines()[2..].map(line => line.words().list()[..2].join(" "))
       expect given.all(row => rows.has(row))
-      expect after("to pin:", pinned).ends_with(", {rows.size - 1 - given.size} of them new")
+      expect after("to pin:", pinned).ends_with(", {rows.size - given.size} of them new")
     }
 
     again = run_command("find {tried} --pins p").stdout

@@ -67,7 +67,7 @@ check "$(reported worst 2)" = "$most"
 check "$(simulate drawn)" = "$most"
 check "$(simulate suggested)" = "$(reported Suggested 3)"
 for placement in drawn suggested; do
-  moved=$(awk 'NR == FNR { frame[$1] = $2; next } frame[$1] != $2' $placement pins)
+  moved=$(awk 'NR == FNR { frame[$1] = $2; next } $1 != "#" && frame[$1] != $2' $placement pins)
   check -z "$moved"
 done
 
@@ -80,7 +80,7 @@ most=$(reported Most 6)
 check "$most" -le "$budget"
 check "$(reported Pages 7)" -gt 0
 check "$(reported Pages 7)" = $(($(wc -l < more) - $(wc -l < pins)))
-moved=$(awk 'NR == FNR { frame[$1] = $2; next } frame[$1] != $2' more pins)
+moved=$(awk 'NR == FNR { frame[$1] = $2; next } $1 != "#" && frame[$1] != $2' more pins)
 check -z "$moved"
 
 "$PROGRAM" find trace --frame-list frames --pins more > report

@@ -75,4 +75,17 @@ for command in find 'replay --seed 1' 'pin --cache 8K --budget 2'; do
   expect 0 "$run trace --pins pins --save other && grep -q color other"
 done
 
+# Only pin replaces saved pins, however they're named, and even if they came through a pipe.
+save_pins="\"\$PROGRAM\" pin trace --cache 8K --budget 2 --save new && cp new other && ln -sf new link"
+for command in find 'replay --seed 1'; do
+  run="\"\$PROGRAM\" $command"
+  for line in \
+    "$run trace --save link" \
+    "$run trace --save /dev/stdout >> new" \
+    "cat new | $run trace --pins /dev/stdin --save new"
+  do
+    expect 0 "$save_pins && { $line; [ \$? = 2 ]; } && cmp new other"
+  done
+done
+
 exit $failed
