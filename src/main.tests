@@ -576,6 +576,24 @@ test "a bad pin file is refused" with scenarios {
   })
 }
 
+const cut_file = "the file was cut short, since its last line has no line feed after it"
+
+test "a saved file that was cut isn't read as other frames" with scenarios {
+  with_tool(() => {
+    write_file("t", "1000\n2000\n3000\n1000\n2000\n3000\n")
+    write_file("short", "{pins_heading}# page   frame\n0x1000  737066  # color 0\n0x2000  54")
+    expect run_command("{each(commands)} t --cache 8K --pins short")
+      == refusal(1, "\"short\": line 4: {cut_file}")
+
+    write_file(
+      "placed",
+      "# page   frame\n0x1000  737066  # color 0\n0x2000  545717  # color 1\n0x3000  601993  # col",
+    )
+    expect run_command("replay t --cache 8K --placement placed")
+      == refusal(1, "\"placed\": line 4: {cut_file}")
+  })
+}
+
 test "pins don't go with a placement file" with scenarios {
   with_tool(() => {
     write_file("p", "1000 1\n2000 2\n")
