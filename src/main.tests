@@ -594,6 +594,34 @@ test "a saved file that was cut isn't read as other frames" with scenarios {
   })
 }
 
+// The runs save what they read, so a frame that was misread would show.
+test "wherever a saved file stops after its first line, it's refused or read as its whole lines"
+    with scenarios {
+  (saver, reader) = each(
+    ("pin --budget 2 --placements 9", "replay --seed 1 --pins"),
+    ("replay --seed 1", "replay --seed 1 --pins"),
+    ("replay --seed 1", "replay --placement"),
+  )
+  with_tool(() => {
+    expect run_command("{saver} trace --cache 8K --save saved").exit_code == 0
+    saved = read_file("saved") else panic("it was saved")
+    for size in saved.find_or_end('\n')..=saved.size {
+      write_file("copy", saved[..size])
+      write_file("out", "")
+      ran = run_command("{reader} copy trace --cache 8K --save out")
+      rows = saved[..size].lines().filter(line => not line.starts_with("#"))
+      if saved[size - 1] != '\n' {
+        expect ran == refusal(1, "\"copy\": line {saved[..size].lines().size}: {cut_file}")
+      } else if reader.ends_with("--placement") and rows.size < 2 {
+        expect ran.exit_code == 1 and ran.stderr.ends_with("has no frame\n")
+      } else {
+        used = read_file("out") else panic("it was saved")
+        expect ran.exit_code == 0 and rows.all(row => used.lines().has(row))
+      }
+    }
+  })
+}
+
 test "pins don't go with a placement file" with scenarios {
   with_tool(() => {
     write_file("p", "1000 1\n2000 2\n")
