@@ -40,6 +40,8 @@
   without a fraction, so `==1 7==` and `== 7==` name none.
 - A last line that's cut so that it no longer reads as an access, as in `I  04023129,`, is refused as
   any bad line is. One that's cut and also has a page too many is reported as cut.
+- A saved file's last line that has no line feed is reported as cut, whatever else is wrong with it,
+  even if it's the only line.
 - A file that's still growing is read up to the size that it had at first.
 - An access touches each line that it covers once, in rising order, whatever its letter is.
 - What a seed stands for depends only on which pages the trace has, which frames are available, and

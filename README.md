@@ -169,6 +169,10 @@ Pins that an older version saved still work, but aren't protected: they start as
 `find` and `replay` replace them. So do pins that you copy from `pin`'s printed list. To protect such a
 file, put `# pins saved by pagecolor` at its top.
 
+A pin file or a placement that starts with either saved first line, and doesn't end in a line feed, is
+refused as cut. That has two limits. A file without such a first line may still end that way, and one
+that stops after a whole line is read for what's there, so it may have lost some pins.
+
 ## Speed
 
 No count is an estimate.

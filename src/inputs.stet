@@ -12,7 +12,7 @@ import ./pins { Pins }
 import ./readings { Reading }
 import ./placements
 import ./recordings { BadLine, Recorder, Recording }
-import ./syntax { Heading, LineError }
+import ./syntax { Heading, LineError, Mapping }
 
 pub data BadInput { message: LogLine }
 
@@ -42,7 +42,7 @@ pub fn read_trace(file: cli.FileOrDash, cache: Cache, available: Frames) -> Reco
 
   name: LogLine = if file.file() is none { "standard input" } else { "{file.text()}" }
   recorder = record(file.path(), cache, available.count) catch BadLine(bad) {
-    fail BadInput { message: "{name}: line {bad.number}: {bad.error.message}" }
+    fail bad_line(name, bad.number, bad.error)
   }
 
   recording = recorder.finish()
@@ -384,7 +384,7 @@ pub fn read_placement(file: cli.File, recording: Recording, available: Frames) -
 
   name: LogLine = "{file.text()}"
   var placed = List<Frame?>.filled(recording.page_count(), none), taken = Set<Frame>()
-  for_each_line(io.reader(file.path()), name, line => {
+  for_each_mapping(io.reader(file.path()), name, mapping => {
     invariant every given in placed {
       if given is some(frame) { available.includes(frame) and taken.has(frame) }
     }
@@ -393,7 +393,6 @@ pub fn read_placement(file: cli.File, recording: Recording, available: Frames) -
       every i in 0..j { placed[i] is none or placed[i] != placed[j] }
     }
 
-    mapping = syntax.parse_mapping(line) else return
     page = recording.page_at(mapping.address) else fail LineError.unknown_page
     if placed[page] is not none { fail LineError.repeated_page }
     if not available.has(mapping.frame) { fail LineError.unavailable_frame }
@@ -415,8 +414,7 @@ pub fn read_placement(file: cli.File, recording: Recording, available: Frames) -
 
 pub fn read_pins(file: cli.File, cache: Cache, available: Frames) -> Pins {
   var listed = Map<u64, Frame>(), taken = Set<Frame>()
-  for_each_line(io.reader(file.path()), "{file.text()}", line => {
-    mapping = syntax.parse_mapping(line) else return
+  for_each_mapping(io.reader(file.path()), "{file.text()}", mapping => {
     if mapping.address.trailing_zeros() < cache.page_bits { fail LineError.inside_page }
     if listed.has(mapping.address) { fail LineError.repeated_page }
     if not available.has(mapping.frame) { fail LineError.unavailable_frame }
@@ -442,12 +440,35 @@ pub fn read_heading(path: Path) -> Heading? {
   syntax.parse_heading(without_order_mark(line))
 }
 
+// Reads a placement or a pin file. A saved one always ends in a line feed, so without that its last
+// line can't be trusted, even if it reads as a mapping.
+fn for_each_mapping(take input: io.Reader, name: LogLine, handle: fn(Mapping) fails LineError) {
+  var line_number = 0, is_saved = false
+  loop {
+    start = input.position()
+    text = input.read_until('\n') else return
+    line_number += 1
+    line = if line_number == 1 { without_order_mark(text) } else { text }
+    if line_number == 1 { is_saved = syntax.parse_heading(line) is not none }
+
+    has_line_feed = input.position() > start + text.size
+    {
+      if is_saved and not has_line_feed { fail LineError.cut_file }
+      if syntax.parse_mapping(line) is some(mapping) { handle(mapping) }
+    } catch e {
+      fail bad_line(name, line_number, e)
+    }
+  }
+}
+
+fn bad_line(name: LogLine, number: Int, error: LineError) -> BadInput {
+  BadInput { message: "{name}: line {number}: {error.message}" }
+}
+
 fn for_each_line(take input: io.Reader, name: LogLine, handle: fn([u8]) fails LineError) {
   var line_number = 0
   input.each_line(line => {
     line_number += 1
-    handle(line) catch e {
-      fail BadInput { message: "{name}: line {line_number}: {e.message}" }
-    }
+    handle(line) catch e { fail bad_line(name, line_number, e) }
   })
 }

@@ -622,6 +622,47 @@ test "wherever a saved file stops after its first line, it's refused or read as 
   })
 }
 
+test "a cut is found under any spelling of a saved first line, and after other mistakes"
+    with scenarios {
+  heading =
+    each("# page frame", "\u{feff} #\tpage  frame \r", "\u{feff}# pins  saved by pagecolor\r")
+  reader = each("--seed 1 --pins", "--placement")
+  with_tool(() => {
+    cases: List<(Text, Text)> = [
+      ("", "line 1: {cut_file}"),
+      ("\n1000 1\n2000 2\r", "line 3: {cut_file}"),
+      ("\n1000 1\n2000 2\n ", "line 4: {cut_file}"),
+      ("\n1000 1\n2000 1", "line 3: {cut_file}"),
+      ("\n1000 1\n1000 2\n2000 3", "line 3: that page already has a frame"),
+      ("\n1000\n2000 3", "line 2: expected a page's address and a frame"),
+    ]
+    for (rest, message) in cases {
+      write_file("p", "{heading}{rest}")
+      expect run_command("replay trace {reader} p") == refusal(1, "\"p\": {message}")
+    }
+  })
+}
+
+test "a file with no saved first line needs no line feed at its end" with scenarios {
+  start = each("", "\u{feff}", "# by hand\n", "\n# page frame\n", "# by hand\r\n{pins_heading}")
+  expected = """
+    Trace: 6 accesses to 3 pages
+    Machine: 2 colors, 1,048,576 frames
+    Pinned: 3 of 3 pages
+    Cold misses, which no placement avoids: 3
+
+    Misses: 5
+
+    """
+  with_tool(() => {
+    write_file("t", "1000\n2000\n3000\n1000\n2000\n3000\n")
+    write_file("mine", "{start}1000 0\r\n2000 1\n3000 2")
+    expect run_command("replay t --cache 8K --seed 1 --pins mine")
+      == CommandResult { stdout: expected }
+    expect run_command("replay t --cache 8K --placement mine").stdout.ends_with("\nMisses: 5\n")
+  })
+}
+
 test "pins don't go with a placement file" with scenarios {
   with_tool(() => {
     write_file("p", "1000 1\n2000 2\n")

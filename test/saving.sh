@@ -88,4 +88,9 @@ for command in find 'replay --seed 1'; do
   done
 done
 
+# A cut is noticed in a pipe too.
+replay="\"\$PROGRAM\" replay trace --seed 1 --pins /dev/stdin"
+expect 0 "$save_pins && cat new | $replay"
+expect 0 "$save_pins && head -c -16 new | $replay 2>&1 | grep -q 'line 4: .* cut'"
+
 exit $failed
