@@ -842,6 +842,30 @@ test "pin prints and saves nothing if the budget is out of reach" with scenarios
   })
 }
 
+const may_exist = "but a better coloring may exist"
+
+// Each even page only competes with odd ones, so two colors can leave just the 128 cold misses.
+test "pin doesn't make a budget that can be met look impossible" with scenarios {
+  var text = "", state = 1
+  for line in 0..64 {
+    state = state * 48271 % 2147483647
+    even = state % 16 * 2
+    state = state * 48271 % 2147483647
+    odd = state % 16 * 2 + 1
+    text.add("{(even * 4096 + line * 64).hex(1)}\n{(odd * 4096 + line * 64).hex(1)}\n".repeat(100))
+  }
+
+  with_tool(() => {
+    write_file("t", text)
+    write_file("all", List.filled_by(32, page => "{(page * 4096).hex(1)} {page}\n").join(""))
+    expect run_command("replay t --cache 8K --seed 1 --pins all").stdout.ends_with("Misses: 128\n")
+    expect run_command("pin t --cache 8K --budget 1000") == refusal(
+      3,
+      "found no pins for the budget of 1,000, since even the suggested coloring has 1,118 misses, {may_exist}",
+    )
+  })
+}
+
 test "pin needs a budget, and doesn't take --top" with scenarios {
   with_tool(() => {
     ran = run_command("pin trace {each("", "--budget 9 --top 3")}")
