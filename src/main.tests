@@ -1017,6 +1017,30 @@ fn count_after(label: Str, printed: Str) -> Int {
   after(label, printed).cut(' ').0.replace(",", "").to_int() else panic("it's a number")
 }
 
+// The model counts the cold misses as those with a color for every page.
+test "pin says that no placement can meet a budget just when it's below the cold misses" (
+  workload: Workload,
+) with scenarios {
+  roomy = model.Shape { ..workload.shape(), cache_bytes: 64 }
+  apart = Map.of_pairs(List.filled_by(8, page => (8 * page, page)))
+  cold = model.run(roomy, [model.access_of(0)] + workload.accesses(), apart).misses
+  pinning = each("", "--pins given")
+  with_tool(() => {
+    common = "trace {write_workload(workload)} --placements 7 {pinning}"
+    write_file("given", "0 0\n8 4\n")
+    suggested = count_after("coloring:", run_command("find {common}").stdout)
+    expect run_command("pin {common} --budget {suggested}").exit_code == 0
+    for budget in [0, cold - 1, cold, suggested - 1].filter(budget => budget < suggested) {
+      ran = run_command("pin {common} --budget {budget}")
+      is_impossible = budget < cold
+      expect ran.exit_code == 3 and count_after("coloring has", ran.stderr) == suggested
+      expect ran.stderr.contains("no placement can meet it") == is_impossible
+      expect ran.stderr.contains(" {cold} cold miss") == is_impossible
+      expect ran.stderr.contains("a better coloring may exist") != is_impossible
+    }
+  })
+}
+
 test "find reproduces all that pin prints" (workload: Workload, seed: u32, slack: u8)
     with scenarios {
   (pinning, start) = each(("", "no pins:"), ("--pins given", "the given pins:"))
