@@ -1,9 +1,7 @@
 # Notes
 
 ## Open questions about the spec
-- Should `pin --pins` list the given pins whose pages are outside the trace? The ticket has it list the
-  trace's pinned pages. But those other pins take frames, so without them a seed stands for another
-  placement, and rule 10 breaks. So they're listed too, although `Pages to pin:` doesn't count them.
+None.
 
 ## Rules that must always hold
 1. If I replay a placement that was reported, I get exactly the miss count that was reported.

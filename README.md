@@ -113,7 +113,9 @@ the pins, so they show how often the test would still fail.
 
 `pin` holds ever more of the most blamed pages to the frames that `find` suggests, until no seed is over
 the budget, and then lets go of some that it can do without. That may not be the fewest possible. If
-even the suggestion is over the budget, it exits with 3, and prints and saves nothing.
+even the suggestion is over the budget, it exits with 3, and prints and saves nothing. No placement can
+meet a budget below the cold misses, and the error then says so. For any other, a better coloring may
+exist, and you can try one of your own with `--pins`.
 
 Save the pins with `--save`, and give that file, or one of your own, to `find` or `replay --seed` as
 `--pins FILE`. Each pinned page then gets its frame, and a seed draws the other pages from the frames

@@ -40,7 +40,7 @@ pub fn Choice.of(trace: Trace, memory: Memory, goal: Goal) -> Choice {
 
 pub fn Choice.most_misses(self) -> Int { @trials[@trials.size - 1].misses }
 
-pub data OutOfReach { budget: Size, suggested_misses: Int }
+pub data OutOfReach { budget: Size, suggested_misses: Int, cold_misses: Size }
 
 // Adds to the given pins. Fails if the coloring that `find` suggests with them is over the budget.
 pub fn few_pins(trace: Trace, given: Choice, goal: Goal, blame: Size) -> Choice {
@@ -60,7 +60,11 @@ pub fn few_pins(trace: Trace, given: Choice, goal: Goal, blame: Size) -> Choice 
   orders = [by_worst_pair(free, trace, edges), by_all_pairs(free, trace, edges)]
   found = suggest.suggest(trace, given.memory, given.trials, edges)
   if found.misses > goal.budget {
-    fail OutOfReach { budget: goal.budget, suggested_misses: found.misses }
+    fail OutOfReach {
+      budget: goal.budget,
+      suggested_misses: found.misses,
+      cold_misses: trace.cold_misses,
+    }
   }
 
   var search = Search {

@@ -88,7 +88,7 @@ test "only the missing pins are added, even to bad or needless ones" {
     budget: 27,
     first_seed: 1,
     seed_count: 100,
-  }) fails OutOfReach { budget: 27, suggested_misses: 28 }
+  }) fails OutOfReach { budget: 27, suggested_misses: 28, cold_misses: 8 }
 }
 
 // That holds one more of the most blamed pages to its suggested frame, until no seed is over.

@@ -29,6 +29,8 @@ pub spec fn cold_misses(pages: [Page]) -> Int {
 
 // The other misses that a question asks about.
 pub spec fn cost(pages: [Page], question: Question) -> Int {
+  claim result >= 0
+
   last = pages.last() else return 0
   earlier = pages[..pages.size - 1]
   evictor = evictor_after(earlier, question.coloring, last)

@@ -4,6 +4,7 @@ import io
 import system
 import ./cache { Cache }
 import ./choose { Choice, Goal }
+import ./columns
 import ./frames { Frame, Frames, Run }
 import ./graph { Edge }
 import ./inputs
@@ -187,6 +188,18 @@ pub proof fn misses_are_real(
     )
 
   physical.counts_are_real(recording, reading, placement)
+}
+
+// So `pin` is right that no placement can meet a budget below them.
+pub proof fn cold_misses_are_unavoidable(placement: [Frame], recording: Recording) {
+  claim misses_of(placement, recording) >= recording.cold_misses()
+
+  question = Question { coloring: placements.colors_in(placement, recording.cache) }
+  prove every bank in 0..recording.bank_count() { recording.cost_in(bank, question) >= 0 } by {
+    prove every column in 0..recording.columns_per_bank() {
+      columns.cost(recording.column(bank, column), question) >= 0
+    }
+  }
 }
 
 // What `replay --seed` prints.

@@ -831,18 +831,30 @@ test "pin pins nothing if the tried seeds pass, even though a fresh one fails" w
   })
 }
 
+const may_exist = "but a better coloring may exist"
+
 test "pin prints and saves nothing if the budget is out of reach" with scenarios {
   with_tool(() => {
     write_file("t", one_rivalry)
     expect run_command("pin t --cache 4K --budget 11 {each("", "--save p")}") == refusal(
       3,
-      "found no pins for the budget of 11, since even the suggested coloring has 12 misses",
+      "found no pins for the budget of 11, since even the suggested coloring has 12 misses, {may_exist}",
     )
     expect read_file("p") is none
   })
 }
 
-const may_exist = "but a better coloring may exist"
+test "pin gives the cold misses if the budget is below them" with scenarios {
+  (budget, outlook) =
+    each((3, may_exist), (2, "and no placement can meet it, as the trace has 3 cold misses"))
+  with_tool(() => {
+    write_file("t", "1000\n2000\n3000\n1000\n2000\n3000\n")
+    expect run_command("pin t --cache 8K --budget {budget}") == refusal(
+      3,
+      "found no pins for the budget of {budget}, since even the suggested coloring has 5 misses, {outlook}",
+    )
+  })
+}
 
 // Each even page only competes with odd ones, so two colors can leave just the 128 cold misses.
 test "pin doesn't make a budget that can be met look impossible" with scenarios {
@@ -905,7 +917,7 @@ test "pin gives up sooner than move a bad pin" with scenarios {
     write_file("bad", "0x1000 0\n0x2000 2\n")
     expect run_command("pin t --cache 8K --budget 3 --pins bad {each("", "--save q")}") == refusal(
       3,
-      "found no pins for the budget of 3, since even the suggested coloring has 4 misses",
+      "found no pins for the budget of 3, since even the suggested coloring has 4 misses, {may_exist}",
     )
     expect read_file("q") is none
   })

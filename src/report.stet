@@ -134,7 +134,14 @@ pub fn choice(
 pub fn out_of_reach(failure: OutOfReach) -> Text {
   (budget, total) =
     (failure.budget.with_commas(), counted(failure.suggested_misses, "miss", "misses"))
-  "found no pins for the budget of {budget}, since even the suggested coloring has {total}"
+  cold = counted(failure.cold_misses, "cold miss", "cold misses")
+  outlook: Text = if failure.budget < failure.cold_misses {
+    "and no placement can meet it, as the trace has {cold}"
+  } else {
+    "but a better coloring may exist"
+  }
+
+  "found no pins for the budget of {budget}, since even the suggested coloring has {total}, {outlook}"
 }
 
 // Lists pages and their frames, in the form that `--placement` and `--pins` read.
