@@ -91,6 +91,36 @@ test "only the missing pins are added, even to bad or needless ones" {
   }) fails OutOfReach { budget: 27, suggested_misses: 28, cold_misses: 8 }
 }
 
+// A color that no page lands in wastes its part of the cache, and one pin for each rules that out.
+// The budget is what such pins need, and half of what an empty color costs.
+test "a table that's read at random needs no more pins than there are colors" {
+  set_time_limit(120s)
+  (color_count, page_count) = each((16, 70), (32, 100), (48, 160))
+  var rng = random.new(page_count), addresses = List<Int>()
+
+  // A page of code may run among the reads. It's the busiest, but has one line, so fills no color.
+  has_code = each(false, true)
+  for _ in 0..60_000 {
+    line = rng.below(8)
+    addresses.push(4096 * rng.below(page_count) + 64 * line)
+    if has_code and line == 0 and rng.chance(0.5) { addresses.push(4096 * page_count) }
+  }
+
+  shape = model.Shape { cache_bytes: 4096 * color_count, page_bytes: 4096, line_bytes: 64 }
+  trace = model.record(shape, addresses.map(address => model.access_of(address)))
+  by_hand = first_pinned(trace, color_count)
+  budget = survey.run(trace, by_hand, 1, 100)[99].misses + 30_000 / page_count
+  given = first_pinned(trace, each(0, color_count - 2))
+  added = added_pages(trace, given, Goal { budget, first_seed: 1, seed_count: 100 })
+  expect given.pin_count() + added.size <= color_count
+}
+
+// Pins the first pages to the first frames.
+fn first_pinned(trace: Trace, count: Int) -> Memory {
+  pins = List<Frame?>.filled_by(trace.page_count(), page => if page < count { page } else { none })
+  Memory.new(plenty(), pins)
+}
+
 // That holds one more of the most blamed pages to its suggested frame, until no seed is over.
 test "it needs no more pins than the plain method" {
   set_time_limit(120s)

@@ -22,3 +22,18 @@ awk 'BEGIN { for (i = 0; i < 56; i++) printf "%x %d\n", i * 4096, i }' > some
 make_table 300
 expect_at_most 70 790000
 expect_at_most 68 790000 --pins some
+
+for sizes in '150 577000' '256 753500' '400 841800'; do
+  make_table ${sizes% *}
+  expect_at_most 70 ${sizes#* }
+  expect_at_most 68 ${sizes#* } --pins some
+done
+
+# A pin for each color saves nothing here, so the pins are those that the suggestion gives. The
+# checksums are of what was printed before `pin` tried anything else.
+for case in '100 450000 3174685731' '300 786687 2653286861' '1000 936600 1055198626'; do
+  set -- $case
+  make_table $1
+  "$PROGRAM" pin table --budget $2 > report
+  [ "$(cksum < report | cut -d ' ' -f 1)" = $3 ] || { echo "other pins for $case"; head report; exit 1; }
+done
