@@ -21,7 +21,9 @@ None.
 11. If `find` suggests a coloring within the budget, `pin` succeeds with the same options.
 12. The fresh seeds play no part in choosing the pins.
 13. `pin` never moves a page that I pinned to another frame.
-14. Without `--pins`, `pin` answers as it did before it had that option, and as quickly.
+14. `pin` never pins more pages than it needs with the suggestion's frames alone, which is all that it
+    used to try. Unless it finds fewer, those are its pins.
+15. How I write a list of the same frames never changes an answer.
 
 ## Other rules that a user would notice
 - Reads, writes and instruction fetches all go through the one cache, which starts empty.
@@ -46,8 +48,9 @@ None.
   the pins, in whatever order they're listed.
 - `--pins` prints its `Pinned:` line even if the file lists no pins.
 - A pin file is read before the trace, so a bad line in it is reported first.
-- `pin` holds pages to the frames that `find` suggests with the same pins. So it exits with 3 just
-  when that suggestion is over the budget, although a better coloring may exist.
+- `pin` exits with 3 just when the coloring that `find` suggests with the same pins is over the budget,
+  even if a pin for each color would have met it.
+- However long or scattered a frame list is, it costs little more than the time to read it.
 - `pin` keeps every given pin, even a bad or needless one, and adds none if no tried seed is over the
   budget with them.
 - If the search doesn't find a coloring that fits and beats the best random placement, that placement

@@ -112,10 +112,14 @@ The fresh seeds are the `--placements` seeds that follow the tried ones. They pl
 the pins, so they show how often the test would still fail.
 
 `pin` holds ever more of the most blamed pages to the frames that `find` suggests, until no seed is over
-the budget, and then lets go of some that it can do without. That may not be the fewest possible. If
-even the suggestion is over the budget, it exits with 3, and prints and saves nothing. No placement can
-meet a budget below the cold misses, and the error then says so. For any other, a better coloring may
-exist, and you can try one of your own with `--pins`.
+the budget, and then lets go of some that it can do without. It also tries giving the pages each color
+in turn, and takes those pins if they're fewer. That suits a table that's read at random, which often
+needs just one pin for each color. The result may not be the fewest possible, and fewer pins can leave
+more of the fresh seeds over the budget.
+
+If even the suggestion is over the budget, it exits with 3, and prints and saves nothing. No placement
+can meet a budget below the cold misses, and the error then says so. For any other, a better coloring
+may exist, and you can try one of your own with `--pins`.
 
 Save the pins with `--save`, and give that file, or one of your own, to `find` or `replay --seed` as
 `--pins FILE`. Each pinned page then gets its frame, and a seed draws the other pages from the frames
@@ -202,7 +206,8 @@ as long on Lackey's traces, and on the random one four times as long, with twice
 
 On Lackey's traces of 70 to 190 million accesses and up to 3,300 pages, `pin` took 2 to 11 s, or about
 three times as long as `find`. A budget so tight that most of a hash table's pages had to be pinned
-took 23 s.
+took 23 s. Where giving the pages each color in turn saves pins, it takes up to twice as long. A list
+of millions of scattered frames adds about half.
 
 ## What's proved
 
@@ -231,6 +236,9 @@ code that really runs, with all its shortcuts. The claims on the three commands 
 - **With the pins that `pin` chooses, no seed that it tried is over the budget.** A fresh seed still
   can be. It chooses no new pin if no tried seed was over, and only gives up if its suggested coloring
   is over the budget. That the list it prints or saves has just the pins it chose is only tested.
+- **Giving the pages each color in turn never costs a pin.** `pin` chooses the pins that it found with
+  the suggestion's frames, or else fewer.
+- **No placement has fewer misses than the cold ones.**
 - **`pin` never moves or loses a given pin.** Its list has every page that was read from the pin file,
   even one outside the trace, and only with the frame that it had there.
 - Parsing a single line can't crash, and every cache shape within NOTES.md's limits is accepted.
@@ -260,8 +268,9 @@ fit, moves a pin or is no better, the best random placement is suggested in its 
   new pages, and printing and saving the results.
 - That `pin`'s list is in order, and gives the same counts when it's passed to `find --pins`.
 - That `pin` succeeds whenever `find`, with the same options, suggests a coloring within the budget.
-- How few pages `pin` pins. It can be many times what's needed, as on a table that's read at random.
-- Which files `--save` replaces.
+- How few pages `pin` pins, which can be more than are needed, and what it says when it gives up.
+- Which files `--save` replaces, and that a cut pin file or placement is refused.
+- That a list of the same frames gives the same answers, however it's written.
 - That `find` still finishes when a loop has more than four billion misses.
 - That each placement is equally likely.
 - That the search finds a coloring that fits, and how good it is. A better one may exist.
@@ -269,5 +278,6 @@ fit, moves a pin or is no better, the best random placement is suggested in its 
 Beside the proofs, test/large.sh compares the built program's counts with a second simulator's, on
 five million accesses, and test/tuned.sh compares its output with that of the untuned program.
 test/saving.sh tries `--save` with real pipes and links, and test/logs.sh tries long logs that are mixed
-or cut. slow/heavy.sh runs a loop with eight billion misses. It needs 17 GB of memory, so run it by
-hand, as `PROGRAM=./pagecolor slow/heavy.sh`.
+or cut. test/frames.sh times long frame lists, and test/tables.sh counts the pins for tables that are
+read at random. slow/heavy.sh runs a loop with eight billion misses. It needs 17 GB of memory, so run it
+by hand, as `PROGRAM=./pagecolor slow/heavy.sh`.

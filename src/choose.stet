@@ -1,12 +1,14 @@
 // Chooses a few pages to pin, so that no seed that's tried is over a budget. It holds the most
-// blamed pages to their suggested frames, and then lets go of those that it can do without.
+// blamed pages to their suggested frames, and then lets go of those that it can do without. Then it
+// tries to beat that with the pages dealt out evenly among the colors.
 import ./cache { Color }
 import ./frames { Frame }
 import ./graph { Edge }
 import ./pins { Memory }
 import ./placements
+import ./planner { Planner }
 import ./replay { lane_count }
-import ./suggest
+import ./suggest { Suggestion }
 import ./survey { Trial }
 import ./traces { Trace }
 
@@ -31,6 +33,10 @@ pub spec fn Choice.meets(self, trace: Trace, goal: Goal) -> Bool {
   @is_true_of(trace, goal) and @most_misses() <= goal.budget
 }
 
+spec fn Choice.is_or_beats(self, other: Choice) -> Bool {
+  identical(self, other) or @memory.pin_count() < other.memory.pin_count()
+}
+
 pub fn Choice.of(trace: Trace, memory: Memory, goal: Goal) -> Choice {
   claim result.is_true_of(trace, goal) and identical(result.memory, memory)
 
@@ -51,13 +57,16 @@ pub fn few_pins(trace: Trace, given: Choice, goal: Goal, blame: Size) -> Choice 
 
   claim if given.meets(trace, goal) { succeeds and identical(result, given) }
   claim succeeds or any suggest.suggest(_, _, _, _) returned found { found.misses > goal.budget }
+  claim every from_suggestion(_, _, _, _, _) returned first {
+    succeeds and result.is_or_beats(first)
+  }
 
   if given.most_misses() <= goal.budget { return given }
 
   worst_seeds = survey.worst_seeds(given.trials, blame)
   edges = graph.build(trace, given.memory, worst_seeds, graph.usual_conflict_limit)
-  free = trace.busiest_first().filter(page => given.memory.pins[page] is none)
-  orders = [by_worst_pair(free, trace, edges), by_all_pairs(free, trace, edges)]
+  busiest = trace.busiest_first()
+  orders = [by_worst_pair(busiest, trace, edges), by_all_pairs(busiest, trace, edges)]
   found = suggest.suggest(trace, given.memory, given.trials, edges)
   if found.misses > goal.budget {
     fail OutOfReach {
@@ -67,17 +76,27 @@ pub fn few_pins(trace: Trace, given: Choice, goal: Goal, blame: Size) -> Choice 
     }
   }
 
-  var search = Search {
-    trace,
-    goal,
-    given: given.memory,
-    suggested: found.placement,
-    suspects: survey.worst_seeds(given.trials, suspect_count),
+  var best = from_suggestion(trace, given, goal, found, orders)
+  for order in [orders[0][..], busiest[..]] {
+    placement = dealt_out(order, trace, given.memory) else continue
+    var search = Search.new(trace, given, goal, placement, best)
+    if search.pin_first(order) { search.let_go(order) }
+    best = search.best
   }
 
-  for order in orders { search.pin_first(order) }
-  search.let_go(orders[0])
-  if search.best is some(best) { return best }
+  best
+}
+
+fn from_suggestion(
+  trace: Trace,
+  given: Choice,
+  goal: Goal,
+  found: Suggestion,
+  orders: [List<Size>],
+) -> Choice {
+  proved require given.is_true_of(trace, goal), given.memory.allows(found.placement)
+  proved require found.is_true_of(trace) and found.misses <= goal.budget
+  claim result.meets(trace, goal) and result.memory.keeps(given.memory)
 
   // With every page pinned, each seed stands for the suggestion.
   whole = Memory.new(given.memory.frames, found.placement.map(frame => some(frame)))
@@ -86,7 +105,23 @@ pub fn few_pins(trace: Trace, given: Choice, goal: Goal, blame: Size) -> Choice 
     misses: found.misses,
   })
 
-  Choice { memory: whole, trials }
+  var search = Search.new(trace, given, goal, found.placement, Choice { memory: whole, trials })
+  for order in orders { _ = search.pin_first(order) }
+  search.let_go(orders[0])
+  search.best
+}
+
+// Gives the pages each color in turn, starting with those that no given pin has. A table that's
+// read at random misses most when some color gets none of its pages, which one pin for each rules
+// out.
+fn dealt_out(order: [Size], trace: Trace, given: Memory) -> List<Frame>? {
+  proved require order.size == given.page_count()
+  claim if result is some(placement) { given.allows(placement) }
+
+  room = given.frames.room_by_color(trace.cache)
+  coloring = Planner.new(order, room, given.pinned_colors(trace.cache)).propose(private_count: 0)
+  placement = try given.assign(coloring, trace.cache)
+  if given.does_allow(placement) { placement } else { none }
 }
 
 // Neither measure of a page's blame always needs fewer pins than the other. This one keeps a pair's
@@ -124,34 +159,48 @@ const surveyed_seeds_per_pass = 32
 type Search {
   trace: read Trace,
   goal: Goal,
-  given: read Memory,  // The pins that every attempt adds to.
-  suggested: [Frame],
-  best: Choice? = none,  // The fewest pins so far that meet the goal.
-  suspects: List<Int>,   // The seeds that are likeliest to be over the budget.
+  given: read Memory,   // The pins that every attempt adds to.
+  placement: [Frame],   // The frames that it holds pages to.
+  best: Choice,         // The fewest pins so far that meet the goal.
+  suspects: List<Int>,  // The seeds that are likeliest to be over the budget.
   passes: Size = 0,
 }
-  claim @given.allows(@suggested)
-  claim if @best is some(choice) { choice.meets(@trace, @goal) and choice.memory.keeps(@given) }
+  claim @given.allows(@placement)
+  claim @best.meets(@trace, @goal) and @best.memory.keeps(@given)
+  claim every method { @best.is_or_beats(old @best) }
 
-// Pins ever more of the first pages, until they meet the goal or can't beat the best. It can't
-// bisect, since more pins can be worse: a suggestion may crowd many pages into a few colors.
-fn Search.pin_first(edit self, order: [Size]) {
-  limit = if @best is some(best) {
-    best.memory.pin_count() - @given.pin_count()
-  } else {
-    order.size
-  }
+fn Search.new(
+  trace: Trace,
+  given: Choice,
+  goal: Goal,
+  placement: [Frame],
+  take best: Choice,
+) -> Search {
+  proved require given.memory.allows(placement),
+    best.meets(trace, goal),
+    best.memory.keeps(given.memory)
 
-  for counts in counts_below(limit).chunks(lane_count) {
+  suspects = survey.worst_seeds(given.trials, suspect_count)
+  Search { trace, goal, given: given.memory, placement, best, suspects }
+}
+
+// Pins ever more of the first pages, and returns whether they met the goal with fewer pins than the
+// best. It can't bisect, since more pins can be worse: a suggestion may crowd pages into a few
+// colors.
+fn Search.pin_first(edit self, order: [Size]) -> Bool {
+  free = order.filter(page => @given.pins[page] is none)
+  for counts in counts_below(@best.memory.pin_count() - @given.pin_count()).chunks(lane_count) {
     // Most counts are far too low, and one seed is enough to show it.
     colorings = counts.map(count => {
-      placements.draw_coloring(@suspects[0], @trace, @given.adding(order[..count], @suggested))
+      placements.draw_coloring(@suspects[0], @trace, @given.adding(free[..count], @placement))
     })
 
     for at, misses in @count_misses(colorings) {
-      if misses <= @goal.budget and @attempt(order[..counts[at]]) { return }
+      if misses <= @goal.budget and @attempt(free[..counts[at]]) { return true }
     }
   }
+
+  false
 }
 
 // Each is one more than the last, or about 3% more.
@@ -169,7 +218,7 @@ fn counts_below(limit: Size) -> List<Size> {
 fn Search.let_go(edit self, order: [Size]) {
   steps_per_pass = @trace.step_count() + steps_per_drawn_page * @trace.page_count()
   start = @passes
-  var kept = order.filter(page => @best is not some(best) or best.memory.pins[page] is not none)
+  var kept = order.filter(page => @best.memory.pins[page] != @given.pins[page])
   for page in kept.reversed() {
     if (@passes - start) * steps_per_pass >= max_steps_to_let_go { return }
     others = kept.filter(other => other != page)
@@ -177,10 +226,12 @@ fn Search.let_go(edit self, order: [Size]) {
   }
 }
 
-// Returns whether adding these pages meets the goal, and if so makes that the best.
-// The suspects go first, to save most surveys.
+// Returns whether adding these pages meets the goal with fewer pins than the best, and if so makes
+// that the best. The suspects go first, to save most surveys.
 fn Search.attempt(edit self, pages: [Size]) -> Bool {
-  memory = @given.adding(pages, @suggested)
+  memory = @given.adding(pages, @placement)
+  if memory.pin_count() >= @best.memory.pin_count() { return false }
+
   var drawer = placements.Drawer.new(@trace, memory)
   for first in 0..@suspects.size by lane_count {
     seeds = @suspects[first..].first_items(lane_count)

@@ -113,7 +113,7 @@ pub fn conflicts(steps: [Step], coloring: [Color], limit: Size) -> List<Conflict
 
 // Searches as suggest.stet does, with every proposal replayed in full.
 pub fn search(reduced: Trace, room: [Int], pinned: [Color?], known: [Conflict]) -> List<Color> {
-  var plan = Planner.new(reduced, room, pinned), steps = forward_steps(reduced)
+  var plan = Planner.new(reduced.busiest_first(), room, pinned), steps = forward_steps(reduced)
   for conflict in known { plan.learn(conflict) }
 
   all = plan.usable_color_count()

@@ -2,7 +2,6 @@
 import ./cache { Color }
 import ./recordings { Page }
 import ./tally { Conflict }
-import ./traces { Trace }
 
 // Another page, and what sharing a color with it has been seen to cost.
 data Rival { page: Page, misses: Int }
@@ -26,14 +25,15 @@ spec fn are_distinct(colors: [Color]) -> Bool {
 
 spec fn room_in(colors: [Color], room: [Int]) -> Int { colors.sum(color => room.get(color) else 0) }
 
-// The room includes the pinned pages' frames.
-pub fn Planner.new(trace: Trace, take room: List<Int>, pinned: [Color?]) -> Planner {
-  proved require trace.page_count() <= room.sum(), every frames in room { frames >= 0 }
+// It's given every page, with those that count as busiest first. The room includes the pinned
+// pages' frames.
+pub fn Planner.new(pages: [Size], take room: List<Int>, pinned: [Color?]) -> Planner {
+  proved require pages.size <= room.sum(), every frames in room { frames >= 0 }
 
-  var order = List<Size>(), ranks = List<Size>.filled(trace.page_count(), 0)
+  var order = List<Size>(), ranks = List<Size>.filled(pages.size, 0)
   var pin_ranks = Map<Color, Size>()
-  for rank, page in trace.busiest_first() {
-    invariant room.sum() - order.size >= trace.page_count() - rank
+  for rank, page in pages {
+    invariant room.sum() - order.size >= pages.size - rank
     invariant every frames in room { frames >= 0 }
 
     ranks[page] = rank

@@ -1,7 +1,8 @@
 import ./model { visits }
+import ./traces { Trace }
 
 fn unpinned(trace: Trace, room: [Int]) -> Planner {
-  Planner.new(trace, room, List<Color?>.filled(trace.page_count(), none))
+  Planner.new(trace.busiest_first(), room, List<Color?>.filled(trace.page_count(), none))
 }
 
 test "pages with no known rivals are spread evenly" {
@@ -32,7 +33,7 @@ test "the busiest pages get private colors, unless the others would have no room
 }
 
 test "a pinned page keeps its color, and even a busier rival gives way" {
-  var planner = Planner.new(visits(2, [0, 1, 2, 0, 1, 0]), [9, 9], [none, 0, 1])
+  var planner = Planner.new(visits(2, [0, 1, 2, 0, 1, 0]).busiest_first(), [9, 9], [none, 0, 1])
   planner.learn(Conflict { low: 0, high: 2, misses: 1 })
   expect planner.propose(0) == [0, 0, 1]
 
@@ -41,10 +42,12 @@ test "a pinned page keeps its color, and even a busier rival gives way" {
 }
 
 test "a pinned page uses up one of its color's frames" {
-  expect Planner.new(visits(2, [0, 1, 2]), [1, 2], [none, none, 0]).propose(0) == [1, 1, 0]
+  expect Planner.new(visits(2, [0, 1, 2]).busiest_first(), [1, 2], [none, none, 0]).propose(0)
+    == [1, 1, 0]
 }
 
 test "a busy page's color is kept private, whichever pages are pinned" {
   trace = visits(3, [0, 1, 2, 3, 4, 3, 4, 3])
-  expect Planner.new(trace, [9, 9, 9], [0, none, none, none, 1]).propose(2) == [0, 0, 0, 2, 1]
+  expect Planner.new(trace.busiest_first(), [9, 9, 9], [0, none, none, none, 1]).propose(2)
+    == [0, 0, 0, 2, 1]
 }

@@ -20,6 +20,10 @@ const count_parts = 16
 
 pub data Suggestion { placement: List<Frame>, misses: Int }
 
+pub spec fn Suggestion.is_true_of(self, trace: Trace) -> Bool {
+  @misses == replay.misses_under(trace, placements.colors_in(@placement, trace.cache))
+}
+
 // Returns the search's coloring if it beats the best trial, and otherwise that trial's placement.
 pub fn suggest(
   trace: Trace,
@@ -30,10 +34,7 @@ pub fn suggest(
   require trace.page_count() == memory.page_count()
   claim memory.allows(result.placement)
   claim every trial in trials { result.misses <= trial.misses }
-  claim if (every trial in trials { trial.is_true_of(trace, memory) }) {
-    result.misses
-      == replay.misses_under(trace, placements.coloring_of(result.placement, trace.cache))
-  }
+  claim if (every trial in trials { trial.is_true_of(trace, memory) }) { result.is_true_of(trace) }
 
   better_of(search(trace, memory, edges), trials, trace, memory)
 }
@@ -55,7 +56,7 @@ fn search(trace: Trace, memory: Memory, take edges: List<Edge>) -> List<Color> {
   proved require trace.page_count() == memory.page_count()
 
   room = memory.frames.room_by_color(trace.cache)
-  var plan = Planner.new(trace, room, memory.pinned_colors(trace.cache))
+  var plan = Planner.new(trace.busiest_first(), room, memory.pinned_colors(trace.cache))
   for edge in take edges { plan.learn(edge.conflict) }
 
   counts = private_counts(plan.usable_color_count())
