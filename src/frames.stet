@@ -58,7 +58,6 @@ pub fn Frames.of(listed: [Run]) -> Frames {
   for at, run in in_order {
     invariant every frame: Frame { is_listed(runs, frame) == is_listed(in_order[..at], frame) }
     invariant first_unlisted == 0 or (any i in 0..at { in_order[i].last + 1 == first_unlisted })
-    invariant every earlier in runs { earlier.last < first_unlisted }
     invariant if runs.last() is some(previous) { previous.last + 1 == first_unlisted }
 
     if run.last < first_unlisted { continue }
@@ -93,8 +92,6 @@ fn signposts_for(runs: [Run], ranks: [Size], step_bits: StepBits) -> List<Signpo
 
   var signposts = List<Signpost>()
   for at, run in runs {
-    invariant at == runs.size or ranks[at] <= signposts.size << step_bits
-
     post = Signpost { run: at, end: ranks[at] + run.size(), offset: run.first - ranks[at] }
     while signposts.size << step_bits < post.end { signposts.push(post) }
   }

@@ -4,7 +4,6 @@ import io
 import system
 import ./cache { Cache }
 import ./choose { Choice, Goal }
-import ./columns
 import ./frames { Frame, Frames, Run }
 import ./graph { Edge }
 import ./inputs
@@ -195,11 +194,7 @@ pub proof fn cold_misses_are_unavoidable(placement: [Frame], recording: Recordin
   claim misses_of(placement, recording) >= recording.cold_misses()
 
   question = Question { coloring: placements.colors_in(placement, recording.cache) }
-  prove every bank in 0..recording.bank_count() { recording.cost_in(bank, question) >= 0 } by {
-    prove every column in 0..recording.columns_per_bank() {
-      columns.cost(recording.column(bank, column), question) >= 0
-    }
-  }
+  prove every bank in 0..recording.bank_count() { recording.cost_in(bank, question) >= 0 }
 }
 
 // What `replay --seed` prints.

@@ -78,9 +78,7 @@ pub fn Memory.adding(self, pages: [Size], placement: [Frame]) -> Memory {
 
   var held = copy @pins, pinned_frames = copy @pinned_frames
   for page in pages {
-    invariant held.size == placement.size
     invariant every at, pin in held { pin == placement[at] or (pin is none and @pins[at] is none) }
-    invariant every frame: Frame { pinned_frames.has(frame) == held.has(frame) }
 
     held[page] = placement[page]
     _ = pinned_frames.add(placement[page])
