@@ -21,8 +21,8 @@ None.
 11. If `find` suggests a coloring within the budget, `pin` succeeds with the same options.
 12. The fresh seeds play no part in choosing the pins.
 13. `pin` never moves a page that I pinned to another frame.
-14. `pin` never pins more pages than it needs with the suggestion's frames alone, which is all that it
-    used to try. Unless it finds fewer, those are its pins.
+14. A change to `pin`'s search never makes it pin more pages. Unless it finds fewer, the pins stay the
+    same.
 15. How I write a list of the same frames never changes an answer.
 
 ## Other rules that a user would notice
@@ -50,7 +50,6 @@ None.
 - A pin file is read before the trace, so a bad line in it is reported first.
 - `pin` exits with 3 just when the coloring that `find` suggests with the same pins is over the budget,
   even if a pin for each color would have met it.
-- However long or scattered a frame list is, it costs little more than the time to read it.
 - `pin` keeps every given pin, even a bad or needless one, and adds none if no tried seed is over the
   budget with them.
 - If the search doesn't find a coloring that fits and beats the best random placement, that placement

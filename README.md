@@ -207,7 +207,7 @@ as long on Lackey's traces, and on the random one four times as long, with twice
 On Lackey's traces of 70 to 190 million accesses and up to 3,300 pages, `pin` took 2 to 11 s, or about
 three times as long as `find`. A budget so tight that most of a hash table's pages had to be pinned
 took 23 s. Where giving the pages each color in turn saves pins, it takes up to twice as long. A list
-of millions of scattered frames adds about half.
+of millions of scattered frames takes about one and a half times as long as a short one.
 
 ## What's proved
 
