@@ -12,7 +12,8 @@ import ./pins { Pins }
 import ./readings { Reading }
 import ./placements
 import ./recordings { BadLine, Recorder, Recording }
-import ./syntax { Heading, LineError, Mapping }
+import ./saving
+import ./syntax { LineError, Mapping }
 
 pub data BadInput { message: LogLine }
 
@@ -239,7 +240,7 @@ fn read_fully(file: io.File, at: Size, edit into: [u8]) {
   if file.read_at(at, edit into) < into.size { fail file.error(:busy) }
 }
 
-fn without_order_mark(text: [u8]) -> [u8] {
+pub fn without_order_mark(text: [u8]) -> [u8] {
   claim result == readings.unmarked(text)
 
   text.strip_prefix("\u{feff}") else text
@@ -425,21 +426,6 @@ pub fn read_pins(file: cli.File, cache: Cache, available: Frames) -> Pins {
   listed
 }
 
-// Returns what kind of saved file it is, going by its first line. Another kind of file may be one
-// huge line, so this keeps one space of each run, and stops once it has too much.
-pub fn read_heading(path: Path) -> Heading? {
-  longest = "\u{feff} {Heading.pins.line} ".size
-  var input = io.reader(path), line = List<u8>()
-  while line.size <= longest and input.fill(1) > 0 {
-    byte = input.buffered()[0]
-    if byte == '\n' { break }
-    if not byte.is_space() { line.push(byte) } else if line.last() != ' ' { line.push(' ') }
-    input.skip(1)
-  }
-
-  syntax.parse_heading(without_order_mark(line))
-}
-
 // Reads a placement or a pin file. A saved one always ends in a line feed, so without that its last
 // line can't be trusted, even if it reads as a mapping.
 fn for_each_mapping(take input: io.Reader, name: LogLine, handle: fn(Mapping) fails LineError) {
@@ -449,7 +435,7 @@ fn for_each_mapping(take input: io.Reader, name: LogLine, handle: fn(Mapping) fa
     text = input.read_until('\n') else return
     line_number += 1
     line = if line_number == 1 { without_order_mark(text) } else { text }
-    if line_number == 1 { is_saved = syntax.parse_heading(line) is not none }
+    if line_number == 1 { is_saved = saving.Kind.of_first_line(line) is not none }
 
     has_line_feed = input.position() > start + text.size
     {

@@ -16,9 +16,9 @@ import ./readings { Reading }
 import ./recordings { Recording }
 import ./replay
 import ./report
+import ./saving
 import ./suggest
 import ./survey { Trial }
-import ./syntax { Heading }
 import ./traces { Trace }
 
 fn main() -> u8 {
@@ -76,8 +76,9 @@ fn run(given: Options) {
     given.frame_list?.path(),
     pin_file?.path(),
   ]
-  saves_pins = given.command is :pin(_, _)
-  if given.save is some(file) { check_output(file, sources, saves_pins) }
+  kind: saving.Kind = if given.command is :pin(_, _) { :pins } else { :placement }
+  target = given.save.map(file => saving.Target { file, kind, sources })
+  if target is some(output) { output.check() }
   shape = Cache.new(given.cache.bytes, given.page.bytes, given.line.bytes)
   available = available_frames(given)
   listed: Pins = if pin_file is some(file) {
@@ -99,13 +100,8 @@ fn run(given: Options) {
     :pin(_, request) => run_pin(recording, memory, listed, request, given.save is not none)
   }
 
-  if given.save is some(file) {
-    // The file may have been filled meanwhile, as by `tee` in the pipe that brought the trace.
-    check_output(file, sources, saves_pins)
-    io.save_or_print(file.path(), add => {
-      if saves_pins { add("{Heading.pins.line}\n") }
-      add(report.placement_file(outcome.addresses, shape, outcome.placement))
-    })
+  if target is some(output) {
+    output.save(saving.page_list(outcome.addresses, shape, outcome.placement))
   }
 
   io.write_stdout(setup + report.cold_misses(outcome.cold_misses) + "\n" + outcome.text)
@@ -134,33 +130,6 @@ spec fn is_as_given(memory: Memory, recording: Recording) -> Bool {
 
 // What a command prints, and the pages and frames that `--save` writes.
 data Outcome { cold_misses: Size, text: Text, addresses: List<u64>, placement: List<Frame> }
-
-fn check_output(output: cli.File, sources: [Path?], saves_pins: Bool) {
-  saved = output.path()
-  found = io.stat(saved) else return
-
-  // Only a regular file is replaced. A terminal or a socket can be both input and output.
-  if found.kind != :file { return }
-  if found.size > 0 {
-    heading = inputs.read_heading(saved) else fail cli.invalid(
-      "pagecolor",
-      "--save would overwrite {output.text()}, which isn't a saved placement",
-    )
-
-    if heading == :pins and not saves_pins {
-      fail cli.invalid(
-        "pagecolor",
-        "--save would overwrite {output.text()}, which holds saved pins",
-      )
-    }
-  }
-
-  for source in sources {
-    if source is some(path) and io.is_same_file(saved, path) {
-      fail cli.invalid("pagecolor", "--save would overwrite an input")
-    }
-  }
-}
 
 fn available_frames(given: Options) -> Frames {
   if given.frame_list is some(file) { return inputs.read_frames(file) }
@@ -273,7 +242,7 @@ fn run_find(take recording: Recording, memory: Memory, request: Find, is_saving:
   found = suggest.suggest(trace, memory, trials, edges)
   text += "\n" + report.suggestion(found, trials[0])
   if not is_saving {
-    text += report.placement_file(trace.addresses, trace.cache, found.placement)
+    text += saving.page_list(trace.addresses, trace.cache, found.placement)
   }
 
   Outcome {
@@ -348,7 +317,7 @@ fn run_pin(
   }
 
   // No given pin is moved or lost, in the list that's printed or the one that's saved.
-  claim before report.placement_file(addresses, _, placement) {
+  claim before saving.page_list(addresses, _, placement) {
     lists_unmoved(addresses, placement, listed)
   }
 
@@ -366,9 +335,7 @@ fn run_pin(
   placement = addresses.map(address => together[address])
 
   var text = report.choice(request.budget, given, chosen, fresh, request.pins is not none)
-  if not is_saving {
-    text += report.placement_file(addresses, trace.cache, placement)
-  }
+  if not is_saving { text += saving.page_list(addresses, trace.cache, placement) }
 
   Outcome { cold_misses: trace.cold_misses, text, addresses, placement }
 }

@@ -1,8 +1,7 @@
 // Words the results.
 import unicode
-import ./cache { Cache }
 import ./choose { Choice, OutOfReach }
-import ./frames { Frame, Frames }
+import ./frames { Frames }
 import ./graph { Edge }
 import ./pins { Memory, Pins }
 import ./recordings { Recording }
@@ -144,21 +143,11 @@ pub fn out_of_reach(failure: OutOfReach) -> Text {
   "found no pins for the budget of {budget}, since even the suggested coloring has {total}, {outlook}"
 }
 
-// Lists pages and their frames, in the form that `--placement` and `--pins` read.
-pub fn placement_file(addresses: [u64], cache: Cache, placement: [Frame]) -> Text {
-  var rows: List<List<Text>> = [["# page", "frame"]]
-  for page, frame in placement {
-    rows.push([page_name(addresses[page]), "{frame}", "# color {cache.color_of(frame)}"])
-  }
-
-  unicode.format_table(rows, [:left, :right])
-}
-
 fn table_of(rows: [List<Text>], alignments: [unicode.Align]) -> Text {
   unicode.format_table(rows, alignments).lines().map(line => "  {line.trim_end()}\n").join("")
 }
 
-fn page_name(address: u64) -> Text { "0x{address.hex(1)}" }
+pub fn page_name(address: u64) -> Text { "0x{address.hex(1)}" }
 
 fn counted(count: Int, one: Str, many: Str) -> Text {
   "{count.with_commas()} {if count == 1 { one } else { many }}"

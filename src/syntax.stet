@@ -139,17 +139,6 @@ pub fn parse_mapping(line: [u8]) -> Mapping? {
   }
 }
 
-// The first line of a file that `--save` wrote, with one space between its words.
-pub table Heading | line: Str {
-  placement       | "# page frame"
-  pins            | "# pins saved by pagecolor"
-}
-
-pub fn parse_heading(line: [u8]) -> Heading? {
-  words = line.words().list()
-  Heading.all.first_where(heading => heading.line.bytes.words().list() == words)
-}
-
 fn parse_frame(text: [u8]) -> Frame {
   number = if hex_digits(text) is some(digits) {
     digits.parse_digits(16)
