@@ -38,7 +38,7 @@ fn main() -> u8 {
 }
 
 fn run(given: Options) {
-  claim before run_find(recording, memory, _, _) {
+  claim before run_find(recording, memory, _) {
     is_of_input(recording) and is_as_given(memory, recording)
   }
 
@@ -46,12 +46,12 @@ fn run(given: Options) {
     is_of_input(recording) and is_as_given(memory, recording)
   }
 
-  claim before run_pin(recording, memory, _, _, _) {
+  claim before run_pin(recording, memory, _, _) {
     is_of_input(recording) and is_as_given(memory, recording)
   }
 
   // `pin` starts from the pin file's pins, or from none if there's no file.
-  claim before run_pin(_, memory, listed, request, _) {
+  claim before run_pin(_, memory, listed, request) {
     if request.pins is some(file) {
       any inputs.read_pins(source, _, _) returned in_file {
         identical(source, file) and identical(in_file, listed)
@@ -61,50 +61,71 @@ fn run(given: Options) {
     }
   }
 
-  trace_file = match given.command {
-    :find(file, _) | :replay(file, _) | :pin(file, _) => file
+  // No given pin is moved or lost in the list that `pin` prints or saves.
+  claim before saving.page_list(addresses, _, placement) {
+    every run_pin(_, _, listed, _) returned _ { lists_unmoved(addresses, placement, listed) }
   }
 
-  pin_file = match given.command {
-    :find(_, request) => request.pins
-    :replay(_, request) => request.pins
-    :pin(_, request) => request.pins
+  named = NamedFiles.of(given)
+  if named.target is some(target) { target.check() }
+
+  Loaded { recording, memory, listed, summary } = load(given, named)
+  shape = recording.cache
+  outcome = match given.command {
+    :find(_, request) => run_find(recording, memory, request)
+    :replay(_, request) => run_replay(recording, memory, request)
+    :pin(_, request) => run_pin(recording, memory, listed, request)
   }
 
-  sources: List<Path?> = [
-    trace_file.path() else "/dev/stdin",
-    given.frame_list?.path(),
-    pin_file?.path(),
-  ]
-  kind: saving.Kind = if given.command is :pin(_, _) { :pins } else { :placement }
-  target = given.save.map(file => saving.Target { file, kind, sources })
-  if target is some(output) { output.check() }
+  var text = summary + report.cold_misses(outcome.cold_misses) + "\n" + outcome.text
+  if named.target is some(target) {
+    target.save(outcome.page_list(shape))
+  } else if outcome.prints_list {
+    text += outcome.page_list(shape)
+  }
+
+  io.write_stdout(text)
+}
+
+// The files that differ from one command to another.
+data NamedFiles { trace: cli.FileOrDash, pins: cli.File?, target: saving.Target? }
+
+fn NamedFiles.of(given: Options) -> NamedFiles {
+  (trace, pins, kind) = match given.command {
+    :find(file, request) => (file, request.pins, saving.Kind.placement)
+    :replay(file, request) => (file, request.pins, saving.Kind.placement)
+    :pin(file, request) => (file, request.pins, saving.Kind.pins)
+  }
+
+  sources: List<Path?> = [trace.path() else "/dev/stdin", given.frame_list?.path(), pins?.path()]
+  NamedFiles { trace, pins, target: given.save.map(file => saving.Target { file, kind, sources }) }
+}
+
+// What the inputs say, and the report's first lines, which sum them up.
+data Loaded { recording: Recording, memory: Memory, listed: Pins, summary: Text }
+
+fn load(given: Options, named: NamedFiles) -> Loaded {
   shape = Cache.new(given.cache.bytes, given.page.bytes, given.line.bytes)
   available = available_frames(given)
-  listed: Pins = if pin_file is some(file) {
+  listed: Pins = if named.pins is some(file) {
     inputs.read_pins(file, shape, available)
   } else {
     Map()
   }
 
-  recording = inputs.read_trace(trace_file, shape, available)
+  recording = inputs.read_trace(named.trace, shape, available)
   memory = Memory.of(recording, available, listed) else fail inputs.BadInput {
     message: "the pins leave too few frames for the trace's other pages",
   }
 
-  var setup = report.setup(recording, available)
-  if pin_file is not none { setup += report.pinned(listed, memory) }
-  outcome = match given.command {
-    :find(_, request) => run_find(recording, memory, request, given.save is not none)
-    :replay(_, request) => run_replay(recording, memory, request)
-    :pin(_, request) => run_pin(recording, memory, listed, request, given.save is not none)
-  }
+  var summary = report.setup(recording, available)
+  if named.pins is not none { summary += report.pinned(listed, memory) }
+  Loaded { recording, memory, listed, summary }
+}
 
-  if target is some(output) {
-    output.save(saving.page_list(outcome.addresses, shape, outcome.placement))
-  }
-
-  io.write_stdout(setup + report.cold_misses(outcome.cold_misses) + "\n" + outcome.text)
+fn available_frames(given: Options) -> Frames {
+  if given.frame_list is some(file) { return inputs.read_frames(file) }
+  Frames.of([Run { first: 0, last: (given.frames else options.default_frame_count) - 1 }])
 }
 
 // It has what the trace file says, if nothing changed that while it was read.
@@ -129,12 +150,15 @@ spec fn is_as_given(memory: Memory, recording: Recording) -> Bool {
 }
 
 // What a command prints, and the pages and frames that `--save` writes.
-data Outcome { cold_misses: Size, text: Text, addresses: List<u64>, placement: List<Frame> }
-
-fn available_frames(given: Options) -> Frames {
-  if given.frame_list is some(file) { return inputs.read_frames(file) }
-  Frames.of([Run { first: 0, last: (given.frames else options.default_frame_count) - 1 }])
+data Outcome {
+  cold_misses: Size,
+  text: Text,
+  addresses: List<u64>,
+  placement: List<Frame>,
+  prints_list: Bool = true,  // Whether the pages and frames are printed if they aren't saved.
 }
+
+fn Outcome.page_list(self, shape: Cache) -> Text { saving.page_list(@addresses, shape, @placement) }
 
 // What `replay` counts for a placement.
 spec fn misses_of(placement: [Frame], recording: Recording) -> Int {
@@ -202,7 +226,7 @@ spec fn is_fair(edge: Edge, recording: Recording, memory: Memory) -> Bool {
     }
 }
 
-fn run_find(take recording: Recording, memory: Memory, request: Find, is_saving: Bool) -> Outcome {
+fn run_find(take recording: Recording, memory: Memory, request: Find) -> Outcome {
   // Every seed that was asked for is in the spread, with the count that `replay` gives it.
   claim before report.spread_of_misses(trials, _) {
     trials.size == request.placements and are_replayed(trials, request.seed, old recording, memory)
@@ -241,9 +265,6 @@ fn run_find(take recording: Recording, memory: Memory, request: Find, is_saving:
 
   found = suggest.suggest(trace, memory, trials, edges)
   text += "\n" + report.suggestion(found, trials[0])
-  if not is_saving {
-    text += saving.page_list(trace.addresses, trace.cache, found.placement)
-  }
 
   Outcome {
     cold_misses: trace.cold_misses,
@@ -279,6 +300,7 @@ fn run_replay(recording: Recording, memory: Memory, request: Replay) -> Outcome 
     text: report.misses(misses.all),
     addresses: recording.addresses,
     placement,
+    prints_list: false,
   }
 }
 
@@ -291,13 +313,7 @@ spec fn lists_unmoved(addresses: [u64], placement: [Frame], listed: Pins) -> Boo
     }
 }
 
-fn run_pin(
-  take recording: Recording,
-  memory: Memory,
-  listed: Pins,
-  request: Pin,
-  is_saving: Bool,
-) -> Outcome {
+fn run_pin(take recording: Recording, memory: Memory, listed: Pins, request: Pin) -> Outcome {
   proved require memory.agrees_with(listed, recording.addresses)
 
   // Each count is the one that `find` and `replay` give that seed, with the given pins or these.
@@ -316,11 +332,7 @@ fn run_pin(
     every trial in chosen.trials { trial.misses <= chosen.most_misses() <= request.budget }
   }
 
-  // No given pin is moved or lost, in the list that's printed or the one that's saved.
-  claim before saving.page_list(addresses, _, placement) {
-    lists_unmoved(addresses, placement, listed)
-  }
-
+  // No given pin is moved or lost.
   claim if succeeds { lists_unmoved(result.addresses, result.placement, listed) }
   claim if succeeds { result.cold_misses == (old recording).cold_misses() }
 
@@ -334,8 +346,6 @@ fn run_pin(
   addresses = together.keys().sorted()
   placement = addresses.map(address => together[address])
 
-  var text = report.choice(request.budget, given, chosen, fresh, request.pins is not none)
-  if not is_saving { text += saving.page_list(addresses, trace.cache, placement) }
-
+  text = report.choice(request.budget, given, chosen, fresh, request.pins is not none)
   Outcome { cold_misses: trace.cold_misses, text, addresses, placement }
 }
