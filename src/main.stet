@@ -7,6 +7,7 @@ import ./choose { Choice, Goal }
 import ./frames { Frame, Frames, Run }
 import ./graph { Edge }
 import ./inputs
+import ./list_files
 import ./options { Find, Options, Pin, Replay }
 import ./physical { Machine }
 import ./pins { Memory, Pins }
@@ -19,6 +20,7 @@ import ./report
 import ./saving
 import ./suggest
 import ./survey { Trial }
+import ./trace_files
 import ./traces { Trace }
 
 fn main() -> u8 {
@@ -53,7 +55,7 @@ fn run(given: Options) {
   // `pin` starts from the pin file's pins, or from none if there's no file.
   claim before run_pin(_, memory, listed, request) {
     if request.pins is some(file) {
-      any inputs.read_pins(source, _, _) returned in_file {
+      any list_files.read_pins(source, _, _) returned in_file {
         identical(source, file) and identical(in_file, listed)
       }
     } else {
@@ -108,12 +110,12 @@ fn load(given: Options, named: NamedFiles) -> Loaded {
   shape = Cache.new(given.cache.bytes, given.page.bytes, given.line.bytes)
   available = available_frames(given)
   listed: Pins = if named.pins is some(file) {
-    inputs.read_pins(file, shape, available)
+    list_files.read_pins(file, shape, available)
   } else {
     Map()
   }
 
-  recording = inputs.read_trace(named.trace, shape, available)
+  recording = trace_files.read_trace(named.trace, shape, available)
   memory = Memory.of(recording, available, listed) else fail inputs.BadInput {
     message: "the pins leave too few frames for the trace's other pages",
   }
@@ -124,14 +126,14 @@ fn load(given: Options, named: NamedFiles) -> Loaded {
 }
 
 fn available_frames(given: Options) -> Frames {
-  if given.frame_list is some(file) { return inputs.read_frames(file) }
+  if given.frame_list is some(file) { return list_files.read_frames(file) }
   Frames.of([Run { first: 0, last: (given.frames else options.default_frame_count) - 1 }])
 }
 
 // It has what the trace file says, if nothing changed that while it was read.
 spec fn is_of_input(recording: Recording) -> Bool {
   every contents: List<u8> {
-    if inputs.is_input(contents) {
+    if trace_files.is_input(contents) {
       recording.stands_for(readings.of_file(contents, recording.cache.line_bits))
     }
   }
@@ -143,7 +145,7 @@ spec fn is_as_given(memory: Memory, recording: Recording) -> Bool {
     (every frame: Frame {
       if memory.frames.includes(frame) { available.includes(frame) }
     })
-      and every inputs.read_pins(_, _, _) returned listed {
+      and every list_files.read_pins(_, _, _) returned listed {
         memory.stands_for(recording.addresses, available, listed)
       }
   }
@@ -288,7 +290,7 @@ fn run_replay(recording: Recording, memory: Memory, request: Replay) -> Outcome 
   }
 
   placement = if request.placement is some(file) {
-    inputs.read_placement(file, recording, memory.frames)
+    list_files.read_placement(file, recording, memory.frames)
   } else {
     seed = request.seed else panic("there's a seed or a placement")
     memory.draw(seed)

@@ -1,4 +1,4 @@
-part of inputs
+part of trace_files
 
 // The first offset from `start` on where no line is cut in two.
 spec fn cut_from(contents: [u8], start: Int) -> Int {
