@@ -11,22 +11,23 @@ import ./saving
 import ./syntax { LineError, Mapping }
 
 pub fn read_frames(file: cli.File) -> Frames {
-  name: LogLine = "{file.text()}"
   var runs = List<Run>()
-  for_each_line(io.reader(file.path()), name, line => {
-    if syntax.parse_run(line) is some(run) { runs.push(run) }
+  for_each_line(file, line => {
+    if syntax.parse_run(line.text) is some(run) { runs.push(run) }
   })
 
-  if runs.is_empty() { fail BadInput { message: "{name}: the list has no frames" } }
+  if runs.is_empty() {
+    fail BadInput { message: "{file.text()}: the list has no frames" }
+  }
+
   Frames.of(runs)
 }
 
 pub fn read_placement(file: cli.File, recording: Recording, available: Frames) -> List<Frame> {
   claim if succeeds { placements.fits(result, recording.page_count(), available) }
 
-  name: LogLine = "{file.text()}"
   var placed = List<Frame?>.filled(recording.page_count(), none), taken = Set<Frame>()
-  for_each_mapping(io.reader(file.path()), name, mapping => {
+  for_each_mapping(file, mapping => {
     invariant every given in placed {
       if given is some(frame) { available.includes(frame) and taken.has(frame) }
     }
@@ -37,8 +38,7 @@ pub fn read_placement(file: cli.File, recording: Recording, available: Frames) -
 
     page = recording.page_at(mapping.address) else fail LineError.unknown_page
     if placed[page] is not none { fail LineError.repeated_page }
-    if not available.has(mapping.frame) { fail LineError.unavailable_frame }
-    if not taken.add(mapping.frame) { fail LineError.repeated_frame }
+    take_frame(mapping.frame, available, edit taken)
     placed[page] = mapping.frame
   })
 
@@ -47,7 +47,7 @@ pub fn read_placement(file: cli.File, recording: Recording, available: Frames) -
     invariant placement.size == page and every i in 0..page { placed[i] == placement[i] }
 
     placement.push(frame else fail BadInput {
-      message: "{name}: page 0x{recording.addresses[page].hex(1)} has no frame",
+      message: "{file.text()}: page 0x{recording.addresses[page].hex(1)} has no frame",
     })
   }
 
@@ -56,42 +56,60 @@ pub fn read_placement(file: cli.File, recording: Recording, available: Frames) -
 
 pub fn read_pins(file: cli.File, cache: Cache, available: Frames) -> Pins {
   var listed = Map<u64, Frame>(), taken = Set<Frame>()
-  for_each_mapping(io.reader(file.path()), "{file.text()}", mapping => {
+  for_each_mapping(file, mapping => {
     if mapping.address.trailing_zeros() < cache.page_bits { fail LineError.inside_page }
     if listed.has(mapping.address) { fail LineError.repeated_page }
-    if not available.has(mapping.frame) { fail LineError.unavailable_frame }
-    if not taken.add(mapping.frame) { fail LineError.repeated_frame }
+    take_frame(mapping.frame, available, edit taken)
     listed[mapping.address] = mapping.frame
   })
 
   listed
 }
 
+// A page's frame has to be available, and no other page may have it.
+fn take_frame(frame: Frame, available: Frames, edit taken: Set<Frame>) {
+  if not available.has(frame) { fail LineError.unavailable_frame }
+  if not taken.add(frame) { fail LineError.repeated_frame }
+}
+
 // Reads a placement or a pin file. A saved one always ends in a line feed, so without that its last
 // line can't be trusted, even if it reads as a mapping.
-fn for_each_mapping(take input: io.Reader, name: LogLine, handle: fn(Mapping) fails LineError) {
-  var line_number = 0, is_saved = false
-  loop {
-    start = input.position()
-    text = input.read_until('\n') else return
-    line_number += 1
-    line = if line_number == 1 { without_order_mark(text) } else { text }
-    if line_number == 1 { is_saved = saving.Kind.of_first_line(line) is not none }
+fn for_each_mapping(file: cli.File, handle: fn(Mapping) fails LineError) {
+  var is_saved = false
+  for_each_line(file, line => {
+    if line.number == 1 { is_saved = saving.Kind.of_first_line(line.text) is not none }
+    if is_saved and not line.has_line_feed { fail LineError.cut_saved_file }
+    if syntax.parse_mapping(line.text) is some(mapping) { handle(mapping) }
+  })
+}
 
-    has_line_feed = input.position() > start + text.size
-    {
-      if is_saved and not has_line_feed { fail LineError.cut_file }
-      if syntax.parse_mapping(line) is some(mapping) { handle(mapping) }
-    } catch e {
-      fail bad_line(name, line_number, e)
+data Line { number: Int, text: [u8], has_line_feed: Bool }
+
+// A frame list can have millions of lines, so they're read in place. `Reader.each_line` does that
+// too, but can't say whether the last one has a line feed.
+fn for_each_line(file: cli.File, handle: fn(Line) fails LineError) {
+  var input = io.reader(file.path()), number = 0
+  while buffer_line(edit input) is some(size) {
+    number += 1
+    (bytes, has_line_feed) = (input.buffered()[..size], size < input.buffered().size)
+    text = if number == 1 { without_order_mark(bytes) } else { bytes }
+    handle(Line { number, text, has_line_feed }) catch e {
+      fail bad_line("{file.text()}", number, e)
     }
+
+    input.skip(size + Int(has_line_feed))
   }
 }
 
-fn for_each_line(take input: io.Reader, name: LogLine, handle: fn([u8]) fails LineError) {
-  var line_number = 0
-  input.each_line(line => {
-    line_number += 1
-    handle(line) catch e { fail bad_line(name, line_number, e) }
-  })
+// Reads until all of the next line is buffered, and returns its size without its line feed. Returns
+// none at the end of the input.
+inline fn buffer_line(edit input: io.Reader) -> Size? {
+  var size = 0
+  loop {
+    size += input.buffered()[size..].find_or_end('\n')
+    if size < input.buffered().size { return size }
+    if input.fill(size + 1) == size {
+      return if size > 0 { size } else { none }
+    }
+  }
 }

@@ -130,10 +130,10 @@ fn expect_three_accesses(log: Str) {
     == CommandResult { stdout: expected }
 }
 
-const cut_short = "the log was cut short, since its last access has no line feed after it"
+const cut_log = "the log was cut short, since its last access has no line feed after it"
 
 test "a log that was cut inside an access is refused" with scenarios {
-  with_tool(() => expect_refused("==5610== Lackey\nI  04023125,4\nI  0402", "line 3: {cut_short}"))
+  with_tool(() => expect_refused("==5610== Lackey\nI  04023125,4\nI  0402", "line 3: {cut_log}"))
 }
 
 test "a trace that names no process needs no line feed at its end" with scenarios {
@@ -184,6 +184,19 @@ test "how a list of frames is written never changes an answer" (workload: Worklo
         expect run_command(line.replace("--frames 9", "--frame-list list")) == run_command(line)
       }
     }
+  })
+}
+
+test "a list's lines can cross the ends of what's read at once" with scenarios {
+  singles = List.filled_by(2000, frame => "{2 * frame}\r\n").join("")
+  long_lines = "\u{feff}{singles}{" ".repeat(100_000)}1\n3"
+  command = "replay trace --seed 1 --frame-list list"
+  with_tool(() => {
+    write_file("list", long_lines)
+    expect run_command(command).stdout.contains(" 2,002 frames\n")
+    write_file("list", "{long_lines}-2")
+    expect run_command(command)
+      == refusal(1, "\"list\": line 2002: the run's last frame is below its first")
   })
 }
 
@@ -576,21 +589,21 @@ test "a bad pin file is refused" with scenarios {
   })
 }
 
-const cut_file = "the file was cut short, since its last line has no line feed after it"
+const cut_saved_file = "the file was cut short, since its last line has no line feed after it"
 
 test "a saved file that was cut isn't read as other frames" with scenarios {
   with_tool(() => {
     write_file("t", "1000\n2000\n3000\n1000\n2000\n3000\n")
     write_file("short", "{pins_heading}# page   frame\n0x1000  737066  # color 0\n0x2000  54")
     expect run_command("{each(commands)} t --cache 8K --pins short")
-      == refusal(1, "\"short\": line 4: {cut_file}")
+      == refusal(1, "\"short\": line 4: {cut_saved_file}")
 
     write_file(
       "placed",
       "# page   frame\n0x1000  737066  # color 0\n0x2000  545717  # color 1\n0x3000  601993  # col",
     )
     expect run_command("replay t --cache 8K --placement placed")
-      == refusal(1, "\"placed\": line 4: {cut_file}")
+      == refusal(1, "\"placed\": line 4: {cut_saved_file}")
   })
 }
 
@@ -611,7 +624,7 @@ test "wherever a saved file stops after its first line, it's refused or read as 
       ran = run_command("{reader} copy trace --cache 8K --save out")
       rows = saved[..size].lines().filter(line => not line.starts_with("#"))
       if saved[size - 1] != '\n' {
-        expect ran == refusal(1, "\"copy\": line {saved[..size].lines().size}: {cut_file}")
+        expect ran == refusal(1, "\"copy\": line {saved[..size].lines().size}: {cut_saved_file}")
       } else if reader.ends_with("--placement") and rows.size < 2 {
         expect ran.exit_code == 1 and ran.stderr.ends_with("has no frame\n")
       } else {
@@ -629,10 +642,10 @@ test "a cut is found under any spelling of a saved first line, and after other m
   reader = each("--seed 1 --pins", "--placement")
   with_tool(() => {
     cases: List<(Text, Text)> = [
-      ("", "line 1: {cut_file}"),
-      ("\n1000 1\n2000 2\r", "line 3: {cut_file}"),
-      ("\n1000 1\n2000 2\n ", "line 4: {cut_file}"),
-      ("\n1000 1\n2000 1", "line 3: {cut_file}"),
+      ("", "line 1: {cut_saved_file}"),
+      ("\n1000 1\n2000 2\r", "line 3: {cut_saved_file}"),
+      ("\n1000 1\n2000 2\n ", "line 4: {cut_saved_file}"),
+      ("\n1000 1\n2000 1", "line 3: {cut_saved_file}"),
       ("\n1000 1\n1000 2\n2000 3", "line 3: that page already has a frame"),
       ("\n1000\n2000 3", "line 2: expected a page's address and a frame"),
     ]

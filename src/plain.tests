@@ -22,7 +22,7 @@ pub fn read_trace(text: [u8], cache: Cache, max_pages: Size) -> Unfolded {
     if processes.size > 1 { fail BadLine { number: at + 1, error: :second_process } }
     access = parsed else continue
     if at == text_lines.size - 1 and processes.size > 0 {
-      fail BadLine { number: at + 1, error: :cut_short }
+      fail BadLine { number: at + 1, error: :cut_log }
     }
 
     access_count += 1

@@ -17,7 +17,7 @@ pub spec fn Reading.names_two_processes(self) -> Bool {
   any id in @processes { id != @processes[0] }
 }
 
-pub spec fn Reading.is_cut_short(self) -> Bool { @has_unended_access and @processes.size > 0 }
+pub spec fn Reading.is_cut_log(self) -> Bool { @has_unended_access and @processes.size > 0 }
 
 pub spec fn Reading.then(self, next: Reading) -> Reading {
   Reading {

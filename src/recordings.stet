@@ -29,7 +29,7 @@ pub type Recording {
 pub spec fn Recording.stands_for(self, reading: Reading) -> Bool {
   reading.is_valid
     and not reading.names_two_processes()
-    and not reading.is_cut_short()
+    and not reading.is_cut_log()
     and @access_count == reading.access_count
     and pieces.are_recorded(@segments, reading.touched, @cache)
 }
@@ -205,7 +205,7 @@ pub type Recorder {
 pub data BadLine { number: Size, error: LineError }
 
 pub spec fn Recorder.stands_for(self, reading: Reading) -> Bool {
-  not reading.is_cut_short()
+  not reading.is_cut_log()
     and Piece {
       line_count: @line_count,
       access_count: @access_count,
@@ -260,7 +260,7 @@ fn Recorder.mistake_in(self, piece: Piece) -> BadLine? {
   last_line = @line_count + piece.line_count
   names_process = @process is not none or piece.process is not none
   if names_process and (@has_unended_access or piece.has_unended_access) {
-    return BadLine { number: last_line, error: :cut_short }
+    return BadLine { number: last_line, error: :cut_log }
   }
 
   BadLine { number: last_line, error: try piece.error }

@@ -13,8 +13,8 @@ pub table LineError | message: LogLine {
   past_the_end      | "the access runs past the end of the address space"
   too_many_pages    | "the trace has more pages than there are frames"
   second_process    | "this message is from a second process, so trace each one apart with --log-file=trace.%p"
-  cut_short         | "the log was cut short, since its last access has no line feed after it"
-  cut_file          | "the file was cut short, since its last line has no line feed after it"
+  cut_log           | "the log was cut short, since its last access has no line feed after it"
+  cut_saved_file    | "the file was cut short, since its last line has no line feed after it"
   bad_frame         | "expected a frame's number, below 2^56"
   backward_run      | "the run's last frame is below its first"
   bad_mapping       | "expected a page's address and a frame"

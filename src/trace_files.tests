@@ -102,7 +102,7 @@ test "wherever a log stops, it's refused or answered for its whole lines" {
 
 test "a cut is reported, and not the page too many that it seems to add" {
   (text, cache) = ("==56== Lackey\nI  04023125,4\nI  0402", Cache.new(8192, 4096, 64))
-  expect plain_reading(text, cache, 1) == :bad(BadLine { number: 3, error: :cut_short })
+  expect plain_reading(text, cache, 1) == :bad(BadLine { number: 3, error: :cut_log })
   expect_plain_reading(text, each(1, 20, 1000), cache, 1)
 }
 
