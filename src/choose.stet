@@ -1,6 +1,7 @@
-// Chooses a few pages to pin, so that no seed that's tried is over a budget. It holds the most
-// blamed pages to their suggested frames, and then lets go of those that it can do without. Then it
-// tries to beat that with the pages dealt out evenly among the colors.
+// Chooses a few pages to pin, so that no seed that's tried is over a budget. A search holds ever
+// more pages to their frames in one placement, and then lets go of those that it can do without.
+// `from_suggestion` does that with the suggested placement, and `from_dealing` tries to beat it
+// with the pages dealt out evenly among the colors.
 import ./cache { Color }
 import ./frames { Frame }
 import ./graph { Edge }
@@ -65,8 +66,7 @@ pub fn few_pins(trace: Trace, given: Choice, goal: Goal, blame: Size) -> Choice 
 
   worst_seeds = survey.worst_seeds(given.trials, blame)
   edges = graph.build(trace, given.memory, worst_seeds, graph.usual_conflict_limit)
-  busiest = trace.busiest_first()
-  orders = [by_worst_pair(busiest, trace, edges), by_all_pairs(busiest, trace, edges)]
+  orders = Orders.of(trace, edges)
   found = suggest.suggest(trace, given.memory, given.trials, edges)
   if found.misses > goal.budget {
     fail OutOfReach {
@@ -76,23 +76,17 @@ pub fn few_pins(trace: Trace, given: Choice, goal: Goal, blame: Size) -> Choice 
     }
   }
 
-  var best = from_suggestion(trace, given, goal, found, orders)
-  for order in [orders[0][..], busiest[..]] {
-    placement = dealt_out(order, trace, given.memory) else continue
-    var search = Search.new(trace, given, goal, placement, best)
-    if search.pin_first(order) { search.let_go(order) }
-    best = search.best
-  }
-
-  best
+  first = from_suggestion(trace, given, goal, found, orders)
+  from_dealing(trace, given, goal, first, orders)
 }
 
+// Holds the most blamed pages to their suggested frames.
 fn from_suggestion(
   trace: Trace,
   given: Choice,
   goal: Goal,
   found: Suggestion,
-  orders: [List<Size>],
+  orders: Orders,
 ) -> Choice {
   proved require given.is_true_of(trace, goal), given.memory.allows(found.placement)
   proved require found.is_true_of(trace) and found.misses <= goal.budget
@@ -106,9 +100,36 @@ fn from_suggestion(
   })
 
   var search = Search.new(trace, given, goal, found.placement, Choice { memory: whole, trials })
-  for order in orders { _ = search.pin_first(order) }
-  search.let_go(orders[0])
+  _ = search.pin_first(orders.by_worst_pair)
+  _ = search.pin_first(orders.by_all_pairs)
+
+  // Letting go is slow, so it's only done once, to whichever of those needed fewer pins.
+  search.let_go(orders.by_worst_pair)
   search.best
+}
+
+// Holds pages to the frames that `dealt_out` gives them. Returns `best` unless that needs fewer
+// pins.
+fn from_dealing(
+  trace: Trace,
+  given: Choice,
+  goal: Goal,
+  take best: Choice,
+  orders: Orders,
+) -> Choice {
+  proved require best.meets(trace, goal), best.memory.keeps(given.memory)
+  proved require orders.by_worst_pair.size == orders.busiest_first.size == given.memory.page_count()
+  claim result.meets(trace, goal) and result.memory.keeps(given.memory)
+  claim result.is_or_beats(old best)
+
+  for order in [orders.by_worst_pair[..], orders.busiest_first[..]] {
+    placement = dealt_out(order, trace, given.memory) else continue
+    var search = Search.new(trace, given, goal, placement, best)
+    if search.pin_first(order) { search.let_go(order) }
+    best = search.best
+  }
+
+  best
 }
 
 // Gives the pages each color in turn, starting with those that no given pin has. A table that's
@@ -124,8 +145,25 @@ fn dealt_out(order: [Size], trace: Trace, given: Memory) -> List<Frame>? {
   if given.does_allow(placement) { placement } else { none }
 }
 
-// Neither measure of a page's blame always needs fewer pins than the other. This one keeps a pair's
-// pages together when pairs are tied, since pinning just one of them does nothing.
+// The orders in which the pages are tried, each with the likeliest to need a pin first. None of
+// them always needs the fewest pins.
+data Orders {
+  by_worst_pair: List<Size>,  // By the misses of each page's worst pair.
+  by_all_pairs: List<Size>,   // By the misses of all its pairs together.
+  busiest_first: List<Size>,
+}
+
+fn Orders.of(trace: Trace, edges: [Edge]) -> Orders {
+  busiest_first = trace.busiest_first()
+  Orders {
+    by_worst_pair: by_worst_pair(busiest_first, trace, edges),
+    by_all_pairs: by_all_pairs(busiest_first, trace, edges),
+    busiest_first,
+  }
+}
+
+// This keeps a pair's pages together when pairs are tied, since pinning just one of them does
+// nothing.
 fn by_worst_pair(pages: [Size], trace: Trace, edges: [Edge]) -> List<Size> {
   var keys = List.filled(trace.page_count(), (0, 0))
   for edge in edges {
@@ -192,7 +230,7 @@ fn Search.pin_first(edit self, order: [Size]) -> Bool {
   for counts in counts_below(@best.memory.pin_count() - @given.pin_count()).chunks(lane_count) {
     // Most counts are far too low, and one seed is enough to show it.
     colorings = counts.map(count => {
-      placements.draw_coloring(@suspects[0], @trace, @given.adding(free[..count], @placement))
+      placements.draw_coloring(@suspects[0], @trace, @given.also_pinning(free[..count], @placement))
     })
 
     for at, misses in @count_misses(colorings) {
@@ -229,7 +267,7 @@ fn Search.let_go(edit self, order: [Size]) {
 // Returns whether adding these pages meets the goal with fewer pins than the best, and if so makes
 // that the best. The suspects go first, to save most surveys.
 fn Search.attempt(edit self, pages: [Size]) -> Bool {
-  memory = @given.adding(pages, @placement)
+  memory = @given.also_pinning(pages, @placement)
   if memory.pin_count() >= @best.memory.pin_count() { return false }
 
   var drawer = placements.Drawer.new(@trace, memory)

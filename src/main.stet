@@ -344,7 +344,7 @@ fn run_pin(take recording: Recording, memory: Memory, listed: Pins, request: Pin
   chosen = choose.few_pins(trace, given, goal, request.blame)
   fresh = survey.run(trace, chosen.memory, request.seed + request.placements, request.placements)
 
-  together = chosen.memory.added_to(listed, trace.addresses)
+  together = chosen.memory.pins_by_address(listed, trace.addresses)
   addresses = together.keys().sorted()
   placement = addresses.map(address => together[address])
 

@@ -72,7 +72,7 @@ pub spec fn Memory.keeps(self, other: Memory) -> Bool {
 }
 
 // Also pins these pages, to their frames in a placement that it allows.
-pub fn Memory.adding(self, pages: [Size], placement: [Frame]) -> Memory {
+pub fn Memory.also_pinning(self, pages: [Size], placement: [Frame]) -> Memory {
   proved require @allows(placement)
   claim result.keeps(self)
 
@@ -96,7 +96,7 @@ pub spec fn Memory.agrees_with(self, listed: Pins, addresses: [u64]) -> Bool {
 
 // Returns the listed pins together with its own. Those outside the trace stay, since a seed would
 // stand for another placement if their frames were free.
-pub fn Memory.added_to(self, take listed: Pins, addresses: [u64]) -> Pins {
+pub fn Memory.pins_by_address(self, take listed: Pins, addresses: [u64]) -> Pins {
   proved require @agrees_with(listed, addresses)
   claim every address, frame in old listed { result.get(address) == frame }
 

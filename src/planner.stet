@@ -1,4 +1,7 @@
 // Proposes colorings from the graph. Its guesses may be poor, so the caller replays them.
+//
+// The caller ranks the pages, as by how busy they are or how much they're blamed. Those that rank
+// first choose their colors first, and may get them to themselves.
 import ./cache { Color }
 import ./recordings { Page }
 import ./tally { Conflict }
@@ -10,9 +13,9 @@ pub type Planner {
   room: List<Int>,              // How many unpinned frames each color has.
   usable: List<Color>,          // The colors that have any, with the best to keep private first.
   pinned: List<Color?>,         // Each page's color, if it's pinned.
-  order: List<Size>,            // The other pages, with the busiest first.
-  ranks: List<Size>,            // For each page, how many are busier.
-  pin_ranks: Map<Color, Size>,  // The rank of the busiest page that's pinned to each color.
+  order: List<Size>,            // The other pages, by rank.
+  ranks: List<Size>,            // For each page, how many rank before it.
+  pin_ranks: Map<Color, Size>,  // The rank of the first page that's pinned to each color.
   rivals: List<List<Rival>>,    // For each page, its rivals that get their colors before it does.
 }
   claim every color in @usable { color < @room.size and @room[color] > 0 }
@@ -25,8 +28,7 @@ spec fn are_distinct(colors: [Color]) -> Bool {
 
 spec fn room_in(colors: [Color], room: [Int]) -> Int { colors.sum(color => room.get(color) else 0) }
 
-// It's given every page, with those that count as busiest first. The room includes the pinned
-// pages' frames.
+// It's given every page, by rank. The room includes the pinned pages' frames.
 pub fn Planner.new(pages: [Size], take room: List<Int>, pinned: [Color?]) -> Planner {
   proved require pages.size <= room.sum(), every frames in room { frames >= 0 }
 
@@ -87,13 +89,13 @@ fn Planner.turn_of(self, page: Page) -> Int {
 
 pub fn Planner.usable_color_count(self) -> Size { @usable.size }
 
-// Returns those of the `count` busiest pages that aren't pinned.
-pub fn Planner.busiest_pages(self, count: Size) -> [Size] {
+// Returns those of the first `count` pages that aren't pinned.
+pub fn Planner.first_pages(self, count: Size) -> [Size] {
   @order[..@order.partition_point(page => @ranks[page] < count)]
 }
 
 // Gives each unpinned page in turn the color where its rivals cost the least, of those with a frame
-// left. No page joins one of the `private_count` busiest, so long as the others still fit.
+// left. No page joins one of the first `private_count`, so long as the others still fit.
 pub fn Planner.propose(self, private_count: Size) -> List<Color> {
   var room = copy @room
   var costs = List.filled(room.size, 0)

@@ -25,14 +25,14 @@ test "no color gets more pages than it has frames" {
   expect planner.propose(0).sorted() == [0, 0, 0, 2]
 }
 
-test "the busiest pages get private colors, unless the others would have no room" {
+test "the pages that rank first get private colors, unless the others would have no room" {
   trace = visits(3, [0, 1, 2, 3, 4, 3, 4, 3])
   expect unpinned(trace, [9, 9, 9]).propose(2) == [2, 2, 2, 0, 1]
   expect unpinned(trace, [2, 2, 2]).propose(2).count(color => color == 0) == 1
   expect unpinned(trace, [2, 2, 2]).propose(2).sorted() == [0, 1, 1, 2, 2]
 }
 
-test "a pinned page keeps its color, and even a busier rival gives way" {
+test "a pinned page keeps its color, and even a rival that ranks before it gives way" {
   var planner = Planner.new(visits(2, [0, 1, 2, 0, 1, 0]).busiest_first(), [9, 9], [none, 0, 1])
   planner.learn(Conflict { low: 0, high: 2, misses: 1 })
   expect planner.propose(0) == [0, 0, 1]
@@ -46,7 +46,7 @@ test "a pinned page uses up one of its color's frames" {
     == [1, 1, 0]
 }
 
-test "a busy page's color is kept private, whichever pages are pinned" {
+test "the first pages' colors are kept private, whichever pages are pinned" {
   trace = visits(3, [0, 1, 2, 3, 4, 3, 4, 3])
   expect Planner.new(trace.busiest_first(), [9, 9, 9], [0, none, none, none, 1]).propose(2)
     == [0, 0, 0, 2, 1]

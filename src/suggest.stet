@@ -60,7 +60,7 @@ fn search(trace: Trace, memory: Memory, take edges: List<Edge>) -> List<Color> {
   for edge in take edges { plan.learn(edge.conflict) }
 
   counts = private_counts(plan.usable_color_count())
-  shortcut = Shortcut.of(trace, plan.busiest_pages(counts.get(1) else 0))
+  shortcut = Shortcut.of(trace, plan.first_pages(counts.get(1) else 0))
   var best = List<Color>(), fewest_misses = Int.max_value(), best_round = 0
   for round in 0..max_rounds {
     proposals = parallel.map(counts, count => plan.propose(count))
