@@ -186,7 +186,6 @@ fn by_all_pairs(pages: [Size], trace: Trace, edges: [Edge]) -> List<Size> {
 }
 
 const suspect_count = 64
-const count_parts = 16
 
 // Work is measured in passes over the trace, and not by the clock, so that every run chooses the
 // same pins. Letting go of pins seldom saves a tenth of them, so it only gets a few seconds' worth.
@@ -290,5 +289,5 @@ fn Search.attempt(edit self, pages: [Size]) -> Bool {
 
 fn Search.count_misses(edit self, colorings: [List<Color>]) -> List<Int> {
   @passes += 1
-  replay.count_side_by_side(@trace, colorings, count_parts)
+  replay.count_side_by_side(@trace, colorings, replay.parts_for_all_cores)
 }

@@ -249,7 +249,7 @@ pub fn build(trace: Trace, memory: Memory, seeds: [Int], limit: Size) -> List<Ed
   claim every edge in result { edge.is_true_of(trace, memory) }
 
   var findings = List<Finding>()
-  for some_seeds in seeds.chunks(residents.lane_count) {
+  for some_seeds in seeds.chunks(residents.blame_lanes) {
     invariant every finding in findings { finding.is_true_of(trace, memory) }
 
     findings.append(examine(trace, memory, some_seeds, limit))

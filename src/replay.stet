@@ -11,6 +11,10 @@ import ./recordings { Bank, Page, Recording }
 import ./traces { Trace }
 import ./tracks { Position, Track }
 
+// A count that has all the cores to itself is split into this many parts. The parts take unequal
+// times, so it helps to have a few for each core.
+pub const parts_for_all_cores = 16
+
 // The misses that a coloring has: the cold ones, and those of each step that finds another page
 // where its line should be.
 pub spec fn misses_under(trace: Trace, coloring: [Color]) -> Int {
@@ -36,7 +40,10 @@ pub fn count_misses(trace: Trace, coloring: [Color]) -> Int {
 
   slots = trace.slots_of(coloring)
   proof tracks.only_classes_matter(trace.tracks, Question { coloring }, slots)
-  by_part = parallel.map(trace.parts(16), part => count_part(part, slots, trace.slot_count()))
+  by_part = parallel.map(
+    trace.parts(parts_for_all_cores),
+    part => count_part(part, slots, trace.slot_count()),
+  )
   trace.cold_misses + by_part.sum()
 }
 
@@ -152,6 +159,7 @@ fn count_visits(
   Misses { all, cold }
 }
 
+// How many colorings are counted side by side, each in a *lane*.
 pub const lane_count = 8
 
 // Counts the misses of several colorings in one pass. They share the work of reading a step, and
@@ -166,7 +174,7 @@ pub fn count_side_by_side(
   claim result.size == colorings.size
   claim every lane, coloring in colorings { result[lane] == misses_under(trace, coloring) }
 
-  slots = slots_of(colorings.map(coloring => trace.slots_of(coloring)), trace.page_count())
+  slots = interleaved(colorings.map(coloring => trace.slots_of(coloring)), trace.page_count())
   slot_count = trace.slot_count() * lane_count
 
   // A short trace doesn't repay clearing the narrow lanes' table.
@@ -413,7 +421,7 @@ inline fn count_batch(
 
 // The lanes' caches are interleaved in one list. This returns where each page goes in each lane. A
 // lane with no coloring only uses its color 0.
-fn slots_of(colorings: [List<Color>], page_count: Size) -> List<[u32; lane_count]> {
+fn interleaved(colorings: [List<Color>], page_count: Size) -> List<[u32; lane_count]> {
   claim result.size == page_count
   claim every page, row in result {
     every lane in 0..lane_count {

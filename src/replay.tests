@@ -56,7 +56,7 @@ test "each lane counts what a lone replay does" (workload: Workload, seed: u32) 
   expected = colorings.map(coloring => count_misses(trace, coloring))
   expect count_side_by_side(trace, colorings, rng.between(1, 3)) == expected
 
-  narrow = narrow_counts(trace, slots_of(colorings, trace.page_count()))
+  narrow = narrow_counts(trace, interleaved(colorings, trace.page_count()))
   expect narrow[..expected.size].map(misses => trace.cold_misses + misses) == expected
 }
 
@@ -72,12 +72,12 @@ fn heavy_case(page_count: Size) -> (Trace, List<Color>, Int) {
 
 test "narrow lanes count heavy steps" {
   (trace, coloring, expected) = heavy_case(10)
-  misses = narrow_counts(trace, slots_of([coloring], coloring.size))
+  misses = narrow_counts(trace, interleaved([coloring], coloring.size))
   expect trace.cold_misses + misses[0] == expected
 }
 
 test "wide lanes count them too, for any number of pages" {
   (trace, coloring, expected) = heavy_case(each(10, 66_000))
-  misses = count_wide(trace.tracks, slots_of([coloring], coloring.size), 4 * lane_count)
+  misses = count_wide(trace.tracks, interleaved([coloring], coloring.size), 4 * lane_count)
   expect trace.cold_misses + misses[0] == expected
 }

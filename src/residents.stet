@@ -7,12 +7,12 @@ part proofs/residents
 import ./pairs { Progress, Seat }
 import ./tracks { Track }
 
-pub const lane_count = 32
+pub const blame_lanes = 32  // A page's bits for all the lanes fill a u32.
 
 data Resident { page: u16, rank: u16 }
 
 // Where each lane's cells start, and where the last one's end.
-pub type Starts = [Size; lane_count + 1]
+pub type Starts = [Size; blame_lanes + 1]
 
 // Each lane's own seats, as a claim knows them.
 pub spec data Lanes { seats: List<List<Seat>>, starts: Starts }
@@ -25,26 +25,26 @@ data Carry { cell: u32, misses: u32 }
 // Returns the lanes' tables of pairs. Pages have to fit in 16 bits.
 pub fn follow(
   part: [Track],
-  seats: [[Seat; lane_count]],
+  seats: [[Seat; blame_lanes]],
   used_lanes: Size,
   slot_count: Size,
   cell_count: Size,
   lanes: ProofOnly<Lanes>,
 ) -> Charges {
-  require 1 <= used_lanes <= lane_count
+  require 1 <= used_lanes <= blame_lanes
   proved require lanes.are_joined_in(seats), lanes.seats.size == used_lanes
   proved require tracks.all_start_cold(part, seats.size)
   claim result.are_tallies_of(lanes, part)
 
   var charges = Charges {
     low_bytes: List.filled(cell_count, u8(0)),
-    carries: List.filled(lane_count, List<Carry>()),
+    carries: List.filled(blame_lanes, List<Carry>()),
   }
 
   // Every slot starts with one of its own pages, whose line is absent all the same.
-  all_lanes = u32.max_value() >> (lane_count - used_lanes)
+  all_lanes = u32.max_value() >> (blame_lanes - used_lanes)
   var absent = List.filled(1 << 16, u32(0))
-  var cached = List.filled(slot_count * lane_count, Resident { page: 0, rank: 0 })
+  var cached = List.filled(slot_count * blame_lanes, Resident { page: 0, rank: 0 })
   for page, own in seats {
     invariant absent.size == 1 << 16 and every done in 0..page { absent[done] == all_lanes }
 
@@ -55,7 +55,7 @@ pub fn follow(
       }
 
       spec before = cached
-      cached[Int(own[lane].slot) * lane_count + lane] = Resident {
+      cached[Int(own[lane].slot) * blame_lanes + lane] = Resident {
         page: u16(page),
         rank: own[lane].rank,
       }
@@ -77,7 +77,7 @@ pub fn follow(
     }
   }
 
-  prove every lane in 0..lane_count { has_lane(all_lanes, lane) == (lane < used_lanes) }
+  prove every lane in 0..blame_lanes { has_lane(all_lanes, lane) == (lane < used_lanes) }
 
   for done, track in part {
     invariant absent.size == 1 << 16 and are_known(absent, cached, lanes)
@@ -108,7 +108,7 @@ pub fn follow(
 
 inline fn follow_run(
   run: tracks.Run,
-  seats: [[Seat; lane_count]],
+  seats: [[Seat; blame_lanes]],
   edit absent: [u32],
   edit cached: [Resident],
   edit charges: Charges,
@@ -148,7 +148,7 @@ inline fn follow_run(
     own = seats[Int(page)..Int(page) + 1]
     while missed != 0 {
       invariant are_known(absent, cached, lanes)
-      invariant every lane in lanes.seats.size..lane_count { not has_lane(missed, lane) }
+      invariant every lane in lanes.seats.size..blame_lanes { not has_lane(missed, lane) }
       invariant every lane in 0..lanes.seats.size {
         has_followed(
           charges,
@@ -167,8 +167,11 @@ inline fn follow_run(
       proof lowest_lane(missed)
       spec (old_absent, old_cached, old_charges, old_missed) = (absent, cached, charges, missed)
       seat = own[0][lane]
-      victim =
-        replace(edit cached[Int(seat.slot) * lane_count + lane], Resident { page, rank: seat.rank })
+      victim = replace(edit cached[Int(seat.slot) * blame_lanes + lane], Resident {
+        page,
+        rank: seat.rank,
+      })
+
       absent[victim.page] |= missed & (0 -% missed)
       missed &= missed - 1
       proof evict_step(old_absent, absent, old_cached, cached, lanes, lane, page)
@@ -204,7 +207,7 @@ inline fn follow_run(
 }
 
 inline fn Charges.add(edit self, lane: Size, cell: Int, weight: u32, lanes: ProofOnly<Lanes>) {
-  proved require lane < lanes.seats.size <= lane_count,
+  proved require lane < lanes.seats.size <= blame_lanes,
     lanes.starts[lane] <= cell < lanes.starts[lane + 1],
     lanes.are_in_order()
   spec before = (old self).table(lanes.starts, lane)
@@ -221,7 +224,7 @@ inline fn Charges.add(edit self, lane: Size, cell: Int, weight: u32, lanes: Proo
     @carries[lane].push(Carry { cell: u32(cell), misses: u32(misses & ~255) })
   }
 
-  prove every other in 0..lane_count {
+  prove every other in 0..blame_lanes {
     every place: Size {
       @total(other, place)
         == (old self).total(other, place)
@@ -238,7 +241,7 @@ inline fn Charges.add(edit self, lane: Size, cell: Int, weight: u32, lanes: Proo
 
 // Adds a lane's table to `cells`.
 pub fn Charges.add_to(self, lane: Size, starts: Starts, edit cells: [u32]) {
-  proved require lane < lane_count, cells.size == starts[lane + 1] - starts[lane]
+  proved require lane < blame_lanes, cells.size == starts[lane + 1] - starts[lane]
   claim every at, sum in cells {
     sum == ((old cells)[at] + @table(starts, lane)[at]) % (1 << 32)
   }

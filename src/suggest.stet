@@ -16,7 +16,6 @@ const max_rounds_without_gain = 4
 
 // Each core that helps to blame a proposal needs a table of its own, of up to some megabytes.
 const blame_parts = 4
-const count_parts = 16
 
 pub data Suggestion { placement: List<Frame>, misses: Int }
 
@@ -114,8 +113,9 @@ fn Shortcut.suits(self, coloring: [Color]) -> Bool {
 fn count_each(trace: Trace, shortcut: Shortcut?, proposals: [List<Color>]) -> List<Int> {
   if shortcut is some(short) and proposals[1..].all(coloring => short.suits(coloring)) {
     first = replay.count_misses(trace, proposals[0])
-    return [first] + replay.count_side_by_side(short.trace, proposals[1..], count_parts)
+    return [first]
+      + replay.count_side_by_side(short.trace, proposals[1..], replay.parts_for_all_cores)
   }
 
-  replay.count_side_by_side(trace, proposals, count_parts)
+  replay.count_side_by_side(trace, proposals, replay.parts_for_all_cores)
 }

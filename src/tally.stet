@@ -6,7 +6,7 @@ import parallel
 import ./cache { Color }
 import ./questions { Question }
 import ./recordings { Page }
-import ./residents { Charges, Lanes, Starts, lane_count }
+import ./residents { Charges, Lanes, Starts, blame_lanes }
 import ./pairs { Progress, Seat, is_tally_of, slots_in }
 import ./traces { Trace }
 import ./tracks { Track }
@@ -225,7 +225,7 @@ pub fn conflicts_of_each(
   seatings: [Seating],
   part_count: Size,
 ) -> List<List<Conflict>> {
-  require 1 <= seatings.size <= lane_count
+  require 1 <= seatings.size <= blame_lanes
   proved require every seating in seatings { seating.is_for(trace, seating.slots()) }
   claim result.size == seatings.size
   claim every lane, seating in seatings { are_true_of(result[lane], trace, seating.slots()) }
@@ -251,7 +251,7 @@ fn Seating.add_up(
   by_part: [Charges],
   _parts: [[Track]],
 ) -> List<u32> {
-  proved require lane < lane_count, starts[lane + 1] == starts[lane] + @cell_count
+  proved require lane < blame_lanes, starts[lane + 1] == starts[lane] + @cell_count
   proved require by_part.size == _parts.size
   proved require every at, charges in by_part {
     is_tally_of(charges.table(starts, lane), @seats, _parts[at])
@@ -272,15 +272,15 @@ fn Seating.add_up(
 }
 
 // Lays the seatings' tables end to end.
-fn join_seats(seatings: [Seating], page_count: Size) -> (List<[Seat; lane_count]>, Starts) {
-  proved require 1 <= seatings.size <= lane_count
+fn join_seats(seatings: [Seating], page_count: Size) -> (List<[Seat; blame_lanes]>, Starts) {
+  proved require 1 <= seatings.size <= blame_lanes
   proved require every seating in seatings { seating.seats.size == page_count }
   claim result.0.size == page_count and lanes_of(seatings, result.1).are_joined_in(result.0)
   claim every lane, seating in seatings {
     result.1[lane + 1] == result.1[lane] + seating.cell_count
   }
 
-  var starts: Starts = [0; lane_count + 1]
+  var starts: Starts = [0; blame_lanes + 1]
   for lane, seating in seatings {
     invariant every j in 0..lane + 1 {
       every i in 0..j + 1 { 0 <= starts[i] <= starts[j] }
@@ -294,12 +294,12 @@ fn join_seats(seatings: [Seating], page_count: Size) -> (List<[Seat; lane_count]
   (List.filled_by(page_count, page => seats_of(page, seatings, starts)), starts)
 }
 
-inline fn seats_of(page: Size, seatings: [Seating], starts: Starts) -> [Seat; lane_count] {
-  proved require seatings.size <= lane_count,
+inline fn seats_of(page: Size, seatings: [Seating], starts: Starts) -> [Seat; blame_lanes] {
+  proved require seatings.size <= blame_lanes,
     every seating in seatings { page < seating.seats.size }
   claim every lane, seating in seatings { result[lane].is_moved(seating.seats[page], starts[lane]) }
 
-  var own = [Seat {}; lane_count]
+  var own = [Seat {}; blame_lanes]
   for lane, seating in seatings {
     own[lane] = Seat { ..seating.seats[page], row: u32(starts[lane] + seating.seats[page].row) }
   }

@@ -70,8 +70,11 @@ pub fn Trace.parts(self, count: Size) -> List<[Track]> {
   parts
 }
 
+// A *narrow* trace's pages can be numbered in 16 bits.
+const max_narrow_pages = 1 << 16
+
 // Whether a track's `lows` are the whole of its pages.
-pub fn Trace.is_narrow(self) -> Bool { @page_count() <= 1 << 16 }
+pub fn Trace.is_narrow(self) -> Bool { @page_count() <= max_narrow_pages }
 
 // Returns a shorter trace, which has the same misses and blame under any coloring that gives each
 // of these pages a color to itself.
@@ -283,7 +286,7 @@ fn Reducer.read(edit self, bank: Bank) -> Size {
     proof one_more_column(earlier, own, @steps[@column_start..], bank, column)
   }
 
-  if @latest_columns.size <= 1 << 16 {
+  if @latest_columns.size <= max_narrow_pages {
     proof columns_start_cold(@steps, bank, bank.column_count())
     gather_weights(edit @steps, @latest_columns.size)
   }
@@ -393,16 +396,20 @@ data Sighting { page: Page, between: u64, at: Size }
 
 const max_between = 4
 
+// The table of earlier sightings is indexed by this many of a 64-bit hash's highest bits.
+const sighting_bits = 13
+
 // If a step has the same few pages before it as an earlier step of its page, that one gets its
 // weight. The step itself has to stay, since it may evict others, but a survey can pass over a step
 // with no weight. Pages have to fit in 16 bits.
 fn gather_weights(edit steps: [Step], page_count: Size) {
-  proved require page_count <= 1 << 16, starts_cold(steps)
+  proved require page_count <= max_narrow_pages, starts_cold(steps)
   claim are_alike(steps, old steps)
 
   // Listing these steps first saves a branch that can't be predicted.
   var close = [Sighting { page: 0, between: 0, at: 0 }; 256]
-  var earlier = List.filled(1 << 13, Sighting { page: Page.max_value(), between: 0, at: 0 })
+  var earlier =
+    List.filled(1 << sighting_bits, Sighting { page: Page.max_value(), between: 0, at: 0 })
   var previous = List.filled(page_count, 0), recent = u64(0), start = 0
   while start < steps.size {
     invariant are_previous(previous, old steps, start) and are_recent(recent, old steps, start)
@@ -430,7 +437,8 @@ fn gather_weights(edit steps: [Step], page_count: Size) {
       invariant are_alike(steps, old steps) and histories.have_same_pages(steps, old steps)
       invariant every seen in earlier { seen.page == Page.max_value() or seen.is_in(old steps) }
 
-      edit seen = earlier[Int(((step.between +% u64(step.page)) *% loops.hash_factor) >> 51)]
+      hash = (step.between +% u64(step.page)) *% loops.hash_factor
+      edit seen = earlier[Int(hash >> (64 - sighting_bits))]
       is_repeat = (seen.between == step.between) & (seen.page == step.page)
       var target = step.at + (seen.at - step.at) * Int(is_repeat)
       spec before = steps
@@ -448,7 +456,7 @@ fn gather_weights(edit steps: [Step], page_count: Size) {
 // Keeps the last `size` of the recent pages. The page itself fills the unused places, since it
 // can't be between its own steps.
 inline fn pages_between(recent: u64, size: Int, page: Page) -> u64 {
-  claim if 0 <= size <= max_between and page < 1 << 16 {
+  claim if 0 <= size <= max_between and page < max_narrow_pages {
     every k in 0..4 {
       place(result, k) == if k < size { place(recent, k) } else { Int(page) }
     }

@@ -5,13 +5,13 @@ pub spec fn Lanes.size_of(self, lane: Int) -> Int {
 }
 
 pub spec fn Lanes.are_in_order(self) -> Bool {
-  @seats.size <= lane_count and every j in 0..@seats.size + 1 {
+  @seats.size <= blame_lanes and every j in 0..@seats.size + 1 {
     every i in 0..j + 1 { 0 <= @starts[i] <= @starts[j] }
   }
 }
 
 // The joined seats are the lanes' own, with each lane's rows moved to its start.
-pub spec fn Lanes.are_joined_in(self, joined: [[Seat; lane_count]]) -> Bool {
+pub spec fn Lanes.are_joined_in(self, joined: [[Seat; blame_lanes]]) -> Bool {
   @are_in_order()
     and @seats.size > 0
     and joined.size <= 1 << 16
@@ -37,7 +37,7 @@ spec fn Charges.total(self, lane: Int, cell: Int) -> Int {
 pub spec fn Charges.table(self, starts: Starts, lane: Int) -> [u32] {
   opaque
 
-  require 0 <= lane < lane_count
+  require 0 <= lane < blame_lanes
   claim result.size == max(starts[lane + 1] - starts[lane], 0)
   claim every at, cell in result { cell == @total(lane, starts[lane] + at) % (1 << 32) }
 
@@ -46,23 +46,23 @@ pub spec fn Charges.table(self, starts: Starts, lane: Int) -> [u32] {
 }
 
 pub spec fn Charges.are_tallies_of(self, lanes: Lanes, part: [Track]) -> Bool {
-  lanes.seats.size <= lane_count
+  lanes.seats.size <= blame_lanes
     and every lane, own in lanes.seats { pairs.is_tally_of(@table(lanes.starts, lane), own, part) }
 }
 
 spec fn has_lane(bits: u32, lane: Int) -> Bool {
-  0 <= lane < lane_count and (bits >> lane) & 1 == 1
+  0 <= lane < blame_lanes and (bits >> lane) & 1 == 1
 }
 
 proof fn lowest_lane(bits: u32) {
   require bits != 0
   claim has_lane(bits, bits.trailing_zeros())
-  claim every lane in 0..lane_count {
+  claim every lane in 0..blame_lanes {
     has_lane(bits & (bits - 1), lane) == (has_lane(bits, lane) and lane != bits.trailing_zeros())
   }
 
   claim every other: u32 {
-    every lane in 0..lane_count {
+    every lane in 0..blame_lanes {
       has_lane(other | (bits & (0 -% bits)), lane)
         == (has_lane(other, lane) or lane == bits.trailing_zeros())
     }
@@ -70,7 +70,7 @@ proof fn lowest_lane(bits: u32) {
 }
 
 spec fn resident_in(cached: [Resident], lane: Int, slot: Int) -> Resident {
-  cached.get(slot * lane_count + lane) else Resident { page: 0, rank: 0 }
+  cached.get(slot * blame_lanes + lane) else Resident { page: 0, rank: 0 }
 }
 
 // The slots of the pages below `end` each have one of their own pages, with its rank.
@@ -94,7 +94,7 @@ spec fn are_known(absent: [u32], cached: [Resident], lanes: Lanes) -> Bool {
         has_lane(absent[page], lane) or is_cached(cached, own, lane, page)
       })
       and every page in 0..own.size {
-        every unused in lanes.seats.size..lane_count { not has_lane(absent[page], unused) }
+        every unused in lanes.seats.size..blame_lanes { not has_lane(absent[page], unused) }
       }
   }
 }
@@ -106,7 +106,7 @@ spec fn has_followed(
   lane: Int,
   now: Progress,
 ) -> Bool {
-  0 <= lane < min(lanes.seats.size, lane_count)
+  0 <= lane < min(lanes.seats.size, blame_lanes)
     and now.has_tallied(charges.table(lanes.starts, lane), lanes.seats[lane])
     and every slot in 0..1 << 16 {
       holder = now.holder(lanes.seats[lane], slot)
@@ -115,10 +115,10 @@ spec fn has_followed(
 }
 
 spec fn is_put(before: [Resident], after: [Resident], seats: [Seat], lane: Int, page: Int) -> Bool {
-  0 <= lane < lane_count
+  0 <= lane < blame_lanes
     and 0 <= page < min(seats.size, 1 << 16)
-    and seats[page].slot * lane_count + lane < before.size
-    and after == before.with_item_at(seats[page].slot * lane_count + lane, Resident {
+    and seats[page].slot * blame_lanes + lane < before.size
+    and after == before.with_item_at(seats[page].slot * blame_lanes + lane, Resident {
       page: u16(page),
       rank: seats[page].rank,
     })
@@ -135,7 +135,7 @@ proof fn seat_page(
   page: Int,
 ) {
   require are_seated(before, seats, lane, end), is_put(before, after, its_seats, its_lane, page)
-  require 0 <= lane < lane_count, lane != its_lane or seats == its_seats
+  require 0 <= lane < blame_lanes, lane != its_lane or seats == its_seats
   claim are_seated(after, seats, lane, if lane == its_lane and end == page { end + 1 } else { end })
 }
 
@@ -163,14 +163,14 @@ proof fn evict_step(
   lane: Int,
   page: Int,
 ) {
-  require 0 <= lane < lanes.seats.size <= lane_count,
+  require 0 <= lane < lanes.seats.size <= blame_lanes,
     is_put(before, after, lanes.seats[lane], lane, page)
   require are_known(old_absent, before, lanes), absent.size == old_absent.size
 
   spec victim = resident_in(before, lane, lanes.seats[lane][page].slot).page
 
   require every other, bits in absent {
-    every each_lane in 0..lane_count {
+    every each_lane in 0..blame_lanes {
       has_lane(bits, each_lane)
         == (has_lane(old_absent[other], each_lane) or (other == victim and each_lane == lane))
     }
