@@ -287,26 +287,32 @@ pub fn Recorder.finish(take self) -> Recording {
     every i in 0..j { numbers[i] != numbers[j] }
   }
 
+  page_starts: ProofOnly<List<u64>> = proof_only(addresses)
   Recording {
     cache,
     access_count,
-    pages: parallel.map(segments, segment => pages_of(segment.keys, positions, addresses, cache)),
+    pages: parallel.map(segments, segment => pages_of(segment.keys, positions, page_starts, cache)),
     addresses,
     segments,
   }
 }
 
-fn pages_of(keys: [u64], positions: Map<u64, Page>, _addresses: [u64], cache: Cache) -> List<Page> {
-  proved require every j in 0..(_addresses.size) {
-    every i in 0..j { _addresses[i] != _addresses[j] }
+fn pages_of(
+  keys: [u64],
+  positions: Map<u64, Page>,
+  addresses: ProofOnly<List<u64>>,
+  cache: Cache,
+) -> List<Page> {
+  proved require every j in 0..addresses.size {
+    every i in 0..j { addresses[i] != addresses[j] }
   }
 
   proved require every number, page in positions {
-    _addresses.get(page) is some(address) and address == number << cache.page_bits
+    addresses.get(page) is some(address) and address == number << cache.page_bits
   }
 
-  claim result == pages_for(keys, _addresses, cache)
-  claim every key in keys { _addresses.has(start_of(key, cache)) }
+  claim result == pages_for(keys, addresses, cache)
+  claim every key in keys { addresses.has(start_of(key, cache)) }
 
   banks = Banks.of(cache)
   keys.map(key => positions[banks.page_of(key)])

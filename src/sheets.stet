@@ -264,7 +264,7 @@ simd fn count_dense<width>(sheet: Sheet<width>, page: Page, drawn: Classes) -> L
         and are_weighed(costs, sheet, page, drawn, number * tile_size + lane)
 
       costs[number * tile_size + lane] =
-        weigh(unite_all(tile.class(lane), page, rows, row_of, sheet), planes)
+        weigh(unite_all(tile.class(lane), page, rows, row_of, proof_only(sheet)), planes)
     }
   }
 
@@ -278,22 +278,22 @@ inline fn unite_all<width>(
   page: Page,
   rows: [[Vector; width]],
   row_of: [u16; 1 << 16],
-  _sheet: Sheet<width>,
+  sheet: ProofOnly<Sheet<width>>,
 ) -> [Vector; width] {
-  proved require rows == _sheet.rows, page < last_mark, is_blank(row_for(rows, _sheet.row_of, page))
+  proved require rows == sheet.rows, page < last_mark, is_blank(row_for(rows, sheet.row_of, page))
   proved require every member, row in row_of {
-    row == (_sheet.row_of.get(member % last_mark) else 0)
+    row == (sheet.row_of.get(member % last_mark) else 0)
   }
 
-  claim is_union(result, rows, _sheet.row_of, class, class_size(class))
+  claim is_union(result, rows, sheet.row_of, class, class_size(class))
 
   var missed = [[u64(0); 8]; width], start = 0
   loop {
-    invariant 0 <= start < class_size(class) and is_union(missed, rows, _sheet.row_of, class, start)
+    invariant 0 <= start < class_size(class) and is_union(missed, rows, sheet.row_of, class, start)
 
     (rivals, is_last) = four_rivals(class[start..start + 4], page)
     for k in 0..4 {
-      invariant is_union(missed, rows, _sheet.row_of, class, min(start + k, class_size(class)))
+      invariant is_union(missed, rows, sheet.row_of, class, min(start + k, class_size(class)))
 
       rival = u16.wrap(rivals >> (16 * k))
       prove rival == if start + k < class_size(class) { class[start + k] } else { u16(page) }

@@ -156,8 +156,10 @@ fn Sweep.count_group(
     windows.find(trace, track, u16(first), @by_track[track][first..end])
   })
 
+  whole: ProofOnly<Trace> = proof_only(trace)
+  first_page: ProofOnly<Size> = proof_only(first)
   by_page =
-    parallel.filled_by(end - first, member => windows.gather(found, member, trace, first + member))
+    parallel.filled_by(end - first, member => windows.gather(found, member, whole, first_page))
   spec group = Group { trace, found, by_page, first }
   var jobs = jobs_for(by_page)
 

@@ -117,7 +117,7 @@ pub fn Seating.conflicts(self, trace: Trace, part_count: Size) -> List<Conflict>
     add_cells(edit cells, other)
   }
 
-  @conflicts_in(cells, trace)
+  @conflicts_in(cells, proof_only(trace))
 }
 
 fn Seating.tally(self, part: [Track]) -> List<u32> {
@@ -140,19 +140,18 @@ fn Seating.tally(self, part: [Track]) -> List<u32> {
   table
 }
 
-fn Seating.conflicts_in(self, cells: [u32], _trace: Trace) -> List<Conflict> {
-  proved require is_tally_of(cells, @seats, _trace.tracks),
-    tracks.weight_in(_trace.tracks) < 1 << 32
-  claim are_true_of(result, _trace, slots_in(@seats))
+fn Seating.conflicts_in(self, cells: [u32], trace: ProofOnly<Trace>) -> List<Conflict> {
+  proved require is_tally_of(cells, @seats, trace.tracks), tracks.weight_in(trace.tracks) < 1 << 32
+  claim are_true_of(result, trace, slots_in(@seats))
 
   var found = List<Conflict>()
   for low, seat in @seats {
-    invariant are_true_of(found, _trace, slots_in(@seats))
+    invariant are_true_of(found, trace, slots_in(@seats))
 
     class = @classes[seat.slot]
     first_row = Int(seat.row) - Int(seat.rank) * class.size
     for rank in Int(seat.rank) + 1..class.size {
-      proof cells_of_pair(self, cells, _trace.tracks, low, rank)
+      proof cells_of_pair(self, cells, trace.tracks, low, rank)
       misses = Int(cells[Int(seat.row) + rank]) + cells[first_row + rank * class.size + seat.rank]
       if misses > 0 {
         found.push(Conflict { low: Page(low), high: class[rank], misses })
@@ -237,9 +236,11 @@ pub fn conflicts_of_each(
     residents.follow(part, seats, seatings.size, trace.slot_count(), starts[seatings.size], lanes)
   })
 
+  whole: ProofOnly<Trace> = proof_only(trace)
+  followed: ProofOnly<List<List<Track>>> = proof_only(parts)
   parallel.filled_by(seatings.size, lane => {
-    cells = seatings[lane].add_up(lane, starts, by_part, parts)
-    seatings[lane].conflicts_in(cells, trace)
+    cells = seatings[lane].add_up(lane, starts, by_part, followed)
+    seatings[lane].conflicts_in(cells, whole)
   })
 }
 
@@ -249,19 +250,19 @@ fn Seating.add_up(
   lane: Size,
   starts: Starts,
   by_part: [Charges],
-  _parts: [[Track]],
+  parts: ProofOnly<List<List<Track>>>,
 ) -> List<u32> {
   proved require lane < blame_lanes, starts[lane + 1] == starts[lane] + @cell_count
-  proved require by_part.size == _parts.size
+  proved require by_part.size == parts.size
   proved require every at, charges in by_part {
-    is_tally_of(charges.table(starts, lane), @seats, _parts[at])
+    is_tally_of(charges.table(starts, lane), @seats, parts[at])
   }
 
-  claim is_tally_of(result, @seats, _parts.flat_map(part => part))
+  claim is_tally_of(result, @seats, parts.flat_map(part => part))
 
   var cells = List.filled(@cell_count, u32(0))
   for at, charges in by_part {
-    spec earlier = _parts[..at].flat_map(part => part)
+    spec earlier = parts[..at].flat_map(part => part)
 
     invariant cells.size == @cell_count and is_tally_of(cells, @seats, earlier)
 

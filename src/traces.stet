@@ -178,7 +178,7 @@ fn reduce(recording: Recording, first_bank: Size, end_bank: Size) -> Reduced {
 
     bank = recording.bank(number)
     reduced.cold_misses += reducer.read(bank)
-    reduced.add_bank(edit reducer.steps, bank)
+    reduced.add_bank(edit reducer.steps, proof_only(bank))
   }
 
   reduced
@@ -201,12 +201,12 @@ fn Reduced.add(edit self, take other: Reduced) {
 }
 
 // Adds a bank, whose steps are in the order of time. It leaves them turned around.
-fn Reduced.add_bank(edit self, edit steps: [Step], _bank: Bank) {
-  proved require have_columns(steps, _bank, _bank.column_count())
+fn Reduced.add_bank(edit self, edit steps: [Step], bank: ProofOnly<Bank>) {
+  proved require have_columns(steps, bank, bank.column_count())
   claim @page_weights.size == old @page_weights.size and @cold_misses == old @cold_misses
   claim every question: Question {
     tracks.cost_in(@tracks, question)
-      == tracks.cost_in(old @tracks, question) + _bank.cost_until(_bank.column_count(), question)
+      == tracks.cost_in(old @tracks, question) + bank.cost_until(bank.column_count(), question)
   }
 
   // Each weight moves to the other end of the stretch that it's about.
@@ -227,9 +227,9 @@ fn Reduced.add_bank(edit self, edit steps: [Step], _bank: Bank) {
   track = Track.of(steps)
   proof turned_is_sound(reversed, steps, track, moving.size)
   prove every question: Question {
-    track.cost(question, track.lows.size) == _bank.cost_until(_bank.column_count(), question)
+    track.cost(question, track.lows.size) == bank.cost_until(bank.column_count(), question)
   } by {
-    turning_changes_nothing(old steps, reversed, track, _bank, question)
+    turning_changes_nothing(old steps, reversed, track, bank, question)
   }
 
   @tracks.push(track)

@@ -205,10 +205,16 @@ pub spec fn are_all_of(own: [Window], trace: Trace, found: [Found], page: Int) -
 
 // Returns one page's windows from all the tracks: the heavy ones with about the heaviest first,
 // then the short and the long.
-pub fn gather(found: [Found], member: Size, _trace: Trace, _page: Size) -> List<Window> {
-  proved require found.size == _trace.tracks.size
-  proved require every number, own in found { own.is_true_of(_trace, number, member, _page) }
-  claim are_all_of(result, _trace, found, _page)
+pub fn gather(
+  found: [Found],
+  member: Size,
+  trace: ProofOnly<Trace>,
+  first_page: ProofOnly<Size>,
+) -> List<Window> {
+  spec page = first_page + member
+  proved require found.size == trace.tracks.size
+  proved require every number, own in found { own.is_true_of(trace, number, member, page) }
+  claim are_all_of(result, trace, found, page)
 
   first = member * kind_count
   var all = List<Window>()
@@ -218,7 +224,7 @@ pub fn gather(found: [Found], member: Size, _trace: Trace, _page: Size) -> List<
   spec heavy = all
   add_between(found, first + 2, first + 3, edit all)
   add_between(found, first + 3, first + 4, edit all)
-  proof all_are_gathered(found, member, _trace, _page, heavy, all)
+  proof all_are_gathered(found, member, trace, page, heavy, all)
   all
 }
 
