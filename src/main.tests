@@ -30,106 +30,6 @@ test "replay counts a seed's misses, from a file or from standard input" with sc
   })
 }
 
-test "a warning in Lackey's log doesn't stop the run" with scenarios {
-  log = """
-    ==5834== Lackey, an example Valgrind tool
-    I  0494a827,2
-    --5834-- WARNING: unhandled amd64-linux syscall: 999
-    --5834-- You may be able to write your own handler.
-    I  0494a829,6
-
-    """
-  with_tool(() => {
-    replayed = run_command("replay - --seed 1", input: log)
-    expect replayed.stderr == "" and replayed.stdout.starts_with("Trace: 2 accesses to 1 page\n")
-  })
-}
-
-test "a bad trace is refused" with scenarios {
-  with_tool(() => {
-    expect run_command("replay - --seed 1", input: "10\n\nxyz\n")
-      == refusal(1, "standard input: line 3: expected an address in hex, of at most 64 bits")
-    expect run_command("replay - --seed 1", input: "# nothing\n")
-      == refusal(1, "standard input: the trace has no accesses")
-    expect run_command("replay trace --seed 1 --frames 1")
-      == refusal(1, "\"trace\": line 2: the trace has more pages than there are frames")
-  })
-}
-
-const second_process =
-  "this message is from a second process, so trace each one apart with --log-file=trace.%p"
-
-// All the commands refuse it, from a file and from standard input, and save nothing.
-fn expect_refused(log: Str, message: Str) {
-  write_file("log", log)
-  for command in commands {
-    expect run_command("{command} log --save out") == refusal(1, "\"log\": {message}")
-    expect run_command("{command} - --save out", input: log)
-      == refusal(1, "standard input: {message}")
-    expect read_file("out") is none
-  }
-}
-
-test "a log of two processes is refused" with scenarios {
-  forked = """
-    ==5610== Lackey
-     L 00001000,8
-     L 00002000,8
-    ==5611== Exit code: 0
-     L 00001000,8
-    ==5610== Exit code: 0
-
-    """
-  with_later_mistakes = """
-    ==00:00:00:00.000 5610== Lackey
-     L 00001000,8
-    --00:00:00:01.250 5611-- WARNING
-    nonsense
-     L 0000
-    """
-  with_tool(() => {
-    expect_refused(forked, "line 4: {second_process}")
-    expect_refused(with_later_mistakes, "line 3: {second_process}")
-  })
-}
-
-test "a log of one process is answered, whatever other numbers it has" with scenarios {
-  log = """
-    ==00:00:00:00.000 5610== Lackey
-    ==00:00:00:00.001 5610== Parent PID: 5609
-     L 00001000,8
-    == phase 2 ==
-     L 00002000,8 # ==7==
-    --00:00:00:01.250 5610-- WARNING
-     L 00001000,8
-    ==5610== Exit code: 0
-    """
-  with_tool(() => expect_three_accesses(log))
-}
-
-fn expect_three_accesses(log: Str) {
-  expected = """
-    Trace: 3 accesses to 2 pages
-    Machine: 1 color, 1,048,576 frames
-    Cold misses, which no placement avoids: 2
-
-    Misses: 3
-
-    """
-  expect run_command("replay - --cache 4K --seed 1", input: log)
-    == CommandResult { stdout: expected }
-}
-
-const cut_log = "the log was cut short, since its last access has no line feed after it"
-
-test "a log that was cut inside an access is refused" with scenarios {
-  with_tool(() => expect_refused("==5610== Lackey\nI  04023125,4\nI  0402", "line 3: {cut_log}"))
-}
-
-test "a trace that names no process needs no line feed at its end" with scenarios {
-  with_tool(() => expect_three_accesses("{each("", "== phase 2 ==\n")}1000\n2000\n1000"))
-}
-
 test "a bad command line is refused" with scenarios {
   with_tool(() => {
     expect run_command("replay gone --seed 1") == refusal(2, "\"gone\": no such file or folder")
@@ -137,68 +37,6 @@ test "a bad command line is refused" with scenarios {
       == refusal(2, "the line size has to be a power of two")
     expect run_command("replay trace --seed 1 --cache big").exit_code == 2
     expect run_command("replay trace").exit_code == 2
-  })
-}
-
-test "pages only land in the listed frames" with scenarios {
-  with_tool(() => {
-    write_file("even", "0\n2\n0x10\n2\n")
-    write_file("both", "8-9\n")
-    for seed in 1..=5 {
-      even = run_command("replay trace --seed {seed} --cache 8K --frame-list even").stdout
-      expect even.contains("2 colors, 3 frames\n") and even.ends_with("Misses: 6\n")
-      both = run_command("replay trace --seed {seed} --cache 8K --frame-list both").stdout
-      expect both.ends_with("Misses: 2\n")
-    }
-  })
-}
-
-test "how a list of frames is written never changes an answer" (workload: Workload, cuts: u8)
-    with scenarios {
-  // It splits 0-8 after any of its frames, and lists the parts from the highest.
-  ends = [0, 1, 2, 3, 4, 5, 6, 7, 8].filter(frame => frame == 8 or (cuts >> frame) & 1 == 1)
-  parts = List.filled_by(ends.size, at => "{(ends.get(at - 1) else -1) + 1}-{ends[at]}\n")
-  with_tool(() => {
-    machine = write_workload(workload)
-    write_file("list", parts.reversed().join("") + parts[0])
-    write_file("pins", "0 3\n800 5\n")
-    found = run_command("find trace {machine} --placements 7").stdout
-    budget = (count_after("coloring:", found) + count_after("worst", found)) / 2
-    for command in [
-      "find --placements 7",
-      "replay --seed 1",
-      "pin --placements 7 --budget {budget}",
-    ] {
-      for pinning in ["", "--pins pins"] {
-        line = "{command} trace {pinning} {machine}"
-        expect run_command(line.replace("--frames 9", "--frame-list list")) == run_command(line)
-      }
-    }
-  })
-}
-
-test "a list's lines can cross the ends of what's read at once" with scenarios {
-  singles = List.filled_by(2000, frame => "{2 * frame}\r\n").join("")
-  long_lines = "\u{feff}{singles}{" ".repeat(100_000)}1\n3"
-  command = "replay trace --seed 1 --frame-list list"
-  with_tool(() => {
-    write_file("list", long_lines)
-    expect run_command(command).stdout.contains(" 2,002 frames\n")
-    write_file("list", "{long_lines}-2")
-    expect run_command(command)
-      == refusal(1, "\"list\": line 2002: the run's last frame is below its first")
-  })
-}
-
-test "a bad frame list is refused" with scenarios {
-  with_tool(() => {
-    write_file("list", "")
-    expect run_command("replay trace --seed 1 --frame-list list")
-      == refusal(1, "\"list\": the list has no frames")
-    write_file("list", "1\n9-2\n")
-    expect run_command("replay trace --seed 1 --frame-list list")
-      == refusal(1, "\"list\": line 2: the run's last frame is below its first")
-    expect run_command("replay trace --seed 1 --frame-list list --frames 9").exit_code == 2
   })
 }
 
@@ -223,24 +61,6 @@ test "a placement that replaced an older one replays too" with scenarios {
     drawn = run_command("replay trace --cache 4K --seed 1 --save steady")
     expect drawn.stdout.ends_with("\nMisses: 3\n")
     expect run_command("replay trace --cache 4K --placement steady") == drawn
-  })
-}
-
-table BadPlacement | text: Str        | message: Str {
-  outside_trace    | "1000 1\n3000 2" | "line 2: no page of the trace starts at that address"
-  inside_page      | "1001 1"         | "line 1: no page of the trace starts at that address"
-  page_twice       | "1000 1\n1000 2" | "line 2: that page already has a frame"
-  frame_twice      | "1000 1\n2000 1" | "line 2: that frame already has a page"
-  unavailable      | "1000 1\n2000 8" | "line 2: that frame isn't available"
-  incomplete       | "1000 1"         | "page 0x2000 has no frame"
-}
-
-test "a placement that doesn't fit is refused" with scenarios {
-  bad = each(BadPlacement.all)
-  with_tool(() => {
-    write_file("bad", bad.text)
-    expect run_command("replay trace --frames 8 --placement bad")
-      == refusal(1, "\"bad\": {bad.message}")
   })
 }
 
@@ -313,7 +133,7 @@ test "the seeds can reach the largest number, but not pass it" with scenarios {
 }
 
 // Writes its trace, and returns the options for its machine.
-fn write_workload(workload: Workload) -> Text {
+pub fn write_workload(workload: Workload) -> Text {
   lines =
     workload.accesses().map(access => "R {access.first.hex(1)},{access.last - access.first + 1}\n")
 
@@ -419,112 +239,6 @@ test "a replayed placement lists just the trace's pages" with scenarios {
     replayed = run_command("replay - --seed 1 --pins p --save out", input: "10\n")
     expect replayed.stdout.contains("\nPinned: 1 of 1 page, and 1 outside the trace\n")
     expect read_file("out") == "# page  frame\n0x0         7  # color 7\n"
-  })
-}
-
-table BadPins  | text: Str          | message: Str {
-  no_frame     | "# mine\n1000"     | "line 2: expected a page's address and a frame"
-  inside_page  | "1800 1"           | "line 1: that address isn't the start of a page"
-  inside_other | "9001 1"           | "line 1: that address isn't the start of a page"
-  page_twice   | "1000 1\n0x1000 1" | "line 2: that page already has a frame"
-  other_twice  | "9000 1\n9000 2"   | "line 2: that page already has a frame"
-  frame_twice  | "9000 1\n2000 1"   | "line 2: that frame already has a page"
-  unavailable  | "1000 1\n9000 8"   | "line 2: that frame isn't available"
-}
-
-test "a bad pin file is refused" with scenarios {
-  bad = each(BadPins.all)
-  with_tool(() => {
-    write_file("bad", bad.text)
-    expect run_command("{each(commands)} trace --frames 8 --pins bad")
-      == refusal(1, "\"bad\": {bad.message}")
-  })
-}
-
-const cut_saved_file = "the file was cut short, since its last line has no line feed after it"
-
-test "a saved file that was cut isn't read as other frames" with scenarios {
-  with_tool(() => {
-    write_file("t", "1000\n2000\n3000\n1000\n2000\n3000\n")
-    write_file("short", "{pins_heading}# page   frame\n0x1000  737066  # color 0\n0x2000  54")
-    expect run_command("{each(commands)} t --cache 8K --pins short")
-      == refusal(1, "\"short\": line 4: {cut_saved_file}")
-
-    write_file(
-      "placed",
-      "# page   frame\n0x1000  737066  # color 0\n0x2000  545717  # color 1\n0x3000  601993  # col",
-    )
-    expect run_command("replay t --cache 8K --placement placed")
-      == refusal(1, "\"placed\": line 4: {cut_saved_file}")
-  })
-}
-
-// The runs save what they read, so a frame that was misread would show.
-test "wherever a saved file stops after its first line, it's refused or read as its whole lines"
-    with scenarios {
-  (saver, reader) = each(
-    ("pin --budget 2 --placements 9", "replay --seed 1 --pins"),
-    ("replay --seed 1", "replay --seed 1 --pins"),
-    ("replay --seed 1", "replay --placement"),
-  )
-  with_tool(() => {
-    expect run_command("{saver} trace --cache 8K --save saved").exit_code == 0
-    saved = read_file("saved") else panic("it was saved")
-    for size in saved.find_or_end('\n')..=saved.size {
-      write_file("copy", saved[..size])
-      write_file("out", "")
-      ran = run_command("{reader} copy trace --cache 8K --save out")
-      rows = saved[..size].lines().filter(line => not line.starts_with("#"))
-      if saved[size - 1] != '\n' {
-        expect ran == refusal(1, "\"copy\": line {saved[..size].lines().size}: {cut_saved_file}")
-      } else if reader.ends_with("--placement") and rows.size < 2 {
-        expect ran.exit_code == 1 and ran.stderr.ends_with("has no frame\n")
-      } else {
-        used = read_file("out") else panic("it was saved")
-        expect ran.exit_code == 0 and rows.all(row => used.lines().has(row))
-      }
-    }
-  })
-}
-
-test "a cut is found under any spelling of a saved first line, and after other mistakes"
-    with scenarios {
-  heading =
-    each("# page frame", "\u{feff} #\tpage  frame \r", "\u{feff}# pins  saved by pagecolor\r")
-  reader = each("--seed 1 --pins", "--placement")
-  with_tool(() => {
-    cases: List<(Text, Text)> = [
-      ("", "line 1: {cut_saved_file}"),
-      ("\n1000 1\n2000 2\r", "line 3: {cut_saved_file}"),
-      ("\n1000 1\n2000 2\n ", "line 4: {cut_saved_file}"),
-      ("\n1000 1\n2000 1", "line 3: {cut_saved_file}"),
-      ("\n1000 1\n1000 2\n2000 3", "line 3: that page already has a frame"),
-      ("\n1000\n2000 3", "line 2: expected a page's address and a frame"),
-    ]
-    for (rest, message) in cases {
-      write_file("p", "{heading}{rest}")
-      expect run_command("replay trace {reader} p") == refusal(1, "\"p\": {message}")
-    }
-  })
-}
-
-test "a file with no saved first line needs no line feed at its end" with scenarios {
-  start = each("", "\u{feff}", "# by hand\n", "\n# page frame\n", "# by hand\r\n{pins_heading}")
-  expected = """
-    Trace: 6 accesses to 3 pages
-    Machine: 2 colors, 1,048,576 frames
-    Pinned: 3 of 3 pages
-    Cold misses, which no placement avoids: 3
-
-    Misses: 5
-
-    """
-  with_tool(() => {
-    write_file("t", "1000\n2000\n3000\n1000\n2000\n3000\n")
-    write_file("mine", "{start}1000 0\r\n2000 1\n3000 2")
-    expect run_command("replay t --cache 8K --seed 1 --pins mine")
-      == CommandResult { stdout: expected }
-    expect run_command("replay t --cache 8K --placement mine").stdout.ends_with("\nMisses: 5\n")
   })
 }
 
@@ -798,12 +512,12 @@ test "the fresh seeds can reach the largest number, but not pass it" with scenar
 }
 
 // Returns what follows the label, on the report's first line that has it.
-fn after(label: Str, printed: Str) -> Text {
+pub fn after(label: Str, printed: Str) -> Text {
   rest = printed.cut_text(label).1 else panic("the report has that line")
   rest.cut('\n').0.trim()
 }
 
-fn count_after(label: Str, printed: Str) -> Int {
+pub fn count_after(label: Str, printed: Str) -> Int {
   after(label, printed).cut(' ').0.replace(",", "").to_int() else panic("it's a number")
 }
 
