@@ -1,8 +1,5 @@
 import random
-import ./frames { Frame, Frames, Run }
-import ./model { Few, Workload, by_address, visits }
-
-fn plenty() -> Frames { Frames.of([Run { first: 0, last: 9999 }]) }
+import ./model { Few, Workload, by_address, plenty, visits }
 
 fn pinned_pages(trace: Trace, goal: Goal) -> List<Int> {
   added_pages(trace, model.unpinned(trace, plenty()), goal)
@@ -20,21 +17,20 @@ fn expect_kept(given: Memory, chosen: Memory) {
   for page, pin in given.pins { expect pin is none or chosen.pins[page] == pin }
 }
 
-// The frames are scattered and scarce, and the graph is built from very few placements.
+// The graph is built from very few placements.
 test "it meets just the budgets that the suggestion does, by the model's counts" (
   workload: Workload,
   seed: u32,
   spare: Few,
   blame: Few,
+  budget_seed: u32,
 ) {
   trace = workload.trace()
-  var rng = random.new(seed)
-  listed = rng.sample(List<Frame>.filled_by(24, frame => frame), trace.page_count() + spare - 1)
-  available = Frames.of(listed.map(frame => Run { first: frame, last: frame }))
-  memory = model.with_and_without_pins(trace, available, seed)
+  (memory, _) = model.with_scarce_frames(trace, spare, seed)
   trials = survey.run(trace, memory, seed, 6)
   edges = graph.build(trace, memory, survey.worst_seeds(trials, blame), 100)
   suggested = suggest.suggest(trace, memory, trials, edges).misses
+  var rng = random.new(budget_seed)
   budget = max(rng.between(suggested - 1, trials[5].misses), 0)
   goal = Goal { budget, first_seed: seed, seed_count: 6 }
   if budget < suggested {

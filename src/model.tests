@@ -2,7 +2,7 @@
 // its physical address, and knows nothing of colors or columns.
 import random
 import ./cache { Cache }
-import ./frames { Frame, Frames }
+import ./frames { Frame, Frames, Run }
 import ./pieces { Scanner }
 import ./pins { Memory }
 import ./placements
@@ -95,6 +95,12 @@ pub fn by_address(trace: Trace, frames: [Frame]) -> Map<Int, Int> {
   found
 }
 
+pub fn plenty() -> Frames { Frames.of([Run { first: 0, last: 9999 }]) }
+
+pub fn seven_frames() -> Frames {
+  Frames.of([Run { first: 3, last: 5 }, Run { first: 10, last: 13 }])
+}
+
 pub fn unpinned(trace: Trace, available: Frames) -> Memory {
   Memory.new(available, List<Frame?>.filled(trace.page_count(), none))
 }
@@ -109,4 +115,13 @@ pub fn partly_pinned(trace: Trace, available: Frames, seed: Int) -> Memory {
 // The test runs once each way.
 pub fn with_and_without_pins(trace: Trace, available: Frames, seed: Int) -> Memory {
   if each(false, true) { partly_pinned(trace, available, seed) } else { unpinned(trace, available) }
+}
+
+// The same, with frames that are scattered and scarce, so that some colors have few or none. It
+// also returns a plain list of those frames.
+pub fn with_scarce_frames(trace: Trace, spare: Few, seed: Int) -> (Memory, List<Frame>) {
+  var rng = random.new(seed)
+  listed = rng.sample(List<Frame>.filled_by(24, frame => frame), trace.page_count() + spare - 1)
+  available = Frames.of(listed.map(frame => Run { first: frame, last: frame }))
+  (with_and_without_pins(trace, available, seed), listed)
 }

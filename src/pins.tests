@@ -1,10 +1,5 @@
 import random
-import ./frames { Run }
-import ./model { Few }
-
-fn seven_frames() -> Frames {
-  Frames.of([Run { first: 3, last: 5 }, Run { first: 10, last: 13 }])
-}
+import ./model { Few, seven_frames }
 
 // The trace has the pages at 0, 8, 16 and 24.
 fn memory_with(pins: [(u64, Frame)]) -> Memory? {

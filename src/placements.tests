@@ -1,9 +1,5 @@
 import ./frames { Run }
-import ./model
-
-fn seven_frames() -> Frames {
-  Frames.of([Run { first: 3, last: 5 }, Run { first: 10, last: 13 }])
-}
+import ./model { seven_frames }
 
 test "a placement can use every frame" (seed: Int) {
   expect draw(seed, 7, seven_frames()).sorted() == [3, 4, 5, 10, 11, 12, 13]

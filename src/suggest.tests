@@ -8,17 +8,13 @@ fn suggestion_for(trace: Trace, memory: Memory, trials: [Trial]) -> Suggestion {
   suggest(trace, memory, trials, edges)
 }
 
-// The frames are scattered and scarce, so that some colors have few or none.
 test "it fits, keeps the pins, and has no more misses than any trial" (
   workload: Workload,
   seed: u32,
   spare: Few,
 ) {
   trace = workload.trace()
-  var rng = random.new(seed)
-  listed = rng.sample(List<Frame>.filled_by(24, frame => frame), trace.page_count() + spare - 1)
-  available = Frames.of(listed.map(frame => Run { first: frame, last: frame }))
-  memory = model.with_and_without_pins(trace, available, seed)
+  (memory, listed) = model.with_scarce_frames(trace, spare, seed)
   trials = survey.run(trace, memory, seed, 10)
   found = suggestion_for(trace, memory, trials)
 
@@ -33,10 +29,7 @@ test "it fits, keeps the pins, and has no more misses than any trial" (
 // If one didn't, `suggest` would quietly fall back on the best trial.
 test "the search's coloring always gets its frames" (workload: Workload, seed: u32, spare: Few) {
   trace = workload.trace()
-  var rng = random.new(seed)
-  listed = rng.sample(List<Frame>.filled_by(24, frame => frame), trace.page_count() + spare - 1)
-  available = Frames.of(listed.map(frame => Run { first: frame, last: frame }))
-  memory = model.with_and_without_pins(trace, available, seed)
+  (memory, _) = model.with_scarce_frames(trace, spare, seed)
   coloring = search(trace, memory, graph.build(trace, memory, [1, 2], 100))
   placement = memory.assign(coloring, trace.cache) else panic("a color ran out of frames")
   expect memory.does_allow(placement)

@@ -1,5 +1,5 @@
 import random
-import ./frames { Frames, Run }
+import ./frames { Frames }
 import ./model { Workload, visits }
 
 fn expect_lone_counts(trace: Trace, available: Frames, limits: Limits, count: Size) {
@@ -15,18 +15,16 @@ fn expect_lone_counts_in(trace: Trace, memory: Memory, limits: Limits, count: Si
   expect plan.count_misses(trace, memory, 7, count) == expected
 }
 
-fn plenty() -> Frames { Frames.of([Run { first: 0, last: 9999 }]) }
-
 type Count = Int where 1 <= it <= 70
 
 test "sheets count what lone replays do" (workload: Workload, count: Count, bytes: u8) {
   limits = Limits { group_bytes: Int(bytes), pages_drawn: 100 }
-  expect_lone_counts(workload.trace(), plenty(), limits, count)
+  expect_lone_counts(workload.trace(), model.plenty(), limits, count)
 }
 
 test "so they do with pins" (workload: Workload, seed: u32) {
   trace = workload.trace()
-  expect_lone_counts_in(trace, model.partly_pinned(trace, plenty(), seed), Limits {}, 5)
+  expect_lone_counts_in(trace, model.partly_pinned(trace, model.plenty(), seed), Limits {}, 5)
 }
 
 // A few pages are busy, and have short windows and rallies. The rest have long windows.
@@ -43,7 +41,7 @@ fn mixed_pages(seed: Int, page_count: Int, size: Int) -> List<Int> {
 test "so they do for long, short and heavy windows, in several groups" {
   set_time_limit(120s)
   trace = visits(each(3, 64, 1024), mixed_pages(1, each(70, 600), 9000))
-  expect_lone_counts(trace, plenty(), Limits { group_bytes: 30_000 }, 5)
+  expect_lone_counts(trace, model.plenty(), Limits { group_bytes: 30_000 }, 5)
 }
 
 test "so they do for sheets of every width" {
@@ -51,14 +49,14 @@ test "so they do for sheets of every width" {
   var rng = random.new(2)
   pages =
     List.filled_by(500 * each(1..=10), _ => [0, rng.between(1, 40)]).flat_map(two => two.list())
-  expect_lone_counts(visits(16, pages), plenty(), Limits {}, 5)
+  expect_lone_counts(visits(16, pages), model.plenty(), Limits {}, 5)
 }
 
 test "so they do when a sheet has rows for few of a large class" {
   set_time_limit(120s)
   var rng = random.new(4)
   pages = List.filled_by(1100, page => page) + List.filled_by(2000, _ => 55 * rng.below(20))
-  expect_lone_counts(visits(each(2, 40), pages), plenty(), Limits {}, 5)
+  expect_lone_counts(visits(each(2, 40), pages), model.plenty(), Limits {}, 5)
 }
 
 // Nearly every step closes a long window, and so is a tick.
@@ -70,5 +68,5 @@ test "so they do when the clock runs out" {
     pages.extend(pass)
   }
 
-  expect_lone_counts(visits(128, pages), plenty(), Limits {}, 2)
+  expect_lone_counts(visits(128, pages), model.plenty(), Limits {}, 2)
 }

@@ -59,18 +59,20 @@ test "saving spares a trace that came through a pipe" with scenarios {
   })
 }
 
-fn expect_saving(contents: [u8], is_replaced: Bool, has_pins: Bool = false) {
-  write_file("out", contents)
+// Which commands may replace a file.
+type Replacers = every_command | only_pin | no_command
+
+fn expect_saving(contents: [u8], replacers: Replacers) {
   for command in commands {
+    name = command.cut(' ').0
+    write_file("out", contents)
     ran = run_command("{command} trace --save out")
-    if is_replaced or (has_pins and command.starts_with("pin")) {
-      new = "new.{command.cut(' ').0}"
-      expect ran.exit_code == 0 and ran == run_command("{command} trace --save {new}")
-      expect read_file("out") == read_file(new)
-      write_file("out", contents)
+    if replacers == :every_command or (replacers == :only_pin and name == "pin") {
+      expect ran.exit_code == 0 and ran == run_command("{command} trace --save new.{name}")
+      expect read_file("out") == read_file("new.{name}")
     } else {
       expect read_file_bytes("out") == contents
-      expect ran == if has_pins { holds_pins("out") } else { not_a_placement("out") }
+      expect ran == if replacers == :only_pin { holds_pins("out") } else { not_a_placement("out") }
     }
   }
 }
@@ -97,7 +99,8 @@ test "saving replaces just the files that are empty or have the heading" (
   for (at, scrap) in changes.first_items(3) { parts[at] = scrap.text }
   text = parts.join("")
   is_placement = text.cut('\n').0.words().list() == ["#", "page", "frame"]
-  with_tool(() => expect_saving(text, is_replaced: is_placement or text.is_empty()))
+  replacers: Replacers = if is_placement or text.is_empty() { :every_command } else { :no_command }
+  with_tool(() => expect_saving(text, replacers))
 }
 
 test "saved pins are told by the words of their first line" (changes: List<(ScrapPosition, Scrap)>)
@@ -106,27 +109,23 @@ test "saved pins are told by the words of their first line" (changes: List<(Scra
   for (at, scrap) in changes.first_items(2) { parts[at] = scrap.text }
   text = parts.join("")
   has_pins = text.cut('\n').0.words().list() == ["#", "pins", "saved", "by", "pagecolor"]
-  with_tool(() => expect_saving(text, is_replaced: false, has_pins))
+  with_tool(() => expect_saving(text, if has_pins { :only_pin } else { :no_command }))
 }
 
 test "saving judges empty, binary and very wide files by the same rule" with scenarios {
   gap = " ".repeat(100_000)
   with_tool(() => {
-    expect_saving("", is_replaced: true)
-    expect_saving("# page frame", is_replaced: true)
-    expect_saving("\u{feff}# page frame\r\n", is_replaced: true)
-    expect_saving("#{gap}page{gap}frame{gap}\n", is_replaced: true)
-    expect_saving("# page frame{gap}and notes\n", is_replaced: false)
-    expect_saving("# pins saved by pagecolor", is_replaced: false, has_pins: true)
-    expect_saving(
-      "\u{feff} # pins\tsaved by{gap}pagecolor \r\n",
-      is_replaced: false,
-      has_pins: true,
-    )
-    expect_saving("\u{feff} # pins saved by pagecolor{gap}too\n", is_replaced: false)
-    expect_saving("# page frame\n{pins_heading}", is_replaced: true)
-    expect_saving("\n", is_replaced: false)
-    expect_saving([0x1f, 0x8b, 8, 0, 0xff], is_replaced: false)
+    expect_saving("", :every_command)
+    expect_saving("# page frame", :every_command)
+    expect_saving("\u{feff}# page frame\r\n", :every_command)
+    expect_saving("#{gap}page{gap}frame{gap}\n", :every_command)
+    expect_saving("# page frame{gap}and notes\n", :no_command)
+    expect_saving("# pins saved by pagecolor", :only_pin)
+    expect_saving("\u{feff} # pins\tsaved by{gap}pagecolor \r\n", :only_pin)
+    expect_saving("\u{feff} # pins saved by pagecolor{gap}too\n", :no_command)
+    expect_saving("# page frame\n{pins_heading}", :every_command)
+    expect_saving("\n", :no_command)
+    expect_saving([0x1f, 0x8b, 8, 0, 0xff], :no_command)
   })
 }
 
