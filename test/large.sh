@@ -37,6 +37,25 @@ reported() { awk -v label="$1" -v at="$2" '$1 == label { gsub(",", ""); print $a
 
 check() { [ "$@" ] || { echo "expected $*"; cat report; exit 1; }; }
 
+# Checks that the second file has every pin of the first, with the same frame.
+check_unmoved() {
+  moved=$(awk 'NR == FNR { frame[$1] = $2; next } $1 != "#" && frame[$1] != $2' "$2" "$1")
+  check -z "$moved"
+}
+
+# Checks the pins that `pin` has just saved in a file: the worst seed has the count that it reported,
+# which is within the budget. It leaves the report of `find` with those pins.
+check_pins() {
+  most=$(reported Most 6)
+  check "$most" -le "$budget"
+
+  "$PROGRAM" find trace --frame-list frames --pins "$1" --save suggested > report
+  "$PROGRAM" replay trace --frame-list frames --pins "$1" --seed "$(reported worst 4)" --save drawn > replayed
+  check "$(reported worst 2)" = "$most"
+  check "$(simulate drawn)" = "$most"
+  check "$(simulate suggested)" = "$(reported Suggested 3)"
+}
+
 "$PROGRAM" find trace --frame-list frames --save suggested > report
 misses=$(simulate suggested)
 check "$(reported Suggested 3)" = "$misses"
@@ -53,37 +72,20 @@ done
 STET_CORES=1 "$PROGRAM" find - --frame-list frames --save again < trace | cmp - report
 cmp again suggested
 
-# With pins for a budget that half of the seeds miss, the worst seed has the count that `pin` gave.
+# `pin` meets a budget that half of the seeds miss.
 budget=$(reported median 2)
 "$PROGRAM" pin trace --frame-list frames --budget "$budget" --save pins > report
-most=$(reported Most 6)
-check "$most" -le "$budget"
 STET_CORES=1 "$PROGRAM" pin - --frame-list frames --budget "$budget" --save again < trace | cmp - report
 cmp again pins
-
-"$PROGRAM" find trace --frame-list frames --pins pins --save suggested > report
-"$PROGRAM" replay trace --frame-list frames --pins pins --seed "$(reported worst 4)" --save drawn > replayed
-check "$(reported worst 2)" = "$most"
-check "$(simulate drawn)" = "$most"
-check "$(simulate suggested)" = "$(reported Suggested 3)"
-for placement in drawn suggested; do
-  moved=$(awk 'NR == FNR { frame[$1] = $2; next } $1 != "#" && frame[$1] != $2' $placement pins)
-  check -z "$moved"
-done
+check_pins pins
+for placement in drawn suggested; do check_unmoved pins $placement; done
 
 # A tighter budget adds to those pins, and keeps them all, even one that's outside the trace.
 budget=$(reported median 2)
 spare=$(awk '{ taken[$2] = 1 } END { for (frame = 100; frame in taken; frame++); print frame }' pins)
 echo "0xffff0000 $spare" >> pins
 "$PROGRAM" pin trace --frame-list frames --budget "$budget" --pins pins --save more > report
-most=$(reported Most 6)
-check "$most" -le "$budget"
 check "$(reported Pages 7)" -gt 0
 check "$(reported Pages 7)" = $(($(wc -l < more) - $(wc -l < pins)))
-moved=$(awk 'NR == FNR { frame[$1] = $2; next } $1 != "#" && frame[$1] != $2' more pins)
-check -z "$moved"
-
-"$PROGRAM" find trace --frame-list frames --pins more > report
-"$PROGRAM" replay trace --frame-list frames --pins more --seed "$(reported worst 4)" --save drawn > replayed
-check "$(reported worst 2)" = "$most"
-check "$(simulate drawn)" = "$most"
+check_unmoved pins more
+check_pins more

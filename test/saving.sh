@@ -45,6 +45,16 @@ for command in find 'replay --seed 1' 'pin --cache 8K --budget 2'; do
     for name in new other; do expect 0 "$line --save $name && grep -q color $name"; done
   done
 
+  # The pin file is an input too.
+  for name in pins ./pins pins.soft pins.hard; do
+    for source in pins pins.soft '/dev/stdin < pins'; do
+      expect 2 "$run trace --pins $source --save $name"
+    done
+  done
+
+  expect 0 "$run trace --pins pins --save other && grep -q color other"
+
+  # A pipe hides its source, which is then spared by its first line.
   expect 0 "cat trace | $run - --save other && grep -q color other"
   expect 2 "gzip -dc trace.gz | $run - --save trace.gz"
   for name in trace trace.soft trace.hard '/dev/stdout 1<> trace' '/dev/stdout >> trace'; do
@@ -62,17 +72,6 @@ for command in find 'replay --seed 1' 'pin --cache 8K --budget 2'; do
   expect 0 "$run trace --save /dev/stdout | grep -q '# color'"
   expect 0 "mkfifo new; $run trace --save new & timeout 20 grep -q '# color' new"
   expect 0 "$run trace --save /dev/null"
-done
-
-for command in find 'replay --seed 1' 'pin --cache 8K --budget 2'; do
-  run="\"\$PROGRAM\" $command"
-  for name in pins ./pins pins.soft pins.hard; do
-    for source in pins pins.soft '/dev/stdin < pins'; do
-      expect 2 "$run trace --pins $source --save $name"
-    done
-  done
-
-  expect 0 "$run trace --pins pins --save other && grep -q color other"
 done
 
 # Only pin replaces saved pins, however they're named, and even if they came through a pipe.
