@@ -49,8 +49,6 @@ pub spec fn have_same_pages(first: [Step], second: [Step]) -> Bool {
   first.size == second.size and every at, step in first { step.page == second[at].page }
 }
 
-pub proof fn is_like_itself(steps: [Step]) { claim are_alike(steps, steps) }
-
 pub proof fn use_likeness(first: [Step], second: [Step], probe: Probe) {
   require are_alike(first, second)
   claim probe.confuses(first, second)

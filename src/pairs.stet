@@ -137,27 +137,3 @@ pub proof fn charge_step(before: [u32], after: [u32], seats: [Seat], now: Progre
 
   unfold now.has_tallied(before, seats)
 }
-
-// Passing over a step that hits loses nothing.
-pub proof fn skip_step(cells: [u32], seats: [Seat], now: Progress) {
-  spec found = now.track.found_at(slots_in(seats), now.at)
-
-  require now.track.starts_cold(seats.size), 0 <= now.at < now.track.lows.size
-  require now.has_tallied(cells, seats), found == -1 or found == now.page()
-
-  claim now.after(1).has_tallied(cells, seats)
-}
-
-pub proof fn add_tallies(
-  first: [u32],
-  second: [u32],
-  both: [u32],
-  seats: [Seat],
-  a: [Track],
-  b: [Track],
-) {
-  require is_tally_of(first, seats, a), is_tally_of(second, seats, b)
-  require first.size == second.size == both.size
-  require every at, sum in both { sum == (first[at] + second[at]) % (1 << 32) }
-  claim is_tally_of(both, seats, a + b)
-}

@@ -23,7 +23,6 @@ pub fn run(trace: Trace, memory: Memory, first_seed: Int, count: Size) -> List<T
   }
 
   claim every trial in result { trial.is_true_of(trace, memory) }
-  claim every trial in result { result[0].misses <= trial.misses }
   claim every j in 0..count {
     every i in 0..j { result[i].misses <= result[j].misses }
   }

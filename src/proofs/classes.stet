@@ -161,11 +161,6 @@ proof fn classes_are_whole(
   }
 }
 
-pub proof fn coloring_is_whole(drawn: Classes, placement: Int) {
-  require 0 <= placement < drawn.tile_count * tile_size
-  claim drawn.coloring(placement).size == drawn.page_count
-}
-
 pub proof fn class_is_listed(drawn: Classes, placement: Int, page: Int) {
   require 0 <= placement < drawn.tile_count * tile_size, 0 <= page < drawn.page_count
   claim drawn.coloring(placement).size == drawn.page_count

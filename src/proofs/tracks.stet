@@ -126,7 +126,3 @@ proof fn same_holder(track: Track, first: [Color], second: [Color], page: Int, e
   require 0 <= page < first.size, 0 <= end <= track.lows.size
   claim track.holder(first, first[page], end) == track.holder(second, second[page], end)
 }
-
-pub proof fn cost_is_within_weight(tracks: [Track], question: Question) {
-  claim 0 <= cost_in(tracks, question) <= weight_in(tracks)
-}
