@@ -45,6 +45,8 @@ fn fold_once(edit steps: [Step], memory: Int) -> Size {
   var kept = 0, covered = 0, at = 0
   while at + stride <= steps.size {
     invariant 0 <= kept <= covered <= at <= steps.size
+
+    // The kept steps and those that remain have the same misses and blame as the original ones.
     invariant are_alike(steps[..kept] + steps[covered..], old steps)
 
     var seen_at = u32(0)
@@ -80,8 +82,6 @@ fn fold_once(edit steps: [Step], memory: Int) -> Size {
         before[first..end],
         before[end..],
       )
-      prove lead + before[first..end] + before[end..] == before[..kept] + before[covered..]
-      prove steps[..kept + count] == lead + folded[first..first + 2 * period]
       prove steps[end..] == before[end..]
     }
 

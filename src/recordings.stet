@@ -155,7 +155,6 @@ pub fn Bank.load(self, column: Size, part: Size, edit pages: List<Page>) {
   pages.clear()
   if @columns is some(sorted) { return pages.extend(sorted[column]) }
   look_up(@recording.segments[part].codes_in(@number), @recording.pages[part], edit pages)
-  proof one_more_segment(@recording.segments, part, @number)
 }
 
 fn look_up(codes: [u16], pages: [Page], edit found: List<Page>) {
@@ -181,7 +180,6 @@ fn Recording.columns_in(self, bank: Size, banks: Banks) -> List<List<Page>> {
       if sorted.size <= column { sorted.grow_to(column + 1, []) }
       page = @pages[at][code]
       if sorted[column].last() != page { sorted[column].push(page) }
-      prove earlier + keys[..done + 1] == earlier + keys[..done] + [keys[done]]
       proof sort_out_key(self, before, sorted, earlier + keys[..done], keys[done])
     }
 

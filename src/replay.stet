@@ -100,9 +100,6 @@ fn count_bank(bank: Bank, coloring: [Color], color_count: Size) -> Misses {
   var cached = List.filled(color_count, Page(0)), pages = List<Page>()
   var latest_columns = List.filled(coloring.size, u32(0)), misses = Misses {}
   for column in 0..bank.column_count() {
-    invariant misses.cold == bank.cold_until(column)
-    invariant misses.all - misses.cold == bank.cost_until(column, question)
-
     for part in 0..bank.part_count() {
       spec seen = bank.so_far(column, part)
 
@@ -225,14 +222,11 @@ fn count_narrow(
     }
 
     for number in 0..track.run_count() {
-      invariant are_counted(misses, part[..done], track, track.run_start(number), wide)
-
       run = track.run(number)
       var start = 0
       while start < run.pages.size {
         spec at = track.run_start(number) + start
 
-        invariant 0 <= start <= run.pages.size and are_cached(widened(cached), track, at, wide)
         invariant are_counted(misses, part[..done], track, at, wide)
 
         end = min(start + stride, run.pages.size)

@@ -260,9 +260,6 @@ simd fn count_dense<width>(sheet: Sheet<width>, page: Page, drawn: Classes) -> L
   for number in 0..drawn.tile_count {
     tile = drawn.tile(number, page)
     for lane in 0..tile_size {
-      invariant costs.size == drawn.tile_count * tile_size
-        and are_weighed(costs, sheet, page, drawn, number * tile_size + lane)
-
       costs[number * tile_size + lane] =
         weigh(unite_all(tile.class(lane), page, rows, row_of, proof_only(sheet)), planes)
     }
@@ -345,8 +342,6 @@ simd fn count_sparse<width>(sheet: Sheet<width>, page: Page, drawn: Classes) -> 
   (rows, row_of, planes) = (sheet.rows[..], sheet.row_of[..], sheet.planes[..])
   var has_row = List.filled(row_of.size.ceil_div(512), [u16(0); 32])
   for member, row in row_of {
-    invariant every done in 0..member { row_of[done] == 0 or is_in(has_row, done) }
-
     has_row[member / 512][member / 16 % 32] |= u16(row > 0) << (member % 16)
   }
 

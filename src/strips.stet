@@ -48,8 +48,6 @@ pub fn fill(
   }
 
   for at, window in own {
-    invariant has_windows(strip, own, trace, found, at, 0)
-
     if own.get(at + 16) is some(later) and not later.is_long() {
       trace.tracks[later.track].lows.prefetch(later.start)
     }
@@ -59,9 +57,7 @@ pub fn fill(
     for done, other in trace.tracks[window.track].lows[window.start..window.start + window.size] {
       invariant has_windows(strip, own, trace, found, at, done)
 
-      spec before = strip[other]
       strip[other][at % 8] |= bit
-      proof add_window(before, strip[other], at)
       is_used[other] = true
     }
   }

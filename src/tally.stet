@@ -62,11 +62,7 @@ pub fn Seating.of(trace: Trace, coloring: [Color]) -> Seating? {
 
   slots = trace.slots_of(coloring)
   var classes = List.filled(trace.slot_count(), List<Page>())
-  for page, slot in slots {
-    invariant are_sorted_into(classes, slots, page)
-
-    classes[slot].push(Page(page))
-  }
+  for page, slot in slots { classes[slot].push(Page(page)) }
 
   if classes.sum(class => class.size * class.size) > max_cells { return none }
 

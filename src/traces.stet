@@ -266,7 +266,7 @@ fn Reducer.read(edit self, bank: Bank) -> Size {
   @cold_misses = 0
   var pages = List<Page>()
   for column in 0..bank.column_count() {
-    invariant every latest in @latest_columns { latest <= column }
+    // The steps and the cold misses stand for the columns that are done.
     invariant have_columns(@steps, bank, column) and @cold_misses == bank.cold_until(column)
 
     @column_start = @steps.size
@@ -319,7 +319,6 @@ fn Reducer.add(
     invariant @cold_misses
       == old @cold_misses + columns.cold_misses(visited) - columns.cold_misses(seen)
 
-    prove seen + pages[..at + 1] == visited + [page]
     spec own = @steps[@column_start..]
     proof one_more_visit(own, visited, page)
     if page == last {
@@ -340,7 +339,6 @@ fn Reducer.add(
     is_cold = replace(edit @latest_columns[page], column) != column
     @cold_misses += Int(is_cold)
     @steps.push(Step { page, weight: u32(not is_cold) })
-    prove @steps[@column_start..] == own + [Step { page, weight: u32(visited.has(page)) }]
     (third, second, last) = (second, last, page)
   }
 }

@@ -232,6 +232,8 @@ pub fn Track.without(self, is_dropped: [Bool]) -> Track {
   spec var sources = List<Int>()
   for at, page in @lows {
     invariant lows.size == @lows.size and weights.size == @lows.size and size == sources.size <= at
+
+    // `sources` says where each step that's been kept came from.
     invariant is_selection(self, sources, is_dropped, at)
     invariant previous == if size == 0 { -1 } else { @page_of(sources[size - 1]) }
     invariant every i in 0..size {
@@ -259,8 +261,6 @@ pub fn Track.without(self, is_dropped: [Bool]) -> Track {
     copies: @copies,
   }
 
-  proof unpack_weights(self)
-  proof unpack_weights(shorter)
   proof selection_is_sound(self, sources, is_dropped, shorter)
   shorter
 }

@@ -40,10 +40,6 @@ proof fn start_copying(records: [u8], text: [u8], at: Int, endings: u64, count: 
   require 0 <= at <= text.size - 64 - record_bytes - 1, are_copied(records, text, count, at)
   require every k in 0..64 { has_bit(endings, k) == (text[at + k] == '\n') }
   claim is_copying(records, text, at, endings, count + endings.count_ones(), count + 1)
-
-  prove every i in at..at + endings.trailing_zeros() {
-    not has_bit(endings, i - at) and text[i] != '\n'
-  }
 }
 
 proof fn copy_one(

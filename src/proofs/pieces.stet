@@ -212,10 +212,6 @@ pub proof fn column_is_place(cache: Cache, line: u64, other: u64) {
     == (line & low == other & low)
 
   banks_fit(cache)
-  inner = (u64(1) << banks.column_bits) - 1
-  prove inner & low == inner and banks.mask & inner == 0
-
-  prove u64(banks.column_of(banks.key_of(line))) == line & inner
 }
 
 pub spec fn column_keys(touched: [u64], banks: Banks, bank: Int, column: Int) -> [u64] {

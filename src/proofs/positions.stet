@@ -58,8 +58,6 @@ proof fn start_word(positions: [u32], at: Int, bits: u64, flags: [Bool], word: I
   require are_positions(positions[..at], flags, 64 * word)
   require every k in 0..64 { has_bit(bits, k) == flags[64 * word + k] }
   claim is_listing(positions, at, at + bits.count_ones(), bits, flags, word)
-
-  pass_clear(positions[..at], flags, 64 * word, 64 * word + bits.trailing_zeros())
 }
 
 proof fn list_one(

@@ -26,15 +26,6 @@ spec fn has_windows(
   }
 }
 
-proof fn add_window(before: Vector, after: Vector, at: Int) {
-  require 0 <= at < vector_bits
-  require every lane in 0..8 {
-    after[lane] == if lane == at % 8 { before[lane] | (u64(1) << (at / 8)) } else { before[lane] }
-  }
-
-  claim every i in 0..vector_bits { has_window(after, i) == (i == at or has_window(before, i)) }
-}
-
 // One word of a long window's set, or else 0.
 spec fn set_word(own: [Window], found: [Found], set_bytes: Int, at: Int, word: Int) -> u64 {
   opaque

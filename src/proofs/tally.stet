@@ -41,29 +41,6 @@ spec fn has_row(seats: [Seat], classes: [List<Page>], slots: [Color], page: Int)
       == first_row(classes, slots[page]) + seats[page].rank * classes[slots[page]].size
 }
 
-proof fn first_rows_rise(classes: [List<Page>], slot: Int, later: Int) {
-  require 0 <= slot <= later <= classes.size
-  claim first_row(classes, slot) <= first_row(classes, later)
-}
-
-proof fn cells_differ(
-  seats: [Seat],
-  classes: [List<Page>],
-  slots: [Color],
-  page: Int,
-  rival: Int,
-  other: Int,
-  its_rival: Int,
-) {
-  require every each_page in 0..seats.size { has_row(seats, classes, slots, each_page) }
-  require pairs.share_slot(seats, page, rival), pairs.share_slot(seats, other, its_rival)
-  require pairs.cell_of(seats, page, rival) == pairs.cell_of(seats, other, its_rival)
-  claim page == other and rival == its_rival
-
-  if slots[page] < slots[other] { first_rows_rise(classes, slots[page] + 1, slots[other]) }
-  if slots[page] > slots[other] { first_rows_rise(classes, slots[other] + 1, slots[page]) }
-}
-
 proof fn rows_are_apart(seats: [Seat], classes: [List<Page>], slots: [Color]) {
   require every page in 0..seats.size { has_row(seats, classes, slots, page) }
   claim pairs.have_own_cells(seats, first_row(classes, classes.size))
@@ -80,8 +57,6 @@ proof fn rows_are_apart(seats: [Seat], classes: [List<Page>], slots: [Color]) {
         }
       }
     }
-  } by {
-    cells_differ(seats, classes, slots, page, rival, other, its_rival)
   }
 }
 

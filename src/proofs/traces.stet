@@ -271,6 +271,7 @@ proof fn sighting_is_in(steps: [Step], seen: Sighting, size: Int, recent: u64) {
     probe.page != seen.page or probe.evictor_after(steps[..seen.at]) == seen.evictor(probe.coloring)
   } by {
     // Walk back over each page that came between, and then to the page itself.
+    // This goes back a step at a time, as far as the page's previous one.
     evictor_step(steps, seen.at - 1, probe)
     if size >= 1 { evictor_step(steps, seen.at - 2, probe) }
     if size >= 2 { evictor_step(steps, seen.at - 3, probe) }
@@ -297,8 +298,6 @@ proof fn move_weight(like: [Step], before: [Step], after: [Step], from: Sighting
     histories.weights_evict_nothing(after, before, probe)
     histories.weights_evict_nothing(before[..from.at], like[..from.at], probe)
     histories.weights_evict_nothing(emptied[..to.at], like[..to.at], probe)
-    unfold from.is_settled(like[..from.at])
-    unfold to.is_settled(like[..to.at])
   }
 }
 
