@@ -42,6 +42,8 @@ test "a bad command line is refused" with scenarios {
     expect run_command("replay gone --seed 1") == refusal(2, "\"gone\": no such file or folder")
     expect run_command("replay trace --seed 1 --line 48")
       == refusal(2, "the line size has to be a power of two")
+    expect run_command("find trace --cache 6K")
+      == refusal(2, "the cache size has to be a whole number of pages, and at least one")
     expect run_command("replay trace --seed 1 --cache big").exit_code == 2
     expect run_command("replay trace").exit_code == 2
   })

@@ -37,6 +37,40 @@ test "the spread, the pairs and the suggestion keep even bad pins" with scenario
   })
 }
 
+test "with every page pinned, each seed has the same misses" with scenarios {
+  expected = """
+    Trace: 7 accesses to 4 pages
+    Machine: 3 colors, 1,048,576 frames
+    Pinned: 4 of 4 pages
+    Cold misses, which no placement avoids: 4
+
+    Misses in 3 random placements:
+      best             6  seed 7
+      median           6  seed 8
+      95th percentile  6  seed 9
+      worst            6  seed 9
+
+      6  to  6  3  ########################################
+
+    Worst pairs in the worst 1 placement:
+      0x1000  0x2000  1 miss  color 1  seed 9
+
+    Suggested coloring: 6 misses, the same as the best random placement
+    # page  frame
+    0x1000      1  # color 1
+    0x2000      4  # color 1
+    0x3000      7  # color 1
+    0x4000      0  # color 0
+
+    """
+  with_tool(() => {
+    write_file("t", "1000\n3000\n2000\n4000\n1000\n4000\n2000\n")
+    write_file("p", "1000 1\n2000 4\n3000 7\n4000 0\n")
+    expect run_command("find t --cache 12K --pins p --seed 7 --placements 3 --blame 1 --top 1")
+      == CommandResult { stdout: expected }
+  })
+}
+
 test "pins outside the trace still take their frames" with scenarios {
   expected = """
     Trace: 3 accesses to 2 pages

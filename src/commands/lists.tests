@@ -16,6 +16,23 @@ test "pages only land in the listed frames" with scenarios {
   })
 }
 
+test "a frame list may have a byte order mark, CR LF, comments and repeats" with scenarios {
+  expected = """
+    Trace: 4 accesses to 2 pages
+    Machine: 2 colors, 3 frames
+    Cold misses, which no placement avoids: 2
+
+    Misses: 4
+
+    """
+  with_tool(() => {
+    write_file("t", "1000\n2000\n1000\n2000\n")
+    write_file("f", "\u{feff}# even frames only\r\n0x10\r\n2 - 2\r\n\r\n16-0x10  # again\r\n0")
+    expect run_command("replay t --cache 8K --seed 3 --frame-list f")
+      == CommandResult { stdout: expected }
+  })
+}
+
 test "how a list of frames is written never changes an answer" (workload: Workload, cuts: u8)
     with scenarios {
   // It splits 0-8 after any of its frames, and lists the parts from the highest.
@@ -72,6 +89,7 @@ table BadPlacement | text: Str        | message: Str {
   frame_twice      | "1000 1\n2000 1" | "line 2: that frame already has a page"
   unavailable      | "1000 1\n2000 8" | "line 2: that frame isn't available"
   incomplete       | "1000 1"         | "page 0x2000 has no frame"
+  one_whole_line   | "1000 1\n"       | "page 0x2000 has no frame"
 }
 
 test "a placement that doesn't fit is refused" with scenarios {

@@ -17,6 +17,22 @@ test "replay counts a seed's misses, from a file or from standard input" with sc
   })
 }
 
+test "an access can cross into the next page" with scenarios {
+  expected = """
+    Trace: 4 accesses to 2 pages
+    Machine: 1 color, 1,048,576 frames
+    Cold misses, which no placement avoids: 3
+
+    Misses: 4
+
+    """
+  command = "replay - --cache 256 --page 256 --line 64 --seed 0"
+  with_tool(() => {
+    expect run_command(command, input: "W 0xf8,16\nR 1c0\nI f8\n100\n")
+      == CommandResult { stdout: expected }
+  })
+}
+
 test "a saved placement replays as its seed did" with scenarios {
   with_tool(() => {
     for seed in 1..=4 {

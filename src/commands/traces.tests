@@ -28,6 +28,17 @@ test "a bad trace is refused" with scenarios {
   })
 }
 
+test "what the traced program printed is refused, but a bad pin file is reported first"
+    with scenarios {
+  log = "==7== Lackey\nI  00001000,4\n**7** helloI  00002000,4\n==7== Exit code: 0\n"
+  with_tool(() => {
+    expect_refused(log, "line 3: expected an address in hex, of at most 64 bits")
+    write_file("p", "1000 0\n2800 1\n")
+    expect run_command("pin log --budget 9 --pins p")
+      == refusal(1, "\"p\": line 2: that address isn't the start of a page")
+  })
+}
+
 const second_process =
   "this message is from a second process, so trace each one apart with --log-file=trace.%p"
 
